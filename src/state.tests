@@ -1,0 +1,34 @@
+// These tests break each rule in `State.rules` on purpose. The routes never do, so nothing else
+// would notice if a rule were weakened or removed.
+
+const start = Moment.epoch()
+
+// Returns the name of the rule that refuses this edit by `user_id`, or "" if it's allowed.
+fn broken_rule(
+  before: State,
+  user_id: Str,
+  make_edit: fn(edit State),
+  now: Moment = start,
+) -> Text {
+  var after = copy before, tx = saved_state.fake_tx(user_id, now)
+  make_edit(edit after)
+  saved_state.run_rules(before, after, edit tx)
+  if tx.broken_rule is some(rule) { "{rule.text()}" } else { "" }
+}
+
+fn State.give(edit self, name: Str, owner: Str) {
+  @names.put(name, Holding { owner, since: start })
+}
+
+fn ann_holds(name: Str) -> State {
+  var state = State {}
+  state.give(name, "ann")
+  state
+}
+
+test "a name stays with its owner" {
+  before = ann_holds("left-pad")
+  expect broken_rule(before, "bo", state => state.give("chalk", "bo")) == ""
+  expect broken_rule(before, "bo", state => state.give("left-pad", "bo"))
+    == "a name stays with its owner"
+}

@@ -13,3 +13,12 @@ test "a name goes to the first who asks" with scenarios {
     expect sign_up("bo").post("/requests", `{"name":"left-pad"}`).status() == 409
   })
 }
+
+test "a look-alike goes only to the owner of the original" with scenarios {
+  with_server(() => {
+    (ann, bo) = (sign_up("ann"), sign_up("bo"))
+    expect ann.post("/requests", `{"name":"left-pad"}`).status() == 201
+    expect bo.post("/requests", `{"name":"pad_1eft"}`).status() == 409
+    expect ann.post("/requests", `{"name":"pad_1eft"}`).status() == 201
+  })
+}

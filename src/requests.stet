@@ -12,7 +12,11 @@ data NewRequest is Json { name: Name }
 
 fn create(caller: SignedIn<Text>, call: http.Request, new: NewRequest) -> Response {
   database.write(call, caller, (state, tx) => {
-    if state.names.has(new.name) { fail error.conflict(code: "taken") }
+    if state.names.has(new.name)
+        or state.look_alikes(new.name).any((_, other) => other.owner != tx.user_id) {
+      fail error.conflict(code: "taken")
+    }
+
     state.names.insert(new.name, Holding { owner: tx.user_id, since: tx.now })
     http.empty(201)
   })

@@ -1,14 +1,65 @@
 // The stored data, and the rules that every change to it has to pass.
 import server/saved_state { Tx }
 import server/store
+import ./spelling { overlap, spellings }
 
 // A publisher's right to publish under a name.
 pub data Holding { owner: Text, since: Moment }
 
-pub type State { pub names: store.Table<Text, Holding> = store.Table() }
+pub data NameIndexes { spelling: store.Index<Text> }
+
+pub NameIndexes is store.Indexes<Text, Holding> {
+  fn add_keys(edit self, name: Text, _holding: Holding) {
+    claim every key: Text {
+      @spelling.has(key) == ((old @spelling).has(key) or spellings(name).has(key))
+    }
+
+    keys = spellings(name)
+    for at, spelling in keys {
+      invariant every key: Text {
+        @spelling.has(key) == ((old @spelling).has(key) or keys[..at].has(key))
+      }
+
+      @spelling.add(spelling)
+    }
+  }
+}
+
+pub type State {
+  pub names: store.Table<Text, Holding, store.InMemory, NameIndexes> = store.Table(),
+}
+
 pub State is store.Tables
 
 pub const database = saved_state.Database<State>.new()
+
+// The names that are held and fold to one of `name`'s spellings. That includes `name`, if it's
+// held.
+pub fn State.look_alikes(self, name: Str) -> Map<Text, Holding> {
+  claim every other, holding in result {
+    @names.row(other) == some(holding) and overlap(spellings(name), spellings(other))
+  }
+
+  claim every other: Text {
+    if @names.row(other) is not none and overlap(spellings(name), spellings(other)) {
+      result.has(other)
+    }
+  }
+
+  var found = Map<Text, Holding>()
+  keys = spellings(name)
+  for at, key in keys {
+    invariant every other: Text {
+      if @names.row(other) is not none and overlap(keys[..at], spellings(other)) {
+        found.has(other)
+      }
+    }
+
+    for row in @names.all_with_key(it => it.spelling, key) { found[row.key()] = row.value() }
+  }
+
+  found
+}
 
 pub State is saved_state.Stored {
   keeps_members = true
@@ -19,5 +70,14 @@ pub State is saved_state.Stored {
     stays =
       names.all_changes(before.names, (_, was, now) => was is none or was?.owner == now?.owner)
     tx.guard_rule("a name stays with its owner", stays)
+
+    no_look_alike = names.all_changes(before.names, (name, was, now) => {
+      holding = now else return true
+      was?.owner == holding.owner
+        or after.look_alikes(name).all((_, other) => other.owner == holding.owner)
+    })
+
+    kept = tx.keeps_rule("strangers don't hold look-alikes", no_look_alike)
+    proved require kept
   }
 }

@@ -32,3 +32,10 @@ test "a name stays with its owner" {
   expect broken_rule(before, "bo", state => state.give("left-pad", "bo"))
     == "a name stays with its owner"
 }
+
+test "strangers don't hold look-alikes" {
+  before = ann_holds("left-pad")
+  expect broken_rule(before, "ann", state => state.give("pad_1eft", "ann")) == ""
+  expect broken_rule(before, "bo", state => state.give("pad_1eft", "bo"))
+    == "strangers don't hold look-alikes"
+}

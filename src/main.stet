@@ -10,11 +10,13 @@ import server/http
 import server/members
 import server/saved_state
 import ./accounts
+import ./names
 import ./requests
 import ./state { database }
 
 fn add_routes(edit router: http.Router<Text>) {
   accounts.add_routes(edit router)
+  names.add_routes(edit router)
   requests.add_routes(edit router)
   router.health("/healthz", () => true)
 }

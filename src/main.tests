@@ -1,24 +1,73 @@
 // These tests run the real server on a simulated network, disk and clock.
-import server/scenarios { TestClient, anonymous, as_user }
+import tasks
+import server/access_test { Customer }
+import server/request_search
+import server/scenarios { anonymous, power_loss, start }
+import ./scenes { log_in, owner_of, sign_up, verdict }
 
-fn with_server(scenario: fn()) { scenarios.run(main, scenario) }
+with scenarios
 
-fn sign_up(name: Str) -> TestClient {
-  as_user(name).with_login(anonymous().post("/join", "name={name}&password={name}+password", :form))
-}
+fn with_server(scene: fn()) { scenarios.run(main, scene) }
 
-test "a name goes to the first who asks" with scenarios {
-  with_server(() => {
-    expect sign_up("ann").post("/requests", `{"name":"left-pad"}`).status() == 201
-    expect sign_up("bo").post("/requests", `{"name":"left-pad"}`).status() == 409
-  })
-}
-
-test "a look-alike goes only to the owner of the original" with scenarios {
+test "a name goes to the first who asks, and outlasts a power failure" {
   with_server(() => {
     (ann, bo) = (sign_up("ann"), sign_up("bo"))
-    expect ann.post("/requests", `{"name":"left-pad"}`).status() == 201
-    expect bo.post("/requests", `{"name":"pad_1eft"}`).status() == 409
-    expect ann.post("/requests", `{"name":"pad_1eft"}`).status() == 201
+    expect anonymous().get("/names/left-pad").status() == 404
+    ann.obtain("left-pad")
+
+    power_loss()
+    start([])
+    expect verdict(ann.ask("left-pad")) == "refused, already_yours left-pad"
+    expect verdict(bo.ask("left-pad")) == "refused, taken left-pad"
+    expect owner_of("left-pad") == ann.id
   })
+}
+
+test "a look-alike goes only to the owner of the original" {
+  with_server(() => {
+    (ann, bo) = (sign_up("ann"), sign_up("bo"))
+    ann.obtain("left-pad")
+    expect verdict(bo.ask("pad_1eft")) == "refused, look_alike left-pad"
+    expect bo.ask("Left-Pad").status() == 400
+    expect bo.ask("left-p\u{430}d").status() == 400
+    ann.obtain("pad_1eft")
+  })
+}
+
+test "when strangers ask for look-alikes at once, just one is granted" {
+  with_server(() => {
+    people = [sign_up("ann"), sign_up("bo"), sign_up("cy")]
+    wanted = ["left-pad", "pad_left", "1eftpad"]
+    replies = simulate(only: [], () => tasks.map_index(3, i => people[i].ask(wanted[i])))
+    expect replies.map(reply => reply.text_at("outcome")).sorted()
+      == ["granted", "refused", "refused"]
+  })
+}
+
+test "requests are listed newest first, and are hidden from other publishers" {
+  with_server(() => {
+    (ann, bo) = (sign_up("ann"), sign_up("bo"))
+    id = ann.ask("one").text_at("id")
+    ann.obtain("two")
+
+    page = ann.client.get("/requests?limit=1")
+    expect page.text_at("items.0.name") == "two"
+    expect ann.client.get("/requests?from={page.text_at("next")}").text_at("items.0.id") == id
+    expect verdict(ann.client.get("/requests/{id}")) == "granted"
+    expect bo.client.get("/requests/{id}").status() == 404
+    expect bo.client.get("/requests").int_at("items.size") == 0
+    expect anonymous().get("/publishers/{ann.id}/names").int_at("items.size") == 2
+  })
+}
+
+fn set_up_publisher(name: Str) -> Customer {
+  publisher = sign_up(name)
+  publisher.obtain("{name}-tools")
+  Customer { people: [publisher.client] }
+}
+
+// This sends thousands of generated requests, and fails if one breaks a rule in state.stet, causes
+// a panic or gets a 500.
+test "no sequence of requests breaks a rule" (seed: request_search.Seed) {
+  request_search.run(with_server, seed, set_up_publisher)
 }

@@ -1,23 +1,70 @@
-// The routes by which publishers ask for names.
-import error
+// The routes by which publishers ask for names, and see what came of it.
 import json { Json }
-import server/http { Response, SignedIn }
+import server/http { Created, Reply, Response, SignedIn }
 import server/verbs { Verbs }
+import ./access
+import ./custody
+import ./outcome { Ground, Outcome }
+import ./paging { Page, Wanted }
 import ./spelling { Name }
-import ./state { Holding, database }
+import ./state { NameRequest, database }
 
-pub fn add_routes(edit router: http.Router<Text>) { router.write("POST /requests", create) }
+pub fn add_routes(edit router: http.Router<Text>) {
+  router.write("POST /requests", create)
+  router.read("GET /requests", list)
+  router.read("GET /requests/:id", show)
+}
+
+data ReasonView { code: Ground, name: Text, message: Text }
+
+data RequestView is Json {
+  id: Text,
+  name: Text,
+  requester: Text,
+  made_at: Moment,
+  outcome: Text,
+  reasons: List<ReasonView> = [],
+}
+
+table outcome_word(outcome: Outcome) -> Str {
+  :granted    => "granted"
+  :refused(_) => "refused"
+}
+
+fn view(id: Str, request: NameRequest) -> RequestView {
+  NameRequest { name, requester, made_at, outcome } = request
+  var shown = RequestView { id, name, requester, made_at, outcome: outcome_word(outcome) }
+  if outcome is :refused(reasons) {
+    shown.reasons = reasons.map(reason => ReasonView {
+      code: reason.ground,
+      name: reason.name,
+      message: reason.ground.message,
+    })
+  }
+
+  shown
+}
 
 data NewRequest is Json { name: Name }
 
+// A refusal gets 201 too, since it's kept on record.
 fn create(caller: SignedIn<Text>, call: http.Request, new: NewRequest) -> Response {
   database.write(call, caller, (state, tx) => {
-    if state.names.has(new.name)
-        or state.look_alikes(new.name).any((_, other) => other.owner != tx.user_id) {
-      fail error.conflict(code: "taken")
-    }
-
-    state.names.insert(new.name, Holding { owner: tx.user_id, since: tx.now })
-    http.empty(201)
+    id = tx.new_id()
+    outcome = custody.ask_for_name(edit state, tx.user_id, new.name, tx.now)
+    request = NameRequest { name: new.name, requester: tx.user_id, made_at: tx.now, outcome }
+    state.requests.insert(id, request)
+    Created(view(id, request)).respond()
   })
+}
+
+fn list(caller: SignedIn<Text>, call: http.Request, wanted: Wanted) -> Page<RequestView> {
+  database.read(call, state => {
+    own = state.requests.all_with_key(it => it.requester, caller.id).reversed()
+    paging.reply(own.page(wanted.from, wanted.limit, (id, request) => view(id, request)))
+  })
+}
+
+fn show(caller: SignedIn<Text>, call: http.Request, id: Str) -> RequestView {
+  database.read(call, state => view(id, access.visible_request(state, caller.id, id)))
 }

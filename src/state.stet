@@ -1,32 +1,44 @@
 // The stored data, and the rules that every change to it has to pass.
 import server/saved_state { Tx }
 import server/store
+import ./outcome { Outcome }
 import ./spelling { overlap, spellings }
 
 // A publisher's right to publish under a name.
 pub data Holding { owner: Text, since: Moment }
 
-pub data NameIndexes { spelling: store.Index<Text> }
+pub data NameIndexes { spelling: store.Index<Text>, owner: store.Index<Text> }
 
 pub NameIndexes is store.Indexes<Text, Holding> {
-  fn add_keys(edit self, name: Text, _holding: Holding) {
-    claim every key: Text {
-      @spelling.has(key) == ((old @spelling).has(key) or spellings(name).has(key))
-    }
-
-    keys = spellings(name)
-    for at, spelling in keys {
-      invariant every key: Text {
-        @spelling.has(key) == ((old @spelling).has(key) or keys[..at].has(key))
-      }
-
-      @spelling.add(spelling)
-    }
+  fn add_keys(edit self, name: Text, holding: Holding) {
+    add_each(edit @spelling, spellings(name))
+    @owner.add(holding.owner)
   }
+}
+
+fn add_each(edit index: store.Index<Text>, keys: [Text]) {
+  claim every key: Text { index.has(key) == ((old index).has(key) or keys.has(key)) }
+
+  for at, added in keys {
+    invariant every key: Text {
+      index.has(key) == ((old index).has(key) or keys[..at].has(key))
+    }
+
+    index.add(added)
+  }
+}
+
+pub data NameRequest { name: Text, requester: Text, made_at: Moment, outcome: Outcome }
+
+pub data RequestIndexes { requester: store.Index<Text> }
+
+pub RequestIndexes is store.Indexes<Text, NameRequest> {
+  fn add_keys(edit self, _id: Text, request: NameRequest) { @requester.add(request.requester) }
 }
 
 pub type State {
   pub names: store.Table<Text, Holding, store.InMemory, NameIndexes> = store.Table(),
+  pub requests: store.Table<Text, NameRequest, store.InMemory, RequestIndexes> = store.Table(),
 }
 
 pub State is store.Tables
@@ -65,7 +77,7 @@ pub State is saved_state.Stored {
   keeps_members = true
 
   fn rules(before: State, after: State, edit tx: Tx) {
-    State { names } = after
+    State { names, requests } = after
 
     stays =
       names.all_changes(before.names, (_, was, now) => was is none or was?.owner == now?.owner)
@@ -79,5 +91,16 @@ pub State is saved_state.Stored {
 
     kept = tx.keeps_rule("strangers don't hold look-alikes", no_look_alike)
     proved require kept
+
+    within_quota = requests.all_new_values(
+      before.requests,
+      request => request.requester,
+      requester => requests.count_by(it => it.requester, requester) <= 20_000,
+    )
+    tx.guard_rule(
+      "a publisher makes at most 20,000 requests",
+      within_quota,
+      message: "You have made too many requests.",
+    )
   }
 }

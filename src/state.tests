@@ -39,3 +39,14 @@ test "strangers don't hold look-alikes" {
   expect broken_rule(before, "bo", state => state.give("pad_1eft", "bo"))
     == "strangers don't hold look-alikes"
 }
+
+test "a publisher makes at most 20,000 requests" {
+  request = NameRequest { name: "a", requester: "ann", made_at: start, outcome: :granted }
+  var before = State {}
+  for i in 1..20_000 { before.requests.insert("{i}", request) }
+  expect broken_rule(before, "ann", state => state.requests.insert("last", request)) == ""
+
+  before.requests.insert("last", request)
+  expect broken_rule(before, "ann", state => state.requests.insert("extra", request))
+    == "You have made too many requests."
+}

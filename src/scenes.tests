@@ -1,0 +1,32 @@
+// Helpers for the tests that run the real server on a simulated network, disk and clock.
+import json
+import server/scenarios { Reply, TestClient, anonymous, as_user }
+
+pub data Person { id: Text, client: TestClient }
+
+fn enter(path: Str, name: Str) -> Person {
+  reply = anonymous().post(path, "name={name}&password={name}+password", :form)
+  Person { id: reply.text_at("id"), client: as_user(name).with_login(reply) }
+}
+
+pub fn sign_up(name: Str) -> Person { enter("/join", name) }
+
+pub fn log_in(name: Str) -> Person { enter("/login", name) }
+
+pub fn Person.ask(self, name: Str) -> Reply {
+  @client.post("/requests", json.object().put("name", name).finish())
+}
+
+// Sums up a request, as in "granted" or "refused, look_alike left-pad".
+pub fn verdict(reply: Reply) -> Text {
+  var text = reply.text_at("outcome")
+  for i in 0..reply.int_at("reasons.size") {
+    text.add(", " + reply.text_at("reasons.{i}.code") + " " + reply.text_at("reasons.{i}.name"))
+  }
+
+  text
+}
+
+pub fn Person.obtain(self, name: Str) { expect verdict(@ask(name)) == "granted" }
+
+pub fn owner_of(name: Str) -> Text { anonymous().get("/names/{name}").text_at("owner") }

@@ -18,7 +18,9 @@ pub fn against_grant(state: State, requester: Str, name: Str) -> List<Reason> {
   }
 
   for other, holding in state.look_alikes(name) {
-    if holding.owner != requester { reasons.push(Reason { ground: :look_alike, name: other }) }
+    if not state.are_related(holding.owner, requester) {
+      reasons.push(Reason { ground: :look_alike, name: other })
+    }
   }
 
   reasons

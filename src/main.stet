@@ -11,12 +11,14 @@ import server/members
 import server/saved_state
 import ./accounts
 import ./names
+import ./publishers
 import ./requests
-import ./state { database }
+import ./state { database, policy_role }
 
 fn add_routes(edit router: http.Router<Text>) {
   accounts.add_routes(edit router)
   names.add_routes(edit router)
+  publishers.add_routes(edit router)
   requests.add_routes(edit router)
   router.health("/healthz", () => true)
 }
@@ -33,12 +35,14 @@ fn main() {
 
   http_config = http.Config {
     max_body: 65_536,
+    staff_role: policy_role,
     logged_params: ["id"],  // The log shows each write's :id, so it mustn't be a secret.
   }
 
   // Check the settings first, since opening the data may upgrade it, and that can't be undone.
   http_config.validate(host)
   with saved_state.Store = database.open() {
+    members.add_admin_from_env("ADMIN_NAME", "ADMIN_PASSWORD", database, policy_role)
     cores.each(config.core_count(port), _ => {
       http.serve(
         host,

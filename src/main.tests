@@ -7,7 +7,9 @@ import ./scenes { log_in, owner_of, sign_up, verdict }
 
 with scenarios
 
-fn with_server(scene: fn()) { scenarios.run(main, scene) }
+fn with_server(scene: fn()) {
+  scenarios.run(main, settings: ["ADMIN_NAME=policy", "ADMIN_PASSWORD=policy password"], scene)
+}
 
 test "a name goes to the first who asks, and outlasts a power failure" {
   with_server(() => {
@@ -60,10 +62,40 @@ test "requests are listed newest first, and are hidden from other publishers" {
   })
 }
 
+test "related publishers may hold look-alikes, and then can't be parted" {
+  with_server(() => {
+    (team, ann, bo, cy) = (log_in("policy"), sign_up("ann"), sign_up("bo"), sign_up("cy"))
+    ann.obtain("left-pad")
+    expect team.place(ann, "acme") == 204 and team.place(cy, "other") == 204
+    expect bo.place(bo, "acme") == 403
+    expect verdict(cy.ask("leftpad")) == "refused, look_alike left-pad"
+
+    expect team.place(bo, "acme") == 204
+    bo.obtain("leftpad")
+    expect verdict(bo.ask("left-pad")) == "refused, taken left-pad"
+
+    expect team.place(bo, "acme") == 204 and team.place(bo, "other") == 409
+    expect team.client.delete("/publishers/{ann.id}/organization").status() == 409
+    expect anonymous().get("/publishers/{bo.id}").text_at("organization") == "acme"
+  })
+}
+
+test "a publisher who has left an organization is a stranger to it" {
+  with_server(() => {
+    (team, ann, bo) = (log_in("policy"), sign_up("ann"), sign_up("bo"))
+    expect team.place(ann, "acme") == 204 and team.place(bo, "acme") == 204
+    ann.obtain("left-pad")
+    bo.obtain("chalk")
+    expect team.client.delete("/publishers/{bo.id}/organization").status() == 204
+    expect verdict(bo.ask("leftpad")) == "refused, look_alike left-pad"
+    expect team.client.delete("/publishers/nobody/organization").status() == 404
+  })
+}
+
 fn set_up_publisher(name: Str) -> Customer {
   publisher = sign_up(name)
   publisher.obtain("{name}-tools")
-  Customer { people: [publisher.client] }
+  Customer { people: [publisher.client], staff: [log_in("policy").client] }
 }
 
 // This sends thousands of generated requests, and fails if one breaks a rule in state.stet, causes

@@ -30,3 +30,9 @@ pub fn verdict(reply: Reply) -> Text {
 pub fn Person.obtain(self, name: Str) { expect verdict(@ask(name)) == "granted" }
 
 pub fn owner_of(name: Str) -> Text { anonymous().get("/names/{name}").text_at("owner") }
+
+// Puts `publisher` in an organization, and returns the status.
+pub fn Person.place(self, publisher: Person, organization: Str) -> Int {
+  body = json.object().put("name", organization).finish()
+  @client.put("/publishers/{publisher.id}/organization", body).status()
+}

@@ -39,11 +39,20 @@ pub RequestIndexes is store.Indexes<Text, NameRequest> {
 pub type State {
   pub names: store.Table<Text, Holding, store.InMemory, NameIndexes> = store.Table(),
   pub requests: store.Table<Text, NameRequest, store.InMemory, RequestIndexes> = store.Table(),
+  pub organizations: store.Table<Text, Text> = store.Table(),  // by publisher
 }
 
 pub State is store.Tables
 
+// The role of those on the policy team.
+pub const policy_role = 1
+
 pub const database = saved_state.Database<State>.new()
+
+// Publishers are related if the policy team has put them in one organization.
+pub fn State.are_related(self, a: Str, b: Str) -> Bool {
+  a == b or (@organizations.get(a) is some(ours) and @organizations.get(b) == some(ours))
+}
 
 // The names that are held and fold to one of `name`'s spellings. That includes `name`, if it's
 // held.
@@ -73,11 +82,26 @@ pub fn State.look_alikes(self, name: Str) -> Map<Text, Holding> {
   found
 }
 
+// Whether another publisher holds a look-alike of one of this one's names.
+pub fn State.shares_a_spelling(self, publisher: Str) -> Bool {
+  // Their names may have spellings in common, and each is only looked up once.
+  var keys = Set<Text>()
+  for name in @names.all_with_key(it => it.owner, publisher).keys() { keys.extend(spellings(name)) }
+
+  for key in keys {
+    for row in @names.all_with_key(it => it.spelling, key) {
+      if row.value().owner != publisher { return true }
+    }
+  }
+
+  false
+}
+
 pub State is saved_state.Stored {
   keeps_members = true
 
   fn rules(before: State, after: State, edit tx: Tx) {
-    State { names, requests } = after
+    State { names, requests, organizations } = after
 
     stays =
       names.all_changes(before.names, (_, was, now) => was is none or was?.owner == now?.owner)
@@ -86,11 +110,24 @@ pub State is saved_state.Stored {
     no_look_alike = names.all_changes(before.names, (name, was, now) => {
       holding = now else return true
       was?.owner == holding.owner
-        or after.look_alikes(name).all((_, other) => other.owner == holding.owner)
+        or after.look_alikes(name).all((_, other) => after.are_related(other.owner, holding.owner))
     })
 
     kept = tx.keeps_rule("strangers don't hold look-alikes", no_look_alike)
     proved require kept
+
+    leaves_cleanly = organizations.all_changes(
+      before.organizations,
+      (publisher, was, _) => was is none or not after.shares_a_spelling(publisher),
+    )
+    tx.guard_rule("holders of look-alikes stay related", leaves_cleanly)
+
+    by_policy_team =
+      tx.role >= policy_role or organizations.all_changes(before.organizations, (_, _, _) => false)
+    tx.guard_rule(
+      "only the policy team gives the facts that requests are judged by",
+      by_policy_team,
+    )
 
     within_quota = requests.all_new_values(
       before.requests,

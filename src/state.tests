@@ -10,7 +10,8 @@ fn broken_rule(
   make_edit: fn(edit State),
   now: Moment = start,
 ) -> Text {
-  var after = copy before, tx = saved_state.fake_tx(user_id, now)
+  role = if user_id == "team" { policy_role } else { 0 }
+  var after = copy before, tx = saved_state.fake_tx(user_id, now, role)
   make_edit(edit after)
   saved_state.run_rules(before, after, edit tx)
   if tx.broken_rule is some(rule) { "{rule.text()}" } else { "" }
@@ -49,4 +50,20 @@ test "a publisher makes at most 20,000 requests" {
   before.requests.insert("last", request)
   expect broken_rule(before, "ann", state => state.requests.insert("extra", request))
     == "You have made too many requests."
+}
+
+test "holders of look-alikes stay related" {
+  var before = ann_holds("left-pad")
+  for publisher in ["ann", "bo"] { before.organizations.put(publisher, "acme") }
+  expect broken_rule(before, "team", state => state.organizations.remove("bo")) == ""
+  expect broken_rule(before, "bo", state => state.give("leftpad", "bo")) == ""
+
+  before.give("leftpad", "bo")
+  expect broken_rule(before, "team", state => state.organizations.remove("bo"))
+    == "holders of look-alikes stay related"
+}
+
+test "only the policy team gives the facts that requests are judged by" {
+  rule = "only the policy team gives the facts that requests are judged by"
+  expect broken_rule(State {}, "bo", state => state.organizations.put("bo", "acme")) == rule
 }

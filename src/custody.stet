@@ -1,7 +1,7 @@
 // The changes that give names to publishers. Each is one step on a plain State.
 import ./judge
 import ./outcome { Outcome, refusal }
-import ./state { Holding, State }
+import ./state { Holding, Reservation, State }
 
 pub fn ask_for_name(edit state: State, requester: Str, name: Str, now: Moment) -> Outcome {
   reasons = judge.against_grant(state, requester, name)
@@ -11,11 +11,23 @@ pub fn ask_for_name(edit state: State, requester: Str, name: Str, now: Moment) -
   :granted
 }
 
-// Returns false, and changes nothing, if that would leave look-alikes with unrelated owners.
+pub fn ask_for_prefix(edit state: State, requester: Str, prefix: Str, now: Moment) -> Outcome {
+  reasons = judge.against_reservation(state, requester, prefix)
+  if not reasons.is_empty() { return refusal(reasons) }
+
+  state.prefixes.insert(prefix, Reservation { owner: requester, since: now })
+  :granted
+}
+
+// Returns false, and changes nothing, if that would leave look-alikes or overlapping prefixes with
+// unrelated owners.
 pub fn set_organization(edit state: State, publisher: Str, organization: Text?) -> Bool {
   current = state.organizations.get(publisher)
   if current == organization { return true }
-  if current is not none and state.shares_a_spelling(publisher) { return false }
+  if current is not none
+      and (state.shares_a_spelling(publisher) or state.shares_a_prefix(publisher)) {
+    return false
+  }
 
   match organization {
     some(name) => state.organizations.put(publisher, name)

@@ -12,3 +12,13 @@ test "a publisher holds at most 2,000 names" {
     == :refused([Reason { ground: :over_quota, name: "extra" }])
   expect ask_for_name(edit state, "bo", "extra", start) == :granted
 }
+
+test "a publisher holds at most 20 prefixes" {
+  var state = State {}
+  for i in 0..20 {
+    expect ask_for_prefix(edit state, "ann", "prefix{i}", start) == :granted
+  }
+
+  expect ask_for_prefix(edit state, "ann", "extra", start)
+    == :refused([Reason { ground: :over_quota, name: "extra" }])
+}

@@ -11,6 +11,7 @@ import server/members
 import server/saved_state
 import ./accounts
 import ./names
+import ./prefixes
 import ./publishers
 import ./requests
 import ./state { database, policy_role }
@@ -18,6 +19,7 @@ import ./state { database, policy_role }
 fn add_routes(edit router: http.Router<Text>) {
   accounts.add_routes(edit router)
   names.add_routes(edit router)
+  prefixes.add_routes(edit router)
   publishers.add_routes(edit router)
   requests.add_routes(edit router)
   router.health("/healthz", () => true)
@@ -36,7 +38,7 @@ fn main() {
   http_config = http.Config {
     max_body: 65_536,
     staff_role: policy_role,
-    logged_params: ["id"],  // The log shows each write's :id, so it mustn't be a secret.
+    logged_params: ["id", "name"],
   }
 
   // Check the settings first, since opening the data may upgrade it, and that can't be undone.

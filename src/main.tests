@@ -58,6 +58,8 @@ test "requests are listed newest first, and are hidden from other publishers" {
     expect verdict(ann.client.get("/requests/{id}")) == "granted"
     expect bo.client.get("/requests/{id}").status() == 404
     expect bo.client.get("/requests").int_at("items.size") == 0
+    expect bo.client.get("/policy/requests").status() == 403
+    expect log_in("policy").client.get("/policy/requests").text_at("items.1.id") == id
     expect anonymous().get("/publishers/{ann.id}/names").int_at("items.size") == 2
   })
 }
@@ -92,9 +94,62 @@ test "a publisher who has left an organization is a stranger to it" {
   })
 }
 
+test "a prefix keeps strangers from new names, and leaves earlier ones alone" {
+  with_server(() => {
+    (ann, bo) = (sign_up("ann"), sign_up("bo"))
+    bo.obtain("acme-old")
+    expect verdict(ann.reserve("acme")) == "granted"
+
+    expect owner_of("acme-old") == bo.id
+    expect verdict(ann.ask("acme_0ld")) == "refused, look_alike acme-old"
+    expect verdict(bo.ask("acrne.new")) == "refused, reserved acme"
+    ann.obtain("acme-new")
+    bo.obtain("acmeology")
+
+    team = log_in("policy")
+    expect team.place(ann, "acme") == 204 and team.place(bo, "acme") == 204
+    bo.obtain("acme-more")
+    expect verdict(bo.reserve("acme-labs")) == "granted"
+    expect team.place(ann, "other") == 409 and team.place(bo, "other") == 409
+  })
+}
+
+test "a prefix can't overlap a stranger's, or look like a stranger's name" {
+  with_server(() => {
+    (ann, bo) = (sign_up("ann"), sign_up("bo"))
+    ann.obtain("react")
+    expect verdict(ann.reserve("big-corp")) == "granted"
+
+    expect verdict(ann.reserve("big-corp")) == "refused, already_yours big-corp"
+    expect verdict(bo.reserve("big-corp")) == "refused, taken big-corp"
+    for prefix in ["b1g", "corp_big", "bigcorp-labs"] {
+      expect verdict(bo.reserve(prefix)) == "refused, overlaps big-corp"
+    }
+
+    expect verdict(bo.reserve("re-act")) == "refused, look_alike react"
+    expect verdict(bo.reserve("big-sky")) == "granted"
+  })
+}
+
+test "a reservation is ended by its holder or the policy team, and its names stay" {
+  with_server(() => {
+    (ann, bo) = (sign_up("ann"), sign_up("bo"))
+    for prefix in ["acme", "zenith"] { expect verdict(ann.reserve(prefix)) == "granted" }
+    ann.obtain("acme-tools")
+
+    expect bo.client.delete("/prefixes/acme").status() == 403
+    expect ann.client.delete("/prefixes/zenith").status() == 204
+    expect anonymous().get("/prefixes").int_at("items.size") == 1
+    expect log_in("policy").client.delete("/prefixes/acme").status() == 204
+    bo.obtain("acme-new")
+    expect owner_of("acme-tools") == ann.id
+  })
+}
+
 fn set_up_publisher(name: Str) -> Customer {
   publisher = sign_up(name)
   publisher.obtain("{name}-tools")
+  _ = publisher.reserve(name)
   Customer { people: [publisher.client], staff: [log_in("policy").client] }
 }
 

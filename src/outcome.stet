@@ -1,8 +1,10 @@
 // How a request can turn out, and why it may be refused.
 
 pub table Ground | message: Str {
-  taken          | "Someone holds this name."
+  taken          | "Someone else holds this."
   look_alike     | "An unrelated publisher holds this name, which folds to the same spelling."
+  reserved       | "It's under this prefix, which an unrelated publisher has reserved."
+  overlaps       | "It overlaps this prefix, which an unrelated publisher has reserved."
   already_yours  | "You already hold this."
   over_quota     | "You have as many of these as one publisher may."
 }

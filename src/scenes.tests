@@ -17,6 +17,10 @@ pub fn Person.ask(self, name: Str) -> Reply {
   @client.post("/requests", json.object().put("name", name).finish())
 }
 
+pub fn Person.reserve(self, prefix: Str) -> Reply {
+  @client.post("/requests", json.object().put("kind", "prefix").put("name", prefix).finish())
+}
+
 // Sums up a request, as in "granted" or "refused, look_alike left-pad".
 pub fn verdict(reply: Reply) -> Text {
   var text = reply.text_at("outcome")

@@ -75,6 +75,15 @@ fn spellings_of_words(words: [Text]) -> List<Text> {
 // The spellings that a name folds to. "left-pad" has "leftpacl" and "paclleft".
 pub fn spellings(name: Str) -> List<Text> { spellings_of_words(folded_words(name)) }
 
+// The spellings of a name's first word, of its first two, and so on up to all of them. A name is
+// under a prefix if one of these is a spelling of the prefix.
+pub fn stems(name: Str) -> List<Text> {
+  words = folded_words(name)
+  var found = List<Text>()
+  for count in 1..=words.size { found.append(spellings_of_words(words[..count])) }
+  found
+}
+
 pub spec fn overlap(a: [Text], b: [Text]) -> Bool {
   any spelling in a { b.has(spelling) }
 }

@@ -2,7 +2,7 @@
 import server/saved_state { Tx }
 import server/store
 import ./outcome { Outcome }
-import ./spelling { overlap, spellings }
+import ./spelling { overlap, spellings, stems }
 
 // A publisher's right to publish under a name.
 pub data Holding { owner: Text, since: Moment }
@@ -28,7 +28,26 @@ fn add_each(edit index: store.Index<Text>, keys: [Text]) {
   }
 }
 
-pub data NameRequest { name: Text, requester: Text, made_at: Moment, outcome: Outcome }
+// A publisher's right to keep strangers from new names under a prefix.
+pub data Reservation { owner: Text, since: Moment }
+
+pub data PrefixIndexes {
+  spelling: store.Index<Text>,
+  stem: store.Index<Text>,
+  owner: store.Index<Text>,
+}
+
+pub PrefixIndexes is store.Indexes<Text, Reservation> {
+  fn add_keys(edit self, prefix: Text, reservation: Reservation) {
+    add_each(edit @spelling, spellings(prefix))
+    add_each(edit @stem, stems(prefix))
+    @owner.add(reservation.owner)
+  }
+}
+
+pub type Kind = single | prefix
+
+pub data NameRequest { kind: Kind, name: Text, requester: Text, made_at: Moment, outcome: Outcome }
 
 pub data RequestIndexes { requester: store.Index<Text> }
 
@@ -38,6 +57,7 @@ pub RequestIndexes is store.Indexes<Text, NameRequest> {
 
 pub type State {
   pub names: store.Table<Text, Holding, store.InMemory, NameIndexes> = store.Table(),
+  pub prefixes: store.Table<Text, Reservation, store.InMemory, PrefixIndexes> = store.Table(),
   pub requests: store.Table<Text, NameRequest, store.InMemory, RequestIndexes> = store.Table(),
   pub organizations: store.Table<Text, Text> = store.Table(),  // by publisher
 }
@@ -82,6 +102,32 @@ pub fn State.look_alikes(self, name: Str) -> Map<Text, Holding> {
   found
 }
 
+// The reserved prefixes that `name` is under.
+pub fn State.prefixes_over(self, name: Str) -> Map<Text, Reservation> {
+  var found = Map<Text, Reservation>()
+  for key in stems(name) {
+    for row in @prefixes.all_with_key(it => it.spelling, key) { found[row.key()] = row.value() }
+  }
+
+  found
+}
+
+// The reserved prefixes that `prefix` is under, or that are under it.
+pub fn State.overlapping_prefixes(self, prefix: Str) -> Map<Text, Reservation> {
+  var found = @prefixes_over(prefix)
+  for key in spellings(prefix) {
+    for row in @prefixes.all_with_key(it => it.stem, key) { found[row.key()] = row.value() }
+  }
+
+  found
+}
+
+// Whether another publisher's prefix overlaps one of this one's.
+pub fn State.shares_a_prefix(self, publisher: Str) -> Bool {
+  own = @prefixes.all_with_key(it => it.owner, publisher).keys()
+  own.any(prefix => @overlapping_prefixes(prefix).any((_, other) => other.owner != publisher))
+}
+
 // Whether another publisher holds a look-alike of one of this one's names.
 pub fn State.shares_a_spelling(self, publisher: Str) -> Bool {
   // Their names may have spellings in common, and each is only looked up once.
@@ -101,7 +147,7 @@ pub State is saved_state.Stored {
   keeps_members = true
 
   fn rules(before: State, after: State, edit tx: Tx) {
-    State { names, requests, organizations } = after
+    State { names, prefixes, requests, organizations } = after
 
     stays =
       names.all_changes(before.names, (_, was, now) => was is none or was?.owner == now?.owner)
@@ -121,6 +167,19 @@ pub State is saved_state.Stored {
       (publisher, was, _) => was is none or not after.shares_a_spelling(publisher),
     )
     tx.guard_rule("holders of look-alikes stay related", leaves_cleanly)
+
+    respects_prefixes = names.all_changes(before.names, (name, was, now) => {
+      holding = now else return true
+      was?.owner == holding.owner
+        or after.prefixes_over(name)
+          .all((_, reservation) => after.are_related(reservation.owner, holding.owner))
+    })
+
+    tx.guard_rule("no stranger receives a name under a prefix", respects_prefixes)
+
+    leaves_names_alone = prefixes.all_changes(before.prefixes, (_, _, _) => false)
+      or names.all_changes(before.names, (_, _, _) => false)
+    tx.guard_rule("a reservation leaves names alone", leaves_names_alone)
 
     by_policy_team =
       tx.role >= policy_role or organizations.all_changes(before.organizations, (_, _, _) => false)

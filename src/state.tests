@@ -42,7 +42,14 @@ test "strangers don't hold look-alikes" {
 }
 
 test "a publisher makes at most 20,000 requests" {
-  request = NameRequest { name: "a", requester: "ann", made_at: start, outcome: :granted }
+  request = NameRequest {
+    kind: :single,
+    name: "a",
+    requester: "ann",
+    made_at: start,
+    outcome: :granted,
+  }
+
   var before = State {}
   for i in 1..20_000 { before.requests.insert("{i}", request) }
   expect broken_rule(before, "ann", state => state.requests.insert("last", request)) == ""
@@ -66,4 +73,25 @@ test "holders of look-alikes stay related" {
 test "only the policy team gives the facts that requests are judged by" {
   rule = "only the policy team gives the facts that requests are judged by"
   expect broken_rule(State {}, "bo", state => state.organizations.put("bo", "acme")) == rule
+}
+
+fn State.reserve(edit self, prefix: Str, owner: Str) {
+  @prefixes.put(prefix, Reservation { owner, since: start })
+}
+
+test "no stranger receives a name under a prefix" {
+  var before = State {}
+  before.reserve("acme", "ann")
+  expect broken_rule(before, "ann", state => state.give("acme-x", "ann")) == ""
+  expect broken_rule(before, "bo", state => state.give("acme-x", "bo"))
+    == "no stranger receives a name under a prefix"
+}
+
+test "a reservation leaves names alone" {
+  broken = broken_rule(ann_holds("acme-x"), "bo", state => {
+    state.reserve("acme", "bo")
+    _ = state.names.update("acme-x", holding => { holding.since += 1s })
+  })
+
+  expect broken == "a reservation leaves names alone"
 }

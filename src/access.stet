@@ -1,7 +1,7 @@
 // Who may do what. Names and who holds them are public, and requests aren't.
 import error
 import server/saved_state { Tx }
-import ./state { NameRequest, State, policy_role }
+import ./state { Holding, NameRequest, State, policy_role }
 
 // Someone else's request gets 404, as if it didn't exist.
 pub fn visible_request(state: State, user: Str, role: Int, id: Str) -> NameRequest {
@@ -12,4 +12,22 @@ pub fn visible_request(state: State, user: Str, role: Int, id: Str) -> NameReque
 
 pub fn check_self_or_policy_team(tx: Tx, publisher: Str) {
   if tx.user_id != publisher and tx.role < policy_role { fail error.forbidden(code: "not_yours") }
+}
+
+pub fn own_name(state: State, user: Str, name: Str) -> Holding {
+  holding = error.found(state.names.get(name))
+  if holding.owner != user { fail error.forbidden(code: "not_yours") }
+  holding
+}
+
+// The id that the library gives a caller who signs in with this key.
+pub fn key_caller(key_id: Str) -> Text { "key:{key_id}" }
+
+pub fn name_for_key(state: State, caller: Str, name: Str) -> Holding {
+  holding = error.found(state.names.get(name))
+  if not holding.keys.has(caller) {
+    fail error.forbidden("This key can't publish under that name.", code: "out_of_scope")
+  }
+
+  holding
 }

@@ -13,6 +13,8 @@ import ./accounts
 import ./names
 import ./prefixes
 import ./publishers
+import ./publishing_keys
+import ./releases
 import ./requests
 import ./state { database, policy_role }
 
@@ -21,6 +23,8 @@ fn add_routes(edit router: http.Router<Text>) {
   names.add_routes(edit router)
   prefixes.add_routes(edit router)
   publishers.add_routes(edit router)
+  publishing_keys.add_routes(edit router)
+  releases.add_routes(edit router)
   requests.add_routes(edit router)
   router.health("/healthz", () => true)
 }

@@ -2,7 +2,7 @@
 import tasks
 import server/access_test { Customer }
 import server/request_search
-import server/scenarios { anonymous, power_loss, start }
+import server/scenarios { anonymous, power_loss, start, wait }
 import ./scenes { log_in, owner_of, sign_up, verdict }
 
 with scenarios
@@ -146,11 +146,50 @@ test "a reservation is ended by its holder or the policy team, and its names sta
   })
 }
 
+test "a key publishes under its own names, until it's revoked, and does nothing else" {
+  with_server(() => {
+    (ann, bo) = (sign_up("ann"), sign_up("bo"))
+    for name in ["left-pad", "chalk"] { ann.obtain(name) }
+    expect bo.ask_for_key(["left-pad"]).status() == 403
+    expect bo.client.get("/keys").int_at("items.size") == 0
+
+    key = ann.new_key(["left-pad", "left-pad"])
+    expect ann.client.get("/keys").json_at("items.0.names") == `["left-pad"]`
+    expect key.publish("left-pad", "1.0.0") == 201
+    expect key.publish("chalk", "1.0.0") == 403
+    expect key.client.post("/requests", `{"name":"more"}`).status() == 401
+    expect ann.client.post("/names/chalk/releases", `{"version":"1.0.0"}`).status() == 401
+
+    expect bo.client.delete("/keys/{key.id}").status() == 404
+    expect ann.client.delete("/keys/{key.id}").status() == 204
+    expect key.publish("left-pad", "1.0.1") == 401
+  })
+}
+
+test "a version is published once, however it's written" {
+  with_server(() => {
+    ann = sign_up("ann")
+    ann.obtain("left-pad")
+    key = ann.new_key(["left-pad"])
+    statuses = simulate(only: [], () => tasks.map_index(2, _ => key.publish("left-pad", "9.0.0")))
+    expect statuses.sorted() == [201, 409]
+    expect key.publish("left-pad", "9.0.0+again") == 409
+    expect key.publish("left-pad", "09.0.0") == 400
+
+    wait(1s)
+    expect key.publish("left-pad", "10.0.0") == 201
+    listed = anonymous().get("/names/left-pad/releases")
+    expect listed.int_at("items.size") == 2 and listed.text_at("items.0.version") == "10.0.0"
+  })
+}
+
 fn set_up_publisher(name: Str) -> Customer {
   publisher = sign_up(name)
   publisher.obtain("{name}-tools")
   _ = publisher.reserve(name)
-  Customer { people: [publisher.client], staff: [log_in("policy").client] }
+  key = publisher.new_key(["{name}-tools"])
+  _ = key.publish("{name}-tools", "1.0.0")
+  Customer { people: [publisher.client, key.client], staff: [log_in("policy").client] }
 }
 
 // This sends thousands of generated requests, and fails if one breaks a rule in state.stet, causes

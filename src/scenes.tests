@@ -2,11 +2,11 @@
 import json
 import server/scenarios { Reply, TestClient, anonymous, as_user }
 
-pub data Person { id: Text, client: TestClient }
+pub data Person { name: Text, id: Text, client: TestClient }
 
 fn enter(path: Str, name: Str) -> Person {
   reply = anonymous().post(path, "name={name}&password={name}+password", :form)
-  Person { id: reply.text_at("id"), client: as_user(name).with_login(reply) }
+  Person { name, id: reply.text_at("id"), client: as_user(name).with_login(reply) }
 }
 
 pub fn sign_up(name: Str) -> Person { enter("/join", name) }
@@ -39,4 +39,24 @@ pub fn owner_of(name: Str) -> Text { anonymous().get("/names/{name}").text_at("o
 pub fn Person.place(self, publisher: Person, organization: Str) -> Int {
   body = json.object().put("name", organization).finish()
   @client.put("/publishers/{publisher.id}/organization", body).status()
+}
+
+pub fn Person.ask_for_key(self, names: List<Text>) -> Reply {
+  body = json.object().put("label", @name).put("names", names).put("password", "{@name} password")
+  @client.post("/keys", body.finish())
+}
+
+pub data PublishingKey { id: Text, client: TestClient }
+
+pub fn Person.new_key(self, names: List<Text>) -> PublishingKey {
+  reply = @ask_for_key(names)
+  PublishingKey {
+    id: reply.text_at("id"),
+    client: as_user("{@name}'s key").with_login(reply, "key"),
+  }
+}
+
+// Returns the status.
+pub fn PublishingKey.publish(self, name: Str, version: Str) -> Int {
+  @client.post("/names/{name}/releases", json.object().put("version", version).finish()).status()
 }

@@ -3,15 +3,26 @@ import server/saved_state { Tx }
 import server/store
 import ./outcome { Outcome }
 import ./spelling { overlap, spellings, stems }
+import ./version { number_of }
 
 // A publisher's right to publish under a name.
-pub data Holding { owner: Text, since: Moment }
+pub data Holding {
+  owner: Text,
+  since: Moment,
+  last_release: Moment? = none,  // by this owner
+  keys: List<Text> = [],  // the publishing keys that may use the name, by their ids as callers
+}
 
-pub data NameIndexes { spelling: store.Index<Text>, owner: store.Index<Text> }
+pub data NameIndexes {
+  spelling: store.Index<Text>,
+  key: store.Index<Text>,
+  owner: store.Index<Text>,
+}
 
 pub NameIndexes is store.Indexes<Text, Holding> {
   fn add_keys(edit self, name: Text, holding: Holding) {
     add_each(edit @spelling, spellings(name))
+    add_each(edit @key, holding.keys)
     @owner.add(holding.owner)
   }
 }
@@ -45,6 +56,20 @@ pub PrefixIndexes is store.Indexes<Text, Reservation> {
   }
 }
 
+pub data Release { version: Text, publisher: Text, published_at: Moment }
+
+// A name and a version's number. The owner isn't part of it, so a number stays used for good.
+pub type ReleaseKey = (Text, Text)
+
+pub data ReleaseIndexes { time: store.Index<(Text, Moment)>, publisher: store.Index<Text> }
+
+pub ReleaseIndexes is store.Indexes<ReleaseKey, Release> {
+  fn add_keys(edit self, key: ReleaseKey, release: Release) {
+    @time.add((key.0, release.published_at))
+    @publisher.add(release.publisher)
+  }
+}
+
 pub type Kind = single | prefix
 
 pub data NameRequest { kind: Kind, name: Text, requester: Text, made_at: Moment, outcome: Outcome }
@@ -58,6 +83,7 @@ pub RequestIndexes is store.Indexes<Text, NameRequest> {
 pub type State {
   pub names: store.Table<Text, Holding, store.InMemory, NameIndexes> = store.Table(),
   pub prefixes: store.Table<Text, Reservation, store.InMemory, PrefixIndexes> = store.Table(),
+  pub releases: store.Table<ReleaseKey, Release, store.InMemory, ReleaseIndexes> = store.Table(),
   pub requests: store.Table<Text, NameRequest, store.InMemory, RequestIndexes> = store.Table(),
   pub organizations: store.Table<Text, Text> = store.Table(),  // by publisher
 }
@@ -147,7 +173,7 @@ pub State is saved_state.Stored {
   keeps_members = true
 
   fn rules(before: State, after: State, edit tx: Tx) {
-    State { names, prefixes, requests, organizations } = after
+    State { names, prefixes, releases, requests, organizations } = after
 
     stays =
       names.all_changes(before.names, (_, was, now) => was is none or was?.owner == now?.owner)
@@ -180,6 +206,43 @@ pub State is saved_state.Stored {
     leaves_names_alone = prefixes.all_changes(before.prefixes, (_, _, _) => false)
       or names.all_changes(before.names, (_, _, _) => false)
     tx.guard_rule("a reservation leaves names alone", leaves_names_alone)
+
+    tx.guard_rule(
+      "a release is never changed or removed",
+      releases.all_old_rows(before.releases, _ => false),
+    )
+
+    by_owners_key = releases.all_changes(before.releases, ((name, number), _, now) => {
+      release = now else return true
+      holding = before.names.get(name) else return false
+      holding.keys.has(tx.user_id)
+        and release.publisher == holding.owner
+        and number == number_of(release.version)
+    })
+
+    tx.guard_rule("a release is filed under its number, by one of its name's keys", by_owners_key)
+
+    keys_from_owner = names.all_changes(before.names, (_, was, now) => {
+      holding = now else return true
+      holding.owner == tx.user_id
+        or holding.keys.is_empty()
+        or (was is some(earlier)
+          and earlier.owner == holding.owner
+          and earlier.keys == holding.keys)
+    })
+
+    tx.guard_rule("a name's keys come from its present owner", keys_from_owner)
+
+    few_releases = releases.all_new_values(
+      before.releases,
+      release => release.publisher,
+      publisher => releases.count_by(it => it.publisher, publisher) <= 100_000,
+    )
+    tx.guard_rule(
+      "a publisher makes at most 100,000 releases",
+      few_releases,
+      message: "You have made too many releases.",
+    )
 
     by_policy_team =
       tx.role >= policy_role or organizations.all_changes(before.organizations, (_, _, _) => false)

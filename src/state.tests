@@ -95,3 +95,50 @@ test "a reservation leaves names alone" {
 
   expect broken == "a reservation leaves names alone"
 }
+
+const anns_release = Release { version: "1.0.0", publisher: "ann", published_at: start }
+
+fn ann_has_a_key() -> State {
+  var state = State {}
+  state.names.put("pad", Holding { owner: "ann", since: start, keys: ["key:1"] })
+  state
+}
+
+test "a release is never changed or removed" {
+  rule = "a release is never changed or removed"
+  var before = ann_has_a_key()
+  before.releases.put(("pad", "1.0.0"), anns_release)
+  later = Release { ..anns_release, published_at: start + 1s }
+  expect broken_rule(before, "key:1", state => state.releases.put(("pad", "1.0.0"), later)) == rule
+  expect broken_rule(before, "team", state => state.releases.remove(("pad", "1.0.0"))) == rule
+}
+
+test "a release is filed under its number, by one of its name's keys" {
+  rule = "a release is filed under its number, by one of its name's keys"
+  before = ann_has_a_key()
+  expect broken_rule(before, "key:1", state => state.releases.put(("pad", "1.0.0"), anns_release))
+    == ""
+  expect broken_rule(before, "key:2", state => state.releases.put(("pad", "1.0.0"), anns_release))
+    == rule
+  expect broken_rule(before, "key:1", state => state.releases.put(("pad", "2.0.0"), anns_release))
+    == rule
+}
+
+test "a name's keys come from its present owner" {
+  var before = ann_holds("pad")
+  with_key = Holding { owner: "ann", since: start, keys: ["key:2"] }
+  expect broken_rule(before, "ann", state => state.names.put("pad", with_key)) == ""
+  expect broken_rule(before, "bo", state => state.names.put("pad", with_key))
+    == "a name's keys come from its present owner"
+}
+
+test "a publisher makes at most 100,000 releases" {
+  var before = ann_has_a_key()
+  for i in 1..100_000 { before.releases.put(("pad", "0.0.{i}"), anns_release) }
+  expect broken_rule(before, "key:1", state => state.releases.put(("pad", "1.0.0"), anns_release))
+    == ""
+
+  before.releases.put(("pad", "0.1.0"), anns_release)
+  expect broken_rule(before, "key:1", state => state.releases.put(("pad", "1.0.0"), anns_release))
+    == "You have made too many releases."
+}

@@ -1,0 +1,77 @@
+// The routes for publishing keys. The library keeps each key, as one of a "team" that is just its
+// publisher, which gives it a caller's id of its own. The names that it may publish under are in
+// their `Holding`s, so a name that changes hands leaves its keys behind.
+import json { Json }
+import server/account
+import server/api_keys
+import server/http { Created, Reply, Response, SignedIn }
+import server/members
+import server/verbs { Verbs }
+import ./access
+import ./paging { Page }
+import ./spelling { Name }
+import ./state { State, database }
+
+pub fn add_routes(edit router: http.Router<Text>) {
+  router.with(members.slow, group => group.write("POST /keys", create))
+  router.read("GET /keys", list)
+  router.write("DELETE /keys/:id", revoke)
+}
+
+data KeyView is Json { id: Text, label: Text, created_at: Moment, names: List<Text> }
+
+fn names_of(state: State, key_id: Str) -> List<Text> {
+  state.names.all_with_key(it => it.key, access.key_caller(key_id)).keys()
+}
+
+fn view(state: State, key: api_keys.Key) -> KeyView {
+  KeyView {
+    id: key.id,
+    label: key.label,
+    created_at: key.created_at,
+    names: names_of(state, key.id),
+  }
+}
+
+type Scope = List<Name> where 1 <= it.size <= 200
+data NewKey is Json { label: Text, names: Scope, password: account.Password }
+
+// This needs the password, so that a stolen session can't publish.
+fn create(caller: SignedIn<Text>, call: http.Request, new: NewKey) -> Response {
+  api_keys.create(
+    call,
+    caller,
+    new.password,
+    new.label,
+    database,
+    password_grace: 0s,
+    rights: :team(caller.id),
+    respond: (state, tx, key) => {
+      for name in new.names {
+        var holding = access.own_name(state, tx.user_id, name)
+        holding.keys.push_unique(access.key_caller(key.id))
+        state.names.put(name, holding)
+      }
+
+      Created(view(state, key)).respond()
+    },
+  )
+}
+
+fn list(caller: SignedIn<Text>, call: http.Request) -> Page<KeyView> {
+  keys = api_keys.list(database.members(), :team(caller.id))
+  database.read(call, state => Page { items: keys.map(key => view(state, key)), next: none })
+}
+
+fn revoke(caller: SignedIn<Text>, call: http.Request, id: Str) -> Response {
+  database.write(call, caller, (state, tx) => {
+    tx.allow_when_full()
+    api_keys.revoke(edit tx, :team(caller.id), id)
+    revoked = access.key_caller(id)
+    for name in names_of(state, id) {
+      _ = state.names.update(name, holding => holding.keys.retain(key => key != revoked))
+    }
+
+    http.empty(204)
+  })
+}

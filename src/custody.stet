@@ -4,7 +4,11 @@ import ./outcome { Outcome, refusal }
 import ./state { Holding, Reservation, State }
 
 pub fn ask_for_name(edit state: State, requester: Str, name: Str, now: Moment) -> Outcome {
-  reasons = judge.against_grant(state, requester, name)
+  var reasons = judge.against_grant(state, requester, name)
+  if state.names.get(name) is some(holding) and holding.owner != requester {
+    reasons += judge.against_dormancy(state, name, holding, now)
+  }
+
   if not reasons.is_empty() { return refusal(reasons) }
 
   state.names.insert(name, Holding { owner: requester, since: now })

@@ -1,6 +1,7 @@
 // Finds what stands in a request's way. Nothing here changes the State.
+import ./dormancy { signs_of_life }
 import ./outcome { Reason }
-import ./state { State }
+import ./state { Holding, State }
 
 const max_names = 2_000
 const max_prefixes = 20
@@ -37,6 +38,12 @@ pub fn against_reservation(state: State, requester: Str, prefix: Str) -> List<Re
   }
 
   reasons
+}
+
+// Returns why a name isn't dormant.
+pub fn against_dormancy(state: State, name: Str, holding: Holding, now: Moment) -> List<Reason> {
+  signs = signs_of_life(state.activity(name, holding, now), state.policy, now)
+  signs.map(ground => Reason { ground, name })
 }
 
 fn held(owner: Str, requester: Str, name: Str) -> Reason {

@@ -11,6 +11,7 @@ import server/members
 import server/saved_state
 import ./accounts
 import ./names
+import ./policy
 import ./prefixes
 import ./publishers
 import ./publishing_keys
@@ -21,6 +22,7 @@ import ./state { database, policy_role }
 fn add_routes(edit router: http.Router<Text>) {
   accounts.add_routes(edit router)
   names.add_routes(edit router)
+  policy.add_routes(edit router)
   prefixes.add_routes(edit router)
   publishers.add_routes(edit router)
   publishing_keys.add_routes(edit router)

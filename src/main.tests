@@ -2,8 +2,8 @@
 import tasks
 import server/access_test { Customer }
 import server/request_search
-import server/scenarios { anonymous, power_loss, start, wait }
-import ./scenes { log_in, owner_of, sign_up, verdict }
+import server/scenarios { anonymous, move_clock, power_loss, start, wait }
+import ./scenes { Person, log_in, owner_of, sign_up, verdict }
 
 with scenarios
 
@@ -20,7 +20,7 @@ test "a name goes to the first who asks, and outlasts a power failure" {
     power_loss()
     start([])
     expect verdict(ann.ask("left-pad")) == "refused, already_yours left-pad"
-    expect verdict(bo.ask("left-pad")) == "refused, taken left-pad"
+    expect verdict(bo.ask("left-pad")) == "refused, taken left-pad, recently_acquired left-pad"
     expect owner_of("left-pad") == ann.id
   })
 }
@@ -74,7 +74,7 @@ test "related publishers may hold look-alikes, and then can't be parted" {
 
     expect team.place(bo, "acme") == 204
     bo.obtain("leftpad")
-    expect verdict(bo.ask("left-pad")) == "refused, taken left-pad"
+    expect verdict(bo.ask("left-pad")) == "refused, taken left-pad, recently_acquired left-pad"
 
     expect team.place(bo, "acme") == 204 and team.place(bo, "other") == 409
     expect team.client.delete("/publishers/{ann.id}/organization").status() == 409
@@ -180,6 +180,58 @@ test "a version is published once, however it's written" {
     expect key.publish("left-pad", "10.0.0") == 201
     listed = anonymous().get("/names/left-pad/releases")
     expect listed.int_at("items.size") == 2 and listed.text_at("items.0.version") == "10.0.0"
+  })
+}
+
+// Shortens the periods, so that a scene ends before its sessions expire. Returns the policy team.
+fn set_short_periods() -> Person {
+  team = log_in("policy")
+  expect team.client.patch("/policy", `{"quiet_seconds":172800,"notice_seconds":86400}`).status()
+    == 200
+  team
+}
+
+const quiet_period = 48h
+
+test "only the policy team changes the thresholds, within their ranges" {
+  with_server(() => {
+    team = set_short_periods()
+    expect sign_up("bo").client.patch("/policy", `{"notice_seconds":1}`).status() == 403
+    expect team.client.patch("/policy", `{"notice_seconds":0}`).status() == 400
+    expect anonymous().get("/policy").body
+      == `{"quiet_seconds":172800,"notice_seconds":86400,"max_downloads":1000}`
+  })
+}
+
+test "downloads are added up over 90 days, and a day's count can be corrected" {
+  with_server(() => {
+    (team, ann) = (log_in("policy"), sign_up("ann"))
+    ann.obtain("pad")
+    expect ann.report("pad", 5_000) == 403
+    expect team.report("pad", 1, days_ago: 90) == 400 and team.report("pad", 1, days_ago: -1) == 400
+    expect team.report("pad", -1) == 400
+    expect team.report("pad", 100, days_ago: 89) == 204 and team.report("pads", 1) == 204
+    expect team.report("pad", 50) == 204 and team.report("pad", 20) == 204
+    expect anonymous().get("/names/pad").int_at("recent_downloads") == 120
+
+    move_clock(24h)
+    expect anonymous().get("/names/pad").int_at("recent_downloads") == 20
+    expect team.report("pad", 3) == 204
+    expect scenarios.stored_rows("downloads").size == 3  // The oldest has gone.
+  })
+}
+
+test "a request for a name in use is refused with each sign of life" {
+  with_server(() => {
+    (team, ann, bo) = (set_short_periods(), sign_up("ann"), sign_up("bo"))
+    ann.obtain("pad")
+    move_clock(quiet_period)
+    expect ann.new_key(["pad"]).publish("pad", "1.0.0") == 201
+    expect verdict(bo.ask("pad")) == "refused, taken pad, recent_release pad, downloads_unknown pad"
+
+    move_clock(quiet_period)
+    expect team.report("pad", 1_001) == 204
+    expect verdict(bo.ask("pad")) == "refused, taken pad, still_downloaded pad"
   })
 }
 

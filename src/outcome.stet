@@ -1,12 +1,17 @@
 // How a request can turn out, and why it may be refused.
 
-pub table Ground | message: Str {
-  taken          | "Someone else holds this."
-  look_alike     | "An unrelated publisher holds this name, which folds to the same spelling."
-  reserved       | "It's under this prefix, which an unrelated publisher has reserved."
-  overlaps       | "It overlaps this prefix, which an unrelated publisher has reserved."
-  already_yours  | "You already hold this."
-  over_quota     | "You have as many of these as one publisher may."
+pub table Ground    | message: Str {
+  taken             | "Someone else holds this."
+  look_alike        | "An unrelated publisher holds this name, which folds to the same spelling."
+  reserved          | "It's under this prefix, which an unrelated publisher has reserved."
+  overlaps          | "It overlaps this prefix, which an unrelated publisher has reserved."
+  recently_acquired | "Its owner hasn't had this name for a whole quiet period."
+  recent_release    | "This name has had a release within the quiet period."
+  recent_reply      | "The owner has replied about this name within the quiet period."
+  still_downloaded  | "This name is downloaded too often to count as abandoned."
+  downloads_unknown | "This name has releases, and the policy team has no recent count of downloads."
+  already_yours     | "You already hold this."
+  over_quota        | "You have as many of these as one publisher may."
 }
 
 // `name` is the name or the prefix that's in the way.

@@ -1,5 +1,6 @@
 // Helpers for the tests that run the real server on a simulated network, disk and clock.
 import json
+import time
 import server/scenarios { Reply, TestClient, anonymous, as_user }
 
 pub data Person { name: Text, id: Text, client: TestClient }
@@ -59,4 +60,11 @@ pub fn Person.new_key(self, names: List<Text>) -> PublishingKey {
 // Returns the status.
 pub fn PublishingKey.publish(self, name: Str, version: Str) -> Int {
   @client.post("/names/{name}/releases", json.object().put("version", version).finish()).status()
+}
+
+// Reports a name's downloads for a day that's `days_ago`, and returns the status.
+pub fn Person.report(self, name: Str, count: Int, days_ago: Int = 0) -> Int {
+  date = time.date(Clock.now() - 24h * days_ago)
+  entry = json.object().put("name", name).put("count", count).finish()
+  @client.put("/downloads/{date}", `{"counts":[` + entry + "]}").status()
 }

@@ -1,6 +1,8 @@
 // The stored data, and the rules that every change to it has to pass.
+import time
 import server/saved_state { Tx }
 import server/store
+import ./dormancy { Activity, DownloadCount, Policy, download_days }
 import ./outcome { Outcome }
 import ./spelling { overlap, spellings, stems }
 import ./version { number_of }
@@ -10,6 +12,7 @@ pub data Holding {
   owner: Text,
   since: Moment,
   last_release: Moment? = none,  // by this owner
+  last_reply: Moment? = none,
   keys: List<Text> = [],  // the publishing keys that may use the name, by their ids as callers
 }
 
@@ -85,7 +88,9 @@ pub type State {
   pub prefixes: store.Table<Text, Reservation, store.InMemory, PrefixIndexes> = store.Table(),
   pub releases: store.Table<ReleaseKey, Release, store.InMemory, ReleaseIndexes> = store.Table(),
   pub requests: store.Table<Text, NameRequest, store.InMemory, RequestIndexes> = store.Table(),
-  pub organizations: store.Table<Text, Text> = store.Table(),  // by publisher
+  pub organizations: store.Table<Text, Text> = store.Table(),              // by publisher
+  pub downloads: store.Table<(Text, Int), DownloadCount> = store.Table(),  // by name and day number
+  pub policy: Policy = Policy {},
 }
 
 pub State is store.Tables
@@ -169,11 +174,29 @@ pub fn State.shares_a_spelling(self, publisher: Str) -> Bool {
   false
 }
 
+pub fn first_counted_day(now: Moment) -> Int { time.date(now).day_number() - download_days + 1 }
+
+// Returns none if there's something to download, and no recent report about it.
+pub fn State.recent_downloads(self, name: Str, now: Moment) -> Int? {
+  counts = @downloads.all().under(name).from((name, first_counted_day(now))).values()
+  if counts.is_empty() and @releases.count_under(name) > 0 { return none }
+  counts.sum()
+}
+
+pub fn State.activity(self, name: Str, holding: Holding, now: Moment) -> Activity {
+  Activity {
+    acquired: holding.since,
+    last_release: holding.last_release,
+    last_reply: holding.last_reply,
+    downloads: @recent_downloads(name, now),
+  }
+}
+
 pub State is saved_state.Stored {
   keeps_members = true
 
   fn rules(before: State, after: State, edit tx: Tx) {
-    State { names, prefixes, releases, requests, organizations } = after
+    State { names, prefixes, releases, requests, organizations, downloads, policy } = after
 
     stays =
       names.all_changes(before.names, (_, was, now) => was is none or was?.owner == now?.owner)
@@ -244,8 +267,10 @@ pub State is saved_state.Stored {
       message: "You have made too many releases.",
     )
 
-    by_policy_team =
-      tx.role >= policy_role or organizations.all_changes(before.organizations, (_, _, _) => false)
+    by_policy_team = tx.role >= policy_role
+      or (organizations.all_changes(before.organizations, (_, _, _) => false)
+        and downloads.all_changes(before.downloads, (_, _, _) => false)
+        and policy == before.policy)
     tx.guard_rule(
       "only the policy team gives the facts that requests are judged by",
       by_policy_team,

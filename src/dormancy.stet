@@ -1,0 +1,57 @@
+// Whether a name shows signs of life.
+import json { Json }
+import ./outcome { Ground }
+
+const seconds_a_day = 86_400
+
+pub type Seconds = Int where 1 <= it <= 3_650 * seconds_a_day
+pub type DownloadCount = Int where 0 <= it <= 1_000_000_000_000
+
+// The thresholds, which the policy team may change.
+pub data Policy {
+  quiet_seconds: Seconds = 365 * seconds_a_day,
+  notice_seconds: Seconds = 30 * seconds_a_day,
+  max_downloads: DownloadCount = 1_000,
+}
+
+pub Policy is Json
+
+pub fn Policy.quiet_period(self) -> Duration { Duration.from_seconds(@quiet_seconds) }
+
+pub fn Policy.notice_period(self) -> Duration { Duration.from_seconds(@notice_seconds) }
+
+// Downloads are counted over this many days, of which the last is today.
+pub const download_days = 90
+
+pub data Activity {
+  acquired: Moment,
+  last_release: Moment?,
+  last_reply: Moment?,
+  downloads: Int?,  // none if they aren't known
+}
+
+// A name is dormant if this finds nothing. Unknown downloads count as a sign, so that popular
+// packages aren't given away when the reports of downloads stop.
+pub fn signs_of_life(activity: Activity, policy: Policy, now: Moment) -> List<Ground> {
+  spec quiet_since = now - Duration.from_seconds(policy.quiet_seconds)
+  claim result.is_empty()
+    == (activity.acquired <= quiet_since
+      and (activity.last_release else quiet_since) <= quiet_since
+      and (activity.last_reply else quiet_since) <= quiet_since
+      and (activity.downloads is some(known) and known <= policy.max_downloads))
+
+  var signs = List<Ground>()
+  if is_recent(activity.acquired, policy, now) { signs.push(:recently_acquired) }
+  if is_recent(activity.last_release, policy, now) { signs.push(:recent_release) }
+  if is_recent(activity.last_reply, policy, now) { signs.push(:recent_reply) }
+  match activity.downloads {
+    some(count) => if count > policy.max_downloads { signs.push(:still_downloaded) }
+    none => signs.push(:downloads_unknown)
+  }
+
+  signs
+}
+
+fn is_recent(event: Moment?, policy: Policy, now: Moment) -> Bool {
+  event is some(at) and now - at < policy.quiet_period()
+}

@@ -6,7 +6,8 @@ import ./state { Holding, NameRequest, State, policy_role }
 // Someone else's request gets 404, as if it didn't exist.
 pub fn visible_request(state: State, user: Str, role: Int, id: Str) -> NameRequest {
   request = error.found(state.requests.get(id))
-  if request.requester != user and role < policy_role { fail error.not_found() }
+  is_party = request.requester == user or request.transfer?.from == user
+  if not is_party and role < policy_role { fail error.not_found() }
   request
 }
 

@@ -1,21 +1,37 @@
 // The changes that give names to publishers. Each is one step on a plain State.
 import ./judge
-import ./outcome { Outcome, refusal }
-import ./state { Holding, Reservation, State }
+import ./outcome { Outcome, Reason, refusal }
+import ./state { Holding, NameRequest, Reservation, State }
+import ./transfer
 
-pub fn ask_for_name(edit state: State, requester: Str, name: Str, now: Moment) -> Outcome {
-  var reasons = judge.against_grant(state, requester, name)
-  if state.names.get(name) is some(holding) and holding.owner != requester {
-    reasons += judge.against_dormancy(state, name, holding, now)
+// Decides a new request, acts on it and files it under `id`.
+pub fn file_request(edit state: State, id: Str, take request: NameRequest) -> NameRequest {
+  NameRequest { kind, name, requester, made_at, .. } = request
+  if kind is :prefix {
+    request.outcome = ask_for_prefix(edit state, requester, name, made_at)
+  } else if state.names.get(name) is some(holding) {
+    if holding.owner == requester {
+      request.outcome = :refused([Reason { ground: :already_yours, name }])
+    } else {
+      transfer.open(edit state, id, edit request, holding.owner, made_at)
+    }
+  } else {
+    request.outcome = ask_for_free_name(edit state, requester, name, made_at)
   }
 
+  state.requests.insert(id, request)
+  request
+}
+
+fn ask_for_free_name(edit state: State, requester: Str, name: Str, now: Moment) -> Outcome {
+  reasons = judge.against_grant(state, requester, name)
   if not reasons.is_empty() { return refusal(reasons) }
 
   state.names.insert(name, Holding { owner: requester, since: now })
   :granted
 }
 
-pub fn ask_for_prefix(edit state: State, requester: Str, prefix: Str, now: Moment) -> Outcome {
+fn ask_for_prefix(edit state: State, requester: Str, prefix: Str, now: Moment) -> Outcome {
   reasons = judge.against_reservation(state, requester, prefix)
   if not reasons.is_empty() { return refusal(reasons) }
 

@@ -1,17 +1,20 @@
 // Finds what stands in a request's way. Nothing here changes the State.
 import ./dormancy { signs_of_life }
-import ./outcome { Reason }
-import ./state { Holding, State }
+import ./outcome { Ground, Reason }
+import ./state { Holding, NameRequest, Notice, State }
 
 const max_names = 2_000
 const max_prefixes = 20
+const max_pending_transfers = 20
 
-// Returns why `requester` can't have `name`, or nothing if they can.
+// Returns why `requester` can't have a name that nobody holds, or nothing if they can.
 pub fn against_grant(state: State, requester: Str, name: Str) -> List<Reason> {
-  if state.names.get(name) is some(holding) { return [held(holding.owner, requester, name)] }
+  strangers_look_alikes(state, requester, name) + against_receiving(state, requester, name)
+}
 
-  var reasons =
-    strangers_look_alikes(state, requester, name) + strangers_prefixes(state, requester, name)
+// What applies to a grant and a transfer alike.
+fn against_receiving(state: State, requester: Str, name: Str) -> List<Reason> {
+  var reasons = strangers_prefixes(state, requester, name)
   if state.names.count_by(it => it.owner, requester) >= max_names {
     reasons.push(Reason { ground: :over_quota, name })
   }
@@ -23,7 +26,8 @@ pub fn against_grant(state: State, requester: Str, name: Str) -> List<Reason> {
 // looks like the prefix itself is one, or anybody could reserve the family of a well-known package.
 pub fn against_reservation(state: State, requester: Str, prefix: Str) -> List<Reason> {
   if state.prefixes.get(prefix) is some(reservation) {
-    return [held(reservation.owner, requester, prefix)]
+    ground: Ground = if reservation.owner == requester { :already_yours } else { :taken }
+    return [Reason { ground, name: prefix }]
   }
 
   var reasons = strangers_look_alikes(state, requester, prefix)
@@ -40,14 +44,61 @@ pub fn against_reservation(state: State, requester: Str, prefix: Str) -> List<Re
   reasons
 }
 
-// Returns why a name isn't dormant.
-pub fn against_dormancy(state: State, name: Str, holding: Holding, now: Moment) -> List<Reason> {
-  signs = signs_of_life(state.activity(name, holding, now), state.policy, now)
-  signs.map(ground => Reason { ground, name })
+// The names that their owners would have to lose, for `requester` to hold `name`.
+pub fn names_at_stake(state: State, requester: Str, name: Str) -> Map<Text, Holding> {
+  var found = state.look_alikes(name)
+  found.retain((other, holding) => other == name or not state.are_related(holding.owner, requester))
+  found
 }
 
-fn held(owner: Str, requester: Str, name: Str) -> Reason {
-  Reason { ground: if owner == requester { :already_yours } else { :taken }, name }
+pub fn against_notice(
+  state: State,
+  request: NameRequest,
+  owner: Str,
+  at_stake: Map<Text, Holding>,
+  now: Moment,
+) -> List<Reason> {
+  var reasons = against_transfer(state, request, owner, at_stake, none, now)
+  if state.requests.count_by(it => it.pending_to, request.requester) >= max_pending_transfers {
+    reasons.push(Reason { ground: :too_many_pending, name: request.name })
+  }
+
+  reasons
+}
+
+// `served` is the notice that each name at stake should have, which is none for a new request.
+pub fn against_transfer(
+  state: State,
+  request: NameRequest,
+  owner: Str,
+  at_stake: Map<Text, Holding>,
+  served: Notice?,
+  now: Moment,
+) -> List<Reason> {
+  var reasons = against_receiving(state, request.requester, request.name)
+  for name, holding in at_stake {
+    grounds = against_losing(state, name, holding, owner, served, now)
+    reasons.append(grounds.map(ground => Reason { ground, name }))
+  }
+
+  reasons
+}
+
+fn against_losing(
+  state: State,
+  name: Str,
+  holding: Holding,
+  owner: Str,
+  served: Notice?,
+  now: Moment,
+) -> List<Ground> {
+  // A request only gives notice to one owner, so it can't take a look-alike from another.
+  if holding.owner != owner { return [:look_alike] }
+  if holding.notice != served {
+    return if holding.notice is none { [:look_alike] } else { [:under_notice] }
+  }
+
+  signs_of_life(state.activity(name, holding, now), state.policy, now)
 }
 
 fn strangers_look_alikes(state: State, requester: Str, name: Str) -> List<Reason> {

@@ -2,8 +2,8 @@
 import tasks
 import server/access_test { Customer }
 import server/request_search
-import server/scenarios { anonymous, move_clock, power_loss, start, wait }
-import ./scenes { Person, log_in, owner_of, sign_up, verdict }
+import server/scenarios { anonymous, becomes_true, move_clock, power_loss, start, wait }
+import ./scenes { Person, PublishingKey, log_in, owner_of, sign_up, verdict }
 
 with scenarios
 
@@ -20,7 +20,7 @@ test "a name goes to the first who asks, and outlasts a power failure" {
     power_loss()
     start([])
     expect verdict(ann.ask("left-pad")) == "refused, already_yours left-pad"
-    expect verdict(bo.ask("left-pad")) == "refused, taken left-pad, recently_acquired left-pad"
+    expect verdict(bo.ask("left-pad")) == "refused, recently_acquired left-pad"
     expect owner_of("left-pad") == ann.id
   })
 }
@@ -74,7 +74,7 @@ test "related publishers may hold look-alikes, and then can't be parted" {
 
     expect team.place(bo, "acme") == 204
     bo.obtain("leftpad")
-    expect verdict(bo.ask("left-pad")) == "refused, taken left-pad, recently_acquired left-pad"
+    expect verdict(bo.ask("left-pad")) == "refused, recently_acquired left-pad"
 
     expect team.place(bo, "acme") == 204 and team.place(bo, "other") == 409
     expect team.client.delete("/publishers/{ann.id}/organization").status() == 409
@@ -192,6 +192,7 @@ fn set_short_periods() -> Person {
 }
 
 const quiet_period = 48h
+const notice_period = 24h
 
 test "only the policy team changes the thresholds, within their ranges" {
   with_server(() => {
@@ -227,11 +228,105 @@ test "a request for a name in use is refused with each sign of life" {
     ann.obtain("pad")
     move_clock(quiet_period)
     expect ann.new_key(["pad"]).publish("pad", "1.0.0") == 201
-    expect verdict(bo.ask("pad")) == "refused, taken pad, recent_release pad, downloads_unknown pad"
+    expect verdict(bo.ask("pad")) == "refused, recent_release pad, downloads_unknown pad"
 
     move_clock(quiet_period)
     expect team.report("pad", 1_001) == 204
-    expect verdict(bo.ask("pad")) == "refused, taken pad, still_downloaded pad"
+    expect verdict(bo.ask("pad")) == "refused, still_downloaded pad"
+  })
+}
+
+// Ann has left "left-pad" and a look-alike dormant, and Bo has just asked for it.
+data Dispute { team: Person, ann: Person, bo: Person, anns_key: PublishingKey, path: Text }
+
+fn open_dispute() -> Dispute {
+  (team, ann, bo) = (set_short_periods(), sign_up("ann"), sign_up("bo"))
+  names: List<Text> = ["chalk", "left-pad", "leftpad"]
+  for name in names { ann.obtain(name) }
+  anns_key = ann.new_key(names)
+  expect anns_key.publish("left-pad", "1.0.0") == 201
+  expect team.report("left-pad", 7) == 204
+  move_clock(quiet_period)
+
+  reply = bo.ask("left-pad")
+  expect verdict(reply) == "pending"
+  Dispute { team, ann, bo, anns_key, path: "/requests/{reply.text_at("id")}" }
+}
+
+fn Dispute.outcome(self) -> Text { verdict(@bo.client.get(@path)) }
+
+// Moves the clock, and gives the server's jobs a few seconds to notice.
+fn pass(period: Duration) {
+  move_clock(period)
+  wait(5s)
+}
+
+test "a dormant name moves when its notice ends, without its keys or its versions' numbers" {
+  with_server(() => {
+    dispute = open_dispute()
+    Dispute { ann, bo, anns_key, .. } = dispute
+    expect ann.client.get("/notices").json_at("items.0.transfer.names_at_stake")
+      == `["left-pad","leftpad"]`
+    expect verdict(ann.client.get(dispute.path)) == "pending"
+
+    pass(notice_period - 1m)
+    expect dispute.outcome() == "pending" and owner_of("left-pad") == ann.id
+    pass(1m)
+    expect dispute.outcome() == "transferred" and owner_of("left-pad") == bo.id
+    expect ann.client.get("/notices").int_at("items.size") == 0
+
+    expect anns_key.publish("left-pad", "2.0.0") == 403
+    expect anns_key.publish("chalk", "2.0.0") == 201
+    expect ann.client.get("/keys").json_at("items.0.names") == `["chalk"]`
+    expect verdict(ann.ask("leftpad")) == "refused, look_alike left-pad"
+
+    bos_key = bo.new_key(["left-pad"])
+    expect bos_key.publish("left-pad", "1.0.0") == 409
+    expect bos_key.publish("left-pad", "1.0.1") == 201
+
+    // An old key stays out even if its maker gets the name back.
+    pass(quiet_period)
+    expect verdict(ann.ask("left-pad")) == "pending"
+    pass(notice_period)
+    expect owner_of("left-pad") == ann.id and anns_key.publish("left-pad", "3.0.0") == 403
+  })
+}
+
+test "a transfer is judged again when its notice ends" {
+  with_server(() => {
+    dispute = open_dispute()
+    expect verdict(dispute.ann.reserve("left")) == "granted"
+    expect dispute.team.report("left-pad", 994) == 204
+    dispute.ann.obtain("pad-left")
+
+    pass(notice_period)
+    expect dispute.outcome()
+      == "refused, reserved left, still_downloaded left-pad, look_alike pad-left"
+    expect owner_of("left-pad") == dispute.ann.id
+    expect not anonymous().get("/names/leftpad").contains("notice_ends")
+  })
+}
+
+test "a running notice isn't shortened by a new policy or a second request" {
+  with_server(() => {
+    dispute = open_dispute()
+    expect dispute.team.client.patch("/policy", `{"notice_seconds":1}`).status() == 200
+    expect verdict(sign_up("cy").ask("leftpad"))
+      == "refused, under_notice left-pad, under_notice leftpad"
+    pass(1h)
+    expect dispute.outcome() == "pending"
+  })
+}
+
+test "whatever fails, a transfer is made in full" {
+  set_time_limit(120s)
+  with_server(() => {
+    dispute = open_dispute()
+    simulate(() => pass(notice_period))
+
+    expect becomes_true(5m, () => dispute.outcome() == "transferred")
+    expect owner_of("left-pad") == dispute.bo.id
+    expect dispute.ann.client.get("/keys").json_at("items.0.names") == `["chalk"]`
   })
 }
 

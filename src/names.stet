@@ -19,6 +19,7 @@ data NameView is Json {
   last_release: Moment?,
   last_reply: Moment?,
   recent_downloads: Int?,
+  notice_ends: Moment?,
 }
 
 fn view(state: State, name: Str, holding: Holding, now: Moment) -> NameView {
@@ -30,6 +31,7 @@ fn view(state: State, name: Str, holding: Holding, now: Moment) -> NameView {
     last_release,
     last_reply,
     recent_downloads: state.recent_downloads(name, now),
+    notice_ends: holding.notice?.ends,
   }
 }
 

@@ -1,7 +1,7 @@
 // How a request can turn out, and why it may be refused.
 
 pub table Ground    | message: Str {
-  taken             | "Someone else holds this."
+  taken             | "Someone else has reserved this prefix."
   look_alike        | "An unrelated publisher holds this name, which folds to the same spelling."
   reserved          | "It's under this prefix, which an unrelated publisher has reserved."
   overlaps          | "It overlaps this prefix, which an unrelated publisher has reserved."
@@ -10,6 +10,8 @@ pub table Ground    | message: Str {
   recent_reply      | "The owner has replied about this name within the quiet period."
   still_downloaded  | "This name is downloaded too often to count as abandoned."
   downloads_unknown | "This name has releases, and the policy team has no recent count of downloads."
+  under_notice      | "Another request has already put this name under notice."
+  too_many_pending  | "You are waiting for as many transfers as one publisher may."
   already_yours     | "You already hold this."
   over_quota        | "You have as many of these as one publisher may."
 }
@@ -17,7 +19,8 @@ pub table Ground    | message: Str {
 // `name` is the name or the prefix that's in the way.
 pub data Reason { ground: Ground, name: Text }
 
-pub type Outcome = granted | refused(List<Reason>)
+// `pending` is a timed transfer, and is the only outcome that changes later.
+pub type Outcome = granted | refused(List<Reason>) | pending | transferred
 
 // A refusal is stored, so its size mustn't grow with what other people hold.
 const max_reasons = 20

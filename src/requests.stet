@@ -1,22 +1,40 @@
 // The routes by which publishers ask for names and prefixes, and see what came of it.
 import json { Json }
 import server/http { Created, Reply, Response, SignedIn, Staff }
+import server/jobs
+import server/saved_state { Tx }
 import server/verbs { Verbs }
 import ./access
 import ./custody
 import ./outcome { Ground, Outcome }
 import ./paging { Page, Wanted }
 import ./spelling { Name }
-import ./state { Kind, NameRequest, database }
+import ./state { Kind, NameRequest, State, Transfer, database }
+import ./transfer
 
 pub fn add_routes(edit router: http.Router<Text>) {
   router.write("POST /requests", create)
   router.read("GET /requests", list)
   router.read("GET /requests/:id", show)
   router.read("GET /policy/requests", list_all)
+  router.read("GET /notices", list_notices)
+  router.background(
+    () => jobs.when_due(
+      database,
+      state => state.requests.times(it => it.notice_ends),
+      finish_transfer,
+    )
+  )
+}
+
+fn finish_transfer(edit state: State, edit tx: Tx, id: Str) {
+  transfer.finish(edit state, id, tx.now)
 }
 
 data ReasonView { code: Ground, name: Text, message: Text }
+
+// `names_at_stake` is empty once the request is no longer pending.
+data TransferView { from: Text, notice_ends: Moment, names_at_stake: List<Text> }
 
 data RequestView is Json {
   id: Text,
@@ -26,15 +44,18 @@ data RequestView is Json {
   made_at: Moment,
   outcome: Text,
   reasons: List<ReasonView> = [],
+  transfer: TransferView? = none,
 }
 
 table outcome_word(outcome: Outcome) -> Str {
-  :granted    => "granted"
-  :refused(_) => "refused"
+  :granted     => "granted"
+  :refused(_)  => "refused"
+  :pending     => "pending"
+  :transferred => "transferred"
 }
 
-fn view(id: Str, request: NameRequest) -> RequestView {
-  NameRequest { kind, name, requester, made_at, outcome } = request
+fn view(state: State, id: Str, request: NameRequest) -> RequestView {
+  NameRequest { kind, name, requester, made_at, outcome, .. } = request
   var shown = RequestView { id, kind, name, requester, made_at, outcome: outcome_word(outcome) }
   if outcome is :refused(reasons) {
     shown.reasons = reasons.map(reason => ReasonView {
@@ -42,6 +63,14 @@ fn view(id: Str, request: NameRequest) -> RequestView {
       name: reason.name,
       message: reason.ground.message,
     })
+  }
+
+  if request.transfer is some(Transfer { from, notice_ends }) {
+    shown.transfer = TransferView {
+      from,
+      notice_ends,
+      names_at_stake: state.names_under_notice(id),
+    }
   }
 
   shown
@@ -53,38 +82,39 @@ data NewRequest is Json { kind: Kind = :single, name: Name }
 fn create(caller: SignedIn<Text>, call: http.Request, new: NewRequest) -> Response {
   database.write(call, caller, (state, tx) => {
     id = tx.new_id()
-    outcome = match new.kind {
-      :single => custody.ask_for_name(edit state, tx.user_id, new.name, tx.now)
-      :prefix => custody.ask_for_prefix(edit state, tx.user_id, new.name, tx.now)
-    }
-
-    request = NameRequest {
-      kind: new.kind,
-      name: new.name,
-      requester: tx.user_id,
-      made_at: tx.now,
-      outcome,
-    }
-
-    state.requests.insert(id, request)
-    Created(view(id, request)).respond()
+    wanted = NameRequest { kind: new.kind, name: new.name, requester: tx.user_id, made_at: tx.now }
+    request = custody.file_request(edit state, id, wanted)
+    Created(view(state, id, request)).respond()
   })
 }
 
 fn list(caller: SignedIn<Text>, call: http.Request, wanted: Wanted) -> Page<RequestView> {
   database.read(call, state => {
     own = state.requests.all_with_key(it => it.requester, caller.id).reversed()
-    paging.reply(own.page(wanted.from, wanted.limit, (id, request) => view(id, request)))
+    paging.reply(own.page(wanted.from, wanted.limit, (id, request) => view(state, id, request)))
   })
 }
 
 fn list_all(_: Staff<Text>, call: http.Request, wanted: Wanted) -> Page<RequestView> {
   database.read(call, state => {
     newest_first = state.requests.all().reversed()
-    paging.reply(newest_first.page(wanted.from, wanted.limit, (id, request) => view(id, request)))
+    paging.reply(
+      newest_first.page(wanted.from, wanted.limit, (id, request) => view(state, id, request))
+    )
+  })
+}
+
+// The pending requests that would take a name from the caller.
+fn list_notices(caller: SignedIn<Text>, call: http.Request, wanted: Wanted) -> Page<RequestView> {
+  database.read(call, state => {
+    pending = state.requests.all_with_key(it => it.pending_from, caller.id)
+    paging.reply(pending.page(wanted.from, wanted.limit, (id, request) => view(state, id, request)))
   })
 }
 
 fn show(caller: SignedIn<Text>, call: http.Request, id: Str) -> RequestView {
-  database.read(call, state => view(id, access.visible_request(state, caller.id, caller.role, id)))
+  database.read(
+    call,
+    state => view(state, id, access.visible_request(state, caller.id, caller.role, id)),
+  )
 }

@@ -2,10 +2,13 @@
 import time
 import server/saved_state { Tx }
 import server/store
-import ./dormancy { Activity, DownloadCount, Policy, download_days }
+import ./dormancy { Activity, DownloadCount, Policy, download_days, signs_of_life }
 import ./outcome { Outcome }
 import ./spelling { overlap, spellings, stems }
 import ./version { number_of }
+
+// A warning that a name will be lost at `ends`, to the publisher who made the request.
+pub data Notice { request: Text, to: Text, ends: Moment }
 
 // A publisher's right to publish under a name.
 pub data Holding {
@@ -13,12 +16,14 @@ pub data Holding {
   since: Moment,
   last_release: Moment? = none,  // by this owner
   last_reply: Moment? = none,
+  notice: Notice? = none,
   keys: List<Text> = [],  // the publishing keys that may use the name, by their ids as callers
 }
 
 pub data NameIndexes {
   spelling: store.Index<Text>,
   key: store.Index<Text>,
+  notice: store.Index<Text>,
   owner: store.Index<Text>,
 }
 
@@ -26,6 +31,7 @@ pub NameIndexes is store.Indexes<Text, Holding> {
   fn add_keys(edit self, name: Text, holding: Holding) {
     add_each(edit @spelling, spellings(name))
     add_each(edit @key, holding.keys)
+    if holding.notice is some(notice) { @notice.add(notice.request) }
     @owner.add(holding.owner)
   }
 }
@@ -75,12 +81,34 @@ pub ReleaseIndexes is store.Indexes<ReleaseKey, Release> {
 
 pub type Kind = single | prefix
 
-pub data NameRequest { kind: Kind, name: Text, requester: Text, made_at: Moment, outcome: Outcome }
+// What a request has once its name's owner has been given notice.
+pub data Transfer { from: Text, notice_ends: Moment }
 
-pub data RequestIndexes { requester: store.Index<Text> }
+pub data NameRequest {
+  kind: Kind,
+  name: Text,
+  requester: Text,
+  made_at: Moment,
+  outcome: Outcome = :pending,
+  transfer: Transfer? = none,
+}
+
+pub data RequestIndexes {
+  requester: store.Index<Text>,
+  pending_from: store.Index<Text>,
+  pending_to: store.Index<Text>,
+  notice_ends: store.Due,
+}
 
 pub RequestIndexes is store.Indexes<Text, NameRequest> {
-  fn add_keys(edit self, _id: Text, request: NameRequest) { @requester.add(request.requester) }
+  fn add_keys(edit self, _id: Text, request: NameRequest) {
+    @requester.add(request.requester)
+    if request.outcome is :pending and request.transfer is some(transfer) {
+      @pending_from.add(transfer.from)
+      @pending_to.add(request.requester)
+      @notice_ends.add(transfer.notice_ends)
+    }
+  }
 }
 
 pub type State {
@@ -174,6 +202,10 @@ pub fn State.shares_a_spelling(self, publisher: Str) -> Bool {
   false
 }
 
+pub fn State.names_under_notice(self, request_id: Str) -> List<Text> {
+  @names.all_with_key(it => it.notice, request_id).keys()
+}
+
 pub fn first_counted_day(now: Moment) -> Int { time.date(now).day_number() - download_days + 1 }
 
 // Returns none if there's something to download, and no recent report about it.
@@ -198,9 +230,24 @@ pub State is saved_state.Stored {
   fn rules(before: State, after: State, edit tx: Tx) {
     State { names, prefixes, releases, requests, organizations, downloads, policy } = after
 
-    stays =
-      names.all_changes(before.names, (_, was, now) => was is none or was?.owner == now?.owner)
-    tx.guard_rule("a name stays with its owner", stays)
+    lost_fairly = names.all_changes(before.names, (name, was, now) => {
+      holding = was else return true
+      if now?.owner == holding.owner { return true }
+
+      notice = holding.notice else return false
+      notice.ends <= tx.now
+        and (now is none or now?.owner == notice.to)
+        and signs_of_life(before.activity(name, holding, tx.now), before.policy, tx.now).is_empty()
+    })
+
+    tx.guard_rule("a name is only lost if it's dormant, and its notice has run out", lost_fairly)
+
+    full_notice = names.all_changes(before.names, (_, was, now) => {
+      notice = now?.notice else return true
+      was?.notice == notice or notice.ends >= tx.now + before.policy.notice_period()
+    })
+
+    tx.guard_rule("a notice lasts the whole notice period", full_notice)
 
     no_look_alike = names.all_changes(before.names, (name, was, now) => {
       holding = now else return true

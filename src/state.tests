@@ -27,11 +27,30 @@ fn ann_holds(name: Str) -> State {
   state
 }
 
-test "a name stays with its owner" {
-  before = ann_holds("left-pad")
-  expect broken_rule(before, "bo", state => state.give("chalk", "bo")) == ""
-  expect broken_rule(before, "bo", state => state.give("left-pad", "bo"))
-    == "a name stays with its owner"
+const due = start + 24h * 400
+const bos_notice = Notice { request: "r1", to: "bo", ends: due }
+const noticed = Holding { owner: "ann", since: start, notice: bos_notice }
+
+test "a name is only lost if it's dormant, and its notice has run out" {
+  rule = "a name is only lost if it's dormant, and its notice has run out"
+  var before = ann_holds("pad")
+  expect broken_rule(before, "", state => state.give("pad", "bo"), due) == rule
+  expect broken_rule(before, "", state => state.names.remove("pad"), due) == rule
+
+  before.names.put("pad", noticed)
+  expect broken_rule(before, "", state => state.give("pad", "bo"), due) == ""
+  expect broken_rule(before, "", state => state.give("pad", "bo"), due - 1ms) == rule
+  expect broken_rule(before, "", state => state.give("pad", "cy"), due) == rule
+
+  before.names.put("pad", Holding { ..noticed, last_reply: due - 1h })
+  expect broken_rule(before, "", state => state.give("pad", "bo"), due) == rule
+}
+
+test "a notice lasts the whole notice period" {
+  (before, last_chance) = (ann_holds("pad"), due - 24h * 30)
+  expect broken_rule(before, "bo", state => state.names.put("pad", noticed), last_chance) == ""
+  expect broken_rule(before, "bo", state => state.names.put("pad", noticed), last_chance + 1ms)
+    == "a notice lasts the whole notice period"
 }
 
 test "strangers don't hold look-alikes" {

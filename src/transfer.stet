@@ -1,0 +1,53 @@
+// The life of a timed transfer. A notice is put on each name that the owner would lose, and when
+// it runs out the request is judged again, on the facts of that day.
+import ./judge
+import ./outcome { Outcome, refusal }
+import ./state { Holding, NameRequest, Notice, State, Transfer }
+
+// Decides a request for a name that `owner` holds.
+pub fn open(edit state: State, id: Str, edit request: NameRequest, owner: Str, now: Moment) {
+  at_stake = judge.names_at_stake(state, request.requester, request.name)
+  reasons = judge.against_notice(state, request, owner, at_stake, now)
+  if not reasons.is_empty() {
+    request.outcome = refusal(reasons)
+    return
+  }
+
+  ends = now + state.policy.notice_period()
+  for name, holding in at_stake {
+    state.names.put(name, Holding {
+      ..holding,
+      notice: Notice { request: id, to: request.requester, ends },
+    })
+  }
+
+  request.outcome = :pending
+  request.transfer = Transfer { from: owner, notice_ends: ends }
+}
+
+// Runs when a pending request's notice period is over.
+pub fn finish(edit state: State, id: Str, now: Moment) {
+  request = state.requests.get(id) else panic("a request that's due is there")
+  transfer = request.transfer else panic("only a transfer falls due")
+  at_stake = judge.names_at_stake(state, request.requester, request.name)
+  if now < transfer.notice_ends { panic("the notice period isn't over") }
+  if not at_stake.has(request.name) { panic("a name that's under notice is held") }
+
+  served = Notice { request: id, to: request.requester, ends: transfer.notice_ends }
+  reasons = judge.against_transfer(state, request, transfer.from, at_stake, served, now)
+  if not reasons.is_empty() { return close(edit state, id, refusal(reasons)) }
+
+  // The old owner's look-alikes are freed, since strangers may not hold them.
+  for name, _ in at_stake { state.names.remove(name) }
+  state.names.put(request.name, Holding { owner: request.requester, since: now })
+  close(edit state, id, :transferred)
+}
+
+// Ends a pending request, and lifts the notices that are left of it.
+pub fn close(edit state: State, id: Str, outcome: Outcome) {
+  for name in state.names_under_notice(id) {
+    _ = state.names.update(name, holding => { holding.notice = none })
+  }
+
+  _ = state.requests.update(id, request => { request.outcome = outcome })
+}

@@ -32,3 +32,9 @@ pub fn name_for_key(state: State, caller: Str, name: Str) -> Holding {
 
   holding
 }
+
+pub fn check_was_given_notice(request: NameRequest, user: Str) {
+  if request.transfer?.from != user {
+    fail error.forbidden("Only the name's owner can reply.", code: "not_yours")
+  }
+}

@@ -330,13 +330,86 @@ test "whatever fails, a transfer is made in full" {
   })
 }
 
+test "the owner's reply stops a transfer, and protects the names for a quiet period" {
+  with_server(() => {
+    dispute = open_dispute()
+    Dispute { team, ann, bo, path, .. } = dispute
+    message = `{"message":"Still here."}`
+    expect bo.client.post("{path}/reply", message).status() == 403
+    expect team.client.post("{path}/reply", message).status() == 403
+    expect sign_up("cy").client.post("{path}/reply", message).status() == 404
+
+    pass(notice_period - 1m)
+    expect ann.client.post("{path}/reply", message).status() == 200
+    power_loss()
+    start([])
+    pass(1h)
+    expect owner_of("left-pad") == ann.id and owner_of("leftpad") == ann.id
+    expect dispute.outcome() == "refused, recent_reply left-pad"
+    expect bo.client.get(path).text_at("transfer.reply") == "Still here."
+    expect ann.client.post("{path}/reply", message).status() == 409
+
+    expect verdict(bo.ask("leftpad")) == "refused, recent_reply left-pad, recent_reply leftpad"
+    pass(quiet_period)
+    expect verdict(bo.ask("leftpad")) == "pending"
+  })
+}
+
+test "when a reply races with the transfer, the owner keeps the name just if it was accepted" {
+  set_time_limit(120s)
+  with_server(() => {
+    Dispute { ann, bo, path, .. } = open_dispute()
+    status = simulate(only: [], () => {
+      move_clock(notice_period)
+      wait(each(0s, 1s, 3s))
+      ann.client.post("{path}/reply", `{}`).status()
+    })
+
+    wait(1m)
+    expect [(200, ann.id), (409, bo.id)].has((status, owner_of("left-pad")))
+  })
+}
+
+test "a release under any name at stake stops a transfer" {
+  with_server(() => {
+    dispute = open_dispute()
+    expect dispute.anns_key.publish("chalk", "1.0.0") == 201 and dispute.outcome() == "pending"
+    expect dispute.anns_key.publish("leftpad", "1.0.0") == 201
+    expect dispute.outcome() == "refused, recent_release leftpad"
+    pass(notice_period)
+    expect owner_of("left-pad") == dispute.ann.id
+  })
+}
+
+test "the requester or the policy team can cancel a transfer" {
+  with_server(() => {
+    Dispute { team, ann, bo, path, .. } = open_dispute()
+    canceler = if each(true, false) { team } else { bo }
+    expect ann.client.post("{path}/cancel", "").status() == 403
+    expect verdict(canceler.client.post("{path}/cancel", "")) == "canceled"
+    expect canceler.client.post("{path}/cancel", "").status() == 409
+    pass(notice_period)
+    expect owner_of("left-pad") == ann.id
+    expect verdict(bo.ask("left-pad")) == "pending"
+  })
+}
+
+// Leaves a transfer pending, with periods so short that the search can reach its end.
 fn set_up_publisher(name: Str) -> Customer {
-  publisher = sign_up(name)
-  publisher.obtain("{name}-tools")
-  _ = publisher.reserve(name)
-  key = publisher.new_key(["{name}-tools"])
+  (team, publisher, rival) = (log_in("policy"), sign_up(name), sign_up("{name}-rival"))
+  _ = team.client.patch("/policy", `{"quiet_seconds":2,"notice_seconds":60}`)
+  for suffix in ["tools", "old", "0ld", "idle"] { _ = publisher.ask("{name}-{suffix}") }
+  _ = publisher.reserve("{name}-labs")
+  _ = team.place(publisher, name)
+  _ = team.report("{name}-tools", 3)
+  key = publisher.new_key(["{name}-tools", "{name}-old"])
   _ = key.publish("{name}-tools", "1.0.0")
-  Customer { people: [publisher.client, key.client], staff: [log_in("policy").client] }
+
+  wait(3s)
+  answered = rival.ask("{name}-idle").text_at("id")
+  _ = publisher.client.post("/requests/{answered}/reply", `{"message":"Mine."}`)
+  _ = rival.ask("{name}-old")
+  Customer { people: [publisher.client, rival.client, key.client], staff: [team.client] }
 }
 
 // This sends thousands of generated requests, and fails if one breaks a rule in state.stet, causes

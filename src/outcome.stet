@@ -20,7 +20,7 @@ pub table Ground    | message: Str {
 pub data Reason { ground: Ground, name: Text }
 
 // `pending` is a timed transfer, and is the only outcome that changes later.
-pub type Outcome = granted | refused(List<Reason>) | pending | transferred
+pub type Outcome = granted | refused(List<Reason>) | pending | transferred | canceled
 
 // A refusal is stored, so its size mustn't grow with what other people hold.
 const max_reasons = 20

@@ -4,9 +4,11 @@ import json { Json }
 import server/http { Anyone, Created, Reply, Response, SignedIn }
 import server/verbs { Verbs }
 import ./access
+import ./outcome { Reason }
 import ./paging { Page, Wanted }
 import ./spelling { Name }
 import ./state { Release, database }
+import ./transfer
 import ./version { Version, number_of }
 
 pub fn add_routes(edit router: http.Router<Text>) {
@@ -41,6 +43,12 @@ fn publish(key: SignedIn<Text>, call: http.Request, name: Name, new: NewRelease)
     state.releases.insert((name, number), release)
     holding.last_release = tx.now
     state.names.put(name, holding)
+    if holding.notice is some(notice) {
+      transfer.close(edit state, notice.request, :refused([
+        Reason { ground: :recent_release, name },
+      ]))
+    }
+
     Created(view(release)).respond()
   })
 }

@@ -1,4 +1,6 @@
-// The routes by which publishers ask for names and prefixes, and see what came of it.
+// The routes by which publishers ask for names and prefixes, see what came of it, and answer
+// requests for their own names.
+import error
 import json { Json }
 import server/http { Created, Reply, Response, SignedIn, Staff }
 import server/jobs
@@ -18,6 +20,8 @@ pub fn add_routes(edit router: http.Router<Text>) {
   router.read("GET /requests/:id", show)
   router.read("GET /policy/requests", list_all)
   router.read("GET /notices", list_notices)
+  router.write("POST /requests/:id/reply", reply_to_notice)
+  router.write("POST /requests/:id/cancel", cancel)
   router.background(
     () => jobs.when_due(
       database,
@@ -34,7 +38,7 @@ fn finish_transfer(edit state: State, edit tx: Tx, id: Str) {
 data ReasonView { code: Ground, name: Text, message: Text }
 
 // `names_at_stake` is empty once the request is no longer pending.
-data TransferView { from: Text, notice_ends: Moment, names_at_stake: List<Text> }
+data TransferView { from: Text, notice_ends: Moment, names_at_stake: List<Text>, reply: Text? }
 
 data RequestView is Json {
   id: Text,
@@ -52,6 +56,7 @@ table outcome_word(outcome: Outcome) -> Str {
   :refused(_)  => "refused"
   :pending     => "pending"
   :transferred => "transferred"
+  :canceled    => "canceled"
 }
 
 fn view(state: State, id: Str, request: NameRequest) -> RequestView {
@@ -65,11 +70,12 @@ fn view(state: State, id: Str, request: NameRequest) -> RequestView {
     })
   }
 
-  if request.transfer is some(Transfer { from, notice_ends }) {
+  if request.transfer is some(Transfer { from, notice_ends, reply }) {
     shown.transfer = TransferView {
       from,
       notice_ends,
       names_at_stake: state.names_under_notice(id),
+      reply,
     }
   }
 
@@ -117,4 +123,45 @@ fn show(caller: SignedIn<Text>, call: http.Request, id: Str) -> RequestView {
     call,
     state => view(state, id, access.visible_request(state, caller.id, caller.role, id)),
   )
+}
+
+fn check_pending(request: NameRequest) {
+  if request.outcome is not :pending {
+    fail error.conflict("That request has been decided.", code: "not_pending")
+  }
+}
+
+fn respond_with_request(state: State, id: Str) -> Response {
+  request = state.requests.get(id) else panic("a request is never removed")
+  http.json_of(200, view(state, id, request))
+}
+
+type Message = Text where it.size <= 2_000
+data OwnersReply is Json { message: Message = "" }
+
+// This takes a reply for as long as the request is pending, even if the transfer is overdue.
+fn reply_to_notice(
+  caller: SignedIn<Text>,
+  call: http.Request,
+  id: Str,
+  reply: OwnersReply,
+) -> Response {
+  database.write(call, caller, (state, tx) => {
+    tx.allow_when_full()  // Nobody should lose a name because the server was short of room.
+    request = access.visible_request(state, tx.user_id, tx.role, id)
+    access.check_was_given_notice(request, tx.user_id)
+    check_pending(request)
+    transfer.stop_by_reply(edit state, id, request, reply.message, tx.now)
+    respond_with_request(state, id)
+  })
+}
+
+fn cancel(caller: SignedIn<Text>, call: http.Request, id: Str) -> Response {
+  database.write(call, caller, (state, tx) => {
+    request = access.visible_request(state, tx.user_id, tx.role, id)
+    access.check_self_or_policy_team(tx, request.requester)
+    check_pending(request)
+    transfer.close(edit state, id, :canceled)
+    respond_with_request(state, id)
+  })
 }

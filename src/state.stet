@@ -82,7 +82,7 @@ pub ReleaseIndexes is store.Indexes<ReleaseKey, Release> {
 pub type Kind = single | prefix
 
 // What a request has once its name's owner has been given notice.
-pub data Transfer { from: Text, notice_ends: Moment }
+pub data Transfer { from: Text, notice_ends: Moment, reply: Text? = none }
 
 pub data NameRequest {
   kind: Kind,

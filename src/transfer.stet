@@ -1,7 +1,7 @@
 // The life of a timed transfer. A notice is put on each name that the owner would lose, and when
 // it runs out the request is judged again, on the facts of that day.
 import ./judge
-import ./outcome { Outcome, refusal }
+import ./outcome { Outcome, Reason, refusal }
 import ./state { Holding, NameRequest, Notice, State, Transfer }
 
 // Decides a request for a name that `owner` holds.
@@ -41,6 +41,27 @@ pub fn finish(edit state: State, id: Str, now: Moment) {
   for name, _ in at_stake { state.names.remove(name) }
   state.names.put(request.name, Holding { owner: request.requester, since: now })
   close(edit state, id, :transferred)
+}
+
+// The owner's reply stops the transfer, whatever it says, and is a sign of life for each name that
+// was at stake.
+pub fn stop_by_reply(
+  edit state: State,
+  id: Str,
+  take request: NameRequest,
+  message: Str,
+  now: Moment,
+) {
+  for name in state.names_under_notice(id) {
+    _ = state.names.update(name, holding => {
+      holding.notice = none
+      holding.last_reply = now
+    })
+  }
+
+  if edit request.transfer is some(transfer) { transfer.reply = message }
+  request.outcome = :refused([Reason { ground: :recent_reply, name: request.name }])
+  state.requests.put(id, request)
 }
 
 // Ends a pending request, and lifts the notices that are left of it.

@@ -36,3 +36,17 @@ test "a publisher waits for at most 20 transfers" {
     expect file_request(edit state, "{i}", wanted).outcome == expected
   }
 }
+
+test "a name is refused once it has 100 look-alikes" {
+  var state = State {}
+  for i in 0..=100 {
+    name = i.to_radix(2, 7).replace("1", "o")
+    expected: Outcome = if i < 100 {
+      :granted
+    } else {
+      :refused([Reason { ground: :crowded, name }])
+    }
+
+    expect ask_for_free_name(edit state, "ann", name, start) == expected
+  }
+}

@@ -7,9 +7,16 @@ const max_names = 2_000
 const max_prefixes = 20
 const max_pending_transfers = 20
 
+// Every request near a name visits all of its look-alikes, while other changes wait.
+const max_look_alikes = 100
+
 // Returns why `requester` can't have a name that nobody holds, or nothing if they can.
 pub fn against_grant(state: State, requester: Str, name: Str) -> List<Reason> {
-  strangers_look_alikes(state, requester, name) + against_receiving(state, requester, name)
+  similar = state.look_alikes(name)
+  var reasons =
+    strangers_names(state, requester, similar) + against_receiving(state, requester, name)
+  if similar.size >= max_look_alikes { reasons.push(Reason { ground: :crowded, name }) }
+  reasons
 }
 
 // What applies to a grant and a transfer alike.
@@ -30,7 +37,7 @@ pub fn against_reservation(state: State, requester: Str, prefix: Str) -> List<Re
     return [Reason { ground, name: prefix }]
   }
 
-  var reasons = strangers_look_alikes(state, requester, prefix)
+  var reasons = strangers_names(state, requester, state.look_alikes(prefix))
   for other, reservation in state.overlapping_prefixes(prefix) {
     if not state.are_related(reservation.owner, requester) {
       reasons.push(Reason { ground: :overlaps, name: other })
@@ -101,9 +108,9 @@ fn against_losing(
   signs_of_life(state.activity(name, holding, now), state.policy, now)
 }
 
-fn strangers_look_alikes(state: State, requester: Str, name: Str) -> List<Reason> {
+fn strangers_names(state: State, requester: Str, similar: Map<Text, Holding>) -> List<Reason> {
   var reasons = List<Reason>()
-  for other, holding in state.look_alikes(name) {
+  for other, holding in similar {
     if not state.are_related(holding.owner, requester) {
       reasons.push(Reason { ground: :look_alike, name: other })
     }

@@ -11,6 +11,7 @@ pub table Ground    | message: Str {
   still_downloaded  | "This name is downloaded too often to count as abandoned."
   downloads_unknown | "This name has releases, and the policy team has no recent count of downloads."
   under_notice      | "Another request has already put this name under notice."
+  crowded           | "Too many names already fold to this spelling."
   too_many_pending  | "You are waiting for as many transfers as one publisher may."
   already_yours     | "You already hold this."
   over_quota        | "You have as many of these as one publisher may."

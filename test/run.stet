@@ -1,33 +1,139 @@
-// Checks the built server, with real sockets and files.
+// Runs the built server, with real sockets, files and time, on the largest inputs that its limits
+// allow. That's a full quota of 50-word names, in the largest groups of look-alikes.
 import exec
 import json { Json }
 import settings
-import unix
+import tasks
+import time
 import web
 
-data Login is Json { name: Text, password: Text }
-data Joined is Json { token: Text }
+const most_names = 2_000
+const password = "a long password"
 
 // Starts the server, and waits until it says that it's ready.
 fn start() -> exec.Child {
   program = settings.program("PROGRAM") else panic("PROGRAM isn't set")
-  options = exec.Start { output: :pipe, error: :inherit, overrides: exec.any_environment() }
+  options = exec.Start {
+    output: :pipe,
+    error: :inherit,
+    settings: [
+      exec.EnvVar { name: "ADMIN_NAME", value: "policy" },
+      exec.EnvVar { name: "ADMIN_PASSWORD", value: password },
+    ],
+    overrides: exec.any_environment(),
+  }
+
   :started(server) = exec.start(program, options) else panic("the server didn't start")
   if Exec.stream(server, :output)?.next() is none { panic("the server didn't start") }
   server
 }
 
-fn main() {
-  url = settings.url("URL") else panic("URL isn't set")
-  var api = web.Client { site: web.site(url) }, server = start()
-  login = Login { name: "ann", password: "a long password" }
-  token = api.post_json<Joined>("/join", json.encode(login)).token
-  api.auth = web.bearer_from_secret(copy token, url)
-  _ = api.request("/requests", web.Request { method: "POST", body: :json(`{"name":"left-pad"}`) })
+fn send(client: web.Client, method: Str, path: Url, body: Str) -> json.Doc {
+  response = client.request(path, web.Request { method, body: :bytes("application/json", body) })
+  json.parse(if response.body.is_empty() { "null" } else { response.body })
+}
 
-  // On Windows, :term is a kill.
-  stopped = exec.stop(server, :term, 10s)
-  if stopped is not :exited(0) and Process.system() is not :windows {
-    panic("the server didn't stop cleanly")
+data Session is Json { id: Text, token: Text }
+data NameCount is Json { name: Text, count: Int }
+data Person { id: Text, client: web.Client }
+
+fn enter(path: Url, name: Str) -> Person {
+  url = settings.url("URL") else panic("URL isn't set")
+  var client = web.Client { site: web.site(url) }
+  session = client.post_json<Session>(
+    path,
+    json.object().put("name", name).put("password", password).finish(),
+  )
+  client.auth = web.bearer_from_secret(copy session.token, url)
+  Person { id: session.id, client }
+}
+
+// Returns the request's id.
+fn Person.ask(self, kind: Str, name: Str, expected: Str) -> Text {
+  reply =
+    send(@client, "POST", "/requests", json.object().put("kind", kind).put("name", name).finish())
+  if reply.at("outcome").text() != expected { panic("a request had the wrong outcome") }
+  reply.at("id").text()
+}
+
+// Each hundred names have a first letter of their own, and otherwise differ only in their
+// separators, which spell `number` in base 3.
+fn long_name(number: Int) -> Text {
+  var name = "", left = number
+  name.push("abcefghjknpqrtuvxyz2"[number / 100])
+  for at in 0..50 {
+    if at > 0 {
+      name.add(["-", "_", "."][left % 3])
+      left /= 3
+    }
+
+    name.add(["m", "w", "d"][at % 3])
   }
+
+  name
+}
+
+fn main() {
+  var server = start()
+  (team, ann, bo) = (enter("/login", "policy"), enter("/join", "ann"), enter("/join", "bo"))
+  _ = send(team.client, "PATCH", "/policy", `{"quiet_seconds":1}`)
+
+  names = List.filled_by(most_names, number => long_name(number))
+  for name in names { _ = ann.ask("single", name, "granted") }
+  _ = ann.ask("single", "extra", "refused")
+  _ = bo.ask("single", names[0].replace("-", "_"), "refused")
+
+  for prefix in names[..20] { _ = ann.ask("prefix", prefix, "granted") }
+  _ = send(team.client, "PUT", "/publishers/{ann.id}/organization", `{"name":"one"}`)
+  _ = send(team.client, "PUT", "/publishers/{ann.id}/organization", `{"name":"two"}`)
+  for prefix in names[..20] { _ = send(ann.client, "DELETE", "/prefixes/{prefix}", "") }
+
+  counts = names[..1_000].map(name => NameCount { name, count: 0 })
+  _ = send(
+    team.client,
+    "PUT",
+    "/downloads/{time.date(Clock.now())}",
+    json.object().put("counts", counts).finish(),
+  )
+  _ = ann.client.get("/publishers/{ann.id}/names?limit=200")
+
+  wanted_key =
+    json.object().put("label", "a".repeat(200)).put("names", names[..200]).put("password", password)
+  key = send(ann.client, "POST", "/keys", wanted_key.finish())
+  url = settings.url("URL") else panic("URL isn't set")
+  by_key = web.Client {
+    site: web.site(url),
+    auth: web.bearer_from_secret(key.at("key").text(), url),
+  }
+
+  release = json.object().put("version", "1.0.0-" + "a".repeat(122)).finish()
+  _ = send(by_key, "POST", "/names/{names[0]}/releases", release)
+  _ = send(ann.client, "DELETE", "/keys/{key.at("id").text()}", "")
+
+  _ = tasks.sleep(1100ms)
+  stopped = bo.ask("single", names[0], "pending")
+  _ = ann.client.get("/notices")
+  _ = send(
+    ann.client,
+    "POST",
+    "/requests/{stopped}/reply",
+    json.object().put("message", "a".repeat(2_000)).finish(),
+  )
+
+  _ = tasks.sleep(1100ms)
+  _ = send(bo.client, "POST", "/requests/{bo.ask("single", names[0], "pending")}/cancel", "")
+
+  // The last transfer is pending when the server is killed.
+  _ = send(team.client, "PATCH", "/policy", `{"notice_seconds":2}`)
+  _ = bo.ask("single", names[0], "pending")
+  _ = exec.stop(server, :kill, 0s)
+  server = start()
+
+  deadline = Clock.monotonic() + 30s
+  while json.parse(bo.client.get("/names/{names[0]}").body).at("owner").text() != bo.id {
+    if Clock.monotonic() > deadline { panic("the name wasn't transferred") }
+    _ = tasks.sleep(200ms)
+  }
+
+  if exec.stop(server, :term, 10s) is not :exited(0) { panic("the server didn't stop cleanly") }
 }

@@ -15,10 +15,8 @@ pub fn check_self_or_policy_team(tx: Tx, publisher: Str) {
   if tx.user_id != publisher and tx.role < policy_role { fail error.forbidden(code: "not_yours") }
 }
 
-pub fn own_name(state: State, user: Str, name: Str) -> Holding {
-  holding = error.found(state.names.get(name))
-  if holding.owner != user { fail error.forbidden(code: "not_yours") }
-  holding
+pub fn check_owns(state: State, user: Str, name: Str) {
+  if error.found(state.names.get(name)).owner != user { fail error.forbidden(code: "not_yours") }
 }
 
 // The id that the library gives a caller who signs in with this key.

@@ -33,11 +33,11 @@ pub data Activity {
 // A name is dormant if this finds nothing. Unknown downloads count as a sign, so that popular
 // packages aren't given away when the reports of downloads stop.
 pub fn signs_of_life(activity: Activity, policy: Policy, now: Moment) -> List<Ground> {
-  spec quiet_since = now - Duration.from_seconds(policy.quiet_seconds)
+  spec quiet_since = now.micros() - policy.quiet_seconds * 1_000_000
   claim result.is_empty()
-    == (activity.acquired <= quiet_since
-      and (activity.last_release else quiet_since) <= quiet_since
-      and (activity.last_reply else quiet_since) <= quiet_since
+    == (activity.acquired.micros() <= quiet_since
+      and never_after(activity.last_release, quiet_since)
+      and never_after(activity.last_reply, quiet_since)
       and (activity.downloads is some(known) and known <= policy.max_downloads))
 
   var signs = List<Ground>()
@@ -50,6 +50,10 @@ pub fn signs_of_life(activity: Activity, policy: Policy, now: Moment) -> List<Gr
   }
 
   signs
+}
+
+spec fn never_after(event: Moment?, micros: Int) -> Bool {
+  if event is some(at) { at.micros() <= micros } else { true }
 }
 
 fn is_recent(event: Moment?, policy: Policy, now: Moment) -> Bool {

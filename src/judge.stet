@@ -1,6 +1,7 @@
 // Finds what stands in a request's way. Nothing here changes the State.
-import ./dormancy { signs_of_life }
+import ./dormancy { Policy, signs_of_life }
 import ./outcome { Ground, Reason }
+import ./spelling { overlap, spellings }
 import ./state { Holding, NameRequest, Notice, State }
 
 const max_names = 2_000
@@ -10,8 +11,31 @@ const max_pending_transfers = 20
 // Every request near a name visits all of its look-alikes, while other changes wait.
 const max_look_alikes = 100
 
+// Whether every prefix over `name` belongs to `requester` or to a relative.
+pub spec fn prefixes_allow(state: State, requester: Str, name: Str) -> Bool {
+  every _, reservation in state.prefixes_over(name) {
+    state.are_related(reservation.owner, requester)
+  }
+}
+
+pub spec fn is_quiet(holding: Holding, policy: Policy, now: Moment) -> Bool {
+  quiet = Duration.from_seconds(policy.quiet_seconds)
+  now - holding.since >= quiet
+    and not (holding.last_release is some(released) and now - released < quiet)
+    and not (holding.last_reply is some(replied) and now - replied < quiet)
+}
+
 // Returns why `requester` can't have a name that nobody holds, or nothing if they can.
 pub fn against_grant(state: State, requester: Str, name: Str) -> List<Reason> {
+  claim if result.is_empty() { prefixes_allow(state, requester, name) }
+  claim if result.is_empty() {
+    every other: Text {
+      if state.names.row(other) is some(holding) and overlap(spellings(name), spellings(other)) {
+        state.are_related(holding.owner, requester)
+      }
+    }
+  }
+
   similar = state.look_alikes(name)
   var reasons =
     strangers_names(state, requester, similar) + against_receiving(state, requester, name)
@@ -21,6 +45,8 @@ pub fn against_grant(state: State, requester: Str, name: Str) -> List<Reason> {
 
 // What applies to a grant and a transfer alike.
 fn against_receiving(state: State, requester: Str, name: Str) -> List<Reason> {
+  claim if result.is_empty() { prefixes_allow(state, requester, name) }
+
   var reasons = strangers_prefixes(state, requester, name)
   if state.names.count_by(it => it.owner, requester) >= max_names {
     reasons.push(Reason { ground: :over_quota, name })
@@ -53,6 +79,13 @@ pub fn against_reservation(state: State, requester: Str, prefix: Str) -> List<Re
 
 // The names that their owners would have to lose, for `requester` to hold `name`.
 pub fn names_at_stake(state: State, requester: Str, name: Str) -> Map<Text, Holding> {
+  claim every other, holding in result { state.names.row(other) == some(holding) }
+  claim every other: Text {
+    if state.names.row(other) is some(holding) and overlap(spellings(name), spellings(other)) {
+      result.has(other) or state.are_related(holding.owner, requester)
+    }
+  }
+
   var found = state.look_alikes(name)
   found.retain((other, holding) => other == name or not state.are_related(holding.owner, requester))
   found
@@ -82,6 +115,13 @@ pub fn against_transfer(
   served: Notice?,
   now: Moment,
 ) -> List<Reason> {
+  claim if result.is_empty() { prefixes_allow(state, request.requester, request.name) }
+  claim if result.is_empty() {
+    every _, holding in at_stake {
+      holding.owner == owner and holding.notice == served and is_quiet(holding, state.policy, now)
+    }
+  }
+
   var reasons = against_receiving(state, request.requester, request.name)
   for name, holding in at_stake {
     grounds = against_losing(state, name, holding, owner, served, now)
@@ -99,6 +139,10 @@ fn against_losing(
   served: Notice?,
   now: Moment,
 ) -> List<Ground> {
+  claim if result.is_empty() {
+    holding.owner == owner and holding.notice == served and is_quiet(holding, state.policy, now)
+  }
+
   // A request only gives notice to one owner, so it can't take a look-alike from another.
   if holding.owner != owner { return [:look_alike] }
   if holding.notice != served {
@@ -109,6 +153,9 @@ fn against_losing(
 }
 
 fn strangers_names(state: State, requester: Str, similar: Map<Text, Holding>) -> List<Reason> {
+  claim result.is_empty()
+    == every _, holding in similar { state.are_related(holding.owner, requester) }
+
   var reasons = List<Reason>()
   for other, holding in similar {
     if not state.are_related(holding.owner, requester) {
@@ -120,6 +167,8 @@ fn strangers_names(state: State, requester: Str, similar: Map<Text, Holding>) ->
 }
 
 fn strangers_prefixes(state: State, requester: Str, name: Str) -> List<Reason> {
+  claim result.is_empty() == prefixes_allow(state, requester, name)
+
   var reasons = List<Reason>()
   for prefix, reservation in state.prefixes_over(name) {
     if not state.are_related(reservation.owner, requester) {

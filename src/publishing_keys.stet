@@ -47,15 +47,22 @@ fn create(caller: SignedIn<Text>, call: http.Request, new: NewKey) -> Response {
     password_grace: 0s,
     rights: :team(caller.id),
     respond: (state, tx, key) => {
-      for name in new.names {
-        var holding = access.own_name(state, tx.user_id, name)
-        holding.keys.push_unique(access.key_caller(key.id))
-        state.names.put(name, holding)
-      }
-
+      add_to_names(edit state, tx.user_id, access.key_caller(key.id), new.names)
       Created(view(state, key)).respond()
     },
   )
+}
+
+fn add_to_names(edit state: State, user: Str, key: Str, names: [Name]) {
+  claim every name: Text {
+    state.names.row(name) == (old state).names.row(name)
+      or ((old state).names.row(name)?.owner == user and state.names.row(name)?.owner == user)
+  }
+
+  for name in names {
+    access.check_owns(state, user, name)
+    _ = state.names.update(name, holding => holding.keys.push_unique(key))
+  }
 }
 
 fn list(caller: SignedIn<Text>, call: http.Request) -> Page<KeyView> {
@@ -69,6 +76,7 @@ fn revoke(caller: SignedIn<Text>, call: http.Request, id: Str) -> Response {
     api_keys.revoke(edit tx, :team(caller.id), id)
     revoked = access.key_caller(id)
     for name in names_of(state, id) {
+      access.check_owns(state, tx.user_id, name)
       _ = state.names.update(name, holding => holding.keys.retain(key => key != revoked))
     }
 

@@ -151,7 +151,7 @@ fn reply_to_notice(
     request = access.visible_request(state, tx.user_id, tx.role, id)
     access.check_was_given_notice(request, tx.user_id)
     check_pending(request)
-    transfer.stop_by_reply(edit state, id, request, reply.message, tx.now)
+    transfer.stop_by_reply(edit state, id, reply.message, tx.now)
     respond_with_request(state, id)
   })
 }

@@ -4,8 +4,8 @@ import server/saved_state { Tx }
 import server/store
 import ./dormancy { Activity, DownloadCount, Policy, download_days, signs_of_life }
 import ./outcome { Outcome }
+import ./rules
 import ./spelling { overlap, spellings, stems }
-import ./version { number_of }
 
 // A warning that a name will be lost at `ends`, to the publisher who made the request.
 pub data Notice { request: Text, to: Text, ends: Moment }
@@ -29,6 +29,12 @@ pub data NameIndexes {
 
 pub NameIndexes is store.Indexes<Text, Holding> {
   fn add_keys(edit self, name: Text, holding: Holding) {
+    claim every key: Text {
+      @spelling.has(key) == ((old @spelling).has(key) or spellings(name).has(key))
+    }
+
+    claim @owner.has(holding.owner)
+
     add_each(edit @spelling, spellings(name))
     add_each(edit @key, holding.keys)
     if holding.notice is some(notice) { @notice.add(notice.request) }
@@ -59,6 +65,10 @@ pub data PrefixIndexes {
 
 pub PrefixIndexes is store.Indexes<Text, Reservation> {
   fn add_keys(edit self, prefix: Text, reservation: Reservation) {
+    claim every key: Text {
+      @spelling.has(key) == ((old @spelling).has(key) or spellings(prefix).has(key))
+    }
+
     add_each(edit @spelling, spellings(prefix))
     add_each(edit @stem, stems(prefix))
     @owner.add(reservation.owner)
@@ -133,6 +143,18 @@ pub fn State.are_related(self, a: Str, b: Str) -> Bool {
   a == b or (@organizations.get(a) is some(ours) and @organizations.get(b) == some(ours))
 }
 
+fn State.names_spelled(self, key: Text) -> Map<Text, Holding> {
+  claim every name, holding in result {
+    @names.row(name) == some(holding) and spellings(name).has(key)
+  }
+
+  claim every name: Text {
+    if @names.row(name) is not none and spellings(name).has(key) { result.has(name) }
+  }
+
+  @names.all_with_key(it => it.spelling, key).to_map()
+}
+
 // The names that are held and fold to one of `name`'s spellings. That includes `name`, if it's
 // held.
 pub fn State.look_alikes(self, name: Str) -> Map<Text, Holding> {
@@ -155,17 +177,40 @@ pub fn State.look_alikes(self, name: Str) -> Map<Text, Holding> {
       }
     }
 
-    for row in @names.all_with_key(it => it.spelling, key) { found[row.key()] = row.value() }
+    for other, holding in @names_spelled(key) { found[other] = holding }
   }
 
   found
 }
 
+fn State.prefixes_spelled(self, key: Text) -> Map<Text, Reservation> {
+  claim every prefix, reservation in result { @prefixes.row(prefix) == some(reservation) }
+  claim every prefix: Text {
+    if @prefixes.row(prefix) is not none and spellings(prefix).has(key) { result.has(prefix) }
+  }
+
+  @prefixes.all_with_key(it => it.spelling, key).to_map()
+}
+
 // The reserved prefixes that `name` is under.
 pub fn State.prefixes_over(self, name: Str) -> Map<Text, Reservation> {
+  claim every prefix, reservation in result { @prefixes.row(prefix) == some(reservation) }
+  claim every prefix: Text {
+    if @prefixes.row(prefix) is not none and overlap(stems(name), spellings(prefix)) {
+      result.has(prefix)
+    }
+  }
+
   var found = Map<Text, Reservation>()
-  for key in stems(name) {
-    for row in @prefixes.all_with_key(it => it.spelling, key) { found[row.key()] = row.value() }
+  keys = stems(name)
+  for at, key in keys {
+    invariant every prefix: Text {
+      if @prefixes.row(prefix) is not none and overlap(keys[..at], spellings(prefix)) {
+        found.has(prefix)
+      }
+    }
+
+    for prefix, reservation in @prefixes_spelled(key) { found[prefix] = reservation }
   }
 
   found
@@ -187,16 +232,47 @@ pub fn State.shares_a_prefix(self, publisher: Str) -> Bool {
   own.any(prefix => @overlapping_prefixes(prefix).any((_, other) => other.owner != publisher))
 }
 
+fn State.spellings_held_by(self, publisher: Str) -> Set<Text> {
+  claim every name: Text, key: Text {
+    if @names.row(name)?.owner == publisher and spellings(name).has(key) { result.has(key) }
+  }
+
+  var keys = Set<Text>()
+  held = @names.all_with_key(it => it.owner, publisher).keys()
+  for at, name in held {
+    invariant every earlier in held[..at] {
+      every key in spellings(earlier) { keys.has(key) }
+    }
+
+    keys.extend(spellings(name))
+  }
+
+  keys
+}
+
 // Whether another publisher holds a look-alike of one of this one's names.
 pub fn State.shares_a_spelling(self, publisher: Str) -> Bool {
-  // Their names may have spellings in common, and each is only looked up once.
-  var keys = Set<Text>()
-  for name in @names.all_with_key(it => it.owner, publisher).keys() { keys.extend(spellings(name)) }
-
-  for key in keys {
-    for row in @names.all_with_key(it => it.spelling, key) {
-      if row.value().owner != publisher { return true }
+  claim every ours: Text, theirs: Text, key: Text {
+    if @names.row(ours)?.owner == publisher
+        and spellings(ours).has(key)
+        and @names.row(theirs) is some(other)
+        and spellings(theirs).has(key) {
+      result or other.owner == publisher
     }
+  }
+
+  keys = @spellings_held_by(publisher)
+  for key in keys {
+    invariant every done: Text, theirs: Text {
+      if keys.has(done)
+          and not _rest.has(done)
+          and @names.row(theirs) is some(other)
+          and spellings(theirs).has(done) {
+        other.owner == publisher
+      }
+    }
+
+    if @names_spelled(key).any((_, other) => other.owner != publisher) { return true }
   }
 
   false
@@ -228,110 +304,91 @@ pub State is saved_state.Stored {
   keeps_members = true
 
   fn rules(before: State, after: State, edit tx: Tx) {
-    State { names, prefixes, releases, requests, organizations, downloads, policy } = after
+    // A new table won't compile until it's listed here, as a reminder to give it a rule.
+    State {
+      names: _,
+      prefixes: _,
+      releases: _,
+      requests: _,
+      organizations: _,
+      downloads: _,
+      policy: _,
+    } = after
 
-    lost_fairly = names.all_changes(before.names, (name, was, now) => {
-      holding = was else return true
-      if now?.owner == holding.owner { return true }
-
-      notice = holding.notice else return false
-      notice.ends <= tx.now
-        and (now is none or now?.owner == notice.to)
-        and signs_of_life(before.activity(name, holding, tx.now), before.policy, tx.now).is_empty()
-    })
-
-    tx.guard_rule("a name is only lost if it's dormant, and its notice has run out", lost_fairly)
-
-    full_notice = names.all_changes(before.names, (_, was, now) => {
-      notice = now?.notice else return true
-      was?.notice == notice or notice.ends >= tx.now + before.policy.notice_period()
-    })
-
-    tx.guard_rule("a notice lasts the whole notice period", full_notice)
-
-    no_look_alike = names.all_changes(before.names, (name, was, now) => {
-      holding = now else return true
-      was?.owner == holding.owner
-        or after.look_alikes(name).all((_, other) => after.are_related(other.owner, holding.owner))
-    })
-
-    kept = tx.keeps_rule("strangers don't hold look-alikes", no_look_alike)
-    proved require kept
-
-    leaves_cleanly = organizations.all_changes(
-      before.organizations,
-      (publisher, was, _) => was is none or not after.shares_a_spelling(publisher),
+    kept_look_alikes = tx.keeps_rule(
+      "strangers don't hold look-alikes",
+      rules.look_alikes_go_to_relatives(before, after),
     )
-    tx.guard_rule("holders of look-alikes stay related", leaves_cleanly)
+    proved require kept_look_alikes
 
-    respects_prefixes = names.all_changes(before.names, (name, was, now) => {
-      holding = now else return true
-      was?.owner == holding.owner
-        or after.prefixes_over(name)
-          .all((_, reservation) => after.are_related(reservation.owner, holding.owner))
-    })
+    kept_relatives = tx.keeps_rule(
+      "holders of look-alikes stay related",
+      rules.relatives_stay_related(before, after),
+    )
+    proved require kept_relatives
 
-    tx.guard_rule("no stranger receives a name under a prefix", respects_prefixes)
+    kept_prefixes = tx.keeps_rule(
+      "no stranger receives a name under a prefix",
+      rules.prefixes_are_respected(before, after),
+    )
+    proved require kept_prefixes
 
-    leaves_names_alone = prefixes.all_changes(before.prefixes, (_, _, _) => false)
-      or names.all_changes(before.names, (_, _, _) => false)
-    tx.guard_rule("a reservation leaves names alone", leaves_names_alone)
+    kept_earlier_names = tx.keeps_rule(
+      "a reservation leaves names alone",
+      rules.reservations_leave_names(before, after),
+    )
+    proved require kept_earlier_names
 
-    tx.guard_rule(
+    kept_notice = tx.keeps_rule(
+      "a name is only lost when its notice has run out",
+      rules.lost_names_had_notice(before, after, tx.now),
+    )
+    proved require kept_notice
+
+    kept_quiet = tx.keeps_rule(
+      "a name is only lost after a quiet period",
+      rules.lost_names_were_quiet(before, after, tx.now),
+    )
+    proved require kept_quiet
+
+    kept_full_notice = tx.keeps_rule(
+      "a notice lasts the whole notice period",
+      rules.notices_are_full(before, after, tx.now),
+    )
+    proved require kept_full_notice
+
+    kept_decisions = tx.keeps_rule(
+      "a reply refuses a request, and a decision is final",
+      rules.decisions_are_final(before, after),
+    )
+    proved require kept_decisions
+
+    kept_keys = tx.keeps_rule(
+      "a name's keys come from its present owner",
+      rules.keys_come_from_owners(before, after, tx.user_id),
+    )
+    proved require kept_keys
+
+    kept_releases = tx.keeps_rule(
       "a release is never changed or removed",
-      releases.all_old_rows(before.releases, _ => false),
+      rules.releases_are_permanent(before, after),
     )
+    proved require kept_releases
 
-    by_owners_key = releases.all_changes(before.releases, ((name, number), _, now) => {
-      release = now else return true
-      holding = before.names.get(name) else return false
-      holding.keys.has(tx.user_id)
-        and release.publisher == holding.owner
-        and number == number_of(release.version)
-    })
-
-    tx.guard_rule("a release is filed under its number, by one of its name's keys", by_owners_key)
-
-    keys_from_owner = names.all_changes(before.names, (_, was, now) => {
-      holding = now else return true
-      holding.owner == tx.user_id
-        or holding.keys.is_empty()
-        or (was is some(earlier)
-          and earlier.owner == holding.owner
-          and earlier.keys == holding.keys)
-    })
-
-    tx.guard_rule("a name's keys come from its present owner", keys_from_owner)
-
-    few_releases = releases.all_new_values(
-      before.releases,
-      release => release.publisher,
-      publisher => releases.count_by(it => it.publisher, publisher) <= 100_000,
+    kept_publishing = tx.keeps_rule(
+      "a release is filed under its number, by one of its name's keys",
+      rules.releases_come_from_keys(before, after, tx.user_id),
     )
+    proved require kept_publishing
+
     tx.guard_rule(
-      "a publisher makes at most 100,000 releases",
-      few_releases,
-      message: "You have made too many releases.",
+      "a name is only lost if it has few downloads",
+      rules.lost_names_were_unused(before, after, tx.now),
     )
-
-    by_policy_team = tx.role >= policy_role
-      or (organizations.all_changes(before.organizations, (_, _, _) => false)
-        and downloads.all_changes(before.downloads, (_, _, _) => false)
-        and policy == before.policy)
     tx.guard_rule(
       "only the policy team gives the facts that requests are judged by",
-      by_policy_team,
+      rules.facts_come_from_policy_team(before, after, tx.role),
     )
-
-    within_quota = requests.all_new_values(
-      before.requests,
-      request => request.requester,
-      requester => requests.count_by(it => it.requester, requester) <= 20_000,
-    )
-    tx.guard_rule(
-      "a publisher makes at most 20,000 requests",
-      within_quota,
-      message: "You have made too many requests.",
-    )
+    rules.guard_quotas(before, after, edit tx)
   }
 }

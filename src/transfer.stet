@@ -2,10 +2,17 @@
 // it runs out the request is judged again, on the facts of that day.
 import ./judge
 import ./outcome { Outcome, Reason, refusal }
+import ./spelling { overlap, spellings }
 import ./state { Holding, NameRequest, Notice, State, Transfer }
+
+spec fn same_owners(a: State, b: State) -> Bool {
+  every name: Text { a.names.row(name)?.owner == b.names.row(name)?.owner }
+}
 
 // Decides a request for a name that `owner` holds.
 pub fn open(edit state: State, id: Str, edit request: NameRequest, owner: Str, now: Moment) {
+  claim same_owners(old state, state)
+
   at_stake = judge.names_at_stake(state, request.requester, request.name)
   reasons = judge.against_notice(state, request, owner, at_stake, now)
   if not reasons.is_empty() {
@@ -27,7 +34,13 @@ pub fn open(edit state: State, id: Str, edit request: NameRequest, owner: Str, n
 
 // Runs when a pending request's notice period is over.
 pub fn finish(edit state: State, id: Str, now: Moment) {
-  request = state.requests.get(id) else panic("a request that's due is there")
+  claim every name: Text {
+    if (old state).names.row(name) is some(was) and state.names.row(name)?.owner != was.owner {
+      judge.is_quiet(was, (old state).policy, now)
+    }
+  }
+
+  request = pending_request(state, id)
   transfer = request.transfer else panic("only a transfer falls due")
   at_stake = judge.names_at_stake(state, request.requester, request.name)
   if now < transfer.notice_ends { panic("the notice period isn't over") }
@@ -37,21 +50,35 @@ pub fn finish(edit state: State, id: Str, now: Moment) {
   reasons = judge.against_transfer(state, request, transfer.from, at_stake, served, now)
   if not reasons.is_empty() { return close(edit state, id, refusal(reasons)) }
 
-  // The old owner's look-alikes are freed, since strangers may not hold them.
-  for name, _ in at_stake { state.names.remove(name) }
-  state.names.put(request.name, Holding { owner: request.requester, since: now })
   close(edit state, id, :transferred)
+
+  // The old owner's look-alikes are freed, since strangers may not hold them.
+  spec closed = state
+  for name, _ in at_stake {
+    invariant every other: Text {
+      state.names.row(other)
+        == if at_stake.has(other) and not _rest.has(other) { none } else { closed.names.row(other) }
+    }
+
+    state.names.remove(name)
+  }
+
+  prove every other: Text {
+    if state.names.row(other) is some(holding)
+        and overlap(spellings(request.name), spellings(other)) {
+      state.are_related(holding.owner, request.requester)
+    }
+  }
+
+  state.names.insert(request.name, Holding { owner: request.requester, since: now })
 }
 
 // The owner's reply stops the transfer, whatever it says, and is a sign of life for each name that
 // was at stake.
-pub fn stop_by_reply(
-  edit state: State,
-  id: Str,
-  take request: NameRequest,
-  message: Str,
-  now: Moment,
-) {
+pub fn stop_by_reply(edit state: State, id: Str, message: Str, now: Moment) {
+  claim same_owners(old state, state)
+  claim state.requests.row(id)?.outcome is some(:refused(_))
+
   for name in state.names_under_notice(id) {
     _ = state.names.update(name, holding => {
       holding.notice = none
@@ -59,6 +86,7 @@ pub fn stop_by_reply(
     })
   }
 
+  var request = pending_request(state, id)
   if edit request.transfer is some(transfer) { transfer.reply = message }
   request.outcome = :refused([Reason { ground: :recent_reply, name: request.name }])
   state.requests.put(id, request)
@@ -66,9 +94,20 @@ pub fn stop_by_reply(
 
 // Ends a pending request, and lifts the notices that are left of it.
 pub fn close(edit state: State, id: Str, outcome: Outcome) {
+  claim same_owners(old state, state)
+
   for name in state.names_under_notice(id) {
     _ = state.names.update(name, holding => { holding.notice = none })
   }
 
-  _ = state.requests.update(id, request => { request.outcome = outcome })
+  state.requests.put(id, NameRequest { ..pending_request(state, id), outcome })
+}
+
+fn pending_request(state: State, id: Str) -> NameRequest {
+  request = state.requests.get(id) else panic("a request is never removed")
+  if request.outcome is not :pending or request.transfer?.reply is not none {
+    panic("the request is no longer pending")
+  }
+
+  request
 }

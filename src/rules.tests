@@ -1,6 +1,8 @@
 // These tests break each rule in `State.rules` on purpose. The routes never do, so nothing else
 // would notice if a rule were weakened or removed.
 
+import ./state { Holding, NameRequest, Notice, Release, Reservation, Transfer }
+
 const start = Moment.epoch()
 
 // Returns the name of the rule that refuses this edit by `user_id`, or "" if it's allowed.
@@ -29,21 +31,32 @@ fn ann_holds(name: Str) -> State {
 
 const due = start + 24h * 400
 const bos_notice = Notice { request: "r1", to: "bo", ends: due }
+const bos_request = NameRequest { kind: :single, name: "pad", requester: "bo", made_at: start }
 const noticed = Holding { owner: "ann", since: start, notice: bos_notice }
 
 test "a name is only lost if it's dormant, and its notice has run out" {
-  rule = "a name is only lost if it's dormant, and its notice has run out"
+  rule = "a name is only lost when its notice has run out"
   var before = ann_holds("pad")
   expect broken_rule(before, "", state => state.give("pad", "bo"), due) == rule
   expect broken_rule(before, "", state => state.names.remove("pad"), due) == rule
 
   before.names.put("pad", noticed)
+  before.requests.put("r1", NameRequest { ..bos_request, outcome: :canceled })
+  expect broken_rule(before, "", state => state.give("pad", "bo"), due) == rule
+
+  before.requests.put("r1", bos_request)
   expect broken_rule(before, "", state => state.give("pad", "bo"), due) == ""
   expect broken_rule(before, "", state => state.give("pad", "bo"), due - 1ms) == rule
   expect broken_rule(before, "", state => state.give("pad", "cy"), due) == rule
 
   before.names.put("pad", Holding { ..noticed, last_reply: due - 1h })
-  expect broken_rule(before, "", state => state.give("pad", "bo"), due) == rule
+  expect broken_rule(before, "", state => state.give("pad", "bo"), due)
+    == "a name is only lost after a quiet period"
+
+  before.names.put("pad", noticed)
+  before.downloads.put(("pad", 400), 1_001)
+  expect broken_rule(before, "", state => state.give("pad", "bo"), due)
+    == "a name is only lost if it has few downloads"
 }
 
 test "a notice lasts the whole notice period" {
@@ -160,4 +173,28 @@ test "a publisher makes at most 100,000 releases" {
   before.releases.put(("pad", "0.1.0"), anns_release)
   expect broken_rule(before, "key:1", state => state.releases.put(("pad", "1.0.0"), anns_release))
     == "You have made too many releases."
+}
+
+test "a name that changes hands leaves its keys behind" {
+  var before = State {}
+  before.names.put("pad", Holding { ..noticed, keys: ["key:1"] })
+  before.requests.put("r1", bos_request)
+  inherited = Holding { owner: "bo", since: due, keys: ["key:1"] }
+  expect broken_rule(before, "bo", state => state.names.put("pad", inherited), due)
+    == "a name's keys come from its present owner"
+}
+
+test "a reply refuses a request, and a decision is final" {
+  rule = "a reply refuses a request, and a decision is final"
+  var before = State {}
+  before.requests.put("r1", bos_request)
+  ignored = NameRequest {
+    ..bos_request,
+    transfer: Transfer { from: "ann", notice_ends: due, reply: "No." },
+  }
+
+  expect broken_rule(before, "ann", state => state.requests.put("r1", ignored)) == rule
+
+  before.requests.put("r1", NameRequest { ..bos_request, outcome: :canceled })
+  expect broken_rule(before, "bo", state => state.requests.put("r1", bos_request)) == rule
 }

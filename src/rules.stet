@@ -1,0 +1,138 @@
+// What a change may do, judged from the State before and after it. `State.rules` applies these to
+// every change, whichever route or job made it.
+import server/saved_state { Tx }
+import ./state { State, policy_role }
+import ./version { number_of }
+
+pub fn look_alikes_go_to_relatives(before: State, after: State) -> Bool {
+  after.names.all_changes(before.names, (name, was, now) => {
+    holding = now else return true
+    was?.owner == holding.owner
+      or after.look_alikes(name).all((_, other) => after.are_related(other.owner, holding.owner))
+  })
+}
+
+pub fn relatives_stay_related(before: State, after: State) -> Bool {
+  after.organizations.all_changes(before.organizations, (publisher, was, _) => {
+    was is none or not after.shares_a_spelling(publisher)
+  })
+}
+
+pub fn prefixes_are_respected(before: State, after: State) -> Bool {
+  after.names.all_changes(before.names, (name, was, now) => {
+    holding = now else return true
+    was?.owner == holding.owner
+      or before.prefixes_over(name)
+        .all((_, other) => before.are_related(other.owner, holding.owner))
+  })
+}
+
+pub fn reservations_leave_names(before: State, after: State) -> Bool {
+  after.prefixes.all_changes(before.prefixes, (_, _, _) => false)
+    or after.names.all_changes(before.names, (_, _, _) => false)
+}
+
+pub fn lost_names_had_notice(before: State, after: State, time: Moment) -> Bool {
+  after.names.all_changes(before.names, (_, was, now) => {
+    holding = was else return true
+    if now?.owner == holding.owner { return true }
+
+    notice = holding.notice else return false
+    notice.ends <= time
+      and before.requests.get(notice.request)?.outcome is some(:pending)
+      and (now is none or now?.owner == notice.to)
+  })
+}
+
+pub fn lost_names_were_quiet(before: State, after: State, time: Moment) -> Bool {
+  quiet = Duration.from_seconds(before.policy.quiet_seconds)
+  after.names.all_changes(before.names, (_, was, now) => {
+    holding = was else return true
+    if now?.owner == holding.owner { return true }
+
+    time - holding.since >= quiet
+      and not (holding.last_release is some(released) and time - released < quiet)
+      and not (holding.last_reply is some(replied) and time - replied < quiet)
+  })
+}
+
+pub fn lost_names_were_unused(before: State, after: State, time: Moment) -> Bool {
+  after.names.all_changes(before.names, (name, was, now) => {
+    was is none
+      or now?.owner == was?.owner
+      or (before.recent_downloads(name, time) is some(count)
+        and count <= before.policy.max_downloads)
+  })
+}
+
+pub fn notices_are_full(before: State, after: State, time: Moment) -> Bool {
+  after.names.all_changes(before.names, (_, was, now) => {
+    notice = now?.notice else return true
+    was?.notice == notice
+      or notice.ends >= time + Duration.from_seconds(before.policy.notice_seconds)
+  })
+}
+
+// A name is only lost to a pending request, so this is what makes a reply final.
+pub fn decisions_are_final(before: State, after: State) -> Bool {
+  after.requests.all_changes(before.requests, (_, was, now) => {
+    request = now else return false
+    (was is none or was?.outcome is some(:pending))
+      and (request.transfer?.reply is none or request.outcome is :refused(_))
+  })
+}
+
+pub fn keys_come_from_owners(before: State, after: State, user: Str) -> Bool {
+  after.names.all_changes(before.names, (_, was, now) => {
+    holding = now else return true
+    holding.keys.is_empty()
+      or (was?.owner == holding.owner and (holding.owner == user or was?.keys == holding.keys))
+  })
+}
+
+pub fn releases_come_from_keys(before: State, after: State, user: Str) -> Bool {
+  after.releases.all_changes(before.releases, ((name, number), _, now) => {
+    release = now else return true
+    holding = before.names.get(name) else return false
+    holding.keys.has(user)
+      and release.publisher == holding.owner
+      and number == number_of(release.version)
+  })
+}
+
+pub fn releases_are_permanent(before: State, after: State) -> Bool {
+  after.releases.all_old_rows(before.releases, _ => false)
+}
+
+pub fn facts_come_from_policy_team(before: State, after: State, role: Int) -> Bool {
+  if role >= policy_role { return true }
+
+  after.organizations.all_changes(before.organizations, (_, _, _) => false)
+    and after.downloads.all_changes(before.downloads, (_, _, _) => false)
+    and after.policy == before.policy
+}
+
+// A request may break these, and then gets 409 with the message.
+pub fn guard_quotas(before: State, after: State, edit tx: Tx) {
+  few_releases = after.releases.all_new_values(
+    before.releases,
+    release => release.publisher,
+    publisher => after.releases.count_by(it => it.publisher, publisher) <= 100_000,
+  )
+  tx.guard_rule(
+    "a publisher makes at most 100,000 releases",
+    few_releases,
+    message: "You have made too many releases.",
+  )
+
+  few_requests = after.requests.all_new_values(
+    before.requests,
+    request => request.requester,
+    requester => after.requests.count_by(it => it.requester, requester) <= 20_000,
+  )
+  tx.guard_rule(
+    "a publisher makes at most 20,000 requests",
+    few_requests,
+    message: "You have made too many requests.",
+  )
+}

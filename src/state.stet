@@ -45,13 +45,7 @@ pub NameIndexes is store.Indexes<Text, Holding> {
 fn add_each(edit index: store.Index<Text>, keys: [Text]) {
   claim every key: Text { index.has(key) == ((old index).has(key) or keys.has(key)) }
 
-  for at, added in keys {
-    invariant every key: Text {
-      index.has(key) == ((old index).has(key) or keys[..at].has(key))
-    }
-
-    index.add(added)
-  }
+  for added in keys { index.add(added) }
 }
 
 // A publisher's right to keep strangers from new names under a prefix.

@@ -1,3 +1,7 @@
+import random
+import ./model { Model, Package, Publisher }
+import ./outcome { outcome_word }
+
 const start = Moment.epoch()
 
 test "a publisher holds at most 2,000 names" {
@@ -48,5 +52,51 @@ test "a name is refused once it has 100 look-alikes" {
     }
 
     expect ask_for_free_name(edit state, "ann", name, start) == expected
+  }
+}
+
+// Takes one random step in both.
+fn take_step(edit state: State, edit plain: Model, id: Str, edit rng: random.Rng) {
+  (who, package) = (Publisher.all[rng.below(3)], Package.all[rng.below(4)])
+  now = start + 24h * plain.today
+  wanted = NameRequest { kind: :single, name: package.text, requester: who.name, made_at: now }
+  match rng.below(20) {
+    0..=7 => expect outcome_word(file_request(edit state, id, wanted).outcome)
+      == plain.ask(id, who, package)
+    8..=11 => plain.today += [1, 29, 30, 335, 364, 365][rng.below(6)]
+    12 => {
+      filed = file_request(edit state, id, NameRequest { ..wanted, kind: :prefix, name: "acme" })
+      expect outcome_word(filed.outcome) == plain.reserve_acme(who)
+    }
+    13 | 14 => {
+      state.prefixes.remove("acme")
+      plain.end_reservation()
+    }
+    15 => {
+      expect set_organization(edit state, who.name, "ours")
+      plain.join(who)
+    }
+    16 | 17 => expect set_organization(edit state, who.name, none) == plain.leave(who)
+    18 => if plain.stop(by_reply: true) is some(stopped) {
+      transfer.stop_by_reply(edit state, stopped, "", now)
+    }
+    else => if plain.stop(by_reply: false) is some(stopped) {
+      transfer.close(edit state, stopped, :canceled)
+    }
+  }
+}
+
+test "years of requests turn out as they do in a plain model" (seed: u64) {
+  var state = State {}, plain = model.empty(), rng = random.new(seed)
+  for step in 0..150 {
+    take_step(edit state, edit plain, "{step}", edit rng)
+    while plain.settle() is some((id, expected)) {
+      transfer.finish(edit state, id, start + 24h * plain.today)
+      expect state.requests.get(id) is some(settled) and outcome_word(settled.outcome) == expected
+    }
+
+    for package in Package.all {
+      expect state.names.get(package.text)?.owner == plain.owner(package).map(owner => "{owner}")
+    }
   }
 }

@@ -23,6 +23,14 @@ pub data Reason { ground: Ground, name: Text }
 // `pending` is a timed transfer, and is the only outcome that changes later.
 pub type Outcome = granted | refused(List<Reason>) | pending | transferred | canceled
 
+pub table outcome_word(outcome: Outcome) -> Str {
+  :granted     => "granted"
+  :refused(_)  => "refused"
+  :pending     => "pending"
+  :transferred => "transferred"
+  :canceled    => "canceled"
+}
+
 // A refusal is stored, so its size mustn't grow with what other people hold.
 const max_reasons = 20
 

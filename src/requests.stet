@@ -8,7 +8,7 @@ import server/saved_state { Tx }
 import server/verbs { Verbs }
 import ./access
 import ./custody
-import ./outcome { Ground, Outcome }
+import ./outcome { Ground, outcome_word }
 import ./paging { Page, Wanted }
 import ./spelling { Name }
 import ./state { Kind, NameRequest, State, Transfer, database }
@@ -49,14 +49,6 @@ data RequestView is Json {
   outcome: Text,
   reasons: List<ReasonView> = [],
   transfer: TransferView? = none,
-}
-
-table outcome_word(outcome: Outcome) -> Str {
-  :granted     => "granted"
-  :refused(_)  => "refused"
-  :pending     => "pending"
-  :transferred => "transferred"
-  :canceled    => "canceled"
 }
 
 fn view(state: State, id: Str, request: NameRequest) -> RequestView {

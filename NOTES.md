@@ -1,5 +1,19 @@
 # Notes
 
+## Open questions
+- **Who is "related"?** For now, publishers whom the policy team has put in one organization.
+- **How does an owner hear of a notice?** The spec names no mail, so it only shows in `GET /notices`
+  and on the name. Something has to relay it. A notice also runs on while the service is down.
+- **Are the thresholds right?** The spec gives none. The team can change all but the 90 days.
+- **Do missing download counts mean none?** Not here: a name with releases needs a report from the
+  last 90 days to be dormant. One report is enough, and the other days then count as 0.
+- **Should a prefix need approval?** It's granted at once and never goes dormant, so it also shields
+  dormant names from strangers, even if it's reserved during a notice. The team can end it.
+- **How far should swapped words go?** Up to four words, every order is compared. Longer names are
+  compared as written, sorted, and with any two neighbors swapped, since their orders are too many to
+  index. So one that's both shuffled further and split differently counts as a different name.
+- **Is there an existing registry to import?** Releases are dated as they arrive here.
+
 ## Rules that must always hold
 1. Nobody who is unrelated to me holds a name that folds to the same spelling as one of mine.
 2. Reserving a prefix takes nothing from those who already have names under it. From then on, no
@@ -8,3 +22,25 @@
 4. If I reply during the notice period, I keep the name.
 5. Only keys that the present owner made can publish under a name.
 6. A version that was published is never published again, changed or removed, whoever owns the name.
+
+## Other rules
+- Capitals and letters outside ASCII get 400. They aren't folded.
+- A prefix is refused if it overlaps a stranger's, or itself looks like a stranger's name.
+- An earlier owner under a prefix keeps publishing, but gets no new names there. The prefix's holder
+  can ask for their dormant names in the usual way.
+- A transfer has to name the held name exactly. It also puts the owner's look-alikes at stake, unless
+  the requester is related. All have to be dormant, and they're freed when the name moves. A third
+  publisher's look-alike blocks it, unless they're related to the requester.
+- A name is under one notice at a time. A look-alike that the owner gets during it blocks the transfer.
+- A reply counts whatever it says, for as long as the request is pending, and restarts the quiet
+  period of each name at stake.
+- A new policy doesn't move a running notice's end, but its thresholds apply at that end.
+- Versions are strict SemVer, up to 128 characters. Case and `+build` don't make a new number.
+  Look-alikes are separate packages, each with its own versions.
+- A key's names are chosen when it's made. It doesn't regain a name that returns to its maker.
+- A publisher can't leave an organization while they share a look-alike or an overlapping prefix with
+  another member.
+- Names can't be given up, and accounts can't be deleted.
+- A publisher may have 2,000 names, 20 prefixes, 20 pending transfers, 100 keys of up to 200 names,
+  and in all 20,000 requests and 100,000 releases. A name that has 100 look-alikes isn't granted.
+- A refusal lists at most 20 reasons, a reply has at most 2,000 bytes, and a report 1,000 names.

@@ -1,3 +1,104 @@
 # Custody of Package Names
 
 An HTTP service that grants, reserves and reassigns the right to publish under a package name.
+A publisher asks for a name or a prefix, and gets a grant, a refusal with reasons or, if the name is
+held but dormant, a timed transfer that its owner can stop by replying.
+
+## Running it
+
+    stet build
+    ADMIN_NAME=policy ADMIN_PASSWORD='a long secret' tmp/main
+
+It listens on `HOST` and `PORT` (127.0.0.1:8080), and keeps its data in the folder `DATA` (data).
+`ADMIN_NAME` is added to the policy team. To add a colleague, start it again with another name.
+
+This takes a name from Ann to Bo, with the waiting cut to seconds:
+
+```sh
+api() { curl -s -w '\n' -X "$2" "127.0.0.1:8080$3" ${1:+-H "Authorization: Bearer $1"} ${4:+--json "$4"}; }
+field() { sed "s/.*\"$1\":\"\([^\"]*\)\".*/\1/"; }
+
+team=$(api '' POST /login '{"name":"policy","password":"a long secret"}' | field token)
+ann=$(api '' POST /join '{"name":"ann","password":"ann password"}' | field token)
+bo=$(api '' POST /join '{"name":"bo","password":"bo password"}' | field token)
+
+api $ann POST /requests '{"name":"left-pad"}'                # granted
+api $ann POST /requests '{"kind":"prefix","name":"acme"}'    # granted
+key=$(api $ann POST /keys '{"label":"ci","names":["left-pad"],"password":"ann password"}' | field key)
+api $key POST /names/left-pad/releases '{"version":"1.0.0"}'
+api $bo POST /requests '{"name":"pad_1eft"}'                 # refused: look_alike
+api $bo POST /requests '{"name":"acrne-tools"}'              # refused: reserved
+
+api $team PUT /downloads/$(date -u +%F) '{"counts":[{"name":"left-pad","count":3}]}'
+api $team PATCH /policy '{"quiet_seconds":1,"notice_seconds":2}'
+sleep 2
+api $bo POST /requests '{"name":"left-pad"}'                 # pending
+sleep 4
+api $bo GET '/requests?limit=1'                              # transferred
+api $key POST /names/left-pad/releases '{"version":"1.0.1"}' # 403 out_of_scope
+```
+
+## How requests are judged
+
+- **Names** are up to 100 characters: words of a-z and 0-9, joined by `-`, `_` or `.`.
+- **Look-alikes** are names that match once separators are dropped, words are reordered, and
+  `0`/`o`, `1`/`i`/`l`, `5`/`s`, `d`/`cl`, `m`/`rn` and `w`/`vv` are taken as the same. Only one
+  publisher, or those whom the policy team has put in one organization, may hold them.
+- **A prefix** covers the names whose first words look like it, so `acme` covers `acme` and
+  `acrne_tools`, but not `acmeology`. It keeps strangers from receiving those names.
+- **A name is dormant** if it has been held for 365 days with no release or reply in that time, and
+  has had at most 1,000 downloads in the last 90 days.
+- **A transfer** gives the owner 30 days' notice. A reply or a release stops it. Otherwise it's
+  judged again when the notice ends, and the name moves without the old owner's keys.
+
+## Routes
+
+Bodies are JSON, and callers send a bearer token. A list is `{"items", "next"}`, and takes
+`?limit=` and `?from=NEXT`, except that /keys comes whole. A write that repeats an
+`Idempotency-Key` isn't done twice.
+
+| Route | Who | What |
+|-|-|-|
+| `POST /join`, `POST /login` | anyone | `{name, password}` gives `id` and `token` |
+| `POST /logout` | publisher | Ends the session |
+| `POST /requests` | publisher | `{name, kind}`, where `kind` is `single` (the default) or `prefix` |
+| `GET /requests` | publisher | Their own requests, newest first |
+| `GET /notices` | publisher | The pending requests for their names |
+| `GET /requests/:id` | requester, notified owner, policy team | One request |
+| `POST /requests/:id/reply` | notified owner | `{message}` stops the transfer |
+| `POST /requests/:id/cancel` | requester, policy team | Calls the transfer off |
+| `POST /keys` | publisher | `{label, names, password}` gives a publishing `key`, shown once |
+| `GET /keys`, `DELETE /keys/:id` | publisher | Lists and revokes their keys |
+| `POST /names/:name/releases` | publishing key | `{version}` records a release, or gets 409 if it's used |
+| `GET /names/:name`, `GET /names/:name/releases` | anyone | A name's owner and activity, and its releases |
+| `GET /prefixes` | anyone | The reservations |
+| `DELETE /prefixes/:name` | holder, policy team | Ends a reservation |
+| `GET /publishers/:id`, `GET /publishers/:id/names` | anyone | A publisher, and their names |
+| `PUT`, `DELETE /publishers/:id/organization` | policy team | `{name}` relates publishers |
+| `PUT /downloads/:day` | policy team | `{counts: [{name, count}]}` for a UTC day of the last 90 |
+| `GET /policy`, `PATCH /policy` | anyone, policy team | `{quiet_seconds, notice_seconds, max_downloads}` |
+| `GET /policy/requests` | policy team | Everyone's requests |
+
+A request that's recorded gets 201 even if it's refused, so read its `outcome`: `granted`,
+`refused`, `pending`, `transferred` or `canceled`. Each of its `reasons` has a `code`, the `name`
+that's in the way and a `message`. src/outcome.stet lists them.
+
+## What's proved, and what isn't
+
+Proved of every route and job, trusting the store and sign-in libraries:
+- Nobody receives a name that shares a folded spelling with a stranger's, and a publisher who shares
+  one with another can't leave their organization.
+- Nobody receives a name under a stranger's prefix. Making or ending a reservation changes no name.
+- An owner only loses a name once a pending request's notice on it has run out, and after a quiet
+  period with no recorded release or reply. A notice lasts the whole period in force when it's given.
+- A request with a recorded reply is refused, and stays refused, so it never takes a name.
+- A name that changes hands has no keys, only its owner can add one, and only those keys publish.
+- A release is never replaced or removed, so its number can't be used again under that name.
+
+Checked on every change, but not proved: that a lost name had few downloads, that only the policy
+team sets thresholds, downloads and organizations, and the quotas on requests and releases.
+
+Only tested: the folding itself, including which names a prefix covers; who counts as related; which
+versions count as one number; that replies, release dates and downloads are recorded; that fair
+requests are granted, and due transfers go to their requesters; clashes between prefixes; who may
+see, answer or cancel a request, or end a reservation; the other quotas; and what survives a crash.

@@ -34,6 +34,7 @@
 - A name is under one notice at a time. A look-alike that the owner gets during it blocks the transfer.
 - A reply counts whatever it says, for as long as the request is pending, and restarts the quiet
   period of each name at stake.
+- If the clock is set back, a release or a reply leaves the name's later date as it is.
 - A new policy doesn't move a running notice's end, but its thresholds apply at that end.
 - Versions are strict SemVer, up to 128 characters. Case and `+build` don't make a new number.
   Look-alikes are separate packages, each with its own versions.

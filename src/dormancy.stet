@@ -30,6 +30,12 @@ pub data Activity {
   downloads: Int?,  // none if they aren't known
 }
 
+// The date to keep for a sign of life that's seen `now`. The clock may have been set back, and that
+// mustn't make the last one older.
+pub fn latest(last: Moment?, now: Moment) -> Moment {
+  if last is some(at) and at > now { at } else { now }
+}
+
 // A name is dormant if this finds nothing. Unknown downloads count as a sign, so that popular
 // packages aren't given away when the reports of downloads stop.
 pub fn signs_of_life(activity: Activity, policy: Policy, now: Moment) -> List<Ground> {

@@ -381,6 +381,22 @@ test "a release under any name at stake stops a transfer" {
   })
 }
 
+test "a release while the clock is set back doesn't make a name look dormant" {
+  with_server(() => {
+    (team, ann, bo) = (set_short_periods(), sign_up("ann"), sign_up("bo"))
+    ann.obtain("pad")
+    key = ann.new_key(["pad"])
+    expect team.report("pad", 0) == 204
+    move_clock(quiet_period)
+    expect key.publish("pad", "1.0.0") == 201
+
+    move_clock(-quiet_period)
+    expect key.publish("pad", "1.0.1") == 201
+    move_clock(quiet_period)
+    expect verdict(bo.ask("pad")) == "refused, recent_release pad"
+  })
+}
+
 test "the requester or the policy team can cancel a transfer" {
   with_server(() => {
     Dispute { team, ann, bo, path, .. } = open_dispute()

@@ -4,6 +4,7 @@ import json { Json }
 import server/http { Anyone, Created, Reply, Response, SignedIn }
 import server/verbs { Verbs }
 import ./access
+import ./dormancy { latest }
 import ./outcome { Reason }
 import ./paging { Page, Wanted }
 import ./spelling { Name }
@@ -41,7 +42,7 @@ fn publish(key: SignedIn<Text>, call: http.Request, name: Name, new: NewRelease)
 
     release = Release { version: new.version, publisher: holding.owner, published_at: tx.now }
     state.releases.insert((name, number), release)
-    holding.last_release = tx.now
+    holding.last_release = latest(holding.last_release, tx.now)
     state.names.put(name, holding)
     if holding.notice is some(notice) {
       transfer.close(edit state, notice.request, :refused([

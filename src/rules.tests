@@ -19,8 +19,8 @@ fn broken_rule(
   if tx.broken_rule is some(rule) { "{rule.text()}" } else { "" }
 }
 
-fn State.give(edit self, name: Str, owner: Str) {
-  @names.put(name, Holding { owner, since: start })
+fn State.give(edit self, name: Str, owner: Str, since: Moment = start) {
+  @names.put(name, Holding { owner, since })
 }
 
 fn ann_holds(name: Str) -> State {
@@ -37,25 +37,25 @@ const noticed = Holding { owner: "ann", since: start, notice: bos_notice }
 test "a name is only lost if it's dormant, and its notice has run out" {
   rule = "a name is only lost when its notice has run out"
   var before = ann_holds("pad")
-  expect broken_rule(before, "", state => state.give("pad", "bo"), due) == rule
+  expect broken_rule(before, "", state => state.give("pad", "bo", due), due) == rule
   expect broken_rule(before, "", state => state.names.remove("pad"), due) == rule
 
   before.names.put("pad", noticed)
   before.requests.put("r1", NameRequest { ..bos_request, outcome: :canceled })
-  expect broken_rule(before, "", state => state.give("pad", "bo"), due) == rule
+  expect broken_rule(before, "", state => state.give("pad", "bo", due), due) == rule
 
   before.requests.put("r1", bos_request)
-  expect broken_rule(before, "", state => state.give("pad", "bo"), due) == ""
+  expect broken_rule(before, "", state => state.give("pad", "bo", due), due) == ""
   expect broken_rule(before, "", state => state.give("pad", "bo"), due - 1ms) == rule
   expect broken_rule(before, "", state => state.give("pad", "cy"), due) == rule
 
   before.names.put("pad", Holding { ..noticed, last_reply: due - 1h })
-  expect broken_rule(before, "", state => state.give("pad", "bo"), due)
+  expect broken_rule(before, "", state => state.give("pad", "bo", due), due)
     == "a name is only lost after a quiet period"
 
   before.names.put("pad", noticed)
   before.downloads.put(("pad", 400), 1_001)
-  expect broken_rule(before, "", state => state.give("pad", "bo"), due)
+  expect broken_rule(before, "", state => state.give("pad", "bo", due), due)
     == "a name is only lost if it has few downloads"
 }
 
@@ -136,6 +136,11 @@ fn ann_has_a_key() -> State {
   state
 }
 
+fn State.publish(edit self, version: Str) {
+  @releases.put(("pad", version), Release { ..anns_release, version })
+  _ = @names.update("pad", holding => { holding.last_release = start })
+}
+
 test "a release is never changed or removed" {
   rule = "a release is never changed or removed"
   var before = ann_has_a_key()
@@ -148,8 +153,7 @@ test "a release is never changed or removed" {
 test "a release is filed under its number, by one of its name's keys" {
   rule = "a release is filed under its number, by one of its name's keys"
   before = ann_has_a_key()
-  expect broken_rule(before, "key:1", state => state.releases.put(("pad", "1.0.0"), anns_release))
-    == ""
+  expect broken_rule(before, "key:1", state => state.publish("1.0.0")) == ""
   expect broken_rule(before, "key:2", state => state.releases.put(("pad", "1.0.0"), anns_release))
     == rule
   expect broken_rule(before, "key:1", state => state.releases.put(("pad", "2.0.0"), anns_release))
@@ -167,11 +171,10 @@ test "a name's keys come from its present owner" {
 test "a publisher makes at most 100,000 releases" {
   var before = ann_has_a_key()
   for i in 1..100_000 { before.releases.put(("pad", "0.0.{i}"), anns_release) }
-  expect broken_rule(before, "key:1", state => state.releases.put(("pad", "1.0.0"), anns_release))
-    == ""
+  expect broken_rule(before, "key:1", state => state.publish("1.0.0")) == ""
 
   before.releases.put(("pad", "0.1.0"), anns_release)
-  expect broken_rule(before, "key:1", state => state.releases.put(("pad", "1.0.0"), anns_release))
+  expect broken_rule(before, "key:1", state => state.publish("1.0.0"))
     == "You have made too many releases."
 }
 
@@ -197,4 +200,82 @@ test "a reply refuses a request, and a decision is final" {
 
   before.requests.put("r1", NameRequest { ..bos_request, outcome: :canceled })
   expect broken_rule(before, "bo", state => state.requests.put("r1", bos_request)) == rule
+}
+
+test "a name's dates only advance, to the present" {
+  rule = "a name's dates only advance, to the present"
+  (earlier, later) = (start + 1h, start + 2h)
+  active = Holding { owner: "ann", since: earlier, last_release: later, last_reply: later }
+  var before = State {}
+  before.names.put("pad", active)
+  edited = each(
+    Holding { ..active, since: start },
+    Holding { ..active, last_release: none },
+    Holding { ..active, last_reply: none },
+    Holding { ..active, last_release: earlier },
+    Holding { ..active, last_reply: earlier },
+    Holding { ..active, last_reply: due + 1s },
+  )
+
+  // The first of these times is one that the clock was set back to.
+  expect broken_rule(before, "ann", state => state.names.put("pad", edited), each(earlier, due))
+    == rule
+
+  renewed = Holding { ..active, last_release: due, last_reply: due }
+  expect broken_rule(before, "ann", state => state.names.put("pad", renewed), due) == ""
+  expect broken_rule(before, "ann", state => state.give("chalk", "ann", start), due) == rule
+}
+
+test "a release is a sign of life" {
+  rule = "a release is a sign of life"
+  var before = ann_has_a_key()
+  expect broken_rule(before, "key:1", state => state.publish("1.0.0")) == ""
+
+  later = Release { ..anns_release, published_at: due }
+  expect broken_rule(before, "key:1", state => state.releases.put(("pad", "1.0.0"), later), due)
+    == rule
+  expect broken_rule(before, "key:1", state => {
+    state.publish("1.0.0")
+    state.releases.put(("pad", "1.0.0"), later)
+  }) == rule
+
+  before.names.put("pad", Holding { ..noticed, keys: ["key:1"] })
+  expect broken_rule(before, "key:1", state => state.publish("1.0.0")) == rule
+}
+
+const anns_transfer = Transfer { from: "ann", notice_ends: due }
+const bos_pending = NameRequest { ..bos_request, transfer: anns_transfer }
+
+const bos_answered = NameRequest {
+  ..bos_request,
+  outcome: :refused([]),
+  transfer: Transfer { ..anns_transfer, reply: "No." },
+}
+
+// Bo has asked for "pad", which puts Ann's "p-ad" at stake too.
+fn dispute() -> State {
+  var state = State {}
+  for name in ["pad", "p-ad"] { state.names.put(name, noticed) }
+  state.requests.put("r1", bos_pending)
+  state
+}
+
+// Ends the dispute's request, and lifts its notices.
+fn State.decide(edit self, request: NameRequest, last_reply: Moment? = none) {
+  for name in ["pad", "p-ad"] {
+    @names.put(name, Holding { ..noticed, notice: none, last_reply })
+  }
+
+  @requests.put("r1", request)
+}
+
+test "a reply is a sign of life" {
+  expect broken_rule(dispute(), "ann", state => state.decide(bos_answered, due), due) == ""
+
+  broken = broken_rule(dispute(), "ann", now: due, make_edit: state => {
+    state.decide(bos_answered, due)
+    state.give(each("pad", "p-ad"), "ann")
+  })
+
+  expect broken == "a reply is a sign of life"
 }

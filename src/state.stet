@@ -33,6 +33,10 @@ pub NameIndexes is store.Indexes<Text, Holding> {
       @spelling.has(key) == ((old @spelling).has(key) or spellings(name).has(key))
     }
 
+    claim every id: Text {
+      @notice.has(id) == ((old @notice).has(id) or holding.notice?.request == id)
+    }
+
     claim @owner.has(holding.owner)
 
     add_each(edit @spelling, spellings(name))
@@ -273,6 +277,10 @@ pub fn State.shares_a_spelling(self, publisher: Str) -> Bool {
 }
 
 pub fn State.names_under_notice(self, request_id: Str) -> List<Text> {
+  claim every name: Text {
+    result.has(name) == (@names.row(name)?.notice?.request == request_id)
+  }
+
   @names.all_with_key(it => it.notice, request_id).keys()
 }
 
@@ -374,6 +382,24 @@ pub State is saved_state.Stored {
       rules.releases_come_from_keys(before, after, tx.user_id),
     )
     proved require kept_publishing
+
+    kept_dates = tx.keeps_rule(
+      "a name's dates only advance, to the present",
+      rules.dates_only_advance(before, after, tx.now),
+    )
+    proved require kept_dates
+
+    kept_release_dates = tx.keeps_rule(
+      "a release is a sign of life",
+      rules.releases_are_signs_of_life(before, after, tx.now),
+    )
+    proved require kept_release_dates
+
+    kept_reply_dates = tx.keeps_rule(
+      "a reply is a sign of life",
+      rules.replies_are_signs_of_life(before, after, tx.now),
+    )
+    proved require kept_reply_dates
 
     tx.guard_rule(
       "a name is only lost if it has few downloads",

@@ -1,5 +1,6 @@
 // The life of a timed transfer. A notice is put on each name that the owner would lose, and when
 // it runs out the request is judged again, on the facts of that day.
+import ./dormancy { latest }
 import ./judge
 import ./outcome { Outcome, Reason, refusal }
 import ./spelling { overlap, spellings }
@@ -44,6 +45,7 @@ pub fn finish(edit state: State, id: Str, now: Moment) {
   transfer = request.transfer else panic("only a transfer falls due")
   at_stake = judge.names_at_stake(state, request.requester, request.name)
   if now < transfer.notice_ends { panic("the notice period isn't over") }
+  if transfer.from == request.requester { panic("a requester isn't the name's owner") }
   if not at_stake.has(request.name) { panic("a name that's under notice is held") }
 
   served = Notice { request: id, to: request.requester, ends: transfer.notice_ends }
@@ -73,16 +75,36 @@ pub fn finish(edit state: State, id: Str, now: Moment) {
   state.names.insert(request.name, Holding { owner: request.requester, since: now })
 }
 
+spec fn lifted(holding: Holding?, id: Str) -> Holding? {
+  was = try holding
+  if was.notice?.request == id { Holding { ..was, notice: none } } else { was }
+}
+
+spec fn answered(holding: Holding?, id: Str, now: Moment) -> Holding? {
+  was = try holding
+  if was.notice?.request != id { return was }
+  Holding { ..was, notice: none, last_reply: latest(was.last_reply, now) }
+}
+
 // The owner's reply stops the transfer, whatever it says, and is a sign of life for each name that
 // was at stake.
 pub fn stop_by_reply(edit state: State, id: Str, message: Str, now: Moment) {
   claim same_owners(old state, state)
   claim state.requests.row(id)?.outcome is some(:refused(_))
+  claim every name: Text {
+    state.names.row(name) == answered((old state).names.row(name), id, now)
+  }
 
-  for name in state.names_under_notice(id) {
+  at_stake = state.names_under_notice(id)
+  for at, name in at_stake {
+    invariant every other: Text {
+      was = (old state).names.row(other)
+      state.names.row(other) == if at_stake[..at].has(other) { answered(was, id, now) } else { was }
+    }
+
     _ = state.names.update(name, holding => {
       holding.notice = none
-      holding.last_reply = now
+      holding.last_reply = latest(holding.last_reply, now)
     })
   }
 
@@ -95,8 +117,17 @@ pub fn stop_by_reply(edit state: State, id: Str, message: Str, now: Moment) {
 // Ends a pending request, and lifts the notices that are left of it.
 pub fn close(edit state: State, id: Str, outcome: Outcome) {
   claim same_owners(old state, state)
+  claim every name: Text {
+    state.names.row(name) == lifted((old state).names.row(name), id)
+  }
 
-  for name in state.names_under_notice(id) {
+  at_stake = state.names_under_notice(id)
+  for at, name in at_stake {
+    invariant every other: Text {
+      was = (old state).names.row(other)
+      state.names.row(other) == if at_stake[..at].has(other) { lifted(was, id) } else { was }
+    }
+
     _ = state.names.update(name, holding => { holding.notice = none })
   }
 

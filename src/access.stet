@@ -5,6 +5,11 @@ import ./state { Holding, NameRequest, State, policy_role }
 
 // Someone else's request gets 404, as if it didn't exist.
 pub fn visible_request(state: State, user: Str, role: Int, id: Str) -> NameRequest {
+  claim if succeeds { state.requests.row(id) == result }
+  claim succeeds
+    == (state.requests.row(id) is some(found)
+      and (found.requester == user or found.transfer?.from == user or role >= policy_role))
+
   request = error.found(state.requests.get(id))
   is_party = request.requester == user or request.transfer?.from == user
   if not is_party and role < policy_role { fail error.not_found() }

@@ -5,9 +5,11 @@ import json { Json }
 import server/http { Created, Reply, Response, SignedIn, Staff }
 import server/jobs
 import server/saved_state { Tx }
+import server/store
 import server/verbs { Verbs }
 import ./access
 import ./custody
+import ./invariants { awaits_reply }
 import ./outcome { Ground, outcome_word }
 import ./paging { Page, Wanted }
 import ./spelling { Name }
@@ -102,10 +104,24 @@ fn list_all(_: Staff<Text>, call: http.Request, wanted: Wanted) -> Page<RequestV
   })
 }
 
-// The pending requests that would take a name from the caller.
+type RequestWalk = store.Iter<Text, NameRequest, store.InMemory, store.ByIndex<Text>>
+
+// The pending requests that would take a name from `owner`.
+fn notices_to(state: State, owner: Text) -> RequestWalk {
+  claim every id: Text {
+    if awaits_reply(state, id, owner) { result.rows_left().has(id) }
+  }
+
+  claim every id: Text {
+    if result.rows_left().has(id) { state.requests.row(id)?.transfer?.from == owner }
+  }
+
+  state.requests.all_with_key(it => it.pending_from, owner)
+}
+
 fn list_notices(caller: SignedIn<Text>, call: http.Request, wanted: Wanted) -> Page<RequestView> {
   database.read(call, state => {
-    pending = state.requests.all_with_key(it => it.pending_from, caller.id)
+    pending = notices_to(state, caller.id)
     paging.reply(pending.page(wanted.from, wanted.limit, (id, request) => view(state, id, request)))
   })
 }
@@ -140,12 +156,22 @@ fn reply_to_notice(
 ) -> Response {
   database.write(call, caller, (state, tx) => {
     tx.allow_when_full()  // Nobody should lose a name because the server was short of room.
-    request = access.visible_request(state, tx.user_id, tx.role, id)
-    access.check_was_given_notice(request, tx.user_id)
-    check_pending(request)
-    transfer.stop_by_reply(edit state, id, reply.message, tx.now)
+    take_reply(edit state, tx, id, reply.message)
     respond_with_request(state, id)
   })
+}
+
+fn take_reply(edit state: State, tx: Tx, id: Str, message: Str) {
+  // The owner's reply is never refused, and nobody else's is taken.
+  claim if awaits_reply(old state, id, tx.user_id) { succeeds }
+  claim if succeeds {
+    awaits_reply(old state, id, tx.user_id) and state.requests.row(id)?.transfer?.reply == message
+  }
+
+  request = access.visible_request(state, tx.user_id, tx.role, id)
+  access.check_was_given_notice(request, tx.user_id)
+  check_pending(request)
+  transfer.stop_by_reply(edit state, id, message, tx.now)
 }
 
 fn cancel(caller: SignedIn<Text>, call: http.Request, id: Str) -> Response {

@@ -1,7 +1,7 @@
 // What a change may do, judged from the State before and after it. `State.rules` applies these to
 // every change, whichever route or job made it.
 import server/saved_state { Tx }
-import ./state { State, policy_role }
+import ./state { Holding, State, Transfer, policy_role }
 import ./version { number_of }
 
 pub fn look_alikes_go_to_relatives(before: State, after: State) -> Bool {
@@ -114,6 +114,28 @@ pub fn notices_are_full(before: State, after: State, time: Moment) -> Bool {
     was?.notice == notice
       or notice.ends >= time + Duration.from_seconds(before.policy.notice_seconds)
   })
+}
+
+fn notice_matches_request(state: State, holding: Holding) -> Bool {
+  notice = holding.notice else return true
+  request = state.requests.get(notice.request) else return false
+  request.outcome is :pending
+    and request.requester == notice.to
+    and request.transfer == Transfer { from: holding.owner, notice_ends: notice.ends }
+}
+
+// This can be broken by an edit to a name or to a request, so it looks at both.
+pub fn notices_go_with_requests(before: State, after: State) -> Bool {
+  after.names.all_changes(before.names, (_, was, now) => {
+    holding = now else return true
+    (was?.owner == holding.owner and was?.notice == holding.notice)
+      or notice_matches_request(after, holding)
+  })
+    and after.requests.all_changes(before.requests, (id, was, _) => {
+      was is none or after.names_under_notice(id).all(name => {
+        after.names.get(name) is some(holding) and notice_matches_request(after, holding)
+      })
+    })
 }
 
 // A name is only lost to a pending request, so this is what makes a reply final.

@@ -33,6 +33,14 @@ const due = start + 24h * 400
 const bos_notice = Notice { request: "r1", to: "bo", ends: due }
 const bos_request = NameRequest { kind: :single, name: "pad", requester: "bo", made_at: start }
 const noticed = Holding { owner: "ann", since: start, notice: bos_notice }
+const anns_transfer = Transfer { from: "ann", notice_ends: due }
+const bos_pending = NameRequest { ..bos_request, transfer: anns_transfer }
+
+const bos_answered = NameRequest {
+  ..bos_request,
+  outcome: :refused([]),
+  transfer: Transfer { ..anns_transfer, reply: "No." },
+}
 
 test "a name is only lost if it's dormant, and its notice has run out" {
   rule = "a name is only lost when its notice has run out"
@@ -59,10 +67,15 @@ test "a name is only lost if it's dormant, and its notice has run out" {
     == "a name is only lost if it has few downloads"
 }
 
+fn State.give_notice(edit self, request: NameRequest) {
+  @names.put("pad", noticed)
+  @requests.put("r1", request)
+}
+
 test "a notice lasts the whole notice period" {
   (before, last_chance) = (ann_holds("pad"), due - 24h * 30)
-  expect broken_rule(before, "bo", state => state.names.put("pad", noticed), last_chance) == ""
-  expect broken_rule(before, "bo", state => state.names.put("pad", noticed), last_chance + 1ms)
+  expect broken_rule(before, "bo", state => state.give_notice(bos_pending), last_chance) == ""
+  expect broken_rule(before, "bo", state => state.give_notice(bos_pending), last_chance + 1ms)
     == "a notice lasts the whole notice period"
 }
 
@@ -243,15 +256,6 @@ test "a release is a sign of life" {
   expect broken_rule(before, "key:1", state => state.publish("1.0.0")) == rule
 }
 
-const anns_transfer = Transfer { from: "ann", notice_ends: due }
-const bos_pending = NameRequest { ..bos_request, transfer: anns_transfer }
-
-const bos_answered = NameRequest {
-  ..bos_request,
-  outcome: :refused([]),
-  transfer: Transfer { ..anns_transfer, reply: "No." },
-}
-
 // Bo has asked for "pad", which puts Ann's "p-ad" at stake too.
 fn dispute() -> State {
   var state = State {}
@@ -278,4 +282,20 @@ test "a reply is a sign of life" {
   })
 
   expect broken == "a reply is a sign of life"
+}
+
+test "a notice goes with a request that its owner can answer" {
+  rule = "a notice goes with a request that its owner can answer"
+  before = ann_holds("pad")
+  expect broken_rule(before, "bo", state => state.names.put("pad", noticed)) == rule
+
+  mismatched = each(
+    bos_request,
+    NameRequest { ..bos_pending, outcome: :canceled },
+    NameRequest { ..bos_pending, requester: "cy" },
+    NameRequest { ..bos_pending, transfer: Transfer { ..anns_transfer, from: "cy" } },
+    NameRequest { ..bos_pending, transfer: Transfer { ..anns_transfer, notice_ends: due + 1s } },
+  )
+  expect broken_rule(before, "bo", state => state.give_notice(mismatched)) == rule
+  expect broken_rule(dispute(), "bo", state => state.requests.put("r1", mismatched)) == rule
 }

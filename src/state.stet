@@ -3,6 +3,7 @@ import time
 import server/saved_state { Tx }
 import server/store
 import ./dormancy { Activity, DownloadCount, Policy, download_days, signs_of_life }
+import ./invariants
 import ./outcome { Outcome }
 import ./rules
 import ./spelling { overlap, spellings, stems }
@@ -110,6 +111,12 @@ pub data RequestIndexes {
 
 pub RequestIndexes is store.Indexes<Text, NameRequest> {
   fn add_keys(edit self, _id: Text, request: NameRequest) {
+    claim every owner: Text {
+      @pending_from.has(owner)
+        == ((old @pending_from).has(owner)
+          or (request.outcome is :pending and request.transfer?.from == owner))
+    }
+
     @requester.add(request.requester)
     if request.outcome is :pending and request.transfer is some(transfer) {
       @pending_from.add(transfer.from)
@@ -401,6 +408,12 @@ pub State is saved_state.Stored {
     )
     proved require kept_reply_dates
 
+    kept_requests = tx.keeps_rule(
+      "a notice goes with a request that its owner can answer",
+      rules.notices_go_with_requests(before, after),
+    )
+    proved require kept_requests
+
     tx.guard_rule(
       "a name is only lost if it has few downloads",
       rules.lost_names_were_unused(before, after, tx.now),
@@ -410,5 +423,12 @@ pub State is saved_state.Stored {
       rules.facts_come_from_policy_team(before, after, tx.role),
     )
     rules.guard_quotas(before, after, edit tx)
+
+    // Only the tests of these rules skip proofs. package.stet doesn't let a route do so.
+    if not tx.skips_proof {
+      proved require if invariants.notices_have_requests(before) {
+        invariants.notices_have_requests(after)
+      }
+    }
   }
 }

@@ -12,7 +12,21 @@ spec fn same_owners(a: State, b: State) -> Bool {
 
 // Decides a request for a name that `owner` holds.
 pub fn open(edit state: State, id: Str, edit request: NameRequest, owner: Str, now: Moment) {
+  spec notice = Notice {
+    request: id,
+    to: old request.requester,
+    ends: now + (old state).policy.notice_period(),
+  }
+
   claim same_owners(old state, state)
+  claim every name: Text {
+    state.names.row(name) == (old state).names.row(name)
+      or ((old state).names.row(name) is some(was)
+        and was.owner == owner
+        and state.names.row(name) == Holding { ..was, notice }
+        and request.outcome is :pending
+        and request.transfer == Transfer { from: owner, notice_ends: notice.ends })
+  }
 
   at_stake = judge.names_at_stake(state, request.requester, request.name)
   reasons = judge.against_notice(state, request, owner, at_stake, now)

@@ -1,7 +1,7 @@
 // What a change may do, judged from the State before and after it. `State.rules` applies these to
 // every change, whichever route or job made it.
 import server/saved_state { Tx }
-import ./state { Holding, State, Transfer, policy_role }
+import ./state { Holding, NameRequest, State, Transfer, policy_role }
 import ./version { number_of }
 
 pub fn look_alikes_go_to_relatives(before: State, after: State) -> Bool {
@@ -145,6 +145,41 @@ pub fn decisions_are_final(before: State, after: State) -> Bool {
     (was is none or was?.outcome is some(:pending))
       and (request.transfer?.reply is none or request.outcome is :refused(_))
   })
+}
+
+pub fn requests_keep_their_terms(before: State, after: State) -> Bool {
+  after.requests.all_changes(before.requests, (_, was, now) => {
+    earlier = was else return true
+    request = now else return false
+    request == NameRequest { ..earlier, outcome: request.outcome, transfer: request.transfer }
+      and request.transfer?.from == earlier.transfer?.from
+      and request.transfer?.notice_ends == earlier.transfer?.notice_ends
+  })
+}
+
+pub fn parties_speak_for_themselves(before: State, after: State, user: Str, role: Int) -> Bool {
+  after.requests.all_changes(before.requests, (_, was, now) => {
+    request = now else return true
+    (was is not none or request.requester == user)
+      and (request.transfer?.reply is none or request.transfer?.from == user)
+      and (request.outcome is not :canceled or request.requester == user or role >= policy_role)
+  })
+}
+
+pub fn outcomes_are_true(before: State, after: State) -> Bool {
+  after.requests.all_changes(before.requests, (_, _, now) => {
+    request = now else return true
+    match (request.outcome, request.kind) {
+      (:granted, :prefix) => after.prefixes.get(request.name)?.owner == request.requester
+      (:granted, :single) | (:transferred, _) =>
+        after.names.get(request.name)?.owner == request.requester
+      (:pending | :refused(_) | :canceled, _) => true
+    }
+  })
+}
+
+pub fn free_names_go_to_callers(before: State, after: State, user: Str) -> Bool {
+  after.names.all_changes(before.names, (_, was, now) => was is not none or now?.owner == user)
 }
 
 pub fn keys_come_from_owners(before: State, after: State, user: Str) -> Bool {

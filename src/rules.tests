@@ -1,7 +1,7 @@
 // These tests break each rule in `State.rules` on purpose. The routes never do, so nothing else
 // would notice if a rule were weakened or removed.
 
-import ./state { Holding, NameRequest, Notice, Release, Reservation, Transfer }
+import ./state { Holding, Kind, NameRequest, Notice, Release, Reservation, Transfer }
 
 const start = Moment.epoch()
 
@@ -92,7 +92,7 @@ test "a publisher makes at most 20,000 requests" {
     name: "a",
     requester: "ann",
     made_at: start,
-    outcome: :granted,
+    outcome: :refused([]),
   }
 
   var before = State {}
@@ -298,4 +298,42 @@ test "a notice goes with a request that its owner can answer" {
   )
   expect broken_rule(before, "bo", state => state.give_notice(mismatched)) == rule
   expect broken_rule(dispute(), "bo", state => state.requests.put("r1", mismatched)) == rule
+}
+
+const bos_canceled = NameRequest { ..bos_pending, outcome: :canceled }
+
+test "a request's terms never change" {
+  edited = each(
+    NameRequest { ..bos_canceled, name: "chalk" },
+    NameRequest { ..bos_canceled, requester: "cy" },
+    NameRequest { ..bos_canceled, transfer: none },
+    NameRequest { ..bos_canceled, transfer: Transfer { ..anns_transfer, from: "cy" } },
+    NameRequest { ..bos_canceled, transfer: Transfer { ..anns_transfer, notice_ends: start } },
+  )
+  expect broken_rule(dispute(), "team", state => state.decide(edited))
+    == "a request's terms never change"
+}
+
+test "nobody asks, replies or cancels for someone else" {
+  rule = "nobody asks, replies or cancels for someone else"
+  user = each("ann", "bo", "cy", "team", "")
+  expect broken_rule(ann_holds("pad"), user, state => state.give_notice(bos_pending))
+    == if user == "bo" { "" } else { rule }
+  expect broken_rule(dispute(), user, state => state.decide(bos_answered, start))
+    == if user == "ann" { "" } else { rule }
+  expect broken_rule(dispute(), user, state => state.decide(bos_canceled))
+    == if user is "bo" | "team" { "" } else { rule }
+}
+
+test "a request that succeeds gets what it asked for" {
+  rule = "a request that succeeds gets what it asked for"
+  granted = NameRequest { ..bos_request, kind: each(Kind.all), outcome: :granted }
+  expect broken_rule(ann_holds("pad"), "bo", state => state.requests.put("r1", granted)) == rule
+  transferred = NameRequest { ..bos_pending, outcome: :transferred }
+  expect broken_rule(dispute(), "", state => state.decide(transferred), due) == rule
+}
+
+test "a free name only goes to the caller" {
+  expect broken_rule(State {}, each("bo", "team", ""), state => state.give("pad", "ann"))
+    == "a free name only goes to the caller"
 }

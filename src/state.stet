@@ -414,6 +414,30 @@ pub State is saved_state.Stored {
     )
     proved require kept_requests
 
+    kept_terms = tx.keeps_rule(
+      "a request's terms never change",
+      rules.requests_keep_their_terms(before, after),
+    )
+    proved require kept_terms
+
+    kept_parties = tx.keeps_rule(
+      "nobody asks, replies or cancels for someone else",
+      rules.parties_speak_for_themselves(before, after, tx.user_id, tx.role),
+    )
+    proved require kept_parties
+
+    kept_outcomes = tx.keeps_rule(
+      "a request that succeeds gets what it asked for",
+      rules.outcomes_are_true(before, after),
+    )
+    proved require kept_outcomes
+
+    kept_free_names = tx.keeps_rule(
+      "a free name only goes to the caller",
+      rules.free_names_go_to_callers(before, after, tx.user_id),
+    )
+    proved require kept_free_names
+
     tx.guard_rule(
       "a name is only lost if it has few downloads",
       rules.lost_names_were_unused(before, after, tx.now),

@@ -22,10 +22,14 @@
 4. If I reply during the notice period, I keep the name.
 5. Only keys that the present owner made can publish under a name.
 6. A version that was published is never published again, changed or removed, whoever owns the name.
+7. No stranger's prefix overlaps mine, and only I or the policy team can end my reservation.
 
 ## Other rules
 - Capitals and letters outside ASCII get 400. They aren't folded.
-- A prefix is refused if it overlaps a stranger's, or itself looks like a stranger's name.
+- Two prefixes overlap if one is under the other. A prefix is also refused if it looks like a
+  stranger's name.
+- A name can be under two prefixes that don't overlap, as `corp-big` is under `corp` and `big-corp`.
+  If their holders are strangers, neither can have it.
 - An earlier owner under a prefix keeps publishing, but gets no new names there. The prefix's holder
   can ask for their dormant names in the usual way.
 - A transfer has to name the held name exactly. It also puts the owner's look-alikes at stake, unless

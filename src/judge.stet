@@ -1,7 +1,7 @@
 // Finds what stands in a request's way. Nothing here changes the State.
 import ./dormancy { Policy, signs_of_life }
 import ./outcome { Ground, Reason }
-import ./spelling { overlap, spellings }
+import ./spelling { is_under, overlap, spellings }
 import ./state { Holding, NameRequest, Notice, State }
 
 const max_names = 2_000
@@ -58,6 +58,23 @@ fn against_receiving(state: State, requester: Str, name: Str) -> List<Reason> {
 // Names under the prefix are no obstacle, and stay with their owners. But a stranger's name that
 // looks like the prefix itself is one, or anybody could reserve the family of a well-known package.
 pub fn against_reservation(state: State, requester: Str, prefix: Str) -> List<Reason> {
+  claim if result.is_empty() {
+    state.prefixes.row(prefix) is none and every other: Text {
+      if state.prefixes.row(other) is some(reservation)
+          and (is_under(prefix, other) or is_under(other, prefix)) {
+        state.are_related(reservation.owner, requester)
+      }
+    }
+  }
+
+  claim if result.is_empty() {
+    every other: Text {
+      if state.names.row(other) is some(holding) and overlap(spellings(prefix), spellings(other)) {
+        state.are_related(holding.owner, requester)
+      }
+    }
+  }
+
   if state.prefixes.get(prefix) is some(reservation) {
     ground: Ground = if reservation.owner == requester { :already_yours } else { :taken }
     return [Reason { ground, name: prefix }]

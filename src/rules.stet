@@ -32,6 +32,33 @@ pub fn reservations_leave_names(before: State, after: State) -> Bool {
     or after.names.all_changes(before.names, (_, _, _) => false)
 }
 
+// A reservation is never edited, so it can't pass to someone else either.
+pub fn reservations_are_their_holders(before: State, after: State, user: Str, role: Int) -> Bool {
+  after.prefixes.all_changes(before.prefixes, (_, was, now) => {
+    reservation = was else return now?.owner == user
+    now is none and (reservation.owner == user or role >= policy_role)
+  })
+}
+
+// This can be broken by a new prefix, or by a publisher who leaves an organization.
+pub fn overlaps_are_between_relatives(before: State, after: State) -> Bool {
+  after.prefixes.all_changes(before.prefixes, (prefix, _, now) => {
+    reservation = now else return true
+    after.overlapping_prefixes(prefix)
+      .all((_, other) => after.are_related(other.owner, reservation.owner))
+  })
+    and after.organizations.all_changes(before.organizations, (publisher, was, _) => {
+      was is none or not after.shares_a_prefix(publisher)
+    })
+}
+
+pub fn prefixes_avoid_strangers_names(before: State, after: State) -> Bool {
+  after.prefixes.all_changes(before.prefixes, (prefix, _, now) => {
+    reservation = now else return true
+    after.look_alikes(prefix).all((_, other) => after.are_related(other.owner, reservation.owner))
+  })
+}
+
 pub fn lost_names_had_notice(before: State, after: State, time: Moment) -> Bool {
   after.names.all_changes(before.names, (_, was, now) => {
     holding = was else return true

@@ -337,3 +337,38 @@ test "a free name only goes to the caller" {
   expect broken_rule(State {}, each("bo", "team", ""), state => state.give("pad", "ann"))
     == "a free name only goes to the caller"
 }
+
+test "a reservation is made by its holder, and ended by them or the policy team" {
+  rule = "a reservation is made by its holder, and ended by them or the policy team"
+  user = each("ann", "bo", "team", "")
+  var before = State {}
+  expect broken_rule(before, user, state => state.reserve("acme", "ann"))
+    == if user == "ann" { "" } else { rule }
+
+  before.reserve("acme", "ann")
+  expect broken_rule(before, user, state => state.reserve("acme", "bo")) == rule
+  expect broken_rule(before, user, state => state.prefixes.remove("acme"))
+    == if user is "ann" | "team" { "" } else { rule }
+}
+
+test "strangers' prefixes don't overlap" {
+  rule = "strangers' prefixes don't overlap"
+  overlapping = each("b1g", "corp_big", "bigcorp-labs")
+  var before = State {}
+  before.reserve("big-corp", "ann")
+  expect broken_rule(before, "bo", state => state.reserve("big-sky", "bo")) == ""
+  expect broken_rule(before, "bo", state => state.reserve(overlapping, "bo")) == rule
+
+  for publisher in ["ann", "bo"] { before.organizations.put(publisher, "acme") }
+  expect broken_rule(before, "bo", state => state.reserve(overlapping, "bo")) == ""
+
+  before.reserve(overlapping, "bo")
+  expect broken_rule(before, "team", state => state.organizations.remove(each("ann", "bo"))) == rule
+}
+
+test "a new prefix doesn't look like a stranger's name" {
+  before = ann_holds("react")
+  expect broken_rule(before, "ann", state => state.reserve("re-act", "ann")) == ""
+  expect broken_rule(before, "bo", state => state.reserve("re-act", "bo"))
+    == "a new prefix doesn't look like a stranger's name"
+}

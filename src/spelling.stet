@@ -87,3 +87,10 @@ pub fn stems(name: Str) -> List<Text> {
 pub spec fn overlap(a: [Text], b: [Text]) -> Bool {
   any spelling in a { b.has(spelling) }
 }
+
+pub proof fn overlap_is_mutual(a: [Text], b: [Text]) { claim overlap(a, b) == overlap(b, a) }
+
+pub spec fn is_under(name: Str, prefix: Str) -> Bool {
+  opaque
+  overlap(stems(name), spellings(prefix))
+}

@@ -58,12 +58,12 @@ test "a disguise is seen through, however many words it has" (
   expect look_alike(name, changed.join("_"))
 }
 
-fn is_under(name: Str, prefix: Str) -> Bool { stems(name).any(stem => spellings(prefix).has(stem)) }
+fn covered(name: Str, prefix: Str) -> Bool { stems(name).any(stem => spellings(prefix).has(stem)) }
 
 test "a prefix covers the names whose first words look like it" {
-  expect is_under(each("acme", "acme-tools", "acrne_tools", "a-c-m-e.tools"), "acme")
-  expect is_under(each("bigcorp-sdk", "corp-big-sdk", "corpb1g"), "big-corp")
-  expect is_under("corp-big-sdk", "bigcorp")
-  expect not is_under(each("acmetools", "tools-acme", "acm"), "acme")
-  expect not is_under(each("big", "big-sdk-corp"), "big-corp")
+  expect covered(each("acme", "acme-tools", "acrne_tools", "a-c-m-e.tools"), "acme")
+  expect covered(each("bigcorp-sdk", "corp-big-sdk", "corpb1g"), "big-corp")
+  expect covered("corp-big-sdk", "bigcorp")
+  expect not covered(each("acmetools", "tools-acme", "acm"), "acme")
+  expect not covered(each("big", "big-sdk-corp"), "big-corp")
 }

@@ -3,10 +3,10 @@ import time
 import server/saved_state { Tx }
 import server/store
 import ./dormancy { Activity, DownloadCount, Policy, download_days, signs_of_life }
-import ./invariants
+import ./invariants { notices_have_requests }
 import ./outcome { Outcome }
 import ./rules
-import ./spelling { overlap, spellings, stems }
+import ./spelling { is_under, overlap, overlap_is_mutual, spellings, stems }
 
 // A warning that a name will be lost at `ends`, to the publisher who made the request.
 pub data Notice { request: Text, to: Text, ends: Moment }
@@ -67,6 +67,12 @@ pub PrefixIndexes is store.Indexes<Text, Reservation> {
     claim every key: Text {
       @spelling.has(key) == ((old @spelling).has(key) or spellings(prefix).has(key))
     }
+
+    claim every key: Text {
+      @stem.has(key) == ((old @stem).has(key) or stems(prefix).has(key))
+    }
+
+    claim @owner.has(reservation.owner)
 
     add_each(edit @spelling, spellings(prefix))
     add_each(edit @stem, stems(prefix))
@@ -145,6 +151,11 @@ pub const database = saved_state.Database<State>.new()
 
 // Publishers are related if the policy team has put them in one organization.
 pub fn State.are_related(self, a: Str, b: Str) -> Bool {
+  // The rules and the code both call this, so only this claim would notice a mistake in it.
+  claim result
+    == (a == b
+      or (@organizations.row(a) is not none and @organizations.row(a) == @organizations.row(b)))
+
   a == b or (@organizations.get(a) is some(ours) and @organizations.get(b) == some(ours))
 }
 
@@ -189,7 +200,10 @@ pub fn State.look_alikes(self, name: Str) -> Map<Text, Holding> {
 }
 
 fn State.prefixes_spelled(self, key: Text) -> Map<Text, Reservation> {
-  claim every prefix, reservation in result { @prefixes.row(prefix) == some(reservation) }
+  claim every prefix, reservation in result {
+    @prefixes.row(prefix) == some(reservation) and spellings(prefix).has(key)
+  }
+
   claim every prefix: Text {
     if @prefixes.row(prefix) is not none and spellings(prefix).has(key) { result.has(prefix) }
   }
@@ -199,11 +213,12 @@ fn State.prefixes_spelled(self, key: Text) -> Map<Text, Reservation> {
 
 // The reserved prefixes that `name` is under.
 pub fn State.prefixes_over(self, name: Str) -> Map<Text, Reservation> {
-  claim every prefix, reservation in result { @prefixes.row(prefix) == some(reservation) }
+  claim every prefix, reservation in result {
+    @prefixes.row(prefix) == some(reservation) and is_under(name, prefix)
+  }
+
   claim every prefix: Text {
-    if @prefixes.row(prefix) is not none and overlap(stems(name), spellings(prefix)) {
-      result.has(prefix)
-    }
+    if @prefixes.row(prefix) is not none and is_under(name, prefix) { result.has(prefix) }
   }
 
   var found = Map<Text, Reservation>()
@@ -221,18 +236,86 @@ pub fn State.prefixes_over(self, name: Str) -> Map<Text, Reservation> {
   found
 }
 
-// The reserved prefixes that `prefix` is under, or that are under it.
-pub fn State.overlapping_prefixes(self, prefix: Str) -> Map<Text, Reservation> {
-  var found = @prefixes_over(prefix)
-  for key in spellings(prefix) {
-    for row in @prefixes.all_with_key(it => it.stem, key) { found[row.key()] = row.value() }
+fn State.prefixes_with_stem(self, key: Text) -> Map<Text, Reservation> {
+  claim every prefix, reservation in result {
+    @prefixes.row(prefix) == some(reservation) and stems(prefix).has(key)
+  }
+
+  claim every prefix: Text {
+    if @prefixes.row(prefix) is not none and stems(prefix).has(key) { result.has(prefix) }
+  }
+
+  @prefixes.all_with_key(it => it.stem, key).to_map()
+}
+
+fn State.prefixes_under(self, prefix: Str) -> Map<Text, Reservation> {
+  claim every other, reservation in result {
+    @prefixes.row(other) == some(reservation) and is_under(other, prefix)
+  }
+
+  claim every other: Text {
+    if @prefixes.row(other) is not none and is_under(other, prefix) { result.has(other) }
+  }
+
+  var found = Map<Text, Reservation>()
+  keys = spellings(prefix)
+  for at, key in keys {
+    invariant every other, reservation in found {
+      @prefixes.row(other) == some(reservation) and overlap(keys, stems(other))
+    }
+
+    invariant every other: Text {
+      if @prefixes.row(other) is not none and overlap(keys[..at], stems(other)) { found.has(other) }
+    }
+
+    for other, reservation in @prefixes_with_stem(key) { found[other] = reservation }
+  }
+
+  prove every other: Text { overlap(keys, stems(other)) == is_under(other, prefix) } by {
+    overlap_is_mutual(keys, stems(other))
   }
 
   found
 }
 
+// The reserved prefixes that `prefix` is under, or that are under it.
+pub fn State.overlapping_prefixes(self, prefix: Str) -> Map<Text, Reservation> {
+  claim every other, reservation in result {
+    @prefixes.row(other) == some(reservation)
+      and (is_under(prefix, other) or is_under(other, prefix))
+  }
+
+  claim every other: Text {
+    if @prefixes.row(other) is not none and (is_under(prefix, other) or is_under(other, prefix)) {
+      result.has(other)
+    }
+  }
+
+  merged(@prefixes_over(prefix), @prefixes_under(prefix))
+}
+
+fn merged(
+  take found: Map<Text, Reservation>,
+  more: Map<Text, Reservation>,
+) -> Map<Text, Reservation> {
+  claim every prefix: Text {
+    result.get(prefix) == (more.get(prefix) else (old found).get(prefix))
+  }
+
+  for prefix, reservation in more { found[prefix] = reservation }
+  found
+}
+
 // Whether another publisher's prefix overlaps one of this one's.
 pub fn State.shares_a_prefix(self, publisher: Str) -> Bool {
+  claim every ours: Text, theirs: Text {
+    if @prefixes.row(ours)?.owner == publisher
+        and @prefixes.row(theirs) is some(other)
+        and (is_under(ours, theirs) or is_under(theirs, ours)) {
+      result or other.owner == publisher
+    }
+  }
+
   own = @prefixes.all_with_key(it => it.owner, publisher).keys()
   own.any(prefix => @overlapping_prefixes(prefix).any((_, other) => other.owner != publisher))
 }
@@ -348,6 +431,24 @@ pub State is saved_state.Stored {
     )
     proved require kept_earlier_names
 
+    kept_holders = tx.keeps_rule(
+      "a reservation is made by its holder, and ended by them or the policy team",
+      rules.reservations_are_their_holders(before, after, tx.user_id, tx.role),
+    )
+    proved require kept_holders
+
+    kept_overlaps = tx.keeps_rule(
+      "strangers' prefixes don't overlap",
+      rules.overlaps_are_between_relatives(before, after),
+    )
+    proved require kept_overlaps
+
+    kept_known_names = tx.keeps_rule(
+      "a new prefix doesn't look like a stranger's name",
+      rules.prefixes_avoid_strangers_names(before, after),
+    )
+    proved require kept_known_names
+
     kept_notice = tx.keeps_rule(
       "a name is only lost when its notice has run out",
       rules.lost_names_had_notice(before, after, tx.now),
@@ -450,9 +551,7 @@ pub State is saved_state.Stored {
 
     // Only the tests of these rules skip proofs. package.stet doesn't let a route do so.
     if not tx.skips_proof {
-      proved require if invariants.notices_have_requests(before) {
-        invariants.notices_have_requests(after)
-      }
+      proved require if notices_have_requests(before) { notices_have_requests(after) }
     }
   }
 }

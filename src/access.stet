@@ -16,6 +16,11 @@ pub fn visible_request(state: State, user: Str, role: Int, id: Str) -> NameReque
   request
 }
 
+// A `Staff` caller has passed this test already, but a proof only sees one that's in the change.
+pub fn check_policy_team(tx: Tx) {
+  if tx.role < policy_role { fail error.forbidden() }
+}
+
 pub fn check_self_or_policy_team(tx: Tx, publisher: Str) {
   if tx.user_id != publisher and tx.role < policy_role { fail error.forbidden(code: "not_yours") }
 }

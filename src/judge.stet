@@ -25,6 +25,10 @@ pub spec fn is_quiet(holding: Holding, policy: Policy, now: Moment) -> Bool {
     and not (holding.last_reply is some(replied) and now - replied < quiet)
 }
 
+pub spec fn is_unused(state: State, name: Str, now: Moment) -> Bool {
+  state.recent_downloads(name, now) is some(count) and count <= state.policy.max_downloads
+}
+
 // Returns why `requester` can't have a name that nobody holds, or nothing if they can.
 pub fn against_grant(state: State, requester: Str, name: Str) -> List<Reason> {
   claim if result.is_empty() { prefixes_allow(state, requester, name) }
@@ -134,8 +138,11 @@ pub fn against_transfer(
 ) -> List<Reason> {
   claim if result.is_empty() { prefixes_allow(state, request.requester, request.name) }
   claim if result.is_empty() {
-    every _, holding in at_stake {
-      holding.owner == owner and holding.notice == served and is_quiet(holding, state.policy, now)
+    every name, holding in at_stake {
+      holding.owner == owner
+        and holding.notice == served
+        and is_quiet(holding, state.policy, now)
+        and is_unused(state, name, now)
     }
   }
 
@@ -157,7 +164,10 @@ fn against_losing(
   now: Moment,
 ) -> List<Ground> {
   claim if result.is_empty() {
-    holding.owner == owner and holding.notice == served and is_quiet(holding, state.policy, now)
+    holding.owner == owner
+      and holding.notice == served
+      and is_quiet(holding, state.policy, now)
+      and is_unused(state, name, now)
   }
 
   // A request only gives notice to one owner, so it can't take a look-alike from another.

@@ -4,6 +4,7 @@ import json { Json }
 import time
 import server/http { Anyone, Response, Staff }
 import server/verbs { Verbs }
+import ./access
 import ./dormancy { DownloadCount, Policy, download_days }
 import ./spelling { Name }
 import ./state { database, first_counted_day }
@@ -20,7 +21,9 @@ pub fn add_routes(edit router: http.Router<Text>) {
 fn show(_: Anyone) -> Policy { database.state().policy }
 
 fn change(staff: Staff<Text>, call: http.Request, patch: http.Patch<Policy>) -> Response {
-  database.write(call, staff, (state, _) => {
+  database.write(call, staff, (state, tx) => {
+    access.check_policy_team(tx)
+
     // allow(mass-assignment): the policy team is meant to set every threshold
     state.policy = patch.applied_to(state.policy)
     http.json_of(200, state.policy)
@@ -43,6 +46,7 @@ fn report_downloads(
   report: Report,
 ) -> Response {
   database.write(call, staff, (state, tx) => {
+    access.check_policy_team(tx)
     first_day = first_counted_day(tx.now)
     is_counted = first_day <= day.day_number() < first_day + download_days
     error.check(is_counted, "The day has to be one of the last 90, in UTC.", code: "bad_day")

@@ -3,6 +3,7 @@ import error
 import json { Json }
 import server/http { Anyone, Response, Staff }
 import server/verbs { Verbs }
+import ./access
 import ./custody
 import ./spelling { Name }
 import ./state { database }
@@ -42,6 +43,7 @@ fn set_organization(
   organization: Text?,
 ) -> Response {
   database.write(call, staff, (state, tx) => {
+    access.check_policy_team(tx)
     _ = error.found(tx.members.get(id))
     if not custody.set_organization(edit state, id, organization) {
       fail error.conflict(

@@ -74,12 +74,19 @@ fn revoke(caller: SignedIn<Text>, call: http.Request, id: Str) -> Response {
   database.write(call, caller, (state, tx) => {
     tx.allow_when_full()
     api_keys.revoke(edit tx, :team(caller.id), id)
-    revoked = access.key_caller(id)
-    for name in names_of(state, id) {
-      access.check_owns(state, tx.user_id, name)
-      _ = state.names.update(name, holding => holding.keys.retain(key => key != revoked))
-    }
-
+    remove_from_names(edit state, tx.user_id, id)
     http.empty(204)
   })
+}
+
+fn remove_from_names(edit state: State, user: Str, key_id: Str) {
+  claim every name: Text {
+    state.names.row(name)?.owner == (old state).names.row(name)?.owner
+  }
+
+  revoked = access.key_caller(key_id)
+  for name in names_of(state, key_id) {
+    access.check_owns(state, user, name)
+    _ = state.names.update(name, holding => holding.keys.retain(key => key != revoked))
+  }
 }

@@ -1,7 +1,7 @@
 // What a change may do, judged from the State before and after it. `State.rules` applies these to
 // every change, whichever route or job made it.
 import server/saved_state { Tx }
-import ./state { Holding, NameRequest, State, Transfer, policy_role }
+import ./state { Holding, NameRequest, State, Transfer, first_counted_day, policy_role }
 import ./version { number_of }
 
 pub fn look_alikes_go_to_relatives(before: State, after: State) -> Bool {
@@ -132,6 +132,12 @@ pub fn lost_names_were_unused(before: State, after: State, time: Moment) -> Bool
       or now?.owner == was?.owner
       or (before.recent_downloads(name, time) is some(count)
         and count <= before.policy.max_downloads)
+  })
+}
+
+pub fn recent_counts_are_kept(before: State, after: State, time: Moment) -> Bool {
+  after.downloads.all_changes(before.downloads, ((_, day), _, now) => {
+    now is not none or day < first_counted_day(time)
   })
 }
 

@@ -118,6 +118,8 @@ test "holders of look-alikes stay related" {
 test "only the policy team gives the facts that requests are judged by" {
   rule = "only the policy team gives the facts that requests are judged by"
   expect broken_rule(State {}, "bo", state => state.organizations.put("bo", "acme")) == rule
+  expect broken_rule(State {}, "bo", state => state.downloads.put(("pad", 0), 0)) == rule
+  expect broken_rule(State {}, "bo", state => { state.policy.notice_seconds = 1 }) == rule
 }
 
 fn State.reserve(edit self, prefix: Str, owner: Str) {
@@ -371,4 +373,24 @@ test "a new prefix doesn't look like a stranger's name" {
   expect broken_rule(before, "ann", state => state.reserve("re-act", "ann")) == ""
   expect broken_rule(before, "bo", state => state.reserve("re-act", "bo"))
     == "a new prefix doesn't look like a stranger's name"
+}
+
+test "a name with releases is only lost if its downloads are known, and within the limit" {
+  var before = State {}
+  before.give_notice(bos_pending)
+  before.releases.put(("pad", "1.0.0"), anns_release)
+  before.downloads.put(("pad", 310), 0)
+  expect broken_rule(before, "", state => state.give("pad", "bo", due), due)
+    == "a name is only lost if it has few downloads"
+
+  before.downloads.put(("pad", 311), 1_000)
+  expect broken_rule(before, "", state => state.give("pad", "bo", due), due) == ""
+}
+
+test "a recent count of downloads is never removed" {
+  var before = State {}
+  for day in [310, 311] { before.downloads.put(("pad", day), 5) }
+  expect broken_rule(before, "team", state => state.downloads.remove(("pad", 310)), due) == ""
+  expect broken_rule(before, "team", state => state.downloads.remove(("pad", 311)), due)
+    == "a recent count of downloads is never removed"
 }

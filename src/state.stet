@@ -374,11 +374,36 @@ pub fn State.names_under_notice(self, request_id: Str) -> List<Text> {
   @names.all_with_key(it => it.notice, request_id).keys()
 }
 
-pub fn first_counted_day(now: Moment) -> Int { time.date(now).day_number() - download_days + 1 }
+pub fn first_counted_day(now: Moment) -> Int {
+  claim result == time.date(now).day_number() - 89
+
+  time.date(now).day_number() - download_days + 1
+}
 
 // Returns none if there's something to download, and no recent report about it.
 pub fn State.recent_downloads(self, name: Str, now: Moment) -> Int? {
+  // The rules and the code both call this, so only these claims would notice a mistake in it. They
+  // leave the exact total to tests.
+  spec first_day = first_counted_day(now)
+  claim every day: Int {
+    if day >= first_day and @downloads.row((copy name, day)) is some(count) {
+      result is some(total) and total >= count
+    }
+  }
+
+  claim if every key: (Text, Int) {
+    key.0 != name or key.1 < first_day or @downloads.row(key) is none
+  } {
+    result == if @releases.count_in(:under(name)) > 0 { none } else { some(0) }
+  }
+
   counts = @downloads.all().under(name).from((name, first_counted_day(now))).values()
+  prove if counts.size > 0 {
+    counts.has(counts[0]) and any key: (Text, Int) {
+      @downloads.row(key) == counts[0] and key.0 == name and key.1 >= first_day
+    }
+  }
+
   if counts.is_empty() and @releases.count_under(name) > 0 { return none }
   counts.sum()
 }
@@ -539,14 +564,24 @@ pub State is saved_state.Stored {
     )
     proved require kept_free_names
 
-    tx.guard_rule(
+    kept_unused = tx.keeps_rule(
       "a name is only lost if it has few downloads",
       rules.lost_names_were_unused(before, after, tx.now),
     )
-    tx.guard_rule(
+    proved require kept_unused
+
+    kept_counts = tx.keeps_rule(
+      "a recent count of downloads is never removed",
+      rules.recent_counts_are_kept(before, after, tx.now),
+    )
+    proved require kept_counts
+
+    kept_facts = tx.keeps_rule(
       "only the policy team gives the facts that requests are judged by",
       rules.facts_come_from_policy_team(before, after, tx.role),
     )
+    proved require kept_facts
+
     rules.guard_quotas(before, after, edit tx)
 
     // Only the tests of these rules skip proofs. package.stet doesn't let a route do so.

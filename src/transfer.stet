@@ -51,7 +51,7 @@ pub fn open(edit state: State, id: Str, edit request: NameRequest, owner: Str, n
 pub fn finish(edit state: State, id: Str, now: Moment) {
   claim every name: Text {
     if (old state).names.row(name) is some(was) and state.names.row(name)?.owner != was.owner {
-      judge.is_quiet(was, (old state).policy, now)
+      judge.is_quiet(was, (old state).policy, now) and judge.is_unused(old state, name, now)
     }
   }
 

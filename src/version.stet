@@ -37,4 +37,13 @@ fn is_version(text: Str) -> Bool {
 }
 
 // Two versions count as the same number if they differ only in case or in build metadata.
-pub fn number_of(version: Str) -> Text { version.cut('+').0.lower_ascii() }
+pub fn number_of(version: Str) -> Text {
+  // The rules and the code both call this, so only these claims would notice a mistake in it.
+  claim result.size <= version.size and (result.size == version.size or version[result.size] == '+')
+  claim every at in 0..result.size {
+    version[at] != '+'
+      and result[at] == if version[at] is 'A'..='Z' { version[at] + 32 } else { version[at] }
+  }
+
+  version.cut('+').0.lower_ascii()
+}

@@ -1,4 +1,5 @@
 import random
+import ./plain_folding
 
 test "a name is words joined by single separators" {
   expect is_name(each("a", "7zip", "left-pad", "zope.interface_2"))
@@ -66,4 +67,87 @@ test "a prefix covers the names whose first words look like it" {
   expect covered("corp-big-sdk", "bigcorp")
   expect not covered(each("acmetools", "tools-acme", "acm"), "acme")
   expect not covered(each("big", "big-sdk-corp"), "big-corp")
+}
+
+const alphabet = "abcdefghijklmnopqrstuvwxyz0123456789"
+
+fn draw_word(edit rng: random.Rng) -> Text {
+  letters = if rng.below(2) == 0 { alphabet } else { "0o1il5sdcmrnwv" }
+  var word = ""
+  for _ in 0..=rng.below(3) { word.push_char(Char(letters[rng.below(letters.size)])) }
+  word
+}
+
+fn with_any_separators(words: [Text], edit rng: random.Rng) -> Text {
+  var name = ""
+  for at, word in words {
+    if at > 0 { name.add(["-", "_", "."][rng.below(3)]) }
+    name.add(word)
+  }
+
+  name
+}
+
+fn draw_name(word_count: Int, edit rng: random.Rng) -> Text {
+  words = List.filled_by(word_count, _ => draw_word(edit rng))
+  with_any_separators(words, edit rng)
+}
+
+test "drawn names fold as they do in a plain version" (seed: u64) {
+  var rng = random.new(seed)
+  for word_count in [1, 2, 3, 4, 5, 6, 7 + rng.below(19)] {
+    name = draw_name(word_count, edit rng)
+    expect is_name(name)
+    expect Set.of(spellings(name)) == plain_folding.spellings(name)
+    expect Set.of(stems(name)) == plain_folding.stems(name)
+  }
+}
+
+test "two characters look alike only if README.md says so" {
+  for a in alphabet.chars {
+    for b in alphabet.chars {
+      is_listed = ["0o", "1il", "5s"].any(group => group.contains("{a}") and group.contains("{b}"))
+      expect look_alike("{a}", "{b}") == (a == b or is_listed)
+    }
+  }
+}
+
+// Replaces one place's letters with others that can pass for them, in either direction.
+fn with_one_disguise(text: Str, edit rng: random.Rng) -> Text {
+  pairs = [
+    ("0", "o"),
+    ("1", "i"),
+    ("i", "l"),
+    ("l", "1"),
+    ("5", "s"),
+    ("d", "cl"),
+    ("m", "rn"),
+    ("w", "vv"),
+  ]
+  (a, b) = pairs[rng.below(pairs.size)]
+  (from, to) = if rng.below(2) == 0 { (a, b) } else { (b, a) }
+  at = rng.below(text.size)
+  (middle, rest) = text[at..].cut_text(from)
+  if rest is some(end) { "{text[..at]}{middle}{to}{end}" } else { text }
+}
+
+// This one doesn't know how names are folded. It does what an impostor would.
+test "no run of disguises and new separators gets away from a name or a prefix" (seed: u64) {
+  var rng = random.new(seed)
+  words = List.filled_by(1 + rng.below(7), _ => draw_word(edit rng))
+  name = with_any_separators(words, edit rng)
+
+  var moved = copy words
+  if words.size <= 4 { rng.shuffle(edit moved) }
+  var letters = moved.join("")
+  for _ in 0..30 { letters = with_one_disguise(letters, edit rng) }
+
+  var impostor = ""
+  for at, letter in letters.char_list() {
+    if at > 0 and rng.below(3) == 0 { impostor.add("-") }
+    impostor.push_char(letter)
+  }
+
+  expect look_alike(name, impostor)
+  expect covered("{impostor}.{draw_name(1 + rng.below(3), edit rng)}", name)
 }

@@ -1,5 +1,5 @@
 import random
-import ./model { Model, Package, Publisher }
+import ./model { Model, Organization, Publisher }
 import ./outcome { outcome_word }
 
 const start = Moment.epoch()
@@ -57,26 +57,28 @@ test "a name is refused once it has 100 look-alikes" {
 
 // Takes one random step in both.
 fn take_step(edit state: State, edit plain: Model, id: Str, edit rng: random.Rng) {
-  (who, package) = (Publisher.all[rng.below(3)], Package.all[rng.below(4)])
+  who = Publisher.all[rng.below(3)]
+  name = model.names[rng.below(model.names.size)]
+  prefix = model.prefixes[rng.below(model.prefixes.size)]
   now = start + 24h * plain.today
-  wanted = NameRequest { kind: :single, name: package.text, requester: who.name, made_at: now }
+  wanted = NameRequest { kind: :single, name, requester: who.name, made_at: now }
   match rng.below(20) {
-    0..=7 => expect outcome_word(file_request(edit state, id, wanted).outcome)
-      == plain.ask(id, who, package)
+    0..=7 =>
+      expect outcome_word(file_request(edit state, id, wanted).outcome) == plain.ask(id, who, name)
     8..=11 => plain.today += [1, 29, 30, 335, 364, 365][rng.below(6)]
     12 => {
-      filed = file_request(edit state, id, NameRequest { ..wanted, kind: :prefix, name: "acme" })
-      expect outcome_word(filed.outcome) == plain.reserve_acme(who)
+      filed = file_request(edit state, id, NameRequest { ..wanted, kind: :prefix, name: prefix })
+      expect outcome_word(filed.outcome) == plain.reserve(who, prefix)
     }
     13 | 14 => {
-      state.prefixes.remove("acme")
-      plain.end_reservation()
+      state.prefixes.remove(prefix)
+      plain.end_reservation(prefix)
     }
-    15 => {
-      expect set_organization(edit state, who.name, "ours")
-      plain.join(who)
+    15 | 16 => {
+      joined = Organization.all[rng.below(2)]
+      expect set_organization(edit state, who.name, "{joined}") == plain.place(who, joined)
     }
-    16 | 17 => expect set_organization(edit state, who.name, none) == plain.leave(who)
+    17 => expect set_organization(edit state, who.name, none) == plain.place(who, none)
     18 => if plain.stop(by_reply: true) is some(stopped) {
       transfer.stop_by_reply(edit state, stopped, "", now)
     }
@@ -95,8 +97,12 @@ test "years of requests turn out as they do in a plain model" (seed: u64) {
       expect state.requests.get(id) is some(settled) and outcome_word(settled.outcome) == expected
     }
 
-    for package in Package.all {
-      expect state.names.get(package.text)?.owner == plain.owner(package).map(owner => "{owner}")
+    for name in model.names {
+      expect state.names.get(name)?.owner == plain.owner(name).map(owner => "{owner}")
+    }
+
+    for prefix in model.prefixes {
+      expect state.prefixes.get(prefix)?.owner == plain.holder(prefix).map(holder => "{holder}")
     }
   }
 }

@@ -1,85 +1,108 @@
-// A slow, plain version of the custody rules, which shares no code with the real ones. Which names
-// look alike, and which are under the one prefix, is written out by hand. Time is in days.
+// A slow, plain version of the custody rules, which shares no code with the real ones. Time is in
+// days.
+import ./plain_folding { is_under, look_alike }
 
-pub table Package | text: Str   | family: Int | is_under_acme: Bool {
-  pad             | "acme-pad"  | 1           | true
-  disguised       | "acrne_pad" | 1           | true
-  swapped         | "pad-acme"  | 1           | false
-  chalk           | "chalk"     | 2           | false
-}
+// "acmepad" and "padacme" don't look like each other, though both look like the first three.
+pub const names: List<Text> = ["acme-pad", "acrne_pad", "pad-acme", "acmepad", "padacme", "chalk"]
+
+// The second is under the first. It and the last look like names.
+pub const prefixes: List<Text> = ["acme", "acrne.pad", "pad", "cha1k"]
 
 pub type Publisher = ann | bo | cy
+pub type Organization = ours | theirs
 
-data Held { package: Package, owner: Publisher, last_sign: Int }
-data Pending { id: Text, package: Package, to: Publisher, ends: Int, at_stake: List<Package> }
+data Held { name: Text, owner: Publisher, last_sign: Int }
+
+data Pending {
+  id: Text,
+  name: Text,
+  from: Publisher,
+  to: Publisher,
+  ends: Int,
+  at_stake: List<Text>,
+}
 
 pub type Model {
   pub today: Int = 0,
   held: List<Held> = [],
   pending: List<Pending> = [],
-  acme_holder: Publisher? = none,
-  in_organization: List<Publisher> = [],
+  reserved: Map<Text, Publisher> = Map(),
+  organizations: Map<Publisher, Organization> = Map(),
 }
 
 pub fn empty() -> Model { Model {} }
 
-pub fn Model.owner(self, package: Package) -> Publisher? {
-  @held.first_where(held => held.package == package)?.owner
+pub fn Model.owner(self, name: Str) -> Publisher? {
+  @held.first_where(held => held.name == name)?.owner
 }
+
+pub fn Model.holder(self, prefix: Str) -> Publisher? { @reserved.get(prefix) }
 
 fn Model.are_strangers(self, a: Publisher, b: Publisher) -> Bool {
-  a != b and not (@in_organization.has(a) and @in_organization.has(b))
+  a != b and (not @organizations.has(a) or @organizations.get(a) != @organizations.get(b))
 }
 
-fn Model.is_reserved_against(self, who: Publisher, package: Package) -> Bool {
-  package.is_under_acme and @acme_holder is some(holder) and @are_strangers(holder, who)
+fn Model.is_reserved_against(self, who: Publisher, name: Str) -> Bool {
+  @reserved.any((prefix, holder) => @are_strangers(holder, who) and is_under(name, prefix))
 }
 
-fn Model.in_the_way(self, who: Publisher, package: Package) -> List<Held> {
+fn Model.in_the_way(self, who: Publisher, name: Str) -> List<Held> {
   @held.filter(
-    held => held.package == package
-      or (held.package.family == package.family and @are_strangers(held.owner, who))
+    held => held.name == name or (@are_strangers(held.owner, who) and look_alike(held.name, name))
   )
 }
 
-pub fn Model.ask(edit self, id: Str, who: Publisher, package: Package) -> Text {
-  if @owner(package) == who or @is_reserved_against(who, package) { return "refused" }
+fn Model.is_dormant(self, held: Held) -> Bool { @today - held.last_sign >= 365 }
 
-  in_the_way = @in_the_way(who, package)
+pub fn Model.ask(edit self, id: Str, who: Publisher, name: Str) -> Text {
+  if @owner(name) == who or @is_reserved_against(who, name) { return "refused" }
+
+  in_the_way = @in_the_way(who, name)
   if in_the_way.is_empty() {
-    @held.push(Held { package, owner: who, last_sign: @today })
+    @held.push(Held { name, owner: who, last_sign: @today })
     return "granted"
   }
 
+  from = @owner(name) else return "refused"
   for held in in_the_way {
-    if held.owner != @owner(package) or @today - held.last_sign < 365 { return "refused" }
-    if @pending.any(other => other.at_stake.has(held.package)) { return "refused" }
+    if held.owner != from or not @is_dormant(held) { return "refused" }
+    if @pending.any(other => other.at_stake.has(held.name)) { return "refused" }
   }
 
-  at_stake = in_the_way.map(held => held.package)
-  @pending.push(Pending { id, package, to: who, ends: @today + 30, at_stake })
+  at_stake = in_the_way.map(held => held.name)
+  @pending.push(Pending { id, name, from, to: who, ends: @today + 30, at_stake })
   "pending"
 }
 
-pub fn Model.reserve_acme(edit self, who: Publisher) -> Text {
-  if @acme_holder is not none { return "refused" }
-  @acme_holder = who
-  "granted"
+fn Model.strangers_clash(self) -> Bool {
+  @held.any(a => @held.any(b => @are_strangers(a.owner, b.owner) and look_alike(a.name, b.name)))
+    or @reserved.any(
+      (a, first) => @reserved.any((b, second) => @are_strangers(first, second) and is_under(a, b))
+    )
 }
 
-pub fn Model.end_reservation(edit self) { @acme_holder = none }
-
-pub fn Model.join(edit self, who: Publisher) { @in_organization.push_unique(who) }
-
-pub fn Model.leave(edit self, who: Publisher) -> Bool {
-  for ours in @held.filter(held => held.owner == who) {
-    if @held.any(theirs => theirs.owner != who and theirs.package.family == ours.package.family) {
-      return false
-    }
+pub fn Model.reserve(edit self, who: Publisher, prefix: Str) -> Text {
+  if @reserved.has(prefix)
+      or @held.any(held => @are_strangers(held.owner, who) and look_alike(held.name, prefix)) {
+    return "refused"
   }
 
-  @in_organization.retain(member => member != who)
-  true
+  @reserved[prefix] = who
+  if not @strangers_clash() { return "granted" }
+  @end_reservation(prefix)
+  "refused"
+}
+
+pub fn Model.end_reservation(edit self, prefix: Str) { _ = @reserved.swap_remove(prefix) }
+
+// Makes the move, and takes it back if it breaks a rule.
+pub fn Model.place(edit self, who: Publisher, organization: Organization?) -> Bool {
+  before = copy @organizations
+  _ = @organizations.swap_remove(who)
+  if organization is some(joined) { @organizations[who] = joined }
+  if not @strangers_clash() { return true }
+  @organizations = before
+  false
 }
 
 // Stops the newest pending request, and returns its id.
@@ -87,7 +110,7 @@ pub fn Model.stop(edit self, by_reply: Bool) -> Text? {
   stopped = try @pending.pop()
   today = @today
   for edit held in @held {
-    if by_reply and stopped.at_stake.has(held.package) { held.last_sign = today }
+    if by_reply and stopped.at_stake.has(held.name) { held.last_sign = today }
   }
 
   stopped.id
@@ -98,13 +121,14 @@ pub fn Model.settle(edit self) -> (Text, Text)? {
   if (try @pending.first()).ends > @today { return none }
 
   due = @pending.remove(0)
-  lost = @in_the_way(due.to, due.package).map(held => held.package)
-  if @is_reserved_against(due.to, due.package)
-      or lost.any(package => not due.at_stake.has(package)) {
+  lost = @in_the_way(due.to, due.name)
+  if @is_reserved_against(due.to, due.name)
+      or lost.any(held => not due.at_stake.has(held.name) or not @is_dormant(held)) {
     return (due.id, "refused")
   }
 
-  @held.retain(held => not lost.has(held.package))
-  @held.push(Held { package: due.package, owner: due.to, last_sign: @today })
+  @held.retain(held => not lost.has(held))
+  @held.push(Held { name: due.name, owner: due.to, last_sign: @today })
+  expect not @strangers_clash()
   (due.id, "transferred")
 }

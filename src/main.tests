@@ -3,6 +3,7 @@ import tasks
 import server/access_test { Customer }
 import server/request_search
 import server/scenarios { anonymous, becomes_true, move_clock, power_loss, start, wait }
+import ./model_scene
 import ./scenes { Person, PublishingKey, log_in, owner_of, sign_up, verdict }
 
 with scenarios
@@ -408,6 +409,11 @@ test "the requester or the policy team can cancel a transfer" {
     expect owner_of("left-pad") == ann.id
     expect verdict(bo.ask("left-pad")) == "pending"
   })
+}
+
+test "every route agrees with a plain model, over years" (seed: u64) {
+  set_time_limit(120s)
+  with_server(() => model_scene.play(seed))
 }
 
 // Leaves a transfer pending, with periods so short that the search can reach its end.

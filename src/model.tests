@@ -11,9 +11,18 @@ pub const prefixes: List<Text> = ["acme", "acrne.pad", "pad", "cha1k"]
 pub type Publisher = ann | bo | cy
 pub type Organization = ours | theirs
 
+pub table Version | text: Str     | number: Int {
+  first           | "1.0.0"       | 1
+  rebuilt         | "1.0.0+again" | 1
+  candidate       | "1.0.0-rc.1"  | 2
+  shouted         | "1.0.0-RC.1"  | 2
+  second          | "2.0.0"       | 3
+}
+
+data Key { maker: Publisher, names: List<Text>, is_revoked: Bool = false }
 data Held { name: Text, owner: Publisher, last_sign: Int }
 
-data Pending {
+pub data Pending {
   id: Text,
   name: Text,
   from: Publisher,
@@ -24,10 +33,15 @@ data Pending {
 
 pub type Model {
   pub today: Int = 0,
+  pub quiet_days: Int = 365,
+  pub notice_days: Int = 30,
+  pub readonly pending: List<Pending> = [],
   held: List<Held> = [],
-  pending: List<Pending> = [],
   reserved: Map<Text, Publisher> = Map(),
   organizations: Map<Publisher, Organization> = Map(),
+  keys: List<Key> = [],
+  releases: List<(Text, Int)> = [],          // a name and a version's number
+  downloads: Map<(Text, Int), Int> = Map(),  // by name and day
 }
 
 pub fn empty() -> Model { Model {} }
@@ -52,7 +66,26 @@ fn Model.in_the_way(self, who: Publisher, name: Str) -> List<Held> {
   )
 }
 
-fn Model.is_dormant(self, held: Held) -> Bool { @today - held.last_sign >= 365 }
+pub fn Model.report(edit self, name: Str, days_ago: Int, count: Int) {
+  @downloads[(copy name, @today - days_ago)] = count
+}
+
+pub fn Model.release_count(self, name: Str) -> Int { @releases.count(release => release.0 == name) }
+
+pub fn Model.recent_downloads(self, name: Str) -> Int? {
+  var total: Int? = if @release_count(name) == 0 { 0 } else { none }
+  for (reported, day), count in @downloads {
+    if reported == name and @today - day < 90 { total = (total else 0) + count }
+  }
+
+  total
+}
+
+fn Model.is_dormant(self, held: Held) -> Bool {
+  @today - held.last_sign >= @quiet_days
+    and @recent_downloads(held.name) is some(count)
+    and count <= 1_000
+}
 
 pub fn Model.ask(edit self, id: Str, who: Publisher, name: Str) -> Text {
   if @owner(name) == who or @is_reserved_against(who, name) { return "refused" }
@@ -70,7 +103,7 @@ pub fn Model.ask(edit self, id: Str, who: Publisher, name: Str) -> Text {
   }
 
   at_stake = in_the_way.map(held => held.name)
-  @pending.push(Pending { id, name, from, to: who, ends: @today + 30, at_stake })
+  @pending.push(Pending { id, name, from, to: who, ends: @today + @notice_days, at_stake })
   "pending"
 }
 
@@ -116,11 +149,40 @@ pub fn Model.stop(edit self, by_reply: Bool) -> Text? {
   stopped.id
 }
 
-// Settles the oldest request that's due, and returns its id and outcome.
-pub fn Model.settle(edit self) -> (Text, Text)? {
-  if (try @pending.first()).ends > @today { return none }
+// Keys are numbered as they're made. This and the next two return the status that's expected.
+pub fn Model.make_key(edit self, who: Publisher, scope: List<Text>) -> Int {
+  if scope.first_where(name => @owner(name) != who) is some(name) {
+    return if @owner(name) is none { 404 } else { 403 }
+  }
 
-  due = @pending.remove(0)
+  @keys.push(Key { maker: who, names: scope })
+  201
+}
+
+pub fn Model.revoke(edit self, who: Publisher, key: Int) -> Int {
+  if @keys[key].maker != who or @keys[key].is_revoked { return 404 }
+  @keys[key].is_revoked = true
+  204
+}
+
+pub fn Model.publish(edit self, key: Int, name: Text, version: Version) -> Int {
+  if @keys[key].is_revoked { return 401 }
+  at = @held.find_where(held => held.name == name) else return 404
+  if not @keys[key].names.has(name) { return 403 }
+  if @releases.has((name, version.number)) { return 409 }
+
+  @releases.push((name, version.number))
+  @held[at].last_sign = @today
+  @pending.retain(request => not request.at_stake.has(name))
+  201
+}
+
+// Settles the request that fell due first, and returns its id and outcome.
+pub fn Model.settle(edit self) -> (Text, Text)? {
+  first = try @pending.find_min_by(request => request.ends)
+  if @pending[first].ends > @today { return none }
+
+  due = @pending.remove(first)
   lost = @in_the_way(due.to, due.name)
   if @is_reserved_against(due.to, due.name)
       or lost.any(held => not due.at_stake.has(held.name) or not @is_dormant(held)) {
@@ -128,6 +190,10 @@ pub fn Model.settle(edit self) -> (Text, Text)? {
   }
 
   @held.retain(held => not lost.has(held))
+  for edit key in @keys {
+    key.names.retain(name => not lost.any(held => held.name == name))
+  }
+
   @held.push(Held { name: due.name, owner: due.to, last_sign: @today })
   expect not @strangers_clash()
   (due.id, "transferred")

@@ -1,0 +1,177 @@
+// Takes random steps through the real routes and in the plain model, and compares the two.
+import json
+import random
+import server/scenarios { anonymous, move_clock, power_loss, start, wait }
+import ./model { Model, Organization, Publisher, Version }
+import ./scenes { Person, PublishingKey, log_in, sign_up }
+
+data MadeKey { key: PublishingKey, scope: List<Text> }
+
+type Play {
+  plain: Model,
+  rng: random.Rng,
+  team: Person,
+  people: List<Person>,
+  keys: List<MadeKey> = [],
+}
+
+fn Play.pick<T: Copy>(edit self, choices: [T]) -> T { choices[@rng.below(choices.size)] }
+
+fn Play.person(self, who: Publisher) -> Person { @people[Int(who)] }
+
+// A step by the wrong publisher changes nothing, so most are by the right one.
+fn Play.usually(edit self, right: Publisher?) -> Publisher {
+  if right is some(who) and @rng.below(4) > 0 { who } else { @pick(Publisher.all) }
+}
+
+fn Play.ask(edit self, name: Text) {
+  who = @pick(Publisher.all)
+  reply = @person(who).ask(name)
+  expect reply.text_at("outcome") == @plain.ask(reply.text_at("id"), who, name)
+}
+
+fn Play.reserve_or_end(edit self, prefix: Text) {
+  holder = @plain.holder(prefix)
+  who = @usually(holder)
+  if holder is none {
+    expect @person(who).reserve(prefix).text_at("outcome") == @plain.reserve(who, prefix)
+  } else {
+    expect @person(who).client.delete("/prefixes/{prefix}").status()
+      == if holder == who { 204 } else { 403 }
+    if holder == who { @plain.end_reservation(prefix) }
+  }
+}
+
+fn Play.place(edit self) {
+  who = @pick(Publisher.all)
+  organization = @pick<Organization?>([:ours, :ours, :theirs, none])
+  status = match organization {
+    some(joined) => @team.place(@person(who), "{joined}")
+    none => @team.client.delete("/publishers/{@person(who).id}/organization").status()
+  }
+
+  expect status == if @plain.place(who, organization) { 204 } else { 409 }
+}
+
+fn Play.make_key(edit self, name: Text) {
+  who = @usually(@plain.owner(name))
+  scope: List<Text> =
+    [name] + model.names.filter(other => @plain.owner(other) == who).first_items(@rng.below(3))
+  expected = @plain.make_key(who, scope)
+  if expected == 201 {
+    @keys.push(MadeKey { key: @person(who).new_key(scope), scope })
+  } else {
+    expect @person(who).ask_for_key(scope).status() == expected
+  }
+}
+
+fn Play.revoke(edit self, key: Int) {
+  who = @pick(Publisher.all)
+  expect @person(who).client.delete("/keys/{@keys[key].key.id}").status() == @plain.revoke(who, key)
+}
+
+fn Play.publish(edit self, key: Int, other_name: Text) {
+  names = @keys[key].scope + [other_name]
+  (name, version) = (@pick(names), @pick(Version.all))
+  expect @keys[key].key.publish(name, version.text) == @plain.publish(key, name, version)
+}
+
+fn Play.report(edit self, name: Text) {
+  (days_ago, count) = (@pick([0, 0, 1, 80, 89]), @pick([0, 1, 500, 1_000]))
+  expect @team.report(name, count, days_ago) == 204
+  @plain.report(name, days_ago, count)
+}
+
+fn Play.stop(edit self, by_reply: Bool) {
+  request = copy @plain.pending.last() else return
+  (allowed, action) = if by_reply { (request.from, "reply") } else { (request.to, "cancel") }
+  who = @usually(allowed)
+  expected = if who == allowed {
+    200
+  } else if [request.from, request.to].has(who) {
+    403
+  } else {
+    404
+  }
+
+  expect @person(who).client.post("/requests/{request.id}/{action}", `{}`).status() == expected
+  if who == allowed { _ = @plain.stop(by_reply) }
+}
+
+fn Play.set_policy(edit self) {
+  @plain.quiet_days = @pick([1, 10, 10, 90, 365])
+  @plain.notice_days = @pick([1, 10, 30])
+  periods = json.object()
+    .put("quiet_seconds", @plain.quiet_days * 86_400)
+    .put("notice_seconds", @plain.notice_days * 86_400)
+  expect @team.client.patch("/policy", periods.finish()).status() == 200
+}
+
+fn Play.let_days_pass(edit self) {
+  days = @pick([1, 1, 9, 10, 10, 29, 30, 89, 365])
+  @plain.today += days
+  move_clock(24h * days)
+  wait(5s)
+
+  // Sessions expire.
+  @team = log_in("policy")
+  @people = Publisher.all.map(who => log_in(who.name))
+  while @plain.settle() is some((id, expected)) {
+    expect @team.client.get("/requests/{id}").text_at("outcome") == expected
+  }
+}
+
+fn Play.take_step(edit self) {
+  name = @pick(model.names)
+  match @rng.below(40) {
+    0..=13 => @ask(name)
+    14..=19 => @let_days_pass()
+    20 | 21 => @reserve_or_end(@pick(model.prefixes))
+    22 | 23 => @place()
+    24..=26 => @make_key(name)
+    27..=31 => if not @keys.is_empty() { @publish(@rng.below(@keys.size), name) }
+    32 => if not @keys.is_empty() { @revoke(@rng.below(@keys.size)) }
+    33..=36 => @report(name)
+    37 | 38 => @stop(by_reply: @rng.below(2) == 0)
+    else => @set_policy()
+  }
+}
+
+fn Play.compare_name(self, name: Text) {
+  shown = anonymous().get("/names/{name}")
+  owner = @plain.owner(name) else {
+    expect shown.status() == 404
+    return
+  }
+
+  expect shown.text_at("owner") == @person(owner).id
+  expect shown.contains("notice_ends") == @plain.pending.any(request => request.at_stake.has(name))
+  expect json.parse(shown.body).at("recent_downloads").opt_int() == @plain.recent_downloads(name)
+  expect anonymous().get("/names/{name}/releases").int_at("items.size")
+    == @plain.release_count(name)
+}
+
+fn Play.compare_notices(self, who: Publisher) {
+  listed = json.parse(@person(who).client.get("/notices").body)
+  ids = listed.at("items").items().map(item => item.at("id").text())
+  expect ids == @plain.pending.filter(request => request.from == who).map(request => request.id)
+}
+
+fn Play.compare(self) {
+  for name in model.names { @compare_name(name) }
+  for who in Publisher.all { @compare_notices(who) }
+}
+
+pub fn play(seed: u64) {
+  people = Publisher.all.map(who => sign_up(who.name))
+  var both = Play { plain: model.empty(), rng: random.new(seed), team: log_in("policy"), people }
+  both.set_policy()
+  for _ in 0..15 {
+    for _ in 0..10 { both.take_step() }
+    both.compare()
+  }
+
+  power_loss()
+  start([])
+  both.compare()
+}

@@ -23,6 +23,8 @@
 5. Only keys that the present owner made can publish under a name.
 6. A version that was published is never published again, changed or removed, whoever owns the name.
 7. No stranger's prefix overlaps mine, and only I or the policy team can end my reservation.
+8. Only I, an owner who was given notice and the policy team can see my request and its reply. That a
+   name is under notice, and when its owner last replied, are public.
 
 ## Other rules
 - Capitals and letters outside ASCII get 400. They aren't folded.

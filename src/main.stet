@@ -13,6 +13,7 @@ import ./accounts
 import ./names
 import ./policy
 import ./prefixes
+import ./privacy
 import ./publishers
 import ./publishing_keys
 import ./releases

@@ -2,7 +2,8 @@
 import tasks
 import server/access_test { Customer }
 import server/request_search
-import server/scenarios { anonymous, becomes_true, move_clock, power_loss, start, wait }
+import server/scenarios { TestClient, anonymous, becomes_true, move_clock, power_loss, start, wait }
+import server/two_worlds
 import ./model_scene
 import ./scenes { Person, PublishingKey, log_in, owner_of, sign_up, verdict }
 
@@ -408,6 +409,66 @@ test "the requester or the policy team can cancel a transfer" {
     pass(notice_period)
     expect owner_of("left-pad") == ann.id
     expect verdict(bo.ask("left-pad")) == "pending"
+  })
+}
+
+// two_worlds doesn't find the arguments for canceling by itself.
+fn try_to_meddle(outsiders: [TestClient], request_path: Str) {
+  for outsider in outsiders {
+    for action in ["reply", "cancel"] { _ = outsider.post("{request_path}/{action}", `{}`) }
+  }
+}
+
+test "others can't tell that a publisher was refused a name" {
+  two_worlds.run(with_server, worlds => {
+    (ann, bo, cy) = (sign_up("ann"), sign_up("bo"), sign_up("cy"))
+    ann.obtain("left-pad")
+    cy.obtain("chalk")
+    outsiders = [ann.client, cy.client, anonymous()]
+    refused = worlds.secretly(bo.client, outsiders, () => bo.ask("pad-left"))
+    try_to_meddle(outsiders, "/requests/{refused.text_at("id")}")
+    worlds.also_get(["/requests?limit=1"])
+  })
+}
+
+test "others can't tell who asked for a name that's under notice" {
+  two_worlds.run(with_server, worlds => {
+    _ = set_short_periods()
+    (ann, bo, cy) = (sign_up("ann"), sign_up("bo"), sign_up("cy"))
+    ann.obtain("left-pad")
+    move_clock(quiet_period)
+    outsiders = [sign_up("di").client, anonymous()]
+    pending = worlds.secretly_either(
+      ann.client,
+      outsiders,
+      () => bo.ask("left-pad"),
+      () => cy.ask("left-pad"),
+    )
+    try_to_meddle(outsiders, "/requests/{pending.text_at("id")}")
+  })
+}
+
+test "others can't tell what an owner replied" {
+  two_worlds.run(with_server, worlds => {
+    Dispute { ann, anns_key, path, .. } = open_dispute()
+    outsiders = [sign_up("cy").client, anns_key.client, anonymous()]
+    _ = worlds.secretly_either(
+      ann.client,
+      outsiders,
+      () => ann.client.post("{path}/reply", `{"message":"I was in hospital."}`),
+      () => ann.client.post("{path}/reply", `{}`),
+    )
+    try_to_meddle(outsiders, path)
+  })
+}
+
+test "others can't tell that a publisher has a key" {
+  two_worlds.run(with_server, worlds => {
+    (ann, bo) = (sign_up("ann"), sign_up("bo"))
+    granted = ann.ask("left-pad")
+    outsiders = [bo.client, anonymous()]
+    _ = worlds.secretly(ann.client, outsiders, () => ann.ask_for_key(["left-pad"]))
+    try_to_meddle(outsiders, "/requests/{granted.text_at("id")}")
   })
 }
 

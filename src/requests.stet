@@ -37,12 +37,12 @@ fn finish_transfer(edit state: State, edit tx: Tx, id: Str) {
   transfer.finish(edit state, id, tx.now)
 }
 
-data ReasonView { code: Ground, name: Text, message: Text }
+pub data ReasonView { code: Ground, name: Text, message: Text }
 
 // `names_at_stake` is empty once the request is no longer pending.
-data TransferView { from: Text, notice_ends: Moment, names_at_stake: List<Text>, reply: Text? }
+pub data TransferView { from: Text, notice_ends: Moment, names_at_stake: List<Text>, reply: Text? }
 
-data RequestView is Json {
+pub data RequestView is Json {
   id: Text,
   kind: Kind,
   name: Text,
@@ -127,10 +127,11 @@ fn list_notices(caller: SignedIn<Text>, call: http.Request, wanted: Wanted) -> P
 }
 
 fn show(caller: SignedIn<Text>, call: http.Request, id: Str) -> RequestView {
-  database.read(
-    call,
-    state => view(state, id, access.visible_request(state, caller.id, caller.role, id)),
-  )
+  database.read(call, state => view_for(state, caller.id, caller.role, id))
+}
+
+pub fn view_for(state: State, user: Str, role: Int, id: Str) -> RequestView {
+  view(state, id, access.visible_request(state, user, role, id))
 }
 
 fn check_pending(request: NameRequest) {

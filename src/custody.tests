@@ -53,6 +53,10 @@ test "a name is refused once it has 100 look-alikes" {
 
     expect ask_for_free_name(edit state, "ann", name, start) == expected
   }
+
+  // A stranger is shown only some of them.
+  expect ask_for_free_name(edit state, "bo", "ooooooo", start) is :refused(reasons)
+    and reasons.size == 20
 }
 
 // Takes one random step in both.

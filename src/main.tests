@@ -1,5 +1,7 @@
 // These tests run the real server on a simulated network, disk and clock.
+import json
 import tasks
+import time
 import server/access_test { Customer }
 import server/request_search
 import server/scenarios { TestClient, anonymous, becomes_true, move_clock, power_loss, start, wait }
@@ -45,6 +47,18 @@ test "when strangers ask for look-alikes at once, just one is granted" {
     replies = simulate(only: [], () => tasks.map_index(3, i => people[i].ask(wanted[i])))
     expect replies.map(reply => reply.text_at("outcome")).sorted()
       == ["granted", "refused", "refused"]
+  })
+}
+
+test "a repeated request isn't filed twice, and a session ends at logout" {
+  with_server(() => {
+    ann = sign_up("ann")
+    retrying = Person { ..ann, client: ann.client.with_header("idempotency-key", "first try") }
+    for _ in 0..2 { retrying.obtain("left-pad") }
+    expect ann.client.get("/requests").int_at("items.size") == 1
+
+    expect ann.client.post("/logout", "").status() == 204
+    expect ann.ask("chalk").status() == 401
   })
 }
 
@@ -133,6 +147,16 @@ test "a prefix can't overlap a stranger's, or look like a stranger's name" {
   })
 }
 
+test "a name that's under two strangers' prefixes goes to neither" {
+  with_server(() => {
+    (ann, bo) = (sign_up("ann"), sign_up("bo"))
+    expect verdict(ann.reserve("big-corp")) == "granted"
+      and verdict(bo.reserve("corp")) == "granted"
+    expect verdict(ann.ask("corp-big")) == "refused, reserved corp"
+    expect verdict(bo.ask("corp-big")) == "refused, reserved big-corp"
+  })
+}
+
 test "a reservation is ended by its holder or the policy team, and its names stay" {
   with_server(() => {
     (ann, bo) = (sign_up("ann"), sign_up("bo"))
@@ -165,6 +189,22 @@ test "a key publishes under its own names, until it's revoked, and does nothing 
     expect bo.client.delete("/keys/{key.id}").status() == 404
     expect ann.client.delete("/keys/{key.id}").status() == 204
     expect key.publish("left-pad", "1.0.1") == 401
+  })
+}
+
+test "a key needs the password, and a publisher has at most 100 keys of 200 names" {
+  with_server(() => {
+    ann = sign_up("ann")
+    ann.obtain("pad")
+    guessed =
+      ann.client.post("/keys", `{"label":"ci","names":["pad"],"password":"not her password"}`)
+    expect guessed.status() == 403
+    expect ann.ask_for_key(List.filled(201, "pad")).status() == 400
+    expect ann.ask_for_key(List.filled(200, "pad")).status() == 201
+
+    for _ in 1..100 { expect ann.ask_for_key(["pad"]).status() == 201 }
+    expect ann.ask_for_key(["pad"]).status() == 409
+    expect ann.client.get("/keys").int_at("items.size") == 100
   })
 }
 
@@ -221,6 +261,20 @@ test "downloads are added up over 90 days, and a day's count can be corrected" {
     expect anonymous().get("/names/pad").int_at("recent_downloads") == 20
     expect team.report("pad", 3) == 204
     expect scenarios.stored_rows("downloads").size == 3  // The oldest has gone.
+  })
+}
+
+test "a report has at most 1,000 names, each once" {
+  with_server(() => {
+    team = log_in("policy")
+    path = "/downloads/{time.date(Clock.now())}"
+    for (size, distinct, status) in [(1_001, 1_001, 400), (2, 1, 400), (1_000, 1_000, 204)] {
+      counts = List.filled_by(
+        size,
+        i => json.object().put("name", "name{i % distinct}").put("count", 1).finish(),
+      )
+      expect team.client.put(path, `{"counts":[` + counts.join(",") + "]}").status() == status
+    }
   })
 }
 
@@ -369,6 +423,50 @@ test "when a reply races with the transfer, the owner keeps the name just if it 
 
     wait(1m)
     expect [(200, ann.id), (409, bo.id)].has((status, owner_of("left-pad")))
+  })
+}
+
+test "whatever fails, a reply that was accepted keeps the name" {
+  set_time_limit(120s)
+  with_server(() => {
+    dispute = open_dispute()
+    sent = simulate(() => dispute.ann.client.post("{dispute.path}/reply", `{}`))
+    power_loss()
+    start([])
+    pass(notice_period)
+    expect becomes_true(5m, () => dispute.outcome() != "pending")
+
+    // A reply that got no answer may or may not have been saved, but never in part.
+    was_saved = dispute.outcome() == "refused, recent_reply left-pad"
+    expect was_saved or (dispute.outcome() == "transferred" and sent.end is not :status(200))
+    expect owner_of("left-pad") == if was_saved { dispute.ann.id } else { dispute.bo.id }
+    expect anonymous().get("/names/left-pad").contains("last_reply") == was_saved
+  })
+}
+
+test "whatever fails, a version that was accepted stays used" {
+  set_time_limit(120s)
+  with_server(() => {
+    ann = sign_up("ann")
+    ann.obtain("pad")
+    key = ann.new_key(["pad"])
+    sent = simulate(() => key.client.post("/names/pad/releases", `{"version":"1.0.0"}`))
+    power_loss()
+    start([])
+
+    was_saved = anonymous().get("/names/pad").contains("last_release")
+    expect was_saved or sent.end is not :status(201)
+    expect key.publish("pad", "1.0.0") == if was_saved { 409 } else { 201 }
+  })
+}
+
+test "a reply has at most 2,000 bytes" {
+  with_server(() => {
+    Dispute { ann, path, .. } = open_dispute()
+    for (size, status) in [(2_001, 400), (2_000, 200)] {
+      body = json.object().put("message", "a".repeat(size)).finish()
+      expect ann.client.post("{path}/reply", body).status() == status
+    }
   })
 }
 

@@ -173,6 +173,8 @@ test "a release is filed under its number, by one of its name's keys" {
     == rule
   expect broken_rule(before, "key:1", state => state.releases.put(("pad", "2.0.0"), anns_release))
     == rule
+  expect broken_rule(before, "key:1", state => state.releases.put(("free", "1.0.0"), anns_release))
+    == rule
 }
 
 test "a name's keys come from its present owner" {
@@ -215,6 +217,7 @@ test "a reply refuses a request, and a decision is final" {
 
   before.requests.put("r1", NameRequest { ..bos_request, outcome: :canceled })
   expect broken_rule(before, "bo", state => state.requests.put("r1", bos_request)) == rule
+  expect broken_rule(before, "team", state => state.requests.remove("r1")) == rule
 }
 
 test "a name's dates only advance, to the present" {

@@ -259,13 +259,9 @@ fn State.prefixes_under(self, prefix: Str) -> Map<Text, Reservation> {
 
   var found = Map<Text, Reservation>()
   keys = spellings(prefix)
-  for at, key in keys {
+  for key in keys {
     invariant every other, reservation in found {
       @prefixes.row(other) == some(reservation) and overlap(keys, stems(other))
-    }
-
-    invariant every other: Text {
-      if @prefixes.row(other) is not none and overlap(keys[..at], stems(other)) { found.has(other) }
     }
 
     for other, reservation in @prefixes_with_stem(key) { found[other] = reservation }

@@ -4,6 +4,8 @@
 - **Who is "related"?** For now, publishers whom the policy team has put in one organization.
 - **How does an owner hear of a notice?** The spec names no mail, so it only shows in `GET /notices`
   and on the name. Something has to relay it. A notice also runs on while the service is down.
+- **Can the clock be trusted?** It has to be. If it jumps forward, notices end early, and a release
+  that's made while it's behind can't be dated later than it says.
 - **Are the thresholds right?** The spec gives none. The team can change all but the 90 days.
 - **Do missing download counts mean none?** Not here: a name with releases needs a report from the
   last 90 days to be dormant. One report is enough, and the other days then count as 0.
@@ -23,8 +25,8 @@
 5. Only keys that the present owner made can publish under a name.
 6. A version that was published is never published again, changed or removed, whoever owns the name.
 7. No stranger's prefix overlaps mine, and only I or the policy team can end my reservation.
-8. Only I, an owner who was given notice and the policy team can see my request and its reply. That a
-   name is under notice, and when its owner last replied, are public.
+8. Only I, an owner who was given notice and the policy team can see my request and its reply. Who
+   holds a name, whether it's under notice and when its owner last replied are public.
 
 ## Other rules
 - Capitals and letters outside ASCII get 400. They aren't folded.

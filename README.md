@@ -85,20 +85,47 @@ that's in the way and a `message`. src/outcome.stet lists them.
 
 ## What's proved, and what isn't
 
-Proved of every route and job, trusting the store and sign-in libraries:
-- Nobody receives a name that shares a folded spelling with a stranger's, and a publisher who shares
-  one with another can't leave their organization.
+Proved of every route and job, trusting the store and sign-in libraries and the machine's clock:
+- Nobody receives a name that shares a folded spelling with a stranger's. Strangers are any two
+  publishers who aren't in one organization. A free name only goes to whoever asked for it.
 - Nobody receives a name under a stranger's prefix. Making or ending a reservation changes no name.
-- An owner only loses a name once a pending request's notice on it has run out, and after a quiet
-  period with no recorded release or reply. A notice lasts the whole period in force when it's given.
-- A request with a recorded reply is refused, and stays refused, so it never takes a name.
+- Nobody reserves a prefix that overlaps a stranger's, or looks like a stranger's name. Only its
+  holder or the policy team ends a reservation.
+- A publisher who shares a spelling or an overlapping prefix with another can't leave their
+  organization.
+- An owner only loses a name once a pending request's notice on it has run out, after a quiet period
+  with no release or reply, and if its total of recent downloads is known and within the limit. A
+  notice lasts the whole period in force when it's given.
+- A name is dated when it's received. A release dates it and lifts its notice, and a reply dates each
+  name at stake. While its owner stays the same, those dates are never cleared or moved back.
+- Each notice goes with a pending request that's addressed to the name's owner, and has the same end.
+- A request with a reply is refused, and stays refused, so it never takes a name. Only the notified
+  owner replies, and only the requester or the policy team cancels. A request's terms never change,
+  and one that's granted or transferred has given the requester what they asked for.
 - A name that changes hands has no keys, only its owner can add one, and only those keys publish.
 - A release is never replaced or removed, so its number can't be used again under that name.
+- Only the policy team sets thresholds, downloads and organizations. A count of downloads from the
+  last 90 days can be corrected, but is never removed.
 
-Checked on every change, but not proved: that a lost name had few downloads, that only the policy
-team sets thresholds, downloads and organizations, and the quotas on requests and releases.
+Proved of the functions behind those, for calls that don't panic. That the routes pass them the right
+caller and send on their answers is only tested.
+- A pending request is among its owner's notices, they may read it, and their reply is taken.
+- `GET /requests/:id` gives a publisher the same answer or refusal whether or not a request that
+  they're no party to exists.
+- A version's number is what comes before any `+`, in lower case.
+- A name's total of downloads is at least each of its last 90 days' counts. With no count in that
+  time, it's unknown if the name has releases, and otherwise 0.
 
-Only tested: the folding itself, including which names a prefix covers; who counts as related; which
-versions count as one number; that replies, release dates and downloads are recorded; that fair
-requests are granted, and due transfers go to their requesters; clashes between prefixes; who may
-see, answer or cancel a request, or end a reservation; the other quotas; and what survives a crash.
+Where the proofs stop:
+- They take a name's spellings, and so which names a prefix covers, as src/spelling.stet gives them.
+  That's only tested, against a plain version on drawn names, and against random disguises.
+- They start from an empty store, or from data that obeys the rules. Nothing checks older rows.
+- A server that refused every request would keep the rules in the first list. So a plain model
+  (src/model.tests) tests, through the routes, that fair requests are granted and due transfers made.
+
+Checked on every change, but not proved: the quotas on requests and releases.
+
+Also only tested: that a total of downloads is the exact sum; which names and versions are well
+formed; a refusal's reasons; that the key which is added to a name is the one its owner was given, and
+stops when it's revoked; that the other routes hide requests, replies and keys; paging; the other
+quotas; and what survives a crash.

@@ -1,5 +1,5 @@
 // What's true of the whole State. A new one starts out this way, and `State.rules` has each change
-// prove that it stays so. None of this runs, and none of it calls the code that judges requests.
+// prove that it stays so. None of this runs, and none of it calls the routes' code.
 import ./state { State }
 
 // `owner` has been given notice of the request `id`, and hasn't answered.

@@ -40,6 +40,22 @@ test "a look-alike goes only to the owner of the original" {
   })
 }
 
+test "a long name or prefix is known with its words moved and a separator dropped" {
+  with_server(() => {
+    (ann, bo) = (sign_up("ann"), sign_up("bo"))
+    ann.obtain("babel-plugin-transform-object-rest-spread")
+    expect verdict(bo.ask("babelplugin-object-rest-spread-transform"))
+      == "refused, look_alike babel-plugin-transform-object-rest-spread"
+
+    ann.obtain("fivetwothreefourone")
+    expect verdict(bo.ask("one-two-three-four-five")) == "refused, look_alike fivetwothreefourone"
+
+    expect verdict(ann.reserve("big-corp-web-sdk-core")) == "granted"
+    expect verdict(bo.ask("corebigcorpsdkweb-x")) == "refused, reserved big-corp-web-sdk-core"
+    expect verdict(bo.reserve("corebigcorpsdkweb")) == "refused, overlaps big-corp-web-sdk-core"
+  })
+}
+
 test "when strangers ask for look-alikes at once, just one is granted" {
   with_server(() => {
     people = [sign_up("ann"), sign_up("bo"), sign_up("cy")]

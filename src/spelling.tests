@@ -132,13 +132,13 @@ fn with_one_disguise(text: Str, edit rng: random.Rng) -> Text {
 }
 
 // This one doesn't know how names are folded. It does what an impostor would.
-test "no run of disguises and new separators gets away from a name or a prefix" (seed: u64) {
+test "no mix of swaps, disguises and separators gets away from a name or a prefix" (seed: u64) {
   var rng = random.new(seed)
-  words = List.filled_by(1 + rng.below(7), _ => draw_word(edit rng))
+  words = List.filled_by(1 + rng.below(12), _ => draw_word(edit rng))
   name = with_any_separators(words, edit rng)
 
   var moved = copy words
-  if words.size <= 4 { rng.shuffle(edit moved) }
+  rng.shuffle(edit moved)
   var letters = moved.join("")
   for _ in 0..30 { letters = with_one_disguise(letters, edit rng) }
 
@@ -148,6 +148,8 @@ test "no run of disguises and new separators gets away from a name or a prefix" 
     impostor.push_char(letter)
   }
 
-  expect look_alike(name, impostor)
-  expect covered("{impostor}.{draw_name(1 + rng.below(3), edit rng)}", name)
+  // Either of them may have come first.
+  rest = draw_name(1 + rng.below(3), edit rng)
+  expect look_alike(name, impostor) and look_alike(impostor, name)
+  expect covered("{impostor}.{rest}", name) and covered("{name}.{rest}", impostor)
 }

@@ -11,9 +11,9 @@
   last 90 days to be dormant. One report is enough, and the other days then count as 0.
 - **Should a prefix need approval?** It's granted at once and never goes dormant, so it also shields
   dormant names from strangers, even if it's reserved during a notice. The team can end it.
-- **How far should swapped words go?** Up to four words, every order is compared. Longer names are
-  compared as written, sorted, and with any two neighbors swapped, since their orders are too many to
-  index. So one that's both shuffled further and split differently counts as a different name.
+- **How far should swapped words go?** Words are only known by their separators, so strangers can hold
+  `leftpad` and `padleft`. From five words on, any anagram is a look-alike, which refuses a little too
+  much: `android-sdk-build-tools-23` keeps a stranger from `android-sdk-build-tools-32`.
 - **Is there an existing registry to import?** Releases are dated as they arrive here.
 
 ## Rules that must always hold

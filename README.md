@@ -43,7 +43,8 @@ api $key POST /names/left-pad/releases '{"version":"1.0.1"}' # 403 out_of_scope
 - **Names** are up to 100 characters: words of a-z and 0-9, joined by `-`, `_` or `.`.
 - **Look-alikes** are names that match once separators are dropped, words are reordered, and
   `0`/`o`, `1`/`i`/`l`, `5`/`s`, `d`/`cl`, `m`/`rn` and `w`/`vv` are taken as the same. Only one
-  publisher, or those whom the policy team has put in one organization, may hold them.
+  publisher, or those whom the policy team has put in one organization, may hold them. A name of five
+  words or more looks like any name that has the same folded letters.
 - **A prefix** covers the names whose first words look like it, so `acme` covers `acme` and
   `acrne_tools`, but not `acmeology`. It keeps strangers from receiving those names.
 - **A name is dormant** if it has been held for 365 days with no release or reply in that time, and

@@ -59,6 +59,22 @@ test "a name is refused once it has 100 look-alikes" {
     and reasons.size == 20
 }
 
+test "a long name's look-alikes aren't listed if strangers hold over 100" {
+  // These are the 126 ways to order four ones and five zeros.
+  var state = State {}
+  for i in 0..512 {
+    name = i.to_radix(2, 9)
+    if name.count("1") == 4 {
+      expect ask_for_free_name(edit state, "publisher {i}", name, start) == :granted
+    }
+  }
+
+  long = "1-1-1-1-00000"
+  crowded: Outcome = :refused([Reason { ground: :crowded, name: long }])
+  expect ask_for_free_name(edit state, "bo", long, start) == crowded
+  expect ask_for_prefix(edit state, "bo", long, start) == crowded
+}
+
 // Takes one random step in both.
 fn take_step(edit state: State, edit plain: Model, id: Str, edit rng: random.Rng) {
   who = Publisher.all[rng.below(3)]

@@ -1,7 +1,7 @@
 // Finds what stands in a request's way. Nothing here changes the State.
 import ./dormancy { Policy, signs_of_life }
 import ./outcome { Ground, Reason }
-import ./spelling { is_under, overlap, spellings }
+import ./spelling { clashes, is_under, looks_like }
 import ./state { Holding, NameRequest, Notice, State }
 
 const max_names = 2_000
@@ -34,17 +34,25 @@ pub fn against_grant(state: State, requester: Str, name: Str) -> List<Reason> {
   claim if result.is_empty() { prefixes_allow(state, requester, name) }
   claim if result.is_empty() {
     every other: Text {
-      if state.names.row(other) is some(holding) and overlap(spellings(name), spellings(other)) {
+      if state.names.row(other) is some(holding) and looks_like(name, other) {
         state.are_related(holding.owner, requester)
       }
     }
   }
+
+  if is_swamped(state, name) { return [Reason { ground: :crowded, name }] }
 
   similar = state.look_alikes(name)
   var reasons =
     strangers_names(state, requester, similar) + against_receiving(state, requester, name)
   if similar.size >= max_look_alikes { reasons.push(Reason { ground: :crowded, name }) }
   reasons
+}
+
+// Any number of strangers may hold short names with a long name's letters, so they're counted
+// before they're visited.
+fn is_swamped(state: State, name: Str) -> Bool {
+  clashes(name).any(key => state.names.count_by(it => it.spelling, key) > max_look_alikes)
 }
 
 // What applies to a grant and a transfer alike.
@@ -73,7 +81,7 @@ pub fn against_reservation(state: State, requester: Str, prefix: Str) -> List<Re
 
   claim if result.is_empty() {
     every other: Text {
-      if state.names.row(other) is some(holding) and overlap(spellings(prefix), spellings(other)) {
+      if state.names.row(other) is some(holding) and looks_like(prefix, other) {
         state.are_related(holding.owner, requester)
       }
     }
@@ -83,6 +91,8 @@ pub fn against_reservation(state: State, requester: Str, prefix: Str) -> List<Re
     ground: Ground = if reservation.owner == requester { :already_yours } else { :taken }
     return [Reason { ground, name: prefix }]
   }
+
+  if is_swamped(state, prefix) { return [Reason { ground: :crowded, name: prefix }] }
 
   var reasons = strangers_names(state, requester, state.look_alikes(prefix))
   for other, reservation in state.overlapping_prefixes(prefix) {
@@ -102,7 +112,7 @@ pub fn against_reservation(state: State, requester: Str, prefix: Str) -> List<Re
 pub fn names_at_stake(state: State, requester: Str, name: Str) -> Map<Text, Holding> {
   claim every other, holding in result { state.names.row(other) == some(holding) }
   claim every other: Text {
-    if state.names.row(other) is some(holding) and overlap(spellings(name), spellings(other)) {
+    if state.names.row(other) is some(holding) and looks_like(name, other) {
       result.has(other) or state.are_related(holding.owner, requester)
     }
   }

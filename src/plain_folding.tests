@@ -20,32 +20,34 @@ fn words_of(name: Str) -> List<Text> {
 fn joined_in_each_order(words: [Text]) -> Set<Text> {
   count = words.size
   var found = Set<Text>()
-  if count <= 4 {
-    // Each number's digits pick words, and it's an order if none is picked twice.
-    for number in 0..count.pow(count) {
-      picks = List.filled_by(count, digit => number / count.pow(digit) % count)
-      if Set.of(picks).size == count { found.add(picks.map(at => copy words[at]).join("")) }
-    }
-  } else {
-    found.add(words.join(""))
-    found.add(words.sorted().join(""))
-    for at in 0..count - 1 {
-      found.add(words[..at].join("") + words[at + 1] + words[at] + words[at + 2..].join(""))
-    }
+
+  // Each number's digits pick words, and it's an order if none is picked twice.
+  for number in 0..count.pow(count) {
+    picks = List.filled_by(count, digit => number / count.pow(digit) % count)
+    if Set.of(picks).size == count { found.add(picks.map(at => copy words[at]).join("")) }
   }
 
   found
 }
 
-pub fn spellings(name: Str) -> Set<Text> { joined_in_each_order(words_of(name)) }
-
-pub fn stems(name: Str) -> Set<Text> {
-  words = words_of(name)
-  var found = Set<Text>()
-  for last in 0..words.size { found.add_all(joined_in_each_order(words[..last + 1])) }
-  found
+fn letter_counts(words: [Text]) -> Map<u8, Int> {
+  var counts = Map<u8, Int>()
+  for letter in words.join("").bytes { counts.increment(letter) }
+  counts
 }
 
-pub fn look_alike(a: Str, b: Str) -> Bool { spellings(a).has_any(spellings(b)) }
+fn words_match(a: [Text], b: [Text]) -> Bool {
+  if letter_counts(a) != letter_counts(b) { return false }
+  a.size > 4 or b.size > 4 or joined_in_each_order(a).has_any(joined_in_each_order(b))
+}
 
-pub fn is_under(name: Str, prefix: Str) -> Bool { stems(name).has_any(spellings(prefix)) }
+pub fn look_alike(a: Str, b: Str) -> Bool { words_match(words_of(a), words_of(b)) }
+
+pub fn is_under(name: Str, prefix: Str) -> Bool {
+  words = words_of(name)
+  for count in 1..=words.size {
+    if words_match(words[..count], words_of(prefix)) { return true }
+  }
+
+  false
+}

@@ -1,5 +1,5 @@
 // What a name may look like, and which names can be mistaken for each other. A name folds to a few
-// spellings, and two names are look-alikes if they have a spelling in common.
+// spellings, and two names are look-alikes if one clashes with a spelling of the other.
 
 const separators = ascii_set("-_.")
 const word_characters = ascii_set_where(c => c is 'a'..='z' | '0'..='9')
@@ -32,8 +32,9 @@ fn folded_words(name: Str) -> List<Text> {
   name.split_in(separators).map(word => word.char_list().map(c => fold_character(c)).join(""))
 }
 
-// The number of orders grows too fast to index them all for longer names.
-const max_words_in_every_order = 4
+// A long name's words have too many orders to index, so it's compared by its sorted letters, which
+// no swap or separator can change.
+fn is_long(words: [Text]) -> Bool { words.size > 4 }
 
 fn in_every_order(words: [Text]) -> List<Text> {
   if words.is_empty() { return [""] }
@@ -47,40 +48,40 @@ fn in_every_order(words: [Text]) -> List<Text> {
   orders
 }
 
-// The written order catches any change of separators, and the sorted one any change of order. The
-// swaps of neighbors catch the likeliest ways of doing both at once.
-fn in_likely_orders(take words: List<Text>) -> List<Text> {
-  var orders: List<Text> = [words.join(""), words.sorted().join("")]
-  for at in 1..words.size {
-    words.swap(at - 1, at)
-    orders.push(words.join(""))
-    words.swap(at - 1, at)
-  }
+fn distinct_orders(words: [Text]) -> List<Text> { Set.of(in_every_order(words)).keys() }
 
-  orders
+fn sorted_letters(words: [Text]) -> Text {
+  words.join("").char_list().sorted().map(c => "{c}").join("")
 }
 
 fn spellings_of_words(words: [Text]) -> List<Text> {
-  var orders = if words.size <= max_words_in_every_order {
-    in_every_order(words)
-  } else {
-    in_likely_orders(words)
-  }
-
-  orders.sort()
-  orders.dedup()
-  orders
+  letters = sorted_letters(words)
+  if is_long(words) { ["long:{letters}"] } else { distinct_orders(words) + ["short:{letters}"] }
 }
 
-// The spellings that a name folds to. "left-pad" has "leftpacl" and "paclleft".
+// Having the same letters is enough, unless both names are short.
+fn clashes_of_words(words: [Text]) -> List<Text> {
+  letters = sorted_letters(words)
+  if is_long(words) {
+    ["long:{letters}", "short:{letters}"]
+  } else {
+    distinct_orders(words) + ["long:{letters}"]
+  }
+}
+
+// The spellings that a name is filed under. "left-pad" has "leftpacl", "paclleft" and
+// "short:acefllpt".
 pub fn spellings(name: Str) -> List<Text> { spellings_of_words(folded_words(name)) }
 
-// The spellings of a name's first word, of its first two, and so on up to all of them. A name is
+// The spellings that a name's look-alikes are filed under.
+pub fn clashes(name: Str) -> List<Text> { clashes_of_words(folded_words(name)) }
+
+// The clashes of a name's first word, of its first two, and so on up to all of them. A name is
 // under a prefix if one of these is a spelling of the prefix.
 pub fn stems(name: Str) -> List<Text> {
   words = folded_words(name)
   var found = List<Text>()
-  for count in 1..=words.size { found.append(spellings_of_words(words[..count])) }
+  for count in 1..=words.size { found.append(clashes_of_words(words[..count])) }
   found
 }
 
@@ -89,6 +90,11 @@ pub spec fn overlap(a: [Text], b: [Text]) -> Bool {
 }
 
 pub proof fn overlap_is_mutual(a: [Text], b: [Text]) { claim overlap(a, b) == overlap(b, a) }
+
+pub spec fn looks_like(name: Str, other: Str) -> Bool {
+  opaque
+  overlap(clashes(name), spellings(other))
+}
 
 pub spec fn is_under(name: Str, prefix: Str) -> Bool {
   opaque

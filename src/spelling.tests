@@ -7,7 +7,7 @@ test "a name is words joined by single separators" {
   expect is_name("a".repeat(100)) and not is_name("a".repeat(101))
 }
 
-fn look_alike(a: Str, b: Str) -> Bool { spellings(a).any(spelling => spellings(b).has(spelling)) }
+fn look_alike(a: Str, b: Str) -> Bool { clashes(a).any(spelling => spellings(b).has(spelling)) }
 
 test "separators don't tell names apart" {
   expect look_alike(
@@ -37,6 +37,12 @@ test "names that only share letters or words are different" {
   )
   expect not look_alike("listen", "silent")
   expect not look_alike("sha2", "sha3")
+}
+
+test "the same letters are enough once either name has five words" {
+  expect not look_alike("li-s-te-n", "silent") and not look_alike("silent", "li-s-te-n")
+  expect look_alike("l-i-s-te-n", "silent") and look_alike("silent", "l-i-s-te-n")
+  expect not look_alike("l-i-s-te-n", each("silents", "s-i-l-e-nn"))
 }
 
 type Word = warm | lid | iron | solo | x | mill
@@ -93,13 +99,42 @@ fn draw_name(word_count: Int, edit rng: random.Rng) -> Text {
   with_any_separators(words, edit rng)
 }
 
-test "drawn names fold as they do in a plain version" (seed: u64) {
+// Cuts the letters into as many words as are wanted, or as they allow.
+fn split_anew(letters: Str, word_count: Int, edit rng: random.Rng) -> List<Text> {
+  var cuts = List.filled_by(letters.size - 1, at => at + 1)
+  rng.shuffle(edit cuts)
+  ends = [0] + cuts.first_items(word_count - 1).sorted() + [letters.size]
+  List.filled_by(ends.size - 1, at => copy letters[ends[at]..ends[at + 1]])
+}
+
+// A name that's a few steps from this one, and may or may not look like it.
+fn draw_neighbor(name: Str, edit rng: random.Rng) -> Text {
+  var words = name.split_in(separators).map(word => "{word}")
+  for _ in 0..=rng.below(4) {
+    match rng.below(8) {
+      0 | 1 => rng.shuffle(edit words)
+      2 => words = words.map(word => word.char_list().reversed().map(c => "{c}").join(""))
+      3..=5 => words = split_anew(words.join(""), 1 + rng.below(6), edit rng)
+      6 => words[0] = with_one_disguise(words[0], edit rng)
+      else => words.push(draw_word(edit rng))
+    }
+  }
+
+  with_any_separators(words, edit rng)
+}
+
+test "drawn names compare as they do in a plain version" (seed: u64) {
   var rng = random.new(seed)
   for word_count in [1, 2, 3, 4, 5, 6, 7 + rng.below(19)] {
     name = draw_name(word_count, edit rng)
     expect is_name(name)
-    expect Set.of(spellings(name)) == plain_folding.spellings(name)
-    expect Set.of(stems(name)) == plain_folding.stems(name)
+    for _ in 0..10 {
+      other = draw_neighbor(name, edit rng)
+      for (a, b) in [(name, other), (other, name)] {
+        expect look_alike(a, b) == plain_folding.look_alike(a, b)
+        expect covered(a, b) == plain_folding.is_under(a, b)
+      }
+    }
   }
 }
 

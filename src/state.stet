@@ -6,7 +6,7 @@ import ./dormancy { Activity, DownloadCount, Policy, download_days, signs_of_lif
 import ./invariants { notices_have_requests }
 import ./outcome { Outcome }
 import ./rules
-import ./spelling { is_under, overlap, overlap_is_mutual, spellings, stems }
+import ./spelling { clashes, is_under, looks_like, overlap, overlap_is_mutual, spellings, stems }
 
 // A warning that a name will be lost at `ends`, to the publisher who made the request.
 pub data Notice { request: Text, to: Text, ends: Moment }
@@ -171,21 +171,18 @@ fn State.names_spelled(self, key: Text) -> Map<Text, Holding> {
   @names.all_with_key(it => it.spelling, key).to_map()
 }
 
-// The names that are held and fold to one of `name`'s spellings. That includes `name`, if it's
-// held.
+// The names that are held and look like `name`. That includes `name`, if it's held.
 pub fn State.look_alikes(self, name: Str) -> Map<Text, Holding> {
   claim every other, holding in result {
-    @names.row(other) == some(holding) and overlap(spellings(name), spellings(other))
+    @names.row(other) == some(holding) and looks_like(name, other)
   }
 
   claim every other: Text {
-    if @names.row(other) is not none and overlap(spellings(name), spellings(other)) {
-      result.has(other)
-    }
+    if @names.row(other) is not none and looks_like(name, other) { result.has(other) }
   }
 
   var found = Map<Text, Holding>()
-  keys = spellings(name)
+  keys = clashes(name)
   for at, key in keys {
     invariant every other: Text {
       if @names.row(other) is not none and overlap(keys[..at], spellings(other)) {
@@ -316,19 +313,19 @@ pub fn State.shares_a_prefix(self, publisher: Str) -> Bool {
   own.any(prefix => @overlapping_prefixes(prefix).any((_, other) => other.owner != publisher))
 }
 
-fn State.spellings_held_by(self, publisher: Str) -> Set<Text> {
+fn State.clashes_of_names_held_by(self, publisher: Str) -> Set<Text> {
   claim every name: Text, key: Text {
-    if @names.row(name)?.owner == publisher and spellings(name).has(key) { result.has(key) }
+    if @names.row(name)?.owner == publisher and clashes(name).has(key) { result.has(key) }
   }
 
   var keys = Set<Text>()
   held = @names.all_with_key(it => it.owner, publisher).keys()
   for at, name in held {
     invariant every earlier in held[..at] {
-      every key in spellings(earlier) { keys.has(key) }
+      every key in clashes(earlier) { keys.has(key) }
     }
 
-    keys.extend(spellings(name))
+    keys.extend(clashes(name))
   }
 
   keys
@@ -338,14 +335,14 @@ fn State.spellings_held_by(self, publisher: Str) -> Set<Text> {
 pub fn State.shares_a_spelling(self, publisher: Str) -> Bool {
   claim every ours: Text, theirs: Text, key: Text {
     if @names.row(ours)?.owner == publisher
-        and spellings(ours).has(key)
+        and clashes(ours).has(key)
         and @names.row(theirs) is some(other)
         and spellings(theirs).has(key) {
       result or other.owner == publisher
     }
   }
 
-  keys = @spellings_held_by(publisher)
+  keys = @clashes_of_names_held_by(publisher)
   for key in keys {
     invariant every done: Text, theirs: Text {
       if keys.has(done)

@@ -3,7 +3,7 @@
 import ./dormancy { latest }
 import ./judge
 import ./outcome { Outcome, Reason, refusal }
-import ./spelling { overlap, spellings }
+import ./spelling { looks_like }
 import ./state { Holding, NameRequest, Notice, State, Transfer }
 
 spec fn same_owners(a: State, b: State) -> Bool {
@@ -80,8 +80,7 @@ pub fn finish(edit state: State, id: Str, now: Moment) {
   }
 
   prove every other: Text {
-    if state.names.row(other) is some(holding)
-        and overlap(spellings(request.name), spellings(other)) {
+    if state.names.row(other) is some(holding) and looks_like(request.name, other) {
       state.are_related(holding.owner, request.requester)
     }
   }

@@ -75,6 +75,23 @@ test "a long name's look-alikes aren't listed if strangers hold over 100" {
   expect ask_for_prefix(edit state, "bo", long, start) == crowded
 }
 
+test "a request puts at most 100 names at stake, even if they don't look like each other" {
+  var state = State {}
+  name = "a-b-oooooo"
+  expect ask_for_free_name(edit state, "ann", name, start) == :granted
+  for i in 0..64 {
+    word = i.to_radix(2, 6).replace("1", "o")
+    for other in ["ab{word}", "ba{word}"] { _ = ask_for_free_name(edit state, "ann", other, start) }
+  }
+
+  // Her names don't keep a stranger from an anagram that's no look-alike.
+  expect ask_for_free_name(edit state, "cy", "oooabooo", start) == :granted
+
+  wanted = NameRequest { kind: :single, name, requester: "bo", made_at: start + 24h * 365 }
+  expect file_request(edit state, "r1", wanted).outcome == :pending
+  expect state.names_under_notice("r1").size == 100
+}
+
 // Takes one random step in both.
 fn take_step(edit state: State, edit plain: Model, id: Str, edit rng: random.Rng) {
   who = Publisher.all[rng.below(3)]

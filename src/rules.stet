@@ -245,6 +245,15 @@ pub fn facts_come_from_policy_team(before: State, after: State, role: Int) -> Bo
     and after.policy == before.policy
 }
 
+// A request's names at stake have one owner and the same letters, so this limits how many rows it
+// edits.
+pub fn anagrams_are_few(before: State, after: State) -> Bool {
+  after.names.all_changes(before.names, (name, was, now) => {
+    holding = now else return true
+    was?.owner == holding.owner or after.anagram_count(holding.owner, name) <= 100
+  })
+}
+
 // A request may break these, and then gets 409 with the message.
 pub fn guard_quotas(before: State, after: State, edit tx: Tx) {
   few_releases = after.releases.all_new_values(

@@ -397,3 +397,13 @@ test "a recent count of downloads is never removed" {
   expect broken_rule(before, "team", state => state.downloads.remove(("pad", 311)), due)
     == "a recent count of downloads is never removed"
 }
+
+test "a publisher holds at most 100 names with the same letters" {
+  var before = State {}
+  for i in 1..100 { before.give("a".repeat(i) + "b" + "a".repeat(99 - i), "ann") }
+  expect broken_rule(before, "ann", state => state.give("b" + "a".repeat(99), "ann")) == ""
+
+  before.give("b" + "a".repeat(99), "ann")
+  expect broken_rule(before, "ann", state => state.give("b-" + "a".repeat(99), "ann"))
+    == "a publisher holds at most 100 names with the same letters"
+}

@@ -69,6 +69,9 @@ fn clashes_of_words(words: [Text]) -> List<Text> {
   }
 }
 
+// A name's folded letters, sorted. All of its look-alikes have the same ones.
+pub fn letters_of(name: Str) -> Text { sorted_letters(folded_words(name)) }
+
 // The spellings that a name is filed under. "left-pad" has "leftpacl", "paclleft" and
 // "short:acefllpt".
 pub fn spellings(name: Str) -> List<Text> { spellings_of_words(folded_words(name)) }

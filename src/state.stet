@@ -6,7 +6,9 @@ import ./dormancy { Activity, DownloadCount, Policy, download_days, signs_of_lif
 import ./invariants { notices_have_requests }
 import ./outcome { Outcome }
 import ./rules
-import ./spelling { clashes, is_under, looks_like, overlap, overlap_is_mutual, spellings, stems }
+import ./spelling {
+  clashes, is_under, letters_of, looks_like, overlap, overlap_is_mutual, spellings, stems,
+}
 
 // A warning that a name will be lost at `ends`, to the publisher who made the request.
 pub data Notice { request: Text, to: Text, ends: Moment }
@@ -26,6 +28,7 @@ pub data NameIndexes {
   key: store.Index<Text>,
   notice: store.Index<Text>,
   owner: store.Index<Text>,
+  owner_and_letters: store.Index<(Text, Text)>,
 }
 
 pub NameIndexes is store.Indexes<Text, Holding> {
@@ -39,11 +42,16 @@ pub NameIndexes is store.Indexes<Text, Holding> {
     }
 
     claim @owner.has(holding.owner)
+    claim every key: (Text, Text) {
+      @owner_and_letters.has(key)
+        == ((old @owner_and_letters).has(key) or key == (holding.owner, letters_of(name)))
+    }
 
     add_each(edit @spelling, spellings(name))
     add_each(edit @key, holding.keys)
     if holding.notice is some(notice) { @notice.add(notice.request) }
     @owner.add(holding.owner)
+    @owner_and_letters.add((holding.owner, letters_of(name)))
   }
 }
 
@@ -194,6 +202,11 @@ pub fn State.look_alikes(self, name: Str) -> Map<Text, Holding> {
   }
 
   found
+}
+
+// How many of `owner`'s names have the same folded letters as `name`.
+pub fn State.anagram_count(self, owner: Str, name: Str) -> Int {
+  @names.count_by(it => it.owner_and_letters, (copy owner, letters_of(name)))
 }
 
 fn State.prefixes_spelled(self, key: Text) -> Map<Text, Reservation> {
@@ -574,6 +587,12 @@ pub State is saved_state.Stored {
       rules.facts_come_from_policy_team(before, after, tx.role),
     )
     proved require kept_facts
+
+    kept_few_anagrams = tx.keeps_rule(
+      "a publisher holds at most 100 names with the same letters",
+      rules.anagrams_are_few(before, after),
+    )
+    proved require kept_few_anagrams
 
     rules.guard_quotas(before, after, edit tx)
 

@@ -51,5 +51,6 @@
   another member.
 - Names can't be given up, and accounts can't be deleted.
 - A publisher may have 2,000 names, 20 prefixes, 20 pending transfers, 100 keys of up to 200 names,
-  and in all 20,000 requests and 100,000 releases. A name that has 100 look-alikes isn't granted.
+  and in all 20,000 requests and 100,000 releases. A name that has 100 look-alikes isn't granted, and
+  nobody receives a 101st with the same folded letters. A prefix with over 100 may be refused too.
 - A refusal lists at most 20 reasons, a reply has at most 2,000 bytes, and a report 1,000 names.

@@ -89,6 +89,7 @@ that's in the way and a `message`. src/outcome.stet lists them.
 Proved of every route and job, trusting the store and sign-in libraries and the machine's clock:
 - Nobody receives a name that shares a folded spelling with a stranger's. Strangers are any two
   publishers who aren't in one organization. A free name only goes to whoever asked for it.
+- Nobody who holds 100 names with the same folded letters receives another.
 - Nobody receives a name under a stranger's prefix. Making or ending a reservation changes no name.
 - Nobody reserves a prefix that overlaps a stranger's, or looks like a stranger's name. Only its
   holder or the policy team ends a reservation.

@@ -90,6 +90,10 @@ test "a request puts at most 100 names at stake, even if they don't look like ea
   wanted = NameRequest { kind: :single, name, requester: "bo", made_at: start + 24h * 365 }
   expect file_request(edit state, "r1", wanted).outcome == :pending
   expect state.names_under_notice("r1").size == 100
+
+  one_more = NameRequest { ..wanted, name: "oooabooo", requester: "ann" }
+  expect file_request(edit state, "r2", one_more).outcome
+    == :refused([Reason { ground: :crowded, name: "oooabooo" }])
 }
 
 // Takes one random step in both.

@@ -11,6 +11,9 @@ const max_pending_transfers = 20
 // Every request near a name visits all of its look-alikes, while other changes wait.
 const max_look_alikes = 100
 
+// A transfer may edit each of the owner's names that has the same letters.
+const max_anagrams = 100
+
 // Whether every prefix over `name` belongs to `requester` or to a relative.
 pub spec fn prefixes_allow(state: State, requester: Str, name: Str) -> Bool {
   every _, reservation in state.prefixes_over(name) {
@@ -32,6 +35,7 @@ pub spec fn is_unused(state: State, name: Str, now: Moment) -> Bool {
 // Returns why `requester` can't have a name that nobody holds, or nothing if they can.
 pub fn against_grant(state: State, requester: Str, name: Str) -> List<Reason> {
   claim if result.is_empty() { prefixes_allow(state, requester, name) }
+  claim if result.is_empty() { state.anagram_count(requester, name) < max_anagrams }
   claim if result.is_empty() {
     every other: Text {
       if state.names.row(other) is some(holding) and looks_like(name, other) {
@@ -45,7 +49,7 @@ pub fn against_grant(state: State, requester: Str, name: Str) -> List<Reason> {
   similar = state.look_alikes(name)
   var reasons =
     strangers_names(state, requester, similar) + against_receiving(state, requester, name)
-  if similar.size >= max_look_alikes { reasons.push(Reason { ground: :crowded, name }) }
+  if similar.size >= max_look_alikes { reasons.push_unique(Reason { ground: :crowded, name }) }
   reasons
 }
 
@@ -58,10 +62,15 @@ fn is_swamped(state: State, name: Str) -> Bool {
 // What applies to a grant and a transfer alike.
 fn against_receiving(state: State, requester: Str, name: Str) -> List<Reason> {
   claim if result.is_empty() { prefixes_allow(state, requester, name) }
+  claim if result.is_empty() { state.anagram_count(requester, name) < max_anagrams }
 
   var reasons = strangers_prefixes(state, requester, name)
   if state.names.count_by(it => it.owner, requester) >= max_names {
     reasons.push(Reason { ground: :over_quota, name })
+  }
+
+  if state.anagram_count(requester, name) >= max_anagrams {
+    reasons.push(Reason { ground: :crowded, name })
   }
 
   reasons
@@ -147,6 +156,10 @@ pub fn against_transfer(
   now: Moment,
 ) -> List<Reason> {
   claim if result.is_empty() { prefixes_allow(state, request.requester, request.name) }
+  claim if result.is_empty() {
+    state.anagram_count(request.requester, request.name) < max_anagrams
+  }
+
   claim if result.is_empty() {
     every name, holding in at_stake {
       holding.owner == owner

@@ -250,7 +250,7 @@ pub fn facts_come_from_policy_team(before: State, after: State, role: Int) -> Bo
 pub fn anagrams_are_few(before: State, after: State) -> Bool {
   after.names.all_changes(before.names, (name, was, now) => {
     holding = now else return true
-    was?.owner == holding.owner or after.anagram_count(holding.owner, name) <= 100
+    was?.owner == holding.owner or before.anagram_count(holding.owner, name) < 100
   })
 }
 

@@ -398,12 +398,12 @@ test "a recent count of downloads is never removed" {
     == "a recent count of downloads is never removed"
 }
 
-test "a publisher holds at most 100 names with the same letters" {
+test "nobody who holds 100 names with the same letters receives another" {
   var before = State {}
   for i in 1..100 { before.give("a".repeat(i) + "b" + "a".repeat(99 - i), "ann") }
   expect broken_rule(before, "ann", state => state.give("b" + "a".repeat(99), "ann")) == ""
 
   before.give("b" + "a".repeat(99), "ann")
   expect broken_rule(before, "ann", state => state.give("b-" + "a".repeat(99), "ann"))
-    == "a publisher holds at most 100 names with the same letters"
+    == "nobody who holds 100 names with the same letters receives another"
 }

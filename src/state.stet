@@ -589,7 +589,7 @@ pub State is saved_state.Stored {
     proved require kept_facts
 
     kept_few_anagrams = tx.keeps_rule(
-      "a publisher holds at most 100 names with the same letters",
+      "nobody who holds 100 names with the same letters receives another",
       rules.anagrams_are_few(before, after),
     )
     proved require kept_few_anagrams

@@ -101,6 +101,7 @@ Proved of every route and job, trusting the store and sign-in libraries and the 
 - A name is dated when it's received. A release dates it and lifts its notice, and a reply dates each
   name at stake. While its owner stays the same, those dates are never cleared or moved back.
 - Each notice goes with a pending request that's addressed to the name's owner, and has the same end.
+  A pending request has a notice on the name that it asks for, and its notices stay until it's decided.
 - A request with a reply is refused, and stays refused, so it never takes a name. Only the notified
   owner replies, and only the requester or the policy team cancels. A request's terms never change,
   and one that's granted or transferred has given the requester what they asked for.

@@ -171,6 +171,19 @@ pub fn notices_go_with_requests(before: State, after: State) -> Bool {
     })
 }
 
+// A reply protects the names under its request's notice. So those have to include the name that was
+// asked for, and no other request may take them over.
+pub fn notices_stay_until_decided(before: State, after: State) -> Bool {
+  after.requests.all_changes(before.requests, (id, _, now) => {
+    request = now else return true
+    request.outcome is not :pending or after.names.get(request.name)?.notice?.request == id
+  })
+    and after.names.all_changes(before.names, (_, was, now) => {
+      notice = was?.notice else return true
+      now?.notice == notice or after.requests.get(notice.request)?.outcome is not some(:pending)
+    })
+}
+
 // A name is only lost to a pending request, so this is what makes a reply final.
 pub fn decisions_are_final(before: State, after: State) -> Bool {
   after.requests.all_changes(before.requests, (_, was, now) => {

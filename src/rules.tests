@@ -42,6 +42,12 @@ const bos_answered = NameRequest {
   transfer: Transfer { ..anns_transfer, reply: "No." },
 }
 
+// Gives Bo the name that he asked for.
+fn State.hand_over(edit self) {
+  @give("pad", "bo", due)
+  _ = @requests.update("r1", request => { request.outcome = :transferred })
+}
+
 test "a name is only lost if it's dormant, and its notice has run out" {
   rule = "a name is only lost when its notice has run out"
   var before = ann_holds("pad")
@@ -53,7 +59,7 @@ test "a name is only lost if it's dormant, and its notice has run out" {
   expect broken_rule(before, "", state => state.give("pad", "bo", due), due) == rule
 
   before.requests.put("r1", bos_request)
-  expect broken_rule(before, "", state => state.give("pad", "bo", due), due) == ""
+  expect broken_rule(before, "", state => state.hand_over(), due) == ""
   expect broken_rule(before, "", state => state.give("pad", "bo"), due - 1ms) == rule
   expect broken_rule(before, "", state => state.give("pad", "cy"), due) == rule
 
@@ -387,7 +393,7 @@ test "a name with releases is only lost if its downloads are known, and within t
     == "a name is only lost if it has few downloads"
 
   before.downloads.put(("pad", 311), 1_000)
-  expect broken_rule(before, "", state => state.give("pad", "bo", due), due) == ""
+  expect broken_rule(before, "", state => state.hand_over(), due) == ""
 }
 
 test "a recent count of downloads is never removed" {
@@ -406,4 +412,17 @@ test "nobody who holds 100 names with the same letters receives another" {
   before.give("b" + "a".repeat(99), "ann")
   expect broken_rule(before, "ann", state => state.give("b-" + "a".repeat(99), "ann"))
     == "nobody who holds 100 names with the same letters receives another"
+}
+
+test "a pending request's notices stay in place" {
+  rule = "a pending request's notices stay in place"
+  expect broken_rule(ann_holds("pad"), "bo", state => state.requests.put("r1", bos_pending)) == rule
+  expect broken_rule(dispute(), "bo", state => state.give(each("pad", "p-ad"), "ann")) == rule
+
+  taken_over = broken_rule(dispute(), "bo", state => {
+    state.requests.put("r2", bos_pending)
+    state.names.put("pad", Holding { ..noticed, notice: Notice { ..bos_notice, request: "r2" } })
+  })
+
+  expect taken_over == rule
 }

@@ -594,6 +594,12 @@ pub State is saved_state.Stored {
     )
     proved require kept_few_anagrams
 
+    kept_in_place = tx.keeps_rule(
+      "a pending request's notices stay in place",
+      rules.notices_stay_until_decided(before, after),
+    )
+    proved require kept_in_place
+
     rules.guard_quotas(before, after, edit tx)
 
     // Only the tests of these rules skip proofs. package.stet doesn't let a route do so.

@@ -23,12 +23,17 @@ pub fn open(edit state: State, id: Str, edit request: NameRequest, owner: Str, n
     state.names.row(name) == (old state).names.row(name)
       or ((old state).names.row(name) is some(was)
         and was.owner == owner
+        and was.notice is none
         and state.names.row(name) == Holding { ..was, notice }
         and request.outcome is :pending
         and request.transfer == Transfer { from: owner, notice_ends: notice.ends })
   }
 
+  claim if request.outcome is :pending { state.names.row(request.name)?.notice == notice }
+
   at_stake = judge.names_at_stake(state, request.requester, request.name)
+  if not at_stake.has(request.name) { panic("a name looks like itself") }
+
   reasons = judge.against_notice(state, request, owner, at_stake, now)
   if not reasons.is_empty() {
     request.outcome = refusal(reasons)

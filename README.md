@@ -98,6 +98,8 @@ Proved of every route and job, trusting the store and sign-in libraries and the 
 - An owner only loses a name once a pending request's notice on it has run out, after a quiet period
   with no release or reply, and if its total of recent downloads is known and within the limit. A
   notice lasts the whole period in force when it's given.
+- A request only puts the name that it asks for and its look-alikes at stake, and one that's refused
+  or canceled takes none of them.
 - A name is dated when it's received. A release dates it and lifts its notice, and a reply dates each
   name at stake. While its owner stays the same, those dates are never cleared or moved back.
 - Each notice goes with a pending request that's addressed to the name's owner, and has the same end.

@@ -119,7 +119,10 @@ pub fn against_reservation(state: State, requester: Str, prefix: Str) -> List<Re
 
 // The names that their owners would have to lose, for `requester` to hold `name`.
 pub fn names_at_stake(state: State, requester: Str, name: Str) -> Map<Text, Holding> {
-  claim every other, holding in result { state.names.row(other) == some(holding) }
+  claim every other, holding in result {
+    state.names.row(other) == some(holding) and looks_like(name, other)
+  }
+
   claim every other: Text {
     if state.names.row(other) is some(holding) and looks_like(name, other) {
       result.has(other) or state.are_related(holding.owner, requester)

@@ -1,6 +1,7 @@
 // What a change may do, judged from the State before and after it. `State.rules` applies these to
 // every change, whichever route or job made it.
 import server/saved_state { Tx }
+import ./spelling { look_alike }
 import ./state { Holding, NameRequest, State, Transfer, first_counted_day, policy_role }
 import ./version { number_of }
 
@@ -182,6 +183,24 @@ pub fn notices_stay_until_decided(before: State, after: State) -> Bool {
       notice = was?.notice else return true
       now?.notice == notice or after.requests.get(notice.request)?.outcome is not some(:pending)
     })
+}
+
+pub fn notices_are_on_look_alikes(before: State, after: State) -> Bool {
+  after.names.all_changes(before.names, (name, was, now) => {
+    notice = now?.notice else return true
+    was?.notice == notice
+      or (after.requests.get(notice.request) is some(request) and look_alike(request.name, name))
+  })
+}
+
+pub fn lost_names_were_transferred(before: State, after: State) -> Bool {
+  after.names.all_changes(before.names, (_, was, now) => {
+    holding = was else return true
+    if now?.owner == holding.owner { return true }
+
+    notice = holding.notice else return false
+    after.requests.get(notice.request)?.outcome is some(:transferred)
+  })
 }
 
 // A name is only lost to a pending request, so this is what makes a reply final.

@@ -426,3 +426,30 @@ test "a pending request's notices stay in place" {
 
   expect taken_over == rule
 }
+
+test "a request only puts its name and the look-alikes at stake" {
+  other = each("p-ad", "pads")
+  var before = ann_holds("pad")
+  before.give(other, "ann")
+  broken = broken_rule(before, "bo", state => {
+    state.give_notice(bos_pending)
+    state.names.put(other, noticed)
+  })
+
+  expect broken
+    == if other == "p-ad" {
+      ""
+    } else {
+      "a request only puts its name and the look-alikes at stake"
+    }
+}
+
+test "a name is only lost to a request that's transferred" {
+  broken = broken_rule(dispute(), "bo", now: due, make_edit: state => {
+    state.decide(each(bos_canceled, NameRequest { ..bos_pending, outcome: :refused([]) }))
+    if each(true, false) { state.names.remove("pad") } else { state.give("pad", "bo", due) }
+    state.names.remove("p-ad")
+  })
+
+  expect broken == "a name is only lost to a request that's transferred"
+}

@@ -79,6 +79,13 @@ pub fn spellings(name: Str) -> List<Text> { spellings_of_words(folded_words(name
 // The spellings that a name's look-alikes are filed under.
 pub fn clashes(name: Str) -> List<Text> { clashes_of_words(folded_words(name)) }
 
+pub fn look_alike(name: Str, other: Str) -> Bool {
+  claim result == looks_like(name, other)
+
+  filed_under = spellings(other)
+  clashes(name).any(spelling => filed_under.has(spelling))
+}
+
 // The clashes of a name's first word, of its first two, and so on up to all of them. A name is
 // under a prefix if one of these is a spelling of the prefix.
 pub fn stems(name: Str) -> List<Text> {

@@ -7,8 +7,6 @@ test "a name is words joined by single separators" {
   expect is_name("a".repeat(100)) and not is_name("a".repeat(101))
 }
 
-fn look_alike(a: Str, b: Str) -> Bool { clashes(a).any(spelling => spellings(b).has(spelling)) }
-
 test "separators don't tell names apart" {
   expect look_alike(
     "left-pad",

@@ -600,6 +600,18 @@ pub State is saved_state.Stored {
     )
     proved require kept_in_place
 
+    kept_stakes = tx.keeps_rule(
+      "a request only puts its name and the look-alikes at stake",
+      rules.notices_are_on_look_alikes(before, after),
+    )
+    proved require kept_stakes
+
+    kept_transfers = tx.keeps_rule(
+      "a name is only lost to a request that's transferred",
+      rules.lost_names_were_transferred(before, after),
+    )
+    proved require kept_transfers
+
     rules.guard_quotas(before, after, edit tx)
 
     // Only the tests of these rules skip proofs. package.stet doesn't let a route do so.

@@ -24,6 +24,7 @@ pub fn open(edit state: State, id: Str, edit request: NameRequest, owner: Str, n
       or ((old state).names.row(name) is some(was)
         and was.owner == owner
         and was.notice is none
+        and looks_like(request.name, name)
         and state.names.row(name) == Holding { ..was, notice }
         and request.outcome is :pending
         and request.transfer == Transfer { from: owner, notice_ends: notice.ends })

@@ -107,7 +107,8 @@ Proved of every route and job, trusting the store and sign-in libraries and the 
 - A request with a reply is refused, and stays refused, so it never takes a name. Only the notified
   owner replies, and only the requester or the policy team cancels. A request's terms never change,
   and one that's granted or transferred has given the requester what they asked for.
-- A name that changes hands has no keys, only its owner can add one, and only those keys publish.
+- A name that changes hands has no keys. Otherwise only its owner adds or removes one, and only those
+  keys publish.
 - A release is never replaced or removed, so its number can't be used again under that name.
 - Only the policy team sets thresholds, downloads and organizations. A count of downloads from the
   last 90 days can be corrected, but is never removed.

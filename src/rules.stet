@@ -250,8 +250,8 @@ pub fn free_names_go_to_callers(before: State, after: State, user: Str) -> Bool 
 pub fn keys_come_from_owners(before: State, after: State, user: Str) -> Bool {
   after.names.all_changes(before.names, (_, was, now) => {
     holding = now else return true
-    holding.keys.is_empty()
-      or (was?.owner == holding.owner and (holding.owner == user or was?.keys == holding.keys))
+    if was?.owner != holding.owner { return holding.keys.is_empty() }
+    holding.owner == user or was?.keys == holding.keys
   })
 }
 

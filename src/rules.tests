@@ -189,6 +189,10 @@ test "a name's keys come from its present owner" {
   expect broken_rule(before, "ann", state => state.names.put("pad", with_key)) == ""
   expect broken_rule(before, "bo", state => state.names.put("pad", with_key))
     == "a name's keys come from its present owner"
+
+  expect broken_rule(ann_has_a_key(), "ann", state => state.give("pad", "ann")) == ""
+  expect broken_rule(ann_has_a_key(), each("bo", "team", ""), state => state.give("pad", "ann"))
+    == "a name's keys come from its present owner"
 }
 
 test "a publisher makes at most 100,000 releases" {

@@ -614,3 +614,37 @@ fn set_up_publisher(name: Str) -> Customer {
 test "no sequence of requests breaks a rule" (seed: request_search.Seed) {
   request_search.run(with_server, seed, set_up_publisher)
 }
+
+// The parties to a transfer rightly see each other, so no more names may go dormant after this.
+fn set_up_rivals(name: Str) -> Customer {
+  (team, publisher, rival) = (log_in("policy"), sign_up(name), sign_up("{name}-rival"))
+  expect team.client.patch("/policy", `{"quiet_seconds":1}`).status() == 200
+  for suffix in ["tools", "old", "idle"] { publisher.obtain("{name}-{suffix}") }
+  _ = publisher.new_key(["{name}-tools"])
+
+  wait(2s)
+  _ = publisher.client.post("/requests/{rival.ask("{name}-idle").text_at("id")}/reply", `{}`)
+  _ = rival.client.post("/requests/{rival.ask("{name}-tools").text_at("id")}/cancel", "")
+  _ = rival.ask("{name}-old")
+  expect team.client.patch("/policy", `{"quiet_seconds":31536000}`).status() == 200
+  Customer {
+    people: [publisher.client, rival.client],
+    staff: [team.client],
+    staff_only: [
+      "PATCH /policy", "/policy/requests", "/downloads/:day", "/publishers/:id/organization",
+    ],
+  }
+}
+
+test "each route keeps publishers apart" {
+  set_time_limit(5m)
+  access_test.run(with_server, set_up_rivals, [
+    :shared("GET /names/*"),
+    :shared("GET /publishers/*"),
+    :shared("GET /prefixes"),
+    // This test can't make these work by itself. The model tries them as the wrong publisher.
+    :untested("POST /names/:name/releases"),
+    :untested("DELETE /prefixes/:name"),
+    :untested("GET /notices"),
+  ])
+}

@@ -1,5 +1,5 @@
 // Runs the built server, with real sockets, files and time, on the largest inputs that its limits
-// allow. That's a full quota of 50-word names, in the largest groups of look-alikes.
+// allow. That's a full quota of the longest names, in the largest groups of look-alikes.
 import exec
 import json { Json }
 import settings
@@ -56,11 +56,13 @@ fn Person.ask(self, kind: Str, name: Str, expected: Str) -> Text {
   reply.at("id").text()
 }
 
-// Each hundred names have a first letter of their own, and otherwise differ only in their
-// separators, which spell `number` in base 3.
-fn long_name(number: Int) -> Text {
+// Each hundred names are look-alikes, and have one of these letters to themselves.
+const group_letters = "abcefghjknpqrtuvxyz2"
+
+// Fifty words have the most stems. The separators spell `number` in base 3.
+fn fifty_word_name(number: Int) -> Text {
   var name = "", left = number
-  name.push("abcefghjknpqrtuvxyz2"[number / 100])
+  name.push(group_letters[number / 100])
   for at in 0..50 {
     if at > 0 {
       name.add(["-", "_", "."][left % 3])
@@ -73,20 +75,30 @@ fn long_name(number: Int) -> Text {
   name
 }
 
+// Four words have the most spellings. Here it's look-alike characters that spell `number`.
+fn four_word_name(number: Int) -> Text {
+  var name = number.to_radix(3, 7).replace("0", "i").replace("2", "l")
+  name.push(group_letters[number / 100])
+  name + ["m".repeat(23), "w".repeat(22), "d".repeat(22), "mw".repeat(11)].join("-")
+}
+
 fn main() {
   var server = start()
   (team, ann, bo) = (enter("/login", "policy"), enter("/join", "ann"), enter("/join", "bo"))
   _ = send(team.client, "PATCH", "/policy", `{"quiet_seconds":1}`)
 
-  names = List.filled_by(most_names, number => long_name(number))
+  names = List.filled_by(most_names, number => {
+    if number < most_names - 100 { four_word_name(number) } else { fifty_word_name(number) }
+  })
+
   for name in names { _ = ann.ask("single", name, "granted") }
   _ = ann.ask("single", "extra", "refused")
   _ = bo.ask("single", names[0].replace("-", "_"), "refused")
 
-  for prefix in names[..20] { _ = ann.ask("prefix", prefix, "granted") }
+  for prefix in names.last_items(20) { _ = ann.ask("prefix", prefix, "granted") }
   _ = send(team.client, "PUT", "/publishers/{ann.id}/organization", `{"name":"one"}`)
   _ = send(team.client, "PUT", "/publishers/{ann.id}/organization", `{"name":"two"}`)
-  for prefix in names[..20] { _ = send(ann.client, "DELETE", "/prefixes/{prefix}", "") }
+  for prefix in names.last_items(20) { _ = send(ann.client, "DELETE", "/prefixes/{prefix}", "") }
 
   counts = names[..1_000].map(name => NameCount { name, count: 0 })
   _ = send(

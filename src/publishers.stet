@@ -47,7 +47,7 @@ fn set_organization(
     _ = error.found(tx.members.get(id))
     if not custody.set_organization(edit state, id, organization) {
       fail error.conflict(
-        "They share a spelling with others in their organization.",
+        "They share a spelling or a prefix with others in their organization.",
         code: "shares_spelling",
       )
     }

@@ -1,16 +1,33 @@
 # Notes
 
 ## Open questions
+- **Should anyone be able to join, and be kept for good?** One account's refused requests can take about
+  60 MB of memory in half a minute, and one address can open 600 accounts an hour. Nothing frees that,
+  and a full server gives new requests 507. Invitations, or letting refusals expire, would limit it.
 - **Who is "related"?** For now, publishers whom the policy team has put in one organization.
+- **Should the team be able to take a name away, or close an account?** It can't. So a member who takes
+  a colleague's look-alike can't be put out of their organization. Nor can a password be changed, or
+  anyone be removed from the team.
 - **How does an owner hear of a notice?** The spec names no mail, so it only shows in `GET /notices`
-  and on the name. Something has to relay it. A notice also runs on while the service is down.
+  and on the name. Something has to relay it.
+- **Should an outage extend a notice?** It doesn't. One that ends while the service is down takes the
+  name as soon as it's back, though the owner couldn't reply.
+- **Should a reply to a canceled request count?** It gets 409. So if a requester cancels and asks
+  again, the owner has to answer the new request.
+- **Should look-alikes share their versions?** They're separate packages here. So whoever takes over
+  `left-pad` can publish `left_pad` 1.0.0, even if `left-pad` 1.0.0 exists. That's a reused number if
+  any installer treats the two names as one.
 - **Can the clock be trusted?** It has to be. If it jumps forward, notices end early, and a release
   that's made while it's behind can't be dated later than it says.
 - **Are the thresholds right?** The spec gives none. The team can change all but the 90 days.
 - **Do missing download counts mean none?** Not here: a name with releases needs a report from the
-  last 90 days to be dormant. One report is enough, and the other days then count as 0.
+  last 90 days to be dormant. But one report is enough, and the other days then count as 0, so a name
+  with 900 downloads a day can look dormant. The other way is to require every day's count.
 - **Should a prefix need approval?** It's granted at once and never goes dormant, so it also shields
   dormant names from strangers, even if it's reserved during a notice. The team can end it.
+- **Should a prefix cover more than first words?** With `acme` reserved, a stranger can still get
+  `acmetools` or `tools-acme`, and either keeps the holder from `acme-tools`. To stop that, it would
+  also have to cover `acmeology` and `plugin-for-acme`.
 - **How far should swapped words go?** Words are only known by their separators, so strangers can hold
   `leftpad` and `padleft`. From five words on, any anagram is a look-alike, which refuses a little too
   much: `android-sdk-build-tools-23` keeps a stranger from `android-sdk-build-tools-32`.
@@ -45,12 +62,12 @@
 - If the clock is set back, a release or a reply leaves the name's later date as it is.
 - A new policy doesn't move a running notice's end, but its thresholds apply at that end.
 - Versions are strict SemVer, up to 128 characters. Case and `+build` don't make a new number.
-  Look-alikes are separate packages, each with its own versions.
 - A key's names are chosen when it's made. It doesn't regain a name that returns to its maker.
 - A publisher can't leave an organization while they share a look-alike or an overlapping prefix with
   another member.
 - Names can't be given up, and accounts can't be deleted.
 - A publisher may have 2,000 names, 20 prefixes, 20 pending transfers, 100 keys of up to 200 names,
   and in all 20,000 requests and 100,000 releases. A name that has 100 look-alikes isn't granted, and
-  nobody receives a 101st with the same folded letters. A prefix with over 100 may be refused too.
+  nobody receives a 101st with the same folded letters. A prefix with over 100 look-alikes may be
+  refused too.
 - A refusal lists at most 20 reasons, a reply has at most 2,000 bytes, and a report 1,000 names.

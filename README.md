@@ -123,8 +123,9 @@ caller and send on their answers is only tested.
   time, it's unknown if the name has releases, and otherwise 0.
 
 Where the proofs stop:
-- They take a name's spellings, and so which names a prefix covers, as src/spelling.stet gives them.
-  That's only tested, against a plain version on drawn names, and against random disguises.
+- They take which names look alike, and which a prefix covers, as src/spelling.stet gives them. That
+  it's right, and the same whichever name came first, is only tested: against a plain version on drawn
+  names, and against random disguises.
 - They start from an empty store, or from data that obeys the rules. Nothing checks older rows.
 - A server that refused every request would keep the rules in the first list. So a plain model
   (src/model.tests) tests, through the routes, that fair requests are granted and due transfers made.

@@ -277,6 +277,7 @@ fn State.prefixes_under(self, prefix: Str) -> Map<Text, Reservation> {
     for other, reservation in @prefixes_with_stem(key) { found[other] = reservation }
   }
 
+  // The loop looks for each spelling among the stems, and `is_under` goes the other way.
   prove every other: Text { overlap(keys, stems(other)) == is_under(other, prefix) } by {
     overlap_is_mutual(keys, stems(other))
   }

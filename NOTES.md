@@ -1,15 +1,6 @@
 # Notes
 
 ## Open questions
-- **Should anyone be able to join, and be kept for good?** One account's refused requests can take about
-  60 MB of memory in half a minute, and one address can open 600 accounts an hour. Nothing frees that,
-  and a full server gives new requests 507. Invitations, or letting refusals expire, would limit it.
-- **Who is "related"?** For now, publishers whom the policy team has put in one organization.
-- **Should the team be able to take a name away, or close an account?** It can't. So a member who takes
-  a colleague's look-alike can't be put out of their organization. Nor can a password be changed, or
-  anyone be removed from the team.
-- **How does an owner hear of a notice?** The spec names no mail, so it only shows in `GET /notices`
-  and on the name. Something has to relay it.
 - **Should an outage extend a notice?** It doesn't. One that ends while the service is down takes the
   name as soon as it's back, though the owner couldn't reply.
 - **Should a reply to a canceled request count?** It gets 409. So if a requester cancels and asks
@@ -17,21 +8,9 @@
 - **Should look-alikes share their versions?** They're separate packages here. So whoever takes over
   `left-pad` can publish `left_pad` 1.0.0, even if `left-pad` 1.0.0 exists. That's a reused number if
   any installer treats the two names as one.
-- **Can the clock be trusted?** It has to be. If it jumps forward, notices end early, and a release
-  that's made while it's behind can't be dated later than it says.
-- **Are the thresholds right?** The spec gives none. The team can change all but the 90 days.
 - **Do missing download counts mean none?** Not here: a name with releases needs a report from the
   last 90 days to be dormant. But one report is enough, and the other days then count as 0, so a name
   with 900 downloads a day can look dormant. The other way is to require every day's count.
-- **Should a prefix need approval?** It's granted at once and never goes dormant, so it also shields
-  dormant names from strangers, even if it's reserved during a notice. The team can end it.
-- **Should a prefix cover more than first words?** With `acme` reserved, a stranger can still get
-  `acmetools` or `tools-acme`, and either keeps the holder from `acme-tools`. To stop that, it would
-  also have to cover `acmeology` and `plugin-for-acme`.
-- **How far should swapped words go?** Words are only known by their separators, so strangers can hold
-  `leftpad` and `padleft`. From five words on, any anagram is a look-alike, which refuses a little too
-  much: `android-sdk-build-tools-23` keeps a stranger from `android-sdk-build-tools-32`.
-- **Is there an existing registry to import?** Releases are dated as they arrive here.
 
 ## Rules that must always hold
 1. Nobody who is unrelated to me holds a name that folds to the same spelling as one of mine.
@@ -44,9 +23,16 @@
 7. No stranger's prefix overlaps mine, and only I or the policy team can end my reservation.
 8. Only I, an owner who was given notice and the policy team can see my request and its reply. Who
    holds a name, whether it's under notice and when its owner last replied are public.
+9. While joining is closed, each new publisher uses up one invitation from the team.
 
 ## Other rules
 - Capitals and letters outside ASCII get 400. They aren't folded.
+- Words are only known by their separators, so strangers can hold `leftpad` and `padleft`. From five
+  words on, `android-sdk-build-tools-23` keeps a stranger from `android-sdk-build-tools-32`.
+- A prefix is granted at once and never goes dormant. It shields the dormant names under it from
+  strangers, even if it's reserved during a notice.
+- With `acme` reserved, a stranger can still get `acmetools` or `tools-acme`, and either keeps the
+  holder from `acme-tools`.
 - Two prefixes overlap if one is under the other. A prefix is also refused if it looks like a
   stranger's name.
 - A name can be under two prefixes that don't overlap, as `corp-big` is under `corp` and `big-corp`.
@@ -57,15 +43,22 @@
   the requester is related. All have to be dormant, and they're freed when the name moves. A third
   publisher's look-alike blocks it, unless they're related to the requester.
 - A name is under one notice at a time. A look-alike that the owner gets during it blocks the transfer.
+- No mail is sent. A notice only shows in `GET /notices` and on the name.
 - A reply counts whatever it says, for as long as the request is pending, and restarts the quiet
   period of each name at stake.
-- If the clock is set back, a release or a reply leaves the name's later date as it is.
+- The clock is trusted. If it jumps forward, notices end early. If it's set back, a release or a reply
+  leaves the name's later date as it is.
 - A new policy doesn't move a running notice's end, but its thresholds apply at that end.
 - Versions are strict SemVer, up to 128 characters. Case and `+build` don't make a new number.
+- Releases are dated as they arrive, and none can be imported.
 - A key's names are chosen when it's made. It doesn't regain a name that returns to its maker.
 - A publisher can't leave an organization while they share a look-alike or an overlapping prefix with
   another member.
-- Names can't be given up, and accounts can't be deleted.
+- Names can't be given up, and the team can't take one away. Accounts can't be closed, passwords can't
+  be changed, and nobody can be removed from the team.
+- While joining is closed, a join without an unused invitation gets 403 whatever else is wrong with it.
+  A join that fails doesn't use one up, and nor does one while joining is open.
+- An invitation is shown once. It doesn't expire, and can't be withdrawn.
 - A publisher may have 2,000 names, 20 prefixes, 20 pending transfers, 100 keys of up to 200 names,
   and in all 20,000 requests and 100,000 releases. A name that has 100 look-alikes isn't granted, and
   nobody receives a 101st with the same folded letters. A prefix with over 100 look-alikes may be

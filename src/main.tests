@@ -364,6 +364,39 @@ test "a dormant name moves when its notice ends, without its keys or its version
   })
 }
 
+test "the numbers of a name that was moved or freed are spent for its look-alikes" {
+  with_server(() => {
+    (team, ann, bo) = (set_short_periods(), sign_up("ann"), sign_up("bo"))
+    names: List<Text> = ["left-pad", "leftpad"]
+    for name in names { ann.obtain(name) }
+    anns_key = ann.new_key(names)
+    for name in names { expect anns_key.publish(name, "1.0.0") == 201 }
+    expect anns_key.publish("leftpad", "0.9.0") == 201
+    team.report_idle(names)
+
+    move_clock(quiet_period)
+    expect verdict(bo.ask("left-pad")) == "pending"
+    pass(notice_period)
+    bo.obtain("left_pad")
+    bos_key = bo.new_key(["left-pad", "left_pad"])
+    expect_anns_numbers_spent(bos_key)
+    for name in ["left-pad", "left_pad"] { expect bos_key.publish(name, "2.0.0") == 201 }
+
+    power_loss()
+    start([])
+    expect_anns_numbers_spent(bos_key)
+    for name in ["left-pad", "left_pad"] { expect bos_key.publish(name, "3.0.0") == 201 }
+  })
+}
+
+fn expect_anns_numbers_spent(key: PublishingKey) {
+  for (name, version) in [("left_pad", "1.0.0"), ("left_pad", "1.0.0+b"), ("left-pad", "0.9.0")] {
+    body = json.object().put("version", version).finish()
+    reply = key.client.post("/names/{name}/releases", body)
+    expect reply.status() == 409 and reply.contains("version_used")
+  }
+}
+
 test "a transfer is judged again when its notice ends" {
   with_server(() => {
     dispute = open_dispute()

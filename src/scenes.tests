@@ -68,3 +68,13 @@ pub fn Person.report(self, name: Str, count: Int, days_ago: Int = 0) -> Int {
   entry = json.object().put("name", name).put("count", count).finish()
   @client.put("/downloads/{date}", `{"counts":[` + entry + "]}").status()
 }
+
+// Reports no downloads of these names, for each of the days from `first` days ago to `last`.
+pub fn Person.report_idle(self, names: [Text], first: Int = 89, last: Int = 0) {
+  entries = names.map(name => json.object().put("name", name).put("count", 0).finish())
+  for days_ago in last..=first {
+    date = time.date(Clock.now() - 24h * days_ago)
+    expect @client.put("/downloads/{date}", `{"counts":[` + entries.join(",") + "]}").status()
+      == 204
+  }
+}

@@ -624,6 +624,11 @@ test "every route agrees with a plain model, over years" (seed: u64) {
   with_server(() => model_scene.play(seed))
 }
 
+test "versions are used up as in a plain model, as look-alikes change hands" (seed: u64) {
+  set_time_limit(120s)
+  with_server(() => model_scene.play_handovers(seed))
+}
+
 // Leaves a transfer pending, with periods so short that the search can reach its end.
 fn set_up_publisher(name: Str) -> Customer {
   (team, publisher, rival) = (log_in("policy"), sign_up(name), sign_up("{name}-rival"))

@@ -41,6 +41,7 @@ pub type Model {
   organizations: Map<Publisher, Organization> = Map(),
   keys: List<Key> = [],
   releases: List<(Text, Int)> = [],          // a name and a version's number
+  spent: List<(Text, Int)> = [],             // the releases that names had when they were lost
   downloads: Map<(Text, Int), Int> = Map(),  // by name and day
 }
 
@@ -170,6 +171,9 @@ pub fn Model.publish(edit self, key: Int, name: Text, version: Version) -> Int {
   at = @held.find_where(held => held.name == name) else return 404
   if not @keys[key].names.has(name) { return 403 }
   if @releases.has((name, version.number)) { return 409 }
+  if @spent.any(((lost, number)) => number == version.number and look_alike(lost, name)) {
+    return 409
+  }
 
   @releases.push((name, version.number))
   @held[at].last_sign = @today
@@ -190,6 +194,7 @@ pub fn Model.settle(edit self) -> (Text, Text)? {
   }
 
   @held.retain(held => not lost.has(held))
+  @spent.append(@releases.filter(release => lost.any(held => held.name == release.0)))
   for edit key in @keys {
     key.names.retain(name => not lost.any(held => held.name == name))
   }

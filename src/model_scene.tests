@@ -82,6 +82,14 @@ fn Play.report(edit self, name: Text) {
   @plain.report(name, days_ago, count)
 }
 
+// Reports no downloads of any name, for each of the last `days`.
+fn Play.report_idle(edit self, days: Int) {
+  @team.report_idle(model.names, first: days - 1)
+  for name in model.names {
+    for days_ago in 0..days { @plain.report(name, days_ago, 0) }
+  }
+}
+
 fn Play.stop(edit self, by_reply: Bool) {
   request = copy @plain.pending.last() else return
   (allowed, action) = if by_reply { (request.from, "reply") } else { (request.to, "cancel") }
@@ -99,16 +107,19 @@ fn Play.stop(edit self, by_reply: Bool) {
 }
 
 fn Play.set_policy(edit self) {
-  @plain.quiet_days = @pick([1, 10, 10, 90, 365])
-  @plain.notice_days = @pick([1, 10, 30])
+  @set_periods(quiet_days: @pick([1, 10, 10, 90, 365]), notice_days: @pick([1, 10, 30]))
+}
+
+fn Play.set_periods(edit self, quiet_days: Int, notice_days: Int) {
+  @plain.quiet_days = quiet_days
+  @plain.notice_days = notice_days
   periods = json.object()
     .put("quiet_seconds", @plain.quiet_days * 86_400)
     .put("notice_seconds", @plain.notice_days * 86_400)
   expect @team.client.patch("/policy", periods.finish()).status() == 200
 }
 
-fn Play.let_days_pass(edit self) {
-  days = @pick([1, 1, 9, 10, 10, 29, 30, 89, 365])
+fn Play.let_days_pass(edit self, days: Int) {
   @plain.today += days
   move_clock(24h * days)
   wait(5s)
@@ -125,7 +136,7 @@ fn Play.take_step(edit self) {
   name = @pick(model.names)
   match @rng.below(40) {
     0..=13 => @ask(name)
-    14..=19 => @let_days_pass()
+    14..=19 => @let_days_pass(@pick([1, 1, 9, 10, 10, 29, 30, 89, 365]))
     20 | 21 => @reserve_or_end(@pick(model.prefixes))
     22 | 23 => @place()
     24..=26 => @make_key(name)
@@ -162,9 +173,13 @@ fn Play.compare(self) {
   for who in Publisher.all { @compare_notices(who) }
 }
 
-pub fn play(seed: u64) {
+fn new_play(seed: u64) -> Play {
   people = Publisher.all.map(who => sign_up(who.name))
-  var both = Play { plain: model.empty(), rng: random.new(seed), team: log_in("policy"), people }
+  Play { plain: model.empty(), rng: random.new(seed), team: log_in("policy"), people }
+}
+
+pub fn play(seed: u64) {
+  var both = new_play(seed)
   both.set_policy()
   for _ in 0..15 {
     for _ in 0..10 { both.take_step() }
@@ -174,4 +189,29 @@ pub fn play(seed: u64) {
   power_loss()
   start([])
   both.compare()
+}
+
+// Has the owner of a name publish a few versions.
+fn Play.publish_as_owner(edit self, name: Text) {
+  @make_key(name)
+  if @keys.is_empty() { return }
+  for _ in 0..2 { @publish(@keys.size - 1, name) }
+}
+
+// `play` seldom has a name with releases change hands. Here that happens all the time.
+pub fn play_handovers(seed: u64) {
+  var both = new_play(seed)
+  both.set_periods(quiet_days: 1, notice_days: 1)
+  both.report_idle(90)
+  for _ in 0..4 {
+    both.place()
+    for _ in 0..8 { both.ask(both.pick(model.names)) }
+    both.let_days_pass(1)
+    for _ in 0..8 { both.ask(both.pick(model.names)) }
+    for _ in 0..4 { both.publish_as_owner(both.pick(model.names)) }
+    both.let_days_pass(1)
+    both.compare()
+    power_loss()
+    start([])
+  }
 }

@@ -5,9 +5,6 @@
   name as soon as it's back, though the owner couldn't reply.
 - **Should a reply to a canceled request count?** It gets 409. So if a requester cancels and asks
   again, the owner has to answer the new request.
-- **Should look-alikes share their versions?** They're separate packages here. So whoever takes over
-  `left-pad` can publish `left_pad` 1.0.0, even if `left-pad` 1.0.0 exists. That's a reused number if
-  any installer treats the two names as one.
 - **Do missing download counts mean none?** Not here: a name with releases needs a report from the
   last 90 days to be dormant. But one report is enough, and the other days then count as 0, so a name
   with 900 downloads a day can look dormant. The other way is to require every day's count.
@@ -20,6 +17,8 @@
 4. If I reply during the notice period, I keep the name.
 5. Only keys that the present owner made can publish under a name.
 6. A version that was published is never published again, changed or removed, whoever owns the name.
+   A number that I published before losing a name is never published afterwards under that name or a
+   look-alike.
 7. No stranger's prefix overlaps mine, and only I or the policy team can end my reservation.
 8. Only I, an owner who was given notice and the policy team can see my request and its reply. Who
    holds a name, whether it's under notice and when its owner last replied are public.

@@ -51,6 +51,8 @@ api $key POST /names/left-pad/releases '{"version":"1.0.1"}' # 403 out_of_scope
   has had at most 1,000 downloads in the last 90 days.
 - **A transfer** gives the owner 30 days' notice. A reply or a release stops it. Otherwise it's
   judged again when the notice ends, and the name moves without the old owner's keys.
+- **A version's number is spent** for all of a name's look-alikes if the name had it when a transfer
+  moved or freed it. Otherwise look-alikes keep separate numbers.
 
 ## Routes
 
@@ -70,7 +72,7 @@ Bodies are JSON, and callers send a bearer token. A list is `{"items", "next"}`,
 | `POST /requests/:id/cancel` | requester, policy team | Calls the transfer off |
 | `POST /keys` | publisher | `{label, names, password}` gives a publishing `key`, shown once |
 | `GET /keys`, `DELETE /keys/:id` | publisher | Lists and revokes their keys |
-| `POST /names/:name/releases` | publishing key | `{version}` records a release, or gets 409 if it's used |
+| `POST /names/:name/releases` | publishing key | `{version}` records a release, or gets 409 if it's used or spent |
 | `GET /names/:name`, `GET /names/:name/releases` | anyone | A name's owner and activity, and its releases |
 | `GET /prefixes` | anyone | The reservations |
 | `DELETE /prefixes/:name` | holder, policy team | Ends a reservation |

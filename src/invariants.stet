@@ -22,4 +22,33 @@ pub spec fn notices_have_requests(state: State) -> Bool {
   }
 }
 
-pub proof fn hold_at_first() { claim notices_have_requests(State {}) }
+pub spec fn is_spent_release(state: State, name: Str, number: Str) -> Bool {
+  state.releases.row((copy name, copy number)) is some(release)
+    and state.spent.row(name) is some(last_release)
+    and release.published_at <= last_release
+}
+
+// A release that isn't spent is no later than its name's last release, whatever the clock has done.
+pub spec fn releases_are_dated(state: State) -> Bool {
+  every name: Text, number: Text {
+    if state.releases.row((name, number)) is some(release) {
+      is_spent_release(state, name, number)
+        or (state.names.row(name)?.last_release is some(last) and release.published_at <= last)
+    }
+  }
+}
+
+// The rules go by dates. This says that they miss none of the releases that a name is lost with.
+pub spec fn lost_releases_are_spent(before: State, after: State) -> Bool {
+  every name: Text, number: Text {
+    if before.releases.row((name, number)) is not none
+        and before.names.row(name)?.owner != after.names.row(name)?.owner {
+      is_spent_release(after, name, number)
+    }
+  }
+}
+
+pub proof fn hold_at_first() {
+  claim notices_have_requests(State {})
+  claim releases_are_dated(State {})
+}

@@ -18,6 +18,7 @@ import ./publishers
 import ./publishing_keys
 import ./releases
 import ./requests
+import ./startup
 import ./state { database, policy_role }
 
 fn add_routes(edit router: http.Router<Text>) {
@@ -52,6 +53,7 @@ fn main() {
   http_config.validate(host)
   with saved_state.Store = database.open() {
     members.add_admin_from_env("ADMIN_NAME", "ADMIN_PASSWORD", database, policy_role)
+    startup.record_past_losses()
     cores.each(config.core_count(port), _ => {
       http.serve(
         host,

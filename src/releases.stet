@@ -36,7 +36,7 @@ fn publish(key: SignedIn<Text>, call: http.Request, name: Name, new: NewRelease)
   database.write(call, key, (state, tx) => {
     var holding = access.name_for_key(state, tx.user_id, name)
     number = number_of(new.version)
-    if state.releases.has((name, number)) {
+    if state.releases.has((name, number)) or state.is_spent(name, number) {
       fail error.conflict("That version has been published before.", code: "version_used")
     }
 

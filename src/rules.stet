@@ -269,6 +269,23 @@ pub fn releases_are_permanent(before: State, after: State) -> Bool {
   after.releases.all_old_rows(before.releases, _ => false)
 }
 
+pub fn lost_numbers_stay_spent(before: State, after: State) -> Bool {
+  after.names.all_changes(before.names, (name, was, now) => {
+    last_release = was?.last_release else return true
+    now?.owner == was?.owner or is_at_or_after(after.spent.get(name), last_release)
+  })
+    and after.spent.all_changes(before.spent, (_, was, now) => {
+      earlier = was else return true
+      is_at_or_after(now, earlier)
+    })
+}
+
+pub fn releases_avoid_spent_numbers(before: State, after: State) -> Bool {
+  after.releases.all_changes(before.releases, ((name, number), _, _) => {
+    not before.is_spent(name, number)
+  })
+}
+
 pub fn facts_come_from_policy_team(before: State, after: State, role: Int) -> Bool {
   if role >= policy_role { return true }
 

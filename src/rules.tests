@@ -457,3 +457,36 @@ test "a name is only lost to a request that's transferred" {
 
   expect broken == "a name is only lost to a request that's transferred"
 }
+
+test "a lost name's numbers are spent for good" {
+  rule = "a lost name's numbers are spent for good"
+  var before = State {}
+  before.give_notice(bos_pending)
+  before.names.put("pad", Holding { ..noticed, last_release: start + 1h })
+  expect broken_rule(before, "", state => state.hand_over(), due) == rule
+
+  date = each(start, start + 1h)
+  broken = broken_rule(before, "", now: due, make_edit: state => {
+    state.hand_over()
+    state.spent.put("pad", date)
+  })
+
+  expect broken == if date == start { rule } else { "" }
+
+  before.spent.put("pad", start + 1h)
+  expect broken_rule(before, "team", state => state.spent.put("pad", start)) == rule
+  expect broken_rule(before, "team", state => state.spent.remove("pad")) == rule
+}
+
+test "a spent number isn't published under a look-alike" {
+  var before = ann_has_a_key()
+  for lost in ["p-ad", "dap"] {
+    before.releases.put((lost, if lost == "dap" { "3.0.0" } else { "1.0.0" }), anns_release)
+    before.spent.put(lost, start)
+  }
+
+  before.releases.put(("p-ad", "2.0.0"), Release { ..anns_release, published_at: start + 1ms })
+  expect broken_rule(before, "key:1", state => state.publish(each("2.0.0", "3.0.0"))) == ""
+  expect broken_rule(before, "key:1", state => state.publish("1.0.0"))
+    == "a spent number isn't published under a look-alike"
+}

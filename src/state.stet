@@ -2,8 +2,10 @@
 import time
 import server/saved_state { Tx }
 import server/store
-import ./dormancy { Activity, DownloadCount, Policy, download_days, signs_of_life }
-import ./invariants { notices_have_requests }
+import ./dormancy { Activity, DownloadCount, Policy, download_days, latest, signs_of_life }
+import ./invariants {
+  is_spent_release, lost_releases_are_spent, notices_have_requests, releases_are_dated,
+}
 import ./outcome { Outcome }
 import ./rules
 import ./spelling {
@@ -102,6 +104,18 @@ pub ReleaseIndexes is store.Indexes<ReleaseKey, Release> {
   }
 }
 
+pub data SpentIndexes { spelling: store.Index<Text> }
+
+pub SpentIndexes is store.Indexes<Text, Moment> {
+  fn add_keys(edit self, name: Text, _last_release: Moment) {
+    claim every key: Text {
+      @spelling.has(key) == ((old @spelling).has(key) or spellings(name).has(key))
+    }
+
+    add_each(edit @spelling, spellings(name))
+  }
+}
+
 pub type Kind = single | prefix
 
 // What a request has once its name's owner has been given notice.
@@ -148,6 +162,10 @@ pub type State {
   pub organizations: store.Table<Text, Text> = store.Table(),              // by publisher
   pub downloads: store.Table<(Text, Int), DownloadCount> = store.Table(),  // by name and day number
   pub policy: Policy = Policy {},
+
+  // The date of the last release that each name had when a transfer moved or freed it. The numbers
+  // of its releases up to then are spent for all of its look-alikes.
+  pub spent: store.Table<Text, Moment, store.InMemory, SpentIndexes> = store.Table(),
 }
 
 pub State is store.Tables
@@ -381,6 +399,58 @@ pub fn State.names_under_notice(self, request_id: Str) -> List<Text> {
   @names.all_with_key(it => it.notice, request_id).keys()
 }
 
+// Spends the numbers of `name`'s releases up to `date`.
+pub fn State.spend(edit self, name: Str, date: Moment) {
+  @spent.put(name, latest(@spent.get(name), date))
+}
+
+pub fn State.is_spent_through(self, name: Str, date: Moment) -> Bool {
+  @spent.get(name) is some(last_release) and date <= last_release
+}
+
+// Whether `name` had a release with this number when it was lost.
+fn State.was_lost_with(self, name: Str, number: Str) -> Bool {
+  claim result == is_spent_release(self, name, number)
+
+  @releases.get((name, number)) is some(release) and @is_spent_through(name, release.published_at)
+}
+
+fn State.lost_names_spelled(self, key: Text) -> List<Text> {
+  claim every name: Text {
+    result.has(name) == (@spent.row(name) is not none and spellings(name).has(key))
+  }
+
+  @spent.all_with_key(it => it.spelling, key).keys()
+}
+
+// The names that look like `name`, and had releases when they were lost.
+fn State.lost_look_alikes(self, name: Str) -> Set<Text> {
+  claim every other: Text {
+    result.has(other) == (@spent.row(other) is not none and looks_like(name, other))
+  }
+
+  var found = Set<Text>()
+  keys = clashes(name)
+  for at, key in keys {
+    invariant every other: Text {
+      found.has(other) == (@spent.row(other) is not none and overlap(keys[..at], spellings(other)))
+    }
+
+    found.extend(@lost_names_spelled(key))
+  }
+
+  found
+}
+
+pub fn State.is_spent(self, name: Str, number: Str) -> Bool {
+  // The rules and the code both call this, so only this claim would notice a mistake in it.
+  claim result == any other: Text {
+    looks_like(name, other) and is_spent_release(self, other, number)
+  }
+
+  @lost_look_alikes(name).any(other => @was_lost_with(other, number))
+}
+
 pub fn first_counted_day(now: Moment) -> Int {
   claim result == time.date(now).day_number() - 89
 
@@ -437,6 +507,7 @@ pub State is saved_state.Stored {
       organizations: _,
       downloads: _,
       policy: _,
+      spent: _,
     } = after
 
     kept_look_alikes = tx.keeps_rule(
@@ -613,11 +684,25 @@ pub State is saved_state.Stored {
     )
     proved require kept_transfers
 
+    kept_spending = tx.keeps_rule(
+      "a lost name's numbers are spent for good",
+      rules.lost_numbers_stay_spent(before, after),
+    )
+    proved require kept_spending
+
+    kept_spent = tx.keeps_rule(
+      "a spent number isn't published under a look-alike",
+      rules.releases_avoid_spent_numbers(before, after),
+    )
+    proved require kept_spent
+
     rules.guard_quotas(before, after, edit tx)
 
     // Only the tests of these rules skip proofs. package.stet doesn't let a route do so.
     if not tx.skips_proof {
       proved require if notices_have_requests(before) { notices_have_requests(after) }
+      proved require if releases_are_dated(before) { releases_are_dated(after) }
+      proved require if releases_are_dated(before) { lost_releases_are_spent(before, after) }
     }
   }
 }

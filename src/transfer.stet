@@ -73,6 +73,7 @@ pub fn finish(edit state: State, id: Str, now: Moment) {
   if not reasons.is_empty() { return close(edit state, id, refusal(reasons)) }
 
   close(edit state, id, :transferred)
+  spend_numbers(edit state, at_stake)
 
   // The old owner's look-alikes are freed, since strangers may not hold them.
   spec closed = state
@@ -92,6 +93,18 @@ pub fn finish(edit state: State, id: Str, now: Moment) {
   }
 
   state.names.insert(request.name, Holding { owner: request.requester, since: now })
+}
+
+fn spend_numbers(edit state: State, lost: Map<Text, Holding>) {
+  claim every name: Text {
+    was = (old state).spent.row(name)
+    state.spent.row(name)
+      == if lost.get(name)?.last_release is some(date) { some(latest(was, date)) } else { was }
+  }
+
+  for name, holding in lost {
+    if holding.last_release is some(date) { state.spend(name, date) }
+  }
 }
 
 spec fn lifted(holding: Holding?, id: Str) -> Holding? {

@@ -1,0 +1,27 @@
+// The changes that are made as the service starts, before it takes a request or runs a job.
+import server/rules
+import ./state { State, database }
+
+// Data from before `State.spent` doesn't say which names were lost, but their releases show it.
+pub fn record_past_losses() {
+  for name, last_release in unrecorded_losses(database.state()) {
+    database.change(rules.no_caller(), (state, tx) => {
+      tx.allow_when_full()
+      state.spend(name, last_release)
+    })
+  }
+}
+
+// Returns, for each name that `spent` lacks or is behind on, its last release before it was lost.
+fn unrecorded_losses(state: State) -> Map<Text, Moment> {
+  var found = Map<Text, Moment>()
+  for row in state.releases.all_by(it => it.time) {
+    (name, published_at) = row.walk_key()
+    is_still_held = state.names.read(name, holding => holding.since <= published_at) == true
+    if not is_still_held and not state.is_spent_through(name, published_at) {
+      found[name] = published_at
+    }
+  }
+
+  found
+}

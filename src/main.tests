@@ -308,6 +308,28 @@ test "a request for a name in use is refused with each sign of life" {
   })
 }
 
+test "a name with releases needs counts for 80 of the last 90 days" {
+  with_server(() => {
+    (team, ann, bo) = (set_short_periods(), sign_up("ann"), sign_up("bo"))
+    released: List<Text> = ["busy", "huge", "gappy", "idle"]
+    for name in released + ["empty"] { ann.obtain(name) }
+    key = ann.new_key(released)
+    for name in released { expect key.publish(name, "1.0.0") == 201 }
+
+    move_clock(quiet_period)
+    expect team.report("busy", 900, days_ago: 89) == 204
+    expect team.report("huge", 1_001, days_ago: 1) == 204
+    team.report_idle(["gappy"], first: 79, last: 1)
+    team.report_idle(["idle"], first: 80, last: 1)
+
+    expect verdict(bo.ask("busy")) == "refused, downloads_unknown busy"
+    expect verdict(bo.ask("gappy")) == "refused, downloads_unknown gappy"
+    expect verdict(bo.ask("huge")) == "refused, still_downloaded huge"
+    expect verdict(bo.ask("idle")) == "pending" and verdict(bo.ask("empty")) == "pending"
+    expect anonymous().get("/names/busy").int_at("recent_downloads") == 900
+  })
+}
+
 // Ann has left "left-pad" and a look-alike dormant, and Bo has just asked for it.
 data Dispute { team: Person, ann: Person, bo: Person, anns_key: PublishingKey, path: Text }
 
@@ -409,6 +431,22 @@ test "a transfer is judged again when its notice ends" {
       == "refused, reserved left, still_downloaded left-pad, look_alike pad-left"
     expect owner_of("left-pad") == dispute.ann.id
     expect not anonymous().get("/names/leftpad").contains("notice_ends")
+  })
+}
+
+test "a transfer is refused if too few days have counts when its notice ends" {
+  with_server(() => {
+    (team, ann, bo) = (set_short_periods(), sign_up("ann"), sign_up("bo"))
+    ann.obtain("pad")
+    expect ann.new_key(["pad"]).publish("pad", "1.0.0") == 201
+    move_clock(quiet_period)
+    team.report_idle(["pad"], first: 89, last: 10)
+    asked = bo.ask("pad")
+    expect verdict(asked) == "pending"
+
+    pass(notice_period)
+    expect verdict(bo.client.get("/requests/{asked.text_at("id")}"))
+      == "refused, downloads_unknown pad"
   })
 }
 

@@ -83,7 +83,13 @@ pub fn Model.recent_downloads(self, name: Str) -> Int? {
 }
 
 fn Model.is_dormant(self, held: Held) -> Bool {
+  var days_missing = 0
+  for days_ago in 0..90 {
+    if not @downloads.has((held.name, @today - days_ago)) { days_missing += 1 }
+  }
+
   @today - held.last_sign >= @quiet_days
+    and (@release_count(held.name) == 0 or days_missing <= 10)
     and @recent_downloads(held.name) is some(count)
     and count <= 1_000
 }

@@ -142,7 +142,8 @@ fn Play.take_step(edit self) {
     24..=26 => @make_key(name)
     27..=31 => if not @keys.is_empty() { @publish(@rng.below(@keys.size), name) }
     32 => if not @keys.is_empty() { @revoke(@rng.below(@keys.size)) }
-    33..=36 => @report(name)
+    33..=35 => @report(name)
+    36 => @report_idle(@pick([79, 80, 90]))
     37 | 38 => @stop(by_reply: @rng.below(2) == 0)
     else => @set_policy()
   }

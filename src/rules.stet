@@ -136,6 +136,15 @@ pub fn lost_names_were_unused(before: State, after: State, time: Moment) -> Bool
   })
 }
 
+pub fn lost_names_were_counted(before: State, after: State, time: Moment) -> Bool {
+  after.names.all_changes(before.names, (name, was, now) => {
+    was is none
+      or now?.owner == was?.owner
+      or before.releases.count_under(name) == 0
+      or before.days_counted(name, time) >= 80
+  })
+}
+
 pub fn recent_counts_are_kept(before: State, after: State, time: Moment) -> Bool {
   after.downloads.all_changes(before.downloads, ((_, day), _, now) => {
     now is not none or day < first_counted_day(time)

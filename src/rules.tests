@@ -397,6 +397,11 @@ test "a name with releases is only lost if its downloads are known, and within t
     == "a name is only lost if it has few downloads"
 
   before.downloads.put(("pad", 311), 1_000)
+  for day in 323..=401 { before.downloads.put(("pad", day), 0) }
+  expect broken_rule(before, "", state => state.hand_over(), due)
+    == "a name with releases is only lost if 80 of its last 90 days were counted"
+
+  before.downloads.put(("pad", 322), 0)
   expect broken_rule(before, "", state => state.hand_over(), due) == ""
 }
 

@@ -485,6 +485,12 @@ pub fn State.recent_downloads(self, name: Str, now: Moment) -> Int? {
   counts.sum()
 }
 
+// How many of the last 90 days have a count of `name`'s downloads.
+pub fn State.days_counted(self, name: Str, now: Moment) -> Int {
+  (first_day, today) = (first_counted_day(now), time.date(now).day_number())
+  @downloads.all().under(name).from((name, first_day)).through((name, today)).count()
+}
+
 pub fn State.activity(self, name: Str, holding: Holding, now: Moment) -> Activity {
   Activity {
     acquired: holding.since,
@@ -647,6 +653,12 @@ pub State is saved_state.Stored {
       rules.lost_names_were_unused(before, after, tx.now),
     )
     proved require kept_unused
+
+    kept_counted = tx.keeps_rule(
+      "a name with releases is only lost if 80 of its last 90 days were counted",
+      rules.lost_names_were_counted(before, after, tx.now),
+    )
+    proved require kept_counted
 
     kept_counts = tx.keeps_rule(
       "a recent count of downloads is never removed",

@@ -7,7 +7,7 @@ table Package | text: Str {
 // A day is before the clock's, or just after it if the clock has been set back.
 type Age = Int where -1 <= it <= 91
 
-test "a name's recent downloads are the sum of its last 90 days" (
+test "a name's recent downloads and days counted come from its last 90 days" (
   reports: List<(Package, Age, DownloadCount)>,
 ) {
   today = 20_000
@@ -19,4 +19,5 @@ test "a name's recent downloads are the sum of its last 90 days" (
 
   now = Moment.epoch() + 24h * today + each(0s, 24h - 1ms)
   expect state.recent_downloads("pad", now) == latest.values().sum()
+  expect state.days_counted("pad", now) == latest.count((age, _) => age >= 0)
 }

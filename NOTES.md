@@ -5,9 +5,6 @@
   name as soon as it's back, though the owner couldn't reply.
 - **Should a reply to a canceled request count?** It gets 409. So if a requester cancels and asks
   again, the owner has to answer the new request.
-- **Do missing download counts mean none?** Not here: a name with releases needs a report from the
-  last 90 days to be dormant. But one report is enough, and the other days then count as 0, so a name
-  with 900 downloads a day can look dormant. The other way is to require every day's count.
 
 ## Rules that must always hold
 1. Nobody who is unrelated to me holds a name that folds to the same spelling as one of mine.
@@ -41,6 +38,8 @@
 - A transfer has to name the held name exactly. It also puts the owner's look-alikes at stake, unless
   the requester is related. All have to be dormant, and they're freed when the name moves. A third
   publisher's look-alike blocks it, unless they're related to the requester.
+- With counts for fewer than 80 days, a name with releases gets `downloads_unknown`, or just
+  `still_downloaded` if they already exceed the limit. Its `recent_downloads` is their sum either way.
 - A name is under one notice at a time. A look-alike that the owner gets during it blocks the transfer.
 - No mail is sent. A notice only shows in `GET /notices` and on the name.
 - A reply counts whatever it says, for as long as the request is pending, and restarts the quiet

@@ -48,7 +48,8 @@ api $key POST /names/left-pad/releases '{"version":"1.0.1"}' # 403 out_of_scope
 - **A prefix** covers the names whose first words look like it, so `acme` covers `acme` and
   `acrne_tools`, but not `acmeology`. It keeps strangers from receiving those names.
 - **A name is dormant** if it has been held for 365 days with no release or reply in that time, and
-  has had at most 1,000 downloads in the last 90 days.
+  has had at most 1,000 downloads in the last 90 days. If it has releases, at least 80 of those days
+  need a count, which may be 0.
 - **A transfer** gives the owner 30 days' notice. A reply or a release stops it. Otherwise it's
   judged again when the notice ends, and the name moves without the old owner's keys.
 - **A version's number is spent** for all of a name's look-alikes if the name had it when a transfer

@@ -23,11 +23,15 @@ pub fn Policy.notice_period(self) -> Duration { Duration.from_seconds(@notice_se
 // Downloads are counted over this many days, of which the last is today.
 pub const download_days = 90
 
+// A name that has releases needs a count for this many of them.
+pub const min_days_counted = 80
+
 pub data Activity {
   acquired: Moment,
   last_release: Moment?,
   last_reply: Moment?,
   downloads: Int?,  // none if they aren't known
+  has_enough_counts: Bool,
 }
 
 // The date to keep for a sign of life that's seen `now`. The clock may have been set back, and that
@@ -44,15 +48,17 @@ pub fn signs_of_life(activity: Activity, policy: Policy, now: Moment) -> List<Gr
     == (activity.acquired.micros() <= quiet_since
       and never_after(activity.last_release, quiet_since)
       and never_after(activity.last_reply, quiet_since)
+      and activity.has_enough_counts
       and (activity.downloads is some(known) and known <= policy.max_downloads))
 
   var signs = List<Ground>()
   if is_recent(activity.acquired, policy, now) { signs.push(:recently_acquired) }
   if is_recent(activity.last_release, policy, now) { signs.push(:recent_release) }
   if is_recent(activity.last_reply, policy, now) { signs.push(:recent_reply) }
-  match activity.downloads {
-    some(count) => if count > policy.max_downloads { signs.push(:still_downloaded) }
-    none => signs.push(:downloads_unknown)
+  if activity.downloads is some(count) and count > policy.max_downloads {
+    signs.push(:still_downloaded)
+  } else if activity.downloads is none or not activity.has_enough_counts {
+    signs.push(:downloads_unknown)
   }
 
   signs

@@ -1,6 +1,13 @@
 const start = Moment.epoch()
 const year = 24h * 365
-const idle = Activity { acquired: start, last_release: start, last_reply: start, downloads: 1_000 }
+
+const idle = Activity {
+  acquired: start,
+  last_release: start,
+  last_reply: start,
+  downloads: 1_000,
+  has_enough_counts: true,
+}
 
 test "a name is dormant from the moment that a quiet year is over" {
   expect signs_of_life(idle, Policy {}, start + year).is_empty()
@@ -13,6 +20,13 @@ test "downloads keep a name alive if there are too many, or if nobody knows" {
     == [:still_downloaded]
   expect signs_of_life(Activity { ..idle, downloads: none }, Policy {}, start + year)
     == [:downloads_unknown]
+}
+
+test "with too few counts, downloads are unknown unless they're already too many" {
+  patchy = Activity { ..idle, has_enough_counts: false }
+  expect signs_of_life(patchy, Policy {}, start + year) == [:downloads_unknown]
+  expect signs_of_life(Activity { ..patchy, downloads: 1_001 }, Policy {}, start + year)
+    == [:still_downloaded]
 }
 
 test "a release that's dated in the future is recent" {

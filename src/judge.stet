@@ -29,7 +29,9 @@ pub spec fn is_quiet(holding: Holding, policy: Policy, now: Moment) -> Bool {
 }
 
 pub spec fn is_unused(state: State, name: Str, now: Moment) -> Bool {
-  state.recent_downloads(name, now) is some(count) and count <= state.policy.max_downloads
+  state.recent_downloads(name, now) is some(count)
+    and count <= state.policy.max_downloads
+    and (state.releases.count_in(:under(name)) == 0 or state.days_counted(name, now) >= 80)
 }
 
 // Returns why `requester` can't have a name that nobody holds, or nothing if they can.

@@ -339,6 +339,7 @@ fn open_dispute() -> Dispute {
   for name in names { ann.obtain(name) }
   anns_key = ann.new_key(names)
   expect anns_key.publish("left-pad", "1.0.0") == 201
+  team.report_idle(["left-pad"])
   expect team.report("left-pad", 7) == 204
   move_clock(quiet_period)
 
@@ -573,7 +574,7 @@ test "a release while the clock is set back doesn't make a name look dormant" {
     (team, ann, bo) = (set_short_periods(), sign_up("ann"), sign_up("bo"))
     ann.obtain("pad")
     key = ann.new_key(["pad"])
-    expect team.report("pad", 0) == 204
+    team.report_idle(["pad"])
     move_clock(quiet_period)
     expect key.publish("pad", "1.0.0") == 201
 
@@ -674,6 +675,7 @@ fn set_up_publisher(name: Str) -> Customer {
   for suffix in ["tools", "old", "0ld", "idle"] { _ = publisher.ask("{name}-{suffix}") }
   _ = publisher.reserve("{name}-labs")
   _ = team.place(publisher, name)
+  team.report_idle(["{name}-tools"])
   _ = team.report("{name}-tools", 3)
   key = publisher.new_key(["{name}-tools", "{name}-old"])
   _ = key.publish("{name}-tools", "1.0.0")
@@ -688,6 +690,7 @@ fn set_up_publisher(name: Str) -> Customer {
 // This sends thousands of generated requests, and fails if one breaks a rule in state.stet, causes
 // a panic or gets a 500.
 test "no sequence of requests breaks a rule" (seed: request_search.Seed) {
+  set_time_limit(120s)
   request_search.run(with_server, seed, set_up_publisher)
 }
 

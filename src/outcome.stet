@@ -9,7 +9,7 @@ pub table Ground    | message: Str {
   recent_release    | "This name has had a release within the quiet period."
   recent_reply      | "The owner has replied about this name within the quiet period."
   still_downloaded  | "This name is downloaded too often to count as abandoned."
-  downloads_unknown | "This name has releases, and the policy team has no recent count of downloads."
+  downloads_unknown | "This name has releases, and too few recent days have a count of downloads."
   under_notice      | "Another request has already put this name under notice."
   crowded           | "Too many names already fold to this spelling."
   too_many_pending  | "You are waiting for as many transfers as one publisher may."

@@ -2,7 +2,9 @@
 import time
 import server/saved_state { Tx }
 import server/store
-import ./dormancy { Activity, DownloadCount, Policy, download_days, latest, signs_of_life }
+import ./dormancy {
+  Activity, DownloadCount, Policy, download_days, latest, min_days_counted, signs_of_life,
+}
 import ./invariants {
   is_spent_release, lost_releases_are_spent, notices_have_requests, releases_are_dated,
 }
@@ -497,6 +499,8 @@ pub fn State.activity(self, name: Str, holding: Holding, now: Moment) -> Activit
     last_release: holding.last_release,
     last_reply: holding.last_reply,
     downloads: @recent_downloads(name, now),
+    has_enough_counts: @releases.count_under(name) == 0
+      or @days_counted(name, now) >= min_days_counted,
   }
 }
 

@@ -101,12 +101,11 @@ fn main() {
   for prefix in names.last_items(20) { _ = send(ann.client, "DELETE", "/prefixes/{prefix}", "") }
 
   counts = names[..1_000].map(name => NameCount { name, count: 0 })
-  _ = send(
-    team.client,
-    "PUT",
-    "/downloads/{time.date(Clock.now())}",
-    json.object().put("counts", counts).finish(),
-  )
+  report = json.object().put("counts", counts).finish()
+  for days_ago in 0..89 {
+    _ = send(team.client, "PUT", "/downloads/{time.date(Clock.now() - 24h * days_ago)}", report)
+  }
+
   _ = ann.client.get("/publishers/{ann.id}/names?limit=200")
 
   wanted_key =

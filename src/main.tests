@@ -7,7 +7,7 @@ import server/request_search
 import server/scenarios { TestClient, anonymous, becomes_true, move_clock, power_loss, start, wait }
 import server/two_worlds
 import ./model_scene
-import ./scenes { Person, PublishingKey, log_in, owner_of, sign_up, verdict }
+import ./scenes { Person, PublishingKey, log_in, owner_of, path_of, sign_up, time_until, verdict }
 
 with scenarios
 
@@ -345,7 +345,7 @@ fn open_dispute() -> Dispute {
 
   reply = bo.ask("left-pad")
   expect verdict(reply) == "pending"
-  Dispute { team, ann, bo, anns_key, path: "/requests/{reply.text_at("id")}" }
+  Dispute { team, ann, bo, anns_key, path: path_of(reply) }
 }
 
 fn Dispute.outcome(self) -> Text { verdict(@bo.client.get(@path)) }
@@ -446,8 +446,7 @@ test "a transfer is refused if too few days have counts when its notice ends" {
     expect verdict(asked) == "pending"
 
     pass(notice_period)
-    expect verdict(bo.client.get("/requests/{asked.text_at("id")}"))
-      == "refused, downloads_unknown pad"
+    expect verdict(bo.client.get(path_of(asked))) == "refused, downloads_unknown pad"
   })
 }
 
@@ -459,6 +458,58 @@ test "a running notice isn't shortened by a new policy or a second request" {
       == "refused, under_notice left-pad, under_notice leftpad"
     pass(1h)
     expect dispute.outcome() == "pending"
+  })
+}
+
+fn go_down_for(outage: Duration) {
+  power_loss()
+  move_clock(outage)
+  start([])
+}
+
+// Returns how long the notice on a request has left, and checks that its name shows the same.
+fn time_left(party: Person, path: Str) -> Duration {
+  request = party.client.get(path)
+  expect verdict(request) == "pending"
+  ends = request.text_at("transfer.notice_ends")
+  expect anonymous().get("/names/{request.text_at("name")}").text_at("notice_ends") == ends
+  time_until(ends)
+}
+
+test "a notice that ends during an outage runs again from the start" {
+  with_server(() => {
+    (team, ann, bo) = (log_in("policy"), sign_up("ann"), sign_up("bo"))
+    expect team.client.patch("/policy", `{"quiet_seconds":1,"notice_seconds":4}`).status() == 200
+    for name in ["old-lib", "old-app"] { ann.obtain(name) }
+    wait(1s)
+    (lib, app) = (path_of(bo.ask("old-lib")), path_of(bo.ask("old-app")))
+
+    go_down_for(5s)
+    for path in [lib, app] { expect 3500ms < time_left(bo, path) <= 4s }
+    expect ann.client.post("{lib}/reply", `{}`).status() == 200
+
+    wait(time_left(bo, app) - 100ms)
+    expect owner_of("old-app") == ann.id
+    wait(3s)
+    expect owner_of("old-app") == bo.id and owner_of("old-lib") == ann.id
+  })
+}
+
+test "an outage gives a notice that's over one more day, and a running one no more time" {
+  with_server(() => {
+    (team, ann, bo) = (log_in("policy"), sign_up("ann"), sign_up("bo"))
+    expect team.client.patch("/policy", `{"quiet_seconds":1}`).status() == 200
+    for name in ["old-lib", "old-app"] { ann.obtain(name) }
+    move_clock(time_until("2027-03-01T12:00:00Z"))
+    lib = path_of(bo.ask("old-lib"))
+    move_clock(25h)
+    app = path_of(bo.ask("old-app"))
+
+    move_clock(time_until("2027-03-30T12:00:00Z"))
+    go_down_for(48h)
+    returned = log_in("bo")
+    expect 24h - 1s < time_left(returned, lib) <= 24h
+    expect 1h - 1s < time_left(returned, app) < 1h + 1s
   })
 }
 

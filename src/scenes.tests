@@ -32,6 +32,8 @@ pub fn verdict(reply: Reply) -> Text {
   text
 }
 
+pub fn path_of(request: Reply) -> Text { "/requests/{request.text_at("id")}" }
+
 pub fn Person.obtain(self, name: Str) { expect verdict(@ask(name)) == "granted" }
 
 pub fn owner_of(name: Str) -> Text { anonymous().get("/names/{name}").text_at("owner") }
@@ -77,4 +79,8 @@ pub fn Person.report_idle(self, names: [Text], first: Int = 89, last: Int = 0) {
     expect @client.put("/downloads/{date}", `{"counts":[` + entries.join(",") + "]}").status()
       == 204
   }
+}
+
+pub fn time_until(moment: Str) -> Duration {
+  (time.parse(moment) else panic("that isn't a time")) - Clock.now()
 }

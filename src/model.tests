@@ -28,6 +28,7 @@ pub data Pending {
   from: Publisher,
   to: Publisher,
   ends: Int,
+  turn: Int,  // Notices that end on one day do so in the order that their ends were set.
   at_stake: List<Text>,
 }
 
@@ -37,6 +38,7 @@ pub type Model {
   pub notice_days: Int = 30,
   pub readonly pending: List<Pending> = [],
   held: List<Held> = [],
+  turns: Int = 0,
   reserved: Map<Text, Publisher> = Map(),
   organizations: Map<Publisher, Organization> = Map(),
   keys: List<Key> = [],
@@ -110,7 +112,17 @@ pub fn Model.ask(edit self, id: Str, who: Publisher, name: Str) -> Text {
   }
 
   at_stake = in_the_way.map(held => held.name)
-  @pending.push(Pending { id, name, from, to: who, ends: @today + @notice_days, at_stake })
+  @turns += 1
+  @pending.push(Pending {
+    id,
+    name,
+    from,
+    to: who,
+    ends: @today + @notice_days,
+    turn: @turns,
+    at_stake,
+  })
+
   "pending"
 }
 
@@ -187,9 +199,18 @@ pub fn Model.publish(edit self, key: Int, name: Text, version: Version) -> Int {
   201
 }
 
+pub fn Model.start_after_outage(edit self, days: Int) {
+  @today += days
+  @turns += 1
+  (today, turn) = (@today, @turns)
+  for edit request in @pending {
+    if request.ends <= today { request = Pending { ..request, ends: today + 1, turn } }
+  }
+}
+
 // Settles the request that fell due first, and returns its id and outcome.
 pub fn Model.settle(edit self) -> (Text, Text)? {
-  first = try @pending.find_min_by(request => request.ends)
+  first = try @pending.find_min_by(request => (request.ends, request.turn))
   if @pending[first].ends > @today { return none }
 
   due = @pending.remove(first)

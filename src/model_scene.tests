@@ -3,7 +3,7 @@ import json
 import random
 import server/scenarios { anonymous, move_clock, power_loss, start, wait }
 import ./model { Model, Organization, Publisher, Version }
-import ./scenes { Person, PublishingKey, log_in, sign_up }
+import ./scenes { Person, PublishingKey, log_in, sign_up, time_until }
 
 data MadeKey { key: PublishingKey, scope: List<Text> }
 
@@ -122,6 +122,18 @@ fn Play.set_periods(edit self, quiet_days: Int, notice_days: Int) {
 fn Play.let_days_pass(edit self, days: Int) {
   @plain.today += days
   move_clock(24h * days)
+  @catch_up()
+}
+
+fn Play.go_down(edit self, days: Int) {
+  power_loss()
+  move_clock(24h * days)
+  start([])
+  @plain.start_after_outage(days)
+  @catch_up()
+}
+
+fn Play.catch_up(edit self) {
   wait(5s)
 
   // Sessions expire.
@@ -136,7 +148,8 @@ fn Play.take_step(edit self) {
   name = @pick(model.names)
   match @rng.below(40) {
     0..=13 => @ask(name)
-    14..=19 => @let_days_pass(@pick([1, 1, 9, 10, 10, 29, 30, 89, 365]))
+    14..=18 => @let_days_pass(@pick([1, 1, 9, 10, 10, 29, 30, 89, 365]))
+    19 => @go_down(@pick([0, 1, 9, 10, 30, 365]))
     20 | 21 => @reserve_or_end(@pick(model.prefixes))
     22 | 23 => @place()
     24..=26 => @make_key(name)
@@ -157,7 +170,9 @@ fn Play.compare_name(self, name: Text) {
   }
 
   expect shown.text_at("owner") == @person(owner).id
-  expect shown.contains("notice_ends") == @plain.pending.any(request => request.at_stake.has(name))
+  ends = json.parse(shown.body).at("notice_ends").opt_text()
+  expect ends.map(moment => @plain.today + time_until(moment).seconds().ceil_div(86_400))
+    == @plain.pending.first_where(request => request.at_stake.has(name))?.ends
   expect json.parse(shown.body).at("recent_downloads").opt_int() == @plain.recent_downloads(name)
   expect anonymous().get("/names/{name}/releases").int_at("items.size")
     == @plain.release_count(name)
@@ -210,9 +225,9 @@ pub fn play_handovers(seed: u64) {
     both.let_days_pass(1)
     for _ in 0..8 { both.ask(both.pick(model.names)) }
     for _ in 0..4 { both.publish_as_owner(both.pick(model.names)) }
+    both.go_down(both.pick([0, 1]))
+    both.compare()
     both.let_days_pass(1)
     both.compare()
-    power_loss()
-    start([])
   }
 }

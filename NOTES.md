@@ -1,8 +1,6 @@
 # Notes
 
 ## Open questions
-- **Should an outage extend a notice?** It doesn't. One that ends while the service is down takes the
-  name as soon as it's back, though the owner couldn't reply.
 - **Should a reply to a canceled request count?** It gets 409. So if a requester cancels and asks
   again, the owner has to answer the new request.
 
@@ -10,7 +8,8 @@
 1. Nobody who is unrelated to me holds a name that folds to the same spelling as one of mine.
 2. Reserving a prefix takes nothing from those who already have names under it. From then on, no
    stranger receives a name under it.
-3. I only lose a name that I've left dormant, and only after a full notice period.
+3. I only lose a name that I've left dormant, and only after a full notice period. A notice that ends
+   while the service is down doesn't take it.
 4. If I reply during the notice period, I keep the name.
 5. Only keys that the present owner made can publish under a name.
 6. A version that was published is never published again, changed or removed, whoever owns the name.
@@ -47,6 +46,7 @@
 - The clock is trusted. If it jumps forward, notices end early. If it's set back, a release or a reply
   leaves the name's later date as it is.
 - A new policy doesn't move a running notice's end, but its thresholds apply at that end.
+- The service doesn't start if it can't save the new end of a notice that's over.
 - Versions are strict SemVer, up to 128 characters. Case and `+build` don't make a new number.
 - Releases are dated as they arrive, and none can be imported.
 - A key's names are chosen when it's made. It doesn't regain a name that returns to its maker.

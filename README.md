@@ -52,6 +52,9 @@ api $key POST /names/left-pad/releases '{"version":"1.0.1"}' # 403 out_of_scope
   need a count, which may be 0.
 - **A transfer** gives the owner 30 days' notice. A reply or a release stops it. Otherwise it's
   judged again when the notice ends, and the name moves without the old owner's keys.
+- **A notice that's already over when the service starts** stays pending, and ends 24 hours after the
+  start, or one notice period after if that's shorter. An outage that ends before the notice does adds
+  no time.
 - **A version's number is spent** for all of a name's look-alikes if the name had it when a transfer
   moved or freed it. Otherwise look-alikes keep separate numbers.
 

@@ -54,6 +54,7 @@ fn main() {
   with saved_state.Store = database.open() {
     members.add_admin_from_env("ADMIN_NAME", "ADMIN_PASSWORD", database, policy_role)
     startup.record_past_losses()
+    startup.extend_overdue_notices()
     cores.each(config.core_count(port), _ => {
       http.serve(
         host,

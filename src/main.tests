@@ -350,6 +350,10 @@ fn open_dispute() -> Dispute {
 
 fn Dispute.outcome(self) -> Text { verdict(@bo.client.get(@path)) }
 
+fn Dispute.has_time_left(self) -> Bool {
+  time_until(@bo.client.get(@path).text_at("transfer.notice_ends")) > 0s
+}
+
 // Moves the clock, and gives the server's jobs a few seconds to notice.
 fn pass(period: Duration) {
   move_clock(period)
@@ -519,9 +523,30 @@ test "whatever fails, a transfer is made in full" {
     dispute = open_dispute()
     simulate(() => pass(notice_period))
 
+    // A crash at the notice's end gives it another day.
+    expect becomes_true(5m, () => dispute.outcome() == "transferred" or dispute.has_time_left())
+    if dispute.has_time_left() { pass(24h) }
+
     expect becomes_true(5m, () => dispute.outcome() == "transferred")
     expect owner_of("left-pad") == dispute.bo.id
     expect dispute.ann.client.get("/keys").json_at("items.0.names") == `["chalk"]`
+  })
+}
+
+test "whatever fails during the start, a notice that ended in an outage isn't acted on" {
+  set_time_limit(120s)
+  with_server(() => {
+    Dispute { ann, path, .. } = open_dispute()
+    power_loss()
+    move_clock(notice_period * 2)
+    simulate(() => {
+      start([])
+      wait(5s)
+    })
+
+    go_down_for(0s)
+    expect time_left(ann, path) > 23h
+    expect ann.client.post("{path}/reply", `{}`).status() == 200
   })
 }
 

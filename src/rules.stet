@@ -154,8 +154,11 @@ pub fn recent_counts_are_kept(before: State, after: State, time: Moment) -> Bool
 pub fn notices_are_full(before: State, after: State, time: Moment) -> Bool {
   after.names.all_changes(before.names, (_, was, now) => {
     notice = now?.notice else return true
-    was?.notice == notice
-      or notice.ends >= time + Duration.from_seconds(before.policy.notice_seconds)
+    if was?.notice is some(earlier) and earlier.request == notice.request {
+      notice.ends >= earlier.ends
+    } else {
+      notice.ends >= time + Duration.from_seconds(before.policy.notice_seconds)
+    }
   })
 }
 
@@ -190,14 +193,15 @@ pub fn notices_stay_until_decided(before: State, after: State) -> Bool {
   })
     and after.names.all_changes(before.names, (_, was, now) => {
       notice = was?.notice else return true
-      now?.notice == notice or after.requests.get(notice.request)?.outcome is not some(:pending)
+      now?.notice?.request == notice.request
+        or after.requests.get(notice.request)?.outcome is not some(:pending)
     })
 }
 
 pub fn notices_are_on_look_alikes(before: State, after: State) -> Bool {
   after.names.all_changes(before.names, (name, was, now) => {
     notice = now?.notice else return true
-    was?.notice == notice
+    was?.notice?.request == notice.request
       or (after.requests.get(notice.request) is some(request) and look_alike(request.name, name))
   })
 }
@@ -227,7 +231,19 @@ pub fn requests_keep_their_terms(before: State, after: State) -> Bool {
     request = now else return false
     request == NameRequest { ..earlier, outcome: request.outcome, transfer: request.transfer }
       and request.transfer?.from == earlier.transfer?.from
-      and request.transfer?.notice_ends == earlier.transfer?.notice_ends
+  })
+}
+
+pub fn ends_only_move_once_over(before: State, after: State, user: Str, time: Moment) -> Bool {
+  most = min(24h, Duration.from_seconds(before.policy.notice_seconds))
+  after.requests.all_changes(before.requests, (_, was, now) => {
+    old_end = was?.transfer?.notice_ends else return true
+    new_end = now?.transfer?.notice_ends else return false
+    new_end == old_end
+      or (user == ""
+        and now?.outcome is some(:pending)
+        and old_end <= time
+        and old_end < new_end <= time + most)
   })
 }
 

@@ -323,10 +323,38 @@ test "a request's terms never change" {
     NameRequest { ..bos_canceled, requester: "cy" },
     NameRequest { ..bos_canceled, transfer: none },
     NameRequest { ..bos_canceled, transfer: Transfer { ..anns_transfer, from: "cy" } },
-    NameRequest { ..bos_canceled, transfer: Transfer { ..anns_transfer, notice_ends: start } },
   )
   expect broken_rule(dispute(), "team", state => state.decide(edited))
     == "a request's terms never change"
+}
+
+fn State.move_end(edit self, ends: Moment) {
+  for name in ["pad", "p-ad"] {
+    @names.put(name, Holding { ..noticed, notice: Notice { ..bos_notice, ends } })
+  }
+
+  @requests.put("r1", NameRequest {
+    ..bos_pending,
+    transfer: Transfer { ..anns_transfer, notice_ends: ends },
+  })
+}
+
+test "a notice's end only moves once it's over, to at most a day ahead" {
+  rule = "a notice's end only moves once it's over, to at most a day ahead"
+  var before = dispute()
+  expect broken_rule(before, "", state => state.move_end(due + 24h), due) == ""
+  expect broken_rule(before, "", state => state.move_end(due + 24h + 1ms), due) == rule
+  expect broken_rule(before, "", state => state.move_end(due + 1h), due - 1ms) == rule
+  expect broken_rule(before, each("ann", "team"), state => state.move_end(due + 1h), due) == rule
+  expect broken_rule(before, "", state => state.move_end(due - 1ms), due)
+    == "a notice lasts the whole notice period"
+
+  moved = Transfer { ..anns_transfer, notice_ends: each(start, due + 1h) }
+  decided = NameRequest { ..bos_pending, outcome: :refused([]), transfer: moved }
+  expect broken_rule(before, "", state => state.decide(decided), due) == rule
+
+  before.policy.notice_seconds = 4
+  expect broken_rule(before, "", state => state.move_end(due + 5s), due) == rule
 }
 
 test "nobody asks, replies or cancels for someone else" {

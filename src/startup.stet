@@ -1,6 +1,23 @@
 // The changes that are made as the service starts, before it takes a request or runs a job.
 import server/rules
 import ./state { State, database }
+import ./transfer
+
+// Each request has a change of its own, so that no number of them is too large to save. If one
+// can't be saved, the service mustn't start, or its job would take the name.
+pub fn extend_overdue_notices() {
+  (started, overdue) = database.change(rules.no_caller(), (state, tx) => {
+    now: Moment = tx.now
+    (now, state.requests.all_by(it => it.notice_ends.index).through(now).keys())
+  })
+
+  for id in overdue {
+    database.change(rules.no_caller(), (state, tx) => {
+      tx.allow_when_full()
+      transfer.extend(edit state, id, started, tx.now)
+    })
+  }
+}
 
 // Data from before `State.spent` doesn't say which names were lost, but their releases show it.
 pub fn record_past_losses() {

@@ -634,6 +634,12 @@ pub State is saved_state.Stored {
     )
     proved require kept_terms
 
+    kept_ends = tx.keeps_rule(
+      "a notice's end only moves once it's over, to at most a day ahead",
+      rules.ends_only_move_once_over(before, after, tx.user_id, tx.now),
+    )
+    proved require kept_ends
+
     kept_parties = tx.keeps_rule(
       "nobody asks, replies or cancels for someone else",
       rules.parties_speak_for_themselves(before, after, tx.user_id, tx.role),

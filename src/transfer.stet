@@ -53,6 +53,59 @@ pub fn open(edit state: State, id: Str, edit request: NameRequest, owner: Str, n
   request.transfer = Transfer { from: owner, notice_ends: ends }
 }
 
+// Gives more time to the owner whose notice was already over when the service `started`, since they
+// may have had no way to reply.
+pub fn extend(edit state: State, id: Str, started: Moment, now: Moment) {
+  spec new_end = started + min(24h, Duration.from_seconds((old state).policy.notice_seconds))
+  claim same_owners(old state, state)
+  claim state.requests.row(id)?.transfer?.notice_ends == new_end
+  claim every name: Text {
+    state.names.row(name) == extended((old state).names.row(name), id, new_end)
+  }
+
+  request = pending_request(state, id)
+  transfer = request.transfer else panic("only a transfer falls due")
+  if started < transfer.notice_ends { panic("the notice period wasn't over") }
+  if now < started { panic("the clock was set back during the start") }
+
+  at_stake = state.names_under_notice(id)
+  if not at_stake.has(request.name) { panic("a pending request's name is under its notice") }
+
+  served = Notice { request: id, to: request.requester, ends: transfer.notice_ends }
+  if not at_stake.all(name => is_served(state, name, transfer.from, served)) {
+    panic("a notice matches its request")
+  }
+
+  ends = started + min(24h, state.policy.notice_period())
+  for at, name in at_stake {
+    invariant every other: Text {
+      was = (old state).names.row(other)
+      state.names.row(other)
+        == if at_stake[..at].has(other) { extended(was, id, ends) } else { was }
+    }
+
+    _ = state.names.update(name, holding => { holding.notice = Notice { ..served, ends } })
+  }
+
+  state.requests.put(id, NameRequest {
+    ..request,
+    transfer: Transfer { ..transfer, notice_ends: ends },
+  })
+}
+
+fn is_served(state: State, name: Str, owner: Str, notice: Notice) -> Bool {
+  state.names.get(name) is some(holding) and holding.owner == owner and holding.notice == notice
+}
+
+spec fn extended(holding: Holding?, id: Str, ends: Moment) -> Holding? {
+  was = try holding
+  if was.notice is some(notice) and notice.request == id {
+    Holding { ..was, notice: Notice { ..notice, ends } }
+  } else {
+    was
+  }
+}
+
 // Runs when a pending request's notice period is over.
 pub fn finish(edit state: State, id: Str, now: Moment) {
   claim every name: Text {

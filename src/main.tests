@@ -575,6 +575,65 @@ test "the owner's reply stops a transfer, and protects the names for a quiet per
   })
 }
 
+test "a reply to a decided request answers the later notice on its name" {
+  with_server(() => {
+    _ = set_short_periods()
+    (ann, bo, cyd) = (sign_up("ann"), sign_up("bo"), sign_up("cyd"))
+    ann.obtain("old-lib")
+    move_clock(quiet_period)
+    first = path_of(bo.ask("old-lib"))
+    canceled = bo.client.post("{first}/cancel", "")
+    too_soon = ann.client.post("{first}/reply", `{}`)
+    expect too_soon.status() == 409 and too_soon.contains("not_pending")
+
+    later = cyd.ask("old-lib")
+    expect verdict(later) == "pending"
+    expect bo.client.post("{first}/reply", `{}`).status() == 403
+    answered = ann.client.post("{first}/reply", `{"message":"mine"}`)
+    expect answered.status() == 200 and path_of(answered) == path_of(later)
+    expect verdict(answered) == "refused, recent_reply old-lib"
+    expect answered.text_at("transfer.reply") == "mine"
+
+    name = anonymous().get("/names/old-lib")
+    expect name.contains("last_reply") and not name.contains("notice_ends")
+    expect bo.client.get(first).body == canceled.body
+    expect bo.client.get(path_of(later)).status() == 404
+    pass(notice_period)
+    expect owner_of("old-lib") == ann.id
+  })
+}
+
+test "a former owner's reply doesn't answer a notice to the new one" {
+  with_server(() => {
+    Dispute { ann, path, .. } = open_dispute()
+    pass(notice_period)
+    pass(quiet_period)
+    cy = sign_up("cy")
+    later = path_of(cy.ask("left-pad"))
+    expect ann.client.post("{path}/reply", `{}`).status() == 409
+    expect verdict(cy.client.get(later)) == "pending"
+  })
+}
+
+test "a reply keeps the name, even as its request is canceled and made again" {
+  with_server(() => {
+    Dispute { ann, bo, path, .. } = open_dispute()
+    ((_, asked), status) = simulate(
+      only: [],
+      () => tasks.all(
+        () => (bo.client.post("{path}/cancel", "").status(), verdict(bo.ask("left-pad"))),
+        () => ann.client.post("{path}/reply", `{}`).status(),
+      ),
+    )
+
+    // She only has to reply again if there was no notice when she did.
+    expect status == 200 or (status == 409 and asked == "pending")
+    expect ann.client.post("{path}/reply", `{}`).status() == if status == 200 { 409 } else { 200 }
+    pass(notice_period)
+    expect owner_of("left-pad") == ann.id
+  })
+}
+
 test "when a reply races with the transfer, the owner keeps the name just if it was accepted" {
   set_time_limit(120s)
   with_server(() => {

@@ -37,6 +37,7 @@ pub type Model {
   pub quiet_days: Int = 365,
   pub notice_days: Int = 30,
   pub readonly pending: List<Pending> = [],
+  pub readonly given_notice: List<Pending> = [],  // These stay once they're decided.
   held: List<Held> = [],
   turns: Int = 0,
   reserved: Map<Text, Publisher> = Map(),
@@ -113,16 +114,10 @@ pub fn Model.ask(edit self, id: Str, who: Publisher, name: Str) -> Text {
 
   at_stake = in_the_way.map(held => held.name)
   @turns += 1
-  @pending.push(Pending {
-    id,
-    name,
-    from,
-    to: who,
-    ends: @today + @notice_days,
-    turn: @turns,
-    at_stake,
-  })
+  request = Pending { id, name, from, to: who, ends: @today + @notice_days, turn: @turns, at_stake }
 
+  @pending.push(request)
+  @given_notice.push(request)
   "pending"
 }
 
@@ -159,10 +154,18 @@ pub fn Model.place(edit self, who: Publisher, organization: Organization?) -> Bo
 
 // Stops the newest pending request, and returns its id.
 pub fn Model.stop(edit self, by_reply: Bool) -> Text? {
-  stopped = try @pending.pop()
+  newest = try copy @pending.last()
+  if by_reply { return @reply(newest) }
+  @pending.pop()?.id
+}
+
+// Takes the notified owner's reply to any request. Returns the id of the one that it stops.
+pub fn Model.reply(edit self, to: Pending) -> Text? {
+  at = try @pending.find_where(other => other.from == to.from and other.at_stake.has(to.name))
+  stopped = @pending.remove(at)
   today = @today
   for edit held in @held {
-    if by_reply and stopped.at_stake.has(held.name) { held.last_sign = today }
+    if stopped.at_stake.has(held.name) { held.last_sign = today }
   }
 
   stopped.id

@@ -106,6 +106,24 @@ fn Play.stop(edit self, by_reply: Bool) {
   if who == allowed { _ = @plain.stop(by_reply) }
 }
 
+fn Play.cancel_and_ask_again(edit self) {
+  name = copy @plain.pending.last()?.name else return
+  @stop(by_reply: false)
+  @ask(name)
+}
+
+// Replies to a request that gave notice, however long ago.
+fn Play.reply_late(edit self) {
+  if @plain.given_notice.is_empty() { return }
+
+  request = @pick(copy @plain.given_notice)
+  reply = @person(request.from).client.post("/requests/{request.id}/reply", `{}`)
+  match @plain.reply(request) {
+    some(stopped) => expect reply.status() == 200 and reply.text_at("id") == stopped
+    none => expect reply.status() == 409
+  }
+}
+
 fn Play.set_policy(edit self) {
   @set_periods(quiet_days: @pick([1, 10, 10, 90, 365]), notice_days: @pick([1, 10, 30]))
 }
@@ -146,7 +164,7 @@ fn Play.catch_up(edit self) {
 
 fn Play.take_step(edit self) {
   name = @pick(model.names)
-  match @rng.below(40) {
+  match @rng.below(44) {
     0..=13 => @ask(name)
     14..=18 => @let_days_pass(@pick([1, 1, 9, 10, 10, 29, 30, 89, 365]))
     19 => @go_down(@pick([0, 1, 9, 10, 30, 365]))
@@ -158,6 +176,8 @@ fn Play.take_step(edit self) {
     33..=35 => @report(name)
     36 => @report_idle(@pick([79, 80, 90]))
     37 | 38 => @stop(by_reply: @rng.below(2) == 0)
+    39 | 40 => @reply_late()
+    41 | 42 => @cancel_and_ask_again()
     else => @set_policy()
   }
 }
@@ -225,6 +245,8 @@ pub fn play_handovers(seed: u64) {
     both.let_days_pass(1)
     for _ in 0..8 { both.ask(both.pick(model.names)) }
     for _ in 0..4 { both.publish_as_owner(both.pick(model.names)) }
+    both.cancel_and_ask_again()
+    both.reply_late()
     both.go_down(both.pick([0, 1]))
     both.compare()
     both.let_days_pass(1)

@@ -9,7 +9,7 @@ import server/store
 import server/verbs { Verbs }
 import ./access
 import ./custody
-import ./invariants { awaits_reply }
+import ./invariants { awaits_reply, notices_have_requests }
 import ./outcome { Ground, outcome_word }
 import ./paging { Page, Wanted }
 import ./spelling { Name }
@@ -162,7 +162,26 @@ fn reply_to_notice(
   })
 }
 
+// The request `id` gave `owner` notice, and the name that it asked for is theirs and under notice.
+// That's the request's own notice for as long as it's pending.
+spec fn is_in_danger(state: State, id: Str, owner: Str) -> Bool {
+  state.requests.row(id) is some(request)
+    and request.transfer?.from == owner
+    and state.names.row(request.name) is some(holding)
+    and holding.owner == owner
+    and holding.notice is some(notice)
+    and (request.outcome is not :pending or notice.request == id)
+}
+
 fn take_reply(edit state: State, tx: Tx, id: Str, message: Str) {
+  claim if notices_have_requests(old state) and is_in_danger(old state, id, tx.user_id) {
+    succeeds
+      and (old state).requests.row(id) is some(request)
+      and state.names.row(request.name) is some(holding)
+      and holding.owner == tx.user_id
+      and holding.notice is none
+  }
+
   // The owner's reply is never refused, and nobody else's is taken.
   claim if awaits_reply(old state, id, tx.user_id) { succeeds }
   claim if succeeds {

@@ -1,8 +1,7 @@
 # Notes
 
 ## Open questions
-- **Should a reply to a canceled request count?** It gets 409. So if a requester cancels and asks
-  again, the owner has to answer the new request.
+None.
 
 ## Rules that must always hold
 1. Nobody who is unrelated to me holds a name that folds to the same spelling as one of mine.
@@ -10,7 +9,7 @@
    stranger receives a name under it.
 3. I only lose a name that I've left dormant, and only after a full notice period. A notice that ends
    while the service is down doesn't take it.
-4. If I reply during the notice period, I keep the name.
+4. While my name is under notice, my reply to any notice that asked me for it keeps it mine.
 5. Only keys that the present owner made can publish under a name.
 6. A version that was published is never published again, changed or removed, whoever owns the name.
    A number that I published before losing a name is never published afterwards under that name or a
@@ -43,6 +42,9 @@
 - No mail is sent. A notice only shows in `GET /notices` and on the name.
 - A reply counts whatever it says, for as long as the request is pending, and restarts the quiet
   period of each name at stake.
+- The notified owner's reply to a decided request answers the later notice on the name that it asked
+  for, if they hold that name, even after losing and regaining it. They're shown the later request, and
+  the decided one stays as it was. With no such notice they get 409.
 - The clock is trusted. If it jumps forward, notices end early. If it's set back, a release or a reply
   leaves the name's later date as it is.
 - A new policy doesn't move a running notice's end, but its thresholds apply at that end.

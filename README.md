@@ -72,7 +72,7 @@ Bodies are JSON, and callers send a bearer token. A list is `{"items", "next"}`,
 | `GET /requests` | publisher | Their own requests, newest first |
 | `GET /notices` | publisher | The pending requests for their names |
 | `GET /requests/:id` | requester, notified owner, policy team | One request |
-| `POST /requests/:id/reply` | notified owner | `{message}` stops the transfer |
+| `POST /requests/:id/reply` | notified owner | `{message}` stops the transfer or, once it's decided, a later one of its name |
 | `POST /requests/:id/cancel` | requester, policy team | Calls the transfer off |
 | `POST /keys` | publisher | `{label, names, password}` gives a publishing `key`, shown once |
 | `GET /keys`, `DELETE /keys/:id` | publisher | Lists and revokes their keys |

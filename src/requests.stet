@@ -157,8 +157,8 @@ fn reply_to_notice(
 ) -> Response {
   database.write(call, caller, (state, tx) => {
     tx.allow_when_full()  // Nobody should lose a name because the server was short of room.
-    take_reply(edit state, tx, id, reply.message)
-    respond_with_request(state, id)
+    answered = take_reply(edit state, tx, id, reply.message)
+    respond_with_request(state, answered)
   })
 }
 
@@ -173,7 +173,8 @@ spec fn is_in_danger(state: State, id: Str, owner: Str) -> Bool {
     and (request.outcome is not :pending or notice.request == id)
 }
 
-fn take_reply(edit state: State, tx: Tx, id: Str, message: Str) {
+// Returns the id of the request that the reply has stopped.
+fn take_reply(edit state: State, tx: Tx, id: Str, message: Str) -> Text {
   claim if notices_have_requests(old state) and is_in_danger(old state, id, tx.user_id) {
     succeeds
       and (old state).requests.row(id) is some(request)
@@ -183,15 +184,32 @@ fn take_reply(edit state: State, tx: Tx, id: Str, message: Str) {
   }
 
   // The owner's reply is never refused, and nobody else's is taken.
-  claim if awaits_reply(old state, id, tx.user_id) { succeeds }
+  claim if awaits_reply(old state, id, tx.user_id) { succeeds and result == id }
   claim if succeeds {
-    awaits_reply(old state, id, tx.user_id) and state.requests.row(id)?.transfer?.reply == message
+    (old state).requests.row(id)?.transfer?.from == tx.user_id
+      and awaits_reply(old state, result, tx.user_id)
+      and state.requests.row(result)?.transfer?.reply == message
   }
 
+  request = request_for_owner(state, tx, id)
+  answered = later_request(state, request) else copy id
+  check_pending(request_for_owner(state, tx, answered))
+  transfer.stop_by_reply(edit state, answered, message, tx.now)
+  answered
+}
+
+fn request_for_owner(state: State, tx: Tx, id: Str) -> NameRequest {
   request = access.visible_request(state, tx.user_id, tx.role, id)
   access.check_was_given_notice(request, tx.user_id)
-  check_pending(request)
-  transfer.stop_by_reply(edit state, id, message, tx.now)
+  request
+}
+
+// If `request` has been decided, and its name is under notice again with the same owner, returns
+// the id of the request that has put it there.
+fn later_request(state: State, request: NameRequest) -> Text? {
+  holding = try state.names.get(request.name)
+  if request.outcome is :pending or holding.owner != request.transfer?.from { return none }
+  holding.notice?.request
 }
 
 fn cancel(caller: SignedIn<Text>, call: http.Request, id: Str) -> Response {

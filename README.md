@@ -67,6 +67,7 @@ Bodies are JSON, and callers send a bearer token. A list is `{"items", "next"}`,
 | Route | Who | What |
 |-|-|-|
 | `POST /join`, `POST /login` | anyone | `{name, password}` gives `id` and `token` |
+| `POST /invitations` | policy team | Gives an `invitation`, shown once |
 | `POST /logout` | publisher | Ends the session |
 | `POST /requests` | publisher | `{name, kind}`, where `kind` is `single` (the default) or `prefix` |
 | `GET /requests` | publisher | Their own requests, newest first |
@@ -83,8 +84,11 @@ Bodies are JSON, and callers send a bearer token. A list is `{"items", "next"}`,
 | `GET /publishers/:id`, `GET /publishers/:id/names` | anyone | A publisher, and their names |
 | `PUT`, `DELETE /publishers/:id/organization` | policy team | `{name}` relates publishers |
 | `PUT /downloads/:day` | policy team | `{counts: [{name, count}]}` for a UTC day of the last 90 |
-| `GET /policy`, `PATCH /policy` | anyone, policy team | `{quiet_seconds, notice_seconds, max_downloads}` |
+| `GET /policy`, `PATCH /policy` | anyone, policy team | `{quiet_seconds, notice_seconds, max_downloads, open_to_join}` |
 | `GET /policy/requests` | policy team | Everyone's requests |
+
+Anyone may join until the team sets `open_to_join` to false. A join then gets 403 `invitation_needed`
+unless its body also has an unused `invitation`, and each of those admits one publisher.
 
 A request that's recorded gets 201 even if it's refused, so read its `outcome`: `granted`,
 `refused`, `pending`, `transferred` or `canceled`. Each of its `reasons` has a `code`, the `name`

@@ -7,11 +7,12 @@ const seconds_a_day = 86_400
 pub type Seconds = Int where 1 <= it <= 3_650 * seconds_a_day
 pub type DownloadCount = Int where 0 <= it <= 1_000_000_000_000
 
-// The thresholds, which the policy team may change.
+// The thresholds, and whether anyone may join. The policy team may change them.
 pub data Policy {
   quiet_seconds: Seconds = 365 * seconds_a_day,
   notice_seconds: Seconds = 30 * seconds_a_day,
   max_downloads: DownloadCount = 1_000,
+  open_to_join: Bool = true,
 }
 
 pub Policy is Json

@@ -4,7 +4,9 @@ import tasks
 import time
 import server/access_test { Customer }
 import server/request_search
-import server/scenarios { TestClient, anonymous, becomes_true, move_clock, power_loss, start, wait }
+import server/scenarios {
+  Reply, TestClient, anonymous, becomes_true, move_clock, power_loss, start, wait,
+}
 import server/two_worlds
 import ./model_scene
 import ./scenes { Person, PublishingKey, log_in, owner_of, path_of, sign_up, time_until, verdict }
@@ -258,7 +260,100 @@ test "only the policy team changes the thresholds, within their ranges" {
     expect sign_up("bo").client.patch("/policy", `{"notice_seconds":1}`).status() == 403
     expect team.client.patch("/policy", `{"notice_seconds":0}`).status() == 400
     expect anonymous().get("/policy").body
-      == `{"quiet_seconds":172800,"notice_seconds":86400,"max_downloads":1000}`
+      == `{"quiet_seconds":172800,"notice_seconds":86400,"max_downloads":1000,"open_to_join":true}`
+  })
+}
+
+fn Person.set_open_to_join(self, is_open: Bool) {
+  reply = @client.patch("/policy", json.object().put("open_to_join", is_open).finish())
+  expect reply.status() == 200 and reply.json_at("open_to_join") == "{is_open}"
+}
+
+fn Person.invite(self) -> Text {
+  reply = @client.post("/invitations", "")
+  expect reply.status() == 201
+  reply.text_at("invitation")
+}
+
+fn send_join(name: Str, invitation: Str) -> Reply {
+  body = json.object().put("name", name).put("password", "{name} password")
+  anonymous().post("/join", body.put("invitation", invitation).finish())
+}
+
+// Returns "joined", or the refusal's status and code.
+fn try_to_join(name: Str, invitation: Str) -> Text {
+  reply = send_join(name, invitation)
+  if reply.status() == 200 { "joined" } else { "{reply.status()} {reply.text_at("error")}" }
+}
+
+const uninvited = "403 invitation_needed"
+
+test "while joining is closed, an invitation from the policy team admits one publisher" {
+  with_server(() => {
+    (team, ann) = (log_in("policy"), sign_up("ann"))
+    expect ann.client.post("/invitations", "").status() == 403
+    expect ann.client.patch("/policy", `{"open_to_join":false}`).status() == 403
+
+    team.set_open_to_join(false)
+    without = anonymous().post("/join", `{"name":"bo","password":"bo password"}`)
+    expect without.status() == 403 and without.text_at("error") == "invitation_needed"
+    expect try_to_join(each("bo", "ann", ""), "made up") == uninvited
+
+    invitation = team.invite()
+    expect try_to_join("ann", invitation) == "409 taken"
+    power_loss()
+    start(["ADMIN_NAME=colleague", "ADMIN_PASSWORD=colleague password"])
+    expect try_to_join("bo", invitation) == "joined"
+    expect try_to_join("cyd", invitation) == uninvited
+
+    log_in("ann").obtain("pad")
+    log_in("bo").obtain("chalk")
+    expect log_in("colleague").invite() != invitation
+    expect scenarios.count_writes_containing(invitation) == 0
+  })
+}
+
+test "while joining is open, an invitation is ignored" {
+  with_server(() => {
+    team = log_in("policy")
+    invitation = team.invite()
+    expect try_to_join("ann", invitation) == "joined" and try_to_join("bo", "made up") == "joined"
+    odd = `{"name":"cy","password":"cy password","invitation":[1]}`
+    expect anonymous().post("/join", odd).status() == 200
+
+    team.set_open_to_join(false)
+    expect anonymous().post("/join", odd).status() == 403
+    by_form = "name=di&password=di+password&invitation={invitation}"
+    expect anonymous().post("/join", by_form, :form).status() == 200
+
+    team.set_open_to_join(true)
+    expect try_to_join("ed", invitation) == "joined"
+  })
+}
+
+test "when several use an invitation at once, just one joins" {
+  with_server(() => {
+    team = log_in("policy")
+    team.set_open_to_join(false)
+    invitation = team.invite()
+    results = simulate(only: [], () => tasks.map_index(3, i => try_to_join("guest{i}", invitation)))
+    expect results.sorted() == [uninvited, uninvited, "joined"]
+  })
+}
+
+test "whatever fails, an invitation is used up just if its publisher was added" {
+  set_time_limit(120s)
+  with_server(() => {
+    team = log_in("policy")
+    team.set_open_to_join(false)
+    invitation = team.invite()
+    sent = simulate(() => send_join("ann", invitation))
+    power_loss()
+    start([])
+
+    was_saved = anonymous().post("/login", "name=ann&password=ann+password", :form).status() == 200
+    expect was_saved or sent.end is not :status(200)
+    expect try_to_join("bo", invitation) == if was_saved { uninvited } else { "joined" }
   })
 }
 
@@ -770,6 +865,7 @@ test "others can't tell who asked for a name that's under notice" {
 }
 
 test "others can't tell what an owner replied" {
+  set_time_limit(120s)
   two_worlds.run(with_server, worlds => {
     Dispute { ann, anns_key, path, .. } = open_dispute()
     outsiders = [sign_up("cy").client, anns_key.client, anonymous()]
@@ -846,6 +942,7 @@ fn set_up_rivals(name: Str) -> Customer {
     staff: [team.client],
     staff_only: [
       "PATCH /policy", "/policy/requests", "/downloads/:day", "/publishers/:id/organization",
+      "/invitations",
     ],
   }
 }

@@ -24,7 +24,7 @@ fn change(staff: Staff<Text>, call: http.Request, patch: http.Patch<Policy>) -> 
   database.write(call, staff, (state, tx) => {
     access.check_policy_team(tx)
 
-    // allow(mass-assignment): the policy team is meant to set every threshold
+    // allow(mass-assignment): the policy team is meant to set every field
     state.policy = patch.applied_to(state.policy)
     http.json_of(200, state.policy)
   })

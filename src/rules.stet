@@ -319,6 +319,12 @@ pub fn facts_come_from_policy_team(before: State, after: State, role: Int) -> Bo
     and after.policy == before.policy
 }
 
+pub fn invitations_come_from_policy_team(before: State, after: State, role: Int) -> Bool {
+  after.invitations.all_changes(before.invitations, (_, _, now) => {
+    if now is none { not before.policy.open_to_join } else { role >= policy_role }
+  })
+}
+
 // A request's names at stake have one owner and the same letters, so this limits how many rows it
 // edits.
 pub fn anagrams_are_few(before: State, after: State) -> Bool {

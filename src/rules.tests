@@ -1,7 +1,9 @@
 // These tests break each rule in `State.rules` on purpose. The routes never do, so nothing else
 // would notice if a rule were weakened or removed.
 
-import ./state { Holding, Kind, NameRequest, Notice, Release, Reservation, Transfer }
+import ./state {
+  Holding, InvitationHash, Kind, NameRequest, Notice, Release, Reservation, Transfer,
+}
 
 const start = Moment.epoch()
 
@@ -522,4 +524,18 @@ test "a spent number isn't published under a look-alike" {
   expect broken_rule(before, "key:1", state => state.publish(each("2.0.0", "3.0.0"))) == ""
   expect broken_rule(before, "key:1", state => state.publish("1.0.0"))
     == "a spent number isn't published under a look-alike"
+}
+
+test "only the policy team invites, and an invitation is only used up while joining is closed" {
+  rule = "only the policy team invites, and an invitation is only used up while joining is closed"
+  hash: InvitationHash = [0; 32]
+  user = each("ann", "team", "")
+  var before = State {}
+  expect broken_rule(before, user, state => state.invitations.put(hash, start))
+    == if user == "team" { "" } else { rule }
+
+  before.invitations.put(hash, start)
+  expect broken_rule(before, user, state => state.invitations.remove(hash)) == rule
+  before.policy.open_to_join = false
+  expect broken_rule(before, user, state => state.invitations.remove(hash)) == ""
 }

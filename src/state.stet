@@ -156,6 +156,9 @@ pub RequestIndexes is store.Indexes<Text, NameRequest> {
   }
 }
 
+// An invitation itself isn't stored, so a copy of the data lets nobody join.
+pub type InvitationHash = [u8; 32]
+
 pub type State {
   pub names: store.Table<Text, Holding, store.InMemory, NameIndexes> = store.Table(),
   pub prefixes: store.Table<Text, Reservation, store.InMemory, PrefixIndexes> = store.Table(),
@@ -163,6 +166,8 @@ pub type State {
   pub requests: store.Table<Text, NameRequest, store.InMemory, RequestIndexes> = store.Table(),
   pub organizations: store.Table<Text, Text> = store.Table(),              // by publisher
   pub downloads: store.Table<(Text, Int), DownloadCount> = store.Table(),  // by name and day number
+  // when each unused one was made
+  pub invitations: store.Table<InvitationHash, Moment> = store.Table(),
   pub policy: Policy = Policy {},
 
   // The date of the last release that each name had when a transfer moved or freed it. The numbers
@@ -516,6 +521,7 @@ pub State is saved_state.Stored {
       requests: _,
       organizations: _,
       downloads: _,
+      invitations: _,
       policy: _,
       spent: _,
     } = after
@@ -717,6 +723,12 @@ pub State is saved_state.Stored {
       rules.releases_avoid_spent_numbers(before, after),
     )
     proved require kept_spent
+
+    kept_invitations = tx.keeps_rule(
+      "only the policy team invites, and an invitation is only used up while joining is closed",
+      rules.invitations_come_from_policy_team(before, after, tx.role),
+    )
+    proved require kept_invitations
 
     rules.guard_quotas(before, after, edit tx)
 

@@ -1,7 +1,7 @@
 // Starts the real server on data from before it had `State.spent`.
 import server/rules
 import server/saved_state
-import server/scenarios { run_command, start }
+import server/scenarios { anonymous, run_command, start }
 import server/store
 import ./main
 import ./scenes { sign_up }
@@ -36,6 +36,7 @@ test "a transfer from before the upgrade has spent its numbers too" {
     expect run_command("", program: "old").exit_code == 0
     start([])
 
+    expect anonymous().get("/policy").json_at("open_to_join") == "true"
     bo = sign_up("bo")
     bo.obtain("left-pad")
     key = bo.new_key(["left-pad"])

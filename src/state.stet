@@ -422,28 +422,32 @@ fn State.was_lost_with(self, name: Str, number: Str) -> Bool {
   @releases.get((name, number)) is some(release) and @is_spent_through(name, release.published_at)
 }
 
-fn State.lost_names_spelled(self, key: Text) -> List<Text> {
+fn State.lost_names_spelled(self, key: Text) -> Map<Text, Moment> {
+  claim every name, _ in result { spellings(name).has(key) }
   claim every name: Text {
-    result.has(name) == (@spent.row(name) is not none and spellings(name).has(key))
+    if @spent.row(name) is not none and spellings(name).has(key) { result.has(name) }
   }
 
-  @spent.all_with_key(it => it.spelling, key).keys()
+  @spent.all_with_key(it => it.spelling, key).to_map()
 }
 
 // The names that look like `name`, and had releases when they were lost.
-fn State.lost_look_alikes(self, name: Str) -> Set<Text> {
+fn State.lost_look_alikes(self, name: Str) -> Map<Text, Moment> {
+  claim every other, _ in result { looks_like(name, other) }
   claim every other: Text {
-    result.has(other) == (@spent.row(other) is not none and looks_like(name, other))
+    if @spent.row(other) is not none and looks_like(name, other) { result.has(other) }
   }
 
-  var found = Set<Text>()
+  var found = Map<Text, Moment>()
   keys = clashes(name)
   for at, key in keys {
     invariant every other: Text {
-      found.has(other) == (@spent.row(other) is not none and overlap(keys[..at], spellings(other)))
+      if @spent.row(other) is not none and overlap(keys[..at], spellings(other)) {
+        found.has(other)
+      }
     }
 
-    found.extend(@lost_names_spelled(key))
+    for other, last_release in @lost_names_spelled(key) { found[other] = last_release }
   }
 
   found
@@ -455,7 +459,7 @@ pub fn State.is_spent(self, name: Str, number: Str) -> Bool {
     looks_like(name, other) and is_spent_release(self, other, number)
   }
 
-  @lost_look_alikes(name).any(other => @was_lost_with(other, number))
+  @lost_look_alikes(name).any((other, _) => @was_lost_with(other, number))
 }
 
 pub fn first_counted_day(now: Moment) -> Int {

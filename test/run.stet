@@ -37,12 +37,16 @@ data Session is Json { id: Text, token: Text }
 data NameCount is Json { name: Text, count: Int }
 data Person { id: Text, client: web.Client }
 
-fn enter(path: Url, name: Str) -> Person {
+fn enter(path: Url, name: Str, invitation: Str = "") -> Person {
   url = settings.url("URL") else panic("URL isn't set")
   var client = web.Client { site: web.site(url) }
   session = client.post_json<Session>(
     path,
-    json.object().put("name", name).put("password", password).finish(),
+    json.object()
+      .put("name", name)
+      .put("password", password)
+      .put("invitation", invitation)
+      .finish(),
   )
   client.auth = web.bearer_from_secret(copy session.token, url)
   Person { id: session.id, client }
@@ -54,6 +58,21 @@ fn Person.ask(self, kind: Str, name: Str, expected: Str) -> Text {
     send(@client, "POST", "/requests", json.object().put("kind", kind).put("name", name).finish())
   if reply.at("outcome").text() != expected { panic("a request had the wrong outcome") }
   reply.at("id").text()
+}
+
+data Key { id: Text, client: web.Client }
+
+fn Person.new_key(self, names: [Text]) -> Key {
+  wanted = json.object().put("label", "a".repeat(200)).put("names", names).put("password", password)
+  key = send(@client, "POST", "/keys", wanted.finish())
+  url = settings.url("URL") else panic("URL isn't set")
+  auth = web.bearer_from_secret(key.at("key").text(), url)
+  Key { id: key.at("id").text(), client: web.Client { site: web.site(url), auth } }
+}
+
+fn Key.publish(self, name: Str, letter: Str) {
+  release = json.object().put("version", "1.0.0-" + letter.repeat(122)).finish()
+  _ = send(@client, "POST", "/names/{name}/releases", release)
 }
 
 // Each hundred names are look-alikes, and have one of these letters to themselves.
@@ -84,8 +103,9 @@ fn four_word_name(number: Int) -> Text {
 
 fn main() {
   var server = start()
-  (team, ann, bo) = (enter("/login", "policy"), enter("/join", "ann"), enter("/join", "bo"))
-  _ = send(team.client, "PATCH", "/policy", `{"quiet_seconds":1}`)
+  (team, ann) = (enter("/login", "policy"), enter("/join", "ann"))
+  _ = send(team.client, "PATCH", "/policy", `{"quiet_seconds":1,"open_to_join":false}`)
+  bo = enter("/join", "bo", send(team.client, "POST", "/invitations", "").at("invitation").text())
 
   names = List.filled_by(most_names, number => {
     if number < most_names - 100 { four_word_name(number) } else { fifty_word_name(number) }
@@ -108,18 +128,9 @@ fn main() {
 
   _ = ann.client.get("/publishers/{ann.id}/names?limit=200")
 
-  wanted_key =
-    json.object().put("label", "a".repeat(200)).put("names", names[..200]).put("password", password)
-  key = send(ann.client, "POST", "/keys", wanted_key.finish())
-  url = settings.url("URL") else panic("URL isn't set")
-  by_key = web.Client {
-    site: web.site(url),
-    auth: web.bearer_from_secret(key.at("key").text(), url),
-  }
-
-  release = json.object().put("version", "1.0.0-" + "a".repeat(122)).finish()
-  _ = send(by_key, "POST", "/names/{names[0]}/releases", release)
-  _ = send(ann.client, "DELETE", "/keys/{key.at("id").text()}", "")
+  anns_key = ann.new_key(names[..200])
+  for name in names[..100] { anns_key.publish(name, "a") }
+  _ = send(ann.client, "DELETE", "/keys/{anns_key.id}", "")
 
   _ = tasks.sleep(1100ms)
   stopped = bo.ask("single", names[0], "pending")
@@ -134,17 +145,29 @@ fn main() {
   _ = tasks.sleep(1100ms)
   _ = send(bo.client, "POST", "/requests/{bo.ask("single", names[0], "pending")}/cancel", "")
 
-  // The last transfer is pending when the server is killed.
-  _ = send(team.client, "PATCH", "/policy", `{"notice_seconds":2}`)
+  // This reply is to the first request, and stops the latest.
   _ = bo.ask("single", names[0], "pending")
+  _ = send(ann.client, "POST", "/requests/{stopped}/reply", `{}`)
+  _ = tasks.sleep(1100ms)
+
+  // The last transfer's notice ends while the server is down.
+  _ = send(team.client, "PATCH", "/policy", `{"notice_seconds":2}`)
+  last = bo.ask("single", names[0], "pending")
   _ = exec.stop(server, :kill, 0s)
+  _ = tasks.sleep(2s)
+  restarted = Clock.now()
   server = start()
+  ends = json.parse(bo.client.get("/requests/{last}").body).at("transfer").at("notice_ends").text()
+  if not (time.parse(ends) is some(end) and end > restarted) { panic("the notice wasn't extended") }
 
   deadline = Clock.monotonic() + 30s
   while json.parse(bo.client.get("/names/{names[0]}").body).at("owner").text() != bo.id {
     if Clock.monotonic() > deadline { panic("the name wasn't transferred") }
     _ = tasks.sleep(200ms)
   }
+
+  // This is compared with the releases of a hundred lost look-alikes.
+  bo.new_key(names[..1]).publish(names[0], "b")
 
   if exec.stop(server, :term, 10s) is not :exited(0) { panic("the server didn't stop cleanly") }
 }

@@ -1,7 +1,9 @@
 # Notes
 
 ## Open questions
-None.
+- **Should a reply to a decided request also cover the look-alikes that it put at stake?** It only goes
+  by the name that was asked for. If a later notice is on a look-alike and not on that name, as when the
+  later requester is related to the owner, the reply gets 409 and the owner has to answer the new request.
 
 ## Rules that must always hold
 1. Nobody who is unrelated to me holds a name that folds to the same spelling as one of mine.
@@ -46,7 +48,8 @@ None.
   for, if they hold that name, even after losing and regaining it. They're shown the later request, and
   the decided one stays as it was. With no such notice they get 409.
 - The clock is trusted. If it jumps forward, notices end early. If it's set back, a release or a reply
-  leaves the name's later date as it is.
+  leaves the name's later date as it is. A release that's dated before its name was received counts as
+  an earlier owner's from the next start, so its number is spent.
 - A new policy doesn't move a running notice's end, but its thresholds apply at that end.
 - The service doesn't start if it can't save the new end of a notice that's over.
 - Versions are strict SemVer, up to 128 characters. Case and `+build` don't make a new number.

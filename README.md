@@ -12,6 +12,11 @@ held but dormant, a timed transfer that its owner can stop by replying.
 It listens on `HOST` and `PORT` (127.0.0.1:8080), and keeps its data in the folder `DATA` (data).
 `ADMIN_NAME` is added to the policy team. To add a colleague, start it again with another name.
 
+All of the data is in memory, and requests and releases are kept for good. One account that fills its
+quotas with the longest names takes about 170 MB: 55 for requests, 90 for releases and 25 for names and
+keys. If each write has an `Idempotency-Key`, it's about 320 MB until those expire after a day. So close
+joining (below) unless you trust everyone who can reach the service.
+
 This takes a name from Ann to Bo, with the waiting cut to seconds:
 
 ```sh
@@ -29,7 +34,9 @@ api $key POST /names/left-pad/releases '{"version":"1.0.0"}'
 api $bo POST /requests '{"name":"pad_1eft"}'                 # refused: look_alike
 api $bo POST /requests '{"name":"acrne-tools"}'              # refused: reserved
 
-api $team PUT /downloads/$(date -u +%F) '{"counts":[{"name":"left-pad","count":3}]}'
+for ago in $(seq 0 89); do
+  api $team PUT /downloads/$(date -u -d "$ago days ago" +%F) '{"counts":[{"name":"left-pad","count":3}]}'
+done
 api $team PATCH /policy '{"quiet_seconds":1,"notice_seconds":2}'
 sleep 2
 api $bo POST /requests '{"name":"left-pad"}'                 # pending
@@ -106,8 +113,10 @@ Proved of every route and job, trusting the store and sign-in libraries and the 
 - A publisher who shares a spelling or an overlapping prefix with another can't leave their
   organization.
 - An owner only loses a name once a pending request's notice on it has run out, after a quiet period
-  with no release or reply, and if its total of recent downloads is known and within the limit. A
-  notice lasts the whole period in force when it's given.
+  with no release or reply, and if its total of recent downloads is known and within the limit. If it
+  has releases, at least 80 of the last 90 days have to have been counted.
+- A notice lasts the whole period in force when it's given. Its end only moves once it's over, never
+  for a signed-in caller, and only later: to at most 24 hours ahead, or one notice period if that's less.
 - A request only puts the name that it asks for and its look-alikes at stake, and one that's refused
   or canceled takes none of them.
 - A name is dated when it's received. A release dates it and lifts its notice, and a reply dates each
@@ -115,17 +124,25 @@ Proved of every route and job, trusting the store and sign-in libraries and the 
 - Each notice goes with a pending request that's addressed to the name's owner, and has the same end.
   A pending request has a notice on the name that it asks for, and its notices stay until it's decided.
 - A request with a reply is refused, and stays refused, so it never takes a name. Only the notified
-  owner replies, and only the requester or the policy team cancels. A request's terms never change,
-  and one that's granted or transferred has given the requester what they asked for.
+  owner replies, and only the requester or the policy team cancels. A request's other terms never
+  change, and one that's granted or transferred has given the requester what they asked for.
 - A name that changes hands has no keys. Otherwise only its owner adds or removes one, and only those
   keys publish.
 - A release is never replaced or removed, so its number can't be used again under that name.
-- Only the policy team sets thresholds, downloads and organizations. A count of downloads from the
+- A number that a name had when it was lost is never published afterwards under a look-alike.
+- Only the policy team sets the policy, downloads and organizations. A count of downloads from the
   last 90 days can be corrected, but is never removed.
+- Only the policy team makes invitations, and none is used up while joining is open.
 
 Proved of the functions behind those, for calls that don't panic. That the routes pass them the right
 caller and send on their answers is only tested.
 - A pending request is among its owner's notices, they may read it, and their reply is taken.
+- An owner's reply to a decided request that gave them notice is taken too, if the name that it asked
+  for is theirs and under notice. It lifts that notice.
+- Extending a notice sets its end, and that of each name at stake, to the start plus 24 hours, or plus
+  the notice period if that's shorter.
+- While joining is closed, a publisher is admitted just if they have an unused invitation, and that
+  one alone is used up.
 - `GET /requests/:id` gives a publisher the same answer or refusal whether or not a request that
   they're no party to exists.
 - A version's number is what comes before any `+`, in lower case.
@@ -142,7 +159,9 @@ Where the proofs stop:
 
 Checked on every change, but not proved: the quotas on requests and releases.
 
-Also only tested: that a total of downloads is the exact sum; which names and versions are well
-formed; a refusal's reasons; that the key which is added to a name is the one its owner was given, and
-stops when it's revoked; that the other routes hide requests, replies and keys; paging; the other
-quotas; and what survives a crash.
+Also only tested: that a total of downloads is the exact sum, and how many days have a count; that the
+start finds every notice that's over, and the numbers spent by transfers in older data; that no other
+number is spent; that every join goes through admission; which names and versions are well formed; a
+refusal's reasons; that the key which is added to a name is the one its owner was given, and stops when
+it's revoked; that the other routes hide requests, replies and keys; paging; the other quotas; and what
+survives a crash.

@@ -3,7 +3,7 @@
 ## Open questions
 - **Should a reply to a decided request also cover the look-alikes that it put at stake?** It only goes
   by the name that was asked for. If a later notice is on a look-alike and not on that name, as when the
-  later requester is related to the owner, the reply gets 409 and the owner has to answer the new request.
+  later requester is related to the owner, the reply gets 409, and the new request needs its own.
 
 ## Rules that must always hold
 1. Nobody who is unrelated to me holds a name that folds to the same spelling as one of mine.

@@ -906,7 +906,6 @@ fn set_up_publisher(name: Str) -> Customer {
   for suffix in ["tools", "old", "0ld", "idle"] { _ = publisher.ask("{name}-{suffix}") }
   _ = publisher.reserve("{name}-labs")
   _ = team.place(publisher, name)
-  team.report_idle(["{name}-tools"])
   _ = team.report("{name}-tools", 3)
   key = publisher.new_key(["{name}-tools", "{name}-old"])
   _ = key.publish("{name}-tools", "1.0.0")

@@ -1,25 +1,32 @@
 # Notes
 
 ## Open questions
-- **Should a reply to a decided request also cover the look-alikes that it put at stake?** It only goes
-  by the name that was asked for. If a later notice is on a look-alike and not on that name, as when the
-  later requester is related to the owner, the reply gets 409, and the new request needs its own.
+- **Should a request that a hand-over refuses list more than 20 reasons?** It's meant to have one for
+  each moved name that it had at stake, which can be 100, but a refusal lists at most 20. That limit is
+  kept, so it lists the first 20 of those names.
 
 ## Rules that must always hold
 1. Nobody who is unrelated to me holds a name that folds to the same spelling as one of mine.
 2. Reserving a prefix takes nothing from those who already have names under it. From then on, no
    stranger receives a name under it.
-3. I only lose a name that I've left dormant, and only after a full notice period. A notice that ends
-   while the service is down doesn't take it.
+3. Unless I hand it over, I only lose a name that I've left dormant, and only after a full notice
+   period. A notice that ends while the service is down doesn't take it.
 4. While my name is under notice, my reply to any notice that asked me for it keeps it mine.
 5. Only keys that the present owner made can publish under a name.
 6. A version that was published is never published again, changed or removed, whoever owns the name.
    A number that I published before losing a name is never published afterwards under that name or a
    look-alike.
-7. No stranger's prefix overlaps mine, and only I or the policy team can end my reservation.
+7. No stranger's prefix overlaps mine, and only I or the policy team can end my reservation. It only
+   passes to someone else if I hand it over.
 8. Only I, an owner who was given notice and the policy team can see my request and its reply. Who
    holds a name, whether it's under notice and when its owner last replied are public.
 9. While joining is closed, each new publisher uses up one invitation from the team.
+10. A hand-over takes only what I offered, to the publisher I named, when they accept while my offer is
+    pending. All of it moves, or none.
+11. A hand-over never leaves strangers with look-alikes or overlapping prefixes, or gives a stranger a
+    name under a prefix that I keep.
+12. After a hand-over, my keys can't publish under those names, and nobody can reuse my numbers.
+13. Only I, the publisher I named and the policy team can see my offer.
 
 ## Other rules
 - Capitals and letters outside ASCII get 400. They aren't folded.
@@ -46,7 +53,15 @@
   period of each name at stake.
 - The notified owner's reply to a decided request answers the later notice on the name that it asked
   for, if they hold that name, even after losing and regaining it. They're shown the later request, and
-  the decided one stays as it was. With no such notice they get 409.
+  the decided one stays as it was. With no such notice they get 409, even if a look-alike that it had
+  at stake is under another.
+- An offer is checked for its shape, the password, `to`, its names and then its prefixes being the
+  caller's, `already_offered` and its obstacles, in that order. A repeat of its `Idempotency-Key` gets
+  409 `already_done`, as for a key.
+- A blocked offer lists each reason once. `over_quota` and `crowded` name the last of its names or
+  prefixes that the limit applies to.
+- An offer that had expired stays `expired` when something in it leaves the giver.
+- A name and a prefix that are spelled the same are separate holdings, and can be in separate offers.
 - The clock is trusted. If it jumps forward, notices end early. If it's set back, a release or a reply
   leaves the name's later date as it is. A release that's dated before its name was received counts as
   an earlier owner's from the next start, so its number is spent.
@@ -57,13 +72,14 @@
 - A key's names are chosen when it's made. It doesn't regain a name that returns to its maker.
 - A publisher can't leave an organization while they share a look-alike or an overlapping prefix with
   another member.
-- Names can't be given up, and the team can't take one away. Accounts can't be closed, passwords can't
-  be changed, and nobody can be removed from the team.
+- Names can't be given up except to another publisher, and the team can't take one away. Accounts can't
+  be closed, passwords can't be changed, and nobody can be removed from the team.
 - While joining is closed, a join without an unused invitation gets 403 whatever else is wrong with it.
   A join that fails doesn't use one up, and nor does one while joining is open.
 - An invitation is shown once. It doesn't expire, and can't be withdrawn.
 - A publisher may have 2,000 names, 20 prefixes, 20 pending transfers, 100 keys of up to 200 names,
-  and in all 20,000 requests and 100,000 releases. A name that has 100 look-alikes isn't granted, and
-  nobody receives a 101st with the same folded letters. A prefix with over 100 look-alikes may be
-  refused too.
-- A refusal lists at most 20 reasons, a reply has at most 2,000 bytes, and a report 1,000 names.
+  and in all 20,000 requests, 100,000 releases and 1,000 offers made, however they ended. A name that
+  has 100 look-alikes isn't granted, and nobody receives a 101st with the same folded letters. A prefix
+  with over 100 look-alikes may be refused too.
+- A refusal or a blocked offer lists at most 20 reasons, a reply has at most 2,000 bytes, and a report
+  1,000 names.

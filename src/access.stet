@@ -1,7 +1,7 @@
-// Who may do what. Names and who holds them are public, and requests aren't.
+// Who may do what. Names and who holds them are public, and requests and offers aren't.
 import error
 import server/saved_state { Tx }
-import ./state { Holding, NameRequest, State, policy_role }
+import ./state { Holding, NameRequest, Offer, State, policy_role }
 
 // Someone else's request gets 404, as if it didn't exist.
 pub fn visible_request(state: State, user: Str, role: Int, id: Str) -> NameRequest {
@@ -16,6 +16,18 @@ pub fn visible_request(state: State, user: Str, role: Int, id: Str) -> NameReque
   request
 }
 
+// So does someone else's offer.
+pub fn visible_offer(state: State, user: Str, role: Int, id: Str) -> Offer {
+  claim if succeeds { state.offers.row(id) == result }
+  claim succeeds
+    == (state.offers.row(id) is some(found)
+      and (found.from == user or found.to == user or role >= policy_role))
+
+  offer = error.found(state.offers.get(id))
+  if offer.from != user and offer.to != user and role < policy_role { fail error.not_found() }
+  offer
+}
+
 // A `Staff` caller has passed this test already, but a proof only sees one that's in the change.
 pub fn check_policy_team(tx: Tx) {
   if tx.role < policy_role { fail error.forbidden() }
@@ -27,6 +39,12 @@ pub fn check_self_or_policy_team(tx: Tx, publisher: Str) {
 
 pub fn check_owns(state: State, user: Str, name: Str) {
   if error.found(state.names.get(name)).owner != user { fail error.forbidden(code: "not_yours") }
+}
+
+pub fn check_holds_prefix(state: State, user: Str, prefix: Str) {
+  if error.found(state.prefixes.get(prefix)).owner != user {
+    fail error.forbidden(code: "not_yours")
+  }
 }
 
 // The id that the library gives a caller who signs in with this key.

@@ -835,6 +835,13 @@ fn try_to_meddle(outsiders: [TestClient], request_path: Str) {
   }
 }
 
+// Nor does it find those for an offer.
+fn try_to_offer(outsider: Person, to: Person) {
+  outsider.obtain("gift")
+  _ = outsider.offer(to, ["left-pad"])
+  expect outsider.offer(to, ["gift"]).status() == 201
+}
+
 test "others can't tell that a publisher was refused a name" {
   two_worlds.run(with_server, worlds => {
     (ann, bo, cy) = (sign_up("ann"), sign_up("bo"), sign_up("cy"))
@@ -843,6 +850,7 @@ test "others can't tell that a publisher was refused a name" {
     outsiders = [ann.client, cy.client, anonymous()]
     refused = worlds.secretly(bo.client, outsiders, () => bo.ask("pad-left"))
     try_to_meddle(outsiders, "/requests/{refused.text_at("id")}")
+    try_to_offer(cy, bo)
     worlds.also_get(["/requests?limit=1"])
   })
 }
@@ -853,7 +861,8 @@ test "others can't tell who asked for a name that's under notice" {
     (ann, bo, cy) = (sign_up("ann"), sign_up("bo"), sign_up("cy"))
     ann.obtain("left-pad")
     move_clock(quiet_period)
-    outsiders = [sign_up("di").client, anonymous()]
+    di = sign_up("di")
+    outsiders = [di.client, anonymous()]
     pending = worlds.secretly_either(
       ann.client,
       outsiders,
@@ -861,6 +870,7 @@ test "others can't tell who asked for a name that's under notice" {
       () => cy.ask("left-pad"),
     )
     try_to_meddle(outsiders, "/requests/{pending.text_at("id")}")
+    try_to_offer(di, bo)
   })
 }
 
@@ -868,7 +878,8 @@ test "others can't tell what an owner replied" {
   set_time_limit(120s)
   two_worlds.run(with_server, worlds => {
     Dispute { ann, anns_key, path, .. } = open_dispute()
-    outsiders = [sign_up("cy").client, anns_key.client, anonymous()]
+    cy = sign_up("cy")
+    outsiders = [cy.client, anns_key.client, anonymous()]
     _ = worlds.secretly_either(
       ann.client,
       outsiders,
@@ -876,6 +887,18 @@ test "others can't tell what an owner replied" {
       () => ann.client.post("{path}/reply", `{}`),
     )
     try_to_meddle(outsiders, path)
+    try_to_offer(cy, ann)
+  })
+}
+
+test "others can't tell that a publisher has made an offer" {
+  two_worlds.run(with_server, worlds => {
+    (ann, bo, cy) = (sign_up("ann"), sign_up("bo"), sign_up("cy"))
+    granted = ann.ask("left-pad")
+    outsiders = [cy.client, anonymous()]
+    _ = worlds.secretly(ann.client, outsiders, () => ann.offer(bo, ["left-pad"]))
+    try_to_meddle(outsiders, path_of(granted))
+    try_to_offer(cy, bo)
   })
 }
 
@@ -886,6 +909,7 @@ test "others can't tell that a publisher has a key" {
     outsiders = [bo.client, anonymous()]
     _ = worlds.secretly(ann.client, outsiders, () => ann.ask_for_key(["left-pad"]))
     try_to_meddle(outsiders, "/requests/{granted.text_at("id")}")
+    try_to_offer(bo, ann)
   })
 }
 
@@ -909,6 +933,7 @@ fn set_up_publisher(name: Str) -> Customer {
   _ = team.report("{name}-tools", 3)
   key = publisher.new_key(["{name}-tools", "{name}-old"])
   _ = key.publish("{name}-tools", "1.0.0")
+  _ = publisher.offer(rival, ["{name}-old", "{name}-0ld", "{name}-tools"], ["{name}-labs"])
 
   wait(3s)
   answered = rival.ask("{name}-idle").text_at("id")
@@ -936,12 +961,15 @@ fn set_up_rivals(name: Str) -> Customer {
   _ = rival.client.post("/requests/{rival.ask("{name}-tools").text_at("id")}/cancel", "")
   _ = rival.ask("{name}-old")
   expect team.client.patch("/policy", `{"quiet_seconds":31536000}`).status() == 200
+  (names, prefixes) = (["{name}-idle", "{name}-tools"], ["{name}-labs", "{name}-works"])
+  for prefix in prefixes { expect verdict(publisher.reserve(prefix)) == "granted" }
+  expect publisher.offer(rival, names, prefixes).status() == 201
   Customer {
     people: [publisher.client, rival.client],
     staff: [team.client],
     staff_only: [
       "PATCH /policy", "/policy/requests", "/downloads/:day", "/publishers/:id/organization",
-      "/invitations",
+      "/invitations", "/policy/handovers",
     ],
   }
 }
@@ -952,6 +980,7 @@ test "each route keeps publishers apart" {
     :shared("GET /names/*"),
     :shared("GET /publishers/*"),
     :shared("GET /prefixes"),
+    :shared_input("POST /handovers", "to"),  // Anyone may be offered a name.
     // This test can't make these work by itself. The model tries them as the wrong publisher.
     :untested("POST /names/:name/releases"),
     :untested("DELETE /prefixes/:name"),

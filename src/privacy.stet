@@ -1,6 +1,7 @@
-// Proves that GET /requests/:id tells nobody about a request that they're no party to. Nothing
-// calls this code.
+// Proves that GET /requests/:id and GET /handovers/:id tell nobody about a request or an offer that
+// they're no party to. Nothing calls this code.
 import error
+import ./handovers { OfferView }
 import ./requests { RequestView }
 import ./state { NameRequest, State, policy_role }
 
@@ -30,4 +31,28 @@ pub fn hidden_request_changes_no_answer(
   before = answer(state, user, role, asked_id)
   state.requests.remove(hidden_id)
   proof_only(identical(before, answer(state, user, role, asked_id)))
+}
+
+type OfferAnswer = shown(OfferView) | refused(error.Error)
+
+fn offer_answer(state: State, user: Str, role: Int, id: Str, now: Moment) -> OfferAnswer {
+  :shown(handovers.view_for(state, user, role, id, now) catch refusal { return :refused(refusal) })
+}
+
+pub fn hidden_offer_changes_no_answer(
+  edit state: State,
+  user: Str,
+  role: Int,
+  asked_id: Str,
+  hidden_id: Str,
+  now: Moment,
+) -> ProofOnly<Bool> fails nothing {
+  claim result
+
+  hidden = state.offers.get(hidden_id) else return proof_only(true)
+  if hidden.from == user or hidden.to == user or role >= policy_role { return proof_only(true) }
+
+  before = offer_answer(state, user, role, asked_id, now)
+  state.offers.remove(hidden_id)
+  proof_only(identical(before, offer_answer(state, user, role, asked_id, now)))
 }

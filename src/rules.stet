@@ -2,7 +2,7 @@
 // every change, whichever route or job made it.
 import server/saved_state { Tx }
 import ./spelling { look_alike }
-import ./state { Holding, NameRequest, State, Transfer, first_counted_day, policy_role }
+import ./state { Holding, NameRequest, Offer, State, Transfer, first_counted_day, policy_role }
 import ./version { number_of }
 
 pub fn look_alikes_go_to_relatives(before: State, after: State) -> Bool {
@@ -334,6 +334,22 @@ pub fn anagrams_are_few(before: State, after: State) -> Bool {
   })
 }
 
+pub fn offers_come_from_holders(before: State, after: State, user: Str, time: Moment) -> Bool {
+  after.offers.all_changes(before.offers, (_, was, now) => {
+    offer = now else return true
+    was is not none
+      or (offer.from == user
+        and offer.outcome is :pending
+        and offer.expires == time + Duration.from_seconds(before.policy.notice_seconds)
+        and holds_all(after, offer.from, offer))
+  })
+}
+
+fn holds_all(state: State, publisher: Str, offer: Offer) -> Bool {
+  offer.names.all(name => state.names.get(name)?.owner == publisher)
+    and offer.prefixes.all(prefix => state.prefixes.get(prefix)?.owner == publisher)
+}
+
 // A request may break these, and then gets 409 with the message.
 pub fn guard_quotas(before: State, after: State, edit tx: Tx) {
   few_releases = after.releases.all_new_values(
@@ -356,5 +372,16 @@ pub fn guard_quotas(before: State, after: State, edit tx: Tx) {
     "a publisher makes at most 20,000 requests",
     few_requests,
     message: "You have made too many requests.",
+  )
+
+  few_offers = after.offers.all_new_values(
+    before.offers,
+    offer => offer.from,
+    giver => after.offers.count_by(it => it.from, giver) <= 1_000,
+  )
+  tx.guard_rule(
+    "a publisher makes at most 1,000 offers",
+    few_offers,
+    message: "You have made too many offers.",
   )
 }

@@ -2,7 +2,7 @@
 // would notice if a rule were weakened or removed.
 
 import ./state {
-  Holding, InvitationHash, Kind, NameRequest, Notice, Release, Reservation, Transfer,
+  Holding, InvitationHash, Kind, NameRequest, Notice, Offer, Release, Reservation, Transfer,
 }
 
 const start = Moment.epoch()
@@ -538,4 +538,52 @@ test "only the policy team invites, and an invitation is only used up while join
   expect broken_rule(before, user, state => state.invitations.remove(hash)) == rule
   before.policy.open_to_join = false
   expect broken_rule(before, user, state => state.invitations.remove(hash)) == ""
+}
+
+const anns_offer = Offer {
+  from: "ann",
+  to: "bo",
+  names: ["pad"],
+  prefixes: ["acme"],
+  made_at: start,
+  expires: start + 24h * 30,
+}
+
+// Ann holds what's in her offer, and a name and a prefix that aren't.
+fn anns_holdings() -> State {
+  var state = State {}
+  for name in ["pad", "chalk"] { state.give(name, "ann") }
+  for prefix in ["acme", "corp"] { state.reserve(prefix, "ann") }
+  state
+}
+
+test "an offer is made by the holder of all that's in it, for the notice period" {
+  rule = "an offer is made by the holder of all that's in it, for the notice period"
+  var before = anns_holdings()
+  before.give("bos", "bo")
+  before.reserve("bos", "bo")
+  user = each("ann", "bo", "team", "")
+  expect broken_rule(before, user, state => state.offers.put("o1", anns_offer))
+    == if user == "ann" { "" } else { rule }
+
+  wrong = each(
+    Offer { ..anns_offer, names: ["pad", "bos"] },
+    Offer { ..anns_offer, prefixes: ["acme", "bos"] },
+    Offer { ..anns_offer, names: ["free"] },
+    Offer { ..anns_offer, expires: due },
+    Offer { ..anns_offer, outcome: :transferred },
+  )
+  expect broken_rule(before, "ann", state => state.offers.put("o1", wrong)) == rule
+}
+
+test "a publisher makes at most 1,000 offers" {
+  var before = anns_holdings()
+  canceled = Offer { ..anns_offer, outcome: :canceled }
+  before.offers.insert("received", Offer { ..canceled, from: "bo", to: "ann" })
+  for i in 1..1_000 { before.offers.insert("{i}", canceled) }
+  expect broken_rule(before, "ann", state => state.offers.insert("last", anns_offer)) == ""
+
+  before.offers.insert("last", canceled)
+  expect broken_rule(before, "ann", state => state.offers.insert("extra", anns_offer))
+    == "You have made too many offers."
 }

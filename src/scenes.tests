@@ -64,6 +64,11 @@ pub fn PublishingKey.publish(self, name: Str, version: Str) -> Int {
   @client.post("/names/{name}/releases", json.object().put("version", version).finish()).status()
 }
 
+pub fn Person.offer(self, to: Person, names: [Text], prefixes: [Text] = []) -> Reply {
+  body = json.object().put("to", to.id).put("names", names).put("prefixes", prefixes)
+  @client.post("/handovers", body.put("password", "{@name} password").finish())
+}
+
 // Reports a name's downloads for a day that's `days_ago`, and returns the status.
 pub fn Person.report(self, name: Str, count: Int, days_ago: Int = 0) -> Int {
   date = time.date(Clock.now() - 24h * days_ago)

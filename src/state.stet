@@ -156,6 +156,53 @@ pub RequestIndexes is store.Indexes<Text, NameRequest> {
   }
 }
 
+pub type OfferOutcome = pending | transferred | canceled | expired
+
+// An offer to hand names and prefixes over to another publisher.
+pub data Offer {
+  from: Text,
+  to: Text,
+  names: List<Text>,
+  prefixes: List<Text>,
+  made_at: Moment,
+  expires: Moment,
+  outcome: OfferOutcome = :pending,
+}
+
+// An offer expires on time, whether or not that has been saved yet.
+pub fn Offer.outcome_at(self, now: Moment) -> OfferOutcome {
+  if @outcome is :pending and now >= @expires { :expired } else { @outcome }
+}
+
+pub data OfferIndexes {
+  from: store.Index<Text>,
+  party: store.Index<Text>,
+  open_name: store.Index<Text>,
+  open_prefix: store.Index<Text>,
+}
+
+pub OfferIndexes is store.Indexes<Text, Offer> {
+  fn add_keys(edit self, _id: Text, offer: Offer) {
+    claim every name: Text {
+      @open_name.has(name)
+        == ((old @open_name).has(name) or (offer.outcome is :pending and offer.names.has(name)))
+    }
+
+    claim every prefix: Text {
+      @open_prefix.has(prefix)
+        == ((old @open_prefix).has(prefix)
+          or (offer.outcome is :pending and offer.prefixes.has(prefix)))
+    }
+
+    @from.add(offer.from)
+    add_each(edit @party, [offer.from, offer.to])
+    if offer.outcome is :pending {
+      add_each(edit @open_name, offer.names)
+      add_each(edit @open_prefix, offer.prefixes)
+    }
+  }
+}
+
 // An invitation itself isn't stored, so a copy of the data lets nobody join.
 pub type InvitationHash = [u8; 32]
 
@@ -164,6 +211,7 @@ pub type State {
   pub prefixes: store.Table<Text, Reservation, store.InMemory, PrefixIndexes> = store.Table(),
   pub releases: store.Table<ReleaseKey, Release, store.InMemory, ReleaseIndexes> = store.Table(),
   pub requests: store.Table<Text, NameRequest, store.InMemory, RequestIndexes> = store.Table(),
+  pub offers: store.Table<Text, Offer, store.InMemory, OfferIndexes> = store.Table(),
   pub organizations: store.Table<Text, Text> = store.Table(),              // by publisher
   pub downloads: store.Table<(Text, Int), DownloadCount> = store.Table(),  // by name and day number
   // when each unused one was made
@@ -406,6 +454,14 @@ pub fn State.names_under_notice(self, request_id: Str) -> List<Text> {
   @names.all_with_key(it => it.notice, request_id).keys()
 }
 
+// The ids of the offers that have this name or prefix, and are saved as pending.
+pub fn State.open_offers(self, kind: Kind, name: Str) -> List<Text> {
+  match kind {
+    :single => @offers.all_with_key(it => it.open_name, name).keys()
+    :prefix => @offers.all_with_key(it => it.open_prefix, name).keys()
+  }
+}
+
 // Spends the numbers of `name`'s releases up to `date`.
 pub fn State.spend(edit self, name: Str, date: Moment) {
   @spent.put(name, latest(@spent.get(name), date))
@@ -523,6 +579,7 @@ pub State is saved_state.Stored {
       prefixes: _,
       releases: _,
       requests: _,
+      offers: _,
       organizations: _,
       downloads: _,
       invitations: _,
@@ -733,6 +790,12 @@ pub State is saved_state.Stored {
       rules.invitations_come_from_policy_team(before, after, tx.role),
     )
     proved require kept_invitations
+
+    kept_offers = tx.keeps_rule(
+      "an offer is made by the holder of all that's in it, for the notice period",
+      rules.offers_come_from_holders(before, after, tx.user_id, tx.now),
+    )
+    proved require kept_offers
 
     rules.guard_quotas(before, after, edit tx)
 

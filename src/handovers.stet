@@ -1,0 +1,101 @@
+// The routes by which a publisher offers names and prefixes to another.
+import error
+import json { Json }
+import server/account
+import server/http { Created, Reply, Response, SignedIn, Staff }
+import server/members
+import server/verbs { Verbs }
+import ./access
+import ./paging { Page, Wanted }
+import ./spelling { Name }
+import ./state { Offer, OfferOutcome, State, database }
+
+pub fn add_routes(edit router: http.Router<Text>) {
+  router.with(members.slow, group => group.write("POST /handovers", create))
+  router.read("GET /handovers", list)
+  router.read("GET /handovers/:id", show)
+  router.read("GET /policy/handovers", list_all)
+}
+
+pub data OfferView is Json {
+  id: Text,
+  from: Text,
+  to: Text,
+  names: List<Text>,
+  prefixes: List<Text>,
+  made_at: Moment,
+  expires: Moment,
+  outcome: OfferOutcome,
+}
+
+fn view(id: Str, offer: Offer, now: Moment) -> OfferView {
+  Offer { from, to, names, prefixes, made_at, expires, .. } = offer
+  OfferView { id, from, to, names, prefixes, made_at, expires, outcome: offer.outcome_at(now) }
+}
+
+type Offered = List<Name> where Set.of(it).size == it.size, "must have no repeats"
+
+data NewOffer is Json {
+  to: Text,
+  names: Offered = [],
+  prefixes: Offered = [],
+  password: account.Password,
+} where 1 <= names.size + prefixes.size <= 200, "must have 1 to 200 names and prefixes in all"
+
+// This needs the password, so that a stolen session can't give names away.
+fn create(caller: SignedIn<Text>, call: http.Request, new: NewOffer) -> Response {
+  error.check(new.to != caller.id, "An offer has to be to another publisher.")
+  members.confirm_password(call, caller, new.password, database)
+  database.write(call, caller, (state, tx) => {
+    _ = error.found(tx.members.get(new.to))
+    offer = Offer {
+      from: tx.user_id,
+      to: new.to,
+      names: new.names,
+      prefixes: new.prefixes,
+      made_at: tx.now,
+      expires: tx.now + state.policy.notice_period(),
+    }
+
+    for name in offer.names { access.check_owns(state, offer.from, name) }
+    for prefix in offer.prefixes { access.check_holds_prefix(state, offer.from, prefix) }
+    if is_already_offered(state, offer, tx.now) {
+      fail error.conflict("Some of that is in a pending offer.", code: "already_offered")
+    }
+
+    id = tx.new_id()
+    state.offers.insert(id, offer)
+    Created(view(id, offer, tx.now)).respond()
+  })
+}
+
+fn is_already_offered(state: State, offer: Offer, now: Moment) -> Bool {
+  ids = offer.names.flat_map(name => state.open_offers(:single, name))
+    + offer.prefixes.flat_map(prefix => state.open_offers(:prefix, prefix))
+  ids.any(id => state.offers.read(id, other => other.outcome_at(now)) is some(:pending))
+}
+
+fn list(caller: SignedIn<Text>, call: http.Request, wanted: Wanted) -> Page<OfferView> {
+  now = Clock.now()
+  database.read(call, state => {
+    own = state.offers.all_with_key(it => it.party, caller.id).reversed()
+    paging.reply(own.page(wanted.from, wanted.limit, (id, offer) => view(id, offer, now)))
+  })
+}
+
+fn list_all(_: Staff<Text>, call: http.Request, wanted: Wanted) -> Page<OfferView> {
+  now = Clock.now()
+  database.read(call, state => {
+    newest_first = state.offers.all().reversed()
+    paging.reply(newest_first.page(wanted.from, wanted.limit, (id, offer) => view(id, offer, now)))
+  })
+}
+
+fn show(caller: SignedIn<Text>, call: http.Request, id: Str) -> OfferView {
+  now = Clock.now()
+  database.read(call, state => view_for(state, caller.id, caller.role, id, now))
+}
+
+pub fn view_for(state: State, user: Str, role: Int, id: Str, now: Moment) -> OfferView {
+  view(id, access.visible_offer(state, user, role, id), now)
+}

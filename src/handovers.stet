@@ -3,9 +3,12 @@ import error
 import json { Json }
 import server/account
 import server/http { Created, Reply, Response, SignedIn, Staff }
+import server/jobs
 import server/members
+import server/saved_state { Tx }
 import server/verbs { Verbs }
 import ./access
+import ./offers
 import ./paging { Page, Wanted }
 import ./spelling { Name }
 import ./state { Offer, OfferOutcome, State, database }
@@ -15,7 +18,13 @@ pub fn add_routes(edit router: http.Router<Text>) {
   router.read("GET /handovers", list)
   router.read("GET /handovers/:id", show)
   router.read("GET /policy/handovers", list_all)
+  router.write("POST /handovers/:id/cancel", cancel)
+  router.background(
+    () => jobs.when_due(database, state => state.offers.times(it => it.expires), expire)
+  )
 }
+
+fn expire(edit state: State, edit tx: Tx, id: Str) { offers.expire(edit state, id, tx.now) }
 
 pub data OfferView is Json {
   id: Text,
@@ -98,4 +107,19 @@ fn show(caller: SignedIn<Text>, call: http.Request, id: Str) -> OfferView {
 
 pub fn view_for(state: State, user: Str, role: Int, id: Str, now: Moment) -> OfferView {
   view(id, access.visible_offer(state, user, role, id), now)
+}
+
+fn check_pending(offer: Offer, now: Moment) {
+  if offer.outcome_at(now) is not :pending {
+    fail error.conflict("That offer has ended.", code: "not_pending")
+  }
+}
+
+fn cancel(caller: SignedIn<Text>, call: http.Request, id: Str) -> Response {
+  database.write(call, caller, (state, tx) => {
+    tx.allow_when_full()  // Nobody should be held to an offer because the server was short of room.
+    check_pending(access.visible_offer(state, tx.user_id, tx.role, id), tx.now)
+    offers.close(edit state, id, :canceled)
+    http.json_of(200, view_for(state, tx.user_id, tx.role, id, tx.now))
+  })
 }

@@ -1,6 +1,6 @@
 // These tests run hand-overs through the real server, on a simulated network, disk and clock.
 import json
-import server/scenarios { anonymous, power_loss, start, wait }
+import server/scenarios { anonymous, move_clock, power_loss, start, wait }
 import ./main
 import ./scenes { Person, log_in, owner_of, sign_up, time_until }
 
@@ -33,6 +33,13 @@ fn Person.make_offer(self, to: Person, names: [Text], prefixes: [Text] = []) -> 
 }
 
 fn Person.see(self, id: Str) -> Text { summary(@client.get("/handovers/{id}")) }
+
+fn Person.cancel(self, id: Str) -> Text { summary(@client.post("/handovers/{id}/cancel", "")) }
+
+fn Person.set_periods(self, notice: Duration, quiet: Duration = 1s) {
+  body = json.object().put("notice_seconds", notice.seconds()).put("quiet_seconds", quiet.seconds())
+  expect @client.patch("/policy", body.finish()).status() == 200
+}
 
 fn Person.listed(self, path: Str = "/handovers") -> List<Text> {
   json.parse(@client.get(path).body).at("items").items().map(item => item.at("id").text())
@@ -124,5 +131,82 @@ test "a name or a prefix is in one pending offer at a time" {
 
     _ = ann.make_offer(cyd, [], ["acme"])
     expect summary(ann.offer(cyd, ["tool"], ["acme"])) == "409 already_offered"
+  })
+}
+
+test "either party or the team can cancel an offer, once" {
+  with_cast((Cast { team, ann, bo, cyd }) => {
+    ann.obtain("tool")
+    expect cyd.cancel("none") == "404 not_found"
+    for canceler in [ann, bo, team] {
+      id = ann.make_offer(bo, ["tool"])
+      expect cyd.cancel(id) == "404 not_found"
+      expect canceler.cancel(id) == "200 canceled" and ann.see(id) == "200 canceled"
+      expect canceler.cancel(id) == "409 not_pending" and cyd.cancel(id) == "404 not_found"
+    }
+  })
+}
+
+test "an offer expires even in an outage" {
+  with_cast((Cast { team, ann, bo, cyd }) => {
+    team.set_periods(notice: 4s)
+    ann.obtain("tool")
+    made = ann.offer(bo, ["tool"])
+    first = made.text_at("id")
+    expect summary(ann.offer(cyd, ["tool"])) == "409 already_offered"
+
+    power_loss()
+    move_clock(5s)
+    start([])
+    expect bo.see(first) == "200 expired" and bo.cancel(first) == "409 not_pending"
+    expect bo.client.get("/handovers/{first}").text_at("expires") == made.text_at("expires")
+
+    second = ann.make_offer(cyd, ["tool"])
+    expect cyd.cancel(second) == "200 canceled" and owner_of("tool") == ann.id
+    expect ann.listed() == [second, first] and team.listed("/policy/handovers") == [second, first]
+  })
+}
+
+test "an offer expires on time, whatever the policy becomes, and stays expired" {
+  with_cast((Cast { team, ann, bo, .. }) => {
+    team.set_periods(notice: 1h)
+    expect ann.reserve("acme").text_at("outcome") == "granted"
+    made = ann.offer(bo, [], ["acme"])
+    id = made.text_at("id")
+    team.set_periods(notice: each(1s, 24h))
+
+    move_clock(time_until(made.text_at("expires")) - 100ms)
+    expect ann.see(id) == "200 pending"
+    move_clock(100ms)
+    expect ann.see(id) == "200 expired"
+    if each(true, false) { expect ann.client.delete("/prefixes/acme").status() == 204 }
+
+    wait(5s)
+    move_clock(-1h)
+    expect ann.see(id) == "200 expired"
+  })
+}
+
+test "an offer is canceled for good once something in it leaves the giver" {
+  with_cast((Cast { team, ann, bo, cyd }) => {
+    for name in ["old-lib", "old-app", "oldapp", "tool"] { ann.obtain(name) }
+    moved = ann.make_offer(cyd, ["old-lib"])
+    for person in [ann, cyd] { expect team.place(person, "ours") == 204 }
+    freed = ann.make_offer(cyd, ["oldapp"])
+    team.set_periods(notice: 2s)
+    wait(1s)
+    for name in ["old-lib", "old-app"] { expect bo.ask(name).text_at("outcome") == "pending" }
+    wait(5s)
+    expect owner_of("old-lib") == bo.id
+    expect ann.see(moved) == "200 canceled" and ann.see(freed) == "200 canceled"
+    team.set_periods(notice: 24h * 30)
+
+    expect ann.reserve("acme").text_at("outcome") == "granted"
+    with_prefix = ann.make_offer(cyd, ["tool"], ["acme"])
+    ender = if each(true, false) { ann } else { team }
+    expect ender.client.delete("/prefixes/acme").status() == 204
+    expect ann.reserve("acme").text_at("outcome") == "granted"
+    expect ann.see(with_prefix) == "200 canceled"
+    _ = ann.make_offer(cyd, ["tool"])
   })
 }

@@ -839,7 +839,8 @@ fn try_to_meddle(outsiders: [TestClient], request_path: Str) {
 fn try_to_offer(outsider: Person, to: Person) {
   outsider.obtain("gift")
   _ = outsider.offer(to, ["left-pad"])
-  expect outsider.offer(to, ["gift"]).status() == 201
+  id = outsider.offer(to, ["gift"]).text_at("id")
+  expect outsider.client.post("/handovers/{id}/cancel", "").status() == 200
 }
 
 test "others can't tell that a publisher was refused a name" {
@@ -896,7 +897,8 @@ test "others can't tell that a publisher has made an offer" {
     (ann, bo, cy) = (sign_up("ann"), sign_up("bo"), sign_up("cy"))
     granted = ann.ask("left-pad")
     outsiders = [cy.client, anonymous()]
-    _ = worlds.secretly(ann.client, outsiders, () => ann.offer(bo, ["left-pad"]))
+    offered = worlds.secretly(ann.client, outsiders, () => ann.offer(bo, ["left-pad"]))
+    _ = cy.client.post("/handovers/{offered.text_at("id")}/cancel", "")
     try_to_meddle(outsiders, path_of(granted))
     try_to_offer(cy, bo)
   })
@@ -920,7 +922,7 @@ test "every route agrees with a plain model, over years" (seed: u64) {
 
 test "versions are used up as in a plain model, as look-alikes change hands" (seed: u64) {
   set_time_limit(120s)
-  with_server(() => model_scene.play_handovers(seed))
+  with_server(() => model_scene.play_transfers(seed))
 }
 
 // Leaves a transfer pending, with periods so short that the search can reach its end.

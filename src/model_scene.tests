@@ -235,7 +235,7 @@ fn Play.publish_as_owner(edit self, name: Text) {
 }
 
 // `play` seldom has a name with releases change hands. Here that happens all the time.
-pub fn play_handovers(seed: u64) {
+pub fn play_transfers(seed: u64) {
   var both = new_play(seed)
   both.set_periods(quiet_days: 1, notice_days: 1)
   both.report_idle(90)

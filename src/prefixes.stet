@@ -4,6 +4,7 @@ import json { Json }
 import server/http { Anyone, Response, SignedIn }
 import server/verbs { Verbs }
 import ./access
+import ./offers
 import ./paging { Page, Wanted }
 import ./spelling { Name }
 import ./state { database }
@@ -27,6 +28,7 @@ fn end_reservation(caller: SignedIn<Text>, call: http.Request, name: Name) -> Re
   database.write(call, caller, (state, tx) => {
     access.check_self_or_policy_team(tx, error.found(state.prefixes.get(name)).owner)
     state.prefixes.remove(name)
+    offers.withdraw(edit state, :prefix, [name], tx.now)
     http.empty(204)
   })
 }

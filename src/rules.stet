@@ -350,6 +350,42 @@ fn holds_all(state: State, publisher: Str, offer: Offer) -> Bool {
     and offer.prefixes.all(prefix => state.prefixes.get(prefix)?.owner == publisher)
 }
 
+pub fn offers_keep_their_terms(before: State, after: State) -> Bool {
+  after.offers.all_changes(before.offers, (_, was, now) => {
+    earlier = was else return true
+    offer = now else return false
+    earlier.outcome is :pending and offer == Offer { ..earlier, outcome: offer.outcome }
+  })
+}
+
+pub fn offers_end_for_a_reason(
+  before: State,
+  after: State,
+  user: Str,
+  role: Int,
+  time: Moment,
+) -> Bool {
+  after.offers.all_changes(before.offers, (_, _, now) => {
+    offer = now else return true
+    may_cancel = user == offer.from or user == offer.to or role >= policy_role
+    match offer.outcome {
+      :pending => true
+      :expired => time >= offer.expires
+      :canceled => time < offer.expires and (may_cancel or not holds_all(after, offer.from, offer))
+      :transferred => false
+    }
+  })
+}
+
+pub fn losses_end_offers(before: State, after: State) -> Bool {
+  after.names.all_changes(before.names, (name, was, now) => {
+    was is none or now?.owner == was?.owner or after.open_offers(:single, name).is_empty()
+  })
+    and after.prefixes.all_changes(before.prefixes, (prefix, was, _) => {
+      was is none or after.open_offers(:prefix, prefix).is_empty()
+    })
+}
+
 // A request may break these, and then gets 409 with the message.
 pub fn guard_quotas(before: State, after: State, edit tx: Tx) {
   few_releases = after.releases.all_new_values(

@@ -2,7 +2,8 @@
 // would notice if a rule were weakened or removed.
 
 import ./state {
-  Holding, InvitationHash, Kind, NameRequest, Notice, Offer, Release, Reservation, Transfer,
+  Holding, InvitationHash, Kind, NameRequest, Notice, Offer, OfferOutcome, Release, Reservation,
+  Transfer,
 }
 
 const start = Moment.epoch()
@@ -45,7 +46,7 @@ const bos_answered = NameRequest {
 }
 
 // Gives Bo the name that he asked for.
-fn State.hand_over(edit self) {
+fn State.finish_transfer(edit self) {
   @give("pad", "bo", due)
   _ = @requests.update("r1", request => { request.outcome = :transferred })
 }
@@ -61,7 +62,7 @@ test "a name is only lost if it's dormant, and its notice has run out" {
   expect broken_rule(before, "", state => state.give("pad", "bo", due), due) == rule
 
   before.requests.put("r1", bos_request)
-  expect broken_rule(before, "", state => state.hand_over(), due) == ""
+  expect broken_rule(before, "", state => state.finish_transfer(), due) == ""
   expect broken_rule(before, "", state => state.give("pad", "bo"), due - 1ms) == rule
   expect broken_rule(before, "", state => state.give("pad", "cy"), due) == rule
 
@@ -428,11 +429,11 @@ test "a name with releases is only lost if its downloads are known, and within t
 
   before.downloads.put(("pad", 311), 1_000)
   for day in 323..=401 { before.downloads.put(("pad", day), 0) }
-  expect broken_rule(before, "", state => state.hand_over(), due)
+  expect broken_rule(before, "", state => state.finish_transfer(), due)
     == "a name with releases is only lost if 80 of its last 90 days were counted"
 
   before.downloads.put(("pad", 322), 0)
-  expect broken_rule(before, "", state => state.hand_over(), due) == ""
+  expect broken_rule(before, "", state => state.finish_transfer(), due) == ""
 }
 
 test "a recent count of downloads is never removed" {
@@ -498,11 +499,11 @@ test "a lost name's numbers are spent for good" {
   var before = State {}
   before.give_notice(bos_pending)
   before.names.put("pad", Holding { ..noticed, last_release: start + 1h })
-  expect broken_rule(before, "", state => state.hand_over(), due) == rule
+  expect broken_rule(before, "", state => state.finish_transfer(), due) == rule
 
   date = each(start, start + 1h)
   broken = broken_rule(before, "", now: due, make_edit: state => {
-    state.hand_over()
+    state.finish_transfer()
     state.spent.put("pad", date)
   })
 
@@ -574,6 +575,58 @@ test "an offer is made by the holder of all that's in it, for the notice period"
     Offer { ..anns_offer, outcome: :transferred },
   )
   expect broken_rule(before, "ann", state => state.offers.put("o1", wrong)) == rule
+}
+
+fn ann_has_offered(outcome: OfferOutcome = :pending) -> State {
+  var state = anns_holdings()
+  state.offers.put("o1", Offer { ..anns_offer, outcome })
+  state
+}
+
+fn State.end_offer(edit self, outcome: OfferOutcome) {
+  _ = @offers.update("o1", offer => { offer.outcome = outcome })
+}
+
+test "an offer's terms never change, and its end is final" {
+  rule = "an offer's terms never change, and its end is final"
+  edited = each(
+    Offer { ..anns_offer, to: "cy" },
+    Offer { ..anns_offer, names: ["pad", "chalk"] },
+    Offer { ..anns_offer, prefixes: [] },
+    Offer { ..anns_offer, expires: due },
+  )
+  expect broken_rule(ann_has_offered(), "ann", state => state.offers.put("o1", edited)) == rule
+  expect broken_rule(ann_has_offered(), "team", state => state.offers.remove("o1")) == rule
+
+  ended = ann_has_offered(each(:transferred, :canceled, :expired))
+  expect broken_rule(ended, "ann", state => state.end_offer(:pending)) == rule
+}
+
+test "an offer only ends when it expires, by a party or the team, or with a loss of what's in it" {
+  rule =
+    "an offer only ends when it expires, by a party or the team, or with a loss of what's in it"
+  (before, expires) = (ann_has_offered(), anns_offer.expires)
+  user = each("ann", "bo", "cy", "team", "")
+  expect broken_rule(before, user, state => state.end_offer(:canceled), expires - 1ms)
+    == if user is "cy" | "" { rule } else { "" }
+  expect broken_rule(before, user, state => state.end_offer(:canceled), expires) == rule
+  expect broken_rule(before, user, state => state.end_offer(:expired), expires - 1ms) == rule
+  expect broken_rule(before, user, state => state.end_offer(:expired), expires) == ""
+}
+
+test "what leaves its holder is in no pending offer" {
+  rule = "what leaves its holder is in no pending offer"
+  var before = ann_has_offered()
+  expect broken_rule(before, "ann", state => state.prefixes.remove("corp")) == ""
+  expect broken_rule(before, "ann", state => state.prefixes.remove("acme")) == rule
+
+  before.give_notice(bos_pending)
+  before.offers.put("o1", Offer { ..anns_offer, expires: due + 1s })
+  expect broken_rule(before, "", state => state.finish_transfer(), due) == rule
+  expect broken_rule(before, "", now: due, make_edit: state => {
+    state.finish_transfer()
+    state.end_offer(:canceled)
+  }) == ""
 }
 
 test "a publisher makes at most 1,000 offers" {

@@ -179,6 +179,7 @@ pub data OfferIndexes {
   party: store.Index<Text>,
   open_name: store.Index<Text>,
   open_prefix: store.Index<Text>,
+  expires: store.Due,
 }
 
 pub OfferIndexes is store.Indexes<Text, Offer> {
@@ -199,6 +200,7 @@ pub OfferIndexes is store.Indexes<Text, Offer> {
     if offer.outcome is :pending {
       add_each(edit @open_name, offer.names)
       add_each(edit @open_prefix, offer.prefixes)
+      @expires.add(offer.expires)
     }
   }
 }
@@ -796,6 +798,24 @@ pub State is saved_state.Stored {
       rules.offers_come_from_holders(before, after, tx.user_id, tx.now),
     )
     proved require kept_offers
+
+    kept_offer_terms = tx.keeps_rule(
+      "an offer's terms never change, and its end is final",
+      rules.offers_keep_their_terms(before, after),
+    )
+    proved require kept_offer_terms
+
+    kept_offer_ends = tx.keeps_rule(
+      "an offer only ends when it expires, by a party or the team, or with a loss of what's in it",
+      rules.offers_end_for_a_reason(before, after, tx.user_id, tx.role, tx.now),
+    )
+    proved require kept_offer_ends
+
+    kept_withdrawals = tx.keeps_rule(
+      "what leaves its holder is in no pending offer",
+      rules.losses_end_offers(before, after),
+    )
+    proved require kept_withdrawals
 
     rules.guard_quotas(before, after, edit tx)
 

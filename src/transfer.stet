@@ -2,6 +2,7 @@
 // it runs out the request is judged again, on the facts of that day.
 import ./dormancy { latest }
 import ./judge
+import ./offers
 import ./outcome { Outcome, Reason, refusal }
 import ./spelling { looks_like }
 import ./state { Holding, NameRequest, Notice, State, Transfer }
@@ -127,6 +128,7 @@ pub fn finish(edit state: State, id: Str, now: Moment) {
 
   close(edit state, id, :transferred)
   spend_numbers(edit state, at_stake)
+  offers.withdraw(edit state, :single, at_stake.keys(), now)
 
   // The old owner's look-alikes are freed, since strangers may not hold them.
   spec closed = state

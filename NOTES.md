@@ -58,8 +58,8 @@
 - An offer is checked for its shape, the password, `to`, its names and then its prefixes being the
   caller's, `already_offered` and its obstacles, in that order. A repeat of its `Idempotency-Key` gets
   409 `already_done`, as for a key.
-- A blocked offer lists each reason once. `over_quota` and `crowded` name the last of its names or
-  prefixes that the limit applies to.
+- A blocked offer lists each reason once. `over_quota` names the last of its names or prefixes, and
+  `crowded` each of its names that has those letters.
 - An offer that had expired stays `expired` when something in it leaves the giver.
 - A name and a prefix that are spelled the same are separate holdings, and can be in separate offers.
 - The clock is trusted. If it jumps forward, notices end early. If it's set back, a release or a reply

@@ -9,7 +9,9 @@ import server/saved_state { Tx }
 import server/verbs { Verbs }
 import ./access
 import ./offers
+import ./outcome { Reason, max_reasons }
 import ./paging { Page, Wanted }
+import ./requests { ReasonView, reason_view }
 import ./spelling { Name }
 import ./state { Offer, OfferOutcome, State, database }
 
@@ -42,6 +44,19 @@ fn view(id: Str, offer: Offer, now: Moment) -> OfferView {
   OfferView { id, from, to, names, prefixes, made_at, expires, outcome: offer.outcome_at(now) }
 }
 
+// This has the fields of any other error, and the reasons.
+data Blocked is Json { error: Text, message: Text, reasons: List<ReasonView> }
+
+fn blocked(reasons: [Reason]) -> Response {
+  // One name or prefix may be in the way of many.
+  distinct = Set.of(reasons).keys()
+  http.json(409, json.encode(Blocked {
+    error: "blocked",
+    message: "Something stands in the way of this hand-over.",
+    reasons: distinct.first_items(max_reasons).map(reason => reason_view(reason)),
+  }))
+}
+
 type Offered = List<Name> where Set.of(it).size == it.size, "must have no repeats"
 
 data NewOffer is Json {
@@ -71,6 +86,9 @@ fn create(caller: SignedIn<Text>, call: http.Request, new: NewOffer) -> Response
     if is_already_offered(state, offer, tx.now) {
       fail error.conflict("Some of that is in a pending offer.", code: "already_offered")
     }
+
+    reasons = offers.obstacles(state, offer, tx.now)
+    if not reasons.is_empty() { return blocked(reasons) }
 
     id = tx.new_id()
     state.offers.insert(id, offer)

@@ -2,7 +2,7 @@
 import json
 import server/scenarios { anonymous, move_clock, power_loss, start, wait }
 import ./main
-import ./scenes { Person, log_in, owner_of, sign_up, time_until }
+import ./scenes { Person, log_in, owner_of, reasons_in, sign_up, time_until }
 
 with scenarios
 
@@ -20,9 +20,10 @@ fn with_cast(scene: fn(Cast)) {
   })
 }
 
-// Sums up a reply, as in "200 canceled" or "403 not_yours".
+// Sums up a reply, as in "200 canceled", "403 not_yours" or "409 blocked, reserved acme".
 fn summary(reply: scenarios.Reply) -> Text {
-  "{reply.status()} {reply.text_at(if reply.status() < 400 { "outcome" } else { "error" })}"
+  word = reply.text_at(if reply.status() < 400 { "outcome" } else { "error" })
+  "{reply.status()} {word}" + if word == "blocked" { reasons_in(reply) } else { "" }
 }
 
 // Makes an offer that has to be taken, and returns its id.
@@ -208,5 +209,42 @@ test "an offer is canceled for good once something in it leaves the giver" {
     expect ann.reserve("acme").text_at("outcome") == "granted"
     expect ann.see(with_prefix) == "200 canceled"
     _ = ann.make_offer(cyd, ["tool"])
+  })
+}
+
+test "an offer is blocked if it would leave a stranger with a look-alike" {
+  with_cast((Cast { team, ann, bo, cyd }) => {
+    for name in ["left-pad", "leftpad"] { ann.obtain(name) }
+    blocked = ann.offer(bo, ["left-pad"])
+    expect summary(blocked) == "409 blocked, look_alike leftpad"
+    expect blocked.json_at("reasons.0") == bo.ask("pad-left").json_at("reasons.1")
+    expect ann.listed().is_empty() and owner_of("left-pad") == ann.id
+
+    for person in [ann, cyd] { expect team.place(person, "ours") == 204 }
+    cyd.obtain("left_pad")
+    expect summary(ann.offer(bo, ["left-pad", "leftpad"])) == "409 blocked, look_alike left_pad"
+    _ = ann.make_offer(cyd, ["left-pad"])
+    expect owner_of("left-pad") == ann.id
+  })
+}
+
+test "a blocked offer lists at most 20 reasons" {
+  with_cast((Cast { ann, bo, .. }) => {
+    for i in 0..22 { ann.obtain(i.to_radix(2, 5).replace("1", "o")) }
+    expect ann.offer(bo, ["00000"]).int_at("reasons.size") == 20
+  })
+}
+
+test "a prefix is offered with what it overlaps and looks like, and may leave other names behind" {
+  with_cast((Cast { ann, bo, cyd, .. }) => {
+    cyd.obtain("acme-old")
+    prefixes: List<Text> = ["acme", "acme-labs"]
+    for prefix in prefixes { expect ann.reserve(prefix).text_at("outcome") == "granted" }
+    for name in ["acme", "acme-cli", "acme-sdk"] { ann.obtain(name) }
+    expect summary(ann.offer(bo, ["acme-cli"])) == "409 blocked, reserved acme"
+    expect summary(ann.offer(bo, ["acme-cli", "acme-sdk"])) == "409 blocked, reserved acme"
+    expect summary(ann.offer(bo, [], ["acme"]))
+      == "409 blocked, look_alike acme, overlaps acme-labs"
+    _ = ann.make_offer(bo, ["acme", "acme-cli"], prefixes)
   })
 }

@@ -1,8 +1,8 @@
-// Finds what stands in a request's way. Nothing here changes the State.
+// Finds what stands in the way of a request or an offer. Nothing here changes the State.
 import ./dormancy { Policy, signs_of_life }
 import ./outcome { Ground, Reason }
 import ./spelling { clashes, is_under, looks_like }
-import ./state { Holding, NameRequest, Notice, State }
+import ./state { Holding, NameRequest, Notice, Offer, State }
 
 const max_names = 2_000
 const max_prefixes = 20
@@ -106,12 +106,7 @@ pub fn against_reservation(state: State, requester: Str, prefix: Str) -> List<Re
   if is_swamped(state, prefix) { return [Reason { ground: :crowded, name: prefix }] }
 
   var reasons = strangers_names(state, requester, state.look_alikes(prefix))
-  for other, reservation in state.overlapping_prefixes(prefix) {
-    if not state.are_related(reservation.owner, requester) {
-      reasons.push(Reason { ground: :overlaps, name: other })
-    }
-  }
-
+    + strangers_overlaps(state, requester, prefix)
   if state.prefixes.count_by(it => it.owner, requester) >= max_prefixes {
     reasons.push(Reason { ground: :over_quota, name: prefix })
   }
@@ -207,6 +202,34 @@ fn against_losing(
   signs_of_life(state.activity(name, holding, now), state.policy, now)
 }
 
+// `moved` is the State as it would be once the recipient had all that's in the offer.
+pub fn against_handover(moved: State, offer: Offer) -> List<Reason> {
+  Offer { to, names, prefixes, .. } = offer
+  var reasons = List<Reason>()
+  for name in names + prefixes {
+    reasons.append(strangers_names(moved, to, moved.look_alikes(name)))
+  }
+
+  for name in names { reasons.append(strangers_prefixes(moved, to, name)) }
+  for prefix in prefixes { reasons.append(strangers_overlaps(moved, to, prefix)) }
+
+  if names.last() is some(name) and moved.names.count_by(it => it.owner, to) > max_names {
+    reasons.push(Reason { ground: :over_quota, name })
+  }
+
+  if prefixes.last() is some(name) and moved.prefixes.count_by(it => it.owner, to) > max_prefixes {
+    reasons.push(Reason { ground: :over_quota, name })
+  }
+
+  for name in names {
+    if moved.anagram_count(to, name) > max_anagrams {
+      reasons.push(Reason { ground: :crowded, name })
+    }
+  }
+
+  reasons
+}
+
 fn strangers_names(state: State, requester: Str, similar: Map<Text, Holding>) -> List<Reason> {
   claim result.is_empty()
     == every _, holding in similar { state.are_related(holding.owner, requester) }
@@ -228,6 +251,21 @@ fn strangers_prefixes(state: State, requester: Str, name: Str) -> List<Reason> {
   for prefix, reservation in state.prefixes_over(name) {
     if not state.are_related(reservation.owner, requester) {
       reasons.push(Reason { ground: :reserved, name: prefix })
+    }
+  }
+
+  reasons
+}
+
+fn strangers_overlaps(state: State, requester: Str, prefix: Str) -> List<Reason> {
+  claim result.is_empty() == every _, reservation in state.overlapping_prefixes(prefix) {
+    state.are_related(reservation.owner, requester)
+  }
+
+  var reasons = List<Reason>()
+  for other, reservation in state.overlapping_prefixes(prefix) {
+    if not state.are_related(reservation.owner, requester) {
+      reasons.push(Reason { ground: :overlaps, name: other })
     }
   }
 

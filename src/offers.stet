@@ -1,5 +1,26 @@
-// The changes that end an offer. Each is one step on a plain State.
-import ./state { Kind, Offer, OfferOutcome, State }
+// The life of an offer to hand names and prefixes over. Each change is one step on a plain State.
+import ./judge
+import ./outcome { Reason }
+import ./state { Holding, Kind, Offer, OfferOutcome, Reservation, State }
+
+// Returns why the offer couldn't be accepted now, or nothing if it could.
+pub fn obstacles(state: State, offer: Offer, now: Moment) -> List<Reason> {
+  var moved = copy state
+
+  // allow(lost-edit): this is a dry run
+  move_holdings(edit moved, offer, now)
+  judge.against_handover(moved, offer)
+}
+
+fn move_holdings(edit state: State, offer: Offer, now: Moment) {
+  for name in offer.names {
+    state.names.put(name, Holding { owner: offer.to, since: now })
+  }
+
+  for prefix in offer.prefixes {
+    state.prefixes.put(prefix, Reservation { owner: offer.to, since: now })
+  }
+}
 
 pub fn close(edit state: State, id: Str, outcome: OfferOutcome) {
   state.offers.put(id, Offer { ..open_offer(state, id), outcome })

@@ -32,7 +32,7 @@ pub table outcome_word(outcome: Outcome) -> Str {
 }
 
 // A refusal is stored, so its size mustn't grow with what other people hold.
-const max_reasons = 20
+pub const max_reasons = 20
 
 pub fn refusal(reasons: [Reason]) -> Outcome {
   require not reasons.is_empty()

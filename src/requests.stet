@@ -10,7 +10,7 @@ import server/verbs { Verbs }
 import ./access
 import ./custody
 import ./invariants { awaits_reply, notices_have_requests }
-import ./outcome { Ground, outcome_word }
+import ./outcome { Ground, Reason, outcome_word }
 import ./paging { Page, Wanted }
 import ./spelling { Name }
 import ./state { Kind, NameRequest, State, Transfer, database }
@@ -39,6 +39,10 @@ fn finish_transfer(edit state: State, edit tx: Tx, id: Str) {
 
 pub data ReasonView { code: Ground, name: Text, message: Text }
 
+pub fn reason_view(reason: Reason) -> ReasonView {
+  ReasonView { code: reason.ground, name: reason.name, message: reason.ground.message }
+}
+
 // `names_at_stake` is empty once the request is no longer pending.
 pub data TransferView { from: Text, notice_ends: Moment, names_at_stake: List<Text>, reply: Text? }
 
@@ -56,13 +60,7 @@ pub data RequestView is Json {
 fn view(state: State, id: Str, request: NameRequest) -> RequestView {
   NameRequest { kind, name, requester, made_at, outcome, .. } = request
   var shown = RequestView { id, kind, name, requester, made_at, outcome: outcome_word(outcome) }
-  if outcome is :refused(reasons) {
-    shown.reasons = reasons.map(reason => ReasonView {
-      code: reason.ground,
-      name: reason.name,
-      message: reason.ground.message,
-    })
-  }
+  if outcome is :refused(reasons) { shown.reasons = reasons.map(reason => reason_view(reason)) }
 
   if request.transfer is some(Transfer { from, notice_ends, reply }) {
     shown.transfer = TransferView {

@@ -23,8 +23,10 @@ pub fn Person.reserve(self, prefix: Str) -> Reply {
 }
 
 // Sums up a request, as in "granted" or "refused, look_alike left-pad".
-pub fn verdict(reply: Reply) -> Text {
-  var text = reply.text_at("outcome")
+pub fn verdict(reply: Reply) -> Text { reply.text_at("outcome") + reasons_in(reply) }
+
+pub fn reasons_in(reply: Reply) -> Text {
+  var text = ""
   for i in 0..reply.int_at("reasons.size") {
     text.add(", " + reply.text_at("reasons.{i}.code") + " " + reply.text_at("reasons.{i}.name"))
   }

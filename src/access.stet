@@ -64,3 +64,9 @@ pub fn check_was_given_notice(request: NameRequest, user: Str) {
     fail error.forbidden("Only the name's owner can reply.", code: "not_yours")
   }
 }
+
+pub fn check_is_recipient(offer: Offer, user: Str) {
+  if offer.to != user {
+    fail error.forbidden("Only its recipient can accept.", code: "not_yours")
+  }
+}

@@ -1,4 +1,4 @@
-// The routes by which a publisher offers names and prefixes to another.
+// The routes by which a publisher offers names and prefixes to another, who may accept them.
 import error
 import json { Json }
 import server/account
@@ -20,6 +20,7 @@ pub fn add_routes(edit router: http.Router<Text>) {
   router.read("GET /handovers", list)
   router.read("GET /handovers/:id", show)
   router.read("GET /policy/handovers", list_all)
+  router.write("POST /handovers/:id/accept", accept)
   router.write("POST /handovers/:id/cancel", cancel)
   router.background(
     () => jobs.when_due(database, state => state.offers.times(it => it.expires), expire)
@@ -131,6 +132,17 @@ fn check_pending(offer: Offer, now: Moment) {
   if offer.outcome_at(now) is not :pending {
     fail error.conflict("That offer has ended.", code: "not_pending")
   }
+}
+
+fn accept(caller: SignedIn<Text>, call: http.Request, id: Str) -> Response {
+  database.write(call, caller, (state, tx) => {
+    offer = access.visible_offer(state, tx.user_id, tx.role, id)
+    access.check_is_recipient(offer, tx.user_id)
+    check_pending(offer, tx.now)
+    reasons = offers.accept(edit state, id, tx.now)
+    if not reasons.is_empty() { return blocked(reasons) }
+    http.json_of(200, view_for(state, tx.user_id, tx.role, id, tx.now))
+  })
 }
 
 fn cancel(caller: SignedIn<Text>, call: http.Request, id: Str) -> Response {

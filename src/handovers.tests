@@ -2,7 +2,7 @@
 import json
 import server/scenarios { anonymous, move_clock, power_loss, start, wait }
 import ./main
-import ./scenes { Person, log_in, owner_of, reasons_in, sign_up, time_until }
+import ./scenes { Person, log_in, owner_of, path_of, reasons_in, sign_up, time_until, verdict }
 
 with scenarios
 
@@ -34,6 +34,8 @@ fn Person.make_offer(self, to: Person, names: [Text], prefixes: [Text] = []) -> 
 }
 
 fn Person.see(self, id: Str) -> Text { summary(@client.get("/handovers/{id}")) }
+
+fn Person.accept(self, id: Str) -> Text { summary(@client.post("/handovers/{id}/accept", "")) }
 
 fn Person.cancel(self, id: Str) -> Text { summary(@client.post("/handovers/{id}/cancel", "")) }
 
@@ -159,7 +161,8 @@ test "an offer expires even in an outage" {
     power_loss()
     move_clock(5s)
     start([])
-    expect bo.see(first) == "200 expired" and bo.cancel(first) == "409 not_pending"
+    expect bo.see(first) == "200 expired"
+    expect bo.accept(first) == "409 not_pending" and bo.cancel(first) == "409 not_pending"
     expect bo.client.get("/handovers/{first}").text_at("expires") == made.text_at("expires")
 
     second = ann.make_offer(cyd, ["tool"])
@@ -200,7 +203,10 @@ test "an offer is canceled for good once something in it leaves the giver" {
     wait(5s)
     expect owner_of("old-lib") == bo.id
     expect ann.see(moved) == "200 canceled" and ann.see(freed) == "200 canceled"
+
     team.set_periods(notice: 24h * 30)
+    expect ann.accept(bo.make_offer(ann, ["old-lib"])) == "200 transferred"
+    expect cyd.accept(moved) == "409 not_pending"
 
     expect ann.reserve("acme").text_at("outcome") == "granted"
     with_prefix = ann.make_offer(cyd, ["tool"], ["acme"])
@@ -245,6 +251,126 @@ test "a prefix is offered with what it overlaps and looks like, and may leave ot
     expect summary(ann.offer(bo, ["acme-cli", "acme-sdk"])) == "409 blocked, reserved acme"
     expect summary(ann.offer(bo, [], ["acme"]))
       == "409 blocked, look_alike acme, overlaps acme-labs"
-    _ = ann.make_offer(bo, ["acme", "acme-cli"], prefixes)
+
+    id = ann.make_offer(bo, ["acme", "acme-cli"], prefixes)
+    wait(1s)
+    expect bo.accept(id) == "200 transferred"
+    expect ["acme", "acme-cli", "acme-sdk", "acme-old"].map(name => owner_of(name))
+      == [bo.id, bo.id, ann.id, cyd.id]
+    reserved = anonymous().get("/prefixes")
+    for i in 0..2 {
+      expect reserved.text_at("items.{i}.owner") == bo.id
+      expect time_until(reserved.text_at("items.{i}.since")) > -1s
+    }
+
+    expect verdict(ann.ask("acme-new")) == "refused, reserved acme"
+    bo.obtain("acme-new")
+    expect summary(cyd.offer(ann, ["acme-old"])) == "409 blocked, reserved acme"
+    _ = cyd.make_offer(bo, ["acme-old"])
+  })
+}
+
+test "an accepted name moves with its releases, and without its keys or its versions' numbers" {
+  with_cast((Cast { team, ann, bo, cyd }) => {
+    for name in ["left-pad", "other"] { ann.obtain(name) }
+    anns_key = ann.new_key(["left-pad", "other"])
+    expect anns_key.publish("left-pad", "1.0.0") == 201
+    id = ann.make_offer(bo, ["left-pad"])
+    expect anns_key.publish("left-pad", "1.1.0") == 201
+    expect cyd.accept(id) == "404 not_found"
+    expect ann.accept(id) == "403 not_yours" and team.accept(id) == "403 not_yours"
+
+    wait(1s)
+    power_loss()
+    start([])
+    expect bo.listed() == [id] and bo.accept(id) == "200 transferred"
+
+    power_loss()
+    start([])
+    shown = anonymous().get("/names/left-pad")
+    expect shown.text_at("owner") == bo.id and not shown.contains("last_release")
+    expect time_until(shown.text_at("since")) > -1s
+    expect anonymous().get("/names/left-pad/releases").int_at("items.size") == 2
+    expect summary(anns_key.client.post("/names/left-pad/releases", `{"version":"2.0.0"}`))
+      == "403 out_of_scope"
+    expect anns_key.publish("other", "1.0.0") == 201
+
+    bo.obtain("left_pad")
+    bos_key = bo.new_key(["left-pad", "left_pad"])
+    for name in ["left-pad", "left_pad"] {
+      expect summary(bos_key.client.post("/names/{name}/releases", `{"version":"1.1.0"}`))
+        == "409 version_used"
+    }
+
+    expect bos_key.publish("left-pad", "2.0.0") == 201
+    expect bo.accept(id) == "409 not_pending" and ann.cancel(id) == "409 not_pending"
+
+    // Her key stays out even if she gets the name back.
+    expect ann.accept(bo.make_offer(ann, ["left-pad", "left_pad"])) == "200 transferred"
+    expect anns_key.publish("left-pad", "3.0.0") == 403
+  })
+}
+
+test "an offer is judged again when it's accepted, and can be accepted later" {
+  with_cast((Cast { team, ann, bo, .. }) => {
+    names: List<Text> = ["left-pad", "leftpad", "left_pad"]
+    for name in names[..2] { ann.obtain(name) }
+    id = ann.make_offer(bo, names[..2])
+    ann.obtain("left_pad")
+    expect bo.accept(id) == "409 blocked, look_alike left_pad"
+    expect names.all(name => owner_of(name) == ann.id) and ann.see(id) == "200 pending"
+
+    for person in [ann, bo] { expect team.place(person, "ours") == 204 }
+    expect bo.accept(id) == "200 transferred"
+    expect names.map(name => owner_of(name)) == [bo.id, bo.id, ann.id]
+  })
+}
+
+test "an offer that would pass the recipient's 2,000 names is blocked" {
+  with_cast((Cast { ann, bo, .. }) => {
+    for i in 0..1_999 { bo.obtain("name{i}") }
+    for name in ["first", "second"] { ann.obtain(name) }
+    expect summary(ann.offer(bo, ["first", "second"])) == "409 blocked, over_quota second"
+    id = ann.make_offer(bo, ["first"])
+    bo.obtain("last")
+    expect bo.accept(id) == "409 blocked, over_quota first"
+  })
+}
+
+test "a hand-over ends the requests that had its names at stake" {
+  with_cast((Cast { team, ann, bo, cyd }) => {
+    team.set_periods(notice: 24h * 30)
+    names: List<Text> = ["old-lib", "oldlib", "old-app"]
+    for name in names { ann.obtain(name) }
+    wait(1s)
+    (lib, app) = (path_of(bo.ask("old-lib")), path_of(bo.ask("old-app")))
+    (to_bo, to_cyd) = (ann.make_offer(bo, names[..2]), ann.make_offer(cyd, ["old-app"]))
+    for path in [lib, app] { expect verdict(bo.client.get(path)) == "pending" }
+
+    expect bo.accept(to_bo) == "200 transferred" and verdict(bo.client.get(app)) == "pending"
+    expect cyd.accept(to_cyd) == "200 transferred"
+    expect names.map(name => owner_of(name)) == [bo.id, bo.id, cyd.id]
+    expect verdict(bo.client.get(lib)) == "transferred"
+    expect verdict(bo.client.get(app)) == "refused, recently_acquired old-app"
+    expect cyd.client.get(app).status() == 404 and ann.listed("/notices").is_empty()
+    expect not names.any(name => anonymous().get("/names/{name}").contains("notice_ends"))
+  })
+}
+
+test "a hand-over of just some names at stake lifts the notice on the others too" {
+  with_cast((Cast { team, ann, bo, cyd }) => {
+    team.set_periods(notice: 1h)
+    for name in ["old-lib", "old_lib", "oldlib"] { ann.obtain(name) }
+    wait(1s)
+    request = path_of(bo.ask("old-lib"))
+    recipient = if each(true, false) { bo } else { cyd }
+    for person in [ann, recipient] { expect team.place(person, "ours") == 204 }
+
+    expect recipient.accept(ann.make_offer(recipient, ["old_lib", "oldlib"])) == "200 transferred"
+    expect verdict(bo.client.get(request))
+      == "refused, recently_acquired old_lib, recently_acquired oldlib"
+    expect not anonymous().get("/names/old-lib").contains("notice_ends")
+    wait(2h)
+    expect owner_of("old-lib") == ann.id
   })
 }

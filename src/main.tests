@@ -835,12 +835,15 @@ fn try_to_meddle(outsiders: [TestClient], request_path: Str) {
   }
 }
 
-// Nor does it find those for an offer.
-fn try_to_offer(outsider: Person, to: Person) {
-  outsider.obtain("gift")
-  _ = outsider.offer(to, ["left-pad"])
-  id = outsider.offer(to, ["gift"]).text_at("id")
-  expect outsider.client.post("/handovers/{id}/cancel", "").status() == 200
+// Nor does it find those for a hand-over.
+fn try_handovers(outsider: Person, other: Person) {
+  other.obtain("gift")
+  received = other.offer(outsider, ["gift"]).text_at("id")
+  expect outsider.client.post("/handovers/{received}/accept", "").status() == 200
+
+  _ = outsider.offer(other, ["left-pad"])
+  made = outsider.offer(other, ["gift"]).text_at("id")
+  expect outsider.client.post("/handovers/{made}/cancel", "").status() == 200
 }
 
 test "others can't tell that a publisher was refused a name" {
@@ -851,7 +854,7 @@ test "others can't tell that a publisher was refused a name" {
     outsiders = [ann.client, cy.client, anonymous()]
     refused = worlds.secretly(bo.client, outsiders, () => bo.ask("pad-left"))
     try_to_meddle(outsiders, "/requests/{refused.text_at("id")}")
-    try_to_offer(cy, bo)
+    try_handovers(cy, bo)
     worlds.also_get(["/requests?limit=1"])
   })
 }
@@ -871,7 +874,7 @@ test "others can't tell who asked for a name that's under notice" {
       () => cy.ask("left-pad"),
     )
     try_to_meddle(outsiders, "/requests/{pending.text_at("id")}")
-    try_to_offer(di, bo)
+    try_handovers(di, bo)
   })
 }
 
@@ -888,7 +891,7 @@ test "others can't tell what an owner replied" {
       () => ann.client.post("{path}/reply", `{}`),
     )
     try_to_meddle(outsiders, path)
-    try_to_offer(cy, ann)
+    try_handovers(cy, ann)
   })
 }
 
@@ -898,9 +901,12 @@ test "others can't tell that a publisher has made an offer" {
     granted = ann.ask("left-pad")
     outsiders = [cy.client, anonymous()]
     offered = worlds.secretly(ann.client, outsiders, () => ann.offer(bo, ["left-pad"]))
-    _ = cy.client.post("/handovers/{offered.text_at("id")}/cancel", "")
+    for action in ["accept", "cancel"] {
+      _ = cy.client.post("/handovers/{offered.text_at("id")}/{action}", "")
+    }
+
     try_to_meddle(outsiders, path_of(granted))
-    try_to_offer(cy, bo)
+    try_handovers(cy, bo)
   })
 }
 
@@ -911,7 +917,7 @@ test "others can't tell that a publisher has a key" {
     outsiders = [bo.client, anonymous()]
     _ = worlds.secretly(ann.client, outsiders, () => ann.ask_for_key(["left-pad"]))
     try_to_meddle(outsiders, "/requests/{granted.text_at("id")}")
-    try_to_offer(bo, ann)
+    try_handovers(bo, ann)
   })
 }
 

@@ -2,8 +2,17 @@
 // every change, whichever route or job made it.
 import server/saved_state { Tx }
 import ./spelling { look_alike }
-import ./state { Holding, NameRequest, Offer, State, Transfer, first_counted_day, policy_role }
+import ./state {
+  Holding, Kind, NameRequest, Offer, State, Transfer, first_counted_day, policy_role,
+}
 import ./version { number_of }
+
+// Whether this change accepts a pending offer of the name or the prefix. That's the one exception
+// to the rules about losing either, and `handovers_are_as_offered` says what it may do.
+fn is_handed_over(before: State, after: State, kind: Kind, name: Str) -> Bool {
+  before.open_offers(kind, name)
+    .any(id => after.offers.read(id, offer => offer.outcome) is some(:transferred))
+}
 
 pub fn look_alikes_go_to_relatives(before: State, after: State) -> Bool {
   after.names.all_changes(before.names, (name, was, now) => {
@@ -22,22 +31,25 @@ pub fn relatives_stay_related(before: State, after: State) -> Bool {
 pub fn prefixes_are_respected(before: State, after: State) -> Bool {
   after.names.all_changes(before.names, (name, was, now) => {
     holding = now else return true
-    was?.owner == holding.owner
-      or before.prefixes_over(name)
-        .all((_, other) => before.are_related(other.owner, holding.owner))
+    was?.owner == holding.owner or before.prefixes_over(name).all((prefix, other) => {
+      // A prefix may be handed over along with the name.
+      before.are_related(after.prefixes.get(prefix)?.owner else other.owner, holding.owner)
+    })
   })
 }
 
 pub fn reservations_leave_names(before: State, after: State) -> Bool {
-  after.prefixes.all_changes(before.prefixes, (_, _, _) => false)
-    or after.names.all_changes(before.names, (_, _, _) => false)
+  after.prefixes.all_changes(before.prefixes, (prefix, _, _) => {
+    is_handed_over(before, after, :prefix, prefix)
+  }) or after.names.all_changes(before.names, (_, _, _) => false)
 }
 
-// A reservation is never edited, so it can't pass to someone else either.
+// Only a hand-over edits a reservation, so nothing else can pass it to someone else.
 pub fn reservations_are_their_holders(before: State, after: State, user: Str, role: Int) -> Bool {
-  after.prefixes.all_changes(before.prefixes, (_, was, now) => {
+  after.prefixes.all_changes(before.prefixes, (prefix, was, now) => {
     reservation = was else return now?.owner == user
-    now is none and (reservation.owner == user or role >= policy_role)
+    if now is not none { return is_handed_over(before, after, :prefix, prefix) }
+    reservation.owner == user or role >= policy_role
   })
 }
 
@@ -61,9 +73,9 @@ pub fn prefixes_avoid_strangers_names(before: State, after: State) -> Bool {
 }
 
 pub fn lost_names_had_notice(before: State, after: State, time: Moment) -> Bool {
-  after.names.all_changes(before.names, (_, was, now) => {
+  after.names.all_changes(before.names, (name, was, now) => {
     holding = was else return true
-    if now?.owner == holding.owner { return true }
+    if now?.owner == holding.owner or is_handed_over(before, after, :single, name) { return true }
 
     notice = holding.notice else return false
     notice.ends <= time
@@ -74,9 +86,9 @@ pub fn lost_names_had_notice(before: State, after: State, time: Moment) -> Bool 
 
 pub fn lost_names_were_quiet(before: State, after: State, time: Moment) -> Bool {
   quiet = Duration.from_seconds(before.policy.quiet_seconds)
-  after.names.all_changes(before.names, (_, was, now) => {
+  after.names.all_changes(before.names, (name, was, now) => {
     holding = was else return true
-    if now?.owner == holding.owner { return true }
+    if now?.owner == holding.owner or is_handed_over(before, after, :single, name) { return true }
 
     time - holding.since >= quiet
       and not (holding.last_release is some(released) and time - released < quiet)
@@ -131,6 +143,7 @@ pub fn lost_names_were_unused(before: State, after: State, time: Moment) -> Bool
   after.names.all_changes(before.names, (name, was, now) => {
     was is none
       or now?.owner == was?.owner
+      or is_handed_over(before, after, :single, name)
       or (before.recent_downloads(name, time) is some(count)
         and count <= before.policy.max_downloads)
   })
@@ -140,6 +153,7 @@ pub fn lost_names_were_counted(before: State, after: State, time: Moment) -> Boo
   after.names.all_changes(before.names, (name, was, now) => {
     was is none
       or now?.owner == was?.owner
+      or is_handed_over(before, after, :single, name)
       or before.releases.count_under(name) == 0
       or before.days_counted(name, time) >= 80
   })
@@ -207,9 +221,9 @@ pub fn notices_are_on_look_alikes(before: State, after: State) -> Bool {
 }
 
 pub fn lost_names_were_transferred(before: State, after: State) -> Bool {
-  after.names.all_changes(before.names, (_, was, now) => {
+  after.names.all_changes(before.names, (name, was, now) => {
     holding = was else return true
-    if now?.owner == holding.owner { return true }
+    if now?.owner == holding.owner or is_handed_over(before, after, :single, name) { return true }
 
     notice = holding.notice else return false
     after.requests.get(notice.request)?.outcome is some(:transferred)
@@ -330,7 +344,14 @@ pub fn invitations_come_from_policy_team(before: State, after: State, role: Int)
 pub fn anagrams_are_few(before: State, after: State) -> Bool {
   after.names.all_changes(before.names, (name, was, now) => {
     holding = now else return true
-    was?.owner == holding.owner or before.anagram_count(holding.owner, name) < 100
+    if was?.owner == holding.owner { return true }
+
+    // A hand-over may bring several at once.
+    if is_handed_over(before, after, :single, name) {
+      after.anagram_count(holding.owner, name) <= 100
+    } else {
+      before.anagram_count(holding.owner, name) < 100
+    }
   })
 }
 
@@ -369,11 +390,22 @@ pub fn offers_end_for_a_reason(
     offer = now else return true
     may_cancel = user == offer.from or user == offer.to or role >= policy_role
     match offer.outcome {
-      :pending => true
+      :pending | :transferred => true
       :expired => time >= offer.expires
       :canceled => time < offer.expires and (may_cancel or not holds_all(after, offer.from, offer))
-      :transferred => false
     }
+  })
+}
+
+pub fn handovers_are_as_offered(before: State, after: State, user: Str, time: Moment) -> Bool {
+  after.offers.all_changes(before.offers, (_, _, now) => {
+    offer = now else return true
+    offer.outcome is not :transferred
+      or (user == offer.to
+        and time < offer.expires
+        and holds_all(before, offer.from, offer)
+        and holds_all(after, offer.to, offer)
+        and offer.prefixes.all(prefix => after.prefixes.get(prefix)?.since == time))
   })
 }
 

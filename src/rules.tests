@@ -629,6 +629,96 @@ test "what leaves its holder is in no pending offer" {
   }) == ""
 }
 
+fn State.accept(edit self, now: Moment = start) {
+  @end_offer(:transferred)
+  @give("pad", "bo", now)
+  @prefixes.put("acme", Reservation { owner: "bo", since: now })
+}
+
+test "a hand-over moves all that was offered, when its recipient accepts in time" {
+  rule = "a hand-over moves all that was offered, when its recipient accepts in time"
+  var before = ann_has_offered()
+  (user, last_chance) = (each("ann", "bo", "team", ""), anns_offer.expires - 1ms)
+  expect broken_rule(before, user, state => state.accept(last_chance), last_chance)
+    == if user == "bo" { "" } else { rule }
+  expect broken_rule(before, "bo", state => state.accept(due), due) == rule
+
+  slip = each(0..6)
+  broken = broken_rule(before, "bo", now: last_chance, make_edit: state => {
+    state.accept(last_chance)
+    match slip {
+      0 => state.give("pad", "ann")
+      1 => state.give("pad", "cy", last_chance)
+      2 => state.names.remove("pad")
+      3 => state.reserve("acme", "ann")
+      4 => state.prefixes.put("acme", Reservation { owner: "cy", since: last_chance })
+      else => state.reserve("acme", "bo")
+    }
+  })
+
+  expect broken == rule
+
+  before.give("pad", "cy")
+  expect broken_rule(before, "bo", state => state.accept()) == rule
+}
+
+// Returns the rule that's broken if Bo accepts Ann's offer, and the change does `more` too.
+fn broken_by_accepting(before: State, more: fn(edit State)) -> Text {
+  broken_rule(before, "bo", state => {
+    state.accept()
+    more(edit state)
+  })
+}
+
+test "only an offer that's being accepted lets a name or a prefix go, and only what's in it" {
+  no_notice = "a name is only lost when its notice has run out"
+  before = ann_has_offered()
+  expect broken_by_accepting(before, state => state.give("chalk", "bo")) == no_notice
+  expect broken_by_accepting(before, state => state.reserve("corp", "bo"))
+    == "a reservation leaves names alone"
+
+  unaccepted = ann_has_offered(each(OfferOutcome.all))
+  expect broken_rule(unaccepted, "bo", state => state.give("pad", "bo")) == no_notice
+  expect broken_rule(unaccepted, "bo", state => state.reserve("acme", "bo"))
+    == "a reservation is made by its holder, and ended by them or the policy team"
+}
+
+// Returns the rule that's broken if Bo accepts Ann's offer, once `set_up` has been done.
+fn broken_after(set_up: fn(edit State)) -> Text {
+  var before = ann_has_offered()
+  set_up(edit before)
+  broken_rule(before, "bo", state => state.accept())
+}
+
+test "a hand-over keeps the rules about strangers, numbers and notices" {
+  expect broken_after(state => state.give("p-ad", "ann")) == "strangers don't hold look-alikes"
+  expect broken_after(state => state.reserve("pad", "ann"))
+    == "no stranger receives a name under a prefix"
+  expect broken_after(state => state.reserve("acme-labs", "ann"))
+    == "strangers' prefixes don't overlap"
+  expect broken_after(state => state.give("acme", "ann"))
+    == "a new prefix doesn't look like a stranger's name"
+  expect broken_after(state => state.publish("1.0.0")) == "a lost name's numbers are spent for good"
+  expect broken_after(state => state.give_notice(bos_pending))
+    == "a pending request's notices stay in place"
+}
+
+test "a hand-over of several names doesn't bring a 101st with the same letters" {
+  anagrams = List.filled_by(512, i => i.to_radix(2, 9)).filter(name => name.count("1") == 4)
+  offered = anagrams[99..each(100, 101)]
+  var before = State {}
+  for name in anagrams[..99] { before.give(name, "bo") }
+  for name in offered { before.give(name, "ann") }
+  before.offers.put("o1", Offer { ..anns_offer, names: offered, prefixes: [] })
+  broken = broken_rule(before, "bo", state => {
+    state.end_offer(:transferred)
+    for name in offered { state.give(name, "bo") }
+  })
+
+  rule = "nobody who holds 100 names with the same letters receives another"
+  expect broken == if offered.size == 1 { "" } else { rule }
+}
+
 test "a publisher makes at most 1,000 offers" {
   var before = anns_holdings()
   canceled = Offer { ..anns_offer, outcome: :canceled }

@@ -167,7 +167,7 @@ pub data Offer {
   made_at: Moment,
   expires: Moment,
   outcome: OfferOutcome = :pending,
-}
+} where from != to
 
 // An offer expires on time, whether or not that has been saved yet.
 pub fn Offer.outcome_at(self, now: Moment) -> OfferOutcome {
@@ -810,6 +810,12 @@ pub State is saved_state.Stored {
       rules.offers_end_for_a_reason(before, after, tx.user_id, tx.role, tx.now),
     )
     proved require kept_offer_ends
+
+    kept_handovers = tx.keeps_rule(
+      "a hand-over moves all that was offered, when its recipient accepts in time",
+      rules.handovers_are_as_offered(before, after, tx.user_id, tx.now),
+    )
+    proved require kept_handovers
 
     kept_withdrawals = tx.keeps_rule(
       "what leaves its holder is in no pending offer",

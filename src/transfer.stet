@@ -150,7 +150,7 @@ pub fn finish(edit state: State, id: Str, now: Moment) {
   state.names.insert(request.name, Holding { owner: request.requester, since: now })
 }
 
-fn spend_numbers(edit state: State, lost: Map<Text, Holding>) {
+pub fn spend_numbers(edit state: State, lost: Map<Text, Holding>) {
   claim every name: Text {
     was = (old state).spent.row(name)
     state.spent.row(name)

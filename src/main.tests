@@ -931,6 +931,11 @@ test "versions are used up as in a plain model, as look-alikes change hands" (se
   with_server(() => model_scene.play_transfers(seed))
 }
 
+test "offers turn out as in a plain model, among notices, releases and prefixes" (seed: u64) {
+  set_time_limit(120s)
+  with_server(() => model_scene.play_handovers(seed))
+}
+
 // Leaves a transfer pending, with periods so short that the search can reach its end.
 fn set_up_publisher(name: Str) -> Customer {
   (team, publisher, rival) = (log_in("policy"), sign_up(name), sign_up("{name}-rival"))

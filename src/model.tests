@@ -32,12 +32,22 @@ pub data Pending {
   at_stake: List<Text>,
 }
 
+pub data Offer {
+  from: Publisher,
+  to: Publisher,
+  names: List<Text>,
+  prefixes: List<Text>,
+  expires: Int,
+  ended_as: Text? = none,
+}
+
 pub type Model {
   pub today: Int = 0,
   pub quiet_days: Int = 365,
   pub notice_days: Int = 30,
   pub readonly pending: List<Pending> = [],
   pub readonly given_notice: List<Pending> = [],  // These stay once they're decided.
+  pub readonly offers: List<Offer> = [],
   held: List<Held> = [],
   turns: Int = 0,
   reserved: Map<Text, Publisher> = Map(),
@@ -140,7 +150,10 @@ pub fn Model.reserve(edit self, who: Publisher, prefix: Str) -> Text {
   "refused"
 }
 
-pub fn Model.end_reservation(edit self, prefix: Str) { _ = @reserved.swap_remove(prefix) }
+pub fn Model.end_reservation(edit self, prefix: Str) {
+  _ = @reserved.swap_remove(prefix)
+  @cancel_broken_offers()
+}
 
 // Makes the move, and takes it back if it breaks a rule.
 pub fn Model.place(edit self, who: Publisher, organization: Organization?) -> Bool {
@@ -211,6 +224,12 @@ pub fn Model.start_after_outage(edit self, days: Int) {
   }
 }
 
+fn Model.take_away(edit self, lost: [Text]) {
+  @held.retain(held => not lost.has(held.name))
+  @spent.append(@releases.filter(release => lost.has(release.0)))
+  for edit key in @keys { key.names.retain(name => not lost.has(name)) }
+}
+
 // Settles the request that fell due first, and returns its id and outcome.
 pub fn Model.settle(edit self) -> (Text, Text)? {
   first = try @pending.find_min_by(request => (request.ends, request.turn))
@@ -223,13 +242,101 @@ pub fn Model.settle(edit self) -> (Text, Text)? {
     return (due.id, "refused")
   }
 
-  @held.retain(held => not lost.has(held))
-  @spent.append(@releases.filter(release => lost.any(held => held.name == release.0)))
-  for edit key in @keys {
-    key.names.retain(name => not lost.any(held => held.name == name))
-  }
-
+  @take_away(lost.map(held => held.name))
+  @cancel_broken_offers()
   @held.push(Held { name: due.name, owner: due.to, last_sign: @today })
   expect not @strangers_clash()
   (due.id, "transferred")
+}
+
+// Offers are numbered as they're made.
+pub fn Model.offer_outcome(self, at: Int) -> Text {
+  @offers[at].ended_as else if @offers[at].expires <= @today { "expired" } else { "pending" }
+}
+
+fn Model.holders(self, offer: Offer) -> List<Publisher?> {
+  offer.names.map(name => @owner(name)) + offer.prefixes.map(prefix => @holder(prefix))
+}
+
+fn Model.cancel_broken_offers(edit self) {
+  for at in 0..@offers.size {
+    offer = copy @offers[at]
+    if @offer_outcome(at) == "pending" and @holders(offer).any(holder => holder != offer.from) {
+      @offers[at].ended_as = "canceled"
+    }
+  }
+}
+
+// Returns the model as it would be with the offer's contents moved, unless that's blocked.
+fn Model.after_moving(self, offer: Offer) -> Model? {
+  var after = copy self
+  after.take_away(offer.names)
+  for name in offer.names {
+    after.held.push(Held { name, owner: offer.to, last_sign: @today })
+  }
+
+  for prefix in offer.prefixes { after.reserved[prefix] = offer.to }
+
+  is_blocked = after.strangers_clash()
+    or offer.names.any(name => after.is_reserved_against(offer.to, name))
+    or after.held.any(held => {
+      after.are_strangers(held.owner, offer.to)
+        and offer.prefixes.any(prefix => look_alike(held.name, prefix))
+    })
+
+  if is_blocked { none } else { after }
+}
+
+// This and the next two return the outcome or the error that's expected.
+pub fn Model.offer(
+  edit self,
+  from: Publisher,
+  to: Publisher,
+  offered_names: List<Text>,
+  offered_prefixes: List<Text>,
+) -> Text {
+  offer = Offer {
+    from,
+    to,
+    names: offered_names,
+    prefixes: offered_prefixes,
+    expires: @today + @notice_days,
+  }
+
+  for holder in @holders(offer) {
+    if holder != from {
+      return if holder is none { "not_found" } else { "not_yours" }
+    }
+  }
+
+  for at, other in @offers {
+    shares_something = other.names.any(name => offer.names.has(name))
+      or other.prefixes.any(prefix => offer.prefixes.has(prefix))
+    if shares_something and @offer_outcome(at) == "pending" { return "already_offered" }
+  }
+
+  if @after_moving(offer) is none { return "blocked" }
+  @offers.push(offer)
+  "pending"
+}
+
+pub fn Model.cancel_offer(edit self, who: Publisher, at: Int) -> Text {
+  if who != @offers[at].from and who != @offers[at].to { return "not_found" }
+  if @offer_outcome(at) != "pending" { return "not_pending" }
+  @offers[at].ended_as = "canceled"
+  "canceled"
+}
+
+pub fn Model.accept(edit self, who: Publisher, at: Int) -> Text {
+  offer = copy @offers[at]
+  if who != offer.to {
+    return if who == offer.from { "not_yours" } else { "not_found" }
+  }
+
+  if @offer_outcome(at) != "pending" { return "not_pending" }
+
+  self = @after_moving(offer) else return "blocked"
+  @offers[at].ended_as = "transferred"
+  @pending.retain(request => not request.at_stake.any(name => offer.names.has(name)))
+  "transferred"
 }

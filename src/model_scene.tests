@@ -1,7 +1,7 @@
 // Takes random steps through the real routes and in the plain model, and compares the two.
 import json
 import random
-import server/scenarios { anonymous, move_clock, power_loss, start, wait }
+import server/scenarios { Reply, anonymous, move_clock, power_loss, start, wait }
 import ./model { Model, Organization, Publisher, Version }
 import ./scenes { Person, PublishingKey, log_in, sign_up, time_until }
 
@@ -13,6 +13,7 @@ type Play {
   team: Person,
   people: List<Person>,
   keys: List<MadeKey> = [],
+  offer_ids: List<Text> = [],
 }
 
 fn Play.pick<T: Copy>(edit self, choices: [T]) -> T { choices[@rng.below(choices.size)] }
@@ -124,6 +125,55 @@ fn Play.reply_late(edit self) {
   }
 }
 
+fn outcome_or_error(reply: Reply) -> Text {
+  reply.text_at(if reply.status() < 400 { "outcome" } else { "error" })
+}
+
+// Offers `name`, with most of what else its owner has.
+fn Play.offer(edit self, name: Text) {
+  from = @usually(@plain.owner(name))
+  to = @pick(Publisher.all.filter(other => other != from))
+  var names = model.names.filter(other => other == name or @plain.owner(other) == from)
+  var prefixes = model.prefixes.filter(prefix => @plain.holder(prefix) == from)
+  for _ in 0..@rng.below(4) {
+    left_out = @pick(model.names + model.prefixes)
+    if names.size + prefixes.size == 1 { break }
+    names.retain(other => other != left_out)
+    prefixes.retain(other => other != left_out)
+  }
+
+  reply = @person(from).offer(@person(to), names, prefixes)
+  expect outcome_or_error(reply) == @plain.offer(from, to, names, prefixes)
+  if reply.status() == 201 { @offer_ids.push(reply.text_at("id")) }
+}
+
+// Accepts or cancels one of the last few offers.
+fn Play.answer_offer(edit self, accepts: Bool) {
+  if @offer_ids.is_empty() { return }
+
+  at = @offer_ids.size - 1 - @rng.below(min(@offer_ids.size, 2))
+  who = @usually(@plain.offers[at].to)
+  was_pending = copy @plain.pending
+  (action, expected) = if accepts {
+    ("accept", @plain.accept(who, at))
+  } else {
+    ("cancel", @plain.cancel_offer(who, at))
+  }
+
+  expect outcome_or_error(@person(who).client.post("/handovers/{@offer_ids[at]}/{action}", ""))
+    == expected
+  for request in was_pending {
+    expect @team.client.get("/requests/{request.id}").text_at("outcome")
+      == if @plain.pending.has(request) {
+        "pending"
+      } else if @plain.owner(request.name) == request.to {
+        "transferred"
+      } else {
+        "refused"
+      }
+  }
+}
+
 fn Play.set_policy(edit self) {
   @set_periods(quiet_days: @pick([1, 10, 10, 90, 365]), notice_days: @pick([1, 10, 30]))
 }
@@ -164,7 +214,7 @@ fn Play.catch_up(edit self) {
 
 fn Play.take_step(edit self) {
   name = @pick(model.names)
-  match @rng.below(44) {
+  match @rng.below(50) {
     0..=13 => @ask(name)
     14..=18 => @let_days_pass(@pick([1, 1, 9, 10, 10, 29, 30, 89, 365]))
     19 => @go_down(@pick([0, 1, 9, 10, 30, 365]))
@@ -178,6 +228,8 @@ fn Play.take_step(edit self) {
     37 | 38 => @stop(by_reply: @rng.below(2) == 0)
     39 | 40 => @reply_late()
     41 | 42 => @cancel_and_ask_again()
+    43..=45 => @offer(name)
+    46..=48 => @answer_offer(accepts: @rng.below(4) > 0)
     else => @set_policy()
   }
 }
@@ -204,7 +256,29 @@ fn Play.compare_notices(self, who: Publisher) {
   expect ids == @plain.pending.filter(request => request.from == who).map(request => request.id)
 }
 
+fn Play.compare_offers(self) {
+  listed = @team.client.get("/policy/handovers?limit=200")
+  expect listed.int_at("items.size") == @offer_ids.size
+  for at in 0..@offer_ids.size {
+    expect listed.text_at("items.{@offer_ids.size - 1 - at}.outcome") == @plain.offer_outcome(at)
+  }
+}
+
+fn Play.compare_prefixes(self) {
+  listed = json.parse(anonymous().get("/prefixes").body)
+  var owners = Map<Text, Text>()
+  for item in listed.at("items").items() {
+    owners[item.at("prefix").text()] = item.at("owner").text()
+  }
+
+  for prefix in model.prefixes {
+    expect owners.get(prefix) == @plain.holder(prefix).map(holder => @person(holder).id)
+  }
+}
+
 fn Play.compare(self) {
+  @compare_offers()
+  @compare_prefixes()
   for name in model.names { @compare_name(name) }
   for who in Publisher.all { @compare_notices(who) }
 }
@@ -250,6 +324,26 @@ pub fn play_transfers(seed: u64) {
     both.go_down(both.pick([0, 1]))
     both.compare()
     both.let_days_pass(1)
+    both.compare()
+  }
+}
+
+// `play` seldom has an offer meet a notice, a release or an ended reservation. Here most do.
+pub fn play_handovers(seed: u64) {
+  var both = new_play(seed)
+  both.set_periods(quiet_days: 1, notice_days: 2)
+  for _ in 0..8 {
+    both.place()
+    for _ in 0..4 { both.ask(both.pick(model.names)) }
+    both.publish_as_owner(both.pick(model.names))
+    both.let_days_pass(1)
+    for _ in 0..2 {
+      both.reserve_or_end(both.pick(model.prefixes))
+      both.offer(both.pick(model.names))
+      for _ in 0..2 { both.ask(both.pick(model.names)) }
+      both.answer_offer(accepts: both.rng.below(6) > 0)
+    }
+
     both.compare()
   }
 }

@@ -1,5 +1,6 @@
 // These tests run hand-overs through the real server, on a simulated network, disk and clock.
 import json
+import tasks
 import server/scenarios { anonymous, move_clock, power_loss, start, wait }
 import ./main
 import ./scenes { Person, log_in, owner_of, path_of, reasons_in, sign_up, time_until, verdict }
@@ -372,5 +373,76 @@ test "a hand-over of just some names at stake lifts the notice on the others too
     expect not anonymous().get("/names/old-lib").contains("notice_ends")
     wait(2h)
     expect owner_of("old-lib") == ann.id
+  })
+}
+
+test "when one name is offered twice at once, just one offer is made" {
+  with_cast((Cast { ann, bo, cyd, .. }) => {
+    ann.obtain("tool")
+    recipients = [bo, cyd]
+    replies = simulate(only: [], () => tasks.map_index(2, i => ann.offer(recipients[i], ["tool"])))
+    expect replies.map(reply => summary(reply)).sorted() == ["201 pending", "409 already_offered"]
+  })
+}
+
+test "when an offer is accepted and canceled at once, the name goes with the one that succeeded" {
+  with_cast((Cast { ann, bo, .. }) => {
+    ann.obtain("tool")
+    id = ann.make_offer(bo, ["tool"])
+    (accepted, canceled) =
+      simulate(only: [], () => tasks.all(() => bo.accept(id), () => ann.cancel(id)))
+    if owner_of("tool") == bo.id {
+      expect accepted == "200 transferred" and canceled == "409 not_pending"
+    } else {
+      expect accepted == "409 not_pending" and canceled == "200 canceled"
+    }
+  })
+}
+
+test "a giver who gets a look-alike or publishes during the acceptance leaves nothing behind" {
+  with_cast((Cast { ann, bo, .. }) => {
+    ann.obtain("left-pad")
+    key = ann.new_key(["left-pad"])
+    id = ann.make_offer(bo, ["left-pad"])
+    (accepted, (published, asked)) = simulate(
+      only: [],
+      () => tasks.all(
+        () => bo.accept(id),
+        () => (key.publish("left-pad", "1.0.0"), verdict(ann.ask("leftpad"))),
+      ),
+    )
+
+    if asked == "granted" {
+      expect accepted == "409 blocked, look_alike leftpad" and published == 201
+    } else {
+      expect accepted == "200 transferred" and asked == "refused, look_alike left-pad"
+      bo.obtain("leftpad")
+      reused = bo.new_key(["leftpad"]).publish("leftpad", "1.0.0")
+      expect [(201, 409), (403, 201)].has((published, reused))
+    }
+  })
+}
+
+test "whatever fails, all of an offer moves or none of it" {
+  set_time_limit(120s)
+  with_cast((Cast { team, ann, bo, cyd }) => {
+    team.set_periods(notice: 24h * 30)
+    names: List<Text> = ["acme-cli", "tool"]
+    expect ann.reserve("acme").text_at("outcome") == "granted"
+    for name in names { ann.obtain(name) }
+    wait(1s)
+    request = path_of(cyd.ask("tool"))
+    id = ann.make_offer(bo, names, ["acme"])
+    sent = simulate(() => bo.client.post("/handovers/{id}/accept", ""))
+    power_loss()
+    start([])
+
+    was_saved = bo.see(id) == "200 transferred"
+    expect was_saved or (bo.see(id) == "200 pending" and sent.end is not :status(200))
+    holder = if was_saved { bo.id } else { ann.id }
+    expect names.all(name => owner_of(name) == holder)
+    expect anonymous().get("/prefixes").text_at("items.0.owner") == holder
+    expect verdict(cyd.client.get(request))
+      == if was_saved { "refused, recently_acquired tool" } else { "pending" }
   })
 }

@@ -273,7 +273,13 @@ pub fn State.look_alikes(self, name: Str) -> Map<Text, Holding> {
       }
     }
 
-    for other, holding in @names_spelled(key) { found[other] = holding }
+    // A look-alike may share 24 spellings, and a hand-over looks up 200 names, so each row is only
+    // read once.
+    for other in @names.all_with_key(it => it.spelling, key).keys() {
+      if not found.has(other) {
+        found[other] = @names.get(other) else panic("an indexed name is held")
+      }
+    }
   }
 
   found

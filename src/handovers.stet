@@ -20,8 +20,14 @@ pub fn add_routes(edit router: http.Router<Text>) {
   router.read("GET /handovers", list)
   router.read("GET /handovers/:id", show)
   router.read("GET /policy/handovers", list_all)
-  router.write("POST /handovers/:id/accept", accept)
   router.write("POST /handovers/:id/cancel", cancel)
+
+  // With no time limit a change is stopped after a second, which the largest hand-over may need on
+  // a slow machine.
+  router.with(
+    http.Options { time_limit: 60s },
+    group => group.write("POST /handovers/:id/accept", accept),
+  )
   router.background(
     () => jobs.when_due(database, state => state.offers.times(it => it.expires), expire)
   )

@@ -75,6 +75,27 @@ fn Key.publish(self, name: Str, letter: Str) {
   _ = send(@client, "POST", "/names/{name}/releases", release)
 }
 
+fn offer_to(to: Person, names: [Text], prefixes: [Text]) -> Text {
+  offer = json.object().put("to", to.id).put("names", names).put("prefixes", prefixes)
+  offer.put("password", password).finish()
+}
+
+// Returns the offer's id.
+fn Person.offer(self, to: Person, names: [Text], prefixes: [Text] = []) -> Text {
+  send(@client, "POST", "/handovers", offer_to(to, names, prefixes)).at("id").text()
+}
+
+fn Person.is_blocked(self, to: Person, names: [Text]) -> Bool {
+  call = web.Request { method: "POST", body: :bytes("application/json", offer_to(to, names, [])) }
+  @client.send("/handovers", call) is :response(response)
+    and json.parse(response.body).at("error").opt_text() == "blocked"
+}
+
+fn Person.accept(self, id: Str) {
+  reply = send(@client, "POST", "/handovers/{id}/accept", "")
+  if reply.at("outcome").text() != "transferred" { panic("an offer wasn't accepted") }
+}
+
 // Each hundred names are look-alikes, and have one of these letters to themselves.
 const group_letters = "abcefghjknpqrtuvxyz2"
 
@@ -99,6 +120,30 @@ fn four_word_name(number: Int) -> Text {
   var name = number.to_radix(3, 7).replace("0", "i").replace("2", "l")
   name.push(group_letters[number / 100])
   name + ["m".repeat(23), "w".repeat(22), "d".repeat(22), "mw".repeat(11)].join("-")
+}
+
+// `names` are Ann's, in groups of a hundred, and the last group has fifty words.
+fn hand_over(team: Person, ann: Person, bo: Person, names: [Text]) {
+  _ = send(team.client, "PATCH", "/policy", `{"notice_seconds":3600}`)
+
+  // The first offer has whole groups, whose names have releases and the most keys.
+  for _ in 1..100 { _ = ann.new_key(names[..200]) }
+  key = ann.new_key(names[..200])
+  for name in names[..200] { key.publish(name, "c") }
+  _ = send(bo.client, "POST", "/handovers/{ann.offer(bo, names[..200])}/cancel", "")
+  bo.accept(ann.offer(bo, names[..200]))
+
+  // The second has a few of each group, and the most prefixes. It lifts a notice from every name.
+  groups = names[200..].chunks(100).list()
+  spread = groups.flat_map(group => copy group[..10]) + names.last_items(10)
+  for group in groups { _ = bo.ask("single", group[0], "pending") }
+  if not ann.is_blocked(bo, spread) { panic("an offer left strangers with look-alikes") }
+
+  for prefix in names.last_items(20) { _ = ann.ask("prefix", prefix, "granted") }
+  _ = send(team.client, "PUT", "/publishers/{bo.id}/organization", `{"name":"two"}`)
+  bo.accept(ann.offer(bo, spread, names.last_items(20)))
+  _ = bo.client.get("/handovers?limit=200")
+  _ = team.client.get("/policy/handovers?limit=200")
 }
 
 fn main() {
@@ -168,6 +213,8 @@ fn main() {
 
   // This is compared with the releases of a hundred lost look-alikes.
   bo.new_key(names[..1]).publish(names[0], "b")
+
+  hand_over(team, ann, bo, names[100..])
 
   if exec.stop(server, :term, 10s) is not :exited(0) { panic("the server didn't stop cleanly") }
 }

@@ -16,8 +16,10 @@ const max_anagrams = 100
 
 // Whether every prefix over `name` belongs to `requester` or to a relative.
 pub spec fn prefixes_allow(state: State, requester: Str, name: Str) -> Bool {
-  every _, reservation in state.prefixes_over(name) {
-    state.are_related(reservation.owner, requester)
+  every prefix: Text {
+    if state.prefixes.row(prefix) is some(reservation) and is_under(name, prefix) {
+      state.are_related(reservation.owner, requester)
+    }
   }
 }
 
@@ -105,8 +107,8 @@ pub fn against_reservation(state: State, requester: Str, prefix: Str) -> List<Re
 
   if is_swamped(state, prefix) { return [Reason { ground: :crowded, name: prefix }] }
 
-  var reasons = strangers_names(state, requester, state.look_alikes(prefix))
-    + strangers_overlaps(state, requester, prefix)
+  var reasons =
+    strangers_look_alikes(state, requester, prefix) + strangers_overlaps(state, requester, prefix)
   if state.prefixes.count_by(it => it.owner, requester) >= max_prefixes {
     reasons.push(Reason { ground: :over_quota, name: prefix })
   }
@@ -202,16 +204,67 @@ fn against_losing(
   signs_of_life(state.activity(name, holding, now), state.policy, now)
 }
 
+// Whether every look-alike of `name` belongs to `publisher` or to a relative.
+pub spec fn names_allow(state: State, publisher: Str, name: Str) -> Bool {
+  every other: Text {
+    if state.names.row(other) is some(holding) and looks_like(name, other) {
+      state.are_related(holding.owner, publisher)
+    }
+  }
+}
+
+pub spec fn overlaps_allow(state: State, publisher: Str, prefix: Str) -> Bool {
+  every other: Text {
+    if state.prefixes.row(other) is some(reservation)
+        and (is_under(prefix, other) or is_under(other, prefix)) {
+      state.are_related(reservation.owner, publisher)
+    }
+  }
+}
+
+pub spec fn is_clear_of_strangers(moved: State, offer: Offer) -> Bool {
+  (every name in offer.names {
+    names_allow(moved, offer.to, name) and prefixes_allow(moved, offer.to, name)
+  })
+    and every prefix in offer.prefixes {
+      names_allow(moved, offer.to, prefix) and overlaps_allow(moved, offer.to, prefix)
+    }
+}
+
 // `moved` is the State as it would be once the recipient had all that's in the offer.
 pub fn against_handover(moved: State, offer: Offer) -> List<Reason> {
-  Offer { to, names, prefixes, .. } = offer
-  var reasons = List<Reason>()
-  for name in names + prefixes {
-    reasons.append(strangers_names(moved, to, moved.look_alikes(name)))
+  claim if result.is_empty() { is_clear_of_strangers(moved, offer) }
+  claim if result.is_empty() {
+    every name in offer.names { moved.anagram_count(offer.to, name) <= max_anagrams }
   }
 
-  for name in names { reasons.append(strangers_prefixes(moved, to, name)) }
-  for prefix in prefixes { reasons.append(strangers_overlaps(moved, to, prefix)) }
+  Offer { to, names, prefixes, .. } = offer
+  var reasons = List<Reason>()
+  for at, name in names {
+    invariant if reasons.is_empty() {
+      every done in names[..at] {
+        names_allow(moved, to, done)
+          and prefixes_allow(moved, to, done)
+          and moved.anagram_count(to, done) <= max_anagrams
+      }
+    }
+
+    reasons.append(strangers_look_alikes(moved, to, name) + strangers_prefixes(moved, to, name))
+    if moved.anagram_count(to, name) > max_anagrams {
+      reasons.push(Reason { ground: :crowded, name })
+    }
+  }
+
+  spec names_are_clear = reasons.is_empty()
+  for at, prefix in prefixes {
+    invariant if reasons.is_empty() {
+      names_are_clear and every done in prefixes[..at] {
+        names_allow(moved, to, done) and overlaps_allow(moved, to, done)
+      }
+    }
+
+    reasons.append(strangers_look_alikes(moved, to, prefix) + strangers_overlaps(moved, to, prefix))
+  }
 
   if names.last() is some(name) and moved.names.count_by(it => it.owner, to) > max_names {
     reasons.push(Reason { ground: :over_quota, name })
@@ -221,13 +274,13 @@ pub fn against_handover(moved: State, offer: Offer) -> List<Reason> {
     reasons.push(Reason { ground: :over_quota, name })
   }
 
-  for name in names {
-    if moved.anagram_count(to, name) > max_anagrams {
-      reasons.push(Reason { ground: :crowded, name })
-    }
-  }
-
   reasons
+}
+
+fn strangers_look_alikes(state: State, requester: Str, name: Str) -> List<Reason> {
+  claim if result.is_empty() { names_allow(state, requester, name) }
+
+  strangers_names(state, requester, state.look_alikes(name))
 }
 
 fn strangers_names(state: State, requester: Str, similar: Map<Text, Holding>) -> List<Reason> {
@@ -258,9 +311,7 @@ fn strangers_prefixes(state: State, requester: Str, name: Str) -> List<Reason> {
 }
 
 fn strangers_overlaps(state: State, requester: Str, prefix: Str) -> List<Reason> {
-  claim result.is_empty() == every _, reservation in state.overlapping_prefixes(prefix) {
-    state.are_related(reservation.owner, requester)
-  }
+  claim if result.is_empty() { overlaps_allow(state, requester, prefix) }
 
   var reasons = List<Reason>()
   for other, reservation in state.overlapping_prefixes(prefix) {

@@ -3,13 +3,19 @@
 import server/saved_state { Tx }
 import ./spelling { look_alike }
 import ./state {
-  Holding, Kind, NameRequest, Offer, State, Transfer, first_counted_day, policy_role,
+  Holding, Kind, NameRequest, Offer, State, Transfer, first_counted_day, is_open_for, policy_role,
 }
 import ./version { number_of }
 
 // Whether this change accepts a pending offer of the name or the prefix. That's the one exception
 // to the rules about losing either, and `handovers_are_as_offered` says what it may do.
 fn is_handed_over(before: State, after: State, kind: Kind, name: Str) -> Bool {
+  claim result == any id: Text {
+    before.offers.row(id) is some(offer)
+      and is_open_for(offer, kind, name)
+      and after.offers.row(id)?.outcome is some(:transferred)
+  }
+
   before.open_offers(kind, name)
     .any(id => after.offers.read(id, offer => offer.outcome) is some(:transferred))
 }
@@ -392,9 +398,16 @@ pub fn offers_end_for_a_reason(
     match offer.outcome {
       :pending | :transferred => true
       :expired => time >= offer.expires
-      :canceled => time < offer.expires and (may_cancel or not holds_all(after, offer.from, offer))
+      :canceled => time < offer.expires and (may_cancel or has_lost_some(before, after, offer))
     }
   })
+}
+
+fn has_lost_some(before: State, after: State, offer: Offer) -> Bool {
+  offer.names.any(name => after.names.get(name)?.owner != before.names.get(name)?.owner)
+    or offer.prefixes.any(
+      prefix => after.prefixes.get(prefix)?.owner != before.prefixes.get(prefix)?.owner
+    )
 }
 
 pub fn handovers_are_as_offered(before: State, after: State, user: Str, time: Moment) -> Bool {

@@ -174,6 +174,11 @@ pub fn Offer.outcome_at(self, now: Moment) -> OfferOutcome {
   if @outcome is :pending and now >= @expires { :expired } else { @outcome }
 }
 
+pub spec fn is_open_for(offer: Offer, kind: Kind, name: Str) -> Bool {
+  offer.outcome is :pending
+    and if kind is :single { offer.names.has(name) } else { offer.prefixes.has(name) }
+}
+
 pub data OfferIndexes {
   from: store.Index<Text>,
   party: store.Index<Text>,
@@ -267,22 +272,46 @@ pub fn State.look_alikes(self, name: Str) -> Map<Text, Holding> {
   var found = Map<Text, Holding>()
   keys = clashes(name)
   for at, key in keys {
+    invariant every other, holding in found {
+      @names.row(other) == some(holding) and overlap(keys, spellings(other))
+    }
+
     invariant every other: Text {
       if @names.row(other) is not none and overlap(keys[..at], spellings(other)) {
         found.has(other)
       }
     }
 
-    // A look-alike may share 24 spellings, and a hand-over looks up 200 names, so each row is only
-    // read once.
-    for other in @names.all_with_key(it => it.spelling, key).keys() {
-      if not found.has(other) {
-        found[other] = @names.get(other) else panic("an indexed name is held")
-      }
-    }
+    @add_names_spelled(key, edit found)
+  }
+
+  prove every other: Text { looks_like(name, other) == overlap(keys, spellings(other)) } by {
+    unfold looks_like(name, other)
   }
 
   found
+}
+
+// A look-alike may share 24 spellings, and a hand-over looks up 200 names, so this doesn't read a
+// row that has been found already.
+fn State.add_names_spelled(self, key: Text, edit found: Map<Text, Holding>) {
+  claim every name: Text {
+    found.get(name)
+      == ((old found).get(name) else if spellings(name).has(key) { @names.row(name) } else { none })
+  }
+
+  spelled = @names.all_with_key(it => it.spelling, key).keys()
+  for at, name in spelled {
+    invariant every other: Text {
+      found.get(other)
+        == ((old found).get(other)
+          else if spelled[..at].has(other) { @names.row(other) } else { none })
+    }
+
+    if not found.has(name) {
+      found[name] = @names.get(name) else panic("an indexed name is held")
+    }
+  }
 }
 
 // How many of `owner`'s names have the same folded letters as `name`.
@@ -464,6 +493,13 @@ pub fn State.names_under_notice(self, request_id: Str) -> List<Text> {
 
 // The ids of the offers that have this name or prefix, and are saved as pending.
 pub fn State.open_offers(self, kind: Kind, name: Str) -> List<Text> {
+  claim every id: Text {
+    result.has(id) == (@offers.row(id) is some(offer) and is_open_for(offer, kind, name))
+  }
+
+  claim result.is_empty()
+    or (@offers.row(result[0]) is some(offer) and is_open_for(offer, kind, name))
+
   match kind {
     :single => @offers.all_with_key(it => it.open_name, name).keys()
     :prefix => @offers.all_with_key(it => it.open_prefix, name).keys()

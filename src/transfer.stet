@@ -5,7 +5,7 @@ import ./judge
 import ./offers
 import ./outcome { Outcome, Reason, refusal }
 import ./spelling { looks_like }
-import ./state { Holding, NameRequest, Notice, State, Transfer }
+import ./state { Holding, NameRequest, Notice, State, Transfer, is_open_for }
 
 spec fn same_owners(a: State, b: State) -> Bool {
   every name: Text { a.names.row(name)?.owner == b.names.row(name)?.owner }
@@ -115,6 +115,25 @@ pub fn finish(edit state: State, id: Str, now: Moment) {
     }
   }
 
+  // It ends just the offers that have a name which it takes.
+  claim every offer_id: Text {
+    was = (old state).offers.row(offer_id)
+    state.offers.row(offer_id)
+      == if was is some(offer) and offer.outcome is :pending and any name in offer.names {
+        state.names.row(name)?.owner != (old state).names.row(name)?.owner
+      } {
+        offers.withdrawn(offer, now)
+      } else {
+        was
+      }
+  }
+
+  claim every name: Text, offer_id: Text {
+    if state.offers.row(offer_id) is some(offer) and is_open_for(offer, :single, name) {
+      state.names.row(name)?.owner == (old state).names.row(name)?.owner
+    }
+  }
+
   request = pending_request(state, id)
   transfer = request.transfer else panic("only a transfer falls due")
   at_stake = judge.names_at_stake(state, request.requester, request.name)
@@ -127,8 +146,9 @@ pub fn finish(edit state: State, id: Str, now: Moment) {
   if not reasons.is_empty() { return close(edit state, id, refusal(reasons)) }
 
   close(edit state, id, :transferred)
-  spend_numbers(edit state, at_stake)
-  offers.withdraw(edit state, :single, at_stake.keys(), now)
+  lost = at_stake.keys()
+  spend_numbers(edit state, lost)
+  offers.withdraw(edit state, :single, lost, now)
 
   // The old owner's look-alikes are freed, since strangers may not hold them.
   spec closed = state
@@ -148,17 +168,34 @@ pub fn finish(edit state: State, id: Str, now: Moment) {
   }
 
   state.names.insert(request.name, Holding { owner: request.requester, since: now })
+  prove every name: Text {
+    lost.has(name) == (state.names.row(name)?.owner != (old state).names.row(name)?.owner)
+  }
 }
 
-pub fn spend_numbers(edit state: State, lost: Map<Text, Holding>) {
+spec fn spent_on_loss(state: State, name: Str) -> Moment? {
+  was = state.spent.row(name)
+  if state.names.row(name)?.last_release is some(date) { some(latest(was, date)) } else { was }
+}
+
+// Call this while the names are still their old owner's.
+pub fn spend_numbers(edit state: State, lost: [Text]) {
   claim every name: Text {
-    was = (old state).spent.row(name)
     state.spent.row(name)
-      == if lost.get(name)?.last_release is some(date) { some(latest(was, date)) } else { was }
+      == if lost.has(name) { spent_on_loss(old state, name) } else { (old state).spent.row(name) }
   }
 
-  for name, holding in lost {
-    if holding.last_release is some(date) { state.spend(name, date) }
+  for at, name in lost {
+    invariant every other: Text {
+      state.spent.row(other)
+        == if lost[..at].has(other) {
+          spent_on_loss(old state, other)
+        } else {
+          (old state).spent.row(other)
+        }
+    }
+
+    if state.names.get(name)?.last_release is some(date) { state.spend(name, date) }
   }
 }
 

@@ -83,11 +83,7 @@ fn end_requests(edit state: State, offer: Offer) {
   claim every name: Text { is_same_or_lifted(old state, state, name) }
   claim every name in offer.names { state.names.row(name)?.notice is none }
 
-  for at, name in offer.names {
-    invariant every id: Text { is_same_or_ended(old state, state, offer, id) }
-    invariant every other: Text { is_same_or_lifted(old state, state, other) }
-    invariant every done in offer.names[..at] { state.names.row(done)?.notice is none }
-
+  for name in offer.names {
     notice = state.names.get(name)?.notice else continue
     transfer.close(edit state, notice.request, outcome_of(state, notice.request, offer))
   }

@@ -376,6 +376,18 @@ test "a hand-over of just some names at stake lifts the notice on the others too
   })
 }
 
+test "a request that a hand-over refuses lists at most 20 of the names" {
+  with_cast((Cast { team, ann, bo, cyd }) => {
+    team.set_periods(notice: 1h)
+    names = List.filled_by(21, i => i.to_radix(2, 5).replace("1", "o"))
+    for name in names { ann.obtain(name) }
+    wait(1s)
+    request = path_of(bo.ask("00000"))
+    expect cyd.accept(ann.make_offer(cyd, names)) == "200 transferred"
+    expect bo.client.get(request).int_at("reasons.size") == 20
+  })
+}
+
 test "when one name is offered twice at once, just one offer is made" {
   with_cast((Cast { ann, bo, cyd, .. }) => {
     ann.obtain("tool")

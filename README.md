@@ -2,7 +2,8 @@
 
 An HTTP service that grants, reserves and reassigns the right to publish under a package name.
 A publisher asks for a name or a prefix, and gets a grant, a refusal with reasons or, if the name is
-held but dormant, a timed transfer that its owner can stop by replying.
+held but dormant, a timed transfer that its owner can stop by replying. A holder can also hand names
+and prefixes over to another publisher, by agreement.
 
 ## Running it
 
@@ -12,10 +13,11 @@ held but dormant, a timed transfer that its owner can stop by replying.
 It listens on `HOST` and `PORT` (127.0.0.1:8080), and keeps its data in the folder `DATA` (data).
 `ADMIN_NAME` is added to the policy team. To add a colleague, start it again with another name.
 
-All of the data is in memory, and requests and releases are kept for good. One account that fills its
-quotas with the longest names takes about 170 MB: 55 for requests, 90 for releases and 25 for names and
-keys. If each write has an `Idempotency-Key`, it's about 320 MB until those expire after a day. So close
-joining (below) unless you trust everyone who can reach the service.
+All of the data is in memory, and requests, releases and offers are kept for good. One account that fills
+its quotas with the longest names takes about 215 MB: 55 for requests, 90 for releases, 25 for names and
+keys, 30 for offers and 15 for the numbers that handing its names over spends. If each write has an
+`Idempotency-Key`, it's about 390 MB until those expire after a day. So close joining (below) unless you
+trust everyone who can reach the service.
 
 This takes a name from Ann to Bo, with the waiting cut to seconds:
 
@@ -62,8 +64,33 @@ api $key POST /names/left-pad/releases '{"version":"1.0.1"}' # 403 out_of_scope
 - **A notice that's already over when the service starts** stays pending, and ends 24 hours after the
   start, or one notice period after if that's shorter. An outage that ends before the notice does adds
   no time.
-- **A version's number is spent** for all of a name's look-alikes if the name had it when a transfer
-  moved or freed it. Otherwise look-alikes keep separate numbers.
+- **A version's number is spent** for all of a name's look-alikes if the name had it when a transfer or
+  a hand-over moved or freed it. Otherwise look-alikes keep separate numbers.
+
+## Handing over by agreement
+
+- **An offer** gives another publisher one notice period to accept 1 to 200 of the caller's names and
+  prefixes. It changes nothing else, and stops no notice. Something that's in a pending offer gets 409
+  `already_offered`.
+- **Accepting** moves all of it at once, dormant or not, and dates it afresh. Each name keeps its
+  releases, loses its keys and has its numbers spent. Nothing else moves or is freed.
+- **Obstacles** are looked for when an offer is made and again when it's accepted, as things would stand
+  afterwards. One gives 409 `blocked` with `reasons`, and changes nothing. The giver counts as a stranger
+  to the recipient unless they're related.
+  - `look_alike`: a stranger would hold a name that looks like an offered name or prefix.
+  - `reserved`: an offered name would be under a stranger's prefix.
+  - `overlaps`: an offered prefix would overlap a stranger's.
+  - `over_quota`, `crowded`: the recipient would have too many names, prefixes or names with the same
+    letters.
+- **A pending request** that had a moved name at stake ends, and its notices are lifted. It's
+  `transferred` if its requester now holds the name that it asked for, and otherwise refused as
+  `recently_acquired`.
+- **An offer's `outcome`** is `pending`, `transferred`, `canceled` or `expired`. It's canceled for good
+  once anything in it leaves the giver another way, and an outage gives it no more time. Accepting or
+  canceling one that has ended gets 409 `not_pending`.
+
+Other writes wait while an offer is judged. With 200 of the longest names, each with 99 look-alikes,
+that takes up to about half a second.
 
 ## Routes
 
@@ -82,6 +109,11 @@ Bodies are JSON, and callers send a bearer token. A list is `{"items", "next"}`,
 | `GET /requests/:id` | requester, notified owner, policy team | One request |
 | `POST /requests/:id/reply` | notified owner | `{message}` stops the transfer or, once it's decided, a later one of its name |
 | `POST /requests/:id/cancel` | requester, policy team | Calls the transfer off |
+| `POST /handovers` | publisher | `{to, names, prefixes, password}` makes an offer |
+| `GET /handovers` | publisher | The offers that they made or received, newest first |
+| `GET /handovers/:id` | either party, policy team | One offer |
+| `POST /handovers/:id/accept` | recipient | Moves all that's in it |
+| `POST /handovers/:id/cancel` | either party, policy team | Calls it off |
 | `POST /keys` | publisher | `{label, names, password}` gives a publishing `key`, shown once |
 | `GET /keys`, `DELETE /keys/:id` | publisher | Lists and revokes their keys |
 | `POST /names/:name/releases` | publishing key | `{version}` records a release, or gets 409 if it's used or spent |
@@ -92,7 +124,7 @@ Bodies are JSON, and callers send a bearer token. A list is `{"items", "next"}`,
 | `PUT`, `DELETE /publishers/:id/organization` | policy team | `{name}` relates publishers |
 | `PUT /downloads/:day` | policy team | `{counts: [{name, count}]}` for a UTC day of the last 90 |
 | `GET /policy`, `PATCH /policy` | anyone, policy team | `{quiet_seconds, notice_seconds, max_downloads, open_to_join}` |
-| `GET /policy/requests` | policy team | Everyone's requests |
+| `GET /policy/requests`, `GET /policy/handovers` | policy team | Everyone's requests, and offers |
 
 Anyone may join until the team sets `open_to_join` to false. A join then gets 403 `invitation_needed`
 unless its body also has an unused `invitation`, and each of those admits one publisher.
@@ -106,15 +138,21 @@ that's in the way and a `message`. src/outcome.stet lists them.
 Proved of every route and job, trusting the store and sign-in libraries and the machine's clock:
 - Nobody receives a name that shares a folded spelling with a stranger's. Strangers are any two
   publishers who aren't in one organization. A free name only goes to whoever asked for it.
-- Nobody who holds 100 names with the same folded letters receives another.
+- Nobody receives a name that leaves them with over 100 of the same folded letters.
 - Nobody receives a name under a stranger's prefix. Making or ending a reservation changes no name.
-- Nobody reserves a prefix that overlaps a stranger's, or looks like a stranger's name. Only its
-  holder or the policy team ends a reservation.
+- Nobody reserves or is handed a prefix that overlaps a stranger's, or looks like a stranger's name.
+  Only its holder or the policy team ends a reservation, and only a hand-over passes it on.
 - A publisher who shares a spelling or an overlapping prefix with another can't leave their
   organization.
-- An owner only loses a name once a pending request's notice on it has run out, after a quiet period
-  with no release or reply, and if its total of recent downloads is known and within the limit. If it
-  has releases, at least 80 of the last 90 days have to have been counted.
+- Unless they hand it over, an owner only loses a name once a pending request's notice on it has run
+  out, after a quiet period with no release or reply, and if its total of recent downloads is known and
+  within the limit. If it has releases, at least 80 of the last 90 days have to have been counted.
+- A hand-over takes only what's in a pending offer, when its recipient accepts before it expires. All of
+  it then goes from the giver to the recipient, and is dated afresh. That the giver still holds it is
+  checked on every acceptance.
+- An offer is made by the holder of all that's in it, and lasts the notice period then in force. Its
+  terms never change, and once its end is saved that's final. It's only canceled by a party or the policy
+  team, or as something in it is lost. Whatever changes hands or is freed leaves every pending offer.
 - A notice lasts the whole period in force when it's given. Its end only moves once it's over, never
   for a signed-in caller, and only later: to at most 24 hours ahead, or one notice period if that's less.
 - A request only puts the name that it asks for and its look-alikes at stake, and one that's refused
@@ -143,8 +181,10 @@ caller and send on their answers is only tested.
   the notice period if that's shorter.
 - While joining is closed, a publisher is admitted just if they have an unused invitation, and that
   one alone is used up.
-- `GET /requests/:id` gives a publisher the same answer or refusal whether or not a request that
-  they're no party to exists.
+- Accepting an offer changes the holder of nothing outside it, and changes nothing at all if it's
+  blocked. A request that it ends is `transferred` just if its name went to its requester.
+- `GET /requests/:id` and `GET /handovers/:id` give a publisher the same answer or refusal whether or
+  not a request or an offer that they're no party to exists.
 - A version's number is what comes before any `+`, in lower case.
 - A name's total of downloads is at least each of its last 90 days' counts. With no count in that
   time, it's unknown if the name has releases, and otherwise 0.
@@ -155,13 +195,16 @@ Where the proofs stop:
   names, and against random disguises.
 - They start from an empty store, or from data that obeys the rules. Nothing checks older rows.
 - A server that refused every request would keep the rules in the first list. So a plain model
-  (src/model.tests) tests, through the routes, that fair requests are granted and due transfers made.
+  (src/model.tests) tests, through the routes, that fair requests are granted, due transfers made
+  and fair offers accepted.
 
-Checked on every change, but not proved: the quotas on requests and releases.
+Checked on every change, but not proved: the quotas on requests, releases and offers.
 
 Also only tested: that a total of downloads is the exact sum, and how many days have a count; that the
 start finds every notice that's over, and the numbers spent by transfers in older data; that no other
 number is spent; that every join goes through admission; which names and versions are well formed; a
-refusal's reasons; that the key which is added to a name is the one its owner was given, and stops when
-it's revoked; that the other routes hide requests, replies and keys; paging; the other quotas; and what
-survives a crash.
+refusal's or a blocked offer's reasons; that the key which is added to a name is the one its owner was
+given, and stops when it's revoked; that an offer needs the password, saves the lists and the recipient
+that were sent, is judged when it's made, has nothing that's in another pending one and shows as
+`expired` on time; that the other routes hide requests, offers, replies and keys; paging; the other
+quotas; and what survives a crash.

@@ -416,11 +416,12 @@ test "a giver who gets a look-alike or publishes during the acceptance leaves no
     ann.obtain("left-pad")
     key = ann.new_key(["left-pad"])
     id = ann.make_offer(bo, ["left-pad"])
-    (accepted, (published, asked)) = simulate(
+    (accepted, published, asked) = simulate(
       only: [],
       () => tasks.all(
         () => bo.accept(id),
-        () => (key.publish("left-pad", "1.0.0"), verdict(ann.ask("leftpad"))),
+        () => key.publish("left-pad", "1.0.0"),
+        () => verdict(ann.ask("leftpad")),
       ),
     )
 

@@ -1,16 +1,16 @@
 # Notes
 
 ## Open questions
-- **Should a request that a hand-over refuses list more than 20 reasons?** It's meant to have one for
-  each moved name that it had at stake, which can be 100, but a refusal lists at most 20. That limit is
-  kept, so it lists the first 20 of those names.
+- **Should a name that's given up lose its history?** It's meant to be free "as if nobody had asked for
+  it", and its next owner "starts afresh", but rule 6 keeps its releases and their numbers. The rule is
+  kept: they stay listed, and their numbers are spent, even for the former owner's other look-alikes.
 
 ## Rules that must always hold
 1. Nobody who is unrelated to me holds a name that folds to the same spelling as one of mine.
 2. Reserving a prefix takes nothing from those who already have names under it. From then on, no
    stranger receives a name under it.
-3. Unless I hand it over, I only lose a name that I've left dormant, and only after a full notice
-   period. A notice that ends while the service is down doesn't take it.
+3. Unless I hand it over or give it up, I only lose a name that I've left dormant, and only after a full
+   notice period. A notice that ends while the service is down doesn't take it.
 4. While my name is under notice, my reply to any notice that asked me for it keeps it mine.
 5. Only keys that the present owner made can publish under a name.
 6. A version that was published is never published again, changed or removed, whoever owns the name.
@@ -27,6 +27,8 @@
     name under a prefix that I keep.
 12. After a hand-over, my keys can't publish under those names, and nobody can reuse my numbers.
 13. Only I, the publisher I named and the policy team can see my offer.
+14. Only I can give up my name, and it frees that name alone.
+15. A refused attempt to give a name up changes nothing.
 
 ## Other rules
 - Capitals and letters outside ASCII get 400. They aren't folded.
@@ -72,8 +74,12 @@
 - A key's names are chosen when it's made. It doesn't regain a name that returns to its maker.
 - A publisher can't leave an organization while they share a look-alike or an overlapping prefix with
   another member.
-- Names can't be given up except to another publisher, and the team can't take one away. Accounts can't
-  be closed, passwords can't be changed, and nobody can be removed from the team.
+- Giving a name up cancels a pending offer that has it. Its counts of downloads stay, and so do past
+  requests for it, which still count towards their makers' 20,000. A key that's left with no names
+  stays until it's revoked.
+- A repeat of a give-up's `Idempotency-Key` gets 409 `already_done`, and frees nothing.
+- The team can't take a name away. Accounts can't be closed, passwords can't be changed, and nobody can
+  be removed from the team.
 - While joining is closed, a join without an unused invitation gets 403 whatever else is wrong with it.
   A join that fails doesn't use one up, and nor does one while joining is open.
 - An invitation is shown once. It doesn't expire, and can't be withdrawn.
@@ -81,5 +87,5 @@
   and in all 20,000 requests, 100,000 releases and 1,000 offers made, however they ended. A name that
   has 100 look-alikes isn't granted, and nobody receives a 101st with the same folded letters. A prefix
   with over 100 look-alikes may be refused too.
-- A refusal or a blocked offer lists at most 20 reasons, a reply has at most 2,000 bytes, and a report
-  1,000 names.
+- A refusal or a blocked offer lists at most 20 reasons, even if a hand-over moved more of a request's
+  names. A reply has at most 2,000 bytes, and a report 1,000 names.

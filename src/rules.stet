@@ -7,8 +7,8 @@ import ./state {
 }
 import ./version { number_of }
 
-// Whether this change accepts a pending offer of the name or the prefix. That's the one exception
-// to the rules about losing either, and `handovers_are_as_offered` says what it may do.
+// Whether this change accepts a pending offer of the name or the prefix. That's an exception to
+// the rules about losing either, and `handovers_are_as_offered` says what it may do.
 fn is_handed_over(before: State, after: State, kind: Kind, name: Str) -> Bool {
   claim result == any id: Text {
     before.offers.row(id) is some(offer)
@@ -18,6 +18,19 @@ fn is_handed_over(before: State, after: State, kind: Kind, name: Str) -> Bool {
 
   before.open_offers(kind, name)
     .any(id => after.offers.read(id, offer => offer.outcome) is some(:transferred))
+}
+
+// Whether this change gives a name up. That's the other exception, but only to the rules about
+// notice and quiet, and `give_ups_free_one_own_name` says what it may do.
+fn is_giving_up(before: State, after: State) -> Bool { after.give_ups != before.give_ups }
+
+pub fn give_ups_free_one_own_name(before: State, after: State, user: Str) -> Bool {
+  if not is_giving_up(before, after) { return true }
+
+  after.names.size() == before.names.size() - 1
+    and after.names.all_changes(before.names, (_, was, now) => {
+      was is some(holding) and holding.owner == user and holding.notice is none and now is none
+    })
 }
 
 pub fn look_alikes_go_to_relatives(before: State, after: State) -> Bool {
@@ -79,6 +92,8 @@ pub fn prefixes_avoid_strangers_names(before: State, after: State) -> Bool {
 }
 
 pub fn lost_names_had_notice(before: State, after: State, time: Moment) -> Bool {
+  if is_giving_up(before, after) { return true }
+
   after.names.all_changes(before.names, (name, was, now) => {
     holding = was else return true
     if now?.owner == holding.owner or is_handed_over(before, after, :single, name) { return true }
@@ -91,6 +106,8 @@ pub fn lost_names_had_notice(before: State, after: State, time: Moment) -> Bool 
 }
 
 pub fn lost_names_were_quiet(before: State, after: State, time: Moment) -> Bool {
+  if is_giving_up(before, after) { return true }
+
   quiet = Duration.from_seconds(before.policy.quiet_seconds)
   after.names.all_changes(before.names, (name, was, now) => {
     holding = was else return true
@@ -227,6 +244,8 @@ pub fn notices_are_on_look_alikes(before: State, after: State) -> Bool {
 }
 
 pub fn lost_names_were_transferred(before: State, after: State) -> Bool {
+  if is_giving_up(before, after) { return true }
+
   after.names.all_changes(before.names, (name, was, now) => {
     holding = was else return true
     if now?.owner == holding.owner or is_handed_over(before, after, :single, name) { return true }

@@ -730,3 +730,64 @@ test "a publisher makes at most 1,000 offers" {
   expect broken_rule(before, "ann", state => state.offers.insert("extra", anns_offer))
     == "You have made too many offers."
 }
+
+test "a name is given up alone, by its owner, and not under notice" {
+  rule = "a name is given up alone, by its owner, and not under notice"
+  user = each("ann", "bo", "team", "key:1", "")
+  expect broken_rule(ann_has_a_key(), user, state => state.give_up("pad"))
+    == if user == "ann" { "" } else { rule }
+  expect broken_rule(ann_has_a_key(), user, state => state.give_up("free")) == rule
+
+  under_notice = broken_rule(dispute(), "ann", state => state.give_up(each("pad", "p-ad")))
+  expect under_notice == rule
+}
+
+test "giving a name up leaves every other name and prefix as it was" {
+  var before = anns_holdings()
+  before.give("bos", "bo")
+  slip = each(0..6)
+  broken = broken_rule(before, "ann", state => {
+    state.give_up("pad")
+    match slip {
+      0 => state.give_up("chalk")
+      1 => state.names.remove("bos")
+      2 => state.give("chalk", "bo")
+      3 => state.give("pad", "bo")
+      4 => state.give("chalk", "ann", due)
+      else => {
+        state.names.remove("chalk")
+        state.give("new", "ann")
+      }
+    }
+  })
+
+  expect broken == "a name is given up alone, by its owner, and not under notice"
+  expect broken_rule(before, "ann", state => {
+    state.give_up("pad")
+    state.prefixes.remove("acme")
+  }) == "a reservation leaves names alone"
+}
+
+test "no other change by its owner frees a name" {
+  expect broken_rule(ann_holds("pad"), "ann", state => state.names.remove("pad"), each(start, due))
+    == "a name is only lost when its notice has run out"
+}
+
+test "giving a name up keeps the rules about downloads, numbers and offers" {
+  expect broken_rule(ann_has_offered(), "ann", state => state.give_up("pad"))
+    == "what leaves its holder is in no pending offer"
+
+  var before = ann_holds("pad")
+  before.downloads.put(("pad", 400), 1_001)
+  expect broken_rule(before, "ann", state => state.give_up("pad"), due)
+    == "a name is only lost if it has few downloads"
+
+  before.publish("1.0.0")
+  for day in 322..=400 { before.downloads.put(("pad", day), 0) }
+  expect broken_rule(before, "ann", state => state.give_up("pad"), due)
+    == "a name with releases is only lost if 80 of its last 90 days were counted"
+
+  before.downloads.put(("pad", 321), 0)
+  expect broken_rule(before, "ann", state => state.give_up("pad"), due)
+    == "a lost name's numbers are spent for good"
+}

@@ -225,9 +225,13 @@ pub type State {
   pub invitations: store.Table<InvitationHash, Moment> = store.Table(),
   pub policy: Policy = Policy {},
 
-  // The date of the last release that each name had when a transfer moved or freed it. The numbers
-  // of its releases up to then are spent for all of its look-alikes.
+  // The date of the last release that each name had when it was lost. The numbers of its releases
+  // up to then are spent for all of its look-alikes.
   pub spent: store.Table<Text, Moment, store.InMemory, SpentIndexes> = store.Table(),
+
+  // How many names have been given up. This is how the rules tell that from an owner's other
+  // changes, which mustn't lose them a name.
+  pub give_ups: Int = 0,
 }
 
 pub State is store.Tables
@@ -506,6 +510,11 @@ pub fn State.open_offers(self, kind: Kind, name: Str) -> List<Text> {
   }
 }
 
+pub fn State.give_up(edit self, name: Str) {
+  @names.remove(name)
+  @give_ups += 1
+}
+
 // Spends the numbers of `name`'s releases up to `date`.
 pub fn State.spend(edit self, name: Str, date: Moment) {
   @spent.put(name, latest(@spent.get(name), date))
@@ -629,6 +638,7 @@ pub State is saved_state.Stored {
       invitations: _,
       policy: _,
       spent: _,
+      give_ups: _,
     } = after
 
     kept_look_alikes = tx.keeps_rule(
@@ -672,6 +682,12 @@ pub State is saved_state.Stored {
       rules.prefixes_avoid_strangers_names(before, after),
     )
     proved require kept_known_names
+
+    kept_give_ups = tx.keeps_rule(
+      "a name is given up alone, by its owner, and not under notice",
+      rules.give_ups_free_one_own_name(before, after, tx.user_id),
+    )
+    proved require kept_give_ups
 
     kept_notice = tx.keeps_rule(
       "a name is only lost when its notice has run out",

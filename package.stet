@@ -11,6 +11,8 @@ limits src/main.stet
   // Only the start moves a notice's end. The rules can't tell its changes from a job's.
   only src/startup may use src/transfer.extend
   only src/main may use src/startup.stet
+  // This lets a name go with no notice, so it's only for the route that asks for the password.
+  only src/giving_up may use src/state.State.give_up
   // The rules don't see new accounts, so these leave POST /join as the only way for a publisher in.
   only src/accounts may use members.sign_up_and_log_in
   nobody may use members.sign_up, members.sign_up_by_name, members.sign_up_with_identity, members.add_account

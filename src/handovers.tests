@@ -2,24 +2,9 @@
 import json
 import tasks
 import server/scenarios { anonymous, move_clock, power_loss, start, wait }
-import ./main
-import ./scenes { Person, log_in, owner_of, path_of, reasons_in, sign_up, time_until, verdict }
+import ./scenes { Cast, Person, owner_of, path_of, reasons_in, time_until, verdict, with_cast }
 
 with scenarios
-
-data Cast { team: Person, ann: Person, bo: Person, cyd: Person }
-
-fn with_cast(scene: fn(Cast)) {
-  settings = ["ADMIN_NAME=policy", "ADMIN_PASSWORD=policy password"]
-  scenarios.run(main.main, settings: settings, () => {
-    scene(Cast {
-      team: log_in("policy"),
-      ann: sign_up("ann"),
-      bo: sign_up("bo"),
-      cyd: sign_up("cyd"),
-    })
-  })
-}
 
 // Sums up a reply, as in "200 canceled", "403 not_yours" or "409 blocked, reserved acme".
 fn summary(reply: scenarios.Reply) -> Text {
@@ -39,11 +24,6 @@ fn Person.see(self, id: Str) -> Text { summary(@client.get("/handovers/{id}")) }
 fn Person.accept(self, id: Str) -> Text { summary(@client.post("/handovers/{id}/accept", "")) }
 
 fn Person.cancel(self, id: Str) -> Text { summary(@client.post("/handovers/{id}/cancel", "")) }
-
-fn Person.set_periods(self, notice: Duration, quiet: Duration = 1s) {
-  body = json.object().put("notice_seconds", notice.seconds()).put("quiet_seconds", quiet.seconds())
-  expect @client.patch("/policy", body.finish()).status() == 200
-}
 
 fn Person.listed(self, path: Str = "/handovers") -> List<Text> {
   json.parse(@client.get(path).body).at("items").items().map(item => item.at("id").text())

@@ -10,6 +10,7 @@ import server/http
 import server/members
 import server/saved_state
 import ./accounts
+import ./giving_up
 import ./handovers
 import ./invitations
 import ./names
@@ -25,6 +26,7 @@ import ./state { database, policy_role }
 
 fn add_routes(edit router: http.Router<Text>) {
   accounts.add_routes(edit router)
+  giving_up.add_routes(edit router)
   handovers.add_routes(edit router)
   invitations.add_routes(edit router)
   names.add_routes(edit router)

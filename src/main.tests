@@ -940,7 +940,8 @@ test "offers turn out as in a plain model, among notices, releases and prefixes"
 fn set_up_publisher(name: Str) -> Customer {
   (team, publisher, rival) = (log_in("policy"), sign_up(name), sign_up("{name}-rival"))
   _ = team.client.patch("/policy", `{"quiet_seconds":2,"notice_seconds":60}`)
-  for suffix in ["tools", "old", "0ld", "idle"] { _ = publisher.ask("{name}-{suffix}") }
+  for suffix in ["tools", "old", "0ld", "idle", "typo"] { _ = publisher.ask("{name}-{suffix}") }
+  _ = publisher.give_up("{name}-typo")
   _ = publisher.reserve("{name}-labs")
   _ = team.place(publisher, name)
   _ = team.report("{name}-tools", 3)
@@ -968,6 +969,9 @@ fn set_up_rivals(name: Str) -> Customer {
   expect team.client.patch("/policy", `{"quiet_seconds":1}`).status() == 200
   for suffix in ["tools", "old", "idle"] { publisher.obtain("{name}-{suffix}") }
   _ = publisher.new_key(["{name}-tools"])
+  publisher.obtain("{name}-spare")
+  expect publisher.give_up("{name}-spare") == "204"
+  publisher.obtain("{name}-spare")
 
   wait(2s)
   _ = publisher.client.post("/requests/{rival.ask("{name}-idle").text_at("id")}/reply", `{}`)

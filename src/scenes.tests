@@ -2,6 +2,7 @@
 import json
 import time
 import server/scenarios { Reply, TestClient, anonymous, as_user }
+import ./main
 
 pub data Person { name: Text, id: Text, client: TestClient }
 
@@ -13,6 +14,20 @@ fn enter(path: Str, name: Str) -> Person {
 pub fn sign_up(name: Str) -> Person { enter("/join", name) }
 
 pub fn log_in(name: Str) -> Person { enter("/login", name) }
+
+pub data Cast { team: Person, ann: Person, bo: Person, cyd: Person }
+
+pub fn with_cast(scene: fn(Cast)) {
+  settings = ["ADMIN_NAME=policy", "ADMIN_PASSWORD=policy password"]
+  scenarios.run(main.main, settings: settings, () => {
+    scene(Cast {
+      team: log_in("policy"),
+      ann: sign_up("ann"),
+      bo: sign_up("bo"),
+      cyd: sign_up("cyd"),
+    })
+  })
+}
 
 pub fn Person.ask(self, name: Str) -> Reply {
   @client.post("/requests", json.object().put("name", name).finish())
@@ -69,6 +84,18 @@ pub fn PublishingKey.publish(self, name: Str, version: Str) -> Int {
 pub fn Person.offer(self, to: Person, names: [Text], prefixes: [Text] = []) -> Reply {
   body = json.object().put("to", to.id).put("names", names).put("prefixes", prefixes)
   @client.post("/handovers", body.put("password", "{@name} password").finish())
+}
+
+// Sums up the reply, as in "204" or "403 not_yours".
+pub fn Person.give_up(self, name: Str) -> Text {
+  body = json.object().put("password", "{@name} password").finish()
+  reply = @client.post("/names/{name}/give-up", body)
+  if reply.status() == 204 { "204" } else { "{reply.status()} {reply.text_at("error")}" }
+}
+
+pub fn Person.set_periods(self, notice: Duration, quiet: Duration = 1s) {
+  body = json.object().put("notice_seconds", notice.seconds()).put("quiet_seconds", quiet.seconds())
+  expect @client.patch("/policy", body.finish()).status() == 200
 }
 
 // Reports a name's downloads for a day that's `days_ago`, and returns the status.

@@ -1,0 +1,186 @@
+// These tests give names up through the real server, on a simulated network, disk and clock.
+import json
+import server/scenarios { anonymous, power_loss, start, wait }
+import ./scenes { Cast, Person, owner_of, path_of, time_until, verdict, with_cast }
+
+with scenarios
+
+fn Person.names(self) -> List<Text> {
+  listed = json.parse(anonymous().get("/publishers/{@id}/names").body)
+  listed.at("items").items().map(item => item.at("name").text())
+}
+
+fn is_free(name: Str) -> Bool { anonymous().get("/names/{name}").status() == 404 }
+
+test "a name that's given up leaves its owner's list and keys, and anyone may have it" {
+  with_cast((Cast { ann, bo, .. }) => {
+    for name in ["reqeusts", "other"] { ann.obtain(name) }
+    key = ann.new_key(["reqeusts", "other"])
+    expect ann.give_up("reqeusts") == "204"
+    expect is_free("reqeusts") and ann.names() == ["other"]
+    expect ann.client.get("/keys").json_at("items.0.names") == `["other"]`
+    expect ann.give_up("reqeusts") == "404 not_found"
+
+    wait(1m)
+    power_loss()
+    start([])
+    next_owner = if each(true, false) { bo } else { ann }
+    next_owner.obtain("reqeusts")
+    shown = anonymous().get("/names/reqeusts")
+    expect shown.text_at("owner") == next_owner.id and time_until(shown.text_at("since")) > -1s
+    expect key.publish("reqeusts", "1.0.0") == 403 and key.publish("other", "1.0.0") == 201
+  })
+}
+
+test "only its owner gives a name up, with their token and their password" {
+  with_cast((Cast { team, ann, bo, .. }) => {
+    ann.obtain("tool")
+    key = ann.new_key(["tool"])
+    before = anonymous().get("/names/tool").body
+    wait(1s)
+
+    expect ann.client.post("/names/tool/give-up", `{}`).status() == 400
+    expect ann.give_up("Tool") == "400 bad_request"
+    expect Person { ..ann, name: "not ann" }.give_up("tool") == "403 bad_password"
+    expect Person { ..ann, client: key.client }.give_up("tool") == "401 bad_key"
+    expect Person { ..ann, client: anonymous() }.give_up("tool").starts_with("401 ")
+    expect ann.give_up("unheld") == "404 not_found"
+    for other in [bo, team] { expect other.give_up("tool") == "403 not_yours" }
+    expect owner_of("tool") == ann.id and anonymous().get("/names/tool").body == before
+  })
+}
+
+test "a name that's under notice can't be given up, and look-alikes go one at a time" {
+  with_cast((Cast { team, ann, bo, .. }) => {
+    for name in ["old-lib", "oldlib"] { ann.obtain(name) }
+    team.set_periods(notice: 24h * 30)
+    wait(1s)
+    request = path_of(bo.ask("old-lib"))
+    for name in ["old-lib", "oldlib"] { expect ann.give_up(name) == "409 under_notice" }
+    expect verdict(bo.client.get(request)) == "pending"
+
+    expect verdict(bo.client.post("{request}/cancel", "")) == "canceled"
+    expect ann.give_up("old-lib") == "204" and ann.names() == ["oldlib"]
+    expect verdict(bo.ask("old-lib")) == "refused, look_alike oldlib"
+    expect ann.give_up("oldlib") == "204"
+    bo.obtain("old-lib")
+  })
+}
+
+test "a name can't be given up while its downloads are too many, or unknown" {
+  with_cast((Cast { team, ann, .. }) => {
+    for name in ["busy", "gappy"] { ann.obtain(name) }
+    expect team.report("busy", 1_001, days_ago: 1) == 204
+    expect ann.give_up("busy") == "409 still_downloaded"
+    expect team.report("busy", 1_000, days_ago: 1) == 204
+    expect ann.give_up("busy") == "204"
+
+    expect ann.new_key(["gappy"]).publish("gappy", "1.0.0") == 201
+    expect ann.give_up("gappy") == "409 downloads_unknown"
+    team.report_idle(["gappy"], first: 78)
+    expect ann.give_up("gappy") == "409 downloads_unknown"
+    expect team.report("gappy", 1_001) == 204
+    expect ann.give_up("gappy") == "409 still_downloaded"
+    team.report_idle(["gappy"], first: 79)
+    expect ann.give_up("gappy") == "204"
+  })
+}
+
+test "giving a name up leaves its prefix, which keeps a former owner out" {
+  with_cast((Cast { ann, cyd, .. }) => {
+    cyd.obtain("acme-old")
+    expect verdict(ann.reserve("acme")) == "granted"
+    ann.obtain("acme")
+    expect ann.give_up("acme") == "204" and ann.give_up("acme") == "404 not_found"
+    reserved = anonymous().get("/prefixes")
+    expect reserved.text_at("items.0.prefix") == "acme"
+    expect reserved.text_at("items.0.owner") == ann.id
+
+    expect cyd.give_up("acme-old") == "204"
+    expect verdict(cyd.ask("acme-old")) == "refused, reserved acme"
+    ann.obtain("acme-old")
+  })
+}
+
+test "a name that's given up no longer counts towards the 2,000" {
+  with_cast((Cast { bo, .. }) => {
+    for i in 0..2_000 { bo.obtain("name{i}") }
+    expect verdict(bo.ask("extra")) == "refused, over_quota extra"
+    expect bo.give_up("name7") == "204"
+    bo.obtain("extra")
+  })
+}
+
+test "the reasons for refusing to give a name up come in order" {
+  with_cast((Cast { team, ann, bo, .. }) => {
+    ann.obtain("tool")
+    team.set_periods(notice: 1h)
+    wait(1s)
+    request = path_of(bo.ask("tool"))
+    expect team.report("tool", 1_001) == 204
+
+    forgetful = Person { ..bo, name: "not bo" }
+    for name in ["Tool", "a--b", "t%C3%B6%C3%B6l", "a".repeat(101)] {
+      expect forgetful.give_up(name) == "400 bad_request"
+    }
+
+    for name in ["unheld", "tool"] { expect forgetful.give_up(name) == "403 bad_password" }
+    expect bo.give_up("tool") == "403 not_yours" and ann.give_up("tool") == "409 under_notice"
+    expect ann.client.post("{request}/reply", `{}`).status() == 200
+    expect ann.give_up("tool") == "409 still_downloaded"
+    expect team.report("tool", 0) == 204 and ann.give_up("tool") == "204"
+  })
+}
+
+test "a name that's given up keeps its releases, and their numbers are spent" {
+  with_cast((Cast { team, ann, bo, .. }) => {
+    names: List<Text> = ["left-pad", "leftpad"]
+    for name in names { ann.obtain(name) }
+    anns_key = ann.new_key(names)
+    expect anns_key.publish("left-pad", "1.0.0") == 201
+    team.report_idle(names)
+    expect ann.give_up("left-pad") == "204"
+    expect anns_key.publish("leftpad", "1.0.0") == 409 and ann.give_up("leftpad") == "204"
+
+    for name in names { bo.obtain(name) }
+    expect not anonymous().get("/names/left-pad").contains("last_release")
+    expect anonymous().get("/names/left-pad/releases").int_at("items.size") == 1
+    bos_key = bo.new_key(names)
+    for name in names {
+      expect bos_key.publish(name, "1.0.0") == 409 and bos_key.publish(name, "2.0.0") == 201
+    }
+  })
+}
+
+test "giving a name up cancels its offer for good, and a refused attempt doesn't" {
+  with_cast((Cast { team, ann, bo, .. }) => {
+    for name in ["tool", "other"] { ann.obtain(name) }
+    expect verdict(ann.reserve("acme")) == "granted"
+    ann.obtain("acme")
+    with_name = "/handovers/{ann.offer(bo, ["tool", "other"]).text_at("id")}"
+    expect team.place(ann, "ours") == 204 and team.place(bo, "ours") == 204
+    with_prefix = "/handovers/{ann.offer(bo, [], ["acme"]).text_at("id")}"
+
+    expect team.report("tool", 1_001) == 204 and ann.give_up("tool") == "409 still_downloaded"
+    expect ann.give_up("acme") == "204"
+    for path in [with_name, with_prefix] {
+      expect bo.client.get(path).text_at("outcome") == "pending"
+    }
+
+    expect team.report("tool", 0) == 204 and ann.give_up("tool") == "204"
+    ann.obtain("tool")
+    expect bo.client.get(with_name).text_at("outcome") == "canceled"
+    expect bo.client.post("{with_name}/accept", "").status() == 409
+    expect ann.names() == ["other", "tool"]
+  })
+}
+
+test "a repeat of a give-up doesn't free the name that its owner has regained" {
+  with_cast((Cast { ann, .. }) => {
+    once = Person { ..ann, client: ann.client.with_header("idempotency-key", "once") }
+    ann.obtain("tool")
+    expect once.give_up("tool") == "204"
+    ann.obtain("tool")
+    expect once.give_up("tool") == "409 already_done" and owner_of("tool") == ann.id
+  })
+}

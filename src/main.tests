@@ -936,6 +936,11 @@ test "offers turn out as in a plain model, among notices, releases and prefixes"
   with_server(() => model_scene.play_handovers(seed))
 }
 
+test "names are given up as in a plain model, among notices, releases and offers" (seed: u64) {
+  set_time_limit(120s)
+  with_server(() => model_scene.play_give_ups(seed))
+}
+
 // Leaves a transfer pending, with periods so short that the search can reach its end.
 fn set_up_publisher(name: Str) -> Customer {
   (team, publisher, rival) = (log_in("policy"), sign_up(name), sign_up("{name}-rival"))

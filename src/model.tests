@@ -95,14 +95,18 @@ pub fn Model.recent_downloads(self, name: Str) -> Int? {
   total
 }
 
-fn Model.is_dormant(self, held: Held) -> Bool {
+fn Model.has_enough_counts(self, name: Text) -> Bool {
   var days_missing = 0
   for days_ago in 0..90 {
-    if not @downloads.has((held.name, @today - days_ago)) { days_missing += 1 }
+    if not @downloads.has((name, @today - days_ago)) { days_missing += 1 }
   }
 
+  @release_count(name) == 0 or days_missing <= 10
+}
+
+fn Model.is_dormant(self, held: Held) -> Bool {
   @today - held.last_sign >= @quiet_days
-    and (@release_count(held.name) == 0 or days_missing <= 10)
+    and @has_enough_counts(held.name)
     and @recent_downloads(held.name) is some(count)
     and count <= 1_000
 }
@@ -228,6 +232,19 @@ fn Model.take_away(edit self, lost: [Text]) {
   @held.retain(held => not lost.has(held.name))
   @spent.append(@releases.filter(release => lost.has(release.0)))
   for edit key in @keys { key.names.retain(name => not lost.has(name)) }
+}
+
+// Returns the status and the error that are expected.
+pub fn Model.give_up(edit self, who: Publisher, name: Text) -> Text {
+  if @owner(name) is none { return "404 not_found" }
+  if @owner(name) != who { return "403 not_yours" }
+  if @pending.any(request => request.at_stake.has(name)) { return "409 under_notice" }
+  if @recent_downloads(name) is some(count) and count > 1_000 { return "409 still_downloaded" }
+  if not @has_enough_counts(name) { return "409 downloads_unknown" }
+
+  @take_away([name])
+  @cancel_broken_offers()
+  "204"
 }
 
 // Settles the request that fell due first, and returns its id and outcome.

@@ -31,6 +31,11 @@ fn Play.ask(edit self, name: Text) {
   expect reply.text_at("outcome") == @plain.ask(reply.text_at("id"), who, name)
 }
 
+fn Play.give_up(edit self, name: Text) {
+  who = @usually(@plain.owner(name))
+  expect @person(who).give_up(name) == @plain.give_up(who, name)
+}
+
 fn Play.reserve_or_end(edit self, prefix: Text) {
   holder = @plain.holder(prefix)
   who = @usually(holder)
@@ -214,7 +219,7 @@ fn Play.catch_up(edit self) {
 
 fn Play.take_step(edit self) {
   name = @pick(model.names)
-  match @rng.below(50) {
+  match @rng.below(52) {
     0..=13 => @ask(name)
     14..=18 => @let_days_pass(@pick([1, 1, 9, 10, 10, 29, 30, 89, 365]))
     19 => @go_down(@pick([0, 1, 9, 10, 30, 365]))
@@ -230,6 +235,7 @@ fn Play.take_step(edit self) {
     41 | 42 => @cancel_and_ask_again()
     43..=45 => @offer(name)
     46..=48 => @answer_offer(accepts: @rng.below(4) > 0)
+    49 | 50 => @give_up(name)
     else => @set_policy()
   }
 }
@@ -344,6 +350,26 @@ pub fn play_handovers(seed: u64) {
       both.answer_offer(accepts: both.rng.below(6) > 0)
     }
 
+    both.compare()
+  }
+}
+
+// `play` seldom has an owner give up a name that has a notice, a release or an offer. Here many do.
+pub fn play_give_ups(seed: u64) {
+  var both = new_play(seed)
+  both.set_periods(quiet_days: 1, notice_days: 2)
+  both.report_idle(both.pick([79, 83, 90]))
+  for _ in 0..8 {
+    both.place()
+    for _ in 0..4 { both.ask(both.pick(model.names)) }
+    both.let_days_pass(1)
+    for _ in 0..3 { both.ask(both.pick(model.names)) }
+    for _ in 0..2 { both.publish_as_owner(both.pick(model.names)) }
+    both.report(both.pick(model.names))
+    both.offer(both.pick(model.names))
+    for _ in 0..4 { both.give_up(both.pick(model.names)) }
+    both.answer_offer(accepts: true)
+    both.reply_late()
     both.compare()
   }
 }

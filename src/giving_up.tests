@@ -1,5 +1,6 @@
 // These tests give names up through the real server, on a simulated network, disk and clock.
 import json
+import tasks
 import server/scenarios { anonymous, power_loss, start, wait }
 import ./scenes { Cast, Person, owner_of, path_of, time_until, verdict, with_cast }
 
@@ -182,5 +183,71 @@ test "a repeat of a give-up doesn't free the name that its owner has regained" {
     expect once.give_up("tool") == "204"
     ann.obtain("tool")
     expect once.give_up("tool") == "409 already_done" and owner_of("tool") == ann.id
+  })
+}
+
+test "when a name is given up and asked for at once, it's never freed under notice" {
+  with_cast((Cast { team, ann, bo, .. }) => {
+    ann.obtain("tool")
+    team.set_periods(notice: 1h)
+    wait(1s)
+    (given_up, asked) =
+      simulate(only: [], () => tasks.all(() => ann.give_up("tool"), () => verdict(bo.ask("tool"))))
+    expect [("204", "granted", bo.id), ("409 under_notice", "pending", ann.id)].has(
+      (given_up, asked, owner_of("tool"))
+    )
+  })
+}
+
+test "when a name is given up as its offer is accepted, just one of those is done" {
+  with_cast((Cast { ann, bo, .. }) => {
+    for name in ["tool", "other"] { ann.obtain(name) }
+    offer = "/handovers/{ann.offer(bo, ["tool", "other"]).text_at("id")}"
+    (given_up, accepted) = simulate(
+      only: [],
+      () => tasks.all(
+        () => ann.give_up("tool"),
+        () => bo.client.post("{offer}/accept", "").status(),
+      ),
+    )
+
+    if given_up == "204" {
+      expect accepted == 409 and is_free("tool") and ann.names() == ["other"]
+    } else {
+      expect given_up == "403 not_yours" and accepted == 200 and bo.names() == ["other", "tool"]
+    }
+  })
+}
+
+test "when a name is given up as its first release arrives, just one of those is done" {
+  with_cast((Cast { ann, .. }) => {
+    ann.obtain("tool")
+    key = ann.new_key(["tool"])
+    (given_up, published) = simulate(
+      only: [],
+      () => tasks.all(() => ann.give_up("tool"), () => key.publish("tool", "1.0.0")),
+    )
+    expect [("204", 404), ("409 downloads_unknown", 201)].has((given_up, published))
+  })
+}
+
+test "whatever fails, a name is given up in full or not at all" {
+  set_time_limit(120s)
+  with_cast((Cast { team, ann, bo, .. }) => {
+    names: List<Text> = ["left-pad", "leftpad"]
+    for name in names { ann.obtain(name) }
+    key = ann.new_key(names)
+    expect key.publish("left-pad", "1.0.0") == 201
+    team.report_idle(["left-pad"])
+    offer = "/handovers/{ann.offer(bo, names).text_at("id")}"
+    sent = simulate(() => ann.client.post("/names/left-pad/give-up", `{"password":"ann password"}`))
+    power_loss()
+    start([])
+
+    was_saved = is_free("left-pad")
+    expect was_saved or sent.end is not :status(204)
+    expect ann.names() == if was_saved { names[1..] } else { names[..] }
+    expect bo.client.get(offer).text_at("outcome") == if was_saved { "canceled" } else { "pending" }
+    expect key.publish("leftpad", "1.0.0") == if was_saved { 409 } else { 201 }
   })
 }

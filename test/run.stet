@@ -146,6 +146,21 @@ fn hand_over(team: Person, ann: Person, bo: Person, names: [Text]) {
   _ = team.client.get("/policy/handovers?limit=200")
 }
 
+// `names` are Bo's. The first gets the most keys, and is given up while it's in the largest offer.
+fn give_up(ann: Person, bo: Person, names: [Text]) {
+  for _ in 2..100 { _ = bo.new_key(names[..1]) }
+  bo.new_key(names[..1]).publish(names[0], "d")
+  offer = bo.offer(ann, names)
+
+  confirmation = json.object().put("password", password).finish()
+  _ = send(bo.client, "POST", "/names/{names[0]}/give-up", confirmation)
+  if json.parse(bo.client.get("/handovers/{offer}").body).at("outcome").text() != "canceled" {
+    panic("an offer outlasted its name")
+  }
+
+  _ = ann.ask("single", names[0], "granted")
+}
+
 fn main() {
   var server = start()
   (team, ann) = (enter("/login", "policy"), enter("/join", "ann"))
@@ -215,6 +230,7 @@ fn main() {
   bo.new_key(names[..1]).publish(names[0], "b")
 
   hand_over(team, ann, bo, names[100..])
+  give_up(ann, bo, names[100..300])
 
   if exec.stop(server, :term, 10s) is not :exited(0) { panic("the server didn't stop cleanly") }
 }

@@ -52,6 +52,11 @@ pub fn signs_of_life(activity: Activity, policy: Policy, now: Moment) -> List<Gr
       and activity.has_enough_counts
       and (activity.downloads is some(known) and known <= policy.max_downloads))
 
+  claim (result.has(:still_downloaded) or result.has(:downloads_unknown))
+    != (activity.has_enough_counts
+      and activity.downloads is some(known)
+      and known <= policy.max_downloads)
+
   var signs = List<Ground>()
   if is_recent(activity.acquired, policy, now) { signs.push(:recently_acquired) }
   if is_recent(activity.last_release, policy, now) { signs.push(:recent_release) }

@@ -7,6 +7,7 @@ import server/members
 import server/verbs { Verbs }
 import ./access
 import ./dormancy { signs_of_life }
+import ./judge
 import ./offers
 import ./spelling { Name }
 import ./state { State, database }
@@ -20,6 +21,8 @@ data Confirmation is Json { password: account.Password }
 
 // This needs the password, so that a stolen session can't free names.
 fn give_up(caller: SignedIn<Text>, call: http.Request, name: Str, sent: Confirmation) -> Response {
+  claim before free(_, _, _, _) { members.confirm_password returned _ }
+
   // A parameter that's a `Name` would give a bad one 404.
   _ = error.check_field("name", Name.of(name), "isn't a package's name")
   members.confirm_password(call, caller, sent.password, database)
@@ -30,6 +33,19 @@ fn give_up(caller: SignedIn<Text>, call: http.Request, name: Str, sent: Confirma
 }
 
 fn free(edit state: State, user: Str, name: Str, now: Moment) {
+  claim succeeds
+    == ((old state).names.row(name) is some(holding)
+      and holding.owner == user
+      and holding.notice is none
+      and judge.is_unused(old state, name, now))
+
+  claim if fails { identical(state, old state) }
+  claim if succeeds {
+    every other: Text {
+      state.names.row(other) == if other == name { none } else { (old state).names.row(other) }
+    }
+  }
+
   access.check_owns(state, user, name)
   check_may_go(state, name, now)
   transfer.spend_numbers(edit state, [name])

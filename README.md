@@ -3,7 +3,7 @@
 An HTTP service that grants, reserves and reassigns the right to publish under a package name.
 A publisher asks for a name or a prefix, and gets a grant, a refusal with reasons or, if the name is
 held but dormant, a timed transfer that its owner can stop by replying. A holder can also hand names
-and prefixes over to another publisher, by agreement.
+and prefixes over to another publisher, by agreement, or give a name up.
 
 ## Running it
 
@@ -16,8 +16,9 @@ It listens on `HOST` and `PORT` (127.0.0.1:8080), and keeps its data in the fold
 All of the data is in memory, and requests, releases and offers are kept for good. One account that fills
 its quotas with the longest names takes about 215 MB: 55 for requests, 90 for releases, 25 for names and
 keys, 30 for offers and 15 for the numbers that handing its names over spends. If each write has an
-`Idempotency-Key`, it's about 390 MB until those expire after a day. So close joining (below) unless you
-trust everyone who can reach the service.
+`Idempotency-Key`, it's about 390 MB until those expire after a day. Giving up names that have releases
+spends more numbers: at the same rate, up to 135 MB more, if the team counts the downloads of 20,000 such
+names. So close joining (below) unless you trust everyone who can reach the service.
 
 This takes a name from Ann to Bo, with the waiting cut to seconds:
 
@@ -65,7 +66,7 @@ api $key POST /names/left-pad/releases '{"version":"1.0.1"}' # 403 out_of_scope
   start, or one notice period after if that's shorter. An outage that ends before the notice does adds
   no time.
 - **A version's number is spent** for all of a name's look-alikes if the name had it when a transfer or
-  a hand-over moved or freed it. Otherwise look-alikes keep separate numbers.
+  a hand-over moved or freed it, or when it was given up. Otherwise look-alikes keep separate numbers.
 
 ## Handing over by agreement
 
@@ -91,6 +92,18 @@ api $key POST /names/left-pad/releases '{"version":"1.0.1"}' # 403 out_of_scope
 
 Other writes wait while an offer is judged. With 200 of the longest names, each with 99 look-alikes,
 that takes up to about half a second.
+
+## Giving a name up
+
+An owner can free a name at once, dormant or not. It leaves their list, keys and quota, and anyone may
+ask for it like any other free name. Their other names and prefixes stay, even look-alikes. Its releases
+stay too, and their numbers are spent.
+
+It's refused, in this order, with:
+- 400 for a bad name or body, and 403 `bad_password`.
+- 404 if nobody holds the name, and 403 `not_yours` for anyone but its owner, even the policy team.
+- 409 `under_notice`. Its owner can reply, or hand it over.
+- 409 `still_downloaded` or `downloads_unknown`, if a request for it would get that reason.
 
 ## Routes
 
@@ -118,6 +131,7 @@ Bodies are JSON, and callers send a bearer token. A list is `{"items", "next"}`,
 | `GET /keys`, `DELETE /keys/:id` | publisher | Lists and revokes their keys |
 | `POST /names/:name/releases` | publishing key | `{version}` records a release, or gets 409 if it's used or spent |
 | `GET /names/:name`, `GET /names/:name/releases` | anyone | A name's owner and activity, and its releases |
+| `POST /names/:name/give-up` | owner | `{password}` frees the name, and gets 204 |
 | `GET /prefixes` | anyone | The reservations |
 | `DELETE /prefixes/:name` | holder, policy team | Ends a reservation |
 | `GET /publishers/:id`, `GET /publishers/:id/names` | anyone | A publisher, and their names |
@@ -144,9 +158,12 @@ Proved of every route and job, trusting the store and sign-in libraries and the 
   Only its holder or the policy team ends a reservation, and only a hand-over passes it on.
 - A publisher who shares a spelling or an overlapping prefix with another can't leave their
   organization.
-- Unless they hand it over, an owner only loses a name once a pending request's notice on it has run
-  out, after a quiet period with no release or reply, and if its total of recent downloads is known and
-  within the limit. If it has releases, at least 80 of the last 90 days have to have been counted.
+- Unless they hand it over or give it up, an owner only loses a name once a pending request's notice on
+  it has run out, after a quiet period with no release or reply.
+- Unless it's handed over, a name is only lost if its total of recent downloads is known and within the
+  limit. If it has releases, at least 80 of the last 90 days have to have been counted.
+- Only its owner gives a name up, and not while it's under notice. That frees one name, and changes no
+  other name and no prefix.
 - A hand-over takes only what's in a pending offer, when its recipient accepts before it expires. All of
   it then goes from the giver to the recipient, and is dated afresh. That the giver still holds it is
   checked on every acceptance.
@@ -183,6 +200,9 @@ caller and send on their answers is only tested.
   one alone is used up.
 - Accepting an offer changes the holder of nothing outside it, and changes nothing at all if it's
   blocked. A request that it ends is `transferred` just if its name went to its requester.
+- Giving a name up succeeds just if the caller holds it, it's under no notice and its downloads allow it.
+  It frees the name that was given, and a refusal changes nothing. Its route only tries it once the
+  sign-in library has confirmed a password.
 - `GET /requests/:id` and `GET /handovers/:id` give a publisher the same answer or refusal whether or
   not a request or an offer that they're no party to exists.
 - A version's number is what comes before any `+`, in lower case.
@@ -195,16 +215,16 @@ Where the proofs stop:
   names, and against random disguises.
 - They start from an empty store, or from data that obeys the rules. Nothing checks older rows.
 - A server that refused every request would keep the rules in the first list. So a plain model
-  (src/model.tests) tests, through the routes, that fair requests are granted, due transfers made
-  and fair offers accepted.
+  (src/model.tests) tests, through the routes, that fair requests are granted, due transfers made,
+  fair offers accepted and unused names given up.
 
 Checked on every change, but not proved: the quotas on requests, releases and offers.
 
 Also only tested: that a total of downloads is the exact sum, and how many days have a count; that the
 start finds every notice that's over, and the numbers spent by transfers in older data; that no other
 number is spent; that every join goes through admission; which names and versions are well formed; a
-refusal's or a blocked offer's reasons; that the key which is added to a name is the one its owner was
-given, and stops when it's revoked; that an offer needs the password, saves the lists and the recipient
-that were sent, is judged when it's made, has nothing that's in another pending one and shows as
-`expired` on time; that the other routes hide requests, offers, replies and keys; paging; the other
-quotas; and what survives a crash.
+refusal's or a blocked offer's reasons; which error a refused give-up gets; that the key which is added
+to a name is the one its owner was given, and stops when it's revoked; that an offer needs the password,
+saves the lists and the recipient that were sent, is judged when it's made, has nothing that's in
+another pending one and shows as `expired` on time; that the other routes hide requests, offers, replies
+and keys; paging; the other quotas; and what survives a crash.

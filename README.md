@@ -149,53 +149,75 @@ that's in the way and a `message`. src/outcome.stet lists them.
 
 ## What's proved, and what isn't
 
-Proved of every route and job, trusting the store and sign-in libraries and the machine's clock:
-- Nobody receives a name that shares a folded spelling with a stranger's. Strangers are any two
-  publishers who aren't in one organization. A free name only goes to whoever asked for it.
-- Nobody receives a name that leaves them with over 100 of the same folded letters.
-- Nobody receives a name under a stranger's prefix. Making or ending a reservation changes no name.
-- Nobody reserves or is handed a prefix that overlaps a stranger's, or looks like a stranger's name.
-  Only its holder or the policy team ends a reservation, and only a hand-over passes it on.
-- A publisher who shares a spelling or an overlapping prefix with another can't leave their
-  organization.
-- Unless they hand it over or give it up, an owner only loses a name once a pending request's notice on
-  it has run out, after a quiet period with no release or reply.
-- Unless it's handed over, a name is only lost if its total of recent downloads is known and within the
-  limit. If it has releases, at least 80 of the last 90 days have to have been counted.
+Strangers are any two publishers who aren't in one organization. The periods and the limit on downloads are
+whatever the policy team has set, and a period can be as short as a second.
+
+### Proved of every route and job
+
+Receiving names and prefixes:
+- Nobody receives a name that looks like a stranger's name, or is under a stranger's prefix. A free name
+  only goes to the caller.
+- Nobody receives a name that leaves them with over 100 names of the same folded letters.
+- Nobody receives a prefix that looks like a stranger's name, or overlaps a stranger's prefix. Two prefixes
+  overlap only if one is under the other. So strangers can hold `acme` and `tools-acme`, and then neither
+  can receive `acme-tools`.
+- Making or ending a reservation changes no name. Only its holder or the policy team ends one, and only a
+  hand-over passes it on.
+- A publisher can't leave their organization while one of their names looks like another member's name, or
+  one of their prefixes overlaps another member's prefix.
+
+Losing a name:
+- Unless they hand it over or give it up, an owner only loses a name to a pending request whose notice has
+  run out, and after a quiet period with no release or reply.
+- Unless it's handed over, a name is only lost if its total of recent downloads is within the limit. If it
+  has releases, it also needs counts for 80 of the last 90 days. Adding up those downloads and days is only
+  tested.
 - Only its owner gives a name up, and not while it's under notice. That frees one name, and changes no
   other name and no prefix.
+- The quiet period starts again when a name is received, has a release, or is at stake in a request that
+  gets a reply. While its owner stays the same, those dates are never cleared or moved back.
+
+Requests and notices:
+- A request only puts the name that it asks for and its look-alikes at stake. One that's refused or
+  canceled takes none of them, and one that's granted or transferred gives the requester what they asked for.
+- A pending request has a notice on the name that it asks for, and its notices stay until it's decided.
+  Every notice belongs to a pending request that's addressed to the name's owner, and both have the same end.
+- A notice's end is at least a whole notice period away when it's given. No signed-in caller can move that
+  end. It only moves once it has passed, and only later: to at most 24 hours ahead, or one notice period
+  if that's less.
+- A reply refuses its request for good, so that request never takes a name. A release lifts its name's notice.
+- Only the notified owner replies, and only the requester or the policy team cancels. Who asked, for what
+  and from whom never changes.
+
+Hand-overs:
+- Only the holder of all that's in an offer can make it. It lasts the notice period then in force, and its
+  terms never change.
 - A hand-over takes only what's in a pending offer, when its recipient accepts before it expires. All of
   it then goes from the giver to the recipient, and is dated afresh. That the giver still holds it is
   checked on every acceptance.
-- An offer is made by the holder of all that's in it, and lasts the notice period then in force. Its
-  terms never change, and once its end is saved that's final. It's only canceled by a party or the policy
-  team, or as something in it is lost. Whatever changes hands or is freed leaves every pending offer.
-- A notice lasts the whole period in force when it's given. Its end only moves once it's over, never
-  for a signed-in caller, and only later: to at most 24 hours ahead, or one notice period if that's less.
-- A request only puts the name that it asks for and its look-alikes at stake, and one that's refused
-  or canceled takes none of them.
-- A name is dated when it's received. A release dates it and lifts its notice, and a reply dates each
-  name at stake. While its owner stays the same, those dates are never cleared or moved back.
-- Each notice goes with a pending request that's addressed to the name's owner, and has the same end.
-  A pending request has a notice on the name that it asks for, and its notices stay until it's decided.
-- A request with a reply is refused, and stays refused, so it never takes a name. Only the notified
-  owner replies, and only the requester or the policy team cancels. A request's other terms never
-  change, and one that's granted or transferred has given the requester what they asked for.
-- A name that changes hands has no keys. Otherwise only its owner adds or removes one, and only those
-  keys publish.
+- A pending offer ends if anything in it changes hands or is freed. Otherwise only a party or the policy
+  team can cancel it. Once an offer is saved as ended, that's final.
+
+Keys and releases:
+- A name that changes hands loses all of its keys. Otherwise only its owner adds or removes one, and only
+  a name's own keys publish under it.
 - A release is never replaced or removed, so its number can't be used again under that name.
 - A number that a name had when it was lost is never published afterwards under a look-alike.
-- Only the policy team sets the policy, downloads and organizations. A count of downloads from the
-  last 90 days can be corrected, but is never removed.
-- Only the policy team makes invitations, and none is used up while joining is open.
 
-Proved of the functions behind those, for calls that don't panic. That the routes pass them the right
-caller and send on their answers is only tested.
-- A pending request is among its owner's notices, they may read it, and their reply is taken.
-- An owner's reply to a decided request that gave them notice is taken too, if the name that it asked
-  for is theirs and under notice. It lifts that notice.
-- Extending a notice sets its end, and that of each name at stake, to the start plus 24 hours, or plus
-  the notice period if that's shorter.
+The policy team:
+- Only the team sets the policy, downloads and organizations. A count of downloads from the last 90 days
+  can be corrected, but is never removed.
+- Only the team makes invitations, and none is used up while joining is open.
+
+### Proved of the functions that the routes call
+
+These hold for calls that don't panic. That a route passes on the right caller and what they sent, and
+sends back the answer, is only tested.
+- An owner can list and read each pending request for their names, and their reply to it is taken.
+- Their reply to a decided request that gave them notice is taken too, if the name that it asked for is
+  theirs and under notice again. It lifts that notice.
+- Extending a notice sets its end, on the request and on each name at stake, to 24 hours after the service
+  started, or one notice period after if that's shorter.
 - While joining is closed, a publisher is admitted just if they have an unused invitation, and that
   one alone is used up.
 - Accepting an offer changes the holder of nothing outside it, and changes nothing at all if it's
@@ -203,28 +225,35 @@ caller and send on their answers is only tested.
 - Giving a name up succeeds just if the caller holds it, it's under no notice and its downloads allow it.
   It frees the name that was given, and a refusal changes nothing. Its route only tries it once the
   sign-in library has confirmed a password.
-- `GET /requests/:id` and `GET /handovers/:id` give a publisher the same answer or refusal whether or
-  not a request or an offer that they're no party to exists.
+- `GET /requests/:id` and `GET /handovers/:id` tell a publisher nothing of a request or an offer that
+  they're no party to, not even that it exists. The policy team sees them all.
 - A version's number is what comes before any `+`, in lower case.
 - A name's total of downloads is at least each of its last 90 days' counts. With no count in that
   time, it's unknown if the name has releases, and otherwise 0.
 
-Where the proofs stop:
-- They take which names look alike, and which a prefix covers, as src/spelling.stet gives them. That
-  it's right, and the same whichever name came first, is only tested: against a plain version on drawn
-  names, and against random disguises.
+### Where the proofs stop
+
+- They trust the store, the sign-in library and the machine's clock. They don't cover who the caller is,
+  or who is on the policy team.
+- They take src/spelling.stet's word for which names look alike, and which a prefix covers. That it's
+  right, and the same whichever name came first, is only tested: against a plain version on drawn names,
+  and against random disguises.
 - They start from an empty store, or from data that obeys the rules. Nothing checks older rows.
-- A server that refused every request would keep the rules in the first list. So a plain model
-  (src/model.tests) tests, through the routes, that fair requests are granted, due transfers made,
-  fair offers accepted and unused names given up.
+- A server that refused every request would keep all the rules under "Proved of every route and job". So
+  a plain model (src/model.tests) tests, through the routes, that fair requests are granted, due transfers
+  made, fair offers accepted and unused names given up.
 
-Checked on every change, but not proved: the quotas on requests, releases and offers.
+The quotas on requests, releases and offers are checked on every change, but not proved.
 
-Also only tested: that a total of downloads is the exact sum, and how many days have a count; that the
-start finds every notice that's over, and the numbers spent by transfers in older data; that no other
-number is spent; that every join goes through admission; which names and versions are well formed; a
-refusal's or a blocked offer's reasons; which error a refused give-up gets; that the key which is added
-to a name is the one its owner was given, and stops when it's revoked; that an offer needs the password,
-saves the lists and the recipient that were sent, is judged when it's made, has nothing that's in
-another pending one and shows as `expired` on time; that the other routes hide requests, offers, replies
-and keys; paging; the other quotas; and what survives a crash.
+These are only tested too:
+- The team's reports of downloads, its policy and its organizations are saved as they were sent.
+- A notice that ended in an outage doesn't take a name, because the start finds and extends it.
+- The start finds the numbers that were spent by transfers in older data, and only lost names' numbers
+  are spent.
+- While joining is closed, no join gets round the check for an invitation.
+- The key that's added to a name is the one that its owner was given, and it stops when it's revoked.
+- An offer needs the password, saves what was sent, is judged when it's made, has nothing that's in
+  another pending offer, and shows as `expired` on time.
+- The other routes hide requests, offers, replies and keys.
+- Which names and versions are well formed, and which reasons or error a refusal gives.
+- Paging, the other quotas, and what survives a crash.

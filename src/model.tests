@@ -123,6 +123,7 @@ pub fn Model.ask(edit self, id: Str, who: Publisher, name: Str) -> Text {
   from = @owner(name) else return "refused"
   for held in in_the_way {
     if held.owner != from or not @is_dormant(held) { return "refused" }
+    if @is_reserved_against(who, held.name) { return "refused" }
     if @pending.any(other => other.at_stake.has(held.name)) { return "refused" }
   }
 
@@ -254,7 +255,7 @@ pub fn Model.settle(edit self) -> (Text, Text)? {
 
   due = @pending.remove(first)
   lost = @in_the_way(due.to, due.name)
-  if @is_reserved_against(due.to, due.name)
+  if lost.any(held => @is_reserved_against(due.to, held.name))
       or lost.any(held => not due.at_stake.has(held.name) or not @is_dormant(held)) {
     return (due.id, "refused")
   }

@@ -57,6 +57,24 @@ pub fn prefixes_are_respected(before: State, after: State) -> Bool {
   })
 }
 
+fn prefixes_admit(state: State, requester: Str, name: Str) -> Bool {
+  state.prefixes_over(name).all((_, reservation) => state.are_related(reservation.owner, requester))
+}
+
+// A request also frees the look-alikes of the name that it asks for, and nobody receives those.
+pub fn prefixes_shield_names(before: State, after: State) -> Bool {
+  after.names.all_changes(before.names, (name, was, now) => {
+    notice = was?.notice else return true
+    now?.owner == was?.owner
+      or is_handed_over(before, after, :single, name)
+      or prefixes_admit(before, notice.to, name)
+  })
+    and after.names.all_changes(before.names, (name, was, now) => {
+      notice = now?.notice else return true
+      was?.notice?.request == notice.request or prefixes_admit(before, notice.to, name)
+    })
+}
+
 pub fn reservations_leave_names(before: State, after: State) -> Bool {
   after.prefixes.all_changes(before.prefixes, (prefix, _, _) => {
     is_handed_over(before, after, :prefix, prefix)

@@ -484,6 +484,27 @@ test "a request only puts its name and the look-alikes at stake" {
     }
 }
 
+test "no stranger's request takes a name under a prefix, or puts it under notice" {
+  // Of the two names at stake, this prefix only covers "p-ad".
+  holder = each("ann", "bo", "cy")
+  rule = "no stranger's request takes a name under a prefix, or puts it under notice"
+  expected = if holder == "bo" { "" } else { rule }
+  var before = ann_holds("pad")
+  before.give("p-ad", "ann")
+  before.reserve("p", holder)
+  expect broken_rule(before, "bo", state => {
+    state.give_notice(bos_pending)
+    state.names.put("p-ad", noticed)
+  }) == expected
+
+  before = dispute()
+  before.reserve("p", holder)
+  expect broken_rule(before, "", now: due, make_edit: state => {
+    state.finish_transfer()
+    state.names.remove("p-ad")
+  }) == expected
+}
+
 test "a name is only lost to a request that's transferred" {
   broken = broken_rule(dispute(), "bo", now: due, make_edit: state => {
     state.decide(each(bos_canceled, NameRequest { ..bos_pending, outcome: :refused([]) }))

@@ -659,6 +659,12 @@ pub State is saved_state.Stored {
     )
     proved require kept_prefixes
 
+    kept_shields = tx.keeps_rule(
+      "no stranger's request takes a name under a prefix, or puts it under notice",
+      rules.prefixes_shield_names(before, after),
+    )
+    proved require kept_shields
+
     kept_earlier_names = tx.keeps_rule(
       "a reservation leaves names alone",
       rules.reservations_leave_names(before, after),

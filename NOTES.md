@@ -1,10 +1,5 @@
 # Notes
 
-## Open questions
-- **Should a name that's given up lose its history?** It's meant to be free "as if nobody had asked for
-  it", and its next owner "starts afresh", but rule 6 keeps its releases and their numbers. The rule is
-  kept: they stay listed, and their numbers are spent, even for the former owner's other look-alikes.
-
 ## Rules that must always hold
 1. Nobody who is unrelated to me holds a name that folds to the same spelling as one of mine.
 2. Reserving a prefix takes nothing from those who already have names under it. From then on, no
@@ -29,13 +24,16 @@
 13. Only I, the publisher I named and the policy team can see my offer.
 14. Only I can give up my name, and it frees that name alone.
 15. A refused attempt to give a name up changes nothing.
+16. A prefix shields every name under it from strangers' requests, whichever spelling they ask for.
 
 ## Other rules
 - Capitals and letters outside ASCII get 400. They aren't folded.
 - Words are only known by their separators, so strangers can hold `leftpad` and `padleft`. From five
   words on, `android-sdk-build-tools-23` keeps a stranger from `android-sdk-build-tools-32`.
 - A prefix is granted at once and never goes dormant. It shields the dormant names under it from
-  strangers, even if it's reserved during a notice.
+  strangers, whoever holds those names, and even if it's reserved during a notice.
+- A refused request for a held name lists its `reserved` reasons first. They include the prefixes over a
+  look-alike that blocks it. A request for a free name only lists the prefixes over that name.
 - With `acme` reserved, a stranger can still get `acmetools` or `tools-acme`, and either keeps the
   holder from `acme-tools`.
 - Two prefixes overlap if one is under the other. A prefix is also refused if it looks like a
@@ -77,6 +75,8 @@
 - Giving a name up cancels a pending offer that has it. Its counts of downloads stay, and so do past
   requests for it, which still count towards their makers' 20,000. A key that's left with no names
   stays until it's revoked.
+- A name that's given up keeps its list of releases, and their numbers are spent even for its former
+  owner's other look-alikes.
 - A repeat of a give-up's `Idempotency-Key` gets 409 `already_done`, and frees nothing.
 - The team can't take a name away. Accounts can't be closed, passwords can't be changed, and nobody can
   be removed from the team.

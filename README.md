@@ -56,7 +56,8 @@ api $key POST /names/left-pad/releases '{"version":"1.0.1"}' # 403 out_of_scope
   publisher, or those whom the policy team has put in one organization, may hold them. A name of five
   words or more looks like any name that has the same folded letters.
 - **A prefix** covers the names whose first words look like it, so `acme` covers `acme` and
-  `acrne_tools`, but not `acmeology`. It keeps strangers from receiving those names.
+  `acrne_tools`, but not `acmeology`. A stranger's request is refused as `reserved` if it asks for one of
+  those names, or would put one at stake as a look-alike.
 - **A name is dormant** if it has been held for 365 days with no release or reply in that time, and
   has had at most 1,000 downloads in the last 90 days. If it has releases, at least 80 of those days
   need a count, which may be 0.

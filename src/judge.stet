@@ -51,8 +51,9 @@ pub fn against_grant(state: State, requester: Str, name: Str) -> List<Reason> {
   if is_swamped(state, name) { return [Reason { ground: :crowded, name }] }
 
   similar = state.look_alikes(name)
-  var reasons =
-    strangers_names(state, requester, similar) + against_receiving(state, requester, name)
+  var reasons = strangers_names(state, requester, similar)
+    + strangers_prefixes(state, requester, name)
+    + against_quotas(state, requester, name)
   if similar.size >= max_look_alikes { reasons.push_unique(Reason { ground: :crowded, name }) }
   reasons
 }
@@ -63,12 +64,11 @@ fn is_swamped(state: State, name: Str) -> Bool {
   clashes(name).any(key => state.names.count_by(it => it.spelling, key) > max_look_alikes)
 }
 
-// What applies to a grant and a transfer alike.
-fn against_receiving(state: State, requester: Str, name: Str) -> List<Reason> {
-  claim if result.is_empty() { prefixes_allow(state, requester, name) }
+// These apply to a grant and a transfer alike.
+fn against_quotas(state: State, requester: Str, name: Str) -> List<Reason> {
   claim if result.is_empty() { state.anagram_count(requester, name) < max_anagrams }
 
-  var reasons = strangers_prefixes(state, requester, name)
+  var reasons = List<Reason>()
   if state.names.count_by(it => it.owner, requester) >= max_names {
     reasons.push(Reason { ground: :over_quota, name })
   }
@@ -157,7 +157,10 @@ pub fn against_transfer(
   served: Notice?,
   now: Moment,
 ) -> List<Reason> {
-  claim if result.is_empty() { prefixes_allow(state, request.requester, request.name) }
+  claim if result.is_empty() {
+    every name, _ in at_stake { prefixes_allow(state, request.requester, name) }
+  }
+
   claim if result.is_empty() {
     state.anagram_count(request.requester, request.name) < max_anagrams
   }
@@ -171,13 +174,32 @@ pub fn against_transfer(
     }
   }
 
-  var reasons = against_receiving(state, request.requester, request.name)
+  var reasons = shields(state, request.requester, at_stake.keys())
+    + against_quotas(state, request.requester, request.name)
   for name, holding in at_stake {
     grounds = against_losing(state, name, holding, owner, served, now)
     reasons.append(grounds.map(ground => Reason { ground, name }))
   }
 
   reasons
+}
+
+// The prefixes that keep any of these names from `requester`, each once.
+fn shields(state: State, requester: Str, names: [Text]) -> List<Reason> {
+  claim if result.is_empty() {
+    every name in names { prefixes_allow(state, requester, name) }
+  }
+
+  var found = Set<Reason>()
+  for at, name in names {
+    invariant if found.is_empty() {
+      every done in names[..at] { prefixes_allow(state, requester, done) }
+    }
+
+    for reason in strangers_prefixes(state, requester, name) { found.add(reason) }
+  }
+
+  found.keys()
 }
 
 fn against_losing(

@@ -5,7 +5,8 @@ import time
 import server/access_test { Customer }
 import server/request_search
 import server/scenarios {
-  Reply, TestClient, anonymous, becomes_true, move_clock, power_loss, start, wait,
+  Reply, TestClient, anonymous, becomes_true, main_host, move_clock, power_loss, set_disk_fault,
+  start, wait,
 }
 import server/two_worlds
 import ./model_scene
@@ -609,6 +610,60 @@ test "an outage gives a notice that's over one more day, and a running one no mo
     returned = log_in("bo")
     expect 24h - 1s < time_left(returned, lib) <= 24h
     expect 1h - 1s < time_left(returned, app) < 1h + 1s
+  })
+}
+
+test "a notice that ends during a pause runs again from when the service goes on" {
+  with_server(() => {
+    (team, ann, bo) = (log_in("policy"), sign_up("ann"), sign_up("bo"))
+    team.set_periods(notice: 4s)
+    for name in ["old-lib", "oldlib", "old-app"] { ann.obtain(name) }
+    wait(1s)
+    (lib, app) = (path_of(bo.ask("old-lib")), path_of(bo.ask("old-app")))
+
+    for _ in 0..each(1, 2) {
+      main_host().pause(19s)
+      wait(19s + 100ms)
+      for path in [lib, app] { expect 3500ms < time_left(bo, path) <= 4s }
+    }
+
+    expect anonymous().get("/names/oldlib").text_at("notice_ends")
+      == bo.client.get(lib).text_at("transfer.notice_ends")
+    expect ann.client.post("{lib}/reply", `{}`).status() == 200
+
+    wait(time_left(bo, app) - 100ms)
+    expect owner_of("old-app") == ann.id
+    wait(3s)
+    expect owner_of("old-app") == bo.id and owner_of("old-lib") == ann.id
+  })
+}
+
+test "a notice that ends while nothing can be saved gets a day from when saving works" {
+  with_server(() => {
+    (team, ann, bo) = (log_in("policy"), sign_up("ann"), sign_up("bo"))
+    team.set_periods(notice: 24h * 30)
+    ann.obtain("old-lib")
+    move_clock(time_until("2027-03-01T12:00:00Z"))
+    path = path_of(bo.ask("old-lib"))
+
+    move_clock(time_until("2027-03-30T12:00:00Z"))
+    returned = log_in("ann")
+    set_disk_fault(:full)
+    expect returned.client.post("{path}/reply", `{}`).status() == 507
+    for moment in ["2027-03-31T12:00:00Z", "2027-03-31T14:59:55Z"] { pass(time_until(moment)) }
+    set_disk_fault(:ok)
+
+    // A job that couldn't be saved is tried again within a minute.
+    wait(1m)
+    ends = returned.client.get(path).text_at("transfer.notice_ends")
+    expect 24h - 1m <= time_left(returned, path) <= 24h
+
+    go_down_for(5h)
+    expect returned.client.get(path).text_at("transfer.notice_ends") == ends
+    pass(time_until(ends) - 1m)
+    expect returned.client.post("{path}/reply", `{}`).status() == 200
+    pass(1h)
+    expect owner_of("old-lib") == ann.id
   })
 }
 

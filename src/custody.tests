@@ -106,7 +106,11 @@ fn take_step(edit state: State, edit plain: Model, id: Str, edit rng: random.Rng
   match rng.below(20) {
     0..=7 =>
       expect outcome_word(file_request(edit state, id, wanted).outcome) == plain.ask(id, who, name)
-    8..=11 => plain.today += [1, 29, 30, 335, 364, 365][rng.below(6)]
+    8..=11 => {
+      days = [1, 29, 30, 335, 364, 365][rng.below(6)]
+      is_outage = rng.below(4) == 0
+      plain.today += if is_outage { days } else { plain.days_to_next_end(days) }
+    }
     12 => {
       filed = file_request(edit state, id, NameRequest { ..wanted, kind: :prefix, name: prefix })
       expect outcome_word(filed.outcome) == plain.reserve(who, prefix)

@@ -248,10 +248,21 @@ pub fn Model.give_up(edit self, who: Publisher, name: Text) -> Text {
   "204"
 }
 
-// Settles the request that fell due first, and returns its id and outcome.
+// How many of the next `days` can pass before a notice has to be judged.
+pub fn Model.days_to_next_end(self, days: Int) -> Int {
+  min(days, @pending.map(request => request.ends - @today).min() else days)
+}
+
+// Judges the request that fell due first, and returns its id and outcome.
 pub fn Model.settle(edit self) -> (Text, Text)? {
   first = try @pending.find_min_by(request => (request.ends, request.turn))
   if @pending[first].ends > @today { return none }
+
+  if @pending[first].ends < @today {
+    @turns += 1
+    @pending[first] = Pending { ..@pending[first], ends: @today + 1, turn: @turns }
+    return (@pending[first].id, "pending")
+  }
 
   due = @pending.remove(first)
   lost = @in_the_way(due.to, due.name)

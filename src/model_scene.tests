@@ -1,7 +1,7 @@
 // Takes random steps through the real routes and in the plain model, and compares the two.
 import json
 import random
-import server/scenarios { Reply, anonymous, move_clock, power_loss, start, wait }
+import server/scenarios { Reply, anonymous, main_host, move_clock, power_loss, start, wait }
 import ./model { Model, Organization, Publisher, Version }
 import ./scenes { Person, PublishingKey, log_in, sign_up, time_until }
 
@@ -192,9 +192,19 @@ fn Play.set_periods(edit self, quiet_days: Int, notice_days: Int) {
   expect @team.client.patch("/policy", periods.finish()).status() == 200
 }
 
+// The server is running whenever a notice ends.
 fn Play.let_days_pass(edit self, days: Int) {
+  last_day = @plain.today + days
+  while @plain.today < last_day { @pause(@plain.days_to_next_end(last_day - @plain.today)) }
+}
+
+// The server goes on at the same time of day, and its jobs run at once. Steps take milliseconds, so
+// a notice that ends on that day is judged within its 10 seconds.
+fn Play.pause(edit self, days: Int) {
   @plain.today += days
-  move_clock(24h * days)
+  main_host().pause(3s)
+  move_clock(24h * days - 3s)
+  wait(3s + 100ms)
   @catch_up()
 }
 
@@ -207,8 +217,6 @@ fn Play.go_down(edit self, days: Int) {
 }
 
 fn Play.catch_up(edit self) {
-  wait(5s)
-
   // Sessions expire.
   @team = log_in("policy")
   @people = Publisher.all.map(who => log_in(who.name))
@@ -219,7 +227,7 @@ fn Play.catch_up(edit self) {
 
 fn Play.take_step(edit self) {
   name = @pick(model.names)
-  match @rng.below(52) {
+  match @rng.below(53) {
     0..=13 => @ask(name)
     14..=18 => @let_days_pass(@pick([1, 1, 9, 10, 10, 29, 30, 89, 365]))
     19 => @go_down(@pick([0, 1, 9, 10, 30, 365]))
@@ -236,6 +244,7 @@ fn Play.take_step(edit self) {
     43..=45 => @offer(name)
     46..=48 => @answer_offer(accepts: @rng.below(4) > 0)
     49 | 50 => @give_up(name)
+    51 => @pause(@pick([1, 10, 11, 30, 31, 365]))
     else => @set_policy()
   }
 }
@@ -327,7 +336,7 @@ pub fn play_transfers(seed: u64) {
     for _ in 0..4 { both.publish_as_owner(both.pick(model.names)) }
     both.cancel_and_ask_again()
     both.reply_late()
-    both.go_down(both.pick([0, 1]))
+    if both.rng.below(3) == 0 { both.pause(2) } else { both.go_down(both.pick([0, 1])) }
     both.compare()
     both.let_days_pass(1)
     both.compare()

@@ -123,6 +123,16 @@ pub fn lost_names_had_notice(before: State, after: State, time: Moment) -> Bool 
   })
 }
 
+// Any later, and whatever held the transfer up may have kept the owner from replying.
+pub fn notices_take_names_on_time(before: State, after: State, time: Moment) -> Bool {
+  after.names.all_changes(before.names, (name, was, now) => {
+    notice = was?.notice else return true
+    now?.owner == was?.owner
+      or is_handed_over(before, after, :single, name)
+      or time - notice.ends <= 10s
+  })
+}
+
 pub fn lost_names_were_quiet(before: State, after: State, time: Moment) -> Bool {
   if is_giving_up(before, after) { return true }
 

@@ -505,6 +505,18 @@ test "no stranger's request takes a name under a prefix, or puts it under notice
   }) == expected
 }
 
+test "a notice takes no name more than 10 seconds after its end" {
+  delay = each(10s, 10s + 1ms)
+  broken = broken_rule(dispute(), "", now: due + delay, make_edit: state => {
+    state.finish_transfer()
+    state.give("pad", "bo", due + delay)
+    state.names.remove("p-ad")
+  })
+
+  expect broken
+    == if delay == 10s { "" } else { "a notice takes no name more than 10 seconds after its end" }
+}
+
 test "a name is only lost to a request that's transferred" {
   broken = broken_rule(dispute(), "bo", now: due, make_edit: state => {
     state.decide(each(bos_canceled, NameRequest { ..bos_pending, outcome: :refused([]) }))

@@ -701,6 +701,12 @@ pub State is saved_state.Stored {
     )
     proved require kept_notice
 
+    kept_on_time = tx.keeps_rule(
+      "a notice takes no name more than 10 seconds after its end",
+      rules.notices_take_names_on_time(before, after, tx.now),
+    )
+    proved require kept_on_time
+
     kept_quiet = tx.keeps_rule(
       "a name is only lost after a quiet period",
       rules.lost_names_were_quiet(before, after, tx.now),

@@ -5,7 +5,8 @@
 2. Reserving a prefix takes nothing from those who already have names under it. From then on, no
    stranger receives a name under it.
 3. Unless I hand it over or give it up, I only lose a name that I've left dormant, and only after a full
-   notice period. A notice that ends while the service is down doesn't take it.
+   notice period. A notice that ends while the service is down doesn't take it, and none takes it more
+   than 10 seconds after its end.
 4. While my name is under notice, my reply to any notice that asked me for it keeps it mine.
 5. Only keys that the present owner made can publish under a name.
 6. A version that was published is never published again, changed or removed, whoever owns the name.
@@ -62,10 +63,13 @@
   `crowded` each of its names that has those letters.
 - An offer that had expired stays `expired` when something in it leaves the giver.
 - A name and a prefix that are spelled the same are separate holdings, and can be in separate offers.
-- The clock is trusted. If it jumps forward, notices end early. If it's set back, a release or a reply
-  leaves the name's later date as it is. A release that's dated before its name was received counts as
-  an earlier owner's from the next start, so its number is spent.
+- The clock is trusted. If it jumps forward, notices end early, and a jump to over 10 seconds past an end
+  counts as an outage. If it's set back, a release or a reply leaves the name's later date as it is. A
+  release that's dated before its name was received counts as an earlier owner's from the next start, so
+  its number is spent.
 - A new policy doesn't move a running notice's end, but its thresholds apply at that end.
+- A notice that's judged late gets its new end even if it would have been refused. Once saving works
+  again, that may take a minute, and the old end shows until then. Replies are taken meanwhile.
 - The service doesn't start if it can't save the new end of a notice that's over.
 - Versions are strict SemVer, up to 128 characters. Case and `+build` don't make a new number.
 - Releases are dated as they arrive, and none can be imported.

@@ -64,8 +64,10 @@ api $key POST /names/left-pad/releases '{"version":"1.0.1"}' # 403 out_of_scope
 - **A transfer** gives the owner 30 days' notice. A reply or a release stops it. Otherwise it's
   judged again when the notice ends, and the name moves without the old owner's keys.
 - **A notice that's already over when the service starts** stays pending, and ends 24 hours after the
-  start, or one notice period after if that's shorter. An outage that ends before the notice does adds
-  no time.
+  start, or one notice period after if that's shorter.
+- **A notice that's judged more than 10 seconds after its end** stays pending too, and gets the same time
+  from that moment. That's whatever held it up, such as a pause or a full disk, and it can happen again at
+  the new end. An outage that ends before the notice does adds no time.
 - **A version's number is spent** for all of a name's look-alikes if the name had it when a transfer or
   a hand-over moved or freed it, or when it was given up. Otherwise look-alikes keep separate numbers.
 

@@ -8,7 +8,7 @@ limits src/main.stet
   may edit ($DATA or data) including $MORE_DATA
   // Either would let a change get round the proofs of `State.rules`.
   nobody may use saved_state.Tx.skip_proof, saved_state.Tx.act_for
-  // Only the start moves a notice's end. The rules can't tell its changes from a job's.
+  // Only the start and `transfer.fall_due` move a notice's end. The rules can't tell them from a job.
   only src/startup may use src/transfer.extend
   only src/main may use src/startup.stet
   // This lets a name go with no notice, so it's only for the route that asks for the password.

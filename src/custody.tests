@@ -96,6 +96,24 @@ test "a request puts at most 100 names at stake, even if they don't look like ea
     == :refused([Reason { ground: :crowded, name: "oooabooo" }])
 }
 
+test "a notice is judged up to 10 seconds after its end, and after that it gets a day" {
+  var state = State {}
+  expect ask_for_free_name(edit state, "ann", "old-lib", start) == :granted
+  made_at = start + 24h * 365
+  wanted = NameRequest { kind: :single, name: "old-lib", requester: "bo", made_at }
+  expect file_request(edit state, "r1", wanted).outcome == :pending
+
+  delay = each(0s, 10s, 10s + 1ms, 3h)
+  judged = made_at + 24h * 30 + delay
+  transfer.fall_due(edit state, "r1", judged)
+  holding = state.names.get("old-lib")
+  if delay <= 10s {
+    expect holding?.owner == "bo"
+  } else {
+    expect holding?.owner == "ann" and holding?.notice?.ends == judged + 24h
+  }
+}
+
 // Takes one random step in both.
 fn take_step(edit state: State, edit plain: Model, id: Str, edit rng: random.Rng) {
   who = Publisher.all[rng.below(3)]
@@ -138,7 +156,7 @@ test "years of requests turn out as they do in a plain model" (seed: u64) {
   for step in 0..150 {
     take_step(edit state, edit plain, "{step}", edit rng)
     while plain.settle() is some((id, expected)) {
-      transfer.finish(edit state, id, start + 24h * plain.today)
+      transfer.fall_due(edit state, id, start + 24h * plain.today)
       expect state.requests.get(id) is some(settled) and outcome_word(settled.outcome) == expected
     }
 

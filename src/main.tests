@@ -446,8 +446,8 @@ fn open_dispute() -> Dispute {
 
 fn Dispute.outcome(self) -> Text { verdict(@bo.client.get(@path)) }
 
-fn Dispute.has_time_left(self) -> Bool {
-  time_until(@bo.client.get(@path).text_at("transfer.notice_ends")) > 0s
+fn Dispute.until_end(self) -> Duration {
+  time_until(@bo.client.get(@path).text_at("transfer.notice_ends"))
 }
 
 // Moves the clock, and gives the server's jobs a few seconds to notice.
@@ -673,9 +673,9 @@ test "whatever fails, a transfer is made in full" {
     dispute = open_dispute()
     simulate(() => pass(notice_period))
 
-    // A crash at the notice's end gives it another day.
-    expect becomes_true(5m, () => dispute.outcome() == "transferred" or dispute.has_time_left())
-    if dispute.has_time_left() { pass(24h) }
+    // A crash or a delay at the notice's end gives it another day.
+    expect becomes_true(5m, () => dispute.outcome() == "transferred" or dispute.until_end() > 0s)
+    if dispute.until_end() > 0s { pass(dispute.until_end()) }
 
     expect becomes_true(5m, () => dispute.outcome() == "transferred")
     expect owner_of("left-pad") == dispute.bo.id
@@ -806,7 +806,7 @@ test "whatever fails, a reply that was accepted keeps the name" {
     sent = simulate(() => dispute.ann.client.post("{dispute.path}/reply", `{}`))
     power_loss()
     start([])
-    pass(notice_period)
+    pass(dispute.until_end())
     expect becomes_true(5m, () => dispute.outcome() != "pending")
 
     // A reply that got no answer may or may not have been saved, but never in part.

@@ -25,16 +25,12 @@ pub fn add_routes(edit router: http.Router<Text>) {
   router.write("POST /requests/:id/reply", reply_to_notice)
   router.write("POST /requests/:id/cancel", cancel)
   router.background(
-    () => jobs.when_due(
-      database,
-      state => state.requests.times(it => it.notice_ends),
-      finish_transfer,
-    )
+    () => jobs.when_due(database, state => state.requests.times(it => it.notice_ends), judge_notice)
   )
 }
 
-fn finish_transfer(edit state: State, edit tx: Tx, id: Str) {
-  transfer.finish(edit state, id, tx.now)
+fn judge_notice(edit state: State, edit tx: Tx, id: Str) {
+  transfer.fall_due(edit state, id, tx.now)
 }
 
 pub data ReasonView { code: Ground, name: Text, message: Text }

@@ -7,6 +7,9 @@ import ./outcome { Outcome, Reason, refusal }
 import ./spelling { looks_like }
 import ./state { Holding, NameRequest, Notice, State, Transfer, is_open_for }
 
+// A notice that's judged any longer after its end has been through an outage.
+const max_delay = 10s
+
 spec fn same_owners(a: State, b: State) -> Bool {
   every name: Text { a.names.row(name)?.owner == b.names.row(name)?.owner }
 }
@@ -55,10 +58,10 @@ pub fn open(edit state: State, id: Str, edit request: NameRequest, owner: Str, n
   request.transfer = Transfer { from: owner, notice_ends: ends }
 }
 
-// Gives more time to the owner whose notice was already over when the service `started`, since they
+// Gives more time to the owner whose notice was already over when the service `resumed`, since they
 // may have had no way to reply.
-pub fn extend(edit state: State, id: Str, started: Moment, now: Moment) {
-  spec new_end = started + min(24h, Duration.from_seconds((old state).policy.notice_seconds))
+pub fn extend(edit state: State, id: Str, resumed: Moment, now: Moment) {
+  spec new_end = resumed + min(24h, Duration.from_seconds((old state).policy.notice_seconds))
   claim same_owners(old state, state)
   claim state.requests.row(id)?.transfer?.notice_ends == new_end
   claim every name: Text {
@@ -67,8 +70,8 @@ pub fn extend(edit state: State, id: Str, started: Moment, now: Moment) {
 
   request = pending_request(state, id)
   transfer = request.transfer else panic("only a transfer falls due")
-  if started < transfer.notice_ends { panic("the notice period wasn't over") }
-  if now < started { panic("the clock was set back during the start") }
+  if resumed < transfer.notice_ends { panic("the notice period wasn't over") }
+  if now < resumed { panic("the clock was set back during the start") }
 
   at_stake = state.names_under_notice(id)
   if not at_stake.has(request.name) { panic("a pending request's name is under its notice") }
@@ -78,7 +81,7 @@ pub fn extend(edit state: State, id: Str, started: Moment, now: Moment) {
     panic("a notice matches its request")
   }
 
-  ends = started + min(24h, state.policy.notice_period())
+  ends = resumed + min(24h, state.policy.notice_period())
   for at, name in at_stake {
     invariant every other: Text {
       was = (old state).names.row(other)
@@ -108,8 +111,31 @@ spec fn extended(holding: Holding?, id: Str, ends: Moment) -> Holding? {
   }
 }
 
-// Runs when a pending request's notice period is over.
-pub fn finish(edit state: State, id: Str, now: Moment) {
+// Runs when a pending request's notice period is over. If that's late, whatever held it up may have
+// kept the owner from replying too.
+pub fn fall_due(edit state: State, id: Str, now: Moment) {
+  spec old_end = (old state).requests.row(id)?.transfer?.notice_ends
+  spec new_end = now + min(24h, Duration.from_seconds((old state).policy.notice_seconds))
+  claim state.requests.row(id) is some(request)
+    and if old_end is some(end) and now - end > 10s {
+      request.outcome is :pending
+        and request.transfer?.notice_ends == new_end
+        and every name: Text {
+          state.names.row(name) == extended((old state).names.row(name), id, new_end)
+        }
+    } else {
+      request.outcome is not :pending and request.transfer?.notice_ends == old_end
+    }
+
+  transfer = pending_request(state, id).transfer else panic("only a transfer falls due")
+  if now - transfer.notice_ends > max_delay {
+    extend(edit state, id, now, now)
+  } else {
+    finish(edit state, id, now)
+  }
+}
+
+fn finish(edit state: State, id: Str, now: Moment) {
   claim every name: Text {
     if (old state).names.row(name) is some(was) and state.names.row(name)?.owner != was.owner {
       judge.is_quiet(was, (old state).policy, now) and judge.is_unused(old state, name, now)

@@ -1,7 +1,7 @@
 // These tests run requests for names under prefixes through the real server, on a simulated
 // network, disk and clock.
-import server/scenarios { anonymous, wait }
-import ./scenes { Cast, Person, owner_of, path_of, verdict, with_cast }
+import server/scenarios { anonymous, power_loss, start, wait }
+import ./scenes { Cast, Person, owner_of, path_of, time_until, verdict, with_cast }
 
 with scenarios
 
@@ -56,5 +56,60 @@ test "each prefix over the names at stake is listed once, beside the other reaso
     wait(1s)
     expect verdict(bo.ask("acmecli"))
       == "refused, reserved acme, reserved cli, still_downloaded acme_cli"
+  })
+}
+
+test "a later prefix takes no part of an earlier one, even after a hand-over" {
+  with_cast((Cast { ann, bo, cyd, .. }) => {
+    ann.obtain_prefix("acme")
+    for prefix in ["tools-acme", "acmesdk"] { bo.obtain_prefix(prefix) }
+    for name in ["acme-tools-cli", "acme-sdk-py"] { ann.obtain(name) }
+    expect verdict(bo.ask("acme-sdk-go")) == "refused, reserved acme"
+    expect verdict(cyd.ask("acme-sdk-go")) == "refused, reserved acme, reserved acmesdk"
+    expect verdict(ann.ask("acmesdk-go")) == "refused, reserved acmesdk"
+    bo.obtain("acmesdk-go")
+
+    wait(1m)
+    offer = ann.offer(cyd, [], ["acme"]).text_at("id")
+    expect cyd.client.post("/handovers/{offer}/accept", "").status() == 200
+    expect time_until(anonymous().get("/prefixes").text_at("items.0.since")) > -1s
+    power_loss()
+    start([])
+    cyd.obtain("acme-sdk-rb")
+    expect verdict(bo.ask("acme-sdk-js")) == "refused, reserved acme"
+
+    expect cyd.client.delete("/prefixes/acme").status() == 204
+    cyd.obtain_prefix("acme")
+    expect verdict(cyd.ask("acme-sdk-js")) == "refused, reserved acmesdk"
+    bo.obtain("acme-sdk-js")
+  })
+}
+
+test "an earlier prefix only counts for the names at stake that it covers" {
+  with_cast((Cast { team, ann, bo, cyd }) => {
+    team.set_periods(notice: 2s)
+    for name in ["acme-sdk-old", "acme-sdk-ui", "acmesdk-ui"] { cyd.obtain(name) }
+    ann.obtain_prefix("acme")
+    bo.obtain_prefix("acmesdk")
+    wait(1s)
+    expect verdict(bo.ask("acme-sdk-old")) == "refused, reserved acme"
+    asked = ann.ask("acme-sdk-old")
+    expect verdict(asked) == "pending"
+    wait(3s)
+    expect verdict(ann.client.get(path_of(asked))) == "transferred"
+
+    expect verdict(ann.ask("acme-sdk-ui")) == "refused, reserved acmesdk"
+    expect verdict(bo.ask("acmesdk-ui")) == "refused, reserved acme"
+  })
+}
+
+test "a relative's prefix counts as one's own, but only against those that came after it" {
+  with_cast((Cast { team, ann, bo, cyd }) => {
+    bo.obtain_prefix("acmesdkpy")
+    ann.obtain_prefix("acme")
+    bo.obtain_prefix("sdk-acme")
+    for person in [ann, cyd] { expect team.place(person, "ours") == 204 }
+    cyd.obtain("acme-sdk-js")
+    expect verdict(cyd.ask("acme-sdk-py")) == "refused, reserved acmesdkpy"
   })
 }

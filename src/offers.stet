@@ -113,10 +113,11 @@ spec fn moved_name(state: State, offer: Offer, name: Str, now: Moment) -> Holdin
 }
 
 spec fn moved_prefix(state: State, offer: Offer, prefix: Str, now: Moment) -> Reservation? {
+  was = try state.prefixes.row(prefix)
   if offer.prefixes.has(prefix) {
-    Reservation { owner: offer.to, since: now }
+    Reservation { owner: offer.to, since: now, first_since: was.reserved_at() }
   } else {
-    state.prefixes.row(prefix)
+    was
   }
 }
 
@@ -134,7 +135,9 @@ fn move_holdings(edit state: State, offer: Offer, now: Moment) {
   }
 
   for prefix in offer.prefixes {
-    state.prefixes.put(prefix, Reservation { owner: offer.to, since: now })
+    was = state.prefixes.get(prefix) else panic("an offered prefix is reserved")
+    moved = Reservation { owner: offer.to, since: now, first_since: was.reserved_at() }
+    state.prefixes.put(prefix, moved)
   }
 }
 

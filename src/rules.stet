@@ -90,6 +90,13 @@ pub fn reservations_are_their_holders(before: State, after: State, user: Str, ro
   })
 }
 
+pub fn reservations_keep_their_dates(before: State, after: State, time: Moment) -> Bool {
+  after.prefixes.all_changes(before.prefixes, (_, was, now) => {
+    reservation = now else return true
+    reservation.reserved_at() == if was is some(earlier) { earlier.reserved_at() } else { time }
+  })
+}
+
 // This can be broken by a new prefix, or by a publisher who leaves an organization.
 pub fn overlaps_are_between_relatives(before: State, after: State) -> Bool {
   after.prefixes.all_changes(before.prefixes, (prefix, _, now) => {

@@ -665,7 +665,7 @@ test "what leaves its holder is in no pending offer" {
 fn State.accept(edit self, now: Moment = start) {
   @end_offer(:transferred)
   @give("pad", "bo", now)
-  @prefixes.put("acme", Reservation { owner: "bo", since: now })
+  @prefixes.put("acme", Reservation { owner: "bo", since: now, first_since: start })
 }
 
 test "a hand-over moves all that was offered, when its recipient accepts in time" {
@@ -693,6 +693,24 @@ test "a hand-over moves all that was offered, when its recipient accepts in time
 
   before.give("pad", "cy")
   expect broken_rule(before, "bo", state => state.accept()) == rule
+}
+
+test "a prefix dates from when it was reserved, whoever it's handed to" {
+  rule = "a prefix dates from when it was reserved, whoever it's handed to"
+  now = start + 1h
+  backdated = each(
+    Reservation { owner: "bo", since: start },
+    Reservation { owner: "bo", since: now, first_since: start },
+  )
+  expect broken_rule(State {}, "bo", state => state.prefixes.put("acme", backdated), now) == rule
+
+  first_since = each<Moment?>(none, start - 1ms, start + 1ms)
+  broken = broken_rule(ann_has_offered(), "bo", now: now, make_edit: state => {
+    state.accept(now)
+    state.prefixes.put("acme", Reservation { owner: "bo", since: now, first_since })
+  })
+
+  expect broken == rule
 }
 
 // Returns the rule that's broken if Bo accepts Ann's offer, and the change does `more` too.

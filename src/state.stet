@@ -66,7 +66,14 @@ fn add_each(edit index: store.Index<Text>, keys: [Text]) {
 }
 
 // A publisher's right to keep strangers from new names under a prefix.
-pub data Reservation { owner: Text, since: Moment }
+pub data Reservation {
+  owner: Text,
+  since: Moment,
+  first_since: Moment? = none,  // what `since` was before any hand-over
+}
+
+// This decides which of two prefixes came first.
+pub fn Reservation.reserved_at(self) -> Moment { @first_since else @since }
 
 pub data PrefixIndexes {
   spelling: store.Index<Text>,
@@ -886,6 +893,12 @@ pub State is saved_state.Stored {
       rules.handovers_are_as_offered(before, after, tx.user_id, tx.now),
     )
     proved require kept_handovers
+
+    kept_order = tx.keeps_rule(
+      "a prefix dates from when it was reserved, whoever it's handed to",
+      rules.reservations_keep_their_dates(before, after, tx.now),
+    )
+    proved require kept_order
 
     kept_withdrawals = tx.keeps_rule(
       "what leaves its holder is in no pending offer",

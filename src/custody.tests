@@ -114,6 +114,15 @@ test "a notice is judged up to 10 seconds after its end, and after that it gets 
   }
 }
 
+test "of two prefixes that were reserved at the same moment, neither came first" {
+  var state = State {}
+  gap = each(-1ms, 0s, 1ms)
+  expect ask_for_prefix(edit state, "ann", "acme", start) == :granted
+  expect ask_for_prefix(edit state, "bo", "acmesdk", start + gap) == :granted
+  expect (ask_for_free_name(edit state, "ann", "acme-sdk-py", start + 1s) is :granted) == (gap > 0s)
+  expect (ask_for_free_name(edit state, "bo", "acme-sdk-go", start + 1s) is :granted) == (gap < 0s)
+}
+
 // Takes one random step in both.
 fn take_step(edit state: State, edit plain: Model, id: Str, edit rng: random.Rng) {
   who = Publisher.all[rng.below(3)]
@@ -131,7 +140,7 @@ fn take_step(edit state: State, edit plain: Model, id: Str, edit rng: random.Rng
     }
     12 => {
       filed = file_request(edit state, id, NameRequest { ..wanted, kind: :prefix, name: prefix })
-      expect outcome_word(filed.outcome) == plain.reserve(who, prefix)
+      expect outcome_word(filed.outcome) == plain.reserve(who, prefix, now)
     }
     13 | 14 => {
       state.prefixes.remove(prefix)

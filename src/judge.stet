@@ -2,7 +2,7 @@
 import ./dormancy { Policy, signs_of_life }
 import ./outcome { Ground, Reason }
 import ./spelling { clashes, is_under, looks_like }
-import ./state { Holding, NameRequest, Notice, Offer, State }
+import ./state { Holding, NameRequest, Notice, Offer, Reservation, State }
 
 const max_names = 2_000
 const max_prefixes = 20
@@ -13,6 +13,16 @@ const max_look_alikes = 100
 
 // A transfer may edit each of the owner's names that has the same letters.
 const max_anagrams = 100
+
+// Whether `requester` or a relative holds a prefix over `name` that was reserved before `other`.
+spec fn came_first(state: State, requester: Str, name: Str, other: Reservation) -> Bool {
+  any prefix: Text {
+    state.prefixes.row(prefix) is some(ours)
+      and is_under(name, prefix)
+      and state.are_related(ours.owner, requester)
+      and ours.reserved_at() < other.reserved_at()
+  }
+}
 
 // Whether every prefix over `name` belongs to `requester` or to a relative.
 pub spec fn prefixes_allow(state: State, requester: Str, name: Str) -> Bool {
@@ -45,6 +55,14 @@ pub fn against_grant(state: State, requester: Str, name: Str) -> List<Reason> {
       if state.names.row(other) is some(holding) and looks_like(name, other) {
         state.are_related(holding.owner, requester)
       }
+    }
+  }
+
+  // A later prefix is never why they're refused a name under their own.
+  claim every reason in result {
+    if reason.ground is :reserved {
+      state.prefixes.row(reason.name) is some(theirs)
+        and not came_first(state, requester, name, theirs)
     }
   }
 

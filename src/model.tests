@@ -5,7 +5,8 @@ import ./plain_folding { is_under, look_alike }
 // "acmepad" and "padacme" don't look like each other, though both look like the first three.
 pub const names: List<Text> = ["acme-pad", "acrne_pad", "pad-acme", "acmepad", "padacme", "chalk"]
 
-// The second is under the first. It and the last look like names.
+// The second is under the first. It and the last look like names. It shares "pad-acme" with the
+// third, though they don't overlap.
 pub const prefixes: List<Text> = ["acme", "acrne.pad", "pad", "cha1k"]
 
 pub type Publisher = ann | bo | cy
@@ -51,6 +52,7 @@ pub type Model {
   held: List<Held> = [],
   turns: Int = 0,
   reserved: Map<Text, Publisher> = Map(),
+  reserved_at: Map<Text, Moment> = Map(),
   organizations: Map<Publisher, Organization> = Map(),
   keys: List<Key> = [],
   releases: List<(Text, Int)> = [],          // a name and a version's number
@@ -71,7 +73,12 @@ fn Model.are_strangers(self, a: Publisher, b: Publisher) -> Bool {
 }
 
 fn Model.is_reserved_against(self, who: Publisher, name: Str) -> Bool {
-  @reserved.any((prefix, holder) => @are_strangers(holder, who) and is_under(name, prefix))
+  // A stranger has to hold one of the oldest prefixes over it.
+  over = @reserved.keys().filter(prefix => is_under(name, prefix))
+  oldest = over.filter_map(prefix => @reserved_at.get(prefix)).min()
+  @reserved.any((prefix, holder) => {
+    over.has(prefix) and @reserved_at.get(prefix) == oldest and @are_strangers(holder, who)
+  })
 }
 
 fn Model.in_the_way(self, who: Publisher, name: Str) -> List<Held> {
@@ -143,13 +150,14 @@ fn Model.strangers_clash(self) -> Bool {
     )
 }
 
-pub fn Model.reserve(edit self, who: Publisher, prefix: Str) -> Text {
+pub fn Model.reserve(edit self, who: Publisher, prefix: Str, now: Moment) -> Text {
   if @reserved.has(prefix)
       or @held.any(held => @are_strangers(held.owner, who) and look_alike(held.name, prefix)) {
     return "refused"
   }
 
   @reserved[prefix] = who
+  @reserved_at[prefix] = now
   if not @strangers_clash() { return "granted" }
   @end_reservation(prefix)
   "refused"
@@ -307,7 +315,9 @@ fn Model.after_moving(self, offer: Offer) -> Model? {
   for prefix in offer.prefixes { after.reserved[prefix] = offer.to }
 
   is_blocked = after.strangers_clash()
-    or offer.names.any(name => after.is_reserved_against(offer.to, name))
+    or after.reserved.any((prefix, holder) => {
+      after.are_strangers(holder, offer.to) and offer.names.any(name => is_under(name, prefix))
+    })
     or after.held.any(held => {
       after.are_strangers(held.owner, offer.to)
         and offer.prefixes.any(prefix => look_alike(held.name, prefix))

@@ -40,7 +40,8 @@ fn Play.reserve_or_end(edit self, prefix: Text) {
   holder = @plain.holder(prefix)
   who = @usually(holder)
   if holder is none {
-    expect @person(who).reserve(prefix).text_at("outcome") == @plain.reserve(who, prefix)
+    expected = @plain.reserve(who, prefix, Clock.now())
+    expect @person(who).reserve(prefix).text_at("outcome") == expected
   } else {
     expect @person(who).client.delete("/prefixes/{prefix}").status()
       == if holder == who { 204 } else { 403 }

@@ -3,7 +3,7 @@
 ## Rules that must always hold
 1. Nobody who is unrelated to me holds a name that folds to the same spelling as one of mine.
 2. Reserving a prefix takes nothing from those who already have names under it. From then on, no
-   stranger receives a name under it.
+   stranger receives a name under it, unless they or a relative hold an earlier prefix over that name.
 3. Unless I hand it over or give it up, I only lose a name that I've left dormant, and only after a full
    notice period. A notice that ends while the service is down doesn't take it, and none takes it more
    than 10 seconds after its end.
@@ -25,7 +25,9 @@
 13. Only I, the publisher I named and the policy team can see my offer.
 14. Only I can give up my name, and it frees that name alone.
 15. A refused attempt to give a name up changes nothing.
-16. A prefix shields every name under it from strangers' requests, whichever spelling they ask for.
+16. A prefix shields every name under it from strangers' requests, whichever spelling they ask for,
+    unless they or a relative hold an earlier prefix over that name.
+17. A later prefix is never why I'm refused a free name under mine.
 
 ## Other rules
 - Capitals and letters outside ASCII get 400. They aren't folded.
@@ -35,12 +37,13 @@
   strangers, whoever holds those names, and even if it's reserved during a notice.
 - A refused request for a held name lists its `reserved` reasons first. They include the prefixes over a
   look-alike that blocks it. A request for a free name only lists the prefixes over that name.
-- With `acme` reserved, a stranger can still get `acmetools` or `tools-acme`, and either keeps the
-  holder from `acme-tools`.
+- With `acme` reserved, a stranger can still get the name `acmetools` or `tools-acme`, and either keeps
+  the holder from `acme-tools`.
 - Two prefixes overlap if one is under the other. A prefix is also refused if it looks like a
   stranger's name.
 - A name can be under two prefixes that don't overlap, as `corp-big` is under `corp` and `big-corp`.
-  If their holders are strangers, neither can have it.
+  Which came first goes by the clock, to the millisecond, and `GET /prefixes` doesn't show it once one
+  has been handed over. In a tie between strangers, neither can have the name.
 - An earlier owner under a prefix keeps publishing, but gets no new names there. The prefix's holder
   can ask for their dormant names in the usual way.
 - A transfer has to name the held name exactly. It also puts the owner's look-alikes at stake, unless

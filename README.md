@@ -58,6 +58,9 @@ api $key POST /names/left-pad/releases '{"version":"1.0.1"}' # 403 out_of_scope
 - **A prefix** covers the names whose first words look like it, so `acme` covers `acme` and
   `acrne_tools`, but not `acmeology`. A stranger's request is refused as `reserved` if it asks for one of
   those names, or would put one at stake as a look-alike.
+- **Of two prefixes over a name, the earlier wins.** A stranger's prefix doesn't keep a name from someone
+  if they or a relative hold an earlier one that also covers it. In a tie, neither is earlier. A hand-over
+  doesn't change which came first, but a prefix that's ended and reserved again is new.
 - **A name is dormant** if it has been held for 365 days with no release or reply in that time, and
   has had at most 1,000 downloads in the last 90 days. If it has releases, at least 80 of those days
   need a count, which may be 0.

@@ -24,11 +24,14 @@ spec fn came_first(state: State, requester: Str, name: Str, other: Reservation) 
   }
 }
 
-// Whether every prefix over `name` belongs to `requester` or to a relative.
+// Whether every prefix over `name` belongs to `requester` or a relative, or came after one that
+// does.
 pub spec fn prefixes_allow(state: State, requester: Str, name: Str) -> Bool {
+  opaque
   every prefix: Text {
     if state.prefixes.row(prefix) is some(reservation) and is_under(name, prefix) {
       state.are_related(reservation.owner, requester)
+        or came_first(state, requester, name, reservation)
     }
   }
 }
@@ -70,7 +73,7 @@ pub fn against_grant(state: State, requester: Str, name: Str) -> List<Reason> {
 
   similar = state.look_alikes(name)
   var reasons = strangers_names(state, requester, similar)
-    + strangers_prefixes(state, requester, name)
+    + prefixes_in_the_way(state, requester, name)
     + against_quotas(state, requester, name)
   if similar.size >= max_look_alikes { reasons.push_unique(Reason { ground: :crowded, name }) }
   reasons
@@ -202,6 +205,50 @@ pub fn against_transfer(
   reasons
 }
 
+// The strangers' prefixes over `name`, except those that came after one of the requester's side.
+fn prefixes_in_the_way(state: State, requester: Str, name: Str) -> List<Reason> {
+  claim if result.is_empty() { prefixes_allow(state, requester, name) } by {
+    unfold prefixes_allow(state, requester, name)
+  }
+
+  claim every reason in result {
+    state.prefixes.row(reason.name) is some(theirs)
+      and not came_first(state, requester, name, theirs)
+  }
+
+  over = state.prefixes_over(name)
+  first = first_reserved(state, requester, over)
+  var reasons = List<Reason>()
+  for prefix, reservation in over {
+    is_later = first is some(date) and date < reservation.reserved_at()
+    if not state.are_related(reservation.owner, requester) and not is_later {
+      reasons.push(Reason { ground: :reserved, name: prefix })
+    }
+  }
+
+  reasons
+}
+
+// The date of the earliest of these prefixes that `requester` or a relative holds.
+fn first_reserved(state: State, requester: Str, prefixes: Map<Text, Reservation>) -> Moment? {
+  claim every _, ours in prefixes {
+    if state.are_related(ours.owner, requester) {
+      result is some(date) and date <= ours.reserved_at()
+    }
+  }
+
+  claim if result is some(date) {
+    any _, ours in prefixes {
+      state.are_related(ours.owner, requester) and ours.reserved_at() == date
+    }
+  }
+
+  prefixes.values()
+    .filter(reservation => state.are_related(reservation.owner, requester))
+    .map(reservation => reservation.reserved_at())
+    .min()
+}
+
 // The prefixes that keep any of these names from `requester`, each once.
 fn shields(state: State, requester: Str, names: [Text]) -> List<Reason> {
   claim if result.is_empty() {
@@ -214,7 +261,7 @@ fn shields(state: State, requester: Str, names: [Text]) -> List<Reason> {
       every done in names[..at] { prefixes_allow(state, requester, done) }
     }
 
-    for reason in strangers_prefixes(state, requester, name) { found.add(reason) }
+    for reason in prefixes_in_the_way(state, requester, name) { found.add(reason) }
   }
 
   found.keys()
@@ -262,9 +309,18 @@ pub spec fn overlaps_allow(state: State, publisher: Str, prefix: Str) -> Bool {
   }
 }
 
+// Whether every prefix over `name` belongs to the offer's recipient or to a relative.
+pub spec fn prefixes_allow_offer(moved: State, offer: Offer, name: Str) -> Bool {
+  every prefix: Text {
+    if moved.prefixes.row(prefix) is some(reservation) and is_under(name, prefix) {
+      moved.are_related(reservation.owner, offer.to)
+    }
+  }
+}
+
 pub spec fn is_clear_of_strangers(moved: State, offer: Offer) -> Bool {
   (every name in offer.names {
-    names_allow(moved, offer.to, name) and prefixes_allow(moved, offer.to, name)
+    names_allow(moved, offer.to, name) and prefixes_allow_offer(moved, offer, name)
   })
     and every prefix in offer.prefixes {
       names_allow(moved, offer.to, prefix) and overlaps_allow(moved, offer.to, prefix)
@@ -284,12 +340,12 @@ pub fn against_handover(moved: State, offer: Offer) -> List<Reason> {
     invariant if reasons.is_empty() {
       every done in names[..at] {
         names_allow(moved, to, done)
-          and prefixes_allow(moved, to, done)
+          and prefixes_allow_offer(moved, offer, done)
           and moved.anagram_count(to, done) <= max_anagrams
       }
     }
 
-    reasons.append(strangers_look_alikes(moved, to, name) + strangers_prefixes(moved, to, name))
+    reasons.append(strangers_look_alikes(moved, to, name) + blocking_prefixes(moved, offer, name))
     if moved.anagram_count(to, name) > max_anagrams {
       reasons.push(Reason { ground: :crowded, name })
     }
@@ -337,12 +393,12 @@ fn strangers_names(state: State, requester: Str, similar: Map<Text, Holding>) ->
   reasons
 }
 
-fn strangers_prefixes(state: State, requester: Str, name: Str) -> List<Reason> {
-  claim result.is_empty() == prefixes_allow(state, requester, name)
+fn blocking_prefixes(moved: State, offer: Offer, name: Str) -> List<Reason> {
+  claim result.is_empty() == prefixes_allow_offer(moved, offer, name)
 
   var reasons = List<Reason>()
-  for prefix, reservation in state.prefixes_over(name) {
-    if not state.are_related(reservation.owner, requester) {
+  for prefix, reservation in moved.prefixes_over(name) {
+    if not moved.are_related(reservation.owner, offer.to) {
       reasons.push(Reason { ground: :reserved, name: prefix })
     }
   }

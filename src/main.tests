@@ -166,13 +166,13 @@ test "a prefix can't overlap a stranger's, or look like a stranger's name" {
   })
 }
 
-test "a name that's under two strangers' prefixes goes to neither" {
+test "a name that's under two strangers' prefixes goes to the one that came first" {
   with_server(() => {
     (ann, bo) = (sign_up("ann"), sign_up("bo"))
     expect verdict(ann.reserve("big-corp")) == "granted"
       and verdict(bo.reserve("corp")) == "granted"
-    expect verdict(ann.ask("corp-big")) == "refused, reserved corp"
     expect verdict(bo.ask("corp-big")) == "refused, reserved big-corp"
+    ann.obtain("corp-big")
   })
 }
 

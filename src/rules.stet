@@ -1,6 +1,7 @@
 // What a change may do, judged from the State before and after it. `State.rules` applies these to
 // every change, whichever route or job made it.
 import server/saved_state { Tx }
+import ./judge { prefixes_allow }
 import ./spelling { look_alike }
 import ./state {
   Holding, Kind, NameRequest, Offer, State, Transfer, first_counted_day, is_open_for, policy_role,
@@ -47,18 +48,32 @@ pub fn relatives_stay_related(before: State, after: State) -> Bool {
   })
 }
 
+fn prefixes_admit(state: State, requester: Str, name: Str) -> Bool {
+  claim result == prefixes_allow(state, requester, name) by {
+    unfold prefixes_allow(state, requester, name)
+  }
+
+  over = state.prefixes_over(name)
+  ours = over.filter((_, reservation) => state.are_related(reservation.owner, requester))
+  over.all((_, other) => {
+    state.are_related(other.owner, requester)
+      or ours.any((_, own) => own.reserved_at() < other.reserved_at())
+  })
+}
+
 pub fn prefixes_are_respected(before: State, after: State) -> Bool {
   after.names.all_changes(before.names, (name, was, now) => {
     holding = now else return true
-    was?.owner == holding.owner or before.prefixes_over(name).all((prefix, other) => {
+    if was?.owner == holding.owner { return true }
+    if not is_handed_over(before, after, :single, name) {
+      return prefixes_admit(before, holding.owner, name)
+    }
+
+    before.prefixes_over(name).all((prefix, other) => {
       // A prefix may be handed over along with the name.
       before.are_related(after.prefixes.get(prefix)?.owner else other.owner, holding.owner)
     })
   })
-}
-
-fn prefixes_admit(state: State, requester: Str, name: Str) -> Bool {
-  state.prefixes_over(name).all((_, reservation) => state.are_related(reservation.owner, requester))
 }
 
 // A request also frees the look-alikes of the name that it asks for, and nobody receives those.

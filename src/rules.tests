@@ -143,6 +143,20 @@ test "no stranger receives a name under a prefix" {
     == "no stranger receives a name under a prefix"
 }
 
+test "only an earlier prefix over the same name lets it past a stranger's" {
+  (own, holder, gap) = (each("acmex", "corp"), each("bo", "cy", "di"), each(-1ms, 0s, 1ms))
+  var before = State {}
+  before.reserve("acme", "ann")
+  before.prefixes.put(own, Reservation { owner: holder, since: due, first_since: start + gap })
+  for publisher in ["bo", "cy"] { before.organizations.put(publisher, "ours") }
+  expect broken_rule(before, "bo", state => state.give("acme-x", "bo"))
+    == if own == "acmex" and holder != "di" and gap < 0s {
+      ""
+    } else {
+      "no stranger receives a name under a prefix"
+    }
+}
+
 test "a reservation leaves names alone" {
   broken = broken_rule(ann_holds("acme-x"), "bo", state => {
     state.reserve("acme", "bo")

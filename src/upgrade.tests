@@ -1,28 +1,38 @@
-// Starts the real server on data from before it had `State.spent`.
+// Starts the real server on data from before it had `State.spent` or `Reservation.first_since`.
 import server/rules
 import server/saved_state
 import server/scenarios { anonymous, run_command, start }
 import server/store
 import ./main
-import ./scenes { sign_up }
+import ./scenes { log_in, sign_up, verdict }
 import ./state { Release, ReleaseKey }
 
 with scenarios
 
-type OldState { releases: store.Table<ReleaseKey, Release> = store.Table() }
+data OldReservation { owner: Text, since: Moment }
+
+type OldState {
+  prefixes: store.Table<Text, OldReservation> = store.Table(),
+  releases: store.Table<ReleaseKey, Release> = store.Table(),
+  organizations: store.Table<Text, Text> = store.Table(),
+}
+
 OldState is store.Tables
 
 OldState is saved_state.Stored {
   fn rules(_before: OldState, _after: OldState, edit _tx: saved_state.Tx) {}
 }
 
-// Leaves a release of a name that a transfer has freed.
+// Leaves a release of a name that a transfer has freed, and two strangers' prefixes.
 fn write_old_data(_program: Str) -> u8 {
   database = saved_state.Database<OldState>.new()
   with saved_state.Store = database.open_in("data") {
     database.change(rules.no_caller(), (state, tx) => {
       release = Release { version: "0.9.0", publisher: "ann", published_at: tx.now - 24h }
       state.releases.insert(("leftpad", "0.9.0"), release)
+      state.prefixes.insert("acmesdk", OldReservation { owner: "first", since: tx.now - 2h })
+      state.prefixes.insert("acme", OldReservation { owner: "second", since: tx.now - 1h })
+      for owner in ["first", "second"] { state.organizations.insert(owner, owner) }
     })
   } catch _ {
     return 1
@@ -42,4 +52,23 @@ test "a transfer from before the upgrade has spent its numbers too" {
     key = bo.new_key(["left-pad"])
     expect key.publish("left-pad", "0.9.0") == 409 and key.publish("left-pad", "1.0.0") == 201
   })
+}
+
+test "prefixes from before the upgrade go by their `since`" {
+  settings = ["ADMIN_NAME=policy", "ADMIN_PASSWORD=policy password"]
+  scenarios.run(
+    main.main,
+    autostart: false,
+    settings: settings,
+    other_programs: write_old_data,
+    () => {
+      expect run_command("", program: "old").exit_code == 0
+      start([])
+
+      (team, ann, bo) = (log_in("policy"), sign_up("ann"), sign_up("bo"))
+      expect team.place(ann, "first") == 204 and team.place(bo, "second") == 204
+      expect verdict(bo.ask("acme-sdk-py")) == "refused, reserved acmesdk"
+      ann.obtain("acme-sdk-py")
+    },
+  )
 }

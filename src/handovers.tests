@@ -246,8 +246,36 @@ test "a prefix is offered with what it overlaps and looks like, and may leave ot
 
     expect verdict(ann.ask("acme-new")) == "refused, reserved acme"
     bo.obtain("acme-new")
-    expect summary(cyd.offer(ann, ["acme-old"])) == "409 blocked, reserved acme"
+    expect cyd.cancel(cyd.make_offer(ann, ["acme-old"])) == "200 canceled"
     _ = cyd.make_offer(bo, ["acme-old"])
+  })
+}
+
+test "a prefix only blocks an offered name if the giver or a relative keeps it" {
+  with_cast((Cast { team, ann, bo, cyd }) => {
+    ann.obtain("left-pad")
+    expect verdict(bo.reserve("left")) == "granted"
+    expect cyd.accept(ann.make_offer(cyd, ["left-pad"])) == "200 transferred"
+    expect owner_of("left-pad") == cyd.id
+    expect verdict(cyd.ask("left-trim")) == "refused, reserved left"
+    expect ann.accept(cyd.make_offer(ann, ["left-pad"])) == "200 transferred"
+
+    made_as_strangers = ann.make_offer(cyd, ["left-pad"])
+    for person in [ann, bo] { expect team.place(person, "ours") == 204 }
+    expect cyd.accept(made_as_strangers) == "409 blocked, reserved left"
+    expect ann.cancel(made_as_strangers) == "200 canceled"
+    expect summary(ann.offer(cyd, ["left-pad"])) == "409 blocked, reserved left"
+  })
+}
+
+test "a prefix that the giver keeps blocks an offer, even to the holder of an earlier one" {
+  with_cast((Cast { ann, bo, cyd, .. }) => {
+    ann.obtain("acme-sdk-js")
+    expect verdict(bo.reserve("acme")) == "granted"
+    expect verdict(cyd.reserve("sdk-acme")) == "granted"
+    expect verdict(ann.reserve("acmesdkjs")) == "granted"
+    expect summary(ann.offer(bo, ["acme-sdk-js"])) == "409 blocked, reserved acmesdkjs"
+    expect bo.accept(ann.make_offer(bo, ["acme-sdk-js"], ["acmesdkjs"])) == "200 transferred"
   })
 }
 

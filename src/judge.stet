@@ -309,6 +309,13 @@ pub spec fn overlaps_allow(state: State, publisher: Str, prefix: Str) -> Bool {
   }
 }
 
+// Whether the giver or a relative still holds `prefix`, and is a stranger to the recipient.
+spec fn is_kept_by_givers_side(moved: State, offer: Offer, prefix: Str) -> Bool {
+  moved.prefixes.row(prefix) is some(reservation)
+    and moved.are_related(reservation.owner, offer.from)
+    and not moved.are_related(reservation.owner, offer.to)
+}
+
 // Whether every prefix over `name` belongs to the offer's recipient or to a relative.
 pub spec fn prefixes_allow_offer(moved: State, offer: Offer, name: Str) -> Bool {
   every prefix: Text {
@@ -332,6 +339,11 @@ pub fn against_handover(moved: State, offer: Offer) -> List<Reason> {
   claim if result.is_empty() { is_clear_of_strangers(moved, offer) }
   claim if result.is_empty() {
     every name in offer.names { moved.anagram_count(offer.to, name) <= max_anagrams }
+  }
+
+  // No stranger to the giver can stop an offered name by reserving a prefix over it.
+  claim every reason in result {
+    if reason.ground is :reserved { is_kept_by_givers_side(moved, offer, reason.name) }
   }
 
   Offer { to, names, prefixes, .. } = offer

@@ -3,7 +3,8 @@
 ## Rules that must always hold
 1. Nobody who is unrelated to me holds a name that folds to the same spelling as one of mine.
 2. Reserving a prefix takes nothing from those who already have names under it. From then on, no
-   stranger receives a name under it, unless they or a relative hold an earlier prefix over that name.
+   stranger receives a name under it, unless they or a relative hold an earlier prefix over that name, or
+   another stranger hands it over.
 3. Unless I hand it over or give it up, I only lose a name that I've left dormant, and only after a full
    notice period. A notice that ends while the service is down doesn't take it, and none takes it more
    than 10 seconds after its end.
@@ -20,7 +21,7 @@
 10. A hand-over takes only what I offered, to the publisher I named, when they accept while my offer is
     pending. All of it moves, or none.
 11. A hand-over never leaves strangers with look-alikes or overlapping prefixes, or gives a stranger a
-    name under a prefix that I keep.
+    name under a prefix that I or a relative keep.
 12. After a hand-over, my keys can't publish under those names, and nobody can reuse my numbers.
 13. Only I, the publisher I named and the policy team can see my offer.
 14. Only I can give up my name, and it frees that name alone.

@@ -85,7 +85,8 @@ api $key POST /names/left-pad/releases '{"version":"1.0.1"}' # 403 out_of_scope
   afterwards. One gives 409 `blocked` with `reasons`, and changes nothing. The giver counts as a stranger
   to the recipient unless they're related.
   - `look_alike`: a stranger would hold a name that looks like an offered name or prefix.
-  - `reserved`: an offered name would be under a stranger's prefix.
+  - `reserved`: an offered name would be under a prefix whose holder is a stranger to the recipient, and
+    is the giver or related to the giver. It makes no difference which prefix came first.
   - `overlaps`: an offered prefix would overlap a stranger's.
   - `over_quota`, `crowded`: the recipient would have too many names, prefixes or names with the same
     letters.

@@ -316,12 +316,9 @@ spec fn is_kept_by_givers_side(moved: State, offer: Offer, prefix: Str) -> Bool 
     and not moved.are_related(reservation.owner, offer.to)
 }
 
-// Whether every prefix over `name` belongs to the offer's recipient or to a relative.
 pub spec fn prefixes_allow_offer(moved: State, offer: Offer, name: Str) -> Bool {
   every prefix: Text {
-    if moved.prefixes.row(prefix) is some(reservation) and is_under(name, prefix) {
-      moved.are_related(reservation.owner, offer.to)
-    }
+    if is_under(name, prefix) { not is_kept_by_givers_side(moved, offer, prefix) }
   }
 }
 
@@ -387,11 +384,13 @@ pub fn against_handover(moved: State, offer: Offer) -> List<Reason> {
 
 fn strangers_look_alikes(state: State, requester: Str, name: Str) -> List<Reason> {
   claim if result.is_empty() { names_allow(state, requester, name) }
+  claim every reason in result { reason.ground is :look_alike }
 
   strangers_names(state, requester, state.look_alikes(name))
 }
 
 fn strangers_names(state: State, requester: Str, similar: Map<Text, Holding>) -> List<Reason> {
+  claim every reason in result { reason.ground is :look_alike }
   claim result.is_empty()
     == every _, holding in similar { state.are_related(holding.owner, requester) }
 
@@ -405,12 +404,15 @@ fn strangers_names(state: State, requester: Str, similar: Map<Text, Holding>) ->
   reasons
 }
 
+// A prefix doesn't stop a stranger from passing on a name that they already hold under it.
 fn blocking_prefixes(moved: State, offer: Offer, name: Str) -> List<Reason> {
   claim result.is_empty() == prefixes_allow_offer(moved, offer, name)
+  claim every reason in result { is_kept_by_givers_side(moved, offer, reason.name) }
 
   var reasons = List<Reason>()
   for prefix, reservation in moved.prefixes_over(name) {
-    if not moved.are_related(reservation.owner, offer.to) {
+    holder = reservation.owner
+    if moved.are_related(holder, offer.from) and not moved.are_related(holder, offer.to) {
       reasons.push(Reason { ground: :reserved, name: prefix })
     }
   }
@@ -420,6 +422,7 @@ fn blocking_prefixes(moved: State, offer: Offer, name: Str) -> List<Reason> {
 
 fn strangers_overlaps(state: State, requester: Str, prefix: Str) -> List<Reason> {
   claim if result.is_empty() { overlaps_allow(state, requester, prefix) }
+  claim every reason in result { reason.ground is :overlaps }
 
   var reasons = List<Reason>()
   for other, reservation in state.overlapping_prefixes(prefix) {

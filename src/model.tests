@@ -316,7 +316,9 @@ fn Model.after_moving(self, offer: Offer) -> Model? {
 
   is_blocked = after.strangers_clash()
     or after.reserved.any((prefix, holder) => {
-      after.are_strangers(holder, offer.to) and not after.are_strangers(holder, offer.from) and offer.names.any(name => is_under(name, prefix))
+      after.are_strangers(holder, offer.to)
+        and not after.are_strangers(holder, offer.from)
+        and offer.names.any(name => is_under(name, prefix))
     })
     or after.held.any(held => {
       after.are_strangers(held.owner, offer.to)

@@ -65,14 +65,15 @@ pub fn prefixes_are_respected(before: State, after: State) -> Bool {
   after.names.all_changes(before.names, (name, was, now) => {
     holding = now else return true
     if was?.owner == holding.owner { return true }
-    if not is_handed_over(before, after, :single, name) {
-      return prefixes_admit(before, holding.owner, name)
-    }
-
-    before.prefixes_over(name).all((prefix, other) => {
+    if was is some(given) and is_handed_over(before, after, :single, name) {
       // A prefix may be handed over along with the name.
-      before.are_related(after.prefixes.get(prefix)?.owner else other.owner, holding.owner)
-    })
+      after.prefixes_over(name).all((_, kept) => {
+        after.are_related(kept.owner, holding.owner)
+          or not after.are_related(kept.owner, given.owner)
+      })
+    } else {
+      prefixes_admit(before, holding.owner, name)
+    }
   })
 }
 

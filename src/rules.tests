@@ -768,6 +768,16 @@ test "a hand-over keeps the rules about strangers, numbers and notices" {
     == "a pending request's notices stay in place"
 }
 
+test "a name is only handed to a prefix's stranger if the giver is a stranger to it too" {
+  relative = each("ann", "bo", "di")
+  broken = broken_after(state => {
+    state.reserve("pad", "cy")
+    for publisher in ["cy", relative] { state.organizations.put(publisher, "ours") }
+  })
+
+  expect broken == if relative == "ann" { "no stranger receives a name under a prefix" } else { "" }
+}
+
 test "a hand-over of several names doesn't bring a 101st with the same letters" {
   anagrams = List.filled_by(512, i => i.to_radix(2, 9)).filter(name => name.count("1") == 4)
   offered = anagrams[99..each(100, 101)]

@@ -48,6 +48,24 @@ api $bo GET '/requests?limit=1'                              # transferred
 api $key POST /names/left-pad/releases '{"version":"1.0.1"}' # 403 out_of_scope
 ```
 
+### Behind a proxy
+
+Start it with `STET_BEHIND_PROXY=https`, or `http` if callers reach the proxy without TLS:
+
+    STET_BEHIND_PROXY=https ADMIN_NAME=policy ADMIN_PASSWORD='a long secret' tmp/main
+
+Have the proxy add each caller's address to the end of `X-Forwarded-For`. In nginx that's
+`proxy_set_header X-Forwarded-For $proxy_add_x_forwarded_for;`. With two proxies in a row, use `https,2`.
+The header is only trusted from this machine or a private address. For a proxy at a public one, use
+`https,1,public`, and let nobody else reach the port. Leave the setting out if there's no proxy.
+
+Wrong passwords are limited by address. Without that setting and that header, all callers count as one
+address. A stranger who keeps sending wrong passwords for `ann` then has her own logins refused with 429,
+so she may be unable to reply to a notice, and lose the name. A session that she already has still works.
+
+With them, the stranger gets 429 and she gets in, unless they share an address or an IPv6 /48. Guesses from
+twenty networks or more can still keep her out, except at an address that she has recently logged in from.
+
 ## How requests are judged
 
 - **Names** are up to 100 characters: words of a-z and 0-9, joined by `-`, `_` or `.`.

@@ -161,6 +161,28 @@ fn give_up(ann: Person, bo: Person, names: [Text]) {
   _ = ann.ask("single", names[0], "granted")
 }
 
+// `names` are Ann's hundred look-alikes of fifty words, and Bo is a stranger.
+fn shield(ann: Person, bo: Person, names: [Text]) {
+  for prefix in names[..20] { _ = ann.ask("prefix", prefix, "granted") }
+  refused = json.parse(bo.client.get("/requests/{bo.ask("single", names[0], "refused")}").body)
+  if not refused.at("reasons").items().all(reason => reason.at("code").text() == "reserved") {
+    panic("a prefix's reasons didn't come first")
+  }
+
+  for prefix in names[..20] { _ = send(ann.client, "DELETE", "/prefixes/{prefix}", "") }
+}
+
+// Pauses the server until a notice of 2 seconds is over 10 seconds late, and then stops the
+// transfer.
+fn reply_after_pause(server: exec.Child, ann: Person, bo: Person, name: Str) {
+  id = bo.ask("single", name, "pending")
+  _ = Exec.signal(server, :stop, false)
+  _ = tasks.sleep(13s)
+  _ = Exec.signal(server, :cont, false)
+  _ = tasks.sleep(500ms)
+  _ = send(ann.client, "POST", "/requests/{id}/reply", `{}`)
+}
+
 fn main() {
   var server = start()
   (team, ann) = (enter("/login", "policy"), enter("/join", "ann"))
@@ -210,8 +232,11 @@ fn main() {
   _ = send(ann.client, "POST", "/requests/{stopped}/reply", `{}`)
   _ = tasks.sleep(1100ms)
 
-  // The last transfer's notice ends while the server is down.
   _ = send(team.client, "PATCH", "/policy", `{"notice_seconds":2}`)
+  shield(ann, bo, names.last_items(100))
+  reply_after_pause(server, ann, bo, names[most_names - 1])
+
+  // The last transfer's notice ends while the server is down.
   last = bo.ask("single", names[0], "pending")
   _ = exec.stop(server, :kill, 0s)
   _ = tasks.sleep(2s)

@@ -180,12 +180,16 @@ whatever the policy team has set, and a period can be as short as a second.
 ### Proved of every route and job
 
 Receiving names and prefixes:
-- Nobody receives a name that looks like a stranger's name, or is under a stranger's prefix. A free name
-  only goes to the caller.
+- Nobody receives a name that looks like a stranger's name. A free name only goes to the caller.
+- Unless it's handed over, nobody receives a name under a stranger's prefix, except with an earlier prefix
+  over that name, of their own or a relative's. With that same exception, no request puts a name under
+  notice, moves it or frees it while it's under a stranger's prefix, whichever spelling was asked for.
+- No hand-over gives a name to a stranger to a prefix over it that the giver or a relative keeps.
+- A prefix's place in the order is the time when it was reserved, and nothing changes that.
 - Nobody receives a name that leaves them with over 100 names of the same folded letters.
 - Nobody receives a prefix that looks like a stranger's name, or overlaps a stranger's prefix. Two prefixes
-  overlap only if one is under the other. So strangers can hold `acme` and `tools-acme`, and then neither
-  can receive `acme-tools`.
+  overlap only if one is under the other. So strangers can hold `acme` and `tools-acme`, though both cover
+  `acme-tools`.
 - Making or ending a reservation changes no name. Only its holder or the policy team ends one, and only a
   hand-over passes it on.
 - A publisher can't leave their organization while one of their names looks like another member's name, or
@@ -194,6 +198,8 @@ Receiving names and prefixes:
 Losing a name:
 - Unless they hand it over or give it up, an owner only loses a name to a pending request whose notice has
   run out, and after a quiet period with no release or reply.
+- A notice only takes a name if it's judged within 10 seconds of its end. That doesn't count the time that
+  saving the result takes.
 - Unless it's handed over, a name is only lost if its total of recent downloads is within the limit. If it
   has releases, it also needs counts for 80 of the last 90 days. Adding up those downloads and days is only
   tested.
@@ -243,6 +249,12 @@ sends back the answer, is only tested.
   theirs and under notice again. It lifts that notice.
 - Extending a notice sets its end, on the request and on each name at stake, to 24 hours after the service
   started, or one notice period after if that's shorter.
+- A notice that's judged more than 10 seconds after its end stays pending, and is extended in the same way
+  from that moment. One that's judged sooner is decided, and its end doesn't move.
+- A free name is never refused as `reserved` for a prefix that came after one over it that the requester or
+  a relative holds. For a held name, that's only tested.
+- An offer is only blocked as `reserved` for a prefix that the giver or a relative would keep, and whose
+  holder is a stranger to the recipient.
 - While joining is closed, a publisher is admitted just if they have an unused invitation, and that
   one alone is used up.
 - Accepting an offer changes the holder of nothing outside it, and changes nothing at all if it's
@@ -272,7 +284,9 @@ The quotas on requests, releases and offers are checked on every change, but not
 
 These are only tested too:
 - The team's reports of downloads, its policy and its organizations are saved as they were sent.
-- A notice that ended in an outage doesn't take a name, because the start finds and extends it.
+- The start finds and extends each notice that ended while the service was down.
+- Prefixes in older data go by their `since`.
+- Behind a proxy, a stranger's wrong passwords from another address don't keep an owner out.
 - The start finds the numbers that were spent by transfers in older data, and only lost names' numbers
   are spent.
 - While joining is closed, no join gets round the check for an invitation.
@@ -280,5 +294,5 @@ These are only tested too:
 - An offer needs the password, saves what was sent, is judged when it's made, has nothing that's in
   another pending offer, and shows as `expired` on time.
 - The other routes hide requests, offers, replies and keys.
-- Which names and versions are well formed, and which reasons or error a refusal gives.
+- Which names and versions are well formed, and otherwise which reasons or error a refusal gives.
 - Paging, the other quotas, and what survives a crash.

@@ -213,6 +213,8 @@ fn prefixes_in_the_way(state: State, requester: Str, name: Str) -> List<Reason> 
 
   claim every reason in result {
     state.prefixes.row(reason.name) is some(theirs)
+      and is_under(name, reason.name)
+      and not state.are_related(theirs.owner, requester)
       and not came_first(state, requester, name, theirs)
   }
 

@@ -11,7 +11,7 @@ const most_names = 2_000
 const password = "a long password"
 
 // Starts the server, and waits until it says that it's ready.
-fn start() -> exec.Child {
+pub fn start() -> exec.Child {
   program = settings.program("PROGRAM") else panic("PROGRAM isn't set")
   options = exec.Start {
     output: :pipe,
@@ -28,16 +28,16 @@ fn start() -> exec.Child {
   server
 }
 
-fn send(client: web.Client, method: Str, path: Url, body: Str) -> json.Doc {
+pub fn send(client: web.Client, method: Str, path: Url, body: Str) -> json.Doc {
   response = client.request(path, web.Request { method, body: :bytes("application/json", body) })
   json.parse(if response.body.is_empty() { "null" } else { response.body })
 }
 
 data Session is Json { id: Text, token: Text }
 data NameCount is Json { name: Text, count: Int }
-data Person { id: Text, client: web.Client }
+pub data Person { id: Text, client: web.Client }
 
-fn enter(path: Url, name: Str, invitation: Str = "") -> Person {
+pub fn enter(path: Url, name: Str, invitation: Str = "") -> Person {
   url = settings.url("URL") else panic("URL isn't set")
   var client = web.Client { site: web.site(url) }
   session = client.post_json<Session>(
@@ -53,7 +53,7 @@ fn enter(path: Url, name: Str, invitation: Str = "") -> Person {
 }
 
 // Returns the request's id.
-fn Person.ask(self, kind: Str, name: Str, expected: Str) -> Text {
+pub fn Person.ask(self, kind: Str, name: Str, expected: Str) -> Text {
   reply =
     send(@client, "POST", "/requests", json.object().put("kind", kind).put("name", name).finish())
   if reply.at("outcome").text() != expected { panic("a request had the wrong outcome") }
@@ -100,7 +100,7 @@ fn Person.accept(self, id: Str) {
 const group_letters = "abcefghjknpqrtuvxyz2"
 
 // Fifty words have the most stems. The separators spell `number` in base 3.
-fn fifty_word_name(number: Int) -> Text {
+pub fn fifty_word_name(number: Int) -> Text {
   var name = "", left = number
   name.push(group_letters[number / 100])
   for at in 0..50 {
@@ -172,17 +172,6 @@ fn shield(ann: Person, bo: Person, names: [Text]) {
   for prefix in names[..20] { _ = send(ann.client, "DELETE", "/prefixes/{prefix}", "") }
 }
 
-// Pauses the server until a notice of 2 seconds is over 10 seconds late, and then stops the
-// transfer.
-fn reply_after_pause(server: exec.Child, ann: Person, bo: Person, name: Str) {
-  id = bo.ask("single", name, "pending")
-  _ = Exec.signal(server, :stop, false)
-  _ = tasks.sleep(13s)
-  _ = Exec.signal(server, :cont, false)
-  _ = tasks.sleep(500ms)
-  _ = send(ann.client, "POST", "/requests/{id}/reply", `{}`)
-}
-
 fn main() {
   var server = start()
   (team, ann) = (enter("/login", "policy"), enter("/join", "ann"))
@@ -232,11 +221,10 @@ fn main() {
   _ = send(ann.client, "POST", "/requests/{stopped}/reply", `{}`)
   _ = tasks.sleep(1100ms)
 
-  _ = send(team.client, "PATCH", "/policy", `{"notice_seconds":2}`)
   shield(ann, bo, names.last_items(100))
-  reply_after_pause(server, ann, bo, names[most_names - 1])
 
   // The last transfer's notice ends while the server is down.
+  _ = send(team.client, "PATCH", "/policy", `{"notice_seconds":2}`)
   last = bo.ask("single", names[0], "pending")
   _ = exec.stop(server, :kill, 0s)
   _ = tasks.sleep(2s)

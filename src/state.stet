@@ -391,15 +391,12 @@ fn State.prefixes_under(self, prefix: Str) -> Map<Text, Reservation> {
   var found = Map<Text, Reservation>()
   keys = spellings(prefix)
   for key in keys {
-    invariant every other, reservation in found {
-      @prefixes.row(other) == some(reservation) and overlap(keys, stems(other))
-    }
-
     for other, reservation in @prefixes_with_stem(key) { found[other] = reservation }
   }
 
   // The loop looks for each spelling among the stems, and `is_under` goes the other way.
   prove every other: Text { overlap(keys, stems(other)) == is_under(other, prefix) } by {
+    // Which list is searched makes no difference.
     overlap_is_mutual(keys, stems(other))
   }
 

@@ -1,8 +1,8 @@
-// These tests log in to the real server as a proxy would pass the calls on.
+// These tests join and log in to the real server, on a simulated network, disk and clock.
 import tasks
-import server/scenarios { anonymous }
+import server/scenarios { anonymous, start }
 import ./main
-import ./scenes { sign_up }
+import ./scenes { sign_up, with_cast }
 
 with scenarios
 
@@ -40,4 +40,17 @@ test "behind a proxy, a stranger's wrong passwords don't keep an owner out" {
 
 test "unless it's told of the proxy, the service limits all callers as one" {
   expect status_under_attack([]) == 429
+}
+
+test "a start only adds ADMIN_NAME to the team if nobody has joined with that name" {
+  with_cast(_ => {
+    start(["ADMIN_NAME=ann", "ADMIN_PASSWORD=not her password"])
+    expect anonymous().post("/login", "name=ann&password=not+her+password", :form).status() == 401
+    expect scenes.log_in("ann").client.get("/policy/requests").status() == 403
+
+    start(["ADMIN_NAME=dee", "ADMIN_PASSWORD=dee password"])
+    for name in ["dee", "policy"] {
+      expect scenes.log_in(name).client.get("/policy/requests").status() == 200
+    }
+  })
 }

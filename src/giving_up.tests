@@ -33,6 +33,19 @@ test "a name that's given up leaves its owner's list and keys, and anyone may ha
   })
 }
 
+test "a key whose only name is given up stays until it's revoked" {
+  with_cast((Cast { ann, .. }) => {
+    ann.obtain("tool")
+    key = ann.new_key(["tool"])
+    expect ann.give_up("tool") == "204"
+    listed = ann.client.get("/keys")
+    expect listed.text_at("items.0.id") == key.id and listed.json_at("items.0.names") == "[]"
+
+    expect ann.client.delete("/keys/{key.id}").status() == 204
+    expect ann.client.get("/keys").json_at("items") == "[]"
+  })
+}
+
 test "only its owner gives a name up, with their token and their password" {
   with_cast((Cast { team, ann, bo, .. }) => {
     ann.obtain("tool")

@@ -131,6 +131,17 @@ test "either party or the team can cancel an offer, once" {
   })
 }
 
+test "a repeat of an offer doesn't make it again, even once it's canceled" {
+  with_cast((Cast { ann, bo, .. }) => {
+    once = Person { ..ann, client: ann.client.with_header("idempotency-key", "once") }
+    ann.obtain("tool")
+    id = once.make_offer(bo, ["tool"])
+    expect bo.cancel(id) == "200 canceled"
+    expect summary(once.offer(bo, ["tool"])) == "409 already_done"
+    expect ann.listed() == [id] and ann.see(id) == "200 canceled"
+  })
+}
+
 test "an offer expires even in an outage" {
   with_cast((Cast { team, ann, bo, cyd }) => {
     team.set_periods(notice: 4s)

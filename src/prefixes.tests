@@ -113,3 +113,19 @@ test "a relative's prefix counts as one's own, but only against those that came 
     expect verdict(cyd.ask("acme-sdk-py")) == "refused, reserved acmesdkpy"
   })
 }
+
+test "a held name's refusal starts with its prefixes, and a free name's with its look-alikes" {
+  with_cast((Cast { team, ann, bo, cyd }) => {
+    team.set_periods(notice: 1h)
+    for person in [ann, cyd] { expect team.place(person, "ours") == 204 }
+    ann.obtain("acmecli")
+    cyd.obtain("acme-cli")
+    cyd.obtain_prefix("acme")
+    wait(1s)
+
+    expect verdict(bo.ask("acmecli")) == "refused, reserved acme, look_alike acme-cli"
+    expect verdict(bo.ask("cli-acme")) == "refused, look_alike acme-cli, look_alike acmecli"
+    expect verdict(bo.ask("acme_cli"))
+      == "refused, look_alike acme-cli, look_alike acmecli, reserved acme"
+  })
+}

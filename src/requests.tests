@@ -1,0 +1,26 @@
+// These tests make and answer requests on the real server, on a simulated network, disk and clock.
+import server/scenarios { wait }
+import ./scenes { Cast, path_of, verdict, with_cast }
+
+with scenarios
+
+test "a reply to a decided request doesn't answer a later notice on a look-alike" {
+  with_cast((Cast { team, ann, bo, cyd }) => {
+    team.set_periods(notice: 1h)
+    for name in ["acme-pad", "acmepad"] { ann.obtain(name) }
+    wait(1s)
+    first = bo.ask("acmepad")
+    expect first.json_at("transfer.names_at_stake") == `["acme-pad","acmepad"]`
+    expect verdict(bo.client.post("{path_of(first)}/cancel", "")) == "canceled"
+
+    for person in [ann, cyd] { expect team.place(person, "ours") == 204 }
+    later = cyd.ask("acme-pad")
+    expect verdict(later) == "pending"
+      and later.json_at("transfer.names_at_stake") == `["acme-pad"]`
+
+    refused = ann.client.post("{path_of(first)}/reply", `{}`)
+    expect refused.status() == 409 and refused.text_at("error") == "not_pending"
+    expect verdict(cyd.client.get(path_of(later))) == "pending"
+    expect ann.client.post("{path_of(later)}/reply", `{}`).status() == 200
+  })
+}

@@ -1,5 +1,8 @@
 // What a change may do, judged from the State before and after it. `State.rules` applies these to
 // every change, whichever route or job made it.
+//
+// Limits such as 10 seconds, 24 hours, 80 days and 100 names are written out again here on purpose.
+// If a rule used the code's constant, one slip would change both, and nothing would notice.
 import server/saved_state { Tx }
 import ./judge { prefixes_allow }
 import ./spelling { look_alike }
@@ -8,8 +11,33 @@ import ./state {
 }
 import ./version { number_of }
 
-// Whether this change accepts a pending offer of the name or the prefix. That's an exception to
-// the rules about losing either, and `handovers_are_as_offered` says what it may do.
+// The ways that an owner can lose a name. Any loss that isn't a hand-over or a give-up counts as
+// `taken`, and so has to meet the rules for a request that takes a name.
+type Loss = taken | handed_over | given_up
+
+// Whether `holds` for each name that this change has its owner lose in one of these `ways`. It's
+// given the name, and its rows before and after.
+inline fn all_losses(
+  before: State,
+  after: State,
+  ways: [Loss],
+  holds: fn(Str, Holding, Holding?) -> Bool,
+) -> Bool {
+  after.names.all_changes(before.names, (name, was, now) => {
+    holding = was else return true
+    now?.owner == holding.owner
+      or not ways.has(way_of_losing(before, after, name))
+      or holds(name, holding, now)
+  })
+}
+
+fn way_of_losing(before: State, after: State, name: Str) -> Loss {
+  if is_handed_over(before, after, :single, name) { return :handed_over }
+  if is_giving_up(before, after) { :given_up } else { :taken }
+}
+
+// Whether this change accepts a pending offer of the name or the prefix. `handovers_are_as_offered`
+// says what such a change may do.
 fn is_handed_over(before: State, after: State, kind: Kind, name: Str) -> Bool {
   claim result == any id: Text {
     before.offers.row(id) is some(offer)
@@ -21,8 +49,7 @@ fn is_handed_over(before: State, after: State, kind: Kind, name: Str) -> Bool {
     .any(id => after.offers.read(id, offer => offer.outcome) is some(:transferred))
 }
 
-// Whether this change gives a name up. That's the other exception, but only to the rules about
-// notice and quiet, and `give_ups_free_one_own_name` says what it may do.
+// `give_ups_free_one_own_name` says what such a change may do.
 fn is_giving_up(before: State, after: State) -> Bool { after.give_ups != before.give_ups }
 
 pub fn give_ups_free_one_own_name(before: State, after: State, user: Str) -> Bool {
@@ -79,11 +106,9 @@ pub fn prefixes_are_respected(before: State, after: State) -> Bool {
 
 // A request also frees the look-alikes of the name that it asks for, and nobody receives those.
 pub fn prefixes_shield_names(before: State, after: State) -> Bool {
-  after.names.all_changes(before.names, (name, was, now) => {
-    notice = was?.notice else return true
-    now?.owner == was?.owner
-      or is_handed_over(before, after, :single, name)
-      or prefixes_admit(before, notice.to, name)
+  all_losses(before, after, [:taken], (name, holding, _) => {
+    notice = holding.notice else return true
+    prefixes_admit(before, notice.to, name)
   })
     and after.names.all_changes(before.names, (name, was, now) => {
       notice = now?.notice else return true
@@ -132,13 +157,8 @@ pub fn prefixes_avoid_strangers_names(before: State, after: State) -> Bool {
   })
 }
 
-pub fn lost_names_had_notice(before: State, after: State, time: Moment) -> Bool {
-  if is_giving_up(before, after) { return true }
-
-  after.names.all_changes(before.names, (name, was, now) => {
-    holding = was else return true
-    if now?.owner == holding.owner or is_handed_over(before, after, :single, name) { return true }
-
+pub fn taken_names_had_notice(before: State, after: State, time: Moment) -> Bool {
+  all_losses(before, after, [:taken], (_, holding, now) => {
     notice = holding.notice else return false
     notice.ends <= time
       and before.requests.get(notice.request)?.outcome is some(:pending)
@@ -148,22 +168,15 @@ pub fn lost_names_had_notice(before: State, after: State, time: Moment) -> Bool 
 
 // Any later, and whatever held the transfer up may have kept the owner from replying.
 pub fn notices_take_names_on_time(before: State, after: State, time: Moment) -> Bool {
-  after.names.all_changes(before.names, (name, was, now) => {
-    notice = was?.notice else return true
-    now?.owner == was?.owner
-      or is_handed_over(before, after, :single, name)
-      or time - notice.ends <= 10s
+  all_losses(before, after, [:taken], (_, holding, _) => {
+    notice = holding.notice else return true
+    time - notice.ends <= 10s
   })
 }
 
-pub fn lost_names_were_quiet(before: State, after: State, time: Moment) -> Bool {
-  if is_giving_up(before, after) { return true }
-
+pub fn taken_names_were_quiet(before: State, after: State, time: Moment) -> Bool {
   quiet = Duration.from_seconds(before.policy.quiet_seconds)
-  after.names.all_changes(before.names, (name, was, now) => {
-    holding = was else return true
-    if now?.owner == holding.owner or is_handed_over(before, after, :single, name) { return true }
-
+  all_losses(before, after, [:taken], (_, holding, _) => {
     time - holding.since >= quiet
       and not (holding.last_release is some(released) and time - released < quiet)
       and not (holding.last_reply is some(replied) and time - replied < quiet)
@@ -176,7 +189,7 @@ fn stays_or_advances_to(time: Moment, was: Moment?, now: Moment?) -> Bool {
   now == was or (now == time and not is_at_or_after(was, time))
 }
 
-// `lost_names_were_quiet` goes by these dates, so this and the next two rules keep them true.
+// `taken_names_were_quiet` goes by these dates, so this and the next two rules keep them true.
 pub fn dates_only_advance(before: State, after: State, time: Moment) -> Bool {
   after.names.all_changes(before.names, (_, was, now) => {
     holding = now else return true
@@ -214,22 +227,14 @@ pub fn replies_are_signs_of_life(before: State, after: State, time: Moment) -> B
 }
 
 pub fn lost_names_were_unused(before: State, after: State, time: Moment) -> Bool {
-  after.names.all_changes(before.names, (name, was, now) => {
-    was is none
-      or now?.owner == was?.owner
-      or is_handed_over(before, after, :single, name)
-      or (before.recent_downloads(name, time) is some(count)
-        and count <= before.policy.max_downloads)
+  all_losses(before, after, [:taken, :given_up], (name, _, _) => {
+    before.recent_downloads(name, time) is some(count) and count <= before.policy.max_downloads
   })
 }
 
 pub fn lost_names_were_counted(before: State, after: State, time: Moment) -> Bool {
-  after.names.all_changes(before.names, (name, was, now) => {
-    was is none
-      or now?.owner == was?.owner
-      or is_handed_over(before, after, :single, name)
-      or before.releases.count_under(name) == 0
-      or before.days_counted(name, time) >= 80
+  all_losses(before, after, [:taken, :given_up], (name, _, _) => {
+    before.releases.count_under(name) == 0 or before.days_counted(name, time) >= 80
   })
 }
 
@@ -294,19 +299,14 @@ pub fn notices_are_on_look_alikes(before: State, after: State) -> Bool {
   })
 }
 
-pub fn lost_names_were_transferred(before: State, after: State) -> Bool {
-  if is_giving_up(before, after) { return true }
-
-  after.names.all_changes(before.names, (name, was, now) => {
-    holding = was else return true
-    if now?.owner == holding.owner or is_handed_over(before, after, :single, name) { return true }
-
+pub fn taken_names_were_transferred(before: State, after: State) -> Bool {
+  all_losses(before, after, [:taken], (_, holding, _) => {
     notice = holding.notice else return false
     after.requests.get(notice.request)?.outcome is some(:transferred)
   })
 }
 
-// A name is only lost to a pending request, so this is what makes a reply final.
+// Only a pending request takes a name, so this is what makes a reply final.
 pub fn decisions_are_final(before: State, after: State) -> Bool {
   after.requests.all_changes(before.requests, (_, was, now) => {
     request = now else return false
@@ -385,9 +385,9 @@ pub fn releases_are_permanent(before: State, after: State) -> Bool {
 }
 
 pub fn lost_numbers_stay_spent(before: State, after: State) -> Bool {
-  after.names.all_changes(before.names, (name, was, now) => {
-    last_release = was?.last_release else return true
-    now?.owner == was?.owner or is_at_or_after(after.spent.get(name), last_release)
+  all_losses(before, after, [:taken, :handed_over, :given_up], (name, holding, _) => {
+    last_release = holding.last_release else return true
+    is_at_or_after(after.spent.get(name), last_release)
   })
     and after.spent.all_changes(before.spent, (_, was, now) => {
       earlier = was else return true
@@ -493,8 +493,8 @@ pub fn handovers_are_as_offered(before: State, after: State, user: Str, time: Mo
 }
 
 pub fn losses_end_offers(before: State, after: State) -> Bool {
-  after.names.all_changes(before.names, (name, was, now) => {
-    was is none or now?.owner == was?.owner or after.open_offers(:single, name).is_empty()
+  all_losses(before, after, [:taken, :handed_over, :given_up], (name, _, _) => {
+    after.open_offers(:single, name).is_empty()
   })
     and after.prefixes.all_changes(before.prefixes, (prefix, was, _) => {
       was is none or after.open_offers(:prefix, prefix).is_empty()

@@ -51,8 +51,8 @@ fn State.finish_transfer(edit self) {
   _ = @requests.update("r1", request => { request.outcome = :transferred })
 }
 
-test "a name is only lost if it's dormant, and its notice has run out" {
-  rule = "a name is only lost when its notice has run out"
+test "a name is only taken if it's dormant, and its notice has run out" {
+  rule = "a name is only taken when its notice has run out"
   var before = ann_holds("pad")
   expect broken_rule(before, "", state => state.give("pad", "bo", due), due) == rule
   expect broken_rule(before, "", state => state.names.remove("pad"), due) == rule
@@ -68,12 +68,12 @@ test "a name is only lost if it's dormant, and its notice has run out" {
 
   before.names.put("pad", Holding { ..noticed, last_reply: due - 1h })
   expect broken_rule(before, "", state => state.give("pad", "bo", due), due)
-    == "a name is only lost after a quiet period"
+    == "a name is only taken after a quiet period"
 
   before.names.put("pad", noticed)
   before.downloads.put(("pad", 400), 1_001)
   expect broken_rule(before, "", state => state.give("pad", "bo", due), due)
-    == "a name is only lost if it has few downloads"
+    == "a name is only taken or given up if it has few downloads"
 }
 
 fn State.give_notice(edit self, request: NameRequest) {
@@ -135,12 +135,12 @@ fn State.reserve(edit self, prefix: Str, owner: Str) {
   @prefixes.put(prefix, Reservation { owner, since: start })
 }
 
-test "no stranger receives a name under a prefix" {
+test "a name under a stranger's prefix needs an earlier one, or a giver unrelated to it" {
   var before = State {}
   before.reserve("acme", "ann")
   expect broken_rule(before, "ann", state => state.give("acme-x", "ann")) == ""
   expect broken_rule(before, "bo", state => state.give("acme-x", "bo"))
-    == "no stranger receives a name under a prefix"
+    == "a name under a stranger's prefix needs an earlier one, or a giver unrelated to it"
 }
 
 test "only an earlier prefix over the same name lets it past a stranger's" {
@@ -153,17 +153,17 @@ test "only an earlier prefix over the same name lets it past a stranger's" {
     == if own == "acmex" and holder != "di" and gap < 0s {
       ""
     } else {
-      "no stranger receives a name under a prefix"
+      "a name under a stranger's prefix needs an earlier one, or a giver unrelated to it"
     }
 }
 
-test "a reservation leaves names alone" {
+test "making or ending a reservation leaves names alone" {
   broken = broken_rule(ann_holds("acme-x"), "bo", state => {
     state.reserve("acme", "bo")
     _ = state.names.update("acme-x", holding => { holding.since += 1s })
   })
 
-  expect broken == "a reservation leaves names alone"
+  expect broken == "making or ending a reservation leaves names alone"
 }
 
 const anns_release = Release { version: "1.0.0", publisher: "ann", published_at: start }
@@ -398,8 +398,8 @@ test "a free name only goes to the caller" {
     == "a free name only goes to the caller"
 }
 
-test "a reservation is made by its holder, and ended by them or the policy team" {
-  rule = "a reservation is made by its holder, and ended by them or the policy team"
+test "a reservation is made by its holder, ended by them or the team, or else handed over" {
+  rule = "a reservation is made by its holder, ended by them or the team, or else handed over"
   user = each("ann", "bo", "team", "")
   var before = State {}
   expect broken_rule(before, user, state => state.reserve("acme", "ann"))
@@ -433,18 +433,18 @@ test "a new prefix doesn't look like a stranger's name" {
     == "a new prefix doesn't look like a stranger's name"
 }
 
-test "a name with releases is only lost if its downloads are known, and within the limit" {
+test "a name with releases is only taken if its downloads are known, and within the limit" {
   var before = State {}
   before.give_notice(bos_pending)
   before.releases.put(("pad", "1.0.0"), anns_release)
   before.downloads.put(("pad", 310), 0)
   expect broken_rule(before, "", state => state.give("pad", "bo", due), due)
-    == "a name is only lost if it has few downloads"
+    == "a name is only taken or given up if it has few downloads"
 
   before.downloads.put(("pad", 311), 1_000)
   for day in 323..=401 { before.downloads.put(("pad", day), 0) }
   expect broken_rule(before, "", state => state.finish_transfer(), due)
-    == "a name with releases is only lost if 80 of its last 90 days were counted"
+    == "a name with releases is only taken or given up if 80 of its last 90 days were counted"
 
   before.downloads.put(("pad", 322), 0)
   expect broken_rule(before, "", state => state.finish_transfer(), due) == ""
@@ -498,10 +498,10 @@ test "a request only puts its name and the look-alikes at stake" {
     }
 }
 
-test "no stranger's request takes a name under a prefix, or puts it under notice" {
+test "a request needs an earlier prefix to give notice on or take a name under a stranger's" {
   // Of the two names at stake, this prefix only covers "p-ad".
   holder = each("ann", "bo", "cy")
-  rule = "no stranger's request takes a name under a prefix, or puts it under notice"
+  rule = "a request needs an earlier prefix to give notice on or take a name under a stranger's"
   expected = if holder == "bo" { "" } else { rule }
   var before = ann_holds("pad")
   before.give("p-ad", "ann")
@@ -531,14 +531,14 @@ test "a notice takes no name more than 10 seconds after its end" {
     == if delay == 10s { "" } else { "a notice takes no name more than 10 seconds after its end" }
 }
 
-test "a name is only lost to a request that's transferred" {
+test "a name is only taken by a request that's transferred" {
   broken = broken_rule(dispute(), "bo", now: due, make_edit: state => {
     state.decide(each(bos_canceled, NameRequest { ..bos_pending, outcome: :refused([]) }))
     if each(true, false) { state.names.remove("pad") } else { state.give("pad", "bo", due) }
     state.names.remove("p-ad")
   })
 
-  expect broken == "a name is only lost to a request that's transferred"
+  expect broken == "a name is only taken by a request that's transferred"
 }
 
 test "a lost name's numbers are spent for good" {
@@ -736,16 +736,16 @@ fn broken_by_accepting(before: State, more: fn(edit State)) -> Text {
 }
 
 test "only an offer that's being accepted lets a name or a prefix go, and only what's in it" {
-  no_notice = "a name is only lost when its notice has run out"
+  no_notice = "a name is only taken when its notice has run out"
   before = ann_has_offered()
   expect broken_by_accepting(before, state => state.give("chalk", "bo")) == no_notice
   expect broken_by_accepting(before, state => state.reserve("corp", "bo"))
-    == "a reservation leaves names alone"
+    == "making or ending a reservation leaves names alone"
 
   unaccepted = ann_has_offered(each(OfferOutcome.all))
   expect broken_rule(unaccepted, "bo", state => state.give("pad", "bo")) == no_notice
   expect broken_rule(unaccepted, "bo", state => state.reserve("acme", "bo"))
-    == "a reservation is made by its holder, and ended by them or the policy team"
+    == "a reservation is made by its holder, ended by them or the team, or else handed over"
 }
 
 // Returns the rule that's broken if Bo accepts Ann's offer, once `set_up` has been done.
@@ -758,7 +758,7 @@ fn broken_after(set_up: fn(edit State)) -> Text {
 test "a hand-over keeps the rules about strangers, numbers and notices" {
   expect broken_after(state => state.give("p-ad", "ann")) == "strangers don't hold look-alikes"
   expect broken_after(state => state.reserve("pad", "ann"))
-    == "no stranger receives a name under a prefix"
+    == "a name under a stranger's prefix needs an earlier one, or a giver unrelated to it"
   expect broken_after(state => state.reserve("acme-labs", "ann"))
     == "strangers' prefixes don't overlap"
   expect broken_after(state => state.give("acme", "ann"))
@@ -775,7 +775,12 @@ test "a name is only handed to a prefix's stranger if the giver is a stranger to
     for publisher in ["cy", relative] { state.organizations.put(publisher, "ours") }
   })
 
-  expect broken == if relative == "ann" { "no stranger receives a name under a prefix" } else { "" }
+  expect broken
+    == if relative == "ann" {
+      "a name under a stranger's prefix needs an earlier one, or a giver unrelated to it"
+    } else {
+      ""
+    }
 }
 
 test "a hand-over of several names doesn't bring a 101st with the same letters" {
@@ -840,12 +845,12 @@ test "giving a name up leaves every other name and prefix as it was" {
   expect broken_rule(before, "ann", state => {
     state.give_up("pad")
     state.prefixes.remove("acme")
-  }) == "a reservation leaves names alone"
+  }) == "making or ending a reservation leaves names alone"
 }
 
 test "no other change by its owner frees a name" {
   expect broken_rule(ann_holds("pad"), "ann", state => state.names.remove("pad"), each(start, due))
-    == "a name is only lost when its notice has run out"
+    == "a name is only taken when its notice has run out"
 }
 
 test "giving a name up keeps the rules about downloads, numbers and offers" {
@@ -855,12 +860,12 @@ test "giving a name up keeps the rules about downloads, numbers and offers" {
   var before = ann_holds("pad")
   before.downloads.put(("pad", 400), 1_001)
   expect broken_rule(before, "ann", state => state.give_up("pad"), due)
-    == "a name is only lost if it has few downloads"
+    == "a name is only taken or given up if it has few downloads"
 
   before.publish("1.0.0")
   for day in 322..=400 { before.downloads.put(("pad", day), 0) }
   expect broken_rule(before, "ann", state => state.give_up("pad"), due)
-    == "a name with releases is only lost if 80 of its last 90 days were counted"
+    == "a name with releases is only taken or given up if 80 of its last 90 days were counted"
 
   before.downloads.put(("pad", 321), 0)
   expect broken_rule(before, "ann", state => state.give_up("pad"), due)

@@ -658,25 +658,25 @@ pub State is saved_state.Stored {
     proved require kept_relatives
 
     kept_prefixes = tx.keeps_rule(
-      "no stranger receives a name under a prefix",
+      "a name under a stranger's prefix needs an earlier one, or a giver unrelated to it",
       rules.prefixes_are_respected(before, after),
     )
     proved require kept_prefixes
 
     kept_shields = tx.keeps_rule(
-      "no stranger's request takes a name under a prefix, or puts it under notice",
+      "a request needs an earlier prefix to give notice on or take a name under a stranger's",
       rules.prefixes_shield_names(before, after),
     )
     proved require kept_shields
 
     kept_earlier_names = tx.keeps_rule(
-      "a reservation leaves names alone",
+      "making or ending a reservation leaves names alone",
       rules.reservations_leave_names(before, after),
     )
     proved require kept_earlier_names
 
     kept_holders = tx.keeps_rule(
-      "a reservation is made by its holder, and ended by them or the policy team",
+      "a reservation is made by its holder, ended by them or the team, or else handed over",
       rules.reservations_are_their_holders(before, after, tx.user_id, tx.role),
     )
     proved require kept_holders
@@ -700,8 +700,8 @@ pub State is saved_state.Stored {
     proved require kept_give_ups
 
     kept_notice = tx.keeps_rule(
-      "a name is only lost when its notice has run out",
-      rules.lost_names_had_notice(before, after, tx.now),
+      "a name is only taken when its notice has run out",
+      rules.taken_names_had_notice(before, after, tx.now),
     )
     proved require kept_notice
 
@@ -712,8 +712,8 @@ pub State is saved_state.Stored {
     proved require kept_on_time
 
     kept_quiet = tx.keeps_rule(
-      "a name is only lost after a quiet period",
-      rules.lost_names_were_quiet(before, after, tx.now),
+      "a name is only taken after a quiet period",
+      rules.taken_names_were_quiet(before, after, tx.now),
     )
     proved require kept_quiet
 
@@ -802,13 +802,13 @@ pub State is saved_state.Stored {
     proved require kept_free_names
 
     kept_unused = tx.keeps_rule(
-      "a name is only lost if it has few downloads",
+      "a name is only taken or given up if it has few downloads",
       rules.lost_names_were_unused(before, after, tx.now),
     )
     proved require kept_unused
 
     kept_counted = tx.keeps_rule(
-      "a name with releases is only lost if 80 of its last 90 days were counted",
+      "a name with releases is only taken or given up if 80 of its last 90 days were counted",
       rules.lost_names_were_counted(before, after, tx.now),
     )
     proved require kept_counted
@@ -844,8 +844,8 @@ pub State is saved_state.Stored {
     proved require kept_stakes
 
     kept_transfers = tx.keeps_rule(
-      "a name is only lost to a request that's transferred",
-      rules.lost_names_were_transferred(before, after),
+      "a name is only taken by a request that's transferred",
+      rules.taken_names_were_transferred(before, after),
     )
     proved require kept_transfers
 

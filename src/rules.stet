@@ -3,6 +3,8 @@
 //
 // Limits such as 10 seconds, 24 hours, 80 days and 100 names are written out again here on purpose.
 // If a rule used the code's constant, one slip would change both, and nothing would notice.
+part rules/names, rules/prefixes
+
 import server/saved_state { Tx }
 import ./judge { prefixes_allow }
 import ./spelling { look_alike }
@@ -59,102 +61,6 @@ pub fn give_ups_free_one_own_name(before: State, after: State, user: Str) -> Boo
     and after.names.all_changes(before.names, (_, was, now) => {
       was is some(holding) and holding.owner == user and holding.notice is none and now is none
     })
-}
-
-pub fn look_alikes_go_to_relatives(before: State, after: State) -> Bool {
-  after.names.all_changes(before.names, (name, was, now) => {
-    holding = now else return true
-    was?.owner == holding.owner
-      or after.look_alikes(name).all((_, other) => after.are_related(other.owner, holding.owner))
-  })
-}
-
-pub fn relatives_stay_related(before: State, after: State) -> Bool {
-  after.organizations.all_changes(before.organizations, (publisher, was, _) => {
-    was is none or not after.shares_a_spelling(publisher)
-  })
-}
-
-fn prefixes_admit(state: State, requester: Str, name: Str) -> Bool {
-  claim result == prefixes_allow(state, requester, name) by {
-    unfold prefixes_allow(state, requester, name)
-  }
-
-  over = state.prefixes_over(name)
-  ours = over.filter((_, reservation) => state.are_related(reservation.owner, requester))
-  over.all((_, other) => {
-    state.are_related(other.owner, requester)
-      or ours.any((_, own) => own.reserved_at() < other.reserved_at())
-  })
-}
-
-pub fn prefixes_are_respected(before: State, after: State) -> Bool {
-  after.names.all_changes(before.names, (name, was, now) => {
-    holding = now else return true
-    if was?.owner == holding.owner { return true }
-    if was is some(given) and is_handed_over(before, after, :single, name) {
-      // A prefix may be handed over along with the name.
-      after.prefixes_over(name).all((_, kept) => {
-        after.are_related(kept.owner, holding.owner)
-          or not after.are_related(kept.owner, given.owner)
-      })
-    } else {
-      prefixes_admit(before, holding.owner, name)
-    }
-  })
-}
-
-// A request also frees the look-alikes of the name that it asks for, and nobody receives those.
-pub fn prefixes_shield_names(before: State, after: State) -> Bool {
-  all_losses(before, after, [:taken], (name, holding, _) => {
-    notice = holding.notice else return true
-    prefixes_admit(before, notice.to, name)
-  })
-    and after.names.all_changes(before.names, (name, was, now) => {
-      notice = now?.notice else return true
-      was?.notice?.request == notice.request or prefixes_admit(before, notice.to, name)
-    })
-}
-
-pub fn reservations_leave_names(before: State, after: State) -> Bool {
-  after.prefixes.all_changes(before.prefixes, (prefix, _, _) => {
-    is_handed_over(before, after, :prefix, prefix)
-  }) or after.names.all_changes(before.names, (_, _, _) => false)
-}
-
-// Only a hand-over edits a reservation, so nothing else can pass it to someone else.
-pub fn reservations_are_their_holders(before: State, after: State, user: Str, role: Int) -> Bool {
-  after.prefixes.all_changes(before.prefixes, (prefix, was, now) => {
-    reservation = was else return now?.owner == user
-    if now is not none { return is_handed_over(before, after, :prefix, prefix) }
-    reservation.owner == user or role >= policy_role
-  })
-}
-
-pub fn reservations_keep_their_dates(before: State, after: State, time: Moment) -> Bool {
-  after.prefixes.all_changes(before.prefixes, (_, was, now) => {
-    reservation = now else return true
-    reservation.reserved_at() == if was is some(earlier) { earlier.reserved_at() } else { time }
-  })
-}
-
-// This can be broken by a new prefix, or by a publisher who leaves an organization.
-pub fn overlaps_are_between_relatives(before: State, after: State) -> Bool {
-  after.prefixes.all_changes(before.prefixes, (prefix, _, now) => {
-    reservation = now else return true
-    after.overlapping_prefixes(prefix)
-      .all((_, other) => after.are_related(other.owner, reservation.owner))
-  })
-    and after.organizations.all_changes(before.organizations, (publisher, was, _) => {
-      was is none or not after.shares_a_prefix(publisher)
-    })
-}
-
-pub fn prefixes_avoid_strangers_names(before: State, after: State) -> Bool {
-  after.prefixes.all_changes(before.prefixes, (prefix, _, now) => {
-    reservation = now else return true
-    after.look_alikes(prefix).all((_, other) => after.are_related(other.owner, reservation.owner))
-  })
 }
 
 pub fn taken_names_had_notice(before: State, after: State, time: Moment) -> Bool {
@@ -358,10 +264,6 @@ pub fn outcomes_are_true(before: State, after: State) -> Bool {
   })
 }
 
-pub fn free_names_go_to_callers(before: State, after: State, user: Str) -> Bool {
-  after.names.all_changes(before.names, (_, was, now) => was is not none or now?.owner == user)
-}
-
 pub fn keys_come_from_owners(before: State, after: State, user: Str) -> Bool {
   after.names.all_changes(before.names, (_, was, now) => {
     holding = now else return true
@@ -412,22 +314,6 @@ pub fn facts_come_from_policy_team(before: State, after: State, role: Int) -> Bo
 pub fn invitations_come_from_policy_team(before: State, after: State, role: Int) -> Bool {
   after.invitations.all_changes(before.invitations, (_, _, now) => {
     if now is none { not before.policy.open_to_join } else { role >= policy_role }
-  })
-}
-
-// A request's names at stake have one owner and the same letters, so this limits how many rows it
-// edits.
-pub fn anagrams_are_few(before: State, after: State) -> Bool {
-  after.names.all_changes(before.names, (name, was, now) => {
-    holding = now else return true
-    if was?.owner == holding.owner { return true }
-
-    // A hand-over may bring several at once.
-    if is_handed_over(before, after, :single, name) {
-      after.anagram_count(holding.owner, name) <= 100
-    } else {
-      before.anagram_count(holding.owner, name) < 100
-    }
   })
 }
 

@@ -88,13 +88,6 @@ test "a notice lasts the whole notice period" {
     == "a notice lasts the whole notice period"
 }
 
-test "strangers don't hold look-alikes" {
-  before = ann_holds("left-pad")
-  expect broken_rule(before, "ann", state => state.give("pad_1eft", "ann")) == ""
-  expect broken_rule(before, "bo", state => state.give("pad_1eft", "bo"))
-    == "strangers don't hold look-alikes"
-}
-
 test "a publisher makes at most 20,000 requests" {
   request = NameRequest {
     kind: :single,
@@ -113,17 +106,6 @@ test "a publisher makes at most 20,000 requests" {
     == "You have made too many requests."
 }
 
-test "holders of look-alikes stay related" {
-  var before = ann_holds("left-pad")
-  for publisher in ["ann", "bo"] { before.organizations.put(publisher, "acme") }
-  expect broken_rule(before, "team", state => state.organizations.remove("bo")) == ""
-  expect broken_rule(before, "bo", state => state.give("leftpad", "bo")) == ""
-
-  before.give("leftpad", "bo")
-  expect broken_rule(before, "team", state => state.organizations.remove("bo"))
-    == "holders of look-alikes stay related"
-}
-
 test "only the policy team gives the facts that requests are judged by" {
   rule = "only the policy team gives the facts that requests are judged by"
   expect broken_rule(State {}, "bo", state => state.organizations.put("bo", "acme")) == rule
@@ -133,37 +115,6 @@ test "only the policy team gives the facts that requests are judged by" {
 
 fn State.reserve(edit self, prefix: Str, owner: Str) {
   @prefixes.put(prefix, Reservation { owner, since: start })
-}
-
-test "a name under a stranger's prefix needs an earlier one, or a giver unrelated to it" {
-  var before = State {}
-  before.reserve("acme", "ann")
-  expect broken_rule(before, "ann", state => state.give("acme-x", "ann")) == ""
-  expect broken_rule(before, "bo", state => state.give("acme-x", "bo"))
-    == "a name under a stranger's prefix needs an earlier one, or a giver unrelated to it"
-}
-
-test "only an earlier prefix over the same name lets it past a stranger's" {
-  (own, holder, gap) = (each("acmex", "corp"), each("bo", "cy", "di"), each(-1ms, 0s, 1ms))
-  var before = State {}
-  before.reserve("acme", "ann")
-  before.prefixes.put(own, Reservation { owner: holder, since: due, first_since: start + gap })
-  for publisher in ["bo", "cy"] { before.organizations.put(publisher, "ours") }
-  expect broken_rule(before, "bo", state => state.give("acme-x", "bo"))
-    == if own == "acmex" and holder != "di" and gap < 0s {
-      ""
-    } else {
-      "a name under a stranger's prefix needs an earlier one, or a giver unrelated to it"
-    }
-}
-
-test "making or ending a reservation leaves names alone" {
-  broken = broken_rule(ann_holds("acme-x"), "bo", state => {
-    state.reserve("acme", "bo")
-    _ = state.names.update("acme-x", holding => { holding.since += 1s })
-  })
-
-  expect broken == "making or ending a reservation leaves names alone"
 }
 
 const anns_release = Release { version: "1.0.0", publisher: "ann", published_at: start }
@@ -393,46 +344,6 @@ test "a request that succeeds gets what it asked for" {
   expect broken_rule(dispute(), "", state => state.decide(transferred), due) == rule
 }
 
-test "a free name only goes to the caller" {
-  expect broken_rule(State {}, each("bo", "team", ""), state => state.give("pad", "ann"))
-    == "a free name only goes to the caller"
-}
-
-test "a reservation is made by its holder, ended by them or the team, or else handed over" {
-  rule = "a reservation is made by its holder, ended by them or the team, or else handed over"
-  user = each("ann", "bo", "team", "")
-  var before = State {}
-  expect broken_rule(before, user, state => state.reserve("acme", "ann"))
-    == if user == "ann" { "" } else { rule }
-
-  before.reserve("acme", "ann")
-  expect broken_rule(before, user, state => state.reserve("acme", "bo")) == rule
-  expect broken_rule(before, user, state => state.prefixes.remove("acme"))
-    == if user is "ann" | "team" { "" } else { rule }
-}
-
-test "strangers' prefixes don't overlap" {
-  rule = "strangers' prefixes don't overlap"
-  overlapping = each("b1g", "corp_big", "bigcorp-labs")
-  var before = State {}
-  before.reserve("big-corp", "ann")
-  expect broken_rule(before, "bo", state => state.reserve("big-sky", "bo")) == ""
-  expect broken_rule(before, "bo", state => state.reserve(overlapping, "bo")) == rule
-
-  for publisher in ["ann", "bo"] { before.organizations.put(publisher, "acme") }
-  expect broken_rule(before, "bo", state => state.reserve(overlapping, "bo")) == ""
-
-  before.reserve(overlapping, "bo")
-  expect broken_rule(before, "team", state => state.organizations.remove(each("ann", "bo"))) == rule
-}
-
-test "a new prefix doesn't look like a stranger's name" {
-  before = ann_holds("react")
-  expect broken_rule(before, "ann", state => state.reserve("re-act", "ann")) == ""
-  expect broken_rule(before, "bo", state => state.reserve("re-act", "bo"))
-    == "a new prefix doesn't look like a stranger's name"
-}
-
 test "a name with releases is only taken if its downloads are known, and within the limit" {
   var before = State {}
   before.give_notice(bos_pending)
@@ -456,16 +367,6 @@ test "a recent count of downloads is never removed" {
   expect broken_rule(before, "team", state => state.downloads.remove(("pad", 310)), due) == ""
   expect broken_rule(before, "team", state => state.downloads.remove(("pad", 311)), due)
     == "a recent count of downloads is never removed"
-}
-
-test "nobody who holds 100 names with the same letters receives another" {
-  var before = State {}
-  for i in 1..100 { before.give("a".repeat(i) + "b" + "a".repeat(99 - i), "ann") }
-  expect broken_rule(before, "ann", state => state.give("b" + "a".repeat(99), "ann")) == ""
-
-  before.give("b" + "a".repeat(99), "ann")
-  expect broken_rule(before, "ann", state => state.give("b-" + "a".repeat(99), "ann"))
-    == "nobody who holds 100 names with the same letters receives another"
 }
 
 test "a pending request's notices stay in place" {
@@ -496,27 +397,6 @@ test "a request only puts its name and the look-alikes at stake" {
     } else {
       "a request only puts its name and the look-alikes at stake"
     }
-}
-
-test "a request needs an earlier prefix to give notice on or take a name under a stranger's" {
-  // Of the two names at stake, this prefix only covers "p-ad".
-  holder = each("ann", "bo", "cy")
-  rule = "a request needs an earlier prefix to give notice on or take a name under a stranger's"
-  expected = if holder == "bo" { "" } else { rule }
-  var before = ann_holds("pad")
-  before.give("p-ad", "ann")
-  before.reserve("p", holder)
-  expect broken_rule(before, "bo", state => {
-    state.give_notice(bos_pending)
-    state.names.put("p-ad", noticed)
-  }) == expected
-
-  before = dispute()
-  before.reserve("p", holder)
-  expect broken_rule(before, "", now: due, make_edit: state => {
-    state.finish_transfer()
-    state.names.remove("p-ad")
-  }) == expected
 }
 
 test "a notice takes no name more than 10 seconds after its end" {
@@ -698,7 +578,11 @@ test "a hand-over moves all that was offered, when its recipient accepts in time
       1 => state.give("pad", "cy", last_chance)
       2 => state.names.remove("pad")
       3 => state.reserve("acme", "ann")
-      4 => state.prefixes.put("acme", Reservation { owner: "cy", since: last_chance })
+      4 => state.prefixes.put("acme", Reservation {
+        owner: "cy",
+        since: last_chance,
+        first_since: start,
+      })
       else => state.reserve("acme", "bo")
     }
   })
@@ -707,24 +591,6 @@ test "a hand-over moves all that was offered, when its recipient accepts in time
 
   before.give("pad", "cy")
   expect broken_rule(before, "bo", state => state.accept()) == rule
-}
-
-test "a prefix dates from when it was reserved, whoever it's handed to" {
-  rule = "a prefix dates from when it was reserved, whoever it's handed to"
-  now = start + 1h
-  backdated = each(
-    Reservation { owner: "bo", since: start },
-    Reservation { owner: "bo", since: now, first_since: start },
-  )
-  expect broken_rule(State {}, "bo", state => state.prefixes.put("acme", backdated), now) == rule
-
-  first_since = each<Moment?>(none, start - 1ms, start + 1ms)
-  broken = broken_rule(ann_has_offered(), "bo", now: now, make_edit: state => {
-    state.accept(now)
-    state.prefixes.put("acme", Reservation { owner: "bo", since: now, first_since })
-  })
-
-  expect broken == rule
 }
 
 // Returns the rule that's broken if Bo accepts Ann's offer, and the change does `more` too.
@@ -766,37 +632,6 @@ test "a hand-over keeps the rules about strangers, numbers and notices" {
   expect broken_after(state => state.publish("1.0.0")) == "a lost name's numbers are spent for good"
   expect broken_after(state => state.give_notice(bos_pending))
     == "a pending request's notices stay in place"
-}
-
-test "a name is only handed to a prefix's stranger if the giver is a stranger to it too" {
-  relative = each("ann", "bo", "di")
-  broken = broken_after(state => {
-    state.reserve("pad", "cy")
-    for publisher in ["cy", relative] { state.organizations.put(publisher, "ours") }
-  })
-
-  expect broken
-    == if relative == "ann" {
-      "a name under a stranger's prefix needs an earlier one, or a giver unrelated to it"
-    } else {
-      ""
-    }
-}
-
-test "a hand-over of several names doesn't bring a 101st with the same letters" {
-  anagrams = List.filled_by(512, i => i.to_radix(2, 9)).filter(name => name.count("1") == 4)
-  offered = anagrams[99..each(100, 101)]
-  var before = State {}
-  for name in anagrams[..99] { before.give(name, "bo") }
-  for name in offered { before.give(name, "ann") }
-  before.offers.put("o1", Offer { ..anns_offer, names: offered, prefixes: [] })
-  broken = broken_rule(before, "bo", state => {
-    state.end_offer(:transferred)
-    for name in offered { state.give(name, "bo") }
-  })
-
-  rule = "nobody who holds 100 names with the same letters receives another"
-  expect broken == if offered.size == 1 { "" } else { rule }
 }
 
 test "a publisher makes at most 1,000 offers" {

@@ -645,53 +645,8 @@ pub State is saved_state.Stored {
       give_ups: _,
     } = after
 
-    kept_look_alikes = tx.keeps_rule(
-      "strangers don't hold look-alikes",
-      rules.look_alikes_go_to_relatives(before, after),
-    )
-    proved require kept_look_alikes
-
-    kept_relatives = tx.keeps_rule(
-      "holders of look-alikes stay related",
-      rules.relatives_stay_related(before, after),
-    )
-    proved require kept_relatives
-
-    kept_prefixes = tx.keeps_rule(
-      "a name under a stranger's prefix needs an earlier one, or a giver unrelated to it",
-      rules.prefixes_are_respected(before, after),
-    )
-    proved require kept_prefixes
-
-    kept_shields = tx.keeps_rule(
-      "a request needs an earlier prefix to give notice on or take a name under a stranger's",
-      rules.prefixes_shield_names(before, after),
-    )
-    proved require kept_shields
-
-    kept_earlier_names = tx.keeps_rule(
-      "making or ending a reservation leaves names alone",
-      rules.reservations_leave_names(before, after),
-    )
-    proved require kept_earlier_names
-
-    kept_holders = tx.keeps_rule(
-      "a reservation is made by its holder, ended by them or the team, or else handed over",
-      rules.reservations_are_their_holders(before, after, tx.user_id, tx.role),
-    )
-    proved require kept_holders
-
-    kept_overlaps = tx.keeps_rule(
-      "strangers' prefixes don't overlap",
-      rules.overlaps_are_between_relatives(before, after),
-    )
-    proved require kept_overlaps
-
-    kept_known_names = tx.keeps_rule(
-      "a new prefix doesn't look like a stranger's name",
-      rules.prefixes_avoid_strangers_names(before, after),
-    )
-    proved require kept_known_names
+    rules.keep_name_rules(before, after, edit tx)
+    rules.keep_prefix_rules(before, after, edit tx)
 
     kept_give_ups = tx.keeps_rule(
       "a name is given up alone, by its owner, and not under notice",
@@ -795,12 +750,6 @@ pub State is saved_state.Stored {
     )
     proved require kept_outcomes
 
-    kept_free_names = tx.keeps_rule(
-      "a free name only goes to the caller",
-      rules.free_names_go_to_callers(before, after, tx.user_id),
-    )
-    proved require kept_free_names
-
     kept_unused = tx.keeps_rule(
       "a name is only taken or given up if it has few downloads",
       rules.lost_names_were_unused(before, after, tx.now),
@@ -824,12 +773,6 @@ pub State is saved_state.Stored {
       rules.facts_come_from_policy_team(before, after, tx.role),
     )
     proved require kept_facts
-
-    kept_few_anagrams = tx.keeps_rule(
-      "nobody who holds 100 names with the same letters receives another",
-      rules.anagrams_are_few(before, after),
-    )
-    proved require kept_few_anagrams
 
     kept_in_place = tx.keeps_rule(
       "a pending request's notices stay in place",
@@ -890,12 +833,6 @@ pub State is saved_state.Stored {
       rules.handovers_are_as_offered(before, after, tx.user_id, tx.now),
     )
     proved require kept_handovers
-
-    kept_order = tx.keeps_rule(
-      "a prefix dates from when it was reserved, whoever it's handed to",
-      rules.reservations_keep_their_dates(before, after, tx.now),
-    )
-    proved require kept_order
 
     kept_withdrawals = tx.keeps_rule(
       "what leaves its holder is in no pending offer",

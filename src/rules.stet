@@ -3,7 +3,7 @@
 //
 // Limits such as 10 seconds, 24 hours, 80 days and 100 names are written out again here on purpose.
 // If a rule used the code's constant, one slip would change both, and nothing would notice.
-part rules/names, rules/prefixes
+part rules/names, rules/prefixes, rules/losses
 
 import server/saved_state { Tx }
 import ./judge { prefixes_allow }
@@ -54,41 +54,6 @@ fn is_handed_over(before: State, after: State, kind: Kind, name: Str) -> Bool {
 // `give_ups_free_one_own_name` says what such a change may do.
 fn is_giving_up(before: State, after: State) -> Bool { after.give_ups != before.give_ups }
 
-pub fn give_ups_free_one_own_name(before: State, after: State, user: Str) -> Bool {
-  if not is_giving_up(before, after) { return true }
-
-  after.names.size() == before.names.size() - 1
-    and after.names.all_changes(before.names, (_, was, now) => {
-      was is some(holding) and holding.owner == user and holding.notice is none and now is none
-    })
-}
-
-pub fn taken_names_had_notice(before: State, after: State, time: Moment) -> Bool {
-  all_losses(before, after, [:taken], (_, holding, now) => {
-    notice = holding.notice else return false
-    notice.ends <= time
-      and before.requests.get(notice.request)?.outcome is some(:pending)
-      and (now is none or now?.owner == notice.to)
-  })
-}
-
-// Any later, and whatever held the transfer up may have kept the owner from replying.
-pub fn notices_take_names_on_time(before: State, after: State, time: Moment) -> Bool {
-  all_losses(before, after, [:taken], (_, holding, _) => {
-    notice = holding.notice else return true
-    time - notice.ends <= 10s
-  })
-}
-
-pub fn taken_names_were_quiet(before: State, after: State, time: Moment) -> Bool {
-  quiet = Duration.from_seconds(before.policy.quiet_seconds)
-  all_losses(before, after, [:taken], (_, holding, _) => {
-    time - holding.since >= quiet
-      and not (holding.last_release is some(released) and time - released < quiet)
-      and not (holding.last_reply is some(replied) and time - replied < quiet)
-  })
-}
-
 fn is_at_or_after(date: Moment?, time: Moment) -> Bool { date is some(at) and at >= time }
 
 fn stays_or_advances_to(time: Moment, was: Moment?, now: Moment?) -> Bool {
@@ -129,18 +94,6 @@ pub fn replies_are_signs_of_life(before: State, after: State, time: Moment) -> B
         and before.names.get(name)?.owner == holding.owner
         and is_at_or_after(holding.last_reply, time)
     })
-  })
-}
-
-pub fn lost_names_were_unused(before: State, after: State, time: Moment) -> Bool {
-  all_losses(before, after, [:taken, :given_up], (name, _, _) => {
-    before.recent_downloads(name, time) is some(count) and count <= before.policy.max_downloads
-  })
-}
-
-pub fn lost_names_were_counted(before: State, after: State, time: Moment) -> Bool {
-  all_losses(before, after, [:taken, :given_up], (name, _, _) => {
-    before.releases.count_under(name) == 0 or before.days_counted(name, time) >= 80
   })
 }
 
@@ -202,13 +155,6 @@ pub fn notices_are_on_look_alikes(before: State, after: State) -> Bool {
     notice = now?.notice else return true
     was?.notice?.request == notice.request
       or (after.requests.get(notice.request) is some(request) and look_alike(request.name, name))
-  })
-}
-
-pub fn taken_names_were_transferred(before: State, after: State) -> Bool {
-  all_losses(before, after, [:taken], (_, holding, _) => {
-    notice = holding.notice else return false
-    after.requests.get(notice.request)?.outcome is some(:transferred)
   })
 }
 
@@ -284,17 +230,6 @@ pub fn releases_come_from_keys(before: State, after: State, user: Str) -> Bool {
 
 pub fn releases_are_permanent(before: State, after: State) -> Bool {
   after.releases.all_old_rows(before.releases, _ => false)
-}
-
-pub fn lost_numbers_stay_spent(before: State, after: State) -> Bool {
-  all_losses(before, after, [:taken, :handed_over, :given_up], (name, holding, _) => {
-    last_release = holding.last_release else return true
-    is_at_or_after(after.spent.get(name), last_release)
-  })
-    and after.spent.all_changes(before.spent, (_, was, now) => {
-      earlier = was else return true
-      is_at_or_after(now, earlier)
-    })
 }
 
 pub fn releases_avoid_spent_numbers(before: State, after: State) -> Bool {
@@ -376,15 +311,6 @@ pub fn handovers_are_as_offered(before: State, after: State, user: Str, time: Mo
         and holds_all(after, offer.to, offer)
         and offer.prefixes.all(prefix => after.prefixes.get(prefix)?.since == time))
   })
-}
-
-pub fn losses_end_offers(before: State, after: State) -> Bool {
-  all_losses(before, after, [:taken, :handed_over, :given_up], (name, _, _) => {
-    after.open_offers(:single, name).is_empty()
-  })
-    and after.prefixes.all_changes(before.prefixes, (prefix, was, _) => {
-      was is none or after.open_offers(:prefix, prefix).is_empty()
-    })
 }
 
 // A request may break these, and then gets 409 with the message.

@@ -647,30 +647,7 @@ pub State is saved_state.Stored {
 
     rules.keep_name_rules(before, after, edit tx)
     rules.keep_prefix_rules(before, after, edit tx)
-
-    kept_give_ups = tx.keeps_rule(
-      "a name is given up alone, by its owner, and not under notice",
-      rules.give_ups_free_one_own_name(before, after, tx.user_id),
-    )
-    proved require kept_give_ups
-
-    kept_notice = tx.keeps_rule(
-      "a name is only taken when its notice has run out",
-      rules.taken_names_had_notice(before, after, tx.now),
-    )
-    proved require kept_notice
-
-    kept_on_time = tx.keeps_rule(
-      "a notice takes no name more than 10 seconds after its end",
-      rules.notices_take_names_on_time(before, after, tx.now),
-    )
-    proved require kept_on_time
-
-    kept_quiet = tx.keeps_rule(
-      "a name is only taken after a quiet period",
-      rules.taken_names_were_quiet(before, after, tx.now),
-    )
-    proved require kept_quiet
+    rules.keep_loss_rules(before, after, edit tx)
 
     kept_full_notice = tx.keeps_rule(
       "a notice lasts the whole notice period",
@@ -750,18 +727,6 @@ pub State is saved_state.Stored {
     )
     proved require kept_outcomes
 
-    kept_unused = tx.keeps_rule(
-      "a name is only taken or given up if it has few downloads",
-      rules.lost_names_were_unused(before, after, tx.now),
-    )
-    proved require kept_unused
-
-    kept_counted = tx.keeps_rule(
-      "a name with releases is only taken or given up if 80 of its last 90 days were counted",
-      rules.lost_names_were_counted(before, after, tx.now),
-    )
-    proved require kept_counted
-
     kept_counts = tx.keeps_rule(
       "a recent count of downloads is never removed",
       rules.recent_counts_are_kept(before, after, tx.now),
@@ -785,18 +750,6 @@ pub State is saved_state.Stored {
       rules.notices_are_on_look_alikes(before, after),
     )
     proved require kept_stakes
-
-    kept_transfers = tx.keeps_rule(
-      "a name is only taken by a request that's transferred",
-      rules.taken_names_were_transferred(before, after),
-    )
-    proved require kept_transfers
-
-    kept_spending = tx.keeps_rule(
-      "a lost name's numbers are spent for good",
-      rules.lost_numbers_stay_spent(before, after),
-    )
-    proved require kept_spending
 
     kept_spent = tx.keeps_rule(
       "a spent number isn't published under a look-alike",
@@ -833,12 +786,6 @@ pub State is saved_state.Stored {
       rules.handovers_are_as_offered(before, after, tx.user_id, tx.now),
     )
     proved require kept_handovers
-
-    kept_withdrawals = tx.keeps_rule(
-      "what leaves its holder is in no pending offer",
-      rules.losses_end_offers(before, after),
-    )
-    proved require kept_withdrawals
 
     rules.guard_quotas(before, after, edit tx)
 

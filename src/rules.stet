@@ -3,7 +3,7 @@
 //
 // Limits such as 10 seconds, 24 hours, 80 days and 100 names are written out again here on purpose.
 // If a rule used the code's constant, one slip would change both, and nothing would notice.
-part rules/names, rules/prefixes, rules/losses
+part rules/names, rules/prefixes, rules/losses, rules/releases, rules/signs_of_life
 
 import server/saved_state { Tx }
 import ./judge { prefixes_allow }
@@ -55,47 +55,6 @@ fn is_handed_over(before: State, after: State, kind: Kind, name: Str) -> Bool {
 fn is_giving_up(before: State, after: State) -> Bool { after.give_ups != before.give_ups }
 
 fn is_at_or_after(date: Moment?, time: Moment) -> Bool { date is some(at) and at >= time }
-
-fn stays_or_advances_to(time: Moment, was: Moment?, now: Moment?) -> Bool {
-  now == was or (now == time and not is_at_or_after(was, time))
-}
-
-// `taken_names_were_quiet` goes by these dates, so this and the next two rules keep them true.
-pub fn dates_only_advance(before: State, after: State, time: Moment) -> Bool {
-  after.names.all_changes(before.names, (_, was, now) => {
-    holding = now else return true
-    if was is some(earlier) and earlier.owner == holding.owner {
-      holding.since == earlier.since
-        and stays_or_advances_to(time, earlier.last_release, holding.last_release)
-        and stays_or_advances_to(time, earlier.last_reply, holding.last_reply)
-    } else {
-      holding.since == time and holding.last_release is none and holding.last_reply is none
-    }
-  })
-}
-
-pub fn releases_are_signs_of_life(before: State, after: State, time: Moment) -> Bool {
-  after.releases.all_changes(before.releases, ((name, _), _, now) => {
-    release = now else return true
-    holding = after.names.get(name) else return false
-    release.published_at == time
-      and holding.owner == release.publisher
-      and is_at_or_after(holding.last_release, time)
-      and holding.notice is none
-  })
-}
-
-pub fn replies_are_signs_of_life(before: State, after: State, time: Moment) -> Bool {
-  after.requests.all_changes(before.requests, (id, was, now) => {
-    if was is none or now?.transfer?.reply is none { return true }
-
-    before.names_under_notice(id).all(name => {
-      after.names.get(name) is some(holding)
-        and before.names.get(name)?.owner == holding.owner
-        and is_at_or_after(holding.last_reply, time)
-    })
-  })
-}
 
 pub fn recent_counts_are_kept(before: State, after: State, time: Moment) -> Bool {
   after.downloads.all_changes(before.downloads, ((_, day), _, now) => {
@@ -207,34 +166,6 @@ pub fn outcomes_are_true(before: State, after: State) -> Bool {
         after.names.get(request.name)?.owner == request.requester
       (:pending | :refused(_) | :canceled, _) => true
     }
-  })
-}
-
-pub fn keys_come_from_owners(before: State, after: State, user: Str) -> Bool {
-  after.names.all_changes(before.names, (_, was, now) => {
-    holding = now else return true
-    if was?.owner != holding.owner { return holding.keys.is_empty() }
-    holding.owner == user or was?.keys == holding.keys
-  })
-}
-
-pub fn releases_come_from_keys(before: State, after: State, user: Str) -> Bool {
-  after.releases.all_changes(before.releases, ((name, number), _, now) => {
-    release = now else return true
-    holding = before.names.get(name) else return false
-    holding.keys.has(user)
-      and release.publisher == holding.owner
-      and number == number_of(release.version)
-  })
-}
-
-pub fn releases_are_permanent(before: State, after: State) -> Bool {
-  after.releases.all_old_rows(before.releases, _ => false)
-}
-
-pub fn releases_avoid_spent_numbers(before: State, after: State) -> Bool {
-  after.releases.all_changes(before.releases, ((name, number), _, _) => {
-    not before.is_spent(name, number)
   })
 }
 

@@ -105,39 +105,6 @@ fn State.publish(edit self, version: Str) {
   _ = @names.update("pad", holding => { holding.last_release = start })
 }
 
-test "a release is never changed or removed" {
-  rule = "a release is never changed or removed"
-  var before = ann_has_a_key()
-  before.releases.put(("pad", "1.0.0"), anns_release)
-  later = Release { ..anns_release, published_at: start + 1s }
-  expect broken_rule(before, "key:1", state => state.releases.put(("pad", "1.0.0"), later)) == rule
-  expect broken_rule(before, "team", state => state.releases.remove(("pad", "1.0.0"))) == rule
-}
-
-test "a release is filed under its number, by one of its name's keys" {
-  rule = "a release is filed under its number, by one of its name's keys"
-  before = ann_has_a_key()
-  expect broken_rule(before, "key:1", state => state.publish("1.0.0")) == ""
-  expect broken_rule(before, "key:2", state => state.releases.put(("pad", "1.0.0"), anns_release))
-    == rule
-  expect broken_rule(before, "key:1", state => state.releases.put(("pad", "2.0.0"), anns_release))
-    == rule
-  expect broken_rule(before, "key:1", state => state.releases.put(("free", "1.0.0"), anns_release))
-    == rule
-}
-
-test "a name's keys come from its present owner" {
-  var before = ann_holds("pad")
-  with_key = Holding { owner: "ann", since: start, keys: ["key:2"] }
-  expect broken_rule(before, "ann", state => state.names.put("pad", with_key)) == ""
-  expect broken_rule(before, "bo", state => state.names.put("pad", with_key))
-    == "a name's keys come from its present owner"
-
-  expect broken_rule(ann_has_a_key(), "ann", state => state.give("pad", "ann")) == ""
-  expect broken_rule(ann_has_a_key(), each("bo", "team", ""), state => state.give("pad", "ann"))
-    == "a name's keys come from its present owner"
-}
-
 test "a publisher makes at most 100,000 releases" {
   var before = ann_has_a_key()
   for i in 1..100_000 { before.releases.put(("pad", "0.0.{i}"), anns_release) }
@@ -146,19 +113,6 @@ test "a publisher makes at most 100,000 releases" {
   before.releases.put(("pad", "0.1.0"), anns_release)
   expect broken_rule(before, "key:1", state => state.publish("1.0.0"))
     == "You have made too many releases."
-}
-
-test "a name that changes hands leaves its keys behind" {
-  var before = State {}
-  before.names.put("pad", Holding { ..noticed, keys: ["key:1"] })
-  before.requests.put("r1", bos_request)
-  inherited = Holding { owner: "bo", since: due, keys: ["key:1"] }
-  broken = broken_rule(before, "bo", now: due, make_edit: state => {
-    state.finish_transfer()
-    state.names.put("pad", inherited)
-  })
-
-  expect broken == "a name's keys come from its present owner"
 }
 
 test "a reply refuses a request, and a decision is final" {
@@ -177,47 +131,6 @@ test "a reply refuses a request, and a decision is final" {
   expect broken_rule(before, "team", state => state.requests.remove("r1")) == rule
 }
 
-test "a name's dates only advance, to the present" {
-  rule = "a name's dates only advance, to the present"
-  (earlier, later) = (start + 1h, start + 2h)
-  active = Holding { owner: "ann", since: earlier, last_release: later, last_reply: later }
-  var before = State {}
-  before.names.put("pad", active)
-  edited = each(
-    Holding { ..active, since: start },
-    Holding { ..active, last_release: none },
-    Holding { ..active, last_reply: none },
-    Holding { ..active, last_release: earlier },
-    Holding { ..active, last_reply: earlier },
-    Holding { ..active, last_reply: due + 1s },
-  )
-
-  // The first of these times is one that the clock was set back to.
-  expect broken_rule(before, "ann", state => state.names.put("pad", edited), each(earlier, due))
-    == rule
-
-  renewed = Holding { ..active, last_release: due, last_reply: due }
-  expect broken_rule(before, "ann", state => state.names.put("pad", renewed), due) == ""
-  expect broken_rule(before, "ann", state => state.give("chalk", "ann", start), due) == rule
-}
-
-test "a release is a sign of life" {
-  rule = "a release is a sign of life"
-  var before = ann_has_a_key()
-  expect broken_rule(before, "key:1", state => state.publish("1.0.0")) == ""
-
-  later = Release { ..anns_release, published_at: due }
-  expect broken_rule(before, "key:1", state => state.releases.put(("pad", "1.0.0"), later), due)
-    == rule
-  expect broken_rule(before, "key:1", state => {
-    state.publish("1.0.0")
-    state.releases.put(("pad", "1.0.0"), later)
-  }) == rule
-
-  before.names.put("pad", Holding { ..noticed, keys: ["key:1"] })
-  expect broken_rule(before, "key:1", state => state.publish("1.0.0")) == rule
-}
-
 // Bo has asked for "pad", which puts Ann's "p-ad" at stake too.
 fn dispute() -> State {
   var state = State {}
@@ -233,17 +146,6 @@ fn State.decide(edit self, request: NameRequest, last_reply: Moment? = none) {
   }
 
   @requests.put("r1", request)
-}
-
-test "a reply is a sign of life" {
-  expect broken_rule(dispute(), "ann", state => state.decide(bos_answered, due), due) == ""
-
-  broken = broken_rule(dispute(), "ann", now: due, make_edit: state => {
-    state.decide(bos_answered, due)
-    state.give(each("pad", "p-ad"), "ann")
-  })
-
-  expect broken == "a reply is a sign of life"
 }
 
 test "a notice goes with a request that its owner can answer" {
@@ -359,19 +261,6 @@ test "a request only puts its name and the look-alikes at stake" {
     } else {
       "a request only puts its name and the look-alikes at stake"
     }
-}
-
-test "a spent number isn't published under a look-alike" {
-  var before = ann_has_a_key()
-  for lost in ["p-ad", "dap"] {
-    before.releases.put((lost, if lost == "dap" { "3.0.0" } else { "1.0.0" }), anns_release)
-    before.spent.put(lost, start)
-  }
-
-  before.releases.put(("p-ad", "2.0.0"), Release { ..anns_release, published_at: start + 1ms })
-  expect broken_rule(before, "key:1", state => state.publish(each("2.0.0", "3.0.0"))) == ""
-  expect broken_rule(before, "key:1", state => state.publish("1.0.0"))
-    == "a spent number isn't published under a look-alike"
 }
 
 test "only the policy team invites, and an invitation is only used up while joining is closed" {

@@ -648,6 +648,8 @@ pub State is saved_state.Stored {
     rules.keep_name_rules(before, after, edit tx)
     rules.keep_prefix_rules(before, after, edit tx)
     rules.keep_loss_rules(before, after, edit tx)
+    rules.keep_release_rules(before, after, edit tx)
+    rules.keep_sign_of_life_rules(before, after, edit tx)
 
     kept_full_notice = tx.keeps_rule(
       "a notice lasts the whole notice period",
@@ -660,42 +662,6 @@ pub State is saved_state.Stored {
       rules.decisions_are_final(before, after),
     )
     proved require kept_decisions
-
-    kept_keys = tx.keeps_rule(
-      "a name's keys come from its present owner",
-      rules.keys_come_from_owners(before, after, tx.user_id),
-    )
-    proved require kept_keys
-
-    kept_releases = tx.keeps_rule(
-      "a release is never changed or removed",
-      rules.releases_are_permanent(before, after),
-    )
-    proved require kept_releases
-
-    kept_publishing = tx.keeps_rule(
-      "a release is filed under its number, by one of its name's keys",
-      rules.releases_come_from_keys(before, after, tx.user_id),
-    )
-    proved require kept_publishing
-
-    kept_dates = tx.keeps_rule(
-      "a name's dates only advance, to the present",
-      rules.dates_only_advance(before, after, tx.now),
-    )
-    proved require kept_dates
-
-    kept_release_dates = tx.keeps_rule(
-      "a release is a sign of life",
-      rules.releases_are_signs_of_life(before, after, tx.now),
-    )
-    proved require kept_release_dates
-
-    kept_reply_dates = tx.keeps_rule(
-      "a reply is a sign of life",
-      rules.replies_are_signs_of_life(before, after, tx.now),
-    )
-    proved require kept_reply_dates
 
     kept_requests = tx.keeps_rule(
       "a notice goes with a request that its owner can answer",
@@ -750,12 +716,6 @@ pub State is saved_state.Stored {
       rules.notices_are_on_look_alikes(before, after),
     )
     proved require kept_stakes
-
-    kept_spent = tx.keeps_rule(
-      "a spent number isn't published under a look-alike",
-      rules.releases_avoid_spent_numbers(before, after),
-    )
-    proved require kept_spent
 
     kept_invitations = tx.keeps_rule(
       "only the policy team invites, and an invitation is only used up while joining is closed",

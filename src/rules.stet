@@ -3,7 +3,7 @@
 //
 // Limits such as 10 seconds, 24 hours, 80 days and 100 names are written out again here on purpose.
 // If a rule used the code's constant, one slip would change both, and nothing would notice.
-part rules/names, rules/prefixes, rules/losses, rules/releases, rules/signs_of_life
+part rules/names, rules/prefixes, rules/losses, rules/releases, rules/signs_of_life, rules/requests
 
 import server/saved_state { Tx }
 import ./judge { prefixes_allow }
@@ -59,113 +59,6 @@ fn is_at_or_after(date: Moment?, time: Moment) -> Bool { date is some(at) and at
 pub fn recent_counts_are_kept(before: State, after: State, time: Moment) -> Bool {
   after.downloads.all_changes(before.downloads, ((_, day), _, now) => {
     now is not none or day < first_counted_day(time)
-  })
-}
-
-pub fn notices_are_full(before: State, after: State, time: Moment) -> Bool {
-  after.names.all_changes(before.names, (_, was, now) => {
-    notice = now?.notice else return true
-    if was?.notice is some(earlier) and earlier.request == notice.request {
-      notice.ends >= earlier.ends
-    } else {
-      notice.ends >= time + Duration.from_seconds(before.policy.notice_seconds)
-    }
-  })
-}
-
-fn notice_matches_request(state: State, holding: Holding) -> Bool {
-  notice = holding.notice else return true
-  request = state.requests.get(notice.request) else return false
-  request.outcome is :pending
-    and request.requester == notice.to
-    and request.transfer == Transfer { from: holding.owner, notice_ends: notice.ends }
-}
-
-// This can be broken by an edit to a name or to a request, so it looks at both.
-pub fn notices_go_with_requests(before: State, after: State) -> Bool {
-  after.names.all_changes(before.names, (_, was, now) => {
-    holding = now else return true
-    (was?.owner == holding.owner and was?.notice == holding.notice)
-      or notice_matches_request(after, holding)
-  })
-    and after.requests.all_changes(before.requests, (id, was, _) => {
-      was is none or after.names_under_notice(id).all(name => {
-        after.names.get(name) is some(holding) and notice_matches_request(after, holding)
-      })
-    })
-}
-
-// A reply protects the names under its request's notice. So those have to include the name that was
-// asked for, and no other request may take them over.
-pub fn notices_stay_until_decided(before: State, after: State) -> Bool {
-  after.requests.all_changes(before.requests, (id, _, now) => {
-    request = now else return true
-    request.outcome is not :pending or after.names.get(request.name)?.notice?.request == id
-  })
-    and after.names.all_changes(before.names, (_, was, now) => {
-      notice = was?.notice else return true
-      now?.notice?.request == notice.request
-        or after.requests.get(notice.request)?.outcome is not some(:pending)
-    })
-}
-
-pub fn notices_are_on_look_alikes(before: State, after: State) -> Bool {
-  after.names.all_changes(before.names, (name, was, now) => {
-    notice = now?.notice else return true
-    was?.notice?.request == notice.request
-      or (after.requests.get(notice.request) is some(request) and look_alike(request.name, name))
-  })
-}
-
-// Only a pending request takes a name, so this is what makes a reply final.
-pub fn decisions_are_final(before: State, after: State) -> Bool {
-  after.requests.all_changes(before.requests, (_, was, now) => {
-    request = now else return false
-    (was is none or was?.outcome is some(:pending))
-      and (request.transfer?.reply is none or request.outcome is :refused(_))
-  })
-}
-
-pub fn requests_keep_their_terms(before: State, after: State) -> Bool {
-  after.requests.all_changes(before.requests, (_, was, now) => {
-    earlier = was else return true
-    request = now else return false
-    request == NameRequest { ..earlier, outcome: request.outcome, transfer: request.transfer }
-      and request.transfer?.from == earlier.transfer?.from
-  })
-}
-
-pub fn ends_only_move_once_over(before: State, after: State, user: Str, time: Moment) -> Bool {
-  most = min(24h, Duration.from_seconds(before.policy.notice_seconds))
-  after.requests.all_changes(before.requests, (_, was, now) => {
-    old_end = was?.transfer?.notice_ends else return true
-    new_end = now?.transfer?.notice_ends else return false
-    new_end == old_end
-      or (user == ""
-        and now?.outcome is some(:pending)
-        and old_end <= time
-        and old_end < new_end <= time + most)
-  })
-}
-
-pub fn parties_speak_for_themselves(before: State, after: State, user: Str, role: Int) -> Bool {
-  after.requests.all_changes(before.requests, (_, was, now) => {
-    request = now else return true
-    (was is not none or request.requester == user)
-      and (request.transfer?.reply is none or request.transfer?.from == user)
-      and (request.outcome is not :canceled or request.requester == user or role >= policy_role)
-  })
-}
-
-pub fn outcomes_are_true(before: State, after: State) -> Bool {
-  after.requests.all_changes(before.requests, (_, _, now) => {
-    request = now else return true
-    match (request.outcome, request.kind) {
-      (:granted, :prefix) => after.prefixes.get(request.name)?.owner == request.requester
-      (:granted, :single) | (:transferred, _) =>
-        after.names.get(request.name)?.owner == request.requester
-      (:pending | :refused(_) | :canceled, _) => true
-    }
   })
 }
 

@@ -650,48 +650,7 @@ pub State is saved_state.Stored {
     rules.keep_loss_rules(before, after, edit tx)
     rules.keep_release_rules(before, after, edit tx)
     rules.keep_sign_of_life_rules(before, after, edit tx)
-
-    kept_full_notice = tx.keeps_rule(
-      "a notice lasts the whole notice period",
-      rules.notices_are_full(before, after, tx.now),
-    )
-    proved require kept_full_notice
-
-    kept_decisions = tx.keeps_rule(
-      "a reply refuses a request, and a decision is final",
-      rules.decisions_are_final(before, after),
-    )
-    proved require kept_decisions
-
-    kept_requests = tx.keeps_rule(
-      "a notice goes with a request that its owner can answer",
-      rules.notices_go_with_requests(before, after),
-    )
-    proved require kept_requests
-
-    kept_terms = tx.keeps_rule(
-      "a request's terms never change",
-      rules.requests_keep_their_terms(before, after),
-    )
-    proved require kept_terms
-
-    kept_ends = tx.keeps_rule(
-      "a notice's end only moves once it's over, to at most a day ahead",
-      rules.ends_only_move_once_over(before, after, tx.user_id, tx.now),
-    )
-    proved require kept_ends
-
-    kept_parties = tx.keeps_rule(
-      "nobody asks, replies or cancels for someone else",
-      rules.parties_speak_for_themselves(before, after, tx.user_id, tx.role),
-    )
-    proved require kept_parties
-
-    kept_outcomes = tx.keeps_rule(
-      "a request that succeeds gets what it asked for",
-      rules.outcomes_are_true(before, after),
-    )
-    proved require kept_outcomes
+    rules.keep_request_rules(before, after, edit tx)
 
     kept_counts = tx.keeps_rule(
       "a recent count of downloads is never removed",
@@ -704,18 +663,6 @@ pub State is saved_state.Stored {
       rules.facts_come_from_policy_team(before, after, tx.role),
     )
     proved require kept_facts
-
-    kept_in_place = tx.keeps_rule(
-      "a pending request's notices stay in place",
-      rules.notices_stay_until_decided(before, after),
-    )
-    proved require kept_in_place
-
-    kept_stakes = tx.keeps_rule(
-      "a request only puts its name and the look-alikes at stake",
-      rules.notices_are_on_look_alikes(before, after),
-    )
-    proved require kept_stakes
 
     kept_invitations = tx.keeps_rule(
       "only the policy team invites, and an invitation is only used up while joining is closed",

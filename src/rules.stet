@@ -3,7 +3,13 @@
 //
 // Limits such as 10 seconds, 24 hours, 80 days and 100 names are written out again here on purpose.
 // If a rule used the code's constant, one slip would change both, and nothing would notice.
-part rules/names, rules/prefixes, rules/losses, rules/releases, rules/signs_of_life, rules/requests
+part rules/names
+part rules/prefixes
+part rules/losses
+part rules/releases
+part rules/signs_of_life
+part rules/requests
+part rules/offers
 
 import server/saved_state { Tx }
 import ./judge { prefixes_allow }
@@ -73,67 +79,6 @@ pub fn facts_come_from_policy_team(before: State, after: State, role: Int) -> Bo
 pub fn invitations_come_from_policy_team(before: State, after: State, role: Int) -> Bool {
   after.invitations.all_changes(before.invitations, (_, _, now) => {
     if now is none { not before.policy.open_to_join } else { role >= policy_role }
-  })
-}
-
-pub fn offers_come_from_holders(before: State, after: State, user: Str, time: Moment) -> Bool {
-  after.offers.all_changes(before.offers, (_, was, now) => {
-    offer = now else return true
-    was is not none
-      or (offer.from == user
-        and offer.outcome is :pending
-        and offer.expires == time + Duration.from_seconds(before.policy.notice_seconds)
-        and holds_all(after, offer.from, offer))
-  })
-}
-
-fn holds_all(state: State, publisher: Str, offer: Offer) -> Bool {
-  offer.names.all(name => state.names.get(name)?.owner == publisher)
-    and offer.prefixes.all(prefix => state.prefixes.get(prefix)?.owner == publisher)
-}
-
-pub fn offers_keep_their_terms(before: State, after: State) -> Bool {
-  after.offers.all_changes(before.offers, (_, was, now) => {
-    earlier = was else return true
-    offer = now else return false
-    earlier.outcome is :pending and offer == Offer { ..earlier, outcome: offer.outcome }
-  })
-}
-
-pub fn offers_end_for_a_reason(
-  before: State,
-  after: State,
-  user: Str,
-  role: Int,
-  time: Moment,
-) -> Bool {
-  after.offers.all_changes(before.offers, (_, _, now) => {
-    offer = now else return true
-    may_cancel = user == offer.from or user == offer.to or role >= policy_role
-    match offer.outcome {
-      :pending | :transferred => true
-      :expired => time >= offer.expires
-      :canceled => time < offer.expires and (may_cancel or has_lost_some(before, after, offer))
-    }
-  })
-}
-
-fn has_lost_some(before: State, after: State, offer: Offer) -> Bool {
-  offer.names.any(name => after.names.get(name)?.owner != before.names.get(name)?.owner)
-    or offer.prefixes.any(
-      prefix => after.prefixes.get(prefix)?.owner != before.prefixes.get(prefix)?.owner
-    )
-}
-
-pub fn handovers_are_as_offered(before: State, after: State, user: Str, time: Moment) -> Bool {
-  after.offers.all_changes(before.offers, (_, _, now) => {
-    offer = now else return true
-    offer.outcome is not :transferred
-      or (user == offer.to
-        and time < offer.expires
-        and holds_all(before, offer.from, offer)
-        and holds_all(after, offer.to, offer)
-        and offer.prefixes.all(prefix => after.prefixes.get(prefix)?.since == time))
   })
 }
 

@@ -651,6 +651,7 @@ pub State is saved_state.Stored {
     rules.keep_release_rules(before, after, edit tx)
     rules.keep_sign_of_life_rules(before, after, edit tx)
     rules.keep_request_rules(before, after, edit tx)
+    rules.keep_offer_rules(before, after, edit tx)
 
     kept_counts = tx.keeps_rule(
       "a recent count of downloads is never removed",
@@ -669,30 +670,6 @@ pub State is saved_state.Stored {
       rules.invitations_come_from_policy_team(before, after, tx.role),
     )
     proved require kept_invitations
-
-    kept_offers = tx.keeps_rule(
-      "an offer is made by the holder of all that's in it, for the notice period",
-      rules.offers_come_from_holders(before, after, tx.user_id, tx.now),
-    )
-    proved require kept_offers
-
-    kept_offer_terms = tx.keeps_rule(
-      "an offer's terms never change, and its end is final",
-      rules.offers_keep_their_terms(before, after),
-    )
-    proved require kept_offer_terms
-
-    kept_offer_ends = tx.keeps_rule(
-      "an offer only ends when it expires, by a party or the team, or with a loss of what's in it",
-      rules.offers_end_for_a_reason(before, after, tx.user_id, tx.role, tx.now),
-    )
-    proved require kept_offer_ends
-
-    kept_handovers = tx.keeps_rule(
-      "a hand-over moves all that was offered, when its recipient accepts in time",
-      rules.handovers_are_as_offered(before, after, tx.user_id, tx.now),
-    )
-    proved require kept_handovers
 
     rules.guard_quotas(before, after, edit tx)
 

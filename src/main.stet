@@ -1,5 +1,5 @@
 // A registry service that grants, reserves and reassigns package names. NOTES.md lists what must
-// always hold, and `State.rules` in state.stet holds every change to that.
+// always hold, and rules.stet holds every change to that.
 
 import cores
 import settings

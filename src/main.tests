@@ -1016,7 +1016,7 @@ fn set_up_publisher(name: Str) -> Customer {
   Customer { people: [publisher.client, rival.client, key.client], staff: [team.client] }
 }
 
-// This sends thousands of generated requests, and fails if one breaks a rule in state.stet, causes
+// This sends thousands of generated requests, and fails if one breaks a rule in rules.stet, causes
 // a panic or gets a 500.
 test "no sequence of requests breaks a rule" (seed: request_search.Seed) {
   set_time_limit(120s)

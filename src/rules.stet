@@ -1,23 +1,55 @@
 // What a change may do, judged from the State before and after it. `State.rules` applies these to
-// every change, whichever route or job made it.
+// every change, whichever route or job made it. Each subject has a file in rules/, with its tests.
 //
 // Limits such as 10 seconds, 24 hours, 80 days and 100 names are written out again here on purpose.
 // If a rule used the code's constant, one slip would change both, and nothing would notice.
-part rules/names
-part rules/prefixes
-part rules/losses
-part rules/releases
-part rules/signs_of_life
-part rules/requests
-part rules/offers
+part rules/names, rules/prefixes, rules/losses, rules/releases, rules/signs_of_life
+part rules/requests, rules/offers, rules/policy_team, rules/quotas
 
 import server/saved_state { Tx }
+import ./invariants { lost_releases_are_spent, notices_have_requests, releases_are_dated }
 import ./judge { prefixes_allow }
 import ./spelling { look_alike }
 import ./state {
   Holding, Kind, NameRequest, Offer, State, Transfer, first_counted_day, is_open_for, policy_role,
 }
 import ./version { number_of }
+
+// This and the other `keep_` functions are inline, so that each `proved require` is proved where a
+// route or a job makes its change.
+pub inline fn keep_all(before: State, after: State, edit tx: Tx) {
+  // A new table won't compile until it's listed here, as a reminder to give it a rule.
+  State {
+    names: _,
+    prefixes: _,
+    releases: _,
+    requests: _,
+    offers: _,
+    organizations: _,
+    downloads: _,
+    invitations: _,
+    policy: _,
+    spent: _,
+    give_ups: _,
+  } = after
+
+  keep_name_rules(before, after, edit tx)
+  keep_prefix_rules(before, after, edit tx)
+  keep_loss_rules(before, after, edit tx)
+  keep_release_rules(before, after, edit tx)
+  keep_sign_of_life_rules(before, after, edit tx)
+  keep_request_rules(before, after, edit tx)
+  keep_offer_rules(before, after, edit tx)
+  keep_policy_team_rules(before, after, edit tx)
+  guard_quotas(before, after, edit tx)
+
+  // Only the tests of these rules skip proofs. package.stet doesn't let a route do so.
+  if not tx.skips_proof {
+    proved require if notices_have_requests(before) { notices_have_requests(after) }
+    proved require if releases_are_dated(before) { releases_are_dated(after) }
+    proved require if releases_are_dated(before) { lost_releases_are_spent(before, after) }
+  }
+}
 
 // The ways that an owner can lose a name. Any loss that isn't a hand-over or a give-up counts as
 // `taken`, and so has to meet the rules for a request that takes a name.
@@ -61,59 +93,3 @@ fn is_handed_over(before: State, after: State, kind: Kind, name: Str) -> Bool {
 fn is_giving_up(before: State, after: State) -> Bool { after.give_ups != before.give_ups }
 
 fn is_at_or_after(date: Moment?, time: Moment) -> Bool { date is some(at) and at >= time }
-
-pub fn recent_counts_are_kept(before: State, after: State, time: Moment) -> Bool {
-  after.downloads.all_changes(before.downloads, ((_, day), _, now) => {
-    now is not none or day < first_counted_day(time)
-  })
-}
-
-pub fn facts_come_from_policy_team(before: State, after: State, role: Int) -> Bool {
-  if role >= policy_role { return true }
-
-  after.organizations.all_changes(before.organizations, (_, _, _) => false)
-    and after.downloads.all_changes(before.downloads, (_, _, _) => false)
-    and after.policy == before.policy
-}
-
-pub fn invitations_come_from_policy_team(before: State, after: State, role: Int) -> Bool {
-  after.invitations.all_changes(before.invitations, (_, _, now) => {
-    if now is none { not before.policy.open_to_join } else { role >= policy_role }
-  })
-}
-
-// A request may break these, and then gets 409 with the message.
-pub fn guard_quotas(before: State, after: State, edit tx: Tx) {
-  few_releases = after.releases.all_new_values(
-    before.releases,
-    release => release.publisher,
-    publisher => after.releases.count_by(it => it.publisher, publisher) <= 100_000,
-  )
-  tx.guard_rule(
-    "a publisher makes at most 100,000 releases",
-    few_releases,
-    message: "You have made too many releases.",
-  )
-
-  few_requests = after.requests.all_new_values(
-    before.requests,
-    request => request.requester,
-    requester => after.requests.count_by(it => it.requester, requester) <= 20_000,
-  )
-  tx.guard_rule(
-    "a publisher makes at most 20,000 requests",
-    few_requests,
-    message: "You have made too many requests.",
-  )
-
-  few_offers = after.offers.all_new_values(
-    before.offers,
-    offer => offer.from,
-    giver => after.offers.count_by(it => it.from, giver) <= 1_000,
-  )
-  tx.guard_rule(
-    "a publisher makes at most 1,000 offers",
-    few_offers,
-    message: "You have made too many offers.",
-  )
-}

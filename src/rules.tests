@@ -1,14 +1,10 @@
-// These tests break each rule in `State.rules` on purpose. The routes never do, so nothing else
-// would notice if a rule were weakened or removed.
-
-import ./state {
-  Holding, InvitationHash, Kind, NameRequest, Notice, Offer, OfferOutcome, Release, Reservation,
-  Transfer,
-}
+// Helpers for the tests in rules/, which break each rule on purpose. The routes never do, so
+// nothing else would notice if a rule were weakened or removed.
+import ./state { Notice, OfferOutcome, Release, Reservation }
 
 const start = Moment.epoch()
 
-// Returns the name of the rule that refuses this edit by `user_id`, or "" if it's allowed.
+// Returns the title of the first rule that refuses this edit by `user_id`, or "" if it's allowed.
 fn broken_rule(
   before: State,
   user_id: Str,
@@ -26,6 +22,10 @@ fn State.give(edit self, name: Str, owner: Str, since: Moment = start) {
   @names.put(name, Holding { owner, since })
 }
 
+fn State.reserve(edit self, prefix: Str, owner: Str) {
+  @prefixes.put(prefix, Reservation { owner, since: start })
+}
+
 fn ann_holds(name: Str) -> State {
   var state = State {}
   state.give(name, "ann")
@@ -38,6 +38,7 @@ const bos_request = NameRequest { kind: :single, name: "pad", requester: "bo", m
 const noticed = Holding { owner: "ann", since: start, notice: bos_notice }
 const anns_transfer = Transfer { from: "ann", notice_ends: due }
 const bos_pending = NameRequest { ..bos_request, transfer: anns_transfer }
+const bos_canceled = NameRequest { ..bos_pending, outcome: :canceled }
 
 const bos_answered = NameRequest {
   ..bos_request,
@@ -45,67 +46,9 @@ const bos_answered = NameRequest {
   transfer: Transfer { ..anns_transfer, reply: "No." },
 }
 
-// Gives Bo the name that he asked for.
-fn State.finish_transfer(edit self) {
-  @give("pad", "bo", due)
-  _ = @requests.update("r1", request => { request.outcome = :transferred })
-}
-
 fn State.give_notice(edit self, request: NameRequest) {
   @names.put("pad", noticed)
   @requests.put("r1", request)
-}
-
-test "a publisher makes at most 20,000 requests" {
-  request = NameRequest {
-    kind: :single,
-    name: "a",
-    requester: "ann",
-    made_at: start,
-    outcome: :refused([]),
-  }
-
-  var before = State {}
-  for i in 1..20_000 { before.requests.insert("{i}", request) }
-  expect broken_rule(before, "ann", state => state.requests.insert("last", request)) == ""
-
-  before.requests.insert("last", request)
-  expect broken_rule(before, "ann", state => state.requests.insert("extra", request))
-    == "You have made too many requests."
-}
-
-test "only the policy team gives the facts that requests are judged by" {
-  rule = "only the policy team gives the facts that requests are judged by"
-  expect broken_rule(State {}, "bo", state => state.organizations.put("bo", "acme")) == rule
-  expect broken_rule(State {}, "bo", state => state.downloads.put(("pad", 0), 0)) == rule
-  expect broken_rule(State {}, "bo", state => { state.policy.notice_seconds = 1 }) == rule
-}
-
-fn State.reserve(edit self, prefix: Str, owner: Str) {
-  @prefixes.put(prefix, Reservation { owner, since: start })
-}
-
-const anns_release = Release { version: "1.0.0", publisher: "ann", published_at: start }
-
-fn ann_has_a_key() -> State {
-  var state = State {}
-  state.names.put("pad", Holding { owner: "ann", since: start, keys: ["key:1"] })
-  state
-}
-
-fn State.publish(edit self, version: Str) {
-  @releases.put(("pad", version), Release { ..anns_release, version })
-  _ = @names.update("pad", holding => { holding.last_release = start })
-}
-
-test "a publisher makes at most 100,000 releases" {
-  var before = ann_has_a_key()
-  for i in 1..100_000 { before.releases.put(("pad", "0.0.{i}"), anns_release) }
-  expect broken_rule(before, "key:1", state => state.publish("1.0.0")) == ""
-
-  before.releases.put(("pad", "0.1.0"), anns_release)
-  expect broken_rule(before, "key:1", state => state.publish("1.0.0"))
-    == "You have made too many releases."
 }
 
 // Bo has asked for "pad", which puts Ann's "p-ad" at stake too.
@@ -125,28 +68,23 @@ fn State.decide(edit self, request: NameRequest, last_reply: Moment? = none) {
   @requests.put("r1", request)
 }
 
-const bos_canceled = NameRequest { ..bos_pending, outcome: :canceled }
-
-test "a recent count of downloads is never removed" {
-  var before = State {}
-  for day in [310, 311] { before.downloads.put(("pad", day), 5) }
-  expect broken_rule(before, "team", state => state.downloads.remove(("pad", 310)), due) == ""
-  expect broken_rule(before, "team", state => state.downloads.remove(("pad", 311)), due)
-    == "a recent count of downloads is never removed"
+// Gives Bo the name that he asked for.
+fn State.finish_transfer(edit self) {
+  @give("pad", "bo", due)
+  _ = @requests.update("r1", request => { request.outcome = :transferred })
 }
 
-test "only the policy team invites, and an invitation is only used up while joining is closed" {
-  rule = "only the policy team invites, and an invitation is only used up while joining is closed"
-  hash: InvitationHash = [0; 32]
-  user = each("ann", "team", "")
-  var before = State {}
-  expect broken_rule(before, user, state => state.invitations.put(hash, start))
-    == if user == "team" { "" } else { rule }
+const anns_release = Release { version: "1.0.0", publisher: "ann", published_at: start }
 
-  before.invitations.put(hash, start)
-  expect broken_rule(before, user, state => state.invitations.remove(hash)) == rule
-  before.policy.open_to_join = false
-  expect broken_rule(before, user, state => state.invitations.remove(hash)) == ""
+fn ann_has_a_key() -> State {
+  var state = State {}
+  state.names.put("pad", Holding { owner: "ann", since: start, keys: ["key:1"] })
+  state
+}
+
+fn State.publish(edit self, version: Str) {
+  @releases.put(("pad", version), Release { ..anns_release, version })
+  _ = @names.update("pad", holding => { holding.last_release = start })
 }
 
 const anns_offer = Offer {
@@ -187,16 +125,4 @@ fn broken_after(set_up: fn(edit State)) -> Text {
   var before = ann_has_offered()
   set_up(edit before)
   broken_rule(before, "bo", state => state.accept())
-}
-
-test "a publisher makes at most 1,000 offers" {
-  var before = anns_holdings()
-  canceled = Offer { ..anns_offer, outcome: :canceled }
-  before.offers.insert("received", Offer { ..canceled, from: "bo", to: "ann" })
-  for i in 1..1_000 { before.offers.insert("{i}", canceled) }
-  expect broken_rule(before, "ann", state => state.offers.insert("last", anns_offer)) == ""
-
-  before.offers.insert("last", canceled)
-  expect broken_rule(before, "ann", state => state.offers.insert("extra", anns_offer))
-    == "You have made too many offers."
 }

@@ -1,13 +1,11 @@
-// The stored data, and the rules that every change to it has to pass.
+// The stored data. Every change to it has to pass the rules in rules.stet.
 import time
 import server/saved_state { Tx }
 import server/store
 import ./dormancy {
   Activity, DownloadCount, Policy, download_days, latest, min_days_counted, signs_of_life,
 }
-import ./invariants {
-  is_spent_release, lost_releases_are_spent, notices_have_requests, releases_are_dated,
-}
+import ./invariants { is_spent_release }
 import ./outcome { Outcome }
 import ./rules
 import ./spelling {
@@ -629,55 +627,5 @@ pub fn State.activity(self, name: Str, holding: Holding, now: Moment) -> Activit
 pub State is saved_state.Stored {
   keeps_members = true
 
-  fn rules(before: State, after: State, edit tx: Tx) {
-    // A new table won't compile until it's listed here, as a reminder to give it a rule.
-    State {
-      names: _,
-      prefixes: _,
-      releases: _,
-      requests: _,
-      offers: _,
-      organizations: _,
-      downloads: _,
-      invitations: _,
-      policy: _,
-      spent: _,
-      give_ups: _,
-    } = after
-
-    rules.keep_name_rules(before, after, edit tx)
-    rules.keep_prefix_rules(before, after, edit tx)
-    rules.keep_loss_rules(before, after, edit tx)
-    rules.keep_release_rules(before, after, edit tx)
-    rules.keep_sign_of_life_rules(before, after, edit tx)
-    rules.keep_request_rules(before, after, edit tx)
-    rules.keep_offer_rules(before, after, edit tx)
-
-    kept_counts = tx.keeps_rule(
-      "a recent count of downloads is never removed",
-      rules.recent_counts_are_kept(before, after, tx.now),
-    )
-    proved require kept_counts
-
-    kept_facts = tx.keeps_rule(
-      "only the policy team gives the facts that requests are judged by",
-      rules.facts_come_from_policy_team(before, after, tx.role),
-    )
-    proved require kept_facts
-
-    kept_invitations = tx.keeps_rule(
-      "only the policy team invites, and an invitation is only used up while joining is closed",
-      rules.invitations_come_from_policy_team(before, after, tx.role),
-    )
-    proved require kept_invitations
-
-    rules.guard_quotas(before, after, edit tx)
-
-    // Only the tests of these rules skip proofs. package.stet doesn't let a route do so.
-    if not tx.skips_proof {
-      proved require if notices_have_requests(before) { notices_have_requests(after) }
-      proved require if releases_are_dated(before) { releases_are_dated(after) }
-      proved require if releases_are_dated(before) { lost_releases_are_spent(before, after) }
-    }
-  }
+  fn rules(before: State, after: State, edit tx: Tx) { rules.keep_all(before, after, edit tx) }
 }

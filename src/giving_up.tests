@@ -103,7 +103,7 @@ test "a name can't be given up while its downloads are too many, or unknown" {
 test "giving a name up leaves its prefix, which keeps a former owner out" {
   with_cast((Cast { ann, cyd, .. }) => {
     cyd.obtain("acme-old")
-    expect verdict(ann.reserve("acme")) == "granted"
+    ann.obtain_prefix("acme")
     ann.obtain("acme")
     expect ann.give_up("acme") == "204" and ann.give_up("acme") == "404 not_found"
     reserved = anonymous().get("/prefixes")
@@ -169,22 +169,20 @@ test "a name that's given up keeps its releases, and their numbers are spent" {
 test "giving a name up cancels its offer for good, and a refused attempt doesn't" {
   with_cast((Cast { team, ann, bo, .. }) => {
     for name in ["tool", "other"] { ann.obtain(name) }
-    expect verdict(ann.reserve("acme")) == "granted"
+    ann.obtain_prefix("acme")
     ann.obtain("acme")
-    with_name = "/handovers/{ann.offer(bo, ["tool", "other"]).text_at("id")}"
+    with_name = ann.make_offer(bo, ["tool", "other"])
     expect team.place(ann, "ours") == 204 and team.place(bo, "ours") == 204
-    with_prefix = "/handovers/{ann.offer(bo, [], ["acme"]).text_at("id")}"
+    with_prefix = ann.make_offer(bo, [], ["acme"])
 
     expect team.report("tool", 1_001) == 204 and ann.give_up("tool") == "409 still_downloaded"
     expect ann.give_up("acme") == "204"
-    for path in [with_name, with_prefix] {
-      expect bo.client.get(path).text_at("outcome") == "pending"
-    }
+    for id in [with_name, with_prefix] { expect bo.see_offer(id) == "200 pending" }
 
     expect team.report("tool", 0) == 204 and ann.give_up("tool") == "204"
     ann.obtain("tool")
-    expect bo.client.get(with_name).text_at("outcome") == "canceled"
-    expect bo.client.post("{with_name}/accept", "").status() == 409
+    expect bo.see_offer(with_name) == "200 canceled"
+    expect bo.accept(with_name) == "409 not_pending"
     expect ann.names() == ["other", "tool"]
   })
 }
@@ -215,19 +213,15 @@ test "when a name is given up and asked for at once, it's never freed under noti
 test "when a name is given up as its offer is accepted, just one of those is done" {
   with_cast((Cast { ann, bo, .. }) => {
     for name in ["tool", "other"] { ann.obtain(name) }
-    offer = "/handovers/{ann.offer(bo, ["tool", "other"]).text_at("id")}"
-    (given_up, accepted) = simulate(
-      only: [],
-      () => tasks.all(
-        () => ann.give_up("tool"),
-        () => bo.client.post("{offer}/accept", "").status(),
-      ),
-    )
+    offer = ann.make_offer(bo, ["tool", "other"])
+    (given_up, accepted) =
+      simulate(only: [], () => tasks.all(() => ann.give_up("tool"), () => bo.accept(offer)))
 
     if given_up == "204" {
-      expect accepted == 409 and is_free("tool") and ann.names() == ["other"]
+      expect accepted == "409 not_pending" and is_free("tool") and ann.names() == ["other"]
     } else {
-      expect given_up == "403 not_yours" and accepted == 200 and bo.names() == ["other", "tool"]
+      expect given_up == "403 not_yours" and accepted == "200 transferred"
+      expect bo.names() == ["other", "tool"]
     }
   })
 }
@@ -252,7 +246,7 @@ test "whatever fails, a name is given up in full or not at all" {
     key = ann.new_key(names)
     expect key.publish("left-pad", "1.0.0") == 201
     team.report_idle(["left-pad"])
-    offer = "/handovers/{ann.offer(bo, names).text_at("id")}"
+    offer = ann.make_offer(bo, names)
     sent = simulate(() => ann.client.post("/names/left-pad/give-up", `{"password":"ann password"}`))
     power_loss()
     start([])
@@ -260,7 +254,7 @@ test "whatever fails, a name is given up in full or not at all" {
     was_saved = is_free("left-pad")
     expect was_saved or sent.end is not :status(204)
     expect ann.names() == if was_saved { names[1..] } else { names[..] }
-    expect bo.client.get(offer).text_at("outcome") == if was_saved { "canceled" } else { "pending" }
+    expect bo.see_offer(offer) == if was_saved { "200 canceled" } else { "200 pending" }
     expect key.publish("leftpad", "1.0.0") == if was_saved { 409 } else { 201 }
   })
 }

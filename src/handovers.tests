@@ -2,28 +2,11 @@
 import json
 import tasks
 import server/scenarios { anonymous, move_clock, power_loss, start, wait }
-import ./scenes { Cast, Person, owner_of, path_of, reasons_in, time_until, verdict, with_cast }
+import ./scenes {
+  Cast, Person, is_under_notice, owner_of, path_of, summary, time_until, verdict, with_cast,
+}
 
 with scenarios
-
-// Sums up a reply, as in "200 canceled", "403 not_yours" or "409 blocked, reserved acme".
-fn summary(reply: scenarios.Reply) -> Text {
-  word = reply.text_at(if reply.status() < 400 { "outcome" } else { "error" })
-  "{reply.status()} {word}" + if word == "blocked" { reasons_in(reply) } else { "" }
-}
-
-// Makes an offer that has to be taken, and returns its id.
-fn Person.make_offer(self, to: Person, names: [Text], prefixes: [Text] = []) -> Text {
-  reply = @offer(to, names, prefixes)
-  expect summary(reply) == "201 pending"
-  reply.text_at("id")
-}
-
-fn Person.see(self, id: Str) -> Text { summary(@client.get("/handovers/{id}")) }
-
-fn Person.accept(self, id: Str) -> Text { summary(@client.post("/handovers/{id}/accept", "")) }
-
-fn Person.cancel(self, id: Str) -> Text { summary(@client.post("/handovers/{id}/cancel", "")) }
 
 fn Person.listed(self, path: Str = "/handovers") -> List<Text> {
   json.parse(@client.get(path).body).at("items").items().map(item => item.at("id").text())
@@ -32,7 +15,7 @@ fn Person.listed(self, path: Str = "/handovers") -> List<Text> {
 test "an offer changes nothing else, and only its parties and the team see it" {
   with_cast((Cast { team, ann, bo, cyd }) => {
     ann.obtain("left-pad")
-    expect ann.reserve("acme").text_at("outcome") == "granted"
+    ann.obtain_prefix("acme")
     made = ann.offer(bo, ["left-pad"], ["acme"])
     id = made.text_at("id")
     expect summary(made) == "201 pending"
@@ -48,7 +31,9 @@ test "an offer changes nothing else, and only its parties and the team see it" {
     }
 
     expect ann.listed() == [id] and bo.listed() == [id]
-    expect cyd.see(id) == "404 not_found" and cyd.listed().is_empty() and team.listed().is_empty()
+    expect cyd.see_offer(id) == "404 not_found"
+      and cyd.listed().is_empty()
+      and team.listed().is_empty()
     expect ann.client.get("/policy/handovers").status() == 403
     expect anonymous().get("/handovers/{id}").status() == 401
   })
@@ -72,7 +57,7 @@ test "an offer is refused if it's malformed, or isn't the caller's to make" {
   with_cast((Cast { team, ann, bo, cyd }) => {
     ann.obtain("tool")
     cyd.obtain("other")
-    expect cyd.reserve("acme").text_at("outcome") == "granted"
+    cyd.obtain_prefix("acme")
     many = List.filled_by(200, i => "name{i}")
     expect ann.offer(bo, []).status() == 400
     expect ann.offer(bo, ["tool", "tool"]).status() == 400
@@ -108,7 +93,7 @@ test "a name or a prefix is in one pending offer at a time" {
   with_cast((Cast { team, ann, bo, cyd }) => {
     for person in [ann, bo, cyd] { expect team.place(person, "ours") == 204 }
     for name in ["acme", "tool"] { ann.obtain(name) }
-    expect ann.reserve("acme").text_at("outcome") == "granted"
+    ann.obtain_prefix("acme")
     _ = ann.make_offer(bo, ["acme"])
     expect summary(ann.offer(cyd, ["tool", "acme"])) == "409 already_offered"
     expect summary(bo.offer(cyd, ["acme"])) == "403 not_yours"
@@ -121,12 +106,13 @@ test "a name or a prefix is in one pending offer at a time" {
 test "either party or the team can cancel an offer, once" {
   with_cast((Cast { team, ann, bo, cyd }) => {
     ann.obtain("tool")
-    expect cyd.cancel("none") == "404 not_found"
+    expect cyd.cancel_offer("none") == "404 not_found"
     for canceler in [ann, bo, team] {
       id = ann.make_offer(bo, ["tool"])
-      expect cyd.cancel(id) == "404 not_found"
-      expect canceler.cancel(id) == "200 canceled" and ann.see(id) == "200 canceled"
-      expect canceler.cancel(id) == "409 not_pending" and cyd.cancel(id) == "404 not_found"
+      expect cyd.cancel_offer(id) == "404 not_found"
+      expect canceler.cancel_offer(id) == "200 canceled" and ann.see_offer(id) == "200 canceled"
+      expect canceler.cancel_offer(id) == "409 not_pending"
+        and cyd.cancel_offer(id) == "404 not_found"
     }
   })
 }
@@ -136,9 +122,9 @@ test "a repeat of an offer doesn't make it again, even once it's canceled" {
     once = Person { ..ann, client: ann.client.with_header("idempotency-key", "once") }
     ann.obtain("tool")
     id = once.make_offer(bo, ["tool"])
-    expect bo.cancel(id) == "200 canceled"
+    expect bo.cancel_offer(id) == "200 canceled"
     expect summary(once.offer(bo, ["tool"])) == "409 already_done"
-    expect ann.listed() == [id] and ann.see(id) == "200 canceled"
+    expect ann.listed() == [id] and ann.see_offer(id) == "200 canceled"
   })
 }
 
@@ -153,12 +139,12 @@ test "an offer expires even in an outage" {
     power_loss()
     move_clock(5s)
     start([])
-    expect bo.see(first) == "200 expired"
-    expect bo.accept(first) == "409 not_pending" and bo.cancel(first) == "409 not_pending"
+    expect bo.see_offer(first) == "200 expired"
+    expect bo.accept(first) == "409 not_pending" and bo.cancel_offer(first) == "409 not_pending"
     expect bo.client.get("/handovers/{first}").text_at("expires") == made.text_at("expires")
 
     second = ann.make_offer(cyd, ["tool"])
-    expect cyd.cancel(second) == "200 canceled" and owner_of("tool") == ann.id
+    expect cyd.cancel_offer(second) == "200 canceled" and owner_of("tool") == ann.id
     expect ann.listed() == [second, first] and team.listed("/policy/handovers") == [second, first]
   })
 }
@@ -166,20 +152,20 @@ test "an offer expires even in an outage" {
 test "an offer expires on time, whatever the policy becomes, and stays expired" {
   with_cast((Cast { team, ann, bo, .. }) => {
     team.set_periods(notice: 1h)
-    expect ann.reserve("acme").text_at("outcome") == "granted"
+    ann.obtain_prefix("acme")
     made = ann.offer(bo, [], ["acme"])
     id = made.text_at("id")
     team.set_periods(notice: each(1s, 24h))
 
     move_clock(time_until(made.text_at("expires")) - 100ms)
-    expect ann.see(id) == "200 pending"
+    expect ann.see_offer(id) == "200 pending"
     move_clock(100ms)
-    expect ann.see(id) == "200 expired"
+    expect ann.see_offer(id) == "200 expired"
     if each(true, false) { expect ann.client.delete("/prefixes/acme").status() == 204 }
 
     wait(5s)
     move_clock(-1h)
-    expect ann.see(id) == "200 expired"
+    expect ann.see_offer(id) == "200 expired"
   })
 }
 
@@ -194,18 +180,18 @@ test "an offer is canceled for good once something in it leaves the giver" {
     for name in ["old-lib", "old-app"] { expect bo.ask(name).text_at("outcome") == "pending" }
     wait(5s)
     expect owner_of("old-lib") == bo.id
-    expect ann.see(moved) == "200 canceled" and ann.see(freed) == "200 canceled"
+    expect ann.see_offer(moved) == "200 canceled" and ann.see_offer(freed) == "200 canceled"
 
     team.set_periods(notice: 24h * 30)
     expect ann.accept(bo.make_offer(ann, ["old-lib"])) == "200 transferred"
     expect cyd.accept(moved) == "409 not_pending"
 
-    expect ann.reserve("acme").text_at("outcome") == "granted"
+    ann.obtain_prefix("acme")
     with_prefix = ann.make_offer(cyd, ["tool"], ["acme"])
     ender = if each(true, false) { ann } else { team }
     expect ender.client.delete("/prefixes/acme").status() == 204
-    expect ann.reserve("acme").text_at("outcome") == "granted"
-    expect ann.see(with_prefix) == "200 canceled"
+    ann.obtain_prefix("acme")
+    expect ann.see_offer(with_prefix) == "200 canceled"
     _ = ann.make_offer(cyd, ["tool"])
   })
 }
@@ -237,7 +223,7 @@ test "a prefix is offered with what it overlaps and looks like, and may leave ot
   with_cast((Cast { ann, bo, cyd, .. }) => {
     cyd.obtain("acme-old")
     prefixes: List<Text> = ["acme", "acme-labs"]
-    for prefix in prefixes { expect ann.reserve(prefix).text_at("outcome") == "granted" }
+    for prefix in prefixes { ann.obtain_prefix(prefix) }
     for name in ["acme", "acme-cli", "acme-sdk"] { ann.obtain(name) }
     expect summary(ann.offer(bo, ["acme-cli"])) == "409 blocked, reserved acme"
     expect summary(ann.offer(bo, ["acme-cli", "acme-sdk"])) == "409 blocked, reserved acme"
@@ -257,7 +243,7 @@ test "a prefix is offered with what it overlaps and looks like, and may leave ot
 
     expect verdict(ann.ask("acme-new")) == "refused, reserved acme"
     bo.obtain("acme-new")
-    expect cyd.cancel(cyd.make_offer(ann, ["acme-old"])) == "200 canceled"
+    expect cyd.cancel_offer(cyd.make_offer(ann, ["acme-old"])) == "200 canceled"
     _ = cyd.make_offer(bo, ["acme-old"])
   })
 }
@@ -265,7 +251,7 @@ test "a prefix is offered with what it overlaps and looks like, and may leave ot
 test "a prefix only blocks an offered name if the giver or a relative keeps it" {
   with_cast((Cast { team, ann, bo, cyd }) => {
     ann.obtain("left-pad")
-    expect verdict(bo.reserve("left")) == "granted"
+    bo.obtain_prefix("left")
     expect cyd.accept(ann.make_offer(cyd, ["left-pad"])) == "200 transferred"
     expect owner_of("left-pad") == cyd.id
     expect verdict(cyd.ask("left-trim")) == "refused, reserved left"
@@ -274,7 +260,7 @@ test "a prefix only blocks an offered name if the giver or a relative keeps it" 
     made_as_strangers = ann.make_offer(cyd, ["left-pad"])
     for person in [ann, bo] { expect team.place(person, "ours") == 204 }
     expect cyd.accept(made_as_strangers) == "409 blocked, reserved left"
-    expect ann.cancel(made_as_strangers) == "200 canceled"
+    expect ann.cancel_offer(made_as_strangers) == "200 canceled"
     expect summary(ann.offer(cyd, ["left-pad"])) == "409 blocked, reserved left"
   })
 }
@@ -282,9 +268,9 @@ test "a prefix only blocks an offered name if the giver or a relative keeps it" 
 test "a prefix that the giver keeps blocks an offer, even to the holder of an earlier one" {
   with_cast((Cast { ann, bo, cyd, .. }) => {
     ann.obtain("acme-sdk-js")
-    expect verdict(bo.reserve("acme")) == "granted"
-    expect verdict(cyd.reserve("sdk-acme")) == "granted"
-    expect verdict(ann.reserve("acmesdkjs")) == "granted"
+    bo.obtain_prefix("acme")
+    cyd.obtain_prefix("sdk-acme")
+    ann.obtain_prefix("acmesdkjs")
     expect summary(ann.offer(bo, ["acme-sdk-js"])) == "409 blocked, reserved acmesdkjs"
     expect bo.accept(ann.make_offer(bo, ["acme-sdk-js"], ["acmesdkjs"])) == "200 transferred"
   })
@@ -323,7 +309,7 @@ test "an accepted name moves with its releases, and without its keys or its vers
     }
 
     expect bos_key.publish("left-pad", "2.0.0") == 201
-    expect bo.accept(id) == "409 not_pending" and ann.cancel(id) == "409 not_pending"
+    expect bo.accept(id) == "409 not_pending" and ann.cancel_offer(id) == "409 not_pending"
 
     // Her key stays out even if she gets the name back.
     expect ann.accept(bo.make_offer(ann, ["left-pad", "left_pad"])) == "200 transferred"
@@ -338,7 +324,7 @@ test "an offer is judged again when it's accepted, and can be accepted later" {
     id = ann.make_offer(bo, names[..2])
     ann.obtain("left_pad")
     expect bo.accept(id) == "409 blocked, look_alike left_pad"
-    expect names.all(name => owner_of(name) == ann.id) and ann.see(id) == "200 pending"
+    expect names.all(name => owner_of(name) == ann.id) and ann.see_offer(id) == "200 pending"
 
     for person in [ann, bo] { expect team.place(person, "ours") == 204 }
     expect bo.accept(id) == "200 transferred"
@@ -373,7 +359,7 @@ test "a hand-over ends the requests that had its names at stake" {
     expect verdict(bo.client.get(lib)) == "transferred"
     expect verdict(bo.client.get(app)) == "refused, recently_acquired old-app"
     expect cyd.client.get(app).status() == 404 and ann.listed("/notices").is_empty()
-    expect not names.any(name => anonymous().get("/names/{name}").contains("notice_ends"))
+    expect not names.any(name => is_under_notice(name))
   })
 }
 
@@ -389,7 +375,7 @@ test "a hand-over of just some names at stake lifts the notice on the others too
     expect recipient.accept(ann.make_offer(recipient, ["old_lib", "oldlib"])) == "200 transferred"
     expect verdict(bo.client.get(request))
       == "refused, recently_acquired old_lib, recently_acquired oldlib"
-    expect not anonymous().get("/names/old-lib").contains("notice_ends")
+    expect not is_under_notice("old-lib")
     wait(2h)
     expect owner_of("old-lib") == ann.id
   })
@@ -421,7 +407,7 @@ test "when an offer is accepted and canceled at once, the name goes with the one
     ann.obtain("tool")
     id = ann.make_offer(bo, ["tool"])
     (accepted, canceled) =
-      simulate(only: [], () => tasks.all(() => bo.accept(id), () => ann.cancel(id)))
+      simulate(only: [], () => tasks.all(() => bo.accept(id), () => ann.cancel_offer(id)))
     if owner_of("tool") == bo.id {
       expect accepted == "200 transferred" and canceled == "409 not_pending"
     } else {
@@ -460,7 +446,7 @@ test "whatever fails, all of an offer moves or none of it" {
   with_cast((Cast { team, ann, bo, cyd }) => {
     team.set_periods(notice: 24h * 30)
     names: List<Text> = ["acme-cli", "tool"]
-    expect ann.reserve("acme").text_at("outcome") == "granted"
+    ann.obtain_prefix("acme")
     for name in names { ann.obtain(name) }
     wait(1s)
     request = path_of(cyd.ask("tool"))
@@ -469,8 +455,8 @@ test "whatever fails, all of an offer moves or none of it" {
     power_loss()
     start([])
 
-    was_saved = bo.see(id) == "200 transferred"
-    expect was_saved or (bo.see(id) == "200 pending" and sent.end is not :status(200))
+    was_saved = bo.see_offer(id) == "200 transferred"
+    expect was_saved or (bo.see_offer(id) == "200 pending" and sent.end is not :status(200))
     holder = if was_saved { bo.id } else { ann.id }
     expect names.all(name => owner_of(name) == holder)
     expect anonymous().get("/prefixes").text_at("items.0.owner") == holder

@@ -10,7 +10,10 @@ import server/scenarios {
 }
 import server/two_worlds
 import ./model_scene
-import ./scenes { Person, PublishingKey, log_in, owner_of, path_of, sign_up, time_until, verdict }
+import ./scenes {
+  Person, PublishingKey, is_under_notice, log_in, owner_of, path_of, sign_up, summary, time_until,
+  verdict,
+}
 
 with scenarios
 
@@ -53,7 +56,7 @@ test "a long name or prefix is known with its words moved and a separator droppe
     ann.obtain("fivetwothreefourone")
     expect verdict(bo.ask("one-two-three-four-five")) == "refused, look_alike fivetwothreefourone"
 
-    expect verdict(ann.reserve("big-corp-web-sdk-core")) == "granted"
+    ann.obtain_prefix("big-corp-web-sdk-core")
     expect verdict(bo.ask("corebigcorpsdkweb-x")) == "refused, reserved big-corp-web-sdk-core"
     expect verdict(bo.reserve("corebigcorpsdkweb")) == "refused, overlaps big-corp-web-sdk-core"
   })
@@ -133,7 +136,7 @@ test "a prefix keeps strangers from new names, and leaves earlier ones alone" {
   with_server(() => {
     (ann, bo) = (sign_up("ann"), sign_up("bo"))
     bo.obtain("acme-old")
-    expect verdict(ann.reserve("acme")) == "granted"
+    ann.obtain_prefix("acme")
 
     expect owner_of("acme-old") == bo.id
     expect verdict(ann.ask("acme_0ld")) == "refused, look_alike acme-old"
@@ -144,7 +147,7 @@ test "a prefix keeps strangers from new names, and leaves earlier ones alone" {
     team = log_in("policy")
     expect team.place(ann, "acme") == 204 and team.place(bo, "acme") == 204
     bo.obtain("acme-more")
-    expect verdict(bo.reserve("acme-labs")) == "granted"
+    bo.obtain_prefix("acme-labs")
     expect team.place(ann, "other") == 409 and team.place(bo, "other") == 409
   })
 }
@@ -153,7 +156,7 @@ test "a prefix can't overlap a stranger's, or look like a stranger's name" {
   with_server(() => {
     (ann, bo) = (sign_up("ann"), sign_up("bo"))
     ann.obtain("react")
-    expect verdict(ann.reserve("big-corp")) == "granted"
+    ann.obtain_prefix("big-corp")
 
     expect verdict(ann.reserve("big-corp")) == "refused, already_yours big-corp"
     expect verdict(bo.reserve("big-corp")) == "refused, taken big-corp"
@@ -162,15 +165,15 @@ test "a prefix can't overlap a stranger's, or look like a stranger's name" {
     }
 
     expect verdict(bo.reserve("re-act")) == "refused, look_alike react"
-    expect verdict(bo.reserve("big-sky")) == "granted"
+    bo.obtain_prefix("big-sky")
   })
 }
 
 test "a name that's under two strangers' prefixes goes to the one that came first" {
   with_server(() => {
     (ann, bo) = (sign_up("ann"), sign_up("bo"))
-    expect verdict(ann.reserve("big-corp")) == "granted"
-      and verdict(bo.reserve("corp")) == "granted"
+    ann.obtain_prefix("big-corp")
+    bo.obtain_prefix("corp")
     expect verdict(bo.ask("corp-big")) == "refused, reserved big-corp"
     ann.obtain("corp-big")
   })
@@ -179,7 +182,7 @@ test "a name that's under two strangers' prefixes goes to the one that came firs
 test "a reservation is ended by its holder or the policy team, and its names stay" {
   with_server(() => {
     (ann, bo) = (sign_up("ann"), sign_up("bo"))
-    for prefix in ["acme", "zenith"] { expect verdict(ann.reserve(prefix)) == "granted" }
+    for prefix in ["acme", "zenith"] { ann.obtain_prefix(prefix) }
     ann.obtain("acme-tools")
 
     expect bo.client.delete("/prefixes/acme").status() == 403
@@ -276,15 +279,9 @@ fn Person.invite(self) -> Text {
   reply.text_at("invitation")
 }
 
-fn send_join(name: Str, invitation: Str) -> Reply {
+fn join(name: Str, invitation: Str) -> Reply {
   body = json.object().put("name", name).put("password", "{name} password")
   anonymous().post("/join", body.put("invitation", invitation).finish())
-}
-
-// Returns "joined", or the refusal's status and code.
-fn try_to_join(name: Str, invitation: Str) -> Text {
-  reply = send_join(name, invitation)
-  if reply.status() == 200 { "joined" } else { "{reply.status()} {reply.text_at("error")}" }
 }
 
 const uninvited = "403 invitation_needed"
@@ -297,15 +294,15 @@ test "while joining is closed, an invitation from the policy team admits one pub
 
     team.set_open_to_join(false)
     without = anonymous().post("/join", `{"name":"bo","password":"bo password"}`)
-    expect without.status() == 403 and without.text_at("error") == "invitation_needed"
-    expect try_to_join(each("bo", "ann", ""), "made up") == uninvited
+    expect summary(without) == uninvited
+    expect summary(join(each("bo", "ann", ""), "made up")) == uninvited
 
     invitation = team.invite()
-    expect try_to_join("ann", invitation) == "409 taken"
+    expect summary(join("ann", invitation)) == "409 taken"
     power_loss()
     start(["ADMIN_NAME=colleague", "ADMIN_PASSWORD=colleague password"])
-    expect try_to_join("bo", invitation) == "joined"
-    expect try_to_join("cyd", invitation) == uninvited
+    expect summary(join("bo", invitation)) == "200"
+    expect summary(join("cyd", invitation)) == uninvited
 
     log_in("ann").obtain("pad")
     log_in("bo").obtain("chalk")
@@ -318,7 +315,7 @@ test "while joining is open, an invitation is ignored" {
   with_server(() => {
     team = log_in("policy")
     invitation = team.invite()
-    expect try_to_join("ann", invitation) == "joined" and try_to_join("bo", "made up") == "joined"
+    expect summary(join("ann", invitation)) == "200" and summary(join("bo", "made up")) == "200"
     odd = `{"name":"cy","password":"cy password","invitation":[1]}`
     expect anonymous().post("/join", odd).status() == 200
 
@@ -328,7 +325,7 @@ test "while joining is open, an invitation is ignored" {
     expect anonymous().post("/join", by_form, :form).status() == 200
 
     team.set_open_to_join(true)
-    expect try_to_join("ed", invitation) == "joined"
+    expect summary(join("ed", invitation)) == "200"
   })
 }
 
@@ -337,8 +334,9 @@ test "when several use an invitation at once, just one joins" {
     team = log_in("policy")
     team.set_open_to_join(false)
     invitation = team.invite()
-    results = simulate(only: [], () => tasks.map_index(3, i => try_to_join("guest{i}", invitation)))
-    expect results.sorted() == [uninvited, uninvited, "joined"]
+    results =
+      simulate(only: [], () => tasks.map_index(3, i => summary(join("guest{i}", invitation))))
+    expect results.sorted() == ["200", uninvited, uninvited]
   })
 }
 
@@ -348,13 +346,13 @@ test "whatever fails, an invitation is used up just if its publisher was added" 
     team = log_in("policy")
     team.set_open_to_join(false)
     invitation = team.invite()
-    sent = simulate(() => send_join("ann", invitation))
+    sent = simulate(() => join("ann", invitation))
     power_loss()
     start([])
 
     was_saved = anonymous().post("/login", "name=ann&password=ann+password", :form).status() == 200
     expect was_saved or sent.end is not :status(200)
-    expect try_to_join("bo", invitation) == if was_saved { uninvited } else { "joined" }
+    expect summary(join("bo", invitation)) == if was_saved { uninvited } else { "200" }
   })
 }
 
@@ -516,14 +514,14 @@ fn expect_anns_numbers_spent(key: PublishingKey) {
   for (name, version) in [("left_pad", "1.0.0"), ("left_pad", "1.0.0+b"), ("left-pad", "0.9.0")] {
     body = json.object().put("version", version).finish()
     reply = key.client.post("/names/{name}/releases", body)
-    expect reply.status() == 409 and reply.contains("version_used")
+    expect summary(reply) == "409 version_used"
   }
 }
 
 test "a transfer is judged again when its notice ends" {
   with_server(() => {
     dispute = open_dispute()
-    expect verdict(dispute.ann.reserve("left")) == "granted"
+    dispute.ann.obtain_prefix("left")
     expect dispute.team.report("left-pad", 994) == 204
     dispute.ann.obtain("pad-left")
 
@@ -531,7 +529,7 @@ test "a transfer is judged again when its notice ends" {
     expect dispute.outcome()
       == "refused, reserved left, still_downloaded left-pad, look_alike pad-left"
     expect owner_of("left-pad") == dispute.ann.id
-    expect not anonymous().get("/names/leftpad").contains("notice_ends")
+    expect not is_under_notice("leftpad")
   })
 }
 
@@ -734,7 +732,7 @@ test "a reply to a decided request answers the later notice on its name" {
     first = path_of(bo.ask("old-lib"))
     canceled = bo.client.post("{first}/cancel", "")
     too_soon = ann.client.post("{first}/reply", `{}`)
-    expect too_soon.status() == 409 and too_soon.contains("not_pending")
+    expect summary(too_soon) == "409 not_pending"
 
     later = cyd.ask("old-lib")
     expect verdict(later) == "pending"
@@ -893,12 +891,10 @@ fn try_to_meddle(outsiders: [TestClient], request_path: Str) {
 // Nor does it find those for a hand-over.
 fn try_handovers(outsider: Person, other: Person) {
   other.obtain("gift")
-  received = other.offer(outsider, ["gift"]).text_at("id")
-  expect outsider.client.post("/handovers/{received}/accept", "").status() == 200
+  expect outsider.accept(other.make_offer(outsider, ["gift"])) == "200 transferred"
 
   _ = outsider.offer(other, ["left-pad"])
-  made = outsider.offer(other, ["gift"]).text_at("id")
-  expect outsider.client.post("/handovers/{made}/cancel", "").status() == 200
+  expect outsider.cancel_offer(outsider.make_offer(other, ["gift"])) == "200 canceled"
 }
 
 test "others can't tell that a publisher was refused a name" {
@@ -956,10 +952,8 @@ test "others can't tell that a publisher has made an offer" {
     granted = ann.ask("left-pad")
     outsiders = [cy.client, anonymous()]
     offered = worlds.secretly(ann.client, outsiders, () => ann.offer(bo, ["left-pad"]))
-    for action in ["accept", "cancel"] {
-      _ = cy.client.post("/handovers/{offered.text_at("id")}/{action}", "")
-    }
-
+    _ = cy.accept(offered.text_at("id"))
+    _ = cy.cancel_offer(offered.text_at("id"))
     try_to_meddle(outsiders, path_of(granted))
     try_handovers(cy, bo)
   })
@@ -1039,7 +1033,7 @@ fn set_up_rivals(name: Str) -> Customer {
   _ = rival.ask("{name}-old")
   expect team.client.patch("/policy", `{"quiet_seconds":31536000}`).status() == 200
   (names, prefixes) = (["{name}-idle", "{name}-tools"], ["{name}-labs", "{name}-works"])
-  for prefix in prefixes { expect verdict(publisher.reserve(prefix)) == "granted" }
+  for prefix in prefixes { publisher.obtain_prefix(prefix) }
   expect publisher.offer(rival, names, prefixes).status() == 201
   Customer {
     people: [publisher.client, rival.client],

@@ -328,7 +328,7 @@ fn Model.after_moving(self, offer: Offer) -> Model? {
   if is_blocked { none } else { after }
 }
 
-// This and the next two return the outcome or the error that's expected.
+// This and the next two return the status that's expected, with its outcome or its error.
 pub fn Model.offer(
   edit self,
   from: Publisher,
@@ -346,38 +346,38 @@ pub fn Model.offer(
 
   for holder in @holders(offer) {
     if holder != from {
-      return if holder is none { "not_found" } else { "not_yours" }
+      return if holder is none { "404 not_found" } else { "403 not_yours" }
     }
   }
 
   for at, other in @offers {
     shares_something = other.names.any(name => offer.names.has(name))
       or other.prefixes.any(prefix => offer.prefixes.has(prefix))
-    if shares_something and @offer_outcome(at) == "pending" { return "already_offered" }
+    if shares_something and @offer_outcome(at) == "pending" { return "409 already_offered" }
   }
 
-  if @after_moving(offer) is none { return "blocked" }
+  if @after_moving(offer) is none { return "409 blocked" }
   @offers.push(offer)
-  "pending"
+  "201 pending"
 }
 
 pub fn Model.cancel_offer(edit self, who: Publisher, at: Int) -> Text {
-  if who != @offers[at].from and who != @offers[at].to { return "not_found" }
-  if @offer_outcome(at) != "pending" { return "not_pending" }
+  if who != @offers[at].from and who != @offers[at].to { return "404 not_found" }
+  if @offer_outcome(at) != "pending" { return "409 not_pending" }
   @offers[at].ended_as = "canceled"
-  "canceled"
+  "200 canceled"
 }
 
 pub fn Model.accept(edit self, who: Publisher, at: Int) -> Text {
   offer = copy @offers[at]
   if who != offer.to {
-    return if who == offer.from { "not_yours" } else { "not_found" }
+    return if who == offer.from { "403 not_yours" } else { "404 not_found" }
   }
 
-  if @offer_outcome(at) != "pending" { return "not_pending" }
+  if @offer_outcome(at) != "pending" { return "409 not_pending" }
 
-  self = @after_moving(offer) else return "blocked"
+  self = @after_moving(offer) else return "409 blocked"
   @offers[at].ended_as = "transferred"
   @pending.retain(request => not request.at_stake.any(name => offer.names.has(name)))
-  "transferred"
+  "200 transferred"
 }

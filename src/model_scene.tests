@@ -1,9 +1,9 @@
 // Takes random steps through the real routes and in the plain model, and compares the two.
 import json
 import random
-import server/scenarios { Reply, anonymous, main_host, move_clock, power_loss, start, wait }
+import server/scenarios { anonymous, main_host, move_clock, power_loss, start, wait }
 import ./model { Model, Organization, Publisher, Version }
-import ./scenes { Person, PublishingKey, log_in, sign_up, time_until }
+import ./scenes { Person, PublishingKey, log_in, sign_up, summary, time_until }
 
 data MadeKey { key: PublishingKey, scope: List<Text> }
 
@@ -131,9 +131,8 @@ fn Play.reply_late(edit self) {
   }
 }
 
-fn outcome_or_error(reply: Reply) -> Text {
-  reply.text_at(if reply.status() < 400 { "outcome" } else { "error" })
-}
+// The model knows that an offer is blocked, but not why.
+fn without_reasons(answer: Str) -> Str { answer.cut(',').0 }
 
 // Offers `name`, with most of what else its owner has.
 fn Play.offer(edit self, name: Text) {
@@ -149,7 +148,7 @@ fn Play.offer(edit self, name: Text) {
   }
 
   reply = @person(from).offer(@person(to), names, prefixes)
-  expect outcome_or_error(reply) == @plain.offer(from, to, names, prefixes)
+  expect without_reasons(summary(reply)) == @plain.offer(from, to, names, prefixes)
   if reply.status() == 201 { @offer_ids.push(reply.text_at("id")) }
 }
 
@@ -160,14 +159,13 @@ fn Play.answer_offer(edit self, accepts: Bool) {
   at = @offer_ids.size - 1 - @rng.below(min(@offer_ids.size, 2))
   who = @usually(@plain.offers[at].to)
   was_pending = copy @plain.pending
-  (action, expected) = if accepts {
-    ("accept", @plain.accept(who, at))
+  (answer, expected) = if accepts {
+    (@person(who).accept(@offer_ids[at]), @plain.accept(who, at))
   } else {
-    ("cancel", @plain.cancel_offer(who, at))
+    (@person(who).cancel_offer(@offer_ids[at]), @plain.cancel_offer(who, at))
   }
 
-  expect outcome_or_error(@person(who).client.post("/handovers/{@offer_ids[at]}/{action}", ""))
-    == expected
+  expect without_reasons(answer) == expected
   for request in was_pending {
     expect @team.client.get("/requests/{request.id}").text_at("outcome")
       == if @plain.pending.has(request) {

@@ -1,13 +1,9 @@
 // These tests run requests for names under prefixes through the real server, on a simulated
 // network, disk and clock.
 import server/scenarios { anonymous, power_loss, start, wait }
-import ./scenes { Cast, Person, owner_of, path_of, time_until, verdict, with_cast }
+import ./scenes { Cast, Person, is_under_notice, owner_of, path_of, time_until, verdict, with_cast }
 
 with scenarios
-
-fn Person.obtain_prefix(self, prefix: Str) { expect verdict(@reserve(prefix)) == "granted" }
-
-fn is_under_notice(name: Str) -> Bool { anonymous().get("/names/{name}").contains("notice_ends") }
 
 test "a prefix shields a dormant name, whichever spelling a stranger asks for" {
   with_cast((Cast { team, ann, bo, .. }) => {
@@ -70,8 +66,7 @@ test "a later prefix takes no part of an earlier one, even after a hand-over" {
     bo.obtain("acmesdk-go")
 
     wait(1m)
-    offer = ann.offer(cyd, [], ["acme"]).text_at("id")
-    expect cyd.client.post("/handovers/{offer}/accept", "").status() == 200
+    expect cyd.accept(ann.make_offer(cyd, [], ["acme"])) == "200 transferred"
     expect time_until(anonymous().get("/prefixes").text_at("items.0.since")) > -1s
     power_loss()
     start([])

@@ -1,6 +1,6 @@
 // These tests make and answer requests on the real server, on a simulated network, disk and clock.
 import server/scenarios { wait }
-import ./scenes { Cast, path_of, verdict, with_cast }
+import ./scenes { Cast, path_of, summary, verdict, with_cast }
 
 with scenarios
 
@@ -18,8 +18,7 @@ test "a reply to a decided request doesn't answer a later notice on a look-alike
     expect verdict(later) == "pending"
       and later.json_at("transfer.names_at_stake") == `["acme-pad"]`
 
-    refused = ann.client.post("{path_of(first)}/reply", `{}`)
-    expect refused.status() == 409 and refused.text_at("error") == "not_pending"
+    expect summary(ann.client.post("{path_of(first)}/reply", `{}`)) == "409 not_pending"
     expect verdict(cyd.client.get(path_of(later))) == "pending"
     expect ann.client.post("{path_of(later)}/reply", `{}`).status() == 200
   })

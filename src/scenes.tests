@@ -40,7 +40,7 @@ pub fn Person.reserve(self, prefix: Str) -> Reply {
 // Sums up a request, as in "granted" or "refused, look_alike left-pad".
 pub fn verdict(reply: Reply) -> Text { reply.text_at("outcome") + reasons_in(reply) }
 
-pub fn reasons_in(reply: Reply) -> Text {
+fn reasons_in(reply: Reply) -> Text {
   var text = ""
   for i in 0..reply.int_at("reasons.size") {
     text.add(", " + reply.text_at("reasons.{i}.code") + " " + reply.text_at("reasons.{i}.name"))
@@ -49,11 +49,27 @@ pub fn reasons_in(reply: Reply) -> Text {
   text
 }
 
+// Sums up any other reply, as in "204", "200 canceled", "403 not_yours" or
+// "409 blocked, reserved acme".
+pub fn summary(reply: Reply) -> Text {
+  status = reply.status()
+  if status < 400 and not reply.body.contains(`"outcome":`) { return "{status}" }
+
+  word = reply.text_at(if status < 400 { "outcome" } else { "error" })
+  "{status} {word}" + if word == "blocked" { reasons_in(reply) } else { "" }
+}
+
 pub fn path_of(request: Reply) -> Text { "/requests/{request.text_at("id")}" }
 
 pub fn Person.obtain(self, name: Str) { expect verdict(@ask(name)) == "granted" }
 
+pub fn Person.obtain_prefix(self, prefix: Str) { expect verdict(@reserve(prefix)) == "granted" }
+
 pub fn owner_of(name: Str) -> Text { anonymous().get("/names/{name}").text_at("owner") }
+
+pub fn is_under_notice(name: Str) -> Bool {
+  anonymous().get("/names/{name}").contains("notice_ends")
+}
 
 // Puts `publisher` in an organization, and returns the status.
 pub fn Person.place(self, publisher: Person, organization: Str) -> Int {
@@ -86,11 +102,24 @@ pub fn Person.offer(self, to: Person, names: [Text], prefixes: [Text] = []) -> R
   @client.post("/handovers", body.put("password", "{@name} password").finish())
 }
 
-// Sums up the reply, as in "204" or "403 not_yours".
+// Makes an offer that has to be taken, and returns its id.
+pub fn Person.make_offer(self, to: Person, names: [Text], prefixes: [Text] = []) -> Text {
+  reply = @offer(to, names, prefixes)
+  expect summary(reply) == "201 pending"
+  reply.text_at("id")
+}
+
+pub fn Person.see_offer(self, id: Str) -> Text { summary(@client.get("/handovers/{id}")) }
+
+pub fn Person.accept(self, id: Str) -> Text { summary(@client.post("/handovers/{id}/accept", "")) }
+
+pub fn Person.cancel_offer(self, id: Str) -> Text {
+  summary(@client.post("/handovers/{id}/cancel", ""))
+}
+
 pub fn Person.give_up(self, name: Str) -> Text {
   body = json.object().put("password", "{@name} password").finish()
-  reply = @client.post("/names/{name}/give-up", body)
-  if reply.status() == 204 { "204" } else { "{reply.status()} {reply.text_at("error")}" }
+  summary(@client.post("/names/{name}/give-up", body))
 }
 
 pub fn Person.set_periods(self, notice: Duration, quiet: Duration = 1s) {

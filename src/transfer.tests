@@ -43,8 +43,7 @@ test "a pause gives a notice more time even if it will be refused, and gives an 
     offer = cyd.client.get("/handovers/{made.text_at("id")}")
     expect offer.text_at("outcome") == "expired"
     expect offer.text_at("expires") == made.text_at("expires")
-    accepted = cyd.client.post("/handovers/{made.text_at("id")}/accept", "")
-    expect accepted.status() == 409 and accepted.text_at("error") == "not_pending"
+    expect cyd.accept(made.text_at("id")) == "409 not_pending"
 
     wait(5s)
     expect verdict(bo.client.get(request)) == "refused, still_downloaded old-lib"

@@ -85,7 +85,7 @@ test "a request puts at most 100 names at stake, even if they don't look like ea
   }
 
   // Her names don't keep a stranger from an anagram that's no look-alike.
-  expect ask_for_free_name(edit state, "cy", "oooabooo", start) == :granted
+  expect ask_for_free_name(edit state, "cyd", "oooabooo", start) == :granted
 
   wanted = NameRequest { kind: :single, name, requester: "bo", made_at: start + 24h * 365 }
   expect file_request(edit state, "r1", wanted).outcome == :pending

@@ -11,19 +11,14 @@ import server/scenarios {
 import server/two_worlds
 import ./model_scene
 import ./scenes {
-  Person, PublishingKey, is_under_notice, log_in, owner_of, path_of, sign_up, summary, time_until,
-  verdict,
+  Cast, Person, PublishingKey, gather_cast, is_under_notice, log_in, owner_of, path_of, sign_up,
+  summary, time_until, verdict, with_cast, with_server,
 }
 
 with scenarios
 
-fn with_server(scene: fn()) {
-  scenarios.run(main, settings: ["ADMIN_NAME=policy", "ADMIN_PASSWORD=policy password"], scene)
-}
-
 test "a name goes to the first who asks, and outlasts a power failure" {
-  with_server(() => {
-    (ann, bo) = (sign_up("ann"), sign_up("bo"))
+  with_cast((Cast { ann, bo, .. }) => {
     expect anonymous().get("/names/left-pad").status() == 404
     ann.obtain("left-pad")
 
@@ -36,8 +31,7 @@ test "a name goes to the first who asks, and outlasts a power failure" {
 }
 
 test "a look-alike goes only to the owner of the original" {
-  with_server(() => {
-    (ann, bo) = (sign_up("ann"), sign_up("bo"))
+  with_cast((Cast { ann, bo, .. }) => {
     ann.obtain("left-pad")
     expect verdict(bo.ask("pad_1eft")) == "refused, look_alike left-pad"
     expect bo.ask("Left-Pad").status() == 400
@@ -47,8 +41,7 @@ test "a look-alike goes only to the owner of the original" {
 }
 
 test "a long name or prefix is known with its words moved and a separator dropped" {
-  with_server(() => {
-    (ann, bo) = (sign_up("ann"), sign_up("bo"))
+  with_cast((Cast { ann, bo, .. }) => {
     ann.obtain("babel-plugin-transform-object-rest-spread")
     expect verdict(bo.ask("babelplugin-object-rest-spread-transform"))
       == "refused, look_alike babel-plugin-transform-object-rest-spread"
@@ -63,8 +56,8 @@ test "a long name or prefix is known with its words moved and a separator droppe
 }
 
 test "when strangers ask for look-alikes at once, just one is granted" {
-  with_server(() => {
-    people = [sign_up("ann"), sign_up("bo"), sign_up("cy")]
+  with_cast((Cast { ann, bo, cyd, .. }) => {
+    people = [ann, bo, cyd]
     wanted = ["left-pad", "pad_left", "1eftpad"]
     replies = simulate(only: [], () => tasks.map_index(3, i => people[i].ask(wanted[i])))
     expect replies.map(reply => reply.text_at("outcome")).sorted()
@@ -73,8 +66,7 @@ test "when strangers ask for look-alikes at once, just one is granted" {
 }
 
 test "a repeated request isn't filed twice, and a session ends at logout" {
-  with_server(() => {
-    ann = sign_up("ann")
+  with_cast((Cast { ann, .. }) => {
     retrying = Person { ..ann, client: ann.client.with_header("idempotency-key", "first try") }
     for _ in 0..2 { retrying.obtain("left-pad") }
     expect ann.client.get("/requests").int_at("items.size") == 1
@@ -85,8 +77,7 @@ test "a repeated request isn't filed twice, and a session ends at logout" {
 }
 
 test "requests are listed newest first, and are hidden from other publishers" {
-  with_server(() => {
-    (ann, bo) = (sign_up("ann"), sign_up("bo"))
+  with_cast((Cast { team, ann, bo, .. }) => {
     id = ann.ask("one").text_at("id")
     ann.obtain("two")
 
@@ -97,18 +88,17 @@ test "requests are listed newest first, and are hidden from other publishers" {
     expect bo.client.get("/requests/{id}").status() == 404
     expect bo.client.get("/requests").int_at("items.size") == 0
     expect bo.client.get("/policy/requests").status() == 403
-    expect log_in("policy").client.get("/policy/requests").text_at("items.1.id") == id
+    expect team.client.get("/policy/requests").text_at("items.1.id") == id
     expect anonymous().get("/publishers/{ann.id}/names").int_at("items.size") == 2
   })
 }
 
 test "related publishers may hold look-alikes, and then can't be parted" {
-  with_server(() => {
-    (team, ann, bo, cy) = (log_in("policy"), sign_up("ann"), sign_up("bo"), sign_up("cy"))
+  with_cast((Cast { team, ann, bo, cyd }) => {
     ann.obtain("left-pad")
-    expect team.place(ann, "acme") == 204 and team.place(cy, "other") == 204
+    expect team.place(ann, "acme") == 204 and team.place(cyd, "other") == 204
     expect bo.place(bo, "acme") == 403
-    expect verdict(cy.ask("leftpad")) == "refused, look_alike left-pad"
+    expect verdict(cyd.ask("leftpad")) == "refused, look_alike left-pad"
 
     expect team.place(bo, "acme") == 204
     bo.obtain("leftpad")
@@ -121,8 +111,7 @@ test "related publishers may hold look-alikes, and then can't be parted" {
 }
 
 test "a publisher who has left an organization is a stranger to it" {
-  with_server(() => {
-    (team, ann, bo) = (log_in("policy"), sign_up("ann"), sign_up("bo"))
+  with_cast((Cast { team, ann, bo, .. }) => {
     expect team.place(ann, "acme") == 204 and team.place(bo, "acme") == 204
     ann.obtain("left-pad")
     bo.obtain("chalk")
@@ -133,8 +122,7 @@ test "a publisher who has left an organization is a stranger to it" {
 }
 
 test "a prefix keeps strangers from new names, and leaves earlier ones alone" {
-  with_server(() => {
-    (ann, bo) = (sign_up("ann"), sign_up("bo"))
+  with_cast((Cast { team, ann, bo, .. }) => {
     bo.obtain("acme-old")
     ann.obtain_prefix("acme")
 
@@ -144,7 +132,6 @@ test "a prefix keeps strangers from new names, and leaves earlier ones alone" {
     ann.obtain("acme-new")
     bo.obtain("acmeology")
 
-    team = log_in("policy")
     expect team.place(ann, "acme") == 204 and team.place(bo, "acme") == 204
     bo.obtain("acme-more")
     bo.obtain_prefix("acme-labs")
@@ -153,8 +140,7 @@ test "a prefix keeps strangers from new names, and leaves earlier ones alone" {
 }
 
 test "a prefix can't overlap a stranger's, or look like a stranger's name" {
-  with_server(() => {
-    (ann, bo) = (sign_up("ann"), sign_up("bo"))
+  with_cast((Cast { ann, bo, .. }) => {
     ann.obtain("react")
     ann.obtain_prefix("big-corp")
 
@@ -170,8 +156,7 @@ test "a prefix can't overlap a stranger's, or look like a stranger's name" {
 }
 
 test "a name that's under two strangers' prefixes goes to the one that came first" {
-  with_server(() => {
-    (ann, bo) = (sign_up("ann"), sign_up("bo"))
+  with_cast((Cast { ann, bo, .. }) => {
     ann.obtain_prefix("big-corp")
     bo.obtain_prefix("corp")
     expect verdict(bo.ask("corp-big")) == "refused, reserved big-corp"
@@ -180,23 +165,21 @@ test "a name that's under two strangers' prefixes goes to the one that came firs
 }
 
 test "a reservation is ended by its holder or the policy team, and its names stay" {
-  with_server(() => {
-    (ann, bo) = (sign_up("ann"), sign_up("bo"))
+  with_cast((Cast { team, ann, bo, .. }) => {
     for prefix in ["acme", "zenith"] { ann.obtain_prefix(prefix) }
     ann.obtain("acme-tools")
 
     expect bo.client.delete("/prefixes/acme").status() == 403
     expect ann.client.delete("/prefixes/zenith").status() == 204
     expect anonymous().get("/prefixes").int_at("items.size") == 1
-    expect log_in("policy").client.delete("/prefixes/acme").status() == 204
+    expect team.client.delete("/prefixes/acme").status() == 204
     bo.obtain("acme-new")
     expect owner_of("acme-tools") == ann.id
   })
 }
 
 test "a key publishes under its own names, until it's revoked, and does nothing else" {
-  with_server(() => {
-    (ann, bo) = (sign_up("ann"), sign_up("bo"))
+  with_cast((Cast { ann, bo, .. }) => {
     for name in ["left-pad", "chalk"] { ann.obtain(name) }
     expect bo.ask_for_key(["left-pad"]).status() == 403
     expect bo.client.get("/keys").int_at("items.size") == 0
@@ -215,8 +198,7 @@ test "a key publishes under its own names, until it's revoked, and does nothing 
 }
 
 test "a key needs the password, and a publisher has at most 100 keys of 200 names" {
-  with_server(() => {
-    ann = sign_up("ann")
+  with_cast((Cast { ann, .. }) => {
     ann.obtain("pad")
     guessed =
       ann.client.post("/keys", `{"label":"ci","names":["pad"],"password":"not her password"}`)
@@ -231,8 +213,7 @@ test "a key needs the password, and a publisher has at most 100 keys of 200 name
 }
 
 test "a version is published once, however it's written" {
-  with_server(() => {
-    ann = sign_up("ann")
+  with_cast((Cast { ann, .. }) => {
     ann.obtain("left-pad")
     key = ann.new_key(["left-pad"])
     statuses = simulate(only: [], () => tasks.map_index(2, _ => key.publish("left-pad", "9.0.0")))
@@ -247,29 +228,22 @@ test "a version is published once, however it's written" {
   })
 }
 
-// Shortens the periods, so that a scene ends before its sessions expire. Returns the policy team.
-fn set_short_periods() -> Person {
-  team = log_in("policy")
-  expect team.client.patch("/policy", `{"quiet_seconds":172800,"notice_seconds":86400}`).status()
-    == 200
-  team
-}
-
+// These are short enough for a scene to end before its sessions expire.
 const quiet_period = 48h
 const notice_period = 24h
 
 test "only the policy team changes the thresholds, within their ranges" {
-  with_server(() => {
-    team = set_short_periods()
-    expect sign_up("bo").client.patch("/policy", `{"notice_seconds":1}`).status() == 403
-    expect team.client.patch("/policy", `{"notice_seconds":0}`).status() == 400
+  with_cast((Cast { team, bo, .. }) => {
+    team.set_periods(notice: notice_period, quiet: quiet_period)
+    expect bo.patch_policy(`{"notice_seconds":1}`).status() == 403
+    expect team.patch_policy(`{"notice_seconds":0}`).status() == 400
     expect anonymous().get("/policy").body
       == `{"quiet_seconds":172800,"notice_seconds":86400,"max_downloads":1000,"open_to_join":true}`
   })
 }
 
 fn Person.set_open_to_join(self, is_open: Bool) {
-  reply = @client.patch("/policy", json.object().put("open_to_join", is_open).finish())
+  reply = @patch_policy(json.object().put("open_to_join", is_open).finish())
   expect reply.status() == 200 and reply.json_at("open_to_join") == "{is_open}"
 }
 
@@ -290,7 +264,7 @@ test "while joining is closed, an invitation from the policy team admits one pub
   with_server(() => {
     (team, ann) = (log_in("policy"), sign_up("ann"))
     expect ann.client.post("/invitations", "").status() == 403
-    expect ann.client.patch("/policy", `{"open_to_join":false}`).status() == 403
+    expect ann.patch_policy(`{"open_to_join":false}`).status() == 403
 
     team.set_open_to_join(false)
     without = anonymous().post("/join", `{"name":"bo","password":"bo password"}`)
@@ -316,7 +290,7 @@ test "while joining is open, an invitation is ignored" {
     team = log_in("policy")
     invitation = team.invite()
     expect summary(join("ann", invitation)) == "200" and summary(join("bo", "made up")) == "200"
-    odd = `{"name":"cy","password":"cy password","invitation":[1]}`
+    odd = `{"name":"cyd","password":"cyd password","invitation":[1]}`
     expect anonymous().post("/join", odd).status() == 200
 
     team.set_open_to_join(false)
@@ -357,8 +331,7 @@ test "whatever fails, an invitation is used up just if its publisher was added" 
 }
 
 test "downloads are added up over 90 days, and a day's count can be corrected" {
-  with_server(() => {
-    (team, ann) = (log_in("policy"), sign_up("ann"))
+  with_cast((Cast { team, ann, .. }) => {
     ann.obtain("pad")
     expect ann.report("pad", 5_000) == 403
     expect team.report("pad", 1, days_ago: 90) == 400 and team.report("pad", 1, days_ago: -1) == 400
@@ -375,8 +348,7 @@ test "downloads are added up over 90 days, and a day's count can be corrected" {
 }
 
 test "a report has at most 1,000 names, each once" {
-  with_server(() => {
-    team = log_in("policy")
+  with_cast((Cast { team, .. }) => {
     path = "/downloads/{time.date(Clock.now())}"
     for (size, distinct, status) in [(1_001, 1_001, 400), (2, 1, 400), (1_000, 1_000, 204)] {
       counts = List.filled_by(
@@ -389,8 +361,8 @@ test "a report has at most 1,000 names, each once" {
 }
 
 test "a request for a name in use is refused with each sign of life" {
-  with_server(() => {
-    (team, ann, bo) = (set_short_periods(), sign_up("ann"), sign_up("bo"))
+  with_cast((Cast { team, ann, bo, .. }) => {
+    team.set_periods(notice: notice_period, quiet: quiet_period)
     ann.obtain("pad")
     move_clock(quiet_period)
     expect ann.new_key(["pad"]).publish("pad", "1.0.0") == 201
@@ -403,8 +375,8 @@ test "a request for a name in use is refused with each sign of life" {
 }
 
 test "a name with releases needs counts for 80 of the last 90 days" {
-  with_server(() => {
-    (team, ann, bo) = (set_short_periods(), sign_up("ann"), sign_up("bo"))
+  with_cast((Cast { team, ann, bo, .. }) => {
+    team.set_periods(notice: notice_period, quiet: quiet_period)
     released: List<Text> = ["busy", "huge", "gappy", "idle"]
     for name in released + ["empty"] { ann.obtain(name) }
     key = ann.new_key(released)
@@ -425,10 +397,18 @@ test "a name with releases needs counts for 80 of the last 90 days" {
 }
 
 // Ann has left "left-pad" and a look-alike dormant, and Bo has just asked for it.
-data Dispute { team: Person, ann: Person, bo: Person, anns_key: PublishingKey, path: Text }
+data Dispute {
+  team: Person,
+  ann: Person,
+  bo: Person,
+  cyd: Person,
+  anns_key: PublishingKey,
+  path: Text,
+}
 
-fn open_dispute() -> Dispute {
-  (team, ann, bo) = (set_short_periods(), sign_up("ann"), sign_up("bo"))
+fn open_dispute(cast: Cast) -> Dispute {
+  Cast { team, ann, bo, cyd } = cast
+  team.set_periods(notice: notice_period, quiet: quiet_period)
   names: List<Text> = ["chalk", "left-pad", "leftpad"]
   for name in names { ann.obtain(name) }
   anns_key = ann.new_key(names)
@@ -439,8 +419,10 @@ fn open_dispute() -> Dispute {
 
   reply = bo.ask("left-pad")
   expect verdict(reply) == "pending"
-  Dispute { team, ann, bo, anns_key, path: path_of(reply) }
+  Dispute { team, ann, bo, cyd, anns_key, path: path_of(reply) }
 }
+
+fn with_dispute(scene: fn(Dispute)) { with_cast(cast => scene(open_dispute(cast))) }
 
 fn Dispute.outcome(self) -> Text { verdict(@bo.client.get(@path)) }
 
@@ -455,8 +437,7 @@ fn pass(period: Duration) {
 }
 
 test "a dormant name moves when its notice ends, without its keys or its versions' numbers" {
-  with_server(() => {
-    dispute = open_dispute()
+  with_dispute(dispute => {
     Dispute { ann, bo, anns_key, .. } = dispute
     expect ann.client.get("/notices").json_at("items.0.transfer.names_at_stake")
       == `["left-pad","leftpad"]`
@@ -486,8 +467,8 @@ test "a dormant name moves when its notice ends, without its keys or its version
 }
 
 test "the numbers of a name that was moved or freed are spent for its look-alikes" {
-  with_server(() => {
-    (team, ann, bo) = (set_short_periods(), sign_up("ann"), sign_up("bo"))
+  with_cast((Cast { team, ann, bo, .. }) => {
+    team.set_periods(notice: notice_period, quiet: quiet_period)
     names: List<Text> = ["left-pad", "leftpad"]
     for name in names { ann.obtain(name) }
     anns_key = ann.new_key(names)
@@ -519,8 +500,7 @@ fn expect_anns_numbers_spent(key: PublishingKey) {
 }
 
 test "a transfer is judged again when its notice ends" {
-  with_server(() => {
-    dispute = open_dispute()
+  with_dispute(dispute => {
     dispute.ann.obtain_prefix("left")
     expect dispute.team.report("left-pad", 994) == 204
     dispute.ann.obtain("pad-left")
@@ -534,8 +514,8 @@ test "a transfer is judged again when its notice ends" {
 }
 
 test "a transfer is refused if too few days have counts when its notice ends" {
-  with_server(() => {
-    (team, ann, bo) = (set_short_periods(), sign_up("ann"), sign_up("bo"))
+  with_cast((Cast { team, ann, bo, .. }) => {
+    team.set_periods(notice: notice_period, quiet: quiet_period)
     ann.obtain("pad")
     expect ann.new_key(["pad"]).publish("pad", "1.0.0") == 201
     move_clock(quiet_period)
@@ -549,10 +529,9 @@ test "a transfer is refused if too few days have counts when its notice ends" {
 }
 
 test "a running notice isn't shortened by a new policy or a second request" {
-  with_server(() => {
-    dispute = open_dispute()
-    expect dispute.team.client.patch("/policy", `{"notice_seconds":1}`).status() == 200
-    expect verdict(sign_up("cy").ask("leftpad"))
+  with_dispute(dispute => {
+    expect dispute.team.patch_policy(`{"notice_seconds":1}`).status() == 200
+    expect verdict(dispute.cyd.ask("leftpad"))
       == "refused, under_notice left-pad, under_notice leftpad"
     pass(1h)
     expect dispute.outcome() == "pending"
@@ -575,9 +554,8 @@ fn time_left(party: Person, path: Str) -> Duration {
 }
 
 test "a notice that ends during an outage runs again from the start" {
-  with_server(() => {
-    (team, ann, bo) = (log_in("policy"), sign_up("ann"), sign_up("bo"))
-    expect team.client.patch("/policy", `{"quiet_seconds":1,"notice_seconds":4}`).status() == 200
+  with_cast((Cast { team, ann, bo, .. }) => {
+    team.set_periods(notice: 4s)
     for name in ["old-lib", "old-app"] { ann.obtain(name) }
     wait(1s)
     (lib, app) = (path_of(bo.ask("old-lib")), path_of(bo.ask("old-app")))
@@ -594,9 +572,8 @@ test "a notice that ends during an outage runs again from the start" {
 }
 
 test "an outage gives a notice that's over one more day, and a running one no more time" {
-  with_server(() => {
-    (team, ann, bo) = (log_in("policy"), sign_up("ann"), sign_up("bo"))
-    expect team.client.patch("/policy", `{"quiet_seconds":1}`).status() == 200
+  with_cast((Cast { team, ann, bo, .. }) => {
+    expect team.patch_policy(`{"quiet_seconds":1}`).status() == 200
     for name in ["old-lib", "old-app"] { ann.obtain(name) }
     move_clock(time_until("2027-03-01T12:00:00Z"))
     lib = path_of(bo.ask("old-lib"))
@@ -612,8 +589,7 @@ test "an outage gives a notice that's over one more day, and a running one no mo
 }
 
 test "a notice that ends during a pause runs again from when the service goes on" {
-  with_server(() => {
-    (team, ann, bo) = (log_in("policy"), sign_up("ann"), sign_up("bo"))
+  with_cast((Cast { team, ann, bo, .. }) => {
     team.set_periods(notice: 4s)
     for name in ["old-lib", "oldlib", "old-app"] { ann.obtain(name) }
     wait(1s)
@@ -637,8 +613,7 @@ test "a notice that ends during a pause runs again from when the service goes on
 }
 
 test "a notice that ends while nothing can be saved gets a day from when saving works" {
-  with_server(() => {
-    (team, ann, bo) = (log_in("policy"), sign_up("ann"), sign_up("bo"))
+  with_cast((Cast { team, ann, bo, .. }) => {
     team.set_periods(notice: 24h * 30)
     ann.obtain("old-lib")
     move_clock(time_until("2027-03-01T12:00:00Z"))
@@ -667,8 +642,7 @@ test "a notice that ends while nothing can be saved gets a day from when saving 
 
 test "whatever fails, a transfer is made in full" {
   set_time_limit(120s)
-  with_server(() => {
-    dispute = open_dispute()
+  with_dispute(dispute => {
     simulate(() => pass(notice_period))
 
     // A crash or a delay at the notice's end gives it another day.
@@ -683,8 +657,7 @@ test "whatever fails, a transfer is made in full" {
 
 test "whatever fails during the start, a notice that ended in an outage isn't acted on" {
   set_time_limit(120s)
-  with_server(() => {
-    Dispute { ann, path, .. } = open_dispute()
+  with_dispute((Dispute { ann, path, .. }) => {
     power_loss()
     move_clock(notice_period * 2)
     simulate(() => {
@@ -699,13 +672,12 @@ test "whatever fails during the start, a notice that ended in an outage isn't ac
 }
 
 test "the owner's reply stops a transfer, and protects the names for a quiet period" {
-  with_server(() => {
-    dispute = open_dispute()
+  with_dispute(dispute => {
     Dispute { team, ann, bo, path, .. } = dispute
     message = `{"message":"Still here."}`
     expect bo.client.post("{path}/reply", message).status() == 403
     expect team.client.post("{path}/reply", message).status() == 403
-    expect sign_up("cy").client.post("{path}/reply", message).status() == 404
+    expect dispute.cyd.client.post("{path}/reply", message).status() == 404
 
     pass(notice_period - 1m)
     expect ann.client.post("{path}/reply", message).status() == 200
@@ -724,9 +696,8 @@ test "the owner's reply stops a transfer, and protects the names for a quiet per
 }
 
 test "a reply to a decided request answers the later notice on its name" {
-  with_server(() => {
-    _ = set_short_periods()
-    (ann, bo, cyd) = (sign_up("ann"), sign_up("bo"), sign_up("cyd"))
+  with_cast((Cast { team, ann, bo, cyd }) => {
+    team.set_periods(notice: notice_period, quiet: quiet_period)
     ann.obtain("old-lib")
     move_clock(quiet_period)
     first = path_of(bo.ask("old-lib"))
@@ -752,20 +723,17 @@ test "a reply to a decided request answers the later notice on its name" {
 }
 
 test "a former owner's reply doesn't answer a notice to the new one" {
-  with_server(() => {
-    Dispute { ann, path, .. } = open_dispute()
+  with_dispute((Dispute { ann, cyd, path, .. }) => {
     pass(notice_period)
     pass(quiet_period)
-    cy = sign_up("cy")
-    later = path_of(cy.ask("left-pad"))
+    later = path_of(cyd.ask("left-pad"))
     expect ann.client.post("{path}/reply", `{}`).status() == 409
-    expect verdict(cy.client.get(later)) == "pending"
+    expect verdict(cyd.client.get(later)) == "pending"
   })
 }
 
 test "a reply keeps the name, even as its request is canceled and made again" {
-  with_server(() => {
-    Dispute { ann, bo, path, .. } = open_dispute()
+  with_dispute((Dispute { ann, bo, path, .. }) => {
     ((_, asked), status) = simulate(
       only: [],
       () => tasks.all(
@@ -784,8 +752,7 @@ test "a reply keeps the name, even as its request is canceled and made again" {
 
 test "when a reply races with the transfer, the owner keeps the name just if it was accepted" {
   set_time_limit(120s)
-  with_server(() => {
-    Dispute { ann, bo, path, .. } = open_dispute()
+  with_dispute((Dispute { ann, bo, path, .. }) => {
     status = simulate(only: [], () => {
       move_clock(notice_period)
       wait(each(0s, 1s, 3s))
@@ -799,8 +766,7 @@ test "when a reply races with the transfer, the owner keeps the name just if it 
 
 test "whatever fails, a reply that was accepted keeps the name" {
   set_time_limit(120s)
-  with_server(() => {
-    dispute = open_dispute()
+  with_dispute(dispute => {
     sent = simulate(() => dispute.ann.client.post("{dispute.path}/reply", `{}`))
     power_loss()
     start([])
@@ -817,8 +783,7 @@ test "whatever fails, a reply that was accepted keeps the name" {
 
 test "whatever fails, a version that was accepted stays used" {
   set_time_limit(120s)
-  with_server(() => {
-    ann = sign_up("ann")
+  with_cast((Cast { ann, .. }) => {
     ann.obtain("pad")
     key = ann.new_key(["pad"])
     sent = simulate(() => key.client.post("/names/pad/releases", `{"version":"1.0.0"}`))
@@ -832,8 +797,7 @@ test "whatever fails, a version that was accepted stays used" {
 }
 
 test "a reply has at most 2,000 bytes" {
-  with_server(() => {
-    Dispute { ann, path, .. } = open_dispute()
+  with_dispute((Dispute { ann, path, .. }) => {
     for (size, status) in [(2_001, 400), (2_000, 200)] {
       body = json.object().put("message", "a".repeat(size)).finish()
       expect ann.client.post("{path}/reply", body).status() == status
@@ -842,8 +806,7 @@ test "a reply has at most 2,000 bytes" {
 }
 
 test "a release under any name at stake stops a transfer" {
-  with_server(() => {
-    dispute = open_dispute()
+  with_dispute(dispute => {
     expect dispute.anns_key.publish("chalk", "1.0.0") == 201 and dispute.outcome() == "pending"
     expect dispute.anns_key.publish("leftpad", "1.0.0") == 201
     expect dispute.outcome() == "refused, recent_release leftpad"
@@ -853,8 +816,8 @@ test "a release under any name at stake stops a transfer" {
 }
 
 test "a release while the clock is set back doesn't make a name look dormant" {
-  with_server(() => {
-    (team, ann, bo) = (set_short_periods(), sign_up("ann"), sign_up("bo"))
+  with_cast((Cast { team, ann, bo, .. }) => {
+    team.set_periods(notice: notice_period, quiet: quiet_period)
     ann.obtain("pad")
     key = ann.new_key(["pad"])
     team.report_idle(["pad"])
@@ -869,8 +832,7 @@ test "a release while the clock is set back doesn't make a name look dormant" {
 }
 
 test "the requester or the policy team can cancel a transfer" {
-  with_server(() => {
-    Dispute { team, ann, bo, path, .. } = open_dispute()
+  with_dispute((Dispute { team, ann, bo, path, .. }) => {
     canceler = if each(true, false) { team } else { bo }
     expect ann.client.post("{path}/cancel", "").status() == 403
     expect verdict(canceler.client.post("{path}/cancel", "")) == "canceled"
@@ -899,21 +861,21 @@ fn try_handovers(outsider: Person, other: Person) {
 
 test "others can't tell that a publisher was refused a name" {
   two_worlds.run(with_server, worlds => {
-    (ann, bo, cy) = (sign_up("ann"), sign_up("bo"), sign_up("cy"))
+    Cast { ann, bo, cyd, .. } = gather_cast()
     ann.obtain("left-pad")
-    cy.obtain("chalk")
-    outsiders = [ann.client, cy.client, anonymous()]
+    cyd.obtain("chalk")
+    outsiders = [ann.client, cyd.client, anonymous()]
     refused = worlds.secretly(bo.client, outsiders, () => bo.ask("pad-left"))
     try_to_meddle(outsiders, "/requests/{refused.text_at("id")}")
-    try_handovers(cy, bo)
+    try_handovers(cyd, bo)
     worlds.also_get(["/requests?limit=1"])
   })
 }
 
 test "others can't tell who asked for a name that's under notice" {
   two_worlds.run(with_server, worlds => {
-    _ = set_short_periods()
-    (ann, bo, cy) = (sign_up("ann"), sign_up("bo"), sign_up("cy"))
+    Cast { team, ann, bo, cyd } = gather_cast()
+    team.set_periods(notice: notice_period, quiet: quiet_period)
     ann.obtain("left-pad")
     move_clock(quiet_period)
     di = sign_up("di")
@@ -922,7 +884,7 @@ test "others can't tell who asked for a name that's under notice" {
       ann.client,
       outsiders,
       () => bo.ask("left-pad"),
-      () => cy.ask("left-pad"),
+      () => cyd.ask("left-pad"),
     )
     try_to_meddle(outsiders, "/requests/{pending.text_at("id")}")
     try_handovers(di, bo)
@@ -932,9 +894,8 @@ test "others can't tell who asked for a name that's under notice" {
 test "others can't tell what an owner replied" {
   set_time_limit(120s)
   two_worlds.run(with_server, worlds => {
-    Dispute { ann, anns_key, path, .. } = open_dispute()
-    cy = sign_up("cy")
-    outsiders = [cy.client, anns_key.client, anonymous()]
+    Dispute { ann, cyd, anns_key, path, .. } = open_dispute(gather_cast())
+    outsiders = [cyd.client, anns_key.client, anonymous()]
     _ = worlds.secretly_either(
       ann.client,
       outsiders,
@@ -942,26 +903,26 @@ test "others can't tell what an owner replied" {
       () => ann.client.post("{path}/reply", `{}`),
     )
     try_to_meddle(outsiders, path)
-    try_handovers(cy, ann)
+    try_handovers(cyd, ann)
   })
 }
 
 test "others can't tell that a publisher has made an offer" {
   two_worlds.run(with_server, worlds => {
-    (ann, bo, cy) = (sign_up("ann"), sign_up("bo"), sign_up("cy"))
+    Cast { ann, bo, cyd, .. } = gather_cast()
     granted = ann.ask("left-pad")
-    outsiders = [cy.client, anonymous()]
+    outsiders = [cyd.client, anonymous()]
     offered = worlds.secretly(ann.client, outsiders, () => ann.offer(bo, ["left-pad"]))
-    _ = cy.accept(offered.text_at("id"))
-    _ = cy.cancel_offer(offered.text_at("id"))
+    _ = cyd.accept(offered.text_at("id"))
+    _ = cyd.cancel_offer(offered.text_at("id"))
     try_to_meddle(outsiders, path_of(granted))
-    try_handovers(cy, bo)
+    try_handovers(cyd, bo)
   })
 }
 
 test "others can't tell that a publisher has a key" {
   two_worlds.run(with_server, worlds => {
-    (ann, bo) = (sign_up("ann"), sign_up("bo"))
+    Cast { ann, bo, .. } = gather_cast()
     granted = ann.ask("left-pad")
     outsiders = [bo.client, anonymous()]
     _ = worlds.secretly(ann.client, outsiders, () => ann.ask_for_key(["left-pad"]))
@@ -993,7 +954,7 @@ test "names are given up as in a plain model, among notices, releases and offers
 // Leaves a transfer pending, with periods so short that the search can reach its end.
 fn set_up_publisher(name: Str) -> Customer {
   (team, publisher, rival) = (log_in("policy"), sign_up(name), sign_up("{name}-rival"))
-  _ = team.client.patch("/policy", `{"quiet_seconds":2,"notice_seconds":60}`)
+  team.set_periods(notice: 1m, quiet: 2s)
   for suffix in ["tools", "old", "0ld", "idle", "typo"] { _ = publisher.ask("{name}-{suffix}") }
   _ = publisher.give_up("{name}-typo")
   _ = publisher.reserve("{name}-labs")
@@ -1020,7 +981,7 @@ test "no sequence of requests breaks a rule" (seed: request_search.Seed) {
 // The parties to a transfer rightly see each other, so no more names may go dormant after this.
 fn set_up_rivals(name: Str) -> Customer {
   (team, publisher, rival) = (log_in("policy"), sign_up(name), sign_up("{name}-rival"))
-  expect team.client.patch("/policy", `{"quiet_seconds":1}`).status() == 200
+  expect team.patch_policy(`{"quiet_seconds":1}`).status() == 200
   for suffix in ["tools", "old", "idle"] { publisher.obtain("{name}-{suffix}") }
   _ = publisher.new_key(["{name}-tools"])
   publisher.obtain("{name}-spare")
@@ -1031,7 +992,7 @@ fn set_up_rivals(name: Str) -> Customer {
   _ = publisher.client.post("/requests/{rival.ask("{name}-idle").text_at("id")}/reply", `{}`)
   _ = rival.client.post("/requests/{rival.ask("{name}-tools").text_at("id")}/cancel", "")
   _ = rival.ask("{name}-old")
-  expect team.client.patch("/policy", `{"quiet_seconds":31536000}`).status() == 200
+  expect team.patch_policy(`{"quiet_seconds":31536000}`).status() == 200
   (names, prefixes) = (["{name}-idle", "{name}-tools"], ["{name}-labs", "{name}-works"])
   for prefix in prefixes { publisher.obtain_prefix(prefix) }
   expect publisher.offer(rival, names, prefixes).status() == 201

@@ -9,7 +9,7 @@ pub const names: List<Text> = ["acme-pad", "acrne_pad", "pad-acme", "acmepad", "
 // third, though they don't overlap.
 pub const prefixes: List<Text> = ["acme", "acrne.pad", "pad", "cha1k"]
 
-pub type Publisher = ann | bo | cy
+pub type Publisher = ann | bo | cyd
 pub type Organization = ours | theirs
 
 pub table Version | text: Str     | number: Int {

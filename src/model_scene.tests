@@ -185,10 +185,7 @@ fn Play.set_policy(edit self) {
 fn Play.set_periods(edit self, quiet_days: Int, notice_days: Int) {
   @plain.quiet_days = quiet_days
   @plain.notice_days = notice_days
-  periods = json.object()
-    .put("quiet_seconds", @plain.quiet_days * 86_400)
-    .put("notice_seconds", @plain.notice_days * 86_400)
-  expect @team.client.patch("/policy", periods.finish()).status() == 200
+  @team.set_periods(notice: 24h * notice_days, quiet: 24h * quiet_days)
 }
 
 // The server is running whenever a notice ends.

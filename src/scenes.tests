@@ -17,17 +17,16 @@ pub fn log_in(name: Str) -> Person { enter("/login", name) }
 
 pub data Cast { team: Person, ann: Person, bo: Person, cyd: Person }
 
-pub fn with_cast(scene: fn(Cast)) {
-  settings = ["ADMIN_NAME=policy", "ADMIN_PASSWORD=policy password"]
-  scenarios.run(main.main, settings: settings, () => {
-    scene(Cast {
-      team: log_in("policy"),
-      ann: sign_up("ann"),
-      bo: sign_up("bo"),
-      cyd: sign_up("cyd"),
-    })
-  })
+pub fn gather_cast() -> Cast {
+  Cast { team: log_in("policy"), ann: sign_up("ann"), bo: sign_up("bo"), cyd: sign_up("cyd") }
 }
+
+pub const team_settings: List<Text> = ["ADMIN_NAME=policy", "ADMIN_PASSWORD=policy password"]
+
+// Most scenes use `with_cast`. This is for those that decide for themselves who joins.
+pub fn with_server(scene: fn()) { scenarios.run(main.main, settings: team_settings, scene) }
+
+pub fn with_cast(scene: fn(Cast)) { with_server(() => scene(gather_cast())) }
 
 pub fn Person.ask(self, name: Str) -> Reply {
   @client.post("/requests", json.object().put("name", name).finish())
@@ -122,9 +121,11 @@ pub fn Person.give_up(self, name: Str) -> Text {
   summary(@client.post("/names/{name}/give-up", body))
 }
 
+pub fn Person.patch_policy(self, changes: Str) -> Reply { @client.patch("/policy", changes) }
+
 pub fn Person.set_periods(self, notice: Duration, quiet: Duration = 1s) {
   body = json.object().put("notice_seconds", notice.seconds()).put("quiet_seconds", quiet.seconds())
-  expect @client.patch("/policy", body.finish()).status() == 200
+  expect @patch_policy(body.finish()).status() == 200
 }
 
 // Reports a name's downloads for a day that's `days_ago`, and returns the status.

@@ -13,11 +13,11 @@ test "a transfer goes by the limit on downloads that's in force when its notice 
     wait(1s)
     expect verdict(bo.ask("busy")) == "refused, still_downloaded busy"
 
-    expect team.client.patch("/policy", `{"max_downloads":5000}`).status() == 200
+    expect team.patch_policy(`{"max_downloads":5000}`).status() == 200
     (busy, idle) = (bo.ask("busy"), bo.ask("idle"))
     expect verdict(busy) == "pending" and verdict(idle) == "pending"
 
-    expect team.client.patch("/policy", `{"max_downloads":10}`).status() == 200
+    expect team.patch_policy(`{"max_downloads":10}`).status() == 200
     wait(3s)
     expect verdict(bo.client.get(path_of(busy))) == "refused, still_downloaded busy"
     expect verdict(bo.client.get(path_of(idle))) == "transferred"

@@ -4,7 +4,7 @@ import server/saved_state
 import server/scenarios { anonymous, run_command, start }
 import server/store
 import ./main
-import ./scenes { log_in, sign_up, verdict }
+import ./scenes { Cast, gather_cast, sign_up, team_settings, verdict }
 import ./state { Release, ReleaseKey }
 
 with scenarios
@@ -55,17 +55,16 @@ test "a transfer from before the upgrade has spent its numbers too" {
 }
 
 test "prefixes from before the upgrade go by their `since`" {
-  settings = ["ADMIN_NAME=policy", "ADMIN_PASSWORD=policy password"]
   scenarios.run(
     main.main,
     autostart: false,
-    settings: settings,
+    settings: team_settings,
     other_programs: write_old_data,
     () => {
       expect run_command("", program: "old").exit_code == 0
       start([])
 
-      (team, ann, bo) = (log_in("policy"), sign_up("ann"), sign_up("bo"))
+      Cast { team, ann, bo, .. } = gather_cast()
       expect team.place(ann, "first") == 204 and team.place(bo, "second") == 204
       expect verdict(bo.ask("acme-sdk-py")) == "refused, reserved acmesdk"
       ann.obtain("acme-sdk-py")

@@ -48,7 +48,7 @@ test "a name is only taken if it's dormant, and its notice has run out" {
   before.requests.put("r1", bos_request)
   expect broken_rule(before, "", state => state.finish_transfer(), due) == ""
   expect broken_rule(before, "", state => state.give("pad", "bo"), due - 1ms) == rule
-  expect broken_rule(before, "", state => state.give("pad", "cy"), due) == rule
+  expect broken_rule(before, "", state => state.give("pad", "cyd"), due) == rule
 
   before.names.put("pad", Holding { ..noticed, last_reply: due - 1h })
   expect broken_rule(before, "", state => state.give("pad", "bo", due), due)

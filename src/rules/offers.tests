@@ -22,7 +22,7 @@ test "an offer is made by the holder of all that's in it, for the notice period"
 test "an offer's terms never change, and its end is final" {
   rule = "an offer's terms never change, and its end is final"
   edited = each(
-    Offer { ..anns_offer, to: "cy" },
+    Offer { ..anns_offer, to: "cyd" },
     Offer { ..anns_offer, names: ["pad", "chalk"] },
     Offer { ..anns_offer, prefixes: [] },
     Offer { ..anns_offer, expires: due },
@@ -38,9 +38,9 @@ test "an offer only ends when it expires, by a party or the team, or with a loss
   rule =
     "an offer only ends when it expires, by a party or the team, or with a loss of what's in it"
   (before, expires) = (ann_has_offered(), anns_offer.expires)
-  user = each("ann", "bo", "cy", "team", "")
+  user = each("ann", "bo", "cyd", "team", "")
   expect broken_rule(before, user, state => state.end_offer(:canceled), expires - 1ms)
-    == if user is "cy" | "" { rule } else { "" }
+    == if user is "cyd" | "" { rule } else { "" }
   expect broken_rule(before, user, state => state.end_offer(:canceled), expires) == rule
   expect broken_rule(before, user, state => state.end_offer(:expired), expires - 1ms) == rule
   expect broken_rule(before, user, state => state.end_offer(:expired), expires) == ""
@@ -59,11 +59,11 @@ test "a hand-over moves all that was offered, when its recipient accepts in time
     state.accept(last_chance)
     match slip {
       0 => state.give("pad", "ann")
-      1 => state.give("pad", "cy", last_chance)
+      1 => state.give("pad", "cyd", last_chance)
       2 => state.names.remove("pad")
       3 => state.reserve("acme", "ann")
       4 => state.prefixes.put("acme", Reservation {
-        owner: "cy",
+        owner: "cyd",
         since: last_chance,
         first_since: start,
       })
@@ -73,7 +73,7 @@ test "a hand-over moves all that was offered, when its recipient accepts in time
 
   expect broken == rule
 
-  before.give("pad", "cy")
+  before.give("pad", "cyd")
   expect broken_rule(before, "bo", state => state.accept()) == rule
 }
 

@@ -9,12 +9,12 @@ test "a name under a stranger's prefix needs an earlier one, or a giver unrelate
 }
 
 test "only an earlier prefix over the same name lets it past a stranger's" {
-  (own, holder, gap) = (each("acmex", "corp"), each("bo", "cy", "di"), each(-1ms, 0s, 1ms))
+  (own, holder, gap) = (each("acmex", "corp"), each("bo", "cyd", "di"), each(-1ms, 0s, 1ms))
   var before = State {}
   before.reserve("acme", "ann")
   before.prefixes.put(own, Reservation { owner: holder, since: due, first_since: start + gap })
 
-  for publisher in ["bo", "cy"] { before.organizations.put(publisher, "ours") }
+  for publisher in ["bo", "cyd"] { before.organizations.put(publisher, "ours") }
   expect broken_rule(before, "bo", state => state.give("acme-x", "bo"))
     == if own == "acmex" and holder != "di" and gap < 0s {
       ""
@@ -26,8 +26,8 @@ test "only an earlier prefix over the same name lets it past a stranger's" {
 test "a name is only handed to a prefix's stranger if the giver is a stranger to it too" {
   relative = each("ann", "bo", "di")
   broken = broken_after(state => {
-    state.reserve("pad", "cy")
-    for publisher in ["cy", relative] { state.organizations.put(publisher, "ours") }
+    state.reserve("pad", "cyd")
+    for publisher in ["cyd", relative] { state.organizations.put(publisher, "ours") }
   })
 
   expect broken
@@ -40,7 +40,7 @@ test "a name is only handed to a prefix's stranger if the giver is a stranger to
 
 test "a request needs an earlier prefix to give notice on or take a name under a stranger's" {
   // Of the two names at stake, this prefix only covers "p-ad".
-  holder = each("ann", "bo", "cy")
+  holder = each("ann", "bo", "cyd")
   rule = "a request needs an earlier prefix to give notice on or take a name under a stranger's"
   expected = if holder == "bo" { "" } else { rule }
   var before = ann_holds("pad")

@@ -31,8 +31,8 @@ test "a notice goes with a request that its owner can answer" {
   mismatched = each(
     bos_request,
     NameRequest { ..bos_pending, outcome: :canceled },
-    NameRequest { ..bos_pending, requester: "cy" },
-    NameRequest { ..bos_pending, transfer: Transfer { ..anns_transfer, from: "cy" } },
+    NameRequest { ..bos_pending, requester: "cyd" },
+    NameRequest { ..bos_pending, transfer: Transfer { ..anns_transfer, from: "cyd" } },
     NameRequest { ..bos_pending, transfer: Transfer { ..anns_transfer, notice_ends: due + 1s } },
   )
   expect broken_rule(before, "bo", state => state.give_notice(mismatched)) == rule
@@ -42,9 +42,9 @@ test "a notice goes with a request that its owner can answer" {
 test "a request's terms never change" {
   edited = each(
     NameRequest { ..bos_canceled, name: "chalk" },
-    NameRequest { ..bos_canceled, requester: "cy" },
+    NameRequest { ..bos_canceled, requester: "cyd" },
     NameRequest { ..bos_canceled, transfer: none },
-    NameRequest { ..bos_canceled, transfer: Transfer { ..anns_transfer, from: "cy" } },
+    NameRequest { ..bos_canceled, transfer: Transfer { ..anns_transfer, from: "cyd" } },
   )
   expect broken_rule(dispute(), "team", state => state.decide(edited))
     == "a request's terms never change"
@@ -81,7 +81,7 @@ test "a notice's end only moves once it's over, to at most a day ahead" {
 
 test "nobody asks, replies or cancels for someone else" {
   rule = "nobody asks, replies or cancels for someone else"
-  user = each("ann", "bo", "cy", "team", "")
+  user = each("ann", "bo", "cyd", "team", "")
   expect broken_rule(ann_holds("pad"), user, state => state.give_notice(bos_pending))
     == if user == "bo" { "" } else { rule }
   expect broken_rule(dispute(), user, state => state.decide(bos_answered, start))

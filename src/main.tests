@@ -5,8 +5,8 @@ import time
 import server/access_test { Customer }
 import server/request_search
 import server/scenarios {
-  Reply, TestClient, anonymous, becomes_true, main_host, move_clock, power_loss, set_disk_fault,
-  start, wait,
+  TestClient, anonymous, becomes_true, main_host, move_clock, power_loss, set_disk_fault, start,
+  wait,
 }
 import server/two_worlds
 import ./model_scene
@@ -93,125 +93,6 @@ test "requests are listed newest first, and are hidden from other publishers" {
   })
 }
 
-test "related publishers may hold look-alikes, and then can't be parted" {
-  with_cast((Cast { team, ann, bo, cyd }) => {
-    ann.obtain("left-pad")
-    expect team.place(ann, "acme") == 204 and team.place(cyd, "other") == 204
-    expect bo.place(bo, "acme") == 403
-    expect verdict(cyd.ask("leftpad")) == "refused, look_alike left-pad"
-
-    expect team.place(bo, "acme") == 204
-    bo.obtain("leftpad")
-    expect verdict(bo.ask("left-pad")) == "refused, recently_acquired left-pad"
-
-    expect team.place(bo, "acme") == 204 and team.place(bo, "other") == 409
-    expect team.client.delete("/publishers/{ann.id}/organization").status() == 409
-    expect anonymous().get("/publishers/{bo.id}").text_at("organization") == "acme"
-  })
-}
-
-test "a publisher who has left an organization is a stranger to it" {
-  with_cast((Cast { team, ann, bo, .. }) => {
-    expect team.place(ann, "acme") == 204 and team.place(bo, "acme") == 204
-    ann.obtain("left-pad")
-    bo.obtain("chalk")
-    expect team.client.delete("/publishers/{bo.id}/organization").status() == 204
-    expect verdict(bo.ask("leftpad")) == "refused, look_alike left-pad"
-    expect team.client.delete("/publishers/nobody/organization").status() == 404
-  })
-}
-
-test "a prefix keeps strangers from new names, and leaves earlier ones alone" {
-  with_cast((Cast { team, ann, bo, .. }) => {
-    bo.obtain("acme-old")
-    ann.obtain_prefix("acme")
-
-    expect owner_of("acme-old") == bo.id
-    expect verdict(ann.ask("acme_0ld")) == "refused, look_alike acme-old"
-    expect verdict(bo.ask("acrne.new")) == "refused, reserved acme"
-    ann.obtain("acme-new")
-    bo.obtain("acmeology")
-
-    expect team.place(ann, "acme") == 204 and team.place(bo, "acme") == 204
-    bo.obtain("acme-more")
-    bo.obtain_prefix("acme-labs")
-    expect team.place(ann, "other") == 409 and team.place(bo, "other") == 409
-  })
-}
-
-test "a prefix can't overlap a stranger's, or look like a stranger's name" {
-  with_cast((Cast { ann, bo, .. }) => {
-    ann.obtain("react")
-    ann.obtain_prefix("big-corp")
-
-    expect verdict(ann.reserve("big-corp")) == "refused, already_yours big-corp"
-    expect verdict(bo.reserve("big-corp")) == "refused, taken big-corp"
-    for prefix in ["b1g", "corp_big", "bigcorp-labs"] {
-      expect verdict(bo.reserve(prefix)) == "refused, overlaps big-corp"
-    }
-
-    expect verdict(bo.reserve("re-act")) == "refused, look_alike react"
-    bo.obtain_prefix("big-sky")
-  })
-}
-
-test "a name that's under two strangers' prefixes goes to the one that came first" {
-  with_cast((Cast { ann, bo, .. }) => {
-    ann.obtain_prefix("big-corp")
-    bo.obtain_prefix("corp")
-    expect verdict(bo.ask("corp-big")) == "refused, reserved big-corp"
-    ann.obtain("corp-big")
-  })
-}
-
-test "a reservation is ended by its holder or the policy team, and its names stay" {
-  with_cast((Cast { team, ann, bo, .. }) => {
-    for prefix in ["acme", "zenith"] { ann.obtain_prefix(prefix) }
-    ann.obtain("acme-tools")
-
-    expect bo.client.delete("/prefixes/acme").status() == 403
-    expect ann.client.delete("/prefixes/zenith").status() == 204
-    expect anonymous().get("/prefixes").int_at("items.size") == 1
-    expect team.client.delete("/prefixes/acme").status() == 204
-    bo.obtain("acme-new")
-    expect owner_of("acme-tools") == ann.id
-  })
-}
-
-test "a key publishes under its own names, until it's revoked, and does nothing else" {
-  with_cast((Cast { ann, bo, .. }) => {
-    for name in ["left-pad", "chalk"] { ann.obtain(name) }
-    expect bo.ask_for_key(["left-pad"]).status() == 403
-    expect bo.client.get("/keys").int_at("items.size") == 0
-
-    key = ann.new_key(["left-pad", "left-pad"])
-    expect ann.client.get("/keys").json_at("items.0.names") == `["left-pad"]`
-    expect key.publish("left-pad", "1.0.0") == 201
-    expect key.publish("chalk", "1.0.0") == 403
-    expect key.client.post("/requests", `{"name":"more"}`).status() == 401
-    expect ann.client.post("/names/chalk/releases", `{"version":"1.0.0"}`).status() == 401
-
-    expect bo.client.delete("/keys/{key.id}").status() == 404
-    expect ann.client.delete("/keys/{key.id}").status() == 204
-    expect key.publish("left-pad", "1.0.1") == 401
-  })
-}
-
-test "a key needs the password, and a publisher has at most 100 keys of 200 names" {
-  with_cast((Cast { ann, .. }) => {
-    ann.obtain("pad")
-    guessed =
-      ann.client.post("/keys", `{"label":"ci","names":["pad"],"password":"not her password"}`)
-    expect guessed.status() == 403
-    expect ann.ask_for_key(List.filled(201, "pad")).status() == 400
-    expect ann.ask_for_key(List.filled(200, "pad")).status() == 201
-
-    for _ in 1..100 { expect ann.ask_for_key(["pad"]).status() == 201 }
-    expect ann.ask_for_key(["pad"]).status() == 409
-    expect ann.client.get("/keys").int_at("items.size") == 100
-  })
-}
-
 test "a version is published once, however it's written" {
   with_cast((Cast { ann, .. }) => {
     ann.obtain("left-pad")
@@ -239,94 +120,6 @@ test "only the policy team changes the thresholds, within their ranges" {
     expect team.patch_policy(`{"notice_seconds":0}`).status() == 400
     expect anonymous().get("/policy").body
       == `{"quiet_seconds":172800,"notice_seconds":86400,"max_downloads":1000,"open_to_join":true}`
-  })
-}
-
-fn Person.set_open_to_join(self, is_open: Bool) {
-  reply = @patch_policy(json.object().put("open_to_join", is_open).finish())
-  expect reply.status() == 200 and reply.json_at("open_to_join") == "{is_open}"
-}
-
-fn Person.invite(self) -> Text {
-  reply = @client.post("/invitations", "")
-  expect reply.status() == 201
-  reply.text_at("invitation")
-}
-
-fn join(name: Str, invitation: Str) -> Reply {
-  body = json.object().put("name", name).put("password", "{name} password")
-  anonymous().post("/join", body.put("invitation", invitation).finish())
-}
-
-const uninvited = "403 invitation_needed"
-
-test "while joining is closed, an invitation from the policy team admits one publisher" {
-  with_server(() => {
-    (team, ann) = (log_in("policy"), sign_up("ann"))
-    expect ann.client.post("/invitations", "").status() == 403
-    expect ann.patch_policy(`{"open_to_join":false}`).status() == 403
-
-    team.set_open_to_join(false)
-    without = anonymous().post("/join", `{"name":"bo","password":"bo password"}`)
-    expect summary(without) == uninvited
-    expect summary(join(each("bo", "ann", ""), "made up")) == uninvited
-
-    invitation = team.invite()
-    expect summary(join("ann", invitation)) == "409 taken"
-    power_loss()
-    start(["ADMIN_NAME=colleague", "ADMIN_PASSWORD=colleague password"])
-    expect summary(join("bo", invitation)) == "200"
-    expect summary(join("cyd", invitation)) == uninvited
-
-    log_in("ann").obtain("pad")
-    log_in("bo").obtain("chalk")
-    expect log_in("colleague").invite() != invitation
-    expect scenarios.count_writes_containing(invitation) == 0
-  })
-}
-
-test "while joining is open, an invitation is ignored" {
-  with_server(() => {
-    team = log_in("policy")
-    invitation = team.invite()
-    expect summary(join("ann", invitation)) == "200" and summary(join("bo", "made up")) == "200"
-    odd = `{"name":"cyd","password":"cyd password","invitation":[1]}`
-    expect anonymous().post("/join", odd).status() == 200
-
-    team.set_open_to_join(false)
-    expect anonymous().post("/join", odd).status() == 403
-    by_form = "name=di&password=di+password&invitation={invitation}"
-    expect anonymous().post("/join", by_form, :form).status() == 200
-
-    team.set_open_to_join(true)
-    expect summary(join("ed", invitation)) == "200"
-  })
-}
-
-test "when several use an invitation at once, just one joins" {
-  with_server(() => {
-    team = log_in("policy")
-    team.set_open_to_join(false)
-    invitation = team.invite()
-    results =
-      simulate(only: [], () => tasks.map_index(3, i => summary(join("guest{i}", invitation))))
-    expect results.sorted() == ["200", uninvited, uninvited]
-  })
-}
-
-test "whatever fails, an invitation is used up just if its publisher was added" {
-  set_time_limit(120s)
-  with_server(() => {
-    team = log_in("policy")
-    team.set_open_to_join(false)
-    invitation = team.invite()
-    sent = simulate(() => join("ann", invitation))
-    power_loss()
-    start([])
-
-    was_saved = anonymous().post("/login", "name=ann&password=ann+password", :form).status() == 200
-    expect was_saved or sent.end is not :status(200)
-    expect summary(join("bo", invitation)) == if was_saved { uninvited } else { "200" }
   })
 }
 

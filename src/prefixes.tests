@@ -1,9 +1,66 @@
 // These tests run requests for names under prefixes through the real server, on a simulated
 // network, disk and clock.
 import server/scenarios { anonymous, power_loss, start, wait }
-import ./scenes { Cast, Person, is_under_notice, owner_of, path_of, time_until, verdict, with_cast }
+import ./scenes { Cast, is_under_notice, owner_of, path_of, time_until, verdict, with_cast }
 
 with scenarios
+
+test "a prefix keeps strangers from new names, and leaves earlier ones alone" {
+  with_cast((Cast { team, ann, bo, .. }) => {
+    bo.obtain("acme-old")
+    ann.obtain_prefix("acme")
+
+    expect owner_of("acme-old") == bo.id
+    expect verdict(ann.ask("acme_0ld")) == "refused, look_alike acme-old"
+    expect verdict(bo.ask("acrne.new")) == "refused, reserved acme"
+    ann.obtain("acme-new")
+    bo.obtain("acmeology")
+
+    expect team.place(ann, "acme") == 204 and team.place(bo, "acme") == 204
+    bo.obtain("acme-more")
+    bo.obtain_prefix("acme-labs")
+    expect team.place(ann, "other") == 409 and team.place(bo, "other") == 409
+  })
+}
+
+test "a prefix can't overlap a stranger's, or look like a stranger's name" {
+  with_cast((Cast { ann, bo, .. }) => {
+    ann.obtain("react")
+    ann.obtain_prefix("big-corp")
+
+    expect verdict(ann.reserve("big-corp")) == "refused, already_yours big-corp"
+    expect verdict(bo.reserve("big-corp")) == "refused, taken big-corp"
+    for prefix in ["b1g", "corp_big", "bigcorp-labs"] {
+      expect verdict(bo.reserve(prefix)) == "refused, overlaps big-corp"
+    }
+
+    expect verdict(bo.reserve("re-act")) == "refused, look_alike react"
+    bo.obtain_prefix("big-sky")
+  })
+}
+
+test "a reservation is ended by its holder or the policy team, and its names stay" {
+  with_cast((Cast { team, ann, bo, .. }) => {
+    for prefix in ["acme", "zenith"] { ann.obtain_prefix(prefix) }
+    ann.obtain("acme-tools")
+
+    expect bo.client.delete("/prefixes/acme").status() == 403
+    expect ann.client.delete("/prefixes/zenith").status() == 204
+    expect anonymous().get("/prefixes").int_at("items.size") == 1
+    expect team.client.delete("/prefixes/acme").status() == 204
+    bo.obtain("acme-new")
+    expect owner_of("acme-tools") == ann.id
+  })
+}
+
+test "a name that's under two strangers' prefixes goes to the one that came first" {
+  with_cast((Cast { ann, bo, .. }) => {
+    ann.obtain_prefix("big-corp")
+    bo.obtain_prefix("corp")
+    expect verdict(bo.ask("corp-big")) == "refused, reserved big-corp"
+    ann.obtain("corp-big")
+  })
+}
 
 test "a prefix shields a dormant name, whichever spelling a stranger asks for" {
   with_cast((Cast { team, ann, bo, .. }) => {

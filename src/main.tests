@@ -1,7 +1,6 @@
 // These tests run the real server on a simulated network, disk and clock.
 import json
 import tasks
-import time
 import server/access_test { Customer }
 import server/request_search
 import server/scenarios {
@@ -9,10 +8,11 @@ import server/scenarios {
   wait,
 }
 import server/two_worlds
+import ./disputes { Dispute, notice_period, open_dispute, pass, quiet_period, with_dispute }
 import ./model_scene
 import ./scenes {
-  Cast, Person, PublishingKey, gather_cast, is_under_notice, log_in, owner_of, path_of, sign_up,
-  summary, time_until, verdict, with_cast, with_server,
+  Cast, Person, gather_cast, is_under_notice, log_in, owner_of, path_of, sign_up, summary,
+  time_until, verdict, with_cast, with_server,
 }
 
 with scenarios
@@ -93,66 +93,6 @@ test "requests are listed newest first, and are hidden from other publishers" {
   })
 }
 
-test "a version is published once, however it's written" {
-  with_cast((Cast { ann, .. }) => {
-    ann.obtain("left-pad")
-    key = ann.new_key(["left-pad"])
-    statuses = simulate(only: [], () => tasks.map_index(2, _ => key.publish("left-pad", "9.0.0")))
-    expect statuses.sorted() == [201, 409]
-    expect key.publish("left-pad", "9.0.0+again") == 409
-    expect key.publish("left-pad", "09.0.0") == 400
-
-    wait(1s)
-    expect key.publish("left-pad", "10.0.0") == 201
-    listed = anonymous().get("/names/left-pad/releases")
-    expect listed.int_at("items.size") == 2 and listed.text_at("items.0.version") == "10.0.0"
-  })
-}
-
-// These are short enough for a scene to end before its sessions expire.
-const quiet_period = 48h
-const notice_period = 24h
-
-test "only the policy team changes the thresholds, within their ranges" {
-  with_cast((Cast { team, bo, .. }) => {
-    team.set_periods(notice: notice_period, quiet: quiet_period)
-    expect bo.patch_policy(`{"notice_seconds":1}`).status() == 403
-    expect team.patch_policy(`{"notice_seconds":0}`).status() == 400
-    expect anonymous().get("/policy").body
-      == `{"quiet_seconds":172800,"notice_seconds":86400,"max_downloads":1000,"open_to_join":true}`
-  })
-}
-
-test "downloads are added up over 90 days, and a day's count can be corrected" {
-  with_cast((Cast { team, ann, .. }) => {
-    ann.obtain("pad")
-    expect ann.report("pad", 5_000) == 403
-    expect team.report("pad", 1, days_ago: 90) == 400 and team.report("pad", 1, days_ago: -1) == 400
-    expect team.report("pad", -1) == 400
-    expect team.report("pad", 100, days_ago: 89) == 204 and team.report("pads", 1) == 204
-    expect team.report("pad", 50) == 204 and team.report("pad", 20) == 204
-    expect anonymous().get("/names/pad").int_at("recent_downloads") == 120
-
-    move_clock(24h)
-    expect anonymous().get("/names/pad").int_at("recent_downloads") == 20
-    expect team.report("pad", 3) == 204
-    expect scenarios.stored_rows("downloads").size == 3  // The oldest has gone.
-  })
-}
-
-test "a report has at most 1,000 names, each once" {
-  with_cast((Cast { team, .. }) => {
-    path = "/downloads/{time.date(Clock.now())}"
-    for (size, distinct, status) in [(1_001, 1_001, 400), (2, 1, 400), (1_000, 1_000, 204)] {
-      counts = List.filled_by(
-        size,
-        i => json.object().put("name", "name{i % distinct}").put("count", 1).finish(),
-      )
-      expect team.client.put(path, `{"counts":[` + counts.join(",") + "]}").status() == status
-    }
-  })
-}
-
 test "a request for a name in use is refused with each sign of life" {
   with_cast((Cast { team, ann, bo, .. }) => {
     team.set_periods(notice: notice_period, quiet: quiet_period)
@@ -189,46 +129,6 @@ test "a name with releases needs counts for 80 of the last 90 days" {
   })
 }
 
-// Ann has left "left-pad" and a look-alike dormant, and Bo has just asked for it.
-data Dispute {
-  team: Person,
-  ann: Person,
-  bo: Person,
-  cyd: Person,
-  anns_key: PublishingKey,
-  path: Text,
-}
-
-fn open_dispute(cast: Cast) -> Dispute {
-  Cast { team, ann, bo, cyd } = cast
-  team.set_periods(notice: notice_period, quiet: quiet_period)
-  names: List<Text> = ["chalk", "left-pad", "leftpad"]
-  for name in names { ann.obtain(name) }
-  anns_key = ann.new_key(names)
-  expect anns_key.publish("left-pad", "1.0.0") == 201
-  team.report_idle(["left-pad"])
-  expect team.report("left-pad", 7) == 204
-  move_clock(quiet_period)
-
-  reply = bo.ask("left-pad")
-  expect verdict(reply) == "pending"
-  Dispute { team, ann, bo, cyd, anns_key, path: path_of(reply) }
-}
-
-fn with_dispute(scene: fn(Dispute)) { with_cast(cast => scene(open_dispute(cast))) }
-
-fn Dispute.outcome(self) -> Text { verdict(@bo.client.get(@path)) }
-
-fn Dispute.until_end(self) -> Duration {
-  time_until(@bo.client.get(@path).text_at("transfer.notice_ends"))
-}
-
-// Moves the clock, and gives the server's jobs a few seconds to notice.
-fn pass(period: Duration) {
-  move_clock(period)
-  wait(5s)
-}
-
 test "a dormant name moves when its notice ends, without its keys or its versions' numbers" {
   with_dispute(dispute => {
     Dispute { ann, bo, anns_key, .. } = dispute
@@ -257,39 +157,6 @@ test "a dormant name moves when its notice ends, without its keys or its version
     pass(notice_period)
     expect owner_of("left-pad") == ann.id and anns_key.publish("left-pad", "3.0.0") == 403
   })
-}
-
-test "the numbers of a name that was moved or freed are spent for its look-alikes" {
-  with_cast((Cast { team, ann, bo, .. }) => {
-    team.set_periods(notice: notice_period, quiet: quiet_period)
-    names: List<Text> = ["left-pad", "leftpad"]
-    for name in names { ann.obtain(name) }
-    anns_key = ann.new_key(names)
-    for name in names { expect anns_key.publish(name, "1.0.0") == 201 }
-    expect anns_key.publish("leftpad", "0.9.0") == 201
-    team.report_idle(names)
-
-    move_clock(quiet_period)
-    expect verdict(bo.ask("left-pad")) == "pending"
-    pass(notice_period)
-    bo.obtain("left_pad")
-    bos_key = bo.new_key(["left-pad", "left_pad"])
-    expect_anns_numbers_spent(bos_key)
-    for name in ["left-pad", "left_pad"] { expect bos_key.publish(name, "2.0.0") == 201 }
-
-    power_loss()
-    start([])
-    expect_anns_numbers_spent(bos_key)
-    for name in ["left-pad", "left_pad"] { expect bos_key.publish(name, "3.0.0") == 201 }
-  })
-}
-
-fn expect_anns_numbers_spent(key: PublishingKey) {
-  for (name, version) in [("left_pad", "1.0.0"), ("left_pad", "1.0.0+b"), ("left-pad", "0.9.0")] {
-    body = json.object().put("version", version).finish()
-    reply = key.client.post("/names/{name}/releases", body)
-    expect summary(reply) == "409 version_used"
-  }
 }
 
 test "a transfer is judged again when its notice ends" {
@@ -574,53 +441,12 @@ test "whatever fails, a reply that was accepted keeps the name" {
   })
 }
 
-test "whatever fails, a version that was accepted stays used" {
-  set_time_limit(120s)
-  with_cast((Cast { ann, .. }) => {
-    ann.obtain("pad")
-    key = ann.new_key(["pad"])
-    sent = simulate(() => key.client.post("/names/pad/releases", `{"version":"1.0.0"}`))
-    power_loss()
-    start([])
-
-    was_saved = anonymous().get("/names/pad").contains("last_release")
-    expect was_saved or sent.end is not :status(201)
-    expect key.publish("pad", "1.0.0") == if was_saved { 409 } else { 201 }
-  })
-}
-
 test "a reply has at most 2,000 bytes" {
   with_dispute((Dispute { ann, path, .. }) => {
     for (size, status) in [(2_001, 400), (2_000, 200)] {
       body = json.object().put("message", "a".repeat(size)).finish()
       expect ann.client.post("{path}/reply", body).status() == status
     }
-  })
-}
-
-test "a release under any name at stake stops a transfer" {
-  with_dispute(dispute => {
-    expect dispute.anns_key.publish("chalk", "1.0.0") == 201 and dispute.outcome() == "pending"
-    expect dispute.anns_key.publish("leftpad", "1.0.0") == 201
-    expect dispute.outcome() == "refused, recent_release leftpad"
-    pass(notice_period)
-    expect owner_of("left-pad") == dispute.ann.id
-  })
-}
-
-test "a release while the clock is set back doesn't make a name look dormant" {
-  with_cast((Cast { team, ann, bo, .. }) => {
-    team.set_periods(notice: notice_period, quiet: quiet_period)
-    ann.obtain("pad")
-    key = ann.new_key(["pad"])
-    team.report_idle(["pad"])
-    move_clock(quiet_period)
-    expect key.publish("pad", "1.0.0") == 201
-
-    move_clock(-quiet_period)
-    expect key.publish("pad", "1.0.1") == 201
-    move_clock(quiet_period)
-    expect verdict(bo.ask("pad")) == "refused, recent_release pad"
   })
 }
 

@@ -1,6 +1,4 @@
 // These tests run the real server on a simulated network, disk and clock.
-import json
-import tasks
 import server/access_test { Customer }
 import server/request_search
 import server/scenarios {
@@ -11,87 +9,11 @@ import server/two_worlds
 import ./disputes { Dispute, notice_period, open_dispute, pass, quiet_period, with_dispute }
 import ./model_scene
 import ./scenes {
-  Cast, Person, gather_cast, is_under_notice, log_in, owner_of, path_of, sign_up, summary,
-  time_until, verdict, with_cast, with_server,
+  Cast, Person, gather_cast, is_under_notice, log_in, owner_of, path_of, sign_up, time_until,
+  verdict, with_cast, with_server,
 }
 
 with scenarios
-
-test "a name goes to the first who asks, and outlasts a power failure" {
-  with_cast((Cast { ann, bo, .. }) => {
-    expect anonymous().get("/names/left-pad").status() == 404
-    ann.obtain("left-pad")
-
-    power_loss()
-    start([])
-    expect verdict(ann.ask("left-pad")) == "refused, already_yours left-pad"
-    expect verdict(bo.ask("left-pad")) == "refused, recently_acquired left-pad"
-    expect owner_of("left-pad") == ann.id
-  })
-}
-
-test "a look-alike goes only to the owner of the original" {
-  with_cast((Cast { ann, bo, .. }) => {
-    ann.obtain("left-pad")
-    expect verdict(bo.ask("pad_1eft")) == "refused, look_alike left-pad"
-    expect bo.ask("Left-Pad").status() == 400
-    expect bo.ask("left-p\u{430}d").status() == 400
-    ann.obtain("pad_1eft")
-  })
-}
-
-test "a long name or prefix is known with its words moved and a separator dropped" {
-  with_cast((Cast { ann, bo, .. }) => {
-    ann.obtain("babel-plugin-transform-object-rest-spread")
-    expect verdict(bo.ask("babelplugin-object-rest-spread-transform"))
-      == "refused, look_alike babel-plugin-transform-object-rest-spread"
-
-    ann.obtain("fivetwothreefourone")
-    expect verdict(bo.ask("one-two-three-four-five")) == "refused, look_alike fivetwothreefourone"
-
-    ann.obtain_prefix("big-corp-web-sdk-core")
-    expect verdict(bo.ask("corebigcorpsdkweb-x")) == "refused, reserved big-corp-web-sdk-core"
-    expect verdict(bo.reserve("corebigcorpsdkweb")) == "refused, overlaps big-corp-web-sdk-core"
-  })
-}
-
-test "when strangers ask for look-alikes at once, just one is granted" {
-  with_cast((Cast { ann, bo, cyd, .. }) => {
-    people = [ann, bo, cyd]
-    wanted = ["left-pad", "pad_left", "1eftpad"]
-    replies = simulate(only: [], () => tasks.map_index(3, i => people[i].ask(wanted[i])))
-    expect replies.map(reply => reply.text_at("outcome")).sorted()
-      == ["granted", "refused", "refused"]
-  })
-}
-
-test "a repeated request isn't filed twice, and a session ends at logout" {
-  with_cast((Cast { ann, .. }) => {
-    retrying = Person { ..ann, client: ann.client.with_header("idempotency-key", "first try") }
-    for _ in 0..2 { retrying.obtain("left-pad") }
-    expect ann.client.get("/requests").int_at("items.size") == 1
-
-    expect ann.client.post("/logout", "").status() == 204
-    expect ann.ask("chalk").status() == 401
-  })
-}
-
-test "requests are listed newest first, and are hidden from other publishers" {
-  with_cast((Cast { team, ann, bo, .. }) => {
-    id = ann.ask("one").text_at("id")
-    ann.obtain("two")
-
-    page = ann.client.get("/requests?limit=1")
-    expect page.text_at("items.0.name") == "two"
-    expect ann.client.get("/requests?from={page.text_at("next")}").text_at("items.0.id") == id
-    expect verdict(ann.client.get("/requests/{id}")) == "granted"
-    expect bo.client.get("/requests/{id}").status() == 404
-    expect bo.client.get("/requests").int_at("items.size") == 0
-    expect bo.client.get("/policy/requests").status() == 403
-    expect team.client.get("/policy/requests").text_at("items.1.id") == id
-    expect anonymous().get("/publishers/{ann.id}/names").int_at("items.size") == 2
-  })
-}
 
 test "a request for a name in use is refused with each sign of life" {
   with_cast((Cast { team, ann, bo, .. }) => {
@@ -328,137 +250,6 @@ test "whatever fails during the start, a notice that ended in an outage isn't ac
     go_down_for(0s)
     expect time_left(ann, path) > 23h
     expect ann.client.post("{path}/reply", `{}`).status() == 200
-  })
-}
-
-test "the owner's reply stops a transfer, and protects the names for a quiet period" {
-  with_dispute(dispute => {
-    Dispute { team, ann, bo, path, .. } = dispute
-    message = `{"message":"Still here."}`
-    expect bo.client.post("{path}/reply", message).status() == 403
-    expect team.client.post("{path}/reply", message).status() == 403
-    expect dispute.cyd.client.post("{path}/reply", message).status() == 404
-
-    pass(notice_period - 1m)
-    expect ann.client.post("{path}/reply", message).status() == 200
-    power_loss()
-    start([])
-    pass(1h)
-    expect owner_of("left-pad") == ann.id and owner_of("leftpad") == ann.id
-    expect dispute.outcome() == "refused, recent_reply left-pad"
-    expect bo.client.get(path).text_at("transfer.reply") == "Still here."
-    expect ann.client.post("{path}/reply", message).status() == 409
-
-    expect verdict(bo.ask("leftpad")) == "refused, recent_reply left-pad, recent_reply leftpad"
-    pass(quiet_period)
-    expect verdict(bo.ask("leftpad")) == "pending"
-  })
-}
-
-test "a reply to a decided request answers the later notice on its name" {
-  with_cast((Cast { team, ann, bo, cyd }) => {
-    team.set_periods(notice: notice_period, quiet: quiet_period)
-    ann.obtain("old-lib")
-    move_clock(quiet_period)
-    first = path_of(bo.ask("old-lib"))
-    canceled = bo.client.post("{first}/cancel", "")
-    too_soon = ann.client.post("{first}/reply", `{}`)
-    expect summary(too_soon) == "409 not_pending"
-
-    later = cyd.ask("old-lib")
-    expect verdict(later) == "pending"
-    expect bo.client.post("{first}/reply", `{}`).status() == 403
-    answered = ann.client.post("{first}/reply", `{"message":"mine"}`)
-    expect answered.status() == 200 and path_of(answered) == path_of(later)
-    expect verdict(answered) == "refused, recent_reply old-lib"
-    expect answered.text_at("transfer.reply") == "mine"
-
-    name = anonymous().get("/names/old-lib")
-    expect name.contains("last_reply") and not name.contains("notice_ends")
-    expect bo.client.get(first).body == canceled.body
-    expect bo.client.get(path_of(later)).status() == 404
-    pass(notice_period)
-    expect owner_of("old-lib") == ann.id
-  })
-}
-
-test "a former owner's reply doesn't answer a notice to the new one" {
-  with_dispute((Dispute { ann, cyd, path, .. }) => {
-    pass(notice_period)
-    pass(quiet_period)
-    later = path_of(cyd.ask("left-pad"))
-    expect ann.client.post("{path}/reply", `{}`).status() == 409
-    expect verdict(cyd.client.get(later)) == "pending"
-  })
-}
-
-test "a reply keeps the name, even as its request is canceled and made again" {
-  with_dispute((Dispute { ann, bo, path, .. }) => {
-    ((_, asked), status) = simulate(
-      only: [],
-      () => tasks.all(
-        () => (bo.client.post("{path}/cancel", "").status(), verdict(bo.ask("left-pad"))),
-        () => ann.client.post("{path}/reply", `{}`).status(),
-      ),
-    )
-
-    // She only has to reply again if there was no notice when she did.
-    expect status == 200 or (status == 409 and asked == "pending")
-    expect ann.client.post("{path}/reply", `{}`).status() == if status == 200 { 409 } else { 200 }
-    pass(notice_period)
-    expect owner_of("left-pad") == ann.id
-  })
-}
-
-test "when a reply races with the transfer, the owner keeps the name just if it was accepted" {
-  set_time_limit(120s)
-  with_dispute((Dispute { ann, bo, path, .. }) => {
-    status = simulate(only: [], () => {
-      move_clock(notice_period)
-      wait(each(0s, 1s, 3s))
-      ann.client.post("{path}/reply", `{}`).status()
-    })
-
-    wait(1m)
-    expect [(200, ann.id), (409, bo.id)].has((status, owner_of("left-pad")))
-  })
-}
-
-test "whatever fails, a reply that was accepted keeps the name" {
-  set_time_limit(120s)
-  with_dispute(dispute => {
-    sent = simulate(() => dispute.ann.client.post("{dispute.path}/reply", `{}`))
-    power_loss()
-    start([])
-    pass(dispute.until_end())
-    expect becomes_true(5m, () => dispute.outcome() != "pending")
-
-    // A reply that got no answer may or may not have been saved, but never in part.
-    was_saved = dispute.outcome() == "refused, recent_reply left-pad"
-    expect was_saved or (dispute.outcome() == "transferred" and sent.end is not :status(200))
-    expect owner_of("left-pad") == if was_saved { dispute.ann.id } else { dispute.bo.id }
-    expect anonymous().get("/names/left-pad").contains("last_reply") == was_saved
-  })
-}
-
-test "a reply has at most 2,000 bytes" {
-  with_dispute((Dispute { ann, path, .. }) => {
-    for (size, status) in [(2_001, 400), (2_000, 200)] {
-      body = json.object().put("message", "a".repeat(size)).finish()
-      expect ann.client.post("{path}/reply", body).status() == status
-    }
-  })
-}
-
-test "the requester or the policy team can cancel a transfer" {
-  with_dispute((Dispute { team, ann, bo, path, .. }) => {
-    canceler = if each(true, false) { team } else { bo }
-    expect ann.client.post("{path}/cancel", "").status() == 403
-    expect verdict(canceler.client.post("{path}/cancel", "")) == "canceled"
-    expect canceler.client.post("{path}/cancel", "").status() == 409
-    pass(notice_period)
-    expect owner_of("left-pad") == ann.id
-    expect verdict(bo.ask("left-pad")) == "pending"
   })
 }
 

@@ -3,7 +3,9 @@ import json
 import random
 import server/scenarios { anonymous, main_host, move_clock, power_loss, start, wait }
 import ./model { Model, Organization, Publisher, Version }
-import ./scenes { Person, PublishingKey, log_in, sign_up, summary, time_until }
+import ./scenes { Person, PublishingKey, log_in, sign_up, summary, time_until, with_server }
+
+with scenarios
 
 data MadeKey { key: PublishingKey, scope: List<Text> }
 
@@ -299,7 +301,7 @@ fn new_play(seed: u64) -> Play {
   Play { plain: model.empty(), rng: random.new(seed), team: log_in("policy"), people }
 }
 
-pub fn play(seed: u64) {
+fn play(seed: u64) {
   var both = new_play(seed)
   both.set_policy()
   for _ in 0..15 {
@@ -312,6 +314,11 @@ pub fn play(seed: u64) {
   both.compare()
 }
 
+test "every route agrees with a plain model, over years" (seed: u64) {
+  set_time_limit(120s)
+  with_server(() => play(seed))
+}
+
 // Has the owner of a name publish a few versions.
 fn Play.publish_as_owner(edit self, name: Text) {
   @make_key(name)
@@ -320,7 +327,7 @@ fn Play.publish_as_owner(edit self, name: Text) {
 }
 
 // `play` seldom has a name with releases change hands. Here that happens all the time.
-pub fn play_transfers(seed: u64) {
+fn play_transfers(seed: u64) {
   var both = new_play(seed)
   both.set_periods(quiet_days: 1, notice_days: 1)
   both.report_idle(90)
@@ -339,8 +346,13 @@ pub fn play_transfers(seed: u64) {
   }
 }
 
+test "versions are used up as in a plain model, as look-alikes change hands" (seed: u64) {
+  set_time_limit(120s)
+  with_server(() => play_transfers(seed))
+}
+
 // `play` seldom has an offer meet a notice, a release or an ended reservation. Here most do.
-pub fn play_handovers(seed: u64) {
+fn play_handovers(seed: u64) {
   var both = new_play(seed)
   both.set_periods(quiet_days: 1, notice_days: 2)
   for _ in 0..8 {
@@ -359,8 +371,13 @@ pub fn play_handovers(seed: u64) {
   }
 }
 
+test "offers turn out as in a plain model, among notices, releases and prefixes" (seed: u64) {
+  set_time_limit(120s)
+  with_server(() => play_handovers(seed))
+}
+
 // `play` seldom has an owner give up a name that has a notice, a release or an offer. Here many do.
-pub fn play_give_ups(seed: u64) {
+fn play_give_ups(seed: u64) {
   var both = new_play(seed)
   both.set_periods(quiet_days: 1, notice_days: 2)
   both.report_idle(both.pick([79, 83, 90]))
@@ -377,4 +394,9 @@ pub fn play_give_ups(seed: u64) {
     both.reply_late()
     both.compare()
   }
+}
+
+test "names are given up as in a plain model, among notices, releases and offers" (seed: u64) {
+  set_time_limit(120s)
+  with_server(() => play_give_ups(seed))
 }

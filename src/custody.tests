@@ -1,5 +1,6 @@
 import random
 import ./model { Model, Organization, Publisher }
+import ./organizations
 import ./outcome { outcome_word }
 
 const start = Moment.epoch()
@@ -123,6 +124,42 @@ test "of two prefixes that were reserved at the same moment, neither came first"
   expect (ask_for_free_name(edit state, "bo", "acme-sdk-go", start + 1s) is :granted) == (gap < 0s)
 }
 
+fn State.obtain(edit self, owner: Str, names: [Text], prefixes: [Text] = []) {
+  for name in names {
+    expect ask_for_free_name(edit self, owner, name, start) == :granted
+  }
+
+  for prefix in prefixes {
+    expect ask_for_prefix(edit self, owner, prefix, start) == :granted
+  }
+}
+
+fn to_bo(names: [Text], prefixes: [Text] = []) -> Offer {
+  Offer { from: "ann", to: "bo", names, prefixes, made_at: start, expires: start + 24h }
+}
+
+test "an offer can fill the recipient's quotas, but not pass them" {
+  var state = State {}
+  state.obtain("bo", List.filled_by(1_999, i => "name{i}"), List.filled_by(19, i => "prefix{i}"))
+  state.obtain("ann", ["first", "second"], ["third", "fourth"])
+  expect obstacles_to_handover(state, to_bo(["first"], ["third"]), start).is_empty()
+  expect obstacles_to_handover(state, to_bo(["first", "second"]), start)
+    == [Reason { ground: :over_quota, name: "second" }]
+  expect obstacles_to_handover(state, to_bo([], ["third", "fourth"]), start)
+    == [Reason { ground: :over_quota, name: "fourth" }]
+}
+
+test "an offer can't give the recipient a 101st name with the same letters" {
+  // These are the 126 ways to order four ones and five zeros, and none looks like another.
+  anagrams = List.filled_by(512, i => i.to_radix(2, 9)).filter(name => name.count("1") == 4)
+  var state = State {}
+  state.obtain("bo", anagrams[..99])
+  state.obtain("ann", anagrams[99..] + ["chalk"])
+  expect obstacles_to_handover(state, to_bo([anagrams[99], "chalk"]), start).is_empty()
+  expect obstacles_to_handover(state, to_bo(anagrams[99..101] + ["chalk"]), start)
+    == anagrams[99..101].map(name => Reason { ground: :crowded, name })
+}
+
 // Takes one random step in both.
 fn take_step(edit state: State, edit plain: Model, id: Str, edit rng: random.Rng) {
   who = Publisher.all[rng.below(3)]
@@ -148,9 +185,9 @@ fn take_step(edit state: State, edit plain: Model, id: Str, edit rng: random.Rng
     }
     15 | 16 => {
       joined = Organization.all[rng.below(2)]
-      expect set_organization(edit state, who.name, "{joined}") == plain.place(who, joined)
+      expect organizations.place(edit state, who.name, "{joined}") == plain.place(who, joined)
     }
-    17 => expect set_organization(edit state, who.name, none) == plain.place(who, none)
+    17 => expect organizations.place(edit state, who.name, none) == plain.place(who, none)
     18 => if plain.stop(by_reply: true) is some(stopped) {
       transfer.stop_by_reply(edit state, stopped, "", now)
     }

@@ -8,6 +8,7 @@ import server/members
 import server/saved_state { Tx }
 import server/verbs { Verbs }
 import ./access
+import ./custody
 import ./offers
 import ./outcome { Reason, max_reasons }
 import ./paging { Page, Wanted }
@@ -94,7 +95,7 @@ fn create(caller: SignedIn<Text>, call: http.Request, new: NewOffer) -> Response
       fail error.conflict("Some of that is in a pending offer.", code: "already_offered")
     }
 
-    reasons = offers.obstacles(state, offer, tx.now)
+    reasons = custody.obstacles_to_handover(state, offer, tx.now)
     if not reasons.is_empty() { return blocked(reasons) }
 
     id = tx.new_id()
@@ -145,7 +146,7 @@ fn accept(caller: SignedIn<Text>, call: http.Request, id: Str) -> Response {
     offer = access.visible_offer(state, tx.user_id, tx.role, id)
     access.check_is_recipient(offer, tx.user_id)
     check_pending(offer, tx.now)
-    reasons = offers.accept(edit state, id, tx.now)
+    reasons = custody.hand_over(edit state, id, tx.now)
     if not reasons.is_empty() { return blocked(reasons) }
     http.json_of(200, view_for(state, tx.user_id, tx.role, id, tx.now))
   })

@@ -4,7 +4,7 @@ import json { Json }
 import server/http { Anyone, Response, Staff }
 import server/verbs { Verbs }
 import ./access
-import ./custody
+import ./organizations
 import ./spelling { Name }
 import ./state { database }
 
@@ -45,7 +45,7 @@ fn set_organization(
   database.write(call, staff, (state, tx) => {
     access.check_policy_team(tx)
     _ = error.found(tx.members.get(id))
-    if not custody.set_organization(edit state, id, organization) {
+    if not organizations.place(edit state, id, organization) {
       fail error.conflict(
         "They share a spelling or a prefix with others in their organization.",
         code: "shares_spelling",

@@ -1,6 +1,7 @@
 // The changes by which a publisher comes to hold something: a request and a hand-over. Each is one
 // step on a plain State. A request for a held name goes on in transfer.stet.
 import ./judge
+import ./losses
 import ./offers
 import ./outcome { Outcome, Reason, refusal }
 import ./state { Holding, NameRequest, Offer, Reservation, State }
@@ -74,9 +75,8 @@ pub fn hand_over(edit state: State, id: Str, now: Moment) -> List<Reason> {
 
   var moved = copy state
   offers.close(edit moved, id, :transferred)
-  offers.withdraw(edit moved, :single, offer.names, now)
+  losses.record(edit moved, offer.names, now)
   offers.withdraw(edit moved, :prefix, offer.prefixes, now)
-  transfer.spend_numbers(edit moved, offer.names)
   end_requests(edit moved, offer)
   move_holdings(edit moved, offer, now)
   reasons = judge.against_handover(moved, offer)

@@ -8,10 +8,9 @@ import server/verbs { Verbs }
 import ./access
 import ./dormancy { signs_of_life }
 import ./judge
-import ./offers
+import ./losses
 import ./spelling { Name }
 import ./state { State, database }
-import ./transfer
 
 pub fn add_routes(edit router: http.Router<Text>) {
   router.with(members.slow, group => group.write("POST /names/:name/give-up", give_up))
@@ -48,8 +47,7 @@ fn free(edit state: State, user: Str, name: Str, now: Moment) {
 
   access.check_owns(state, user, name)
   check_may_go(state, name, now)
-  transfer.spend_numbers(edit state, [name])
-  offers.withdraw(edit state, :single, [name], now)
+  losses.record(edit state, [name], now)
   state.give_up(name)
 }
 

@@ -1,5 +1,6 @@
 // The changes that are made as the service starts, before it takes a request or runs a job.
 import server/rules
+import ./losses
 import ./state { State, database }
 import ./transfer
 
@@ -24,7 +25,7 @@ pub fn record_past_losses() {
   for name, last_release in unrecorded_losses(database.state()) {
     database.change(rules.no_caller(), (state, tx) => {
       tx.allow_when_full()
-      state.spend(name, last_release)
+      losses.spend_through(edit state, name, last_release)
     })
   }
 }

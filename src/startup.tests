@@ -22,6 +22,6 @@ test "older data shows which names were moved or freed, even if their owners got
   lost = unrecorded_losses(state)
   expect lost == Map.of(["moved", "freed", "regained"], name => (copy name, start + 10h))
 
-  for name, last_release in lost { state.spend(name, last_release) }
+  for name, last_release in lost { losses.spend_through(edit state, name, last_release) }
   expect unrecorded_losses(state).is_empty()
 }

@@ -2,9 +2,7 @@
 import time
 import server/saved_state { Tx }
 import server/store
-import ./dormancy {
-  Activity, DownloadCount, Policy, download_days, latest, min_days_counted, signs_of_life,
-}
+import ./dormancy { Activity, DownloadCount, Policy, download_days, min_days_counted }
 import ./invariants { is_spent_release }
 import ./outcome { Outcome }
 import ./rules
@@ -515,11 +513,6 @@ pub fn State.open_offers(self, kind: Kind, name: Str) -> List<Text> {
 pub fn State.give_up(edit self, name: Str) {
   @names.remove(name)
   @give_ups += 1
-}
-
-// Spends the numbers of `name`'s releases up to `date`.
-pub fn State.spend(edit self, name: Str, date: Moment) {
-  @spent.put(name, latest(@spent.get(name), date))
 }
 
 pub fn State.is_spent_through(self, name: Str, date: Moment) -> Bool {

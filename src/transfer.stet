@@ -2,6 +2,7 @@
 // it runs out the request is judged again, on the facts of that day.
 import ./dormancy { latest }
 import ./judge
+import ./losses
 import ./offers
 import ./outcome { Outcome, Reason, refusal }
 import ./spelling { looks_like }
@@ -174,8 +175,7 @@ fn finish(edit state: State, id: Str, now: Moment) {
 
   close(edit state, id, :transferred)
   lost = at_stake.keys()
-  spend_numbers(edit state, lost)
-  offers.withdraw(edit state, :single, lost, now)
+  losses.record(edit state, lost, now)
 
   // The old owner's look-alikes are freed, since strangers may not hold them.
   spec closed = state
@@ -197,32 +197,6 @@ fn finish(edit state: State, id: Str, now: Moment) {
   state.names.insert(request.name, Holding { owner: request.requester, since: now })
   prove every name: Text {
     lost.has(name) == (state.names.row(name)?.owner != (old state).names.row(name)?.owner)
-  }
-}
-
-spec fn spent_on_loss(state: State, name: Str) -> Moment? {
-  was = state.spent.row(name)
-  if state.names.row(name)?.last_release is some(date) { some(latest(was, date)) } else { was }
-}
-
-// Call this while the names are still their old owner's.
-pub fn spend_numbers(edit state: State, lost: [Text]) {
-  claim every name: Text {
-    state.spent.row(name)
-      == if lost.has(name) { spent_on_loss(old state, name) } else { (old state).spent.row(name) }
-  }
-
-  for at, name in lost {
-    invariant every other: Text {
-      state.spent.row(other)
-        == if lost[..at].has(other) {
-          spent_on_loss(old state, other)
-        } else {
-          (old state).spent.row(other)
-        }
-    }
-
-    if state.names.get(name)?.last_release is some(date) { state.spend(name, date) }
   }
 }
 

@@ -15,7 +15,10 @@ pub fn extend_overdue_notices() {
   for id in overdue {
     database.change(rules.no_caller(), (state, tx) => {
       tx.allow_when_full()
-      transfer.extend(edit state, id, started, tx.now)
+      if tx.now < started { panic("the clock was set back during the start") }
+
+      // They all run from `started`, however long it takes to save them.
+      transfer.extend(edit state, id, started)
     })
   }
 }

@@ -59,9 +59,9 @@ pub fn open(edit state: State, id: Str, edit request: NameRequest, owner: Str, n
   request.transfer = Transfer { from: owner, notice_ends: ends }
 }
 
-// Gives more time to the owner whose notice was already over when the service `resumed`, since they
-// may have had no way to reply.
-pub fn extend(edit state: State, id: Str, resumed: Moment, now: Moment) {
+// Gives more time to the owner whose notice was already over when the service `resumed`, after a
+// restart or a delay, since they may have had no way to reply. `resumed` mustn't be in the future.
+pub fn extend(edit state: State, id: Str, resumed: Moment) {
   spec new_end = resumed + min(24h, Duration.from_seconds((old state).policy.notice_seconds))
   claim same_owners(old state, state)
   claim state.requests.row(id)?.transfer?.notice_ends == new_end
@@ -72,7 +72,6 @@ pub fn extend(edit state: State, id: Str, resumed: Moment, now: Moment) {
   request = pending_request(state, id)
   transfer = request.transfer else panic("only a transfer falls due")
   if resumed < transfer.notice_ends { panic("the notice period wasn't over") }
-  if now < resumed { panic("the clock was set back during the start") }
 
   at_stake = state.names_under_notice(id)
   if not at_stake.has(request.name) { panic("a pending request's name is under its notice") }
@@ -130,7 +129,7 @@ pub fn fall_due(edit state: State, id: Str, now: Moment) {
 
   transfer = pending_request(state, id).transfer else panic("only a transfer falls due")
   if now - transfer.notice_ends > max_delay {
-    extend(edit state, id, now, now)
+    extend(edit state, id, now)
   } else {
     finish(edit state, id, now)
   }

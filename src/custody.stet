@@ -4,7 +4,7 @@ import ./judge
 import ./losses
 import ./offers
 import ./outcome { Outcome, Reason, refusal }
-import ./state { Holding, NameRequest, Offer, Reservation, State }
+import ./state { Holding, NameRequest, Offer, Reservation, State, is_open_for }
 import ./transfer
 
 // Decides a new request, acts on it and files it under `id`.
@@ -67,6 +67,24 @@ pub fn hand_over(edit state: State, id: Str, now: Moment) -> List<Reason> {
       })
       and every prefix: Text {
         state.prefixes.row(prefix) == moved_prefix(old state, offer, prefix, now)
+      }
+  }
+
+  claim if result.is_empty() {
+    (old state).offers.row(id) is some(offer)
+      and every name in offer.names { state.anagram_count(offer.to, name) <= 100 }
+  }
+
+  // The offer is transferred, and nothing that it moved is left in another.
+  claim if result.is_empty() {
+    (old state).offers.row(id) is some(offer)
+      and offer.outcome is :pending
+      and state.offers.row(id)?.outcome is some(:transferred)
+      and every other_id: Text {
+        if state.offers.row(other_id) is some(other) {
+          (every name in offer.names { not is_open_for(other, :single, name) })
+            and every prefix in offer.prefixes { not is_open_for(other, :prefix, prefix) }
+        }
       }
   }
 

@@ -7,49 +7,12 @@ part rules/names, rules/prefixes, rules/losses, rules/releases, rules/signs_of_l
 part rules/requests, rules/offers, rules/policy_team, rules/quotas
 
 import server/saved_state { Tx }
-import ./invariants { lost_releases_are_spent, notices_have_requests, releases_are_dated }
 import ./judge { prefixes_allow }
 import ./spelling { look_alike }
 import ./state {
   Holding, Kind, NameRequest, Offer, State, Transfer, first_counted_day, is_open_for, policy_role,
 }
 import ./version { number_of }
-
-// This and the other `keep_` functions are inline, so that each `proved require` is proved where a
-// route or a job makes its change.
-pub inline fn keep_all(before: State, after: State, edit tx: Tx) {
-  // A new table won't compile until it's listed here, as a reminder to give it a rule.
-  State {
-    names: _,
-    prefixes: _,
-    releases: _,
-    requests: _,
-    offers: _,
-    organizations: _,
-    downloads: _,
-    invitations: _,
-    policy: _,
-    spent: _,
-    give_ups: _,
-  } = after
-
-  keep_name_rules(before, after, edit tx)
-  keep_prefix_rules(before, after, edit tx)
-  keep_loss_rules(before, after, edit tx)
-  keep_release_rules(before, after, edit tx)
-  keep_sign_of_life_rules(before, after, edit tx)
-  keep_request_rules(before, after, edit tx)
-  keep_offer_rules(before, after, edit tx)
-  keep_policy_team_rules(before, after, edit tx)
-  guard_quotas(before, after, edit tx)
-
-  // Only the tests of these rules skip proofs. package.stet doesn't let a route do so.
-  if not tx.skips_proof {
-    proved require if notices_have_requests(before) { notices_have_requests(after) }
-    proved require if releases_are_dated(before) { releases_are_dated(after) }
-    proved require if releases_are_dated(before) { lost_releases_are_spent(before, after) }
-  }
-}
 
 // The ways that an owner can lose a name. Any loss that isn't a hand-over or a give-up counts as
 // `taken`, and so has to meet the rules for a request that takes a name.

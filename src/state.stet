@@ -3,7 +3,9 @@ import time
 import server/saved_state { Tx }
 import server/store
 import ./dormancy { Activity, DownloadCount, Policy, download_days, min_days_counted }
-import ./invariants { is_spent_release }
+import ./invariants {
+  is_spent_release, lost_releases_are_spent, notices_have_requests, releases_are_dated,
+}
 import ./outcome { Outcome }
 import ./rules
 import ./spelling {
@@ -620,5 +622,39 @@ pub fn State.activity(self, name: Str, holding: Holding, now: Moment) -> Activit
 pub State is saved_state.Stored {
   keeps_members = true
 
-  fn rules(before: State, after: State, edit tx: Tx) { rules.keep_all(before, after, edit tx) }
+  fn rules(before: State, after: State, edit tx: Tx) {
+    // A new table won't compile until it's listed here, as a reminder to give it a rule.
+    State {
+      names: _,
+      prefixes: _,
+      releases: _,
+      requests: _,
+      offers: _,
+      organizations: _,
+      downloads: _,
+      invitations: _,
+      policy: _,
+      spent: _,
+      give_ups: _,
+    } = after
+
+    // These are inline, and have to be called right here, for their rules to be proved of each
+    // route.
+    rules.keep_name_rules(before, after, edit tx)
+    rules.keep_prefix_rules(before, after, edit tx)
+    rules.keep_loss_rules(before, after, edit tx)
+    rules.keep_release_rules(before, after, edit tx)
+    rules.keep_sign_of_life_rules(before, after, edit tx)
+    rules.keep_request_rules(before, after, edit tx)
+    rules.keep_offer_rules(before, after, edit tx)
+    rules.keep_policy_team_rules(before, after, edit tx)
+    rules.guard_quotas(before, after, edit tx)
+
+    // Only the tests of these rules skip proofs. package.stet doesn't let a route do so.
+    if not tx.skips_proof {
+      proved require if notices_have_requests(before) { notices_have_requests(after) }
+      proved require if releases_are_dated(before) { releases_are_dated(after) }
+      proved require if releases_are_dated(before) { lost_releases_are_spent(before, after) }
+    }
+  }
 }

@@ -69,6 +69,18 @@ pub fn extend(edit state: State, id: Str, resumed: Moment) {
     state.names.row(name) == extended((old state).names.row(name), id, new_end)
   }
 
+  // Each of its notices still goes with the request.
+  claim every name: Text {
+    if state.names.row(name) is some(holding)
+        and holding.notice is some(notice)
+        and notice.request == id {
+      state.requests.row(id) is some(request)
+        and request.outcome is :pending
+        and request.requester == notice.to
+        and request.transfer == Transfer { from: holding.owner, notice_ends: notice.ends }
+    }
+  }
+
   request = pending_request(state, id)
   transfer = request.transfer else panic("only a transfer falls due")
   if resumed < transfer.notice_ends { panic("the notice period wasn't over") }

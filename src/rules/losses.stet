@@ -1,7 +1,7 @@
 // How an owner may lose a name. Each call of `all_losses` says which ways of losing one it binds.
 part of rules
 
-inline fn keep_loss_rules(before: State, after: State, edit tx: Tx) {
+pub inline fn keep_loss_rules(before: State, after: State, edit tx: Tx) {
   kept_give_ups = tx.keeps_rule(
     "a name is given up alone, by its owner, and not under notice",
     give_ups_free_one_own_name(before, after, tx.user_id),

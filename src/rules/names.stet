@@ -1,7 +1,7 @@
 // Who may receive a name.
 part of rules
 
-inline fn keep_name_rules(before: State, after: State, edit tx: Tx) {
+pub inline fn keep_name_rules(before: State, after: State, edit tx: Tx) {
   kept_look_alikes =
     tx.keeps_rule("strangers don't hold look-alikes", look_alikes_go_to_relatives(before, after))
   proved require kept_look_alikes

@@ -1,7 +1,7 @@
 // How an offer is made and ended, and what accepting it moves.
 part of rules
 
-inline fn keep_offer_rules(before: State, after: State, edit tx: Tx) {
+pub inline fn keep_offer_rules(before: State, after: State, edit tx: Tx) {
   kept_offers = tx.keeps_rule(
     "an offer is made by the holder of all that's in it, for the notice period",
     offers_come_from_holders(before, after, tx.user_id, tx.now),

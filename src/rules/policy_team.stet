@@ -1,7 +1,7 @@
 // What only the policy team may change, and what not even they may.
 part of rules
 
-inline fn keep_policy_team_rules(before: State, after: State, edit tx: Tx) {
+pub inline fn keep_policy_team_rules(before: State, after: State, edit tx: Tx) {
   kept_facts = tx.keeps_rule(
     "only the policy team gives the facts that requests are judged by",
     facts_come_from_policy_team(before, after, tx.role),

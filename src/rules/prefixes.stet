@@ -1,7 +1,7 @@
 // What a prefix keeps from strangers, and how it's reserved, passed on and ended.
 part of rules
 
-inline fn keep_prefix_rules(before: State, after: State, edit tx: Tx) {
+pub inline fn keep_prefix_rules(before: State, after: State, edit tx: Tx) {
   kept_prefixes = tx.keeps_rule(
     "a name under a stranger's prefix needs an earlier one, or a giver unrelated to it",
     prefixes_are_respected(before, after),

@@ -2,7 +2,7 @@
 // break one, and then gets 409 with its message.
 part of rules
 
-fn guard_quotas(before: State, after: State, edit tx: Tx) {
+pub fn guard_quotas(before: State, after: State, edit tx: Tx) {
   few_releases = after.releases.all_new_values(
     before.releases,
     release => release.publisher,

@@ -1,7 +1,7 @@
 // Who may publish under a name, and which numbers they may use.
 part of rules
 
-inline fn keep_release_rules(before: State, after: State, edit tx: Tx) {
+pub inline fn keep_release_rules(before: State, after: State, edit tx: Tx) {
   kept_keys = tx.keeps_rule(
     "a name's keys come from its present owner",
     keys_come_from_owners(before, after, tx.user_id),

@@ -1,7 +1,7 @@
 // How a request is made and decided, and the notices that it puts on names.
 part of rules
 
-inline fn keep_request_rules(before: State, after: State, edit tx: Tx) {
+pub inline fn keep_request_rules(before: State, after: State, edit tx: Tx) {
   kept_full_notice =
     tx.keeps_rule("a notice lasts the whole notice period", notices_are_full(before, after, tx.now))
   proved require kept_full_notice

@@ -1,7 +1,7 @@
 // The dates on a name. `taken_names_were_quiet` goes by them, so these rules keep them true.
 part of rules
 
-inline fn keep_sign_of_life_rules(before: State, after: State, edit tx: Tx) {
+pub inline fn keep_sign_of_life_rules(before: State, after: State, edit tx: Tx) {
   kept_dates = tx.keeps_rule(
     "a name's dates only advance, to the present",
     dates_only_advance(before, after, tx.now),

@@ -1,31 +1,9 @@
 // Whether a name shows signs of life.
-import json { Json }
 import ./outcome { Ground }
+import ./state { Holding, Policy, State }
 
-const seconds_a_day = 86_400
-
-pub type Seconds = Int where 1 <= it <= 3_650 * seconds_a_day
-pub type DownloadCount = Int where 0 <= it <= 1_000_000_000_000
-
-// The thresholds, and whether anyone may join. The policy team may change them.
-pub data Policy {
-  quiet_seconds: Seconds = 365 * seconds_a_day,
-  notice_seconds: Seconds = 30 * seconds_a_day,
-  max_downloads: DownloadCount = 1_000,
-  open_to_join: Bool = true,
-}
-
-pub Policy is Json
-
-pub fn Policy.quiet_period(self) -> Duration { Duration.from_seconds(@quiet_seconds) }
-
-pub fn Policy.notice_period(self) -> Duration { Duration.from_seconds(@notice_seconds) }
-
-// Downloads are counted over this many days, of which the last is today.
-pub const download_days = 90
-
-// A name that has releases needs a count for this many of them.
-pub const min_days_counted = 80
+// A name that has releases needs a count for this many of the last `download_days`.
+const min_days_counted = 80
 
 pub data Activity {
   acquired: Moment,
@@ -33,6 +11,17 @@ pub data Activity {
   last_reply: Moment?,
   downloads: Int?,  // none if they aren't known
   has_enough_counts: Bool,
+}
+
+pub fn activity_of(state: State, name: Str, holding: Holding, now: Moment) -> Activity {
+  Activity {
+    acquired: holding.since,
+    last_release: holding.last_release,
+    last_reply: holding.last_reply,
+    downloads: state.recent_downloads(name, now),
+    has_enough_counts: state.releases.count_under(name) == 0
+      or state.days_counted(name, now) >= min_days_counted,
+  }
 }
 
 // The date to keep for a sign of life that's seen `now`. The clock may have been set back, and that

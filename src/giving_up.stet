@@ -6,7 +6,7 @@ import server/http { Response, SignedIn }
 import server/members
 import server/verbs { Verbs }
 import ./access
-import ./dormancy { signs_of_life }
+import ./dormancy { activity_of, signs_of_life }
 import ./judge
 import ./losses
 import ./spelling { Name }
@@ -58,7 +58,7 @@ fn check_may_go(state: State, name: Str, now: Moment) {
   }
 
   // Of the signs that would refuse a request, only these two show that others may depend on it.
-  signs = signs_of_life(state.activity(name, holding, now), state.policy, now)
+  signs = signs_of_life(activity_of(state, name, holding, now), state.policy, now)
   if signs.has(:still_downloaded) {
     fail error.conflict("That name is still downloaded too often.", code: "still_downloaded")
   }

@@ -1,8 +1,8 @@
 // Finds what stands in the way of a request or an offer. Nothing here changes the State.
-import ./dormancy { Policy, signs_of_life }
+import ./dormancy { activity_of, signs_of_life }
 import ./outcome { Ground, Reason }
 import ./spelling { clashes, is_under, looks_like }
-import ./state { Holding, NameRequest, Notice, Offer, Reservation, State }
+import ./state { Holding, NameRequest, Notice, Offer, Policy, Reservation, State }
 
 const max_names = 2_000
 const max_prefixes = 20
@@ -290,7 +290,7 @@ fn against_losing(
     return if holding.notice is none { [:look_alike] } else { [:under_notice] }
   }
 
-  signs_of_life(state.activity(name, holding, now), state.policy, now)
+  signs_of_life(activity_of(state, name, holding, now), state.policy, now)
 }
 
 // Whether every look-alike of `name` belongs to `publisher` or to a relative.

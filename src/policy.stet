@@ -5,9 +5,8 @@ import time
 import server/http { Anyone, Response, Staff }
 import server/verbs { Verbs }
 import ./access
-import ./dormancy { DownloadCount, Policy, download_days }
 import ./spelling { Name }
-import ./state { database, first_counted_day }
+import ./state { DownloadCount, Policy, database, download_days, first_counted_day }
 
 pub fn add_routes(edit router: http.Router<Text>) {
   router.read("GET /policy", show)

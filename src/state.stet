@@ -1,10 +1,11 @@
-// The stored data. Every change to it has to pass the rules in rules.stet.
-part state/look_alikes, state/prefixes
+// The stored data. Every change to it has to pass the rules in rules.stet. The files in state/ have
+// the longer ways of reading it.
+part state/look_alikes, state/prefixes, state/downloads
 
+import json { Json }
 import time
 import server/saved_state { Tx }
 import server/store
-import ./dormancy { Activity, DownloadCount, Policy, download_days, min_days_counted }
 import ./invariants {
   is_spent_release, lost_releases_are_spent, notices_have_requests, releases_are_dated,
 }
@@ -217,6 +218,25 @@ pub OfferIndexes is store.Indexes<Text, Offer> {
   }
 }
 
+const seconds_a_day = 86_400
+
+pub type Seconds = Int where 1 <= it <= 3_650 * seconds_a_day
+pub type DownloadCount = Int where 0 <= it <= 1_000_000_000_000
+
+// The thresholds, and whether anyone may join. The policy team may change them.
+pub data Policy {
+  quiet_seconds: Seconds = 365 * seconds_a_day,
+  notice_seconds: Seconds = 30 * seconds_a_day,
+  max_downloads: DownloadCount = 1_000,
+  open_to_join: Bool = true,
+}
+
+pub Policy is Json
+
+pub fn Policy.quiet_period(self) -> Duration { Duration.from_seconds(@quiet_seconds) }
+
+pub fn Policy.notice_period(self) -> Duration { Duration.from_seconds(@notice_seconds) }
+
 // An invitation itself isn't stored, so a copy of the data lets nobody join.
 pub type InvitationHash = [u8; 32]
 
@@ -284,57 +304,6 @@ pub fn State.open_offers(self, kind: Kind, name: Str) -> List<Text> {
 pub fn State.give_up(edit self, name: Str) {
   @names.remove(name)
   @give_ups += 1
-}
-
-pub fn first_counted_day(now: Moment) -> Int {
-  claim result == time.date(now).day_number() - 89
-
-  time.date(now).day_number() - download_days + 1
-}
-
-// Returns none if there's something to download, and no recent report about it.
-pub fn State.recent_downloads(self, name: Str, now: Moment) -> Int? {
-  // The rules and the code both call this, so only these claims would notice a mistake in it. They
-  // leave the exact total to tests.
-  spec first_day = first_counted_day(now)
-  claim every day: Int {
-    if day >= first_day and @downloads.row((copy name, day)) is some(count) {
-      result is some(total) and total >= count
-    }
-  }
-
-  claim if every key: (Text, Int) {
-    key.0 != name or key.1 < first_day or @downloads.row(key) is none
-  } {
-    result == if @releases.count_in(:under(name)) > 0 { none } else { some(0) }
-  }
-
-  counts = @downloads.all().under(name).from((name, first_counted_day(now))).values()
-  prove if counts.size > 0 {
-    counts.has(counts[0]) and any key: (Text, Int) {
-      @downloads.row(key) == counts[0] and key.0 == name and key.1 >= first_day
-    }
-  }
-
-  if counts.is_empty() and @releases.count_under(name) > 0 { return none }
-  counts.sum()
-}
-
-// How many of the last 90 days have a count of `name`'s downloads.
-pub fn State.days_counted(self, name: Str, now: Moment) -> Int {
-  (first_day, today) = (first_counted_day(now), time.date(now).day_number())
-  @downloads.all().under(name).from((name, first_day)).through((name, today)).count()
-}
-
-pub fn State.activity(self, name: Str, holding: Holding, now: Moment) -> Activity {
-  Activity {
-    acquired: holding.since,
-    last_release: holding.last_release,
-    last_reply: holding.last_reply,
-    downloads: @recent_downloads(name, now),
-    has_enough_counts: @releases.count_under(name) == 0
-      or @days_counted(name, now) >= min_days_counted,
-  }
 }
 
 pub State is saved_state.Stored {

@@ -1,6 +1,7 @@
 // The changes by which a publisher comes to hold something: a request and a hand-over. Each is one
 // step on a plain State. A request for a held name goes on in transfer.stet.
 import ./judge
+import ./judge_spec
 import ./losses
 import ./offers
 import ./outcome { Outcome, Reason, refusal }
@@ -57,7 +58,7 @@ pub fn hand_over(edit state: State, id: Str, now: Moment) -> List<Reason> {
   claim if not result.is_empty() { identical(state, old state) }
   claim if result.is_empty() {
     (old state).offers.row(id) is some(offer)
-      and judge.is_clear_of_strangers(state, offer)
+      and judge_spec.is_clear_of_strangers(state, offer)
       and (every name: Text {
         if offer.names.has(name) {
           state.names.row(name) == Holding { owner: offer.to, since: now }

@@ -7,7 +7,7 @@ import server/members
 import server/verbs { Verbs }
 import ./access
 import ./dormancy { activity_of, signs_of_life }
-import ./judge
+import ./judge_spec
 import ./losses
 import ./spelling { Name }
 import ./state { State, database }
@@ -36,7 +36,7 @@ fn free(edit state: State, user: Str, name: Str, now: Moment) {
     == ((old state).names.row(name) is some(holding)
       and holding.owner == user
       and holding.notice is none
-      and judge.is_unused(old state, name, now))
+      and judge_spec.is_unused(old state, name, now))
 
   claim if fails { identical(state, old state) }
   claim if succeeds {

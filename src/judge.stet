@@ -1,8 +1,13 @@
-// Finds what stands in the way of a request or an offer. Nothing here changes the State.
+// Finds what stands in the way of a request or an offer. Nothing here changes the State, and the
+// terms in its claims are from judge_spec.stet.
 import ./dormancy { activity_of, signs_of_life }
+import ./judge_spec {
+  came_first, is_clear_of_strangers, is_kept_by_givers_side, is_quiet, is_unused, names_allow,
+  overlaps_allow, prefixes_allow, prefixes_allow_offer,
+}
 import ./outcome { Ground, Reason }
 import ./spelling { clashes, is_under, looks_like }
-import ./state { Holding, NameRequest, Notice, Offer, Policy, Reservation, State }
+import ./state { Holding, NameRequest, Notice, Offer, Reservation, State }
 
 const max_names = 2_000
 const max_prefixes = 20
@@ -14,52 +19,11 @@ const max_look_alikes = 100
 // A transfer may edit each of the owner's names that has the same letters.
 const max_anagrams = 100
 
-// Whether `requester` or a relative holds a prefix over `name` that was reserved before `other`.
-spec fn came_first(state: State, requester: Str, name: Str, other: Reservation) -> Bool {
-  any prefix: Text {
-    state.prefixes.row(prefix) is some(ours)
-      and is_under(name, prefix)
-      and state.are_related(ours.owner, requester)
-      and ours.reserved_at() < other.reserved_at()
-  }
-}
-
-// Whether every prefix over `name` belongs to `requester` or a relative, or came after one that
-// does.
-pub spec fn prefixes_allow(state: State, requester: Str, name: Str) -> Bool {
-  opaque
-  every prefix: Text {
-    if state.prefixes.row(prefix) is some(reservation) and is_under(name, prefix) {
-      state.are_related(reservation.owner, requester)
-        or came_first(state, requester, name, reservation)
-    }
-  }
-}
-
-pub spec fn is_quiet(holding: Holding, policy: Policy, now: Moment) -> Bool {
-  quiet = Duration.from_seconds(policy.quiet_seconds)
-  now - holding.since >= quiet
-    and not (holding.last_release is some(released) and now - released < quiet)
-    and not (holding.last_reply is some(replied) and now - replied < quiet)
-}
-
-pub spec fn is_unused(state: State, name: Str, now: Moment) -> Bool {
-  state.recent_downloads(name, now) is some(count)
-    and count <= state.policy.max_downloads
-    and (state.releases.count_in(:under(name)) == 0 or state.days_counted(name, now) >= 80)
-}
-
 // Returns why `requester` can't have a name that nobody holds, or nothing if they can.
 pub fn against_grant(state: State, requester: Str, name: Str) -> List<Reason> {
   claim if result.is_empty() { prefixes_allow(state, requester, name) }
   claim if result.is_empty() { state.anagram_count(requester, name) < max_anagrams }
-  claim if result.is_empty() {
-    every other: Text {
-      if state.names.row(other) is some(holding) and looks_like(name, other) {
-        state.are_related(holding.owner, requester)
-      }
-    }
-  }
+  claim if result.is_empty() { names_allow(state, requester, name) }
 
   // A later prefix is never why they're refused a name under their own.
   claim every reason in result {
@@ -105,21 +69,10 @@ fn against_quotas(state: State, requester: Str, name: Str) -> List<Reason> {
 // looks like the prefix itself is one, or anybody could reserve the family of a well-known package.
 pub fn against_reservation(state: State, requester: Str, prefix: Str) -> List<Reason> {
   claim if result.is_empty() {
-    state.prefixes.row(prefix) is none and every other: Text {
-      if state.prefixes.row(other) is some(reservation)
-          and (is_under(prefix, other) or is_under(other, prefix)) {
-        state.are_related(reservation.owner, requester)
-      }
-    }
+    state.prefixes.row(prefix) is none and overlaps_allow(state, requester, prefix)
   }
 
-  claim if result.is_empty() {
-    every other: Text {
-      if state.names.row(other) is some(holding) and looks_like(prefix, other) {
-        state.are_related(holding.owner, requester)
-      }
-    }
-  }
+  claim if result.is_empty() { names_allow(state, requester, prefix) }
 
   if state.prefixes.get(prefix) is some(reservation) {
     ground: Ground = if reservation.owner == requester { :already_yours } else { :taken }
@@ -291,46 +244,6 @@ fn against_losing(
   }
 
   signs_of_life(activity_of(state, name, holding, now), state.policy, now)
-}
-
-// Whether every look-alike of `name` belongs to `publisher` or to a relative.
-pub spec fn names_allow(state: State, publisher: Str, name: Str) -> Bool {
-  every other: Text {
-    if state.names.row(other) is some(holding) and looks_like(name, other) {
-      state.are_related(holding.owner, publisher)
-    }
-  }
-}
-
-pub spec fn overlaps_allow(state: State, publisher: Str, prefix: Str) -> Bool {
-  every other: Text {
-    if state.prefixes.row(other) is some(reservation)
-        and (is_under(prefix, other) or is_under(other, prefix)) {
-      state.are_related(reservation.owner, publisher)
-    }
-  }
-}
-
-// Whether the giver or a relative still holds `prefix`, and is a stranger to the recipient.
-spec fn is_kept_by_givers_side(moved: State, offer: Offer, prefix: Str) -> Bool {
-  moved.prefixes.row(prefix) is some(reservation)
-    and moved.are_related(reservation.owner, offer.from)
-    and not moved.are_related(reservation.owner, offer.to)
-}
-
-pub spec fn prefixes_allow_offer(moved: State, offer: Offer, name: Str) -> Bool {
-  every prefix: Text {
-    if is_under(name, prefix) { not is_kept_by_givers_side(moved, offer, prefix) }
-  }
-}
-
-pub spec fn is_clear_of_strangers(moved: State, offer: Offer) -> Bool {
-  (every name in offer.names {
-    names_allow(moved, offer.to, name) and prefixes_allow_offer(moved, offer, name)
-  })
-    and every prefix in offer.prefixes {
-      names_allow(moved, offer.to, prefix) and overlaps_allow(moved, offer.to, prefix)
-    }
 }
 
 // `moved` is the State as it would be once the recipient had all that's in the offer.

@@ -2,6 +2,7 @@
 // it runs out the request is judged again, on the facts of that day.
 import ./dormancy { latest }
 import ./judge
+import ./judge_spec
 import ./losses
 import ./offers
 import ./outcome { Outcome, Reason, refusal }
@@ -30,7 +31,7 @@ pub fn open(edit state: State, id: Str, edit request: NameRequest, owner: Str, n
         and was.owner == owner
         and was.notice is none
         and looks_like(request.name, name)
-        and judge.prefixes_allow(old state, request.requester, name)
+        and judge_spec.prefixes_allow(old state, request.requester, name)
         and state.names.row(name) == Holding { ..was, notice }
         and request.outcome is :pending
         and request.transfer == Transfer { from: owner, notice_ends: notice.ends })
@@ -150,7 +151,8 @@ pub fn fall_due(edit state: State, id: Str, now: Moment) {
 fn finish(edit state: State, id: Str, now: Moment) {
   claim every name: Text {
     if (old state).names.row(name) is some(was) and state.names.row(name)?.owner != was.owner {
-      judge.is_quiet(was, (old state).policy, now) and judge.is_unused(old state, name, now)
+      judge_spec.is_quiet(was, (old state).policy, now)
+        and judge_spec.is_unused(old state, name, now)
     }
   }
 

@@ -3,7 +3,7 @@
 import ./dormancy { activity_of, signs_of_life }
 import ./judge_spec {
   came_first, is_clear_of_strangers, is_kept_by_givers_side, is_quiet, is_unused, names_allow,
-  overlaps_allow, prefixes_allow, prefixes_allow_offer,
+  overlaps_allow, prefixes_allow_offer, prefixes_allow_request,
 }
 import ./outcome { Ground, Reason }
 import ./spelling { clashes, is_under, looks_like }
@@ -21,7 +21,7 @@ const max_anagrams = 100
 
 // Returns why `requester` can't have a name that nobody holds, or nothing if they can.
 pub fn against_grant(state: State, requester: Str, name: Str) -> List<Reason> {
-  claim if result.is_empty() { prefixes_allow(state, requester, name) }
+  claim if result.is_empty() { prefixes_allow_request(state, requester, name) }
   claim if result.is_empty() { state.anagram_count(requester, name) < max_anagrams }
   claim if result.is_empty() { names_allow(state, requester, name) }
 
@@ -36,8 +36,8 @@ pub fn against_grant(state: State, requester: Str, name: Str) -> List<Reason> {
   if is_swamped(state, name) { return [Reason { ground: :crowded, name }] }
 
   similar = state.look_alikes(name)
-  var reasons = strangers_names(state, requester, similar)
-    + prefixes_in_the_way(state, requester, name)
+  var reasons = held_by_strangers(state, requester, similar)
+    + prefixes_against_request(state, requester, name)
     + against_quotas(state, requester, name)
   if similar.size >= max_look_alikes { reasons.push_unique(Reason { ground: :crowded, name }) }
   reasons
@@ -82,7 +82,7 @@ pub fn against_reservation(state: State, requester: Str, prefix: Str) -> List<Re
   if is_swamped(state, prefix) { return [Reason { ground: :crowded, name: prefix }] }
 
   var reasons =
-    strangers_look_alikes(state, requester, prefix) + strangers_overlaps(state, requester, prefix)
+    look_alikes_against(state, requester, prefix) + overlaps_against(state, requester, prefix)
   if state.prefixes.count_by(it => it.owner, requester) >= max_prefixes {
     reasons.push(Reason { ground: :over_quota, name: prefix })
   }
@@ -132,7 +132,7 @@ pub fn against_transfer(
   now: Moment,
 ) -> List<Reason> {
   claim if result.is_empty() {
-    every name, _ in at_stake { prefixes_allow(state, request.requester, name) }
+    every name, _ in at_stake { prefixes_allow_request(state, request.requester, name) }
   }
 
   claim if result.is_empty() {
@@ -148,7 +148,7 @@ pub fn against_transfer(
     }
   }
 
-  var reasons = shields(state, request.requester, at_stake.keys())
+  var reasons = prefixes_against_transfer(state, request.requester, at_stake.keys())
     + against_quotas(state, request.requester, request.name)
   for name, holding in at_stake {
     grounds = against_losing(state, name, holding, owner, served, now)
@@ -156,70 +156,6 @@ pub fn against_transfer(
   }
 
   reasons
-}
-
-// The strangers' prefixes over `name`, except those that came after one of the requester's side.
-fn prefixes_in_the_way(state: State, requester: Str, name: Str) -> List<Reason> {
-  claim if result.is_empty() { prefixes_allow(state, requester, name) } by {
-    unfold prefixes_allow(state, requester, name)
-  }
-
-  claim every reason in result {
-    state.prefixes.row(reason.name) is some(theirs)
-      and is_under(name, reason.name)
-      and not state.are_related(theirs.owner, requester)
-      and not came_first(state, requester, name, theirs)
-  }
-
-  over = state.prefixes_over(name)
-  first = first_reserved(state, requester, over)
-  var reasons = List<Reason>()
-  for prefix, reservation in over {
-    is_later = first is some(date) and date < reservation.reserved_at()
-    if not state.are_related(reservation.owner, requester) and not is_later {
-      reasons.push(Reason { ground: :reserved, name: prefix })
-    }
-  }
-
-  reasons
-}
-
-// The date of the earliest of these prefixes that `requester` or a relative holds.
-fn first_reserved(state: State, requester: Str, prefixes: Map<Text, Reservation>) -> Moment? {
-  claim every _, ours in prefixes {
-    if state.are_related(ours.owner, requester) {
-      result is some(date) and date <= ours.reserved_at()
-    }
-  }
-
-  claim if result is some(date) {
-    any _, ours in prefixes {
-      state.are_related(ours.owner, requester) and ours.reserved_at() == date
-    }
-  }
-
-  prefixes.values()
-    .filter(reservation => state.are_related(reservation.owner, requester))
-    .map(reservation => reservation.reserved_at())
-    .min()
-}
-
-// The prefixes that keep any of these names from `requester`, each once.
-fn shields(state: State, requester: Str, names: [Text]) -> List<Reason> {
-  claim if result.is_empty() {
-    every name in names { prefixes_allow(state, requester, name) }
-  }
-
-  var found = Set<Reason>()
-  for at, name in names {
-    invariant if found.is_empty() {
-      every done in names[..at] { prefixes_allow(state, requester, done) }
-    }
-
-    for reason in prefixes_in_the_way(state, requester, name) { found.add(reason) }
-  }
-
-  found.keys()
 }
 
 fn against_losing(
@@ -269,7 +205,9 @@ pub fn against_handover(moved: State, offer: Offer) -> List<Reason> {
       }
     }
 
-    reasons.append(strangers_look_alikes(moved, to, name) + blocking_prefixes(moved, offer, name))
+    reasons.append(
+      look_alikes_against(moved, to, name) + prefixes_against_offer(moved, offer, name)
+    )
     if moved.anagram_count(to, name) > max_anagrams {
       reasons.push(Reason { ground: :crowded, name })
     }
@@ -283,7 +221,7 @@ pub fn against_handover(moved: State, offer: Offer) -> List<Reason> {
       }
     }
 
-    reasons.append(strangers_look_alikes(moved, to, prefix) + strangers_overlaps(moved, to, prefix))
+    reasons.append(look_alikes_against(moved, to, prefix) + overlaps_against(moved, to, prefix))
   }
 
   if names.last() is some(name) and moved.names.count_by(it => it.owner, to) > max_names {
@@ -297,30 +235,73 @@ pub fn against_handover(moved: State, offer: Offer) -> List<Reason> {
   reasons
 }
 
-fn strangers_look_alikes(state: State, requester: Str, name: Str) -> List<Reason> {
-  claim if result.is_empty() { names_allow(state, requester, name) }
-  claim every reason in result { reason.ground is :look_alike }
+// The prefixes that keep any of these names at stake from `requester`, each once.
+fn prefixes_against_transfer(state: State, requester: Str, names: [Text]) -> List<Reason> {
+  claim if result.is_empty() {
+    every name in names { prefixes_allow_request(state, requester, name) }
+  }
 
-  strangers_names(state, requester, state.look_alikes(name))
+  var found = Set<Reason>()
+  for at, name in names {
+    invariant if found.is_empty() {
+      every done in names[..at] { prefixes_allow_request(state, requester, done) }
+    }
+
+    for reason in prefixes_against_request(state, requester, name) { found.add(reason) }
+  }
+
+  found.keys()
 }
 
-fn strangers_names(state: State, requester: Str, similar: Map<Text, Holding>) -> List<Reason> {
-  claim every reason in result { reason.ground is :look_alike }
-  claim result.is_empty()
-    == every _, holding in similar { state.are_related(holding.owner, requester) }
+// The strangers' prefixes over `name`, except those that came after one of the requester's side.
+fn prefixes_against_request(state: State, requester: Str, name: Str) -> List<Reason> {
+  claim if result.is_empty() { prefixes_allow_request(state, requester, name) } by {
+    unfold prefixes_allow_request(state, requester, name)
+  }
 
+  claim every reason in result {
+    state.prefixes.row(reason.name) is some(theirs)
+      and is_under(name, reason.name)
+      and not state.are_related(theirs.owner, requester)
+      and not came_first(state, requester, name, theirs)
+  }
+
+  over = state.prefixes_over(name)
+  first = first_reserved(state, requester, over)
   var reasons = List<Reason>()
-  for other, holding in similar {
-    if not state.are_related(holding.owner, requester) {
-      reasons.push(Reason { ground: :look_alike, name: other })
+  for prefix, reservation in over {
+    is_later = first is some(date) and date < reservation.reserved_at()
+    if not state.are_related(reservation.owner, requester) and not is_later {
+      reasons.push(Reason { ground: :reserved, name: prefix })
     }
   }
 
   reasons
 }
 
-// A prefix doesn't stop a stranger from passing on a name that they already hold under it.
-fn blocking_prefixes(moved: State, offer: Offer, name: Str) -> List<Reason> {
+// The date of the earliest of these prefixes that `requester` or a relative holds.
+fn first_reserved(state: State, requester: Str, prefixes: Map<Text, Reservation>) -> Moment? {
+  claim every _, ours in prefixes {
+    if state.are_related(ours.owner, requester) {
+      result is some(date) and date <= ours.reserved_at()
+    }
+  }
+
+  claim if result is some(date) {
+    any _, ours in prefixes {
+      state.are_related(ours.owner, requester) and ours.reserved_at() == date
+    }
+  }
+
+  prefixes.values()
+    .filter(reservation => state.are_related(reservation.owner, requester))
+    .map(reservation => reservation.reserved_at())
+    .min()
+}
+
+// The prefixes over an offered name that the giver's side would keep. A prefix doesn't stop a
+// stranger from passing on a name that they already hold under it.
+fn prefixes_against_offer(moved: State, offer: Offer, name: Str) -> List<Reason> {
   claim result.is_empty() == prefixes_allow_offer(moved, offer, name)
   claim every reason in result { is_kept_by_givers_side(moved, offer, reason.name) }
 
@@ -335,13 +316,39 @@ fn blocking_prefixes(moved: State, offer: Offer, name: Str) -> List<Reason> {
   reasons
 }
 
-fn strangers_overlaps(state: State, requester: Str, prefix: Str) -> List<Reason> {
-  claim if result.is_empty() { overlaps_allow(state, requester, prefix) }
+// The strangers' names that keep `name` from its `recipient`, who has asked for it or been offered
+// it.
+fn look_alikes_against(state: State, recipient: Str, name: Str) -> List<Reason> {
+  claim if result.is_empty() { names_allow(state, recipient, name) }
+  claim every reason in result { reason.ground is :look_alike }
+
+  held_by_strangers(state, recipient, state.look_alikes(name))
+}
+
+// The same, for a caller that has already found the look-alikes.
+fn held_by_strangers(state: State, recipient: Str, similar: Map<Text, Holding>) -> List<Reason> {
+  claim every reason in result { reason.ground is :look_alike }
+  claim result.is_empty()
+    == every _, holding in similar { state.are_related(holding.owner, recipient) }
+
+  var reasons = List<Reason>()
+  for other, holding in similar {
+    if not state.are_related(holding.owner, recipient) {
+      reasons.push(Reason { ground: :look_alike, name: other })
+    }
+  }
+
+  reasons
+}
+
+// The strangers' prefixes that keep `prefix` from its `recipient`.
+fn overlaps_against(state: State, recipient: Str, prefix: Str) -> List<Reason> {
+  claim if result.is_empty() { overlaps_allow(state, recipient, prefix) }
   claim every reason in result { reason.ground is :overlaps }
 
   var reasons = List<Reason>()
   for other, reservation in state.overlapping_prefixes(prefix) {
-    if not state.are_related(reservation.owner, requester) {
+    if not state.are_related(reservation.owner, recipient) {
       reasons.push(Reason { ground: :overlaps, name: other })
     }
   }

@@ -33,8 +33,8 @@ pub spec fn came_first(state: State, requester: Str, name: Str, other: Reservati
 }
 
 // Whether every prefix over `name` belongs to `requester` or a relative, or came after one that
-// does.
-pub spec fn prefixes_allow(state: State, requester: Str, name: Str) -> Bool {
+// does. `judge.prefixes_against_request` is proved against this.
+pub spec fn prefixes_allow_request(state: State, requester: Str, name: Str) -> Bool {
   opaque
   every prefix: Text {
     if state.prefixes.row(prefix) is some(reservation) and is_under(name, prefix) {
@@ -64,12 +64,15 @@ pub spec fn is_kept_by_givers_side(moved: State, offer: Offer, prefix: Str) -> B
     and not moved.are_related(reservation.owner, offer.to)
 }
 
+// Whether the giver's side keeps no prefix over the offered `name`. `judge.prefixes_against_offer`
+// is proved against this.
 pub spec fn prefixes_allow_offer(moved: State, offer: Offer, name: Str) -> Bool {
   every prefix: Text {
     if is_under(name, prefix) { not is_kept_by_givers_side(moved, offer, prefix) }
   }
 }
 
+// `moved` is the State as it would be once the recipient had all that's in the offer.
 pub spec fn is_clear_of_strangers(moved: State, offer: Offer) -> Bool {
   (every name in offer.names {
     names_allow(moved, offer.to, name) and prefixes_allow_offer(moved, offer, name)

@@ -7,7 +7,7 @@ part rules/names, rules/prefixes, rules/losses, rules/releases, rules/signs_of_l
 part rules/requests, rules/offers, rules/policy_team, rules/quotas
 
 import server/saved_state { Tx }
-import ./judge_spec { prefixes_allow }
+import ./judge_spec { prefixes_allow_request }
 import ./spelling { look_alike }
 import ./state {
   Holding, Kind, NameRequest, Offer, State, Transfer, first_counted_day, is_open_for, policy_role,

@@ -31,7 +31,7 @@ pub fn open(edit state: State, id: Str, edit request: NameRequest, owner: Str, n
         and was.owner == owner
         and was.notice is none
         and looks_like(request.name, name)
-        and judge_spec.prefixes_allow(old state, request.requester, name)
+        and judge_spec.prefixes_allow_request(old state, request.requester, name)
         and state.names.row(name) == Holding { ..was, notice }
         and request.outcome is :pending
         and request.transfer == Transfer { from: owner, notice_ends: notice.ends })

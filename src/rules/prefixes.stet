@@ -56,7 +56,7 @@ fn prefixes_are_respected(before: State, after: State) -> Bool {
           or not after.are_related(kept.owner, given.owner)
       })
     } else {
-      prefixes_admit(before, holding.owner, name)
+      prefixes_allow_request_at_run_time(before, holding.owner, name)
     }
   })
 }
@@ -65,17 +65,20 @@ fn prefixes_are_respected(before: State, after: State) -> Bool {
 fn prefixes_shield_names(before: State, after: State) -> Bool {
   all_losses(before, after, [:taken], (name, holding, _) => {
     notice = holding.notice else return true
-    prefixes_admit(before, notice.to, name)
+    prefixes_allow_request_at_run_time(before, notice.to, name)
   })
     and after.names.all_changes(before.names, (name, was, now) => {
       notice = now?.notice else return true
-      was?.notice?.request == notice.request or prefixes_admit(before, notice.to, name)
+      was?.notice?.request == notice.request
+        or prefixes_allow_request_at_run_time(before, notice.to, name)
     })
 }
 
-fn prefixes_admit(state: State, requester: Str, name: Str) -> Bool {
-  claim result == prefixes_allow(state, requester, name) by {
-    unfold prefixes_allow(state, requester, name)
+// A rule runs, so it can't call the spec function. This is proved to agree with it, and is kept
+// apart from `judge.prefixes_against_request`, whose answers the rules check.
+fn prefixes_allow_request_at_run_time(state: State, requester: Str, name: Str) -> Bool {
+  claim result == prefixes_allow_request(state, requester, name) by {
+    unfold prefixes_allow_request(state, requester, name)
   }
 
   over = state.prefixes_over(name)

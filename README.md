@@ -1,26 +1,28 @@
 # Custody of Package Names
 
-An HTTP service that grants, reserves and reassigns the right to publish under a package name.
-A publisher asks for a name or a prefix, and gets a grant, a refusal with reasons or, if the name is
-held but dormant, a timed transfer that its owner can stop by replying. A holder can also hand names
-and prefixes over to another publisher, by agreement, or give a name up.
+This HTTP service decides who may publish under each name in a package registry. It keeps one publisher
+from getting a name that could be mistaken for another's, and it lets an abandoned name go to someone new
+once its owner has had fair notice. It records releases, but the packages' files are kept elsewhere.
+
+A publisher asks for a name or a prefix. The request is granted, or refused with reasons, or, if the name is
+held but dormant, it starts a timed transfer that the owner can stop by replying. An owner can also hand
+names and prefixes over to another publisher, or give a name up.
+
+The registry's *policy team* sets the waiting periods, reports downloads and puts publishers in
+organizations. Two publishers in one organization are *relatives*, and any other two are *strangers*.
 
 ## Running it
+
+Build the service and start it:
 
     stet build
     ADMIN_NAME=policy ADMIN_PASSWORD='a long secret' tmp/main
 
 It listens on `HOST` and `PORT` (127.0.0.1:8080), and keeps its data in the folder `DATA` (data).
-`ADMIN_NAME` is added to the policy team. To add a colleague, start it again with another name.
+The start makes an account for `ADMIN_NAME`, and puts it on the policy team.
 
-All of the data is in memory, and requests, releases and offers are kept for good. One account that fills
-its quotas with the longest names takes about 215 MB: 55 for requests, 90 for releases, 25 for names and
-keys, 30 for offers and 15 for the numbers that handing its names over spends. If each write has an
-`Idempotency-Key`, it's about 390 MB until those expire after a day. Giving up names that have releases
-spends more numbers: at the same rate, up to 135 MB more, if the team counts the downloads of 20,000 such
-names. So close joining (below) unless you trust everyone who can reach the service.
-
-This takes a name from Ann to Bo, with the waiting cut to seconds:
+Then run this in another terminal, while the service is new. It takes a name from Ann to Bo, with the
+waiting cut to seconds. It needs curl and GNU date.
 
 ```sh
 api() { curl -s -w '\n' -X "$2" "127.0.0.1:8080$3" ${1:+-H "Authorization: Bearer $1"} ${4:+--json "$4"}; }
@@ -48,6 +50,21 @@ api $bo GET '/requests?limit=1'                              # transferred
 api $key POST /names/left-pad/releases '{"version":"1.0.1"}' # 403 out_of_scope
 ```
 
+### Adding a colleague
+
+To add a colleague to the policy team, start the service again with another `ADMIN_NAME` and its
+`ADMIN_PASSWORD`. That only works for a name that nobody has joined with. If somebody has, the service still
+starts, but only warns in its log: that account keeps its password, and stays off the team.
+
+### Memory
+
+All of the data is in memory, and requests, releases and offers are kept for good. One account that fills
+its quotas with the longest names takes about 215 MB: 55 for requests, 90 for releases, 25 for names and
+keys, 30 for offers and 15 for the numbers that handing its names over spends. If each write has an
+`Idempotency-Key`, it's about 390 MB until those expire after a day. Giving up names that have releases
+spends more numbers: at the same rate, up to 135 MB more, if the team counts the downloads of 20,000 such
+names. So close joining (below) unless you trust everyone who can reach the service.
+
 ### Behind a proxy
 
 Start it with `STET_BEHIND_PROXY=https`, or `http` if callers reach the proxy without TLS:
@@ -71,11 +88,14 @@ twenty networks or more can still keep her out, except at an address that she ha
 - **Names** are up to 100 characters: words of a-z and 0-9, joined by `-`, `_` or `.`.
 - **Look-alikes** are names that match once separators are dropped, words are reordered, and
   `0`/`o`, `1`/`i`/`l`, `5`/`s`, `d`/`cl`, `m`/`rn` and `w`/`vv` are taken as the same. Only one
-  publisher, or those whom the policy team has put in one organization, may hold them. A name of five
-  words or more looks like any name that has the same folded letters.
+  publisher and their relatives may hold them. A name of five words or more looks like any name that has
+  the same folded letters.
 - **A prefix** covers the names whose first words look like it, so `acme` covers `acme` and
   `acrne_tools`, but not `acmeology`. A stranger's request is refused as `reserved` if it asks for one of
   those names, or would put one at stake as a look-alike.
+- **A prefix is refused** if it looks like a stranger's name, or overlaps a stranger's prefix. Two prefixes
+  overlap only if one is under the other. So strangers can hold `acme` and `tools-acme`, though both cover
+  `acme-tools`.
 - **Of two prefixes over a name, the earlier wins.** A stranger's prefix doesn't keep a name from someone
   if they or a relative hold an earlier one that also covers it. In a tie, neither is earlier. A hand-over
   doesn't change which came first, but a prefix that's ended and reserved again is new.
@@ -89,8 +109,8 @@ twenty networks or more can still keep her out, except at an address that she ha
 - **A notice that's judged more than 10 seconds after its end** stays pending too, and gets the same time
   from that moment. That's whatever held it up, such as a pause or a full disk, and it can happen again at
   the new end. An outage that ends before the notice does adds no time.
-- **A version's number is spent** for all of a name's look-alikes if the name had it when a transfer or
-  a hand-over moved or freed it, or when it was given up. Otherwise look-alikes keep separate numbers.
+- **A version's number is spent** for all of a name's look-alikes if the name had it when an owner lost it,
+  in any way. Otherwise look-alikes keep separate numbers.
 
 ## Handing over by agreement
 
@@ -174,39 +194,47 @@ that's in the way and a `message`. src/outcome.stet lists them.
 
 ## What's proved, and what isn't
 
-Strangers are any two publishers who aren't in one organization. The periods and the limit on downloads are
-whatever the policy team has set, and a period can be as short as a second.
+`stet prove --thorough` checks the proofs, and `stet test --thorough --scripts` runs the tests. Below, the
+periods and the limit on downloads are whatever the policy team has set, and a period can be as short as a
+second.
 
 ### Proved of every route and job
 
+An owner can only lose a name in three ways: a request takes it, they hand it over, or they give it up.
+
+When a request takes a name:
+- The request was pending and its notice had run out, and the name had gone a whole quiet period with no
+  release or reply. The name goes to the requester, or is freed.
+- The notice is judged within 10 seconds of its end. That doesn't count the time that saving the result takes.
+- The name's total of recent downloads is within the limit. If it has releases, it also has counts for 80 of
+  the last 90 days. Adding up those downloads and days is only tested.
+
+When it's handed over:
+- It's in a pending offer, which its recipient accepts before it expires. All that's in the offer then goes
+  from the giver to the recipient, and is dated afresh. That the giver still holds it is checked on every
+  acceptance.
+- The recipient is no stranger to any prefix over the name that the giver or a relative keeps.
+
+When it's given up:
+- Its owner does that, and the name isn't under notice. One name is freed, and no other name or prefix
+  changes.
+- Its downloads meet the same conditions as when a request takes it.
+
+In all three cases:
+- The name loses all of its keys, and any pending offer that has it ends.
+- A number that it had is never published afterwards under it or a look-alike.
+
 Receiving names and prefixes:
 - Nobody receives a name that looks like a stranger's name. A free name only goes to the caller.
-- Unless it's handed over, nobody receives a name under a stranger's prefix, except with an earlier prefix
-  over that name, of their own or a relative's. With that same exception, no request puts a name under
-  notice, moves it or frees it while it's under a stranger's prefix, whichever spelling was asked for.
-- No hand-over gives a name to a stranger to a prefix over it that the giver or a relative keeps.
+- No request is granted a name under a stranger's prefix, puts one under notice or takes one, whichever
+  spelling was asked for, unless the requester or a relative holds an earlier prefix over that name.
 - A prefix's place in the order is the time when it was reserved, and nothing changes that.
 - Nobody receives a name that leaves them with over 100 names of the same folded letters.
-- Nobody receives a prefix that looks like a stranger's name, or overlaps a stranger's prefix. Two prefixes
-  overlap only if one is under the other. So strangers can hold `acme` and `tools-acme`, though both cover
-  `acme-tools`.
+- Nobody receives a prefix that looks like a stranger's name, or overlaps a stranger's prefix.
 - Making or ending a reservation changes no name. Only its holder or the policy team ends one, and only a
   hand-over passes it on.
 - A publisher can't leave their organization while one of their names looks like another member's name, or
   one of their prefixes overlaps another member's prefix.
-
-Losing a name:
-- Unless they hand it over or give it up, an owner only loses a name to a pending request whose notice has
-  run out, and after a quiet period with no release or reply.
-- A notice only takes a name if it's judged within 10 seconds of its end. That doesn't count the time that
-  saving the result takes.
-- Unless it's handed over, a name is only lost if its total of recent downloads is within the limit. If it
-  has releases, it also needs counts for 80 of the last 90 days. Adding up those downloads and days is only
-  tested.
-- Only its owner gives a name up, and not while it's under notice. That frees one name, and changes no
-  other name and no prefix.
-- The quiet period starts again when a name is received, has a release, or is at stake in a request that
-  gets a reply. While its owner stays the same, those dates are never cleared or moved back.
 
 Requests and notices:
 - A request only puts the name that it asks for and its look-alikes at stake. One that's refused or
@@ -216,24 +244,22 @@ Requests and notices:
 - A notice's end is at least a whole notice period away when it's given. No signed-in caller can move that
   end. It only moves once it has passed, and only later: to at most 24 hours ahead, or one notice period
   if that's less.
+- The quiet period starts again when a name is received, has a release, or is at stake in a request that
+  gets a reply. While its owner stays the same, those dates are never cleared or moved back.
 - A reply refuses its request for good, so that request never takes a name. A release lifts its name's notice.
 - Only the notified owner replies, and only the requester or the policy team cancels. Who asked, for what
   and from whom never changes.
 
-Hand-overs:
+Offers:
 - Only the holder of all that's in an offer can make it. It lasts the notice period then in force, and its
   terms never change.
-- A hand-over takes only what's in a pending offer, when its recipient accepts before it expires. All of
-  it then goes from the giver to the recipient, and is dated afresh. That the giver still holds it is
-  checked on every acceptance.
 - A pending offer ends if anything in it changes hands or is freed. Otherwise only a party or the policy
   team can cancel it. Once an offer is saved as ended, that's final.
 
 Keys and releases:
-- A name that changes hands loses all of its keys. Otherwise only its owner adds or removes one, and only
-  a name's own keys publish under it.
+- A name is received with no keys. While it's held, only its owner adds or removes one, and only a name's
+  own keys publish under it.
 - A release is never replaced or removed, so its number can't be used again under that name.
-- A number that a name had when it was lost is never published afterwards under a look-alike.
 
 The policy team:
 - Only the team sets the policy, downloads and organizations. A count of downloads from the last 90 days
@@ -285,6 +311,7 @@ The quotas on requests, releases and offers are checked on every change, but not
 These are only tested too:
 - The team's reports of downloads, its policy and its organizations are saved as they were sent.
 - The start finds and extends each notice that ended while the service was down.
+- The start adds `ADMIN_NAME` to the team, unless somebody has joined with that name.
 - Prefixes in older data go by their `since`.
 - Behind a proxy, a stranger's wrong passwords from another address don't keep an owner out.
 - The start finds the numbers that were spent by transfers in older data, and only lost names' numbers
